@@ -1,0 +1,39 @@
+# Notes
+
+## Open questions
+- **Does a change that breaks no approval still reopen the release?** The brief can be read either way. Here it does, since that's the safer reading: the secretary released one plan, and not another. So even a ten-minute late start needs the secretary again, and the trailhead screen says so before the leader commits.
+- **May the secretary release a walk that they lead?** Here they may, since a small club has only one secretary. They still need every landholder's yes.
+
+## Who may see and do what
+| Person | Sees | Does |
+|-|-|-|
+| A visitor | Nothing but the sign-in form | Joins, as a member |
+| A member | The map, and the walks that they lead | Plans, changes and cancels their own walks |
+| A landholder, who is a member that the secretary has named for a holding | For each stretch of their land: who leads, the day, the group's times and size there, their own answer, and whether the walk is going ahead | Approves or declines that stretch, and may change their answer |
+| The walks secretary | Every walk, but no gate notes | Releases a walk, takes a release back, cancels a walk, names landholders and manages accounts |
+
+## Rules that always hold
+1. A walk is never cleared while any stretch lacks permission.
+2. A permission counts only if it's for the walk's day, the group is on and off the stretch within its hours, and the party is no larger than it allows.
+3. Only a stretch's landholder can give permission for it.
+4. A landholder is asked about the times and the party that the plan really has.
+5. A change reopens exactly those approvals whose terms it breaks. The others stand.
+6. Only the secretary releases a walk, and any change to its plan reopens the release.
+7. An answer to an outdated request is refused, and so is the release of a walk that has changed since the secretary saw it.
+8. Landholders see only their own stretches.
+9. A gate note reaches the leader only while the walk is released, and reaches nobody else.
+10. Only its leader changes a walk's plan.
+11. A walk that's canceled, or whose day is over, never changes again.
+12. Only the secretary says who answers for a holding.
+
+## Other rules
+- Days and times are the club's, in Europe/London, wherever the reader is.
+- A route starts and ends at a trailhead, uses no stretch twice, and is over before midnight.
+- Permitted hours include both ends: a group may leave at 12:00 under a permission that runs until 12:00.
+- The direction of travel isn't one of the terms.
+- Renaming a walk isn't a change to its plan.
+- An approval that has lapsed doesn't come back if the leader changes the plan back. Nor does one for a stretch that left the route and returned. The landholder is asked again.
+- Terms that don't fit the request are an offer, and not a permission. An offer becomes an approval when the leader changes the plan to fit it, and ends if the day changes.
+- A refusal stands until what's asked of that stretch changes. The leader sees its reason at once.
+- If a landholder takes back a permission, the release is reopened. New terms that still fit leave it in place.
+- When a holding changes hands, the answers already given stand, and the new landholder can change them. They can't read their predecessor's gate notes.
