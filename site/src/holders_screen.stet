@@ -1,0 +1,61 @@
+// Where the secretary says who answers for each holding.
+import editing { Draft }
+import widgets/toasts
+import ../../src/holders { Tenure }
+import ../../src/people { Person }
+import ./layout { Shell }
+
+view HoldersScreen() at "/holdings" in Shell {
+  live tenures = await Server.holders.list()
+  live everyone = await Server.people.list()
+
+  <title>"Holdings"</title>
+  <header>
+    <hgroup>
+      <h1>"Holdings"</h1>
+      <p>
+        "Say who answers for each holding. They'll see the requests to cross it, and no others."
+      </p>
+    </hgroup>
+    <a class="button" href="/people">"Invite a landholder"</a>
+  </header>
+  <ul class="list">
+    for tenure in @tenures { <TenureRow tenure={tenure} everyone={@everyone}/> }
+  </ul>
+}
+
+view TenureRow(tenure: Tenure, everyone: [Person]) {
+  live holding = tenure.holding
+  live holder = everyone.first_where(person => tenure.holder_id == person.id)
+  var draft = Draft.of(tenure.holder_id)
+
+  <li>
+    <div><strong>{@holding.title}</strong><small>{@holding.land}</small></div>
+    if @holder is some(person) {
+      if person.is_disabled {
+        <span class="badge danger">"Account disabled"</span>
+      } else if person.is_invited {
+        <span class="badge warning">"Hasn't signed in yet"</span>
+      }
+    } else {
+      <span class="badge warning">"Nobody can answer"</span>
+    }
+    <form
+      class="row"
+      edits={edit @draft}
+      key={@holding.name}
+      on.submit={
+        await Server.holders.assign(@holding, form)
+        toasts.show("{@holding.title} has been saved.", kind: :success)
+      }
+    >
+      <select aria-label="Landholder of {@holding.title}" value={edit @draft}>
+        <option value="">"Nobody"</option>
+        for person in everyone {
+          <option value={person.id}>"{person.name} ({person.email})"</option>
+        }
+      </select>
+      <button aria-label="Save {@holding.title}">"Save"</button>
+    </form>
+  </li>
+}
