@@ -1,0 +1,87 @@
+// A leader's plan, and the timetable that follows from it.
+import time { Date, TimeOfDay }
+import ./clock { minute_of, minutes_in_day }
+import ./terrain { Pace, Place, Stretch }
+
+pub type Party = Int where 1 <= it <= 99, "Enter a number of walkers from 1 to 99."
+pub type Rest = Int where 0 <= it <= 120, "A rest can be up to two hours long."
+
+// `rest` is the minutes spent at the stretch's far end, before the next leg.
+pub data Leg { stretch: Stretch, rest: Rest = 0 }
+
+// A route may be unfinished, as it is in the planner. `problem` says whether it can be walked.
+pub data Route { trailhead: Place, legs: List<Leg> = [] }
+
+pub data Plan { date: Date, start: TimeOfDay, party: Party, pace: Pace, route: Route }
+
+// What's asked of one stretch, which is all that its landholder is told about the plan.
+pub data Ask { key stretch: Stretch, from: Place, date: Date, enters: Int, leaves: Int, party: Int }
+
+pub fn Ask.to(self) -> Place { @stretch.other_end(@from) }
+
+// The timetable, which has an ask for each leg, in order.
+pub fn Plan.asks(self) -> List<Ask> {
+  var asks = List<Ask>(), from = @route.trailhead, enters = minute_of(@start)
+  for Leg { stretch, rest } in @route.legs {
+    leaves = enters + stretch.minutes(from, @pace)
+    asks.push(Ask { stretch, from, date: @date, enters, leaves, party: @party })
+    from = stretch.other_end(from)
+    enters = leaves + rest
+  }
+
+  asks
+}
+
+pub fn Plan.finish(self) -> Int { @asks().last()?.leaves else minute_of(@start) }
+
+// Returns why the plan can't be walked, in words for its leader, or none if it can.
+pub fn Plan.problem(self) -> Text? {
+  if @route.problem() is some(problem) { return problem }
+  if @finish() >= minutes_in_day { return "The walk has to be over before midnight." }
+  none
+}
+
+pub fn Route.problem(self) -> Text? {
+  if not @trailhead.is_trailhead { return "The route has to start at a trailhead." }
+  if @legs.is_empty() { return "Add the route's first stretch." }
+  var at = @trailhead
+  for i, Leg { stretch, .. } in @legs {
+    if not stretch.touches(at) { return "{stretch.title} doesn't start from {at.title}." }
+    if @legs[..i].any(earlier => earlier.stretch == stretch) {
+      return "The route uses {stretch.title} twice."
+    }
+
+    at = stretch.other_end(at)
+  }
+
+  if not at.is_trailhead {
+    return "The route stops at {at.title}. Carry on to a trailhead."
+  }
+
+  none
+}
+
+// The trailhead, and then the far end of each leg.
+pub fn Route.places(self) -> List<Place> {
+  var places: List<Place> = [@trailhead], at = @trailhead
+  for leg in @legs {
+    at = leg.stretch.other_end(at)
+    places.push(at)
+  }
+
+  places
+}
+
+pub fn Route.end(self) -> Place { @places().last() else @trailhead }
+
+pub fn Route.has(self, stretch: Stretch) -> Bool { @legs.any(leg => leg.stretch == stretch) }
+
+// The stretches that the route could go on by.
+pub fn Route.ways_on(self) -> List<Stretch> {
+  end = @end()
+  Stretch.all.filter(stretch => stretch.touches(end) and not @has(stretch))
+}
+
+pub fn Route.meters(self) -> Int { @legs.sum(leg => leg.stretch.meters) }
+
+pub fn Plan.climb(self) -> Int { @asks().sum(ask => ask.stretch.climb(ask.from)) }
