@@ -1,0 +1,109 @@
+// What a landholder answers, and what a change of plan does to that answer. The server decides by
+// these functions, and the page calls the same ones to show a leader what a change would cost.
+import time { Date }
+import ./plan { Ask }
+import ./terrain { Stretch }
+
+// `from` and `until` are minutes since midnight. The gate note isn't here, since it's a secret.
+pub data Terms { date: Date, from: Int, until: Int, max_party: Int }
+
+pub type Breach = other_day | too_early | too_late | too_many
+
+pub fn Terms.covers(self, ask: Ask) -> Bool {
+  ask.date == @date and @from <= ask.enters and ask.leaves <= @until and ask.party <= @max_party
+}
+
+// The ways in which an ask is outside these terms, for explaining it to people.
+pub fn Terms.breaches(self, ask: Ask) -> List<Breach> {
+  claim result.is_empty() == @covers(ask)
+
+  var found = List<Breach>()
+  if ask.date != @date { found.push(:other_day) }
+  if ask.enters < @from { found.push(:too_early) }
+  if ask.leaves > @until { found.push(:too_late) }
+  if ask.party > @max_party { found.push(:too_many) }
+  found
+}
+
+pub type Answer =
+  | waiting
+  | approved(Terms)
+  | offered(Terms)  // The landholder would agree to these terms, but the ask doesn't fit them.
+  | lapsed(Terms)   // A change broke these terms, and the landholder has been asked again.
+  | declined(reason: Text)
+
+// One stretch of a walk. `revision` goes up whenever the ask or the answer changes, and only then,
+// so it tells a landholder nothing about the rest of the walk.
+pub data Crossing { ask: Ask, answer: Answer = :waiting, revision: Int = 1 }
+  where @answer is not :approved(terms) or terms.covers(@ask)
+
+pub fn Crossing.is_permitted(self) -> Bool { @answer is :approved(_) }
+
+// Whether it's the landholder's turn.
+pub fn Crossing.is_open(self) -> Bool { @answer is :waiting | :lapsed(_) }
+
+// The answer that these terms amount to.
+pub fn Terms.answer_to(self, ask: Ask) -> Answer {
+  if @covers(ask) { :approved(self) } else { :offered(self) }
+}
+
+// What a crossing becomes when the plan now asks this of its stretch.
+pub fn Crossing.with_ask(self, ask: Ask) -> Crossing {
+  claim result.ask == ask
+
+  // An approval stands just if its terms are kept.
+  claim if @answer is :approved(terms) {
+    result.answer == if terms.covers(ask) { Answer.approved(terms) } else { Answer.lapsed(terms) }
+  }
+
+  // No change of plan can put a group on land on a day, at an hour or in a number that its holder
+  // didn't agree to.
+  claim if result.answer is :approved(terms) {
+    (@answer == Answer.approved(terms) or @answer == Answer.offered(terms))
+      and ask.date == terms.date
+      and terms.from <= ask.enters
+      and ask.leaves <= terms.until
+      and ask.party <= terms.max_party
+  }
+
+  // An answer to the earlier ask can always be told from an answer to this one.
+  claim if ask == @ask { result == self } else { result.revision > @revision }
+
+  if ask == @ask { return self }
+  answer: Answer = match @answer {
+    :approved(terms) => if terms.covers(ask) { :approved(terms) } else { :lapsed(terms) }
+    :offered(terms) if terms.date == ask.date => terms.answer_to(ask)
+    :lapsed(terms) => :lapsed(terms)
+    :waiting | :offered(_) | :declined(_) => :waiting
+  }
+
+  Crossing { ask, answer, revision: @revision + 1 }
+}
+
+pub fn crossing_of(crossings: [Crossing], stretch: Stretch) -> Crossing? {
+  crossings.first_where(crossing => crossing.ask.stretch == stretch)
+}
+
+// What a change of plan does to one stretch of the new route.
+pub type Effect =
+  | stands      // Its approval still holds.
+  | lapses      // Its approval is reopened.
+  | gained      // The plan now fits its landholder's offer.
+  | asked       // Its landholder has yet to answer.
+  | unresolved  // It's still declined, or still doesn't fit an offer.
+
+pub fn effect_on(crossings: [Crossing], ask: Ask) -> Effect {
+  before = crossing_of(crossings, ask.stretch) else return :asked
+  after = before.with_ask(ask)
+  match (before.is_permitted(), after.is_permitted()) {
+    (true, true) => :stands
+    (true, false) => :lapses
+    (false, true) => :gained
+    (false, false) => if after.is_open() { :asked } else { :unresolved }
+  }
+}
+
+// The stretches whose approvals would be reopened by a plan with these asks.
+pub fn lapsing(crossings: [Crossing], asks: [Ask]) -> List<Stretch> {
+  asks.filter(ask => effect_on(crossings, ask) is :lapses).map(ask => ask.stretch)
+}

@@ -1,0 +1,56 @@
+import ./plan { march }
+
+fn ask_at(enters: Int, leaves: Int, party: Int = 12, day: Int = 13) -> Ask {
+  Ask { stretch: :larch_ride, from: :hanging_stone, date: march(day), enters, leaves, party }
+}
+
+fn ten_to_noon() -> Terms {
+  Terms { date: march(13), from: 600, until: 720, max_party: 12 }
+}
+
+fn answer_after(answer: Answer, before: Ask, after: Ask) -> Answer {
+  Crossing { ask: before, answer }.with_ask(after).answer
+}
+
+test "terms cover their own limits, and not a minute or a walker more" {
+  expect ten_to_noon().covers(ask_at(600, 720))
+  expect ten_to_noon().breaches(ask_at(599, 720)) == [:too_early]
+  expect ten_to_noon().breaches(ask_at(600, 721)) == [:too_late]
+  expect ten_to_noon().breaches(ask_at(600, 720, party: 13)) == [:too_many]
+  expect ten_to_noon().breaches(ask_at(600, 730, day: 14)) == [:other_day, :too_late]
+}
+
+test "an approval stands through a change that keeps its terms, and lapses otherwise" {
+  (terms, asked) = (ten_to_noon(), ask_at(610, 640))
+  expect answer_after(:approved(terms), asked, ask_at(690, 720, party: 3)) == :approved(terms)
+  broken = each(ask_at(691, 721), ask_at(610, 640, party: 13), ask_at(610, 640, day: 20))
+  expect answer_after(:approved(terms), asked, broken) == :lapsed(terms)
+}
+
+test "an approval that has lapsed doesn't come back with the old plan" {
+  terms = ten_to_noon()
+  expect answer_after(:lapsed(terms), ask_at(800, 830), ask_at(610, 640)) == :lapsed(terms)
+}
+
+test "an offer becomes an approval once the plan fits it, and ends with its day" {
+  (terms, asked) = (ten_to_noon(), ask_at(540, 570))
+  expect answer_after(:offered(terms), asked, ask_at(600, 630)) == :approved(terms)
+  expect answer_after(:offered(terms), asked, ask_at(570, 600)) == :offered(terms)
+  expect answer_after(:offered(terms), asked, ask_at(600, 630, day: 14)) == :waiting
+}
+
+test "a refusal stands until something else is asked" {
+  asked = ask_at(610, 640)
+  expect answer_after(:declined("Felling"), asked, asked) == :declined("Felling")
+  expect answer_after(:declined("Felling"), asked, ask_at(610, 640, day: 20)) == :waiting
+}
+
+test "the effect of a change on a stretch" {
+  (terms, early, fitting) = (ten_to_noon(), ask_at(540, 570), ask_at(610, 640))
+  approved = [Crossing { ask: fitting, answer: :approved(terms) }]
+  offered = [Crossing { ask: early, answer: :offered(terms) }]
+  expect effect_on(approved, fitting) is :stands and effect_on(approved, early) is :lapses
+  expect effect_on(offered, fitting) is :gained and effect_on(offered, early) is :unresolved
+  expect effect_on([], fitting) is :asked
+  expect lapsing(approved, [early]) == [:larch_ride] and lapsing(offered, [early]).is_empty()
+}

@@ -1,0 +1,63 @@
+// A saved walk, and each thing that can happen to it. access.stet says who may make it happen.
+import ../share/permission { Answer, Crossing, crossing_of }
+import ../share/plan { Ask, Plan }
+import ../share/terrain { Stretch }
+
+pub type Title = Text
+  where not it.is_blank() and it.char_count() <= 80, "Name the walk, in up to 80 characters."
+
+pub type Stage = asking | released | canceled
+
+// `crossings` are in the route's order. `dropped` has the stretches that have left the route, so
+// that their landholders can see that nobody is coming. `revision` goes up with every change.
+pub data Walk {
+  leader_id: Text,
+  title: Title,
+  plan: Plan,
+  crossings: List<Crossing>,
+  dropped: List<Crossing> = [],
+  stage: Stage = :asking,
+  revision: Int = 1,
+} where @stage != :released or @crossings.all(crossing => crossing.is_permitted())
+
+pub fn Walk.new(leader_id: Str, title: Title, plan: Plan) -> Walk {
+  Walk { leader_id, title, plan, crossings: plan.asks().map(ask => Crossing { ask }) }
+}
+
+pub fn Walk.is_fully_permitted(self) -> Bool { @crossings.all(crossing => crossing.is_permitted()) }
+
+pub fn Walk.crossing(self, stretch: Stretch) -> Crossing? { crossing_of(@crossings, stretch) }
+
+pub fn Walk.with_plan(self, plan: Plan) -> Walk {
+  require @stage != :canceled
+  claim result.plan == plan
+  claim if plan != @plan { result.stage == :asking }
+
+  if plan == @plan { return self }
+  crossings = plan.asks().map(ask => @crossing_for(ask))
+  dropped = (@dropped + @crossings).filter(crossing => not plan.route.has(crossing.ask.stretch))
+  Walk { ..self, plan, crossings, dropped, stage: :asking, revision: @revision + 1 }
+}
+
+// A stretch that returns to the route goes on from its last revision. Otherwise an answer to its
+// first request could pass for an answer to this one.
+fn Walk.crossing_for(self, ask: Ask) -> Crossing {
+  if @crossing(ask.stretch) is some(current) { return current.with_ask(ask) }
+  Crossing { ask, revision: (crossing_of(@dropped, ask.stretch)?.revision else 0) + 1 }
+}
+
+// Records what a landholder has said. If that takes away a permission, the release goes with it.
+pub fn Walk.with_answer(self, answered: Crossing) -> Walk {
+  crossings = @crossings.map(crossing => {
+    if crossing.ask == answered.ask { answered } else { crossing }
+  })
+
+  stage: Stage = if @stage is :released and not answered.is_permitted() { :asking } else { @stage }
+  Walk { ..self, crossings, stage, revision: @revision + 1 }
+}
+
+pub fn Walk.with_stage(self, stage: Stage) -> Walk {
+  require stage != :released or @is_fully_permitted()
+
+  Walk { ..self, stage, revision: @revision + 1 }
+}
