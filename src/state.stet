@@ -4,8 +4,11 @@ import server/members
 import server/saved_state
 import server/store
 import ../share/holdings { Holding }
+import ./calendar
 import ./roles
 import ./roles { Role }
+import ./walk { Walk }
+import ./walk_rules
 
 // A form shows the message that follows each `where`.
 pub type UserName = Text
@@ -16,9 +19,16 @@ pub type State {
   pub names: store.Table<Text, UserName> = store.Table(),
   // The id of whoever answers for a holding, by the holding's name.
   pub holders: store.Table<Text, Text> = store.Table(),
+  pub walks: store.Table<Text, Walk, store.InMemory, WalkIndexes> = store.Table(),  // by id
 }
 
 pub State is store.Tables
+
+pub data WalkIndexes { leader: store.Index<Text> }
+
+pub WalkIndexes is store.Indexes<Text, Walk> {
+  fn add_keys(edit self, _id: Text, saved: Walk) { @leader.add(saved.leader_id) }
+}
 
 pub const database = saved_state.Database<State>.new()
 
@@ -40,7 +50,7 @@ pub State is saved_state.Stored {
   // This runs after every change, whichever mutation, job or sign-up made it. If a rule is broken,
   // nothing is saved.
   fn rules(before: State, after: State, edit tx: saved_state.Tx) {
-    State { names, holders } = after
+    State { names, holders, walks } = after
     is_secretary = roles.is_secretary(tx.role)
 
     only_own_name = names.all_changes(before.names, (member_id, _, _) => member_id == tx.user_id)
@@ -48,6 +58,43 @@ pub State is saved_state.Stored {
 
     named_by_secretary = holders.all_changes(before.holders, (_, _, _) => is_secretary)
     tx.guard_rule("only the secretary says who answers for a holding", named_by_secretary)
+
+    planned_by_leader = walks.all_changes(before.walks, (_, previous, next) => {
+      next is some(saved) and walk_rules.only_leader_plans(previous, saved, tx.user_id)
+    })
+
+    tx.guard_rule("only its leader plans a walk, and nobody erases one", planned_by_leader)
+
+    asks_follow_plan = walks.all_changes(before.walks, (_, previous, next) => {
+      next is not some(saved) or walk_rules.asks_follow_plan(previous, saved)
+    })
+
+    tx.guard_rule("landholders are asked about the real plan", asks_follow_plan)
+
+    permitted_by_holder = walks.all_changes(before.walks, (_, previous, next) => {
+      next is not some(saved) or walk_rules.only_holder_permits(before, previous, saved, tx.user_id)
+    })
+
+    tx.guard_rule("only a stretch's landholder gives permission for it", permitted_by_holder)
+
+    approvals_stand = walks.all_changes(before.walks, (_, previous, next) => {
+      next is not some(saved)
+        or walk_rules.kept_approvals_stand(before, previous, saved, tx.user_id)
+    })
+
+    tx.guard_rule("an approval stands while its terms are kept", approvals_stand)
+
+    released_by_secretary = walks.all_changes(before.walks, (_, previous, next) => {
+      next is not some(saved) or walk_rules.only_secretary_releases(previous, saved, is_secretary)
+    })
+
+    tx.guard_rule("only the secretary releases, and only that plan", released_by_secretary)
+
+    closed_stay_closed = walks.all_old_rows(before.walks, saved => {
+      not walk_rules.is_closed(saved, calendar.today(tx.now))
+    })
+
+    tx.guard_rule("a walk that's canceled or over never changes", closed_stay_closed)
   }
 }
 

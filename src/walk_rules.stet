@@ -1,0 +1,70 @@
+// How one change may alter one walk. `State.rules` holds every change to these, so they're written
+// from NOTES.md and not from the code in walk.stet. `before` is none for a new walk.
+import time { Date }
+import ../share/permission { Answer, Crossing, Terms }
+import ./state { State }
+import ./walk { Walk }
+
+pub fn only_leader_plans(before: Walk?, after: Walk, user_id: Str) -> Bool {
+  previous = before else return after.leader_id == user_id
+  is_same = after.plan == previous.plan and after.title == previous.title
+  after.leader_id == previous.leader_id and (is_same or user_id == previous.leader_id)
+}
+
+pub fn asks_follow_plan(before: Walk?, after: Walk) -> Bool {
+  if before is some(previous) and previous.plan == after.plan {
+    return after.crossings.map(crossing => crossing.ask)
+      == previous.crossings.map(crossing => crossing.ask)
+  }
+
+  after.plan.problem() is none
+    and after.crossings.map(crossing => crossing.ask) == after.plan.asks()
+}
+
+// Terms that are in force, or on offer, were there before or come from the landholder.
+pub fn only_holder_permits(db: State, before: Walk?, after: Walk, user_id: Str) -> Bool {
+  after.crossings.all(crossing => {
+    terms = live_terms(crossing.answer) else return true
+    is_untouched(before, crossing)
+      or live_terms(earlier_answer(before, crossing)) == terms
+      or db.is_holder(user_id, crossing.ask.stretch.holding)
+  })
+}
+
+// An approval whose terms are kept can only be changed by its landholder. That one whose terms are
+// broken doesn't stand is part of the type Crossing.
+pub fn kept_approvals_stand(db: State, before: Walk?, after: Walk, user_id: Str) -> Bool {
+  after.crossings.all(crossing => {
+    :approved(terms) = earlier_answer(before, crossing) else return true
+    is_untouched(before, crossing)
+      or not terms.covers(crossing.ask)
+      or crossing.answer == Answer.approved(terms)
+      or db.is_holder(user_id, crossing.ask.stretch.holding)
+  })
+}
+
+pub fn only_secretary_releases(before: Walk?, after: Walk, is_secretary: Bool) -> Bool {
+  if after.stage != :released { return true }
+  previous = before else return false
+  after.plan == previous.plan and (previous.stage == :released or is_secretary)
+}
+
+pub fn is_closed(saved: Walk, today: Date) -> Bool {
+  saved.stage == :canceled or saved.plan.date < today
+}
+
+fn is_untouched(before: Walk?, crossing: Crossing) -> Bool {
+  before is some(previous) and previous.crossings.has(crossing)
+}
+
+fn earlier_answer(before: Walk?, crossing: Crossing) -> Answer {
+  previous = before else return :waiting
+  previous.crossing(crossing.ask.stretch)?.answer else :waiting
+}
+
+fn live_terms(answer: Answer) -> Terms? {
+  match answer {
+    :approved(terms) | :offered(terms) => terms
+    :waiting | :lapsed(_) | :declined(_) => none
+  }
+}
