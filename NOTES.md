@@ -37,3 +37,4 @@
 - A refusal stands until what's asked of that stretch changes. The leader sees its reason at once.
 - If a landholder takes back a permission, the release is reopened. New terms that still fit leave it in place.
 - When a holding changes hands, the answers already given stand, and the new landholder can change them. They can't read their predecessor's gate notes.
+- A new walk can't start in the past, and a leader can have up to 20 walks ahead.

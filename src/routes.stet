@@ -5,8 +5,10 @@ import ./account
 import ./account_mail
 import ./holders
 import ./people
+import ./planning
 import ./reset
 import ./state { database }
+import ./walks
 
 pub fn config() -> http.Config {
   http.Config {
@@ -19,7 +21,9 @@ pub fn add(edit router: backend.Router) {
   account.add_routes(edit router)
   holders.add_routes(edit router)
   people.add_routes(edit router)
+  planning.add_routes(edit router)
   reset.add_routes(edit router)
+  walks.add_routes(edit router)
   backend.add_sign_out(edit router, database)
   router.background(() => account_mail.send_codes(database))
   router.background(() => account_mail.send_links(database))

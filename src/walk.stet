@@ -1,6 +1,8 @@
 // A saved walk, and each thing that can happen to it. access.stet says who may make it happen.
+import time { Date }
 import ../share/permission { Answer, Crossing, crossing_of }
 import ../share/plan { Ask, Plan }
+import ../share/status { Status }
 import ../share/terrain { Stretch }
 
 pub type Title = Text
@@ -27,6 +29,24 @@ pub fn Walk.new(leader_id: Str, title: Title, plan: Plan) -> Walk {
 pub fn Walk.is_fully_permitted(self) -> Bool { @crossings.all(crossing => crossing.is_permitted()) }
 
 pub fn Walk.crossing(self, stretch: Stretch) -> Crossing? { crossing_of(@crossings, stretch) }
+
+// Every screen takes the word "cleared" from here.
+pub fn Walk.status(self, today: Date) -> Status {
+  claim (result == :cleared) == (@stage == :released and today <= @plan.date)
+
+  // A walk never shows as cleared while any stretch lacks permission.
+  claim if result == :cleared {
+    every crossing in @crossings {
+      crossing.answer is :approved(terms) and terms.covers(crossing.ask)
+    }
+  }
+
+  if @stage is :canceled { return :canceled }
+  if @plan.date < today { return :past }
+  if @stage is :released { return :cleared }
+  if @is_fully_permitted() { return :ready }
+  if @crossings.any(it => it.answer is :declined(_) | :offered(_)) { :blocked } else { :asking }
+}
 
 pub fn Walk.with_plan(self, plan: Plan) -> Walk {
   require @stage != :canceled
