@@ -5,8 +5,10 @@ import ./layout { Porch }
 import ./account_screen
 import ./holders_screen
 import ./home_screen
+import ./my_walks_screen
 import ./people_screen
 import ./reset_screens
+import ./walk_screen
 import ./sign_in { SignInForm }
 
 const config = site.Config {}

@@ -36,6 +36,7 @@ pub view Shell(children: view()) in Layout {
     <header>
       <a class="brand" href="/"><Icon name={icons.fence}/>"Permission to Cross"</a>
       <nav>
+        <NavLink section="walks"><Icon name={icons.footprints}/>"My walks"</NavLink>
         if @me.is_secretary {
           <NavLink section="holdings"><Icon name={icons.land_plot}/>"Holdings"</NavLink>
           <NavLink section="people"><Icon name={icons.users}/>"People"</NavLink>

@@ -1,0 +1,45 @@
+// How days, distances and terms are put into words, on the page and in mail.
+import time { Date }
+import ./clock { clock_text, span_text }
+import ./permission { Answer, Terms }
+import ./plan { Ask }
+
+const weekdays: [Str] = [
+  "Monday", "Tuesday", "Wednesday", "Thursday", "Friday", "Saturday", "Sunday",
+]
+
+pub fn day_text(date: Date) -> Text {
+  "{weekdays[date.weekday() - 1]} {date.day} {time.month_names[date.month - 1]} {date.year}"
+}
+
+pub fn distance_text(meters: Int) -> Text { "{(F64(meters) / 1000.0).to_fixed(1)} km" }
+
+pub fn party_text(party: Int) -> Text { party.with_noun("walker", "walkers") }
+
+pub fn terms_text(terms: Terms) -> Text {
+  "{span_text(terms.from, terms.until)}, up to {party_text(terms.max_party)}"
+}
+
+// Says how an ask is outside some terms. It's empty if the ask is inside them.
+pub fn breach_text(terms: Terms, ask: Ask) -> Text {
+  sentences = terms.breaches(ask).map(breach => match breach {
+    :other_day => "The terms are for {day_text(terms.date)}."
+    :too_early => "On at {clock_text(ask.enters)}, but it opens at {clock_text(terms.from)}."
+    :too_late => "Off at {clock_text(ask.leaves)}, but it closes at {clock_text(terms.until)}."
+    :too_many => "{party_text(ask.party)}, but the limit is {terms.max_party}."
+  })
+
+  sentences.join(" ")
+}
+
+// An answer's name, and the tone that it's drawn in.
+pub table standing(answer: Answer) -> (Str, Literal) {
+  :waiting     => ("Waiting", "warning")
+  :approved(_) => ("Approved", "success")
+  :offered(_)  => ("Other terms offered", "danger")
+  :lapsed(_)   => ("Reopened", "warning")
+  :declined(_) => ("Declined", "danger")
+}
+
+expect day_text(Date.of(2027, 3, 14) else never) == "Sunday 14 March 2027"
+expect distance_text(6400) == "6.4 km"

@@ -1,0 +1,65 @@
+// A walk's stretches in order, each with what its landholder has said.
+import ../../share/clock { duration_text, span_text }
+import ../../share/permission { Crossing }
+import ../../share/wording { breach_text, standing, terms_text }
+import ../../src/walks { Details, Gate }
+import ./walk_parts { HoursBar }
+
+pub view Itinerary(walk: Details) {
+  <ol class="legs" aria-label="Stretches">
+    for i, gate in walk.gates key gate.crossing.ask.stretch {
+      is_last = i + 1 == walk.gates.size
+      rest = if is_last { 0 } else { walk.plan.route.legs[i].rest }
+      <LegRow gate={gate} number={i + 1} rest={rest}/>
+    }
+  </ol>
+}
+
+view LegRow(gate: Gate, number: Int, rest: Int) {
+  ask = gate.crossing.ask
+  (label, tone) = standing(gate.crossing.answer)
+  <li class="tone-{tone}">
+    <span class="leg-number">"{number}"</span>
+    <div>
+      <div class="row">
+        <h3>{ask.stretch.title}</h3>
+        <time>{span_text(ask.enters, ask.leaves)}</time>
+        <span class="badge end {tone}">{label}</span>
+      </div>
+      <p class="muted">
+        "To {ask.to().title}, over {ask.stretch.holding.title}"
+        if gate.holder is some(name) { " ({name})" }
+      </p>
+      if gate.holder is none and gate.crossing.is_open() {
+        <p class="warning">"Nobody answers for this holding yet. The secretary can name someone."</p>
+      }
+      <AnswerText crossing={gate.crossing}/>
+      if rest > 0 {
+        <p class="muted">"Then {duration_text(rest)} of rest at {ask.to().title}."</p>
+      }
+    </div>
+  </li>
+}
+
+view AnswerText(crossing: Crossing) {
+  match crossing.answer {
+    :waiting => {}
+    :approved(terms) => {
+      <p class="answer">"Permitted {terms_text(terms)}."</p>
+      <HoursBar ask={crossing.ask} terms={terms}/>
+    }
+    :offered(terms) => {
+      <p class="answer">"Would permit {terms_text(terms)}. {breach_text(terms, crossing.ask)}"</p>
+      <HoursBar ask={crossing.ask} terms={terms}/>
+    }
+    :lapsed(terms) => {
+      <p class="answer">
+        "A change broke its terms, so the landholder has been asked again. "
+        {breach_text(terms, crossing.ask)}
+      </p>
+    }
+    :declined(reason) => {
+      if not reason.is_empty() { <p class="answer">"“{reason}”"</p> }
+    }
+  }
+}

@@ -1,0 +1,51 @@
+// One walk, for its leader and the secretary.
+import ../../share/wording { day_text, party_text, standing }
+import ../../src/walks { Details }
+import ./fell_map { FellMap, RouteLine }
+import ./itinerary { Itinerary }
+import ./layout { Shell }
+import ./walk_parts { PlanFigures }
+
+view WalkScreen(id: Text) at "/walks/{id}" in Shell {
+  live walk = await Server.walks.details(id)
+
+  <title>{@walk.title}</title>
+  <header>
+    <hgroup>
+      <h1>{@walk.title}</h1>
+      <p>"{day_text(@walk.plan.date)} · {party_text(@walk.plan.party)} · led by {@walk.leader}"</p>
+    </hgroup>
+  </header>
+  <Verdict walk={@walk}/>
+  <div class="beside-map">
+    <Itinerary walk={@walk}/>
+    <aside>
+      <FellMap label="The route">
+        for i, gate in @walk.gates key gate.crossing.ask.stretch {
+          tone = standing(gate.crossing.answer).1
+          <RouteLine stretch={gate.crossing.ask.stretch} mark="{i + 1}" tone={tone}/>
+        }
+      </FellMap>
+      <PlanFigures plan={@walk.plan}/>
+    </aside>
+  </div>
+}
+
+view Verdict(walk: Details) {
+  <div class="verdict tone-{walk.status.tone}">
+    <div role="status"><h2>{walk.status.title}</h2><p>{explanation(walk)}</p></div>
+  </div>
+}
+
+fn explanation(walk: Details) -> Text {
+  permitted = walk.gates.count(gate => gate.crossing.is_permitted())
+  so_far = "Permission for {permitted} of {walk.gates.size} stretches."
+  match walk.status {
+    :asking => "{so_far} The secretary can release the walk once it has them all."
+    :blocked => "{so_far} A landholder can't agree to the plan as it is."
+    :ready => "Every landholder has agreed. It's with the walks secretary now."
+    :cleared => "Every landholder has agreed, and the walks secretary has released it."
+    :canceled => "The landholders can see that nobody is coming."
+    :past => "Its permissions have ended, and it can't be changed."
+  }
+}
