@@ -7,6 +7,7 @@
   --font-size: 16px;
 }
 
+.planner-form { max-width: none }
 .short-form { max-width: 28rem }
 
 .sign-in { width: 100%; max-width: 24rem; margin-inline: auto }
@@ -36,9 +37,10 @@ fieldset[name=code] { display: contents }
 .beside-map { display: grid; gap: 1.5rem 2rem; align-items: start }
 .beside-map > * { min-width: 0 }
 .beside-map > aside { display: grid; gap: 0.75rem }
+.map-first > aside { order: -1 }
 @media (min-width: 60rem) {
   .beside-map { grid-template-columns: 5fr 6fr }
-  .beside-map > aside { position: sticky; top: 5rem }
+  .beside-map > aside { position: sticky; top: 5rem; order: 0 }
 }
 
 /* A route's stretches, strung on a line. */

@@ -1,3 +1,4 @@
+import test_tabs { css }
 import server/scenarios { TestClient, anonymous, kill, start }
 import ../share/plan { at, larch_round, march, route_from }
 import ./account { joined, signed_in }
@@ -66,5 +67,58 @@ test "a walk is asked for once, even if it's sent again after a crash" with scen
     kill()
     start([])
     expect proposed(same_call) == id and lea.send(Server.walks.mine()).size == 1
+  })
+}
+
+// ## Through the page
+
+test "a leader strings stretches together, sees the times, and asks" with scenarios, test_tabs {
+  play(() => {
+    lea = joined("lea")
+    tab = lea.open_tab("/walks")
+    tab.click("Plan a walk")
+    expect tab.value("Day") == "2027-03-13"
+    tab.type("Name of the walk", "Kiln round")
+    tab.type("Start from", "skel_bridge")
+    tab.click("Add Drove Lane")
+    tab.click(css(".way-on[data-stretch=wether_trod] circle"))
+    tab.click("Add Limestone Stair")
+    tab.click("Add Lambing Fields")
+    tab.type("Rest after Wether Trod", "30")
+    tab.type("Start", "10:00")
+
+    // Drove Lane is 2 km and 180 m up, and Wether Trod is 1.8 km and 170 m up.
+    expect tab.texts(css(".legs time"))
+      == ["10:00–10:48", "10:48–11:32", "12:02–12:35", "12:35–12:59"]
+    expect tab.texts(css(".figures dd")) == ["10:00–12:59", "2 h 59 min", "7.6 km", "350 m"]
+    tab.click("Ask the landholders")
+    expect tab.is_visible("Awaiting landholders")
+    expect tab.texts(css(".legs time"))[2] == "12:02–12:35"
+  })
+}
+
+test "an unfinished route is explained, and survives a reload" with scenarios, test_tabs {
+  play(() => {
+    tab = joined("lea").open_tab("/plan")
+    tab.type("Name of the walk", "Stroll")
+    for stretch in ["Garth Meadows", "Charcoal Track", "Tarn Gill"] { tab.click("Add {stretch}") }
+    tab.click("Remove from Charcoal Track on")
+    tab.click("Ask the landholders")
+    expect tab.is_visible("The route stops at Mill Ford. Carry on to a trailhead.")
+    tab.reload()
+    expect tab.texts(css(".legs h3")) == ["Garth Meadows"]
+  })
+}
+
+test "a walk is asked for once, whatever the network does" with scenarios, test_tabs {
+  play(() => {
+    lea = joined("lea")
+    tab = lea.open_tab("/plan")
+    tab.type("Name of the walk", "Stroll")
+    for stretch in ["Garth Meadows", "Beck Side"] { tab.click("Add {stretch}") }
+    tab.set_network(each(:lost_request(1), :lost_reply(1)))
+    tab.click("Ask the landholders")
+    scenarios.wait(45s)
+    expect lea.send(Server.walks.mine()).size == 1 and tab.is_visible("Awaiting landholders")
   })
 }

@@ -7,6 +7,7 @@ import ./holders_screen
 import ./home_screen
 import ./my_walks_screen
 import ./people_screen
+import ./plan_screen
 import ./reset_screens
 import ./walk_screen
 import ./sign_in { SignInForm }

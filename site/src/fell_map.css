@@ -35,3 +35,9 @@ text { text-anchor: middle; pointer-events: none }
 .route-line .casing { stroke: #fff; stroke-width: 15 }
 .route-line circle { fill: currentColor; stroke: #fff; stroke-width: 3 }
 .route-line text { font-size: 20px; font-weight: 700; fill: #fff }
+
+.way-on { cursor: pointer }
+.way-on .target { fill: none; stroke: #1f4f8f; stroke-opacity: 0.2; stroke-width: 26; stroke-linecap: round }
+.way-on:hover .target { stroke-opacity: 0.45 }
+.way-on circle { fill: #fff; stroke: #1f4f8f; stroke-width: 3 }
+.way-on text { font-size: 28px; font-weight: 700; fill: #1f4f8f }

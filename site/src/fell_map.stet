@@ -59,3 +59,13 @@ pub view RouteLine(stretch: Stretch, mark: Str, tone: Literal) {
     }
   </g>
 }
+
+// A stretch that the route could go on by. The planner has a button for each of these too.
+pub view WayOn(stretch: Stretch, on.choose) {
+  (x, y) = map_shapes.middle(stretch)
+  <g class="way-on" data-stretch={stretch.name} on.click={on.choose()}>
+    <path class="target" d={map_shapes.trail(stretch)}/>
+    <circle cx={x} cy={y} r="18"/>
+    <text x={x} y={y + 9}>"+"</text>
+  </g>
+}

@@ -1,0 +1,90 @@
+// The legs of a route that's being planned, and the ways to go on from its end.
+import icons { Icon }
+import ../../share/clock { duration_text, span_text }
+import ../../share/plan { Ask, Plan, Rest, Route }
+import ../../share/terrain { Stretch }
+import ../../share/wording { distance_text }
+
+const rests: [Rest] = [0, 10, 15, 20, 30, 45, 60, 90, 120]
+
+// Without a plan, the legs are drawn without their times.
+pub view RouteEditor(route: Route, plan: Plan?, on.add: Stretch, on.change: Route) {
+  live asks = plan?.asks() else []
+
+  <ol class="legs" aria-label="Route">
+    for i, leg in route.legs key leg.stretch {
+      <LegEditor route={route} index={i} ask={@asks.get(i)} on.change={on.change(value)}/>
+    }
+  </ol>
+  <WaysOn route={route} on.add={on.add(value)}/>
+}
+
+view LegEditor(route: Route, index: Size, ask: Ask?, on.change: Route) {
+  fn set_rest(rest: Rest) {
+    var changed = copy route
+    changed.legs[index].rest = rest
+    on.change(changed)
+  }
+
+  leg = route.legs.get(index) else return
+  (stretch, to) = (leg.stretch, route.places()[index + 1])
+  is_last = index + 1 == route.legs.size
+  <li class="tone-neutral">
+    <span class="leg-number">"{index + 1}"</span>
+    <div>
+      <div class="row">
+        <h3>{stretch.title}</h3>
+        if ask is some(timed) { <time>{span_text(timed.enters, timed.leaves)}</time> }
+      </div>
+      <p class="muted">"To {to.title}, over {stretch.holding.title}"</p>
+      <div class="row">
+        if not is_last {
+          <select class="rest" aria-label="Rest after {stretch.title}" value={leg.rest} on.change={set_rest(value)}>
+            for rest in rests {
+              <option value={rest}>
+                if rest == 0 { "No rest" } else { "Rest {duration_text(rest)}" }
+              </option>
+            }
+          </select>
+        }
+        <button
+          type="button"
+          class="ghost small"
+          aria-label={if is_last { "Remove {stretch.title}" } else { "Remove from {stretch.title} on" }}
+          on.click={on.change(Route { trailhead: route.trailhead, legs: route.legs[..index] })}
+        >
+          <Icon name={icons.scissors}/>
+          if is_last { "Remove" } else { "Remove from here on" }
+        </button>
+      </div>
+    </div>
+  </li>
+}
+
+view WaysOn(route: Route, on.add: Stretch) {
+  live end = route.end()
+
+  <div class="ways-on">
+    <p role="status">
+      if route.problem() is none {
+        <strong class="success">"The route finishes at {@end.title}."</strong>
+        if not route.ways_on().is_empty() { " Or go further:" }
+      } else if route.ways_on().is_empty() {
+        "Every stretch from {@end.title} has been used. Remove one, and try another way."
+      } else {
+        <strong>"Where next from {@end.title}?"</strong>
+      }
+    </p>
+    for stretch in route.ways_on() {
+      <button type="button" aria-label="Add {stretch.title}" on.click={on.add(stretch)}>
+        <Icon name={icons.plus}/>
+        <span>
+          "{stretch.title} to {stretch.other_end(@end).title}"
+          <small>
+            "{distance_text(stretch.meters)}, {stretch.climb(@end)} m up · {stretch.holding.title}"
+          </small>
+        </span>
+      </button>
+    }
+  </div>
+}
