@@ -1,8 +1,14 @@
 // Who may see and do what. Queries and mutations get their rows from these functions, and don't
 // test the user themselves.
 import calls
+import time { Date }
 import server/backend { User }
+import server/private_rows
 import ../share/holdings { Holding }
+import ../share/permission { Crossing, crossing_of }
+import ../share/status { Status }
+import ../share/terrain { Stretch }
+import ./requests { Outlook }
 import ./roles
 import ./state { State }
 import ./walk { Walk }
@@ -27,4 +33,61 @@ pub fn walk(db: State, user: User, id: Str) -> Walk {
 
 pub fn walks_led(db: State, user: User) -> List<(Text, Walk)> {
   db.walks.all_with_key(it => it.leader, user.id).to_list()
+}
+
+// ## Single stretches, which are for their landholders
+
+// All that a landholder may learn of a walk.
+pub data HeldStretch { walk_id: Text, leader_id: Text, crossing: Crossing, outlook: Outlook }
+
+const no_such_request = "There's no such request for your land."
+
+pub fn held_stretch(db: State, user: User, id: Str, stretch: Stretch, today: Date) -> HeldStretch {
+  claim if succeeds {
+    result.crossing.ask.stretch == stretch and db.holders.row(stretch.holding.name) == user.id
+  }
+
+  if not db.is_holder(user.id, stretch.holding) { fail calls.not_found(no_such_request) }
+  saved = db.walks.get(id) else fail calls.not_found(no_such_request)
+  stretch_of(id, saved, stretch, today) else fail calls.not_found(no_such_request)
+}
+
+pub fn held_stretches(db: State, user: User, today: Date) -> List<HeldStretch> {
+  var found = List<HeldStretch>()
+  for stretch in Stretch.all {
+    if not db.is_holder(user.id, stretch.holding) { continue }
+    for row in db.walks.all_with_key(it => it.holding, stretch.holding.name) {
+      if stretch_of(row.key(), row.value(), stretch, today) is some(held) { found.push(held) }
+    }
+  }
+
+  found
+}
+
+// Once a stretch has left the route, its landholder learns nothing more of the walk.
+fn stretch_of(id: Str, saved: Walk, stretch: Stretch, today: Date) -> HeldStretch? {
+  (crossing, outlook) = if saved.crossing(stretch) is some(current) {
+    (current, outlook_of(saved.status(today)))
+  } else {
+    (try crossing_of(saved.dropped, stretch), Outlook.rerouted)
+  }
+
+  HeldStretch { walk_id: id, leader_id: saved.leader_id, crossing, outlook }
+}
+
+// A landholder isn't told whether their neighbors have declined, or have yet to answer.
+table outlook_of(status: Status) -> Outlook {
+  :asking or :blocked or :ready => :unconfirmed
+  :cleared                      => :going_ahead
+  :canceled                     => :canceled
+  :past                         => :past
+}
+
+// ## Gate notes
+
+pub fn own_gate_note(db: State, user: User, id: Str, stretch: Stretch) -> Text? {
+  claim if result is not none { db.gate_notes.row((id, stretch.name))?.owner == user.id }
+
+  stored = try db.gate_notes.get((id, stretch.name))
+  Text(try stored.read(private_rows.read_as(user.id)))
 }

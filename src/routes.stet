@@ -6,6 +6,7 @@ import ./account_mail
 import ./holders
 import ./people
 import ./planning
+import ./requests
 import ./reset
 import ./state { database }
 import ./walks
@@ -22,6 +23,7 @@ pub fn add(edit router: backend.Router) {
   holders.add_routes(edit router)
   people.add_routes(edit router)
   planning.add_routes(edit router)
+  requests.add_routes(edit router)
   reset.add_routes(edit router)
   walks.add_routes(edit router)
   backend.add_sign_out(edit router, database)

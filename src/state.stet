@@ -1,9 +1,11 @@
 // What the server saves, and the rules that it follows. Rows are held in memory, and each change is
 // synced to a log on disk before the reply is sent.
 import server/members
+import server/private_rows { Private }
 import server/saved_state
 import server/store
 import ../share/holdings { Holding }
+import ../share/terrain { Stretch }
 import ./calendar
 import ./roles
 import ./roles { Role }
@@ -14,20 +16,30 @@ import ./walk_rules
 pub type UserName = Text
   where not it.is_blank() and it.char_count() <= 100, "Enter a name of up to 100 characters."
 
+pub type GateNote = Text where it.char_count() <= 500, "Keep the note to 500 characters."
+
 pub type State {
   // By user id. Show these to others, and not email addresses.
   pub names: store.Table<Text, UserName> = store.Table(),
   // The id of whoever answers for a holding, by the holding's name.
   pub holders: store.Table<Text, Text> = store.Table(),
   pub walks: store.Table<Text, Walk, store.InMemory, WalkIndexes> = store.Table(),  // by id
+  // By the walk's id and the stretch's name. A note's owner is the landholder who wrote it.
+  pub gate_notes: store.Table<(Text, Text), Private<GateNote>> = store.Table(),
 }
 
 pub State is store.Tables
 
-pub data WalkIndexes { leader: store.Index<Text> }
+pub data WalkIndexes { leader: store.Index<Text>, holding: store.Index<Text> }
 
 pub WalkIndexes is store.Indexes<Text, Walk> {
-  fn add_keys(edit self, _id: Text, saved: Walk) { @leader.add(saved.leader_id) }
+  fn add_keys(edit self, _id: Text, saved: Walk) {
+    @leader.add(saved.leader_id)
+    asked = saved.crossings + saved.dropped
+    for holding in Holding.all {
+      if asked.any(it => it.ask.stretch.holding == holding) { @holding.add(holding.name) }
+    }
+  }
 }
 
 pub const database = saved_state.Database<State>.new()
@@ -50,7 +62,7 @@ pub State is saved_state.Stored {
   // This runs after every change, whichever mutation, job or sign-up made it. If a rule is broken,
   // nothing is saved.
   fn rules(before: State, after: State, edit tx: saved_state.Tx) {
-    State { names, holders, walks } = after
+    State { names, holders, walks, gate_notes } = after
     is_secretary = roles.is_secretary(tx.role)
 
     only_own_name = names.all_changes(before.names, (member_id, _, _) => member_id == tx.user_id)
@@ -95,6 +107,14 @@ pub State is saved_state.Stored {
     })
 
     tx.guard_rule("a walk that's canceled or over never changes", closed_stay_closed)
+
+    noted_by_holder = gate_notes.all_changes(before.gate_notes, (key, _, note) => {
+      Stretch.from_name(key.1) is some(stretch)
+        and before.is_holder(tx.user_id, stretch.holding)
+        and (note is not some(written) or written.owner == tx.user_id)
+    })
+
+    tx.guard_rule("only a stretch's landholder writes its gate note", noted_by_holder)
   }
 }
 

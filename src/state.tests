@@ -95,3 +95,10 @@ test "a walk that's canceled or over never changes" {
   expect not may_turn("lea", new_walk(), canceled, day: 14)
   expect not may_turn("lea", canceled, new_walk())
 }
+
+test "only a stretch's landholder writes its gate note" {
+  note = Private<GateNote>.new("gil", "Lift the latch.")
+  expect is_allowed("gil", db => db.gate_notes.put(("1", "coffin_road"), note))
+  expect not is_allowed("gil", db => db.gate_notes.put(("1", "larch_ride"), note))
+  expect not is_allowed(each("lea", "sue"), db => db.gate_notes.put(("1", "coffin_road"), note))
+}

@@ -1,0 +1,109 @@
+// Requests as landholders see and answer them. Everything here is about one stretch, and nothing
+// says where else the walk goes. Even its title might, so that's left out.
+import calls { Seen }
+import time { Date, TimeOfDay }
+import server/backend { Now, Tx, User }
+import server/private_rows { Private }
+import ../share/clock { minute_of }
+import ../share/permission { Answer, Crossing, Terms }
+import ../share/plan { Party }
+import ../share/terrain { Stretch }
+import ./access { HeldStretch }
+import ./account
+import ./calendar
+import ./state { State }
+
+pub type GateNote = state.GateNote
+pub type Reason = Text where it.char_count() <= 300, "Keep it to 300 characters."
+
+// What a landholder saw when they answered. The answer is refused if any of it has changed.
+pub data Request { walk_id: Text, crossing: Crossing }
+
+// Whether the group is coming.
+pub type Outlook = unconfirmed | going_ahead | rerouted | canceled | past
+
+pub data Listed { request: Request, leader: Text, outlook: Outlook, gate_note: Text }
+
+pub data Approval { from: TimeOfDay, until: TimeOfDay, max_party: Party, gate_note: GateNote }
+
+const days_listed_after = 30
+
+// The requests for the user's land, soonest first.
+export query inbox(user: User, db: State, now: Now) -> List<Listed> {
+  today = calendar.today(now)
+  recent = access.held_stretches(db, user, today).filter(held => {
+    time.days_between(held.crossing.ask.date, today) <= days_listed_after
+  })
+
+  recent
+    .sorted_by(held => (held.crossing.ask.date, held.crossing.ask.enters))
+    .map(held => listed(db, user, held))
+}
+
+export query one(user: User, db: State, now: Now, id: Text, stretch: Stretch) -> Listed {
+  listed(db, user, access.held_stretch(db, user, id, stretch, calendar.today(now)))
+}
+
+fn listed(db: State, user: User, held: HeldStretch) -> Listed {
+  Listed {
+    request: Request { walk_id: held.walk_id, crossing: held.crossing },
+    leader: account.name_of(db, held.leader_id),
+    outlook: held.outlook,
+    gate_note: access.own_gate_note(db, user, held.walk_id, held.crossing.ask.stretch) else "",
+  }
+}
+
+// Terms that don't fit the request are saved as an offer.
+export mutation approve(
+  user: User,
+  edit db: State,
+  edit tx: Tx,
+  seen: Seen<Request>,
+  approval: Approval,
+) {
+  current = answerable(db, user, seen, tx.now)
+  (from, until) = (minute_of(approval.from), minute_of(approval.until))
+  if until <= from {
+    fail calls.invalid("The hours have to end after they begin.", field: "until")
+  }
+
+  ask = current.crossing.ask
+  terms = Terms { date: ask.date, from, until, max_party: approval.max_party }
+  record(edit db, current, terms.answer_to(ask))
+  db.gate_notes.put((current.walk_id, ask.stretch.name), Private(user.id, approval.gate_note))
+}
+
+export mutation decline(
+  user: User,
+  edit db: State,
+  edit tx: Tx,
+  seen: Seen<Request>,
+  reason: Reason,
+) {
+  current = answerable(db, user, seen, tx.now)
+  record(edit db, current, :declined(reason.trim()))
+  db.gate_notes.remove((current.walk_id, current.crossing.ask.stretch.name))
+}
+
+// Returns the request as it's saved, if it's still open and is the one that the landholder saw.
+fn answerable(db: State, user: User, seen: Seen<Request>, now: Moment) -> Request {
+  (id, stretch) = (seen.value.walk_id, seen.value.crossing.ask.stretch)
+  held = access.held_stretch(db, user, id, stretch, calendar.today(now))
+  if why_closed(held.outlook) is some(reason) { fail calls.invalid(reason) }
+  current = Request { walk_id: id, crossing: held.crossing }
+  seen.check_unchanged(current)
+  current
+}
+
+table why_closed(outlook: Outlook) -> Str? {
+  :unconfirmed or :going_ahead => none
+  :rerouted                    => "The route no longer crosses this stretch, so it needs no answer."
+  :canceled                    => "This walk has been canceled, so it needs no answer."
+  :past                        => "The day of this walk has passed."
+}
+
+fn record(edit db: State, current: Request, answer: Answer) {
+  answered = Crossing { ask: current.crossing.ask, answer, revision: current.crossing.revision + 1 }
+  saved = db.walks.get(current.walk_id) else panic("the request came from this walk")
+  db.walks.put(current.walk_id, saved.with_answer(answered))
+}

@@ -1,0 +1,117 @@
+import server/scenarios { TestClient, anonymous, wait }
+import ../share/plan { at, larch_round }
+import ./account { joined, signed_in }
+import ./holders { landholder }
+import ./main { play }
+import ./planning { proposed }
+import ./walks { Details }
+
+// Lea has asked for the larch round. Gil holds its first and last stretches, and Bea the two
+// between.
+pub data Club { lea: TestClient, gil: TestClient, bea: TestClient, sue: TestClient, id: Text }
+
+pub fn Club.new() -> Club {
+  (lea, gil, bea) = (joined("lea"), landholder("Gil", [:low_garth]), landholder("Bea", [:birkrigg]))
+  id = proposed(lea)
+  Club { lea, gil, bea, sue: signed_in("admin"), id }
+}
+
+pub fn Club.walk(self) -> Details { @lea.send(Server.walks.details(@id)) }
+
+pub fn Club.holder(self, stretch: Stretch) -> TestClient {
+  if stretch.holding is :low_garth { @gil } else { @bea }
+}
+
+pub fn Club.request(self, stretch: Stretch) -> Seen<Request> {
+  Seen.of(@holder(stretch).send(Server.requests.one(@id, stretch)).request)
+}
+
+pub fn hours(from: Str, until: Str, max_party: Int = 15, gate_note: Str = "") -> Approval {
+  Approval { from: at(from), until: at(until), max_party, gate_note }
+}
+
+pub fn Club.approve(self, stretch: Stretch, approval: Approval) {
+  @holder(stretch).send(Server.requests.approve(@request(stretch), approval))
+}
+
+pub fn Club.decline(self, stretch: Stretch, reason: Str) {
+  @holder(stretch).send(Server.requests.decline(@request(stretch), reason))
+}
+
+// These leave 76, 19, 88 and 34 minutes to spare.
+pub fn Club.approve_all(self) {
+  @approve(:coffin_road, hours("08:00", "11:00", gate_note: "The padlock is 4471."))
+  @approve(:larch_ride, hours("09:00", "10:30", max_party: 20))
+  @approve(:charcoal_track, hours("10:00", "12:00", max_party: 12, gate_note: "Lift the latch."))
+  @approve(:garth_meadows, hours("09:00", "11:30"))
+}
+
+test "a landholder is asked about their own stretches, and no others" with scenarios {
+  play(() => {
+    club = Club()
+    asked = club.gil.send(Server.requests.inbox()).map(it => it.request.crossing.ask.stretch)
+    expect asked == [:coffin_road, :garth_meadows]
+    expect club.gil.send(Server.requests.one(club.id, :larch_ride)) fails e and e.kind is :not_found
+    expect club.gil.send(Server.requests.one(club.id, :beck_side)) fails e and e.kind is :not_found
+    expect club.lea.send(Server.requests.inbox()).is_empty()
+  })
+}
+
+test "nobody else can answer for a landholder" with scenarios {
+  play(() => {
+    club = Club()
+    seen = club.request(:larch_ride)
+    for other in [club.lea, club.gil, club.sue] {
+      expect other.send(Server.requests.approve(seen, hours("08:00", "18:00"))) fails e
+        and e.kind is :not_found
+      expect other.send(Server.requests.decline(seen, "")) fails e and e.kind is :not_found
+    }
+
+    expect anonymous().send(Server.requests.decline(seen, "")) fails e and e.kind is :signed_out
+  })
+}
+
+test "a walk is ready once every stretch is approved, until one is taken back" with scenarios {
+  play(() => {
+    club = Club()
+    club.approve(:coffin_road, hours("09:00", "09:44", max_party: 12))
+    expect club.walk().gates[0].crossing.is_permitted() and club.walk().status is :asking
+    club.approve_all()
+    expect club.walk().status is :ready
+    club.decline(:larch_ride, "Felling")
+    expect club.walk().status is :blocked
+  })
+}
+
+test "terms that don't fit are only an offer, and backward hours are refused" with scenarios {
+  play(() => {
+    club = Club()
+    club.approve(:coffin_road, hours("09:01", "12:00"))
+    club.approve(:larch_ride, hours("08:00", "12:00", max_party: 11))
+    expect club.walk().gates[..2].all(gate => gate.crossing.answer is :offered(_))
+    expect club.approve(:coffin_road, hours("12:00", "08:00")) fails e
+      and e.message == "The hours have to end after they begin."
+  })
+}
+
+test "an answer that arrives late can't undo a newer one" with scenarios {
+  play(() => {
+    club = Club()
+    stale = club.request(:coffin_road)
+    club.decline(:coffin_road, "Silage")
+    expect club.gil.send(Server.requests.approve(stale, hours("08:00", "12:00"))) fails e
+      and e.code == "changed_elsewhere"
+  })
+}
+
+test "a request can't be answered after its day, and leaves the list a month later" with scenarios {
+  play(() => {
+    club = Club()
+    wait(13 * 24h)
+    expect club.approve(:coffin_road, hours("08:00", "12:00")) fails e
+      and e.message == "The day of this walk has passed."
+    expect club.gil.send(Server.requests.inbox()).all(it => it.outlook is :past)
+    wait(30 * 24h)
+    expect signed_in("Gil").send(Server.requests.inbox()).is_empty()
+  })
+}
