@@ -6,9 +6,8 @@ import server/backend { User }
 import server/private_rows
 import ../share/holdings { Holding }
 import ../share/permission { Crossing, crossing_of }
-import ../share/status { Status }
+import ../share/status { Outlook, Status }
 import ../share/terrain { Stretch }
-import ./requests { Outlook }
 import ./roles
 import ./state { State }
 import ./walk { Walk }

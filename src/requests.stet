@@ -7,6 +7,7 @@ import server/private_rows { Private }
 import ../share/clock { minute_of }
 import ../share/permission { Answer, Crossing, Terms }
 import ../share/plan { Party }
+import ../share/status { Outlook }
 import ../share/terrain { Stretch }
 import ./access { HeldStretch }
 import ./account
@@ -18,9 +19,6 @@ pub type Reason = Text where it.char_count() <= 300, "Keep it to 300 characters.
 
 // What a landholder saw when they answered. The answer is refused if any of it has changed.
 pub data Request { walk_id: Text, crossing: Crossing }
-
-// Whether the group is coming.
-pub type Outlook = unconfirmed | going_ahead | rerouted | canceled | past
 
 pub data Listed { request: Request, leader: Text, outlook: Outlook, gate_note: Text }
 

@@ -1,3 +1,4 @@
+import test_tabs { css }
 import server/scenarios { TestClient, anonymous, wait }
 import ../share/plan { at, larch_round }
 import ./account { joined, signed_in }
@@ -113,5 +114,55 @@ test "a request can't be answered after its day, and leaves the list a month lat
     expect club.gil.send(Server.requests.inbox()).all(it => it.outlook is :past)
     wait(30 * 24h)
     expect signed_in("Gil").send(Server.requests.inbox()).is_empty()
+  })
+}
+
+// ## Through the page
+
+test "a landholder approves with terms, which the leader sees at once" with scenarios, test_tabs {
+  play(() => {
+    club = Club()
+    (tab, leader) = (club.bea.open_tab("/"), club.lea.open_tab("/walks/{club.id}"))
+    expect tab.texts(css("[aria-label='Waiting for you'] h3"))
+      == ["Larch Ride, 09:44–10:11", "Charcoal Track, 10:11–10:32"]
+    tab.click("Larch Ride, 09:44–10:11")
+    expect tab.is_visible("May 12 walkers cross Larch Ride?") and tab.count(css(".route-line")) == 1
+    expect tab.is_visible("From Hanging Stone to Three Larches, over Birkrigg Wood.")
+    expect ["From", "Until", "Largest party"].map(it => tab.value(it)) == ["09:00", "11:30", "12"]
+    tab.type("Until", "11:00")
+    tab.type("Largest party", "14")
+    tab.type(css("[name=gate_note]"), "The padlock is 4471.")
+
+    // The bar runs from 07:00 to 13:00.
+    expect tab.attribute(css(".permitted"), "style") == "left: 33%; width: 33%;"
+    expect tab.attribute(css(".group"), "style") == "left: 45%; width: 8%;"
+    tab.click("Approve on these terms")
+    expect tab.texts(css("[aria-label=Answered] .badge")) == ["Approved"]
+    expect scenarios.becomes_true(
+      15s,
+      () => leader.is_visible("Permitted 09:00–11:00, up to 14 walkers."),
+    )
+    expect leader.texts(css(".legs .badge")) == ["Waiting", "Approved", "Waiting", "Waiting"]
+    expect leader.has_text(css(".verdict"), "Permission for 1 of 4 stretches.")
+    expect leader.texts(css(".line-success text")) == ["2"]
+
+    tab.click("Larch Ride, 09:44–10:11")
+    expect tab.value(css("[name=gate_note]")) == "The padlock is 4471."
+      and tab.value("Until") == "11:00"
+  })
+}
+
+test "a landholder is warned that terms don't fit, and can decline" with scenarios, test_tabs {
+  play(() => {
+    club = Club()
+    tab = club.gil.open_tab("/land/{club.id}/coffin_road")
+    tab.type("Largest party", "8")
+    expect tab.has_text(css(".fit"), "12 walkers, but the limit is 8. So this goes to the leader")
+    tab.click("No, not this time")
+    tab.type(css("[name=reason]"), "The bull is out.")
+    tab.click("Decline")
+
+    leader = club.lea.open_tab("/walks/{club.id}")
+    expect leader.is_visible("Needs a change") and leader.is_visible("“The bull is out.”")
   })
 }

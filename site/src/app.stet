@@ -5,9 +5,11 @@ import ./layout { Porch }
 import ./account_screen
 import ./holders_screen
 import ./home_screen
+import ./land_screen
 import ./my_walks_screen
 import ./people_screen
 import ./plan_screen
+import ./request_screen
 import ./reset_screens
 import ./walk_screen
 import ./sign_in { SignInForm }

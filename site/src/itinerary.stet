@@ -3,7 +3,7 @@ import ../../share/clock { duration_text, span_text }
 import ../../share/permission { Crossing }
 import ../../share/wording { breach_text, standing, terms_text }
 import ../../src/walks { Details, Gate }
-import ./walk_parts { HoursBar }
+import ./walk_parts { AnswerBadge, HoursBar }
 
 pub view Itinerary(walk: Details) {
   <ol class="legs" aria-label="Stretches">
@@ -17,14 +17,13 @@ pub view Itinerary(walk: Details) {
 
 view LegRow(gate: Gate, number: Int, rest: Int) {
   ask = gate.crossing.ask
-  (label, tone) = standing(gate.crossing.answer)
-  <li class="tone-{tone}">
+  <li class="tone-{standing(gate.crossing.answer).1}">
     <span class="leg-number">"{number}"</span>
     <div>
       <div class="row">
         <h3>{ask.stretch.title}</h3>
         <time>{span_text(ask.enters, ask.leaves)}</time>
-        <span class="badge end {tone}">{label}</span>
+        <AnswerBadge answer={gate.crossing.answer}/>
       </div>
       <p class="muted">
         "To {ask.to().title}, over {ask.stretch.holding.title}"

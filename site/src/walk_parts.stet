@@ -1,12 +1,17 @@
 // Small pieces that several screens draw.
 import time { Date }
 import ../../share/clock { clock_text, duration_text, minute_of, minutes_in_day, span_text }
-import ../../share/permission { Terms }
+import ../../share/permission { Answer, Terms }
 import ../../share/plan { Ask, Plan }
 import ../../share/status { Status }
-import ../../share/wording { distance_text }
+import ../../share/wording { distance_text, standing }
 
 pub view StatusBadge(status: Status) {<span class="badge {status.tone}">{status.title}</span>}
+
+pub view AnswerBadge(answer: Answer) {
+  (label, tone) = standing(answer)
+  <span class="badge end {tone}">{label}</span>
+}
 
 // A leaf from a calendar. The row that it's in gives the day in words too.
 pub view DayLeaf(date: Date) {

@@ -1,0 +1,65 @@
+// A landholder's requests.
+import locale
+import ../../share/clock { span_text }
+import ../../share/wording { day_text, party_text }
+import ../../src/account
+import ../../src/requests { Listed }
+import ./layout { Shell }
+import ./walk_parts { AnswerBadge, DayLeaf }
+
+view LandScreen() at "/land" in Shell {
+  live me = await Server.account.me()
+  live inbox = await Server.requests.inbox()
+  live current = @inbox.filter(it => it.outlook.is_open())
+  live waiting = @current.filter(it => it.request.crossing.is_open())
+  live answered = @current.filter(it => not it.request.crossing.is_open())
+  live closed = @inbox.filter(it => not it.outlook.is_open()).reversed()
+
+  <title>"My land"</title>
+  <hgroup>
+    <h1>"Requests to cross your land"</h1>
+    <p>
+      if @me.holdings.is_empty() {
+        "You don't answer for any holding. The walks secretary can name you for one."
+      } else {
+        "You answer for {locale.list(@me.holdings.map(holding => Text(holding.title)))}."
+      }
+    </p>
+  </hgroup>
+  if @waiting.is_empty() {
+    <p class="empty">"Nothing is waiting for your answer."</p>
+  }
+  <RequestList heading="Waiting for you" listed={@waiting}/>
+  <RequestList heading="Answered" listed={@answered}/>
+  <RequestList heading="Past, or no longer coming" listed={@closed}/>
+}
+
+view RequestList(heading: Str, listed: [Listed]) {
+  if listed.is_empty() { return }
+  <h2>{heading}</h2>
+  <ul class="tiles" aria-label={heading}>
+    for one in listed key (one.request.walk_id, one.request.crossing.ask.stretch) {
+      <RequestTile listed={one}/>
+    }
+  </ul>
+}
+
+view RequestTile(listed: Listed) {
+  crossing = listed.request.crossing
+  ask = crossing.ask
+  <li>
+    <DayLeaf date={ask.date}/>
+    <div>
+      <h3>
+        <a href="/land/{listed.request.walk_id}/{ask.stretch.name}">
+          "{ask.stretch.title}, {span_text(ask.enters, ask.leaves)}"
+        </a>
+      </h3>
+      <p class="muted">"{day_text(ask.date)} · {party_text(ask.party)}, led by {listed.leader}"</p>
+    </div>
+    if crossing.is_permitted() or not listed.outlook.is_open() {
+      <span class="outlook muted">{listed.outlook.title}</span>
+    }
+    if listed.outlook.is_open() { <AnswerBadge answer={crossing.answer}/> }
+  </li>
+}
