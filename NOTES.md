@@ -39,3 +39,4 @@
 - When a holding changes hands, the answers already given stand, and the new landholder can change them. They can't read their predecessor's gate notes.
 - A new walk can't start in the past, and a leader can have up to 20 walks ahead.
 - A request stays in its landholder's list for 30 days after its day.
+- A walk is cleared, and its gate notes can be read, until midnight on its day.

@@ -71,3 +71,9 @@ fieldset[name=code] { display: contents }
 .tiles > li > div { flex: 1 1 14rem; min-width: 0; overflow-wrap: anywhere }
 .tiles h3 a { color: inherit; text-decoration: none }
 .tiles h3 a::after { content: ""; position: absolute; inset: 0 }
+
+.gate-note {
+  display: flex; gap: 0.5rem; padding: 0.5rem 0.75rem; border-radius: var(--radius);
+  background: var(--muted); font-weight: 600; white-space: pre-line;
+}
+.gate-note svg { flex: none; margin-top: 0.2em }

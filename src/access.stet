@@ -2,7 +2,7 @@
 // test the user themselves.
 import calls
 import time { Date }
-import server/backend { User }
+import server/backend { Staff, User }
 import server/private_rows
 import ../share/holdings { Holding }
 import ../share/permission { Crossing, crossing_of }
@@ -33,6 +33,12 @@ pub fn walk(db: State, user: User, id: Str) -> Walk {
 pub fn walks_led(db: State, user: User) -> List<(Text, Walk)> {
   db.walks.all_with_key(it => it.leader, user.id).to_list()
 }
+
+pub fn any_walk(db: State, _secretary: Staff, id: Str) -> Walk {
+  db.walks.get(id) else fail calls.not_found(no_such_walk)
+}
+
+pub fn every_walk(db: State, _secretary: Staff) -> List<(Text, Walk)> { db.walks.all().to_list() }
 
 // ## Single stretches, which are for their landholders
 
@@ -89,4 +95,21 @@ pub fn own_gate_note(db: State, user: User, id: Str, stretch: Stretch) -> Text? 
 
   stored = try db.gate_notes.get((id, stretch.name))
   Text(try stored.read(private_rows.read_as(user.id)))
+}
+
+// A landholder's note as the leader gets it. It's none for anyone else, and until the release.
+pub fn released_gate_note(db: State, user: User, id: Str, stretch: Stretch, today: Date) -> Text? {
+  claim if result is not none {
+    db.walks.row(id) is some(led)
+      and led.leader_id == user.id
+      and led.stage == :released
+      and today <= led.plan.date
+      and led.crossing(stretch) is not none
+  }
+
+  saved = try db.walks.get(id)
+  is_due = leads(user, saved) and saved.status(today) is :cleared
+  if not is_due or saved.crossing(stretch) is none { return none }
+  stored = try db.gate_notes.get((id, stretch.name))
+  Text(try stored.read(private_rows.read_as(stored.owner)))
 }

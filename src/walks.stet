@@ -1,12 +1,14 @@
 // Walks as their leaders and the secretary see them.
+import calls { Seen }
 import time { Date }
-import server/backend { Now, User }
+import server/backend { Now, Tx, User }
 import ../share/permission { Crossing }
 import ../share/plan { Plan }
 import ../share/status { Status }
 import ./access
 import ./account
 import ./calendar
+import ./roles
 import ./state { State }
 import ./walk { Walk }
 
@@ -19,17 +21,22 @@ pub data Summary {
   permitted: Int,  // How many of its stretches have permission.
 }
 
-// `holder` is the landholder's name, or none if nobody answers for the holding.
-pub data Gate { crossing: Crossing, holder: Text? }
+// `holder` is the landholder's name, or none if nobody answers for the holding. `note` is none if
+// there's no gate note, or if the user may not read it.
+pub data Gate { crossing: Crossing, holder: Text?, note: Text? }
+
+// A walk as someone saw it when they decided about it.
+pub data Version { id: Text, revision: Int }
 
 pub data Details {
-  id: Text,
+  version: Version,
   title: Text,
   leader: Text,
   plan: Plan,
   status: Status,
   gates: List<Gate>,
   is_mine: Bool,
+  is_secretary: Bool,
 }
 
 // The walks that the user leads, by day.
@@ -38,19 +45,47 @@ export query mine(user: User, db: State, now: Now) -> List<Summary> {
 }
 
 export query details(user: User, db: State, now: Now, id: Text) -> Details {
-  saved = access.walk(db, user, id)
+  (saved, today) = (access.walk(db, user, id), calendar.today(now))
   Details {
-    id,
+    version: Version { id, revision: saved.revision },
     title: saved.title,
     leader: account.name_of(db, saved.leader_id),
     plan: saved.plan,
-    status: saved.status(calendar.today(now)),
-    gates: saved.crossings.map(crossing => Gate {
-      crossing,
-      holder: db.holder_of(crossing.ask.stretch.holding).map(holder => account.name_of(db, holder)),
-    }),
+    status: saved.status(today),
+    gates: saved.crossings.map(crossing => gate(db, user, id, crossing, today)),
     is_mine: access.leads(user, saved),
+    is_secretary: roles.is_secretary(user.role),
   }
+}
+
+fn gate(db: State, user: User, id: Str, crossing: Crossing, today: Date) -> Gate {
+  stretch = crossing.ask.stretch
+  note = access.released_gate_note(db, user, id, stretch, today) else ""
+  Gate {
+    crossing,
+    holder: db.holder_of(stretch.holding).map(holder_id => account.name_of(db, holder_id)),
+    note: if note.is_blank() { none } else { note },
+  }
+}
+
+// The secretary may cancel a walk too, since its leader may have left the club.
+export mutation cancel(user: User, edit db: State, edit tx: Tx, seen: Seen<Version>) {
+  saved = access.walk(db, user, seen.value.id)
+  check_open(saved, tx.now)
+  check_unchanged(seen, saved)
+  db.walks.put(seen.value.id, saved.with_stage(:canceled))
+}
+
+pub fn check_open(saved: Walk, now: Moment) {
+  match saved.status(calendar.today(now)) {
+    :canceled => fail calls.invalid("This walk has been canceled.")
+    :past => fail calls.invalid("The day of this walk has passed.")
+    else => {}
+  }
+}
+
+pub fn check_unchanged(seen: Seen<Version>, saved: Walk) {
+  seen.check_unchanged(Version { id: seen.value.id, revision: saved.revision })
 }
 
 pub fn summaries(db: State, found: [(Text, Walk)], today: Date) -> List<Summary> {

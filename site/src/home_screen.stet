@@ -7,7 +7,13 @@ view Home() at "/" in Shell {
   live me = await Server.account.me()
 
   task send_on {
-    if @me.holdings.is_empty() { router.replace("/walks") } else { router.replace("/land") }
+    if @me.is_secretary {
+      router.replace("/desk")
+    } else if @me.holdings.is_empty() {
+      router.replace("/walks")
+    } else {
+      router.replace("/land")
+    }
   }
 
   <title>"Permission to Cross"</title>

@@ -1,4 +1,5 @@
 // A walk's stretches in order, each with what its landholder has said.
+import icons { Icon }
 import ../../share/clock { duration_text, span_text }
 import ../../share/permission { Crossing }
 import ../../share/wording { breach_text, standing, terms_text }
@@ -33,6 +34,9 @@ view LegRow(gate: Gate, number: Int, rest: Int) {
         <p class="warning">"Nobody answers for this holding yet. The secretary can name someone."</p>
       }
       <AnswerText crossing={gate.crossing}/>
+      if gate.note is some(note) {
+        <p class="gate-note"><Icon name={icons.key_round}/><span>{note}</span></p>
+      }
       if rest > 0 {
         <p class="muted">"Then {duration_text(rest)} of rest at {ask.to().title}."</p>
       }

@@ -36,6 +36,9 @@ pub view Shell(children: view()) in Layout {
     <header>
       <a class="brand" href="/"><Icon name={icons.fence}/>"Permission to Cross"</a>
       <nav>
+        if @me.is_secretary {
+          <NavLink section="desk"><Icon name={icons.stamp}/>"Release desk"</NavLink>
+        }
         if not @me.holdings.is_empty() {
           <NavLink section="land"><Icon name={icons.tractor}/>"My land"</NavLink>
         }

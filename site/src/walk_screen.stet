@@ -4,6 +4,7 @@ import ../../src/walks { Details }
 import ./fell_map { FellMap, RouteLine }
 import ./itinerary { Itinerary }
 import ./layout { Shell }
+import ./walk_decisions { CancelButton, ReleaseButtons }
 import ./walk_parts { PlanFigures }
 
 view WalkScreen(id: Text) at "/walks/{id}" in Shell {
@@ -15,6 +16,7 @@ view WalkScreen(id: Text) at "/walks/{id}" in Shell {
       <h1>{@walk.title}</h1>
       <p>"{day_text(@walk.plan.date)} · {party_text(@walk.plan.party)} · led by {@walk.leader}"</p>
     </hgroup>
+    if not @walk.status.is_closed() { <CancelButton walk={@walk}/> }
   </header>
   <Verdict walk={@walk}/>
   <div class="beside-map">
@@ -34,6 +36,7 @@ view WalkScreen(id: Text) at "/walks/{id}" in Shell {
 view Verdict(walk: Details) {
   <div class="verdict tone-{walk.status.tone}">
     <div role="status"><h2>{walk.status.title}</h2><p>{explanation(walk)}</p></div>
+    <ReleaseButtons walk={walk}/>
   </div>
 }
 
