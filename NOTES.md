@@ -40,3 +40,4 @@
 - A new walk can't start in the past, and a leader can have up to 20 walks ahead.
 - A request stays in its landholder's list for 30 days after its day.
 - A walk is cleared, and its gate notes can be read, until midnight on its day.
+- A change is refused if it would reopen anything other than what the page showed its leader.

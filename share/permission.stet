@@ -1,7 +1,7 @@
 // What a landholder answers, and what a change of plan does to that answer. The server decides by
 // these functions, and the page calls the same ones to show a leader what a change would cost.
 import time { Date }
-import ./plan { Ask }
+import ./plan { Ask, Plan }
 import ./terrain { Stretch }
 
 // `from` and `until` are minutes since midnight. The gate note isn't here, since it's a secret.
@@ -106,4 +106,13 @@ pub fn effect_on(crossings: [Crossing], ask: Ask) -> Effect {
 // The stretches whose approvals would be reopened by a plan with these asks.
 pub fn lapsing(crossings: [Crossing], asks: [Ask]) -> List<Stretch> {
   asks.filter(ask => effect_on(crossings, ask) is :lapses).map(ask => ask.stretch)
+}
+
+// What a leader gives up by a change. The page sends back the one that it showed them, and the
+// server refuses the change if it would now cost anything else.
+pub data Cost { lapsing: List<Stretch>, reopens_release: Bool }
+
+pub fn Cost.new(current: Plan, crossings: [Crossing], is_released: Bool, wanted: Plan) -> Cost {
+  if wanted == current { return Cost { lapsing: [], reopens_release: false } }
+  Cost { lapsing: lapsing(crossings, wanted.asks()), reopens_release: is_released }
 }

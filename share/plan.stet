@@ -1,10 +1,11 @@
 // A leader's plan, and the timetable that follows from it.
 import time { Date, TimeOfDay }
-import ./clock { minute_of, minutes_in_day }
+import ./clock { minute_of, minutes_in_day, time_at }
 import ./terrain { Pace, Place, Stretch }
 
 pub type Party = Int where 1 <= it <= 99, "Enter a number of walkers from 1 to 99."
 pub type Rest = Int where 0 <= it <= 120, "A rest can be up to two hours long."
+pub type Delay = Int where 0 <= it < minutes_in_day
 
 // `rest` is the minutes spent at the stretch's far end, before the next leg.
 pub data Leg { stretch: Stretch, rest: Rest = 0 }
@@ -33,6 +34,11 @@ pub fn Plan.asks(self) -> List<Ask> {
 }
 
 pub fn Plan.finish(self) -> Int { @asks().last()?.leaves else minute_of(@start) }
+
+// Returns none if that start would be after midnight.
+pub fn Plan.delayed(self, minutes: Delay) -> Plan? {
+  Plan { ..self, start: try time_at(minute_of(@start) + minutes) }
+}
 
 // Returns why the plan can't be walked, in words for its leader, or none if it can.
 pub fn Plan.problem(self) -> Text? {

@@ -30,6 +30,12 @@ pub fn walk(db: State, user: User, id: Str) -> Walk {
   saved
 }
 
+pub fn walk_to_change(db: State, user: User, id: Str) -> Walk {
+  saved = walk(db, user, id)
+  if not leads(user, saved) { fail calls.forbidden("Only its leader can change a walk.") }
+  saved
+}
+
 pub fn walks_led(db: State, user: User) -> List<(Text, Walk)> {
   db.walks.all_with_key(it => it.leader, user.id).to_list()
 }

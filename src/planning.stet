@@ -1,12 +1,14 @@
 // What a leader does: asking for a walk, and changing it.
-import calls
+import calls { Edit, Seen }
 import server/backend { Tx, User }
 import ../share/clock { minute_of }
-import ../share/plan { Plan }
+import ../share/permission { Cost }
+import ../share/plan { Delay, Plan }
 import ./access
 import ./calendar
 import ./state { State }
 import ./walk { Walk }
+import ./walks
 
 pub type Title = walk.Title
 pub data Proposal { title: Title, plan: Plan }
@@ -16,12 +18,9 @@ const max_open_walks = 20
 
 // Returns the new walk's id.
 export mutation propose(user: User, edit db: State, edit tx: Tx, proposal: Proposal) -> Text {
-  check_plan(proposal.plan, tx.now)
-  (today, time_now) = calendar.local(tx.now)
-  if proposal.plan.date == today and minute_of(proposal.plan.start) < minute_of(time_now) {
-    fail calls.invalid("That start time has already passed.")
-  }
-
+  check_walkable(proposal.plan)
+  check_ahead(proposal.plan, tx.now)
+  today = calendar.today(tx.now)
   open = access.walks_led(db, user).count(((_, saved)) => not saved.status(today).is_closed())
   if open >= max_open_walks {
     fail calls.invalid("You can have up to {max_open_walks} walks ahead. Cancel one first.")
@@ -32,7 +31,61 @@ export mutation propose(user: User, edit db: State, edit tx: Tx, proposal: Propo
   id
 }
 
-fn check_plan(wanted: Plan, now: Moment) {
+// `accepted` is what the page told the leader that this would cost.
+export mutation change(
+  user: User,
+  edit db: State,
+  edit tx: Tx,
+  id: Text,
+  accepted: Cost,
+  proposal: Edit<Proposal>,
+) -> Proposal {
+  saved = access.walk_to_change(db, user, id)
+  walks.check_open(saved, tx.now)
+  wanted = proposal.over(Proposal { title: saved.title, plan: saved.plan })
+
+  // On the day itself, a leader may need to change a walk whose start has passed.
+  if wanted.plan.date != saved.plan.date { check_ahead(wanted.plan, tx.now) }
+  check_change(saved, wanted.plan, accepted)
+  changed = Walk { ..saved.with_plan(wanted.plan), title: wanted.title.trim() }
+  db.walks.put(id, changed)
+  Proposal { title: changed.title, plan: changed.plan }
+}
+
+export mutation start_late(
+  user: User,
+  edit db: State,
+  edit tx: Tx,
+  id: Text,
+  seen: Seen<Plan>,
+  delay: Delay,
+  accepted: Cost,
+) {
+  saved = access.walk_to_change(db, user, id)
+  walks.check_open(saved, tx.now)
+  seen.check_unchanged(saved.plan)
+  wanted = saved.plan.delayed(delay) else fail calls.invalid("That start would be after midnight.")
+  check_change(saved, wanted, accepted)
+  db.walks.put(id, saved.with_plan(wanted))
+}
+
+fn check_walkable(wanted: Plan) {
   if wanted.problem() is some(problem) { fail calls.invalid(problem) }
-  if wanted.date < calendar.today(now) { fail calls.invalid("That day has already passed.") }
+}
+
+fn check_ahead(wanted: Plan, now: Moment) {
+  (today, time_now) = calendar.local(now)
+  if wanted.date < today { fail calls.invalid("That day has already passed.") }
+  if wanted.date == today and minute_of(wanted.start) < minute_of(time_now) {
+    fail calls.invalid("That start time has already passed.")
+  }
+}
+
+fn check_change(saved: Walk, wanted: Plan, accepted: Cost) {
+  check_walkable(wanted)
+  if Cost(saved.plan, saved.crossings, saved.stage is :released, wanted) != accepted {
+    fail calls.invalid(
+      "Someone has just answered, which alters what this would reopen. Nothing was saved, so look again."
+    )
+  }
 }

@@ -1,9 +1,13 @@
+import tasks
 import test_tabs { css }
 import server/scenarios { TestClient, anonymous, kill, start }
+import ../share/terrain { Stretch }
 import ../share/plan { at, larch_round, march, route_from }
 import ./account { joined, signed_in }
+import ./desk { cleared_club, gate_notes, version }
 import ./holders { landholder }
 import ./main { play }
+import ./requests { Club, hours }
 import ./walks
 
 // Asks for a walk, and returns its id.
@@ -67,6 +71,155 @@ test "a walk is asked for once, even if it's sent again after a crash" with scen
     kill()
     start([])
     expect proposed(same_call) == id and lea.send(Server.walks.mine()).size == 1
+  })
+}
+
+// ## Changes
+
+pub fn costing(lapsing: List<Stretch>, reopens_release: Bool = false) -> Cost {
+  Cost { lapsing, reopens_release }
+}
+
+pub fn changing(
+  club: Club,
+  wanted: Plan,
+  cost: Cost,
+  title: Str = "Larch round",
+) -> calls.ExportCall<Proposal> {
+  shown = club.walk()
+  change =
+    Edit.of(Proposal { title: shown.title, plan: shown.plan }, Proposal { title, plan: wanted })
+  Server.planning.change(club.id, cost, change)
+}
+
+pub fn permitted(club: Club) -> List<Bool> {
+  club.walk().gates.map(it => it.crossing.is_permitted())
+}
+
+test "a change reopens the release, and exactly the approvals that it breaks" with scenarios {
+  play(() => {
+    club = cleared_club()
+    (wanted, lapsing, expected): (Plan, List<Stretch>, List<Bool>) = each(
+      (Plan { ..larch_round(), start: at("09:19") }, [], [true, true, true, true]),
+      (Plan { ..larch_round(), start: at("09:20") }, [:larch_ride], [true, false, true, true]),
+      (Plan { ..larch_round(), start: at("08:45") }, [:charcoal_track], [true, true, false, true]),
+      (
+        Plan { ..larch_round(), party: 16 },
+        [:coffin_road, :charcoal_track, :garth_meadows],
+        [false, true, false, false],
+      ),
+    )
+
+    _ = club.lea.send(changing(club, wanted, costing(lapsing, reopens_release: true)))
+    expect permitted(club) == expected
+    expect club.walk().status != :cleared and gate_notes(club.walk()).is_empty()
+  })
+}
+
+test "a new name reopens nothing, and a new day reopens everything" with scenarios {
+  play(() => {
+    club = cleared_club()
+    _ = club.lea.send(changing(club, larch_round(), costing([]), title: "Larches"))
+    expect club.walk().status is :cleared and club.walk().title == "Larches"
+    all = larch_round().route.legs.map(leg => leg.stretch)
+    _ = club.lea.send(
+      changing(club, Plan { ..larch_round(), date: march(20) }, costing(all, reopens_release: true))
+    )
+    expect permitted(club) == [false, false, false, false]
+  })
+}
+
+test "an answer is refused if its own stretch's request has changed, and only then" with scenarios {
+  play(() => {
+    club = Club()
+    (first, third, last) =
+      (club.request(:coffin_road), club.request(:charcoal_track), club.request(:garth_meadows))
+    var wanted = larch_round()
+    wanted.route.legs[1].rest = 30
+    wanted.route.legs[3].stretch = :beck_side
+    _ = club.lea.send(changing(club, wanted, costing([])))
+
+    all_day = hours("06:00", "20:00")
+    club.gil.send(Server.requests.approve(first, all_day))
+    expect club.bea.send(Server.requests.approve(third, all_day)) fails e
+      and e.code == "changed_elsewhere"
+    expect club.bea.send(Server.requests.decline(third, "")) fails e
+      and e.code == "changed_elsewhere"
+    expect club.gil.send(Server.requests.approve(last, all_day)) fails e
+      and e.message == "The route no longer crosses this stretch, so it needs no answer."
+
+    // The old requests stay outdated, even once the plan is as it was.
+    _ = club.lea.send(changing(club, larch_round(), costing([])))
+    expect club.bea.send(Server.requests.approve(third, all_day)) fails e
+      and e.code == "changed_elsewhere"
+    expect club.gil.send(Server.requests.approve(last, all_day)) fails e
+      and e.code == "changed_elsewhere"
+  })
+}
+
+test "a change is refused if it would cost more than the leader was shown" with scenarios {
+  play(() => {
+    club = Club()
+    club.approve_all()
+    late = Server.planning.start_late(club.id, Seen.of(larch_round()), 15, costing([]))
+    if each(true, false) {
+      club.approve(:coffin_road, hours("09:00", "09:50"))
+    } else {
+      club.sue.send(Server.desk.release(version(club)))
+    }
+
+    expect club.lea.send(late) fails e and e.message.contains("Someone has just answered")
+    expect club.walk().plan == larch_round()
+  })
+}
+
+test "a late start isn't applied twice, or past midnight" with scenarios {
+  play(() => {
+    club = Club()
+    seen = Seen.of(larch_round())
+    expect club.lea.send(Server.planning.start_late(club.id, seen, 14 * 60, costing([]))) fails e
+      and e.message == "The walk has to be over before midnight."
+    expect club.lea.send(Server.planning.start_late(club.id, seen, 15 * 60, costing([]))) fails e
+      and e.message == "That start would be after midnight."
+    late = Server.planning.start_late(club.id, seen, 30, costing([]))
+    club.lea.send(late)
+    expect club.lea.send(late) fails e and e.code == "changed_elsewhere"
+    expect club.walk().plan.start == at("09:30")
+  })
+}
+
+test "only the leader changes a walk, and only while it's open" with scenarios {
+  play(() => {
+    club = Club()
+    change = changing(club, Plan { ..larch_round(), party: 5 }, costing([]))
+    late = Server.planning.start_late(club.id, Seen.of(larch_round()), 15, costing([]))
+    expect club.sue.send(change) fails e and e.message == "Only its leader can change a walk."
+    expect club.sue.send(late) fails e and e.kind is :forbidden
+    expect club.gil.send(change) fails e and e.kind is :not_found
+    this_morning = Plan { ..larch_round(), date: march(1), start: at("07:00") }
+    expect club.lea.send(changing(club, this_morning, costing([]))) fails e
+      and e.message == "That start time has already passed."
+    club.lea.send(Server.walks.cancel(version(club)))
+    expect club.lea.send(change) fails e and e.message == "This walk has been canceled."
+    expect club.lea.send(late) fails e and e.message == "This walk has been canceled."
+  })
+}
+
+test "of an approval and a change that race, just one is saved" with scenarios {
+  play(() => {
+    club = Club()
+    approval = Server.requests.approve(club.request(:coffin_road), hours("09:00", "10:00"))
+    change = changing(club, Plan { ..larch_round(), start: at("14:00") }, costing([]))
+    simulate(only: [], () => {
+      replies = tasks.map_index(2, i => if i == 0 {
+        club.gil.post_call(approval)
+      } else {
+        club.lea.post_call(change)
+      })
+
+      expect replies.count(reply => reply.status() < 300) == 1
+      expect permitted(club)[0] == (club.walk().plan == larch_round())
+    })
   })
 }
 

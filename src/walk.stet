@@ -11,7 +11,8 @@ pub type Title = Text
 pub type Stage = asking | released | canceled
 
 // `crossings` are in the route's order. `dropped` has the stretches that have left the route, so
-// that their landholders can see that nobody is coming. `revision` goes up with every change.
+// that their landholders can see that nobody is coming. `revision` goes up with every change
+// but a new title.
 pub data Walk {
   leader_id: Text,
   title: Title,
