@@ -1,0 +1,64 @@
+// Finds a way around one stretch of a route.
+import ./plan { Leg, Route }
+import ./terrain { Pace, Place, Stretch }
+
+// `via` is the part of `route` that's new.
+pub data Detour { route: Route, via: List<Stretch>, extra_minutes: Int }
+
+// Returns the detour around this leg that gives up the fewest of the route's stretches, since they
+// may have permission already, and of those the quickest. It adds no stretch that's in `closed`.
+pub fn around(route: Route, index: Size, pace: Pace, closed: [Stretch] = []) -> Detour? {
+  require index < route.legs.size
+
+  barred = closed + [route.legs[index].stretch]
+  for count in 1..=route.legs.size {
+    var found = List<Detour>()
+    for first in max(0, index + 1 - count)..=min(index, route.legs.size - count) {
+      if replacing(route, first, first + count, pace, barred) is some(detour) { found.push(detour) }
+    }
+
+    if found.min_by(detour => detour.extra_minutes) is some(best) { return best }
+  }
+
+  none
+}
+
+// Replaces the legs from `first` up to `end`. A rest at the place where it rejoins is kept.
+fn replacing(route: Route, first: Size, end: Size, pace: Pace, barred: [Stretch]) -> Detour? {
+  (head, tail, places) = (route.legs[..first], route.legs[end..], route.places())
+  kept = (head + tail).map(leg => leg.stretch)
+  path = try quickest(places[first], places[end], pace, barred + kept)
+  if path.stretches.is_empty() { return none }
+
+  var legs = path.stretches.map(stretch => Leg { stretch })
+  legs[legs.size - 1].rest = route.legs[end - 1].rest
+  var replaced_minutes = 0
+  for i in first..end {
+    replaced_minutes += route.legs[i].stretch.minutes(places[i], pace)
+  }
+
+  Detour {
+    route: Route { trailhead: route.trailhead, legs: head + legs + tail },
+    via: path.stretches,
+    extra_minutes: path.minutes - replaced_minutes,
+  }
+}
+
+data Path { end: Place, stretches: List<Stretch> = [], minutes: Int = 0 }
+
+// Dijkstra's search.
+fn quickest(from: Place, to: Place, pace: Pace, barred: [Stretch]) -> Path? {
+  var frontier: List<Path> = [Path { end: from }], settled = Set<Place>()
+  loop {
+    path = copy try frontier.min_by(it => it.minutes)
+    if path.end == to { return path }
+    settled.add(path.end)
+    frontier.retain(it => it.end != path.end)
+    for stretch in Stretch.all {
+      next = stretch.other_end(path.end)
+      if not stretch.touches(path.end) or barred.has(stretch) or settled.has(next) { continue }
+      minutes = path.minutes + stretch.minutes(path.end, pace)
+      frontier.push(Path { end: next, stretches: path.stretches + [stretch], minutes })
+    }
+  }
+}

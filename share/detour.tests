@@ -1,0 +1,45 @@
+import ./plan { larch_round, route_from }
+
+test "a detour takes the quickest way between the stretch's ends, and keeps the rest there" {
+  var route = larch_round().route
+  route.legs[1].rest = 30
+  detour = around(route, 1, :steady) else never
+  expect detour.via == [:peat_road, :tarn_gill]
+  expect detour.extra_minutes == 44 + 21 - 27
+  expect detour.route.legs.map(leg => leg.rest) == [0, 0, 30, 0, 0]
+}
+
+test "a detour gives up a neighboring stretch if it has to" {
+  route = route_from(:quarry_foot, [:keepers_track, :grouse_butts, :shepherds_rake, :drove_lane])
+  expect around(route, 1, :steady)?.via == [:miners_incline, :raven_edge]
+}
+
+test "a detour adds no stretch that's closed" {
+  route = route_from(:skel_bridge, [:lambing_fields, :tramway])
+  expect around(route, 1, :steady)?.via == [:limestone_stair, :miners_incline]
+  expect around(route, 1, :steady, closed: [:miners_incline, :keepers_track]) is none
+}
+
+test "there's no way around the start of a round from a trailhead that has two stretches" {
+  expect around(larch_round().route, 0, :steady) is none
+}
+
+test "a detour can be walked, avoids its stretch, and ends where the route did" (
+  turns: List<u8>,
+  choice: u8,
+  pace: Pace,
+) {
+  var route = Route { trailhead: :skel_bridge }
+  for turn in [choice] + turns {
+    ways = route.ways_on()
+    if not ways.is_empty() { route.legs.push(Leg { stretch: ways[turn % ways.size] }) }
+  }
+
+  index = choice % route.legs.size
+  detour = around(route, index, pace) else return
+  expect not detour.route.has(route.legs[index].stretch)
+  expect detour.route.end() == route.end() and detour.route.problem() == route.problem()
+  before = plan.Plan { ..larch_round(), pace, route }
+  expect plan.Plan { ..before, route: detour.route }.finish()
+    == before.finish() + detour.extra_minutes
+}
