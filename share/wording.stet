@@ -3,6 +3,7 @@ import time { Date }
 import ./clock { clock_text, span_text }
 import ./permission { Answer, Terms }
 import ./plan { Ask }
+import ./terrain { Stretch }
 
 const weekdays: [Str] = [
   "Monday", "Tuesday", "Wednesday", "Thursday", "Friday", "Saturday", "Sunday",
@@ -15,6 +16,12 @@ pub fn day_text(date: Date) -> Text {
 pub fn distance_text(meters: Int) -> Text { "{(F64(meters) / 1000.0).to_fixed(1)} km" }
 
 pub fn party_text(party: Int) -> Text { party.with_noun("walker", "walkers") }
+
+pub fn stretches_text(stretches: [Stretch]) -> Text {
+  last = stretches.last() else return ""
+  others = stretches[..stretches.size - 1].map(stretch => Text(stretch.title))
+  if others.is_empty() { last.title } else { "{others.join(", ")} and {last.title}" }
+}
 
 pub fn terms_text(terms: Terms) -> Text {
   "{span_text(terms.from, terms.until)}, up to {party_text(terms.max_party)}"
@@ -43,3 +50,4 @@ pub table standing(answer: Answer) -> (Str, Literal) {
 
 expect day_text(Date.of(2027, 3, 14) else never) == "Sunday 14 March 2027"
 expect distance_text(6400) == "6.4 km"
+expect stretches_text([:tramway, :peat_road, :tarn_gill]) == "Old Tramway, Peat Road and Tarn Gill"

@@ -77,3 +77,4 @@ fieldset[name=code] { display: contents }
   background: var(--muted); font-weight: 600; white-space: pre-line;
 }
 .gate-note svg { flex: none; margin-top: 0.2em }
+.detour { justify-self: start; height: auto; padding-block: 0.4rem; text-align: start; white-space: normal }

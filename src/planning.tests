@@ -275,3 +275,60 @@ test "a walk is asked for once, whatever the network does" with scenarios, test_
     expect lea.send(Server.walks.mine()).size == 1 and tab.is_visible("Awaiting landholders")
   })
 }
+
+test "a leader takes a detour, having seen which approvals it would cost"
+    with scenarios, test_tabs {
+  play(() => {
+    club = Club()
+    club.approve_all()
+    club.decline(:larch_ride, "Felling")
+    tab = club.lea.open_tab("/walks/{club.id}")
+    tab.click("Change the plan")
+    tab.click("Go round by Peat Road and Tarn Gill (38 min longer)")
+    expect tab.texts(css(".legs .badge"))
+      == ["Approval stands", "To be answered", "To be answered", "Approval stands", "Would lapse"]
+    expect tab.texts(css(".obstacle")) == ["Off at 11:34, but it closes at 11:30."]
+    expect tab.texts(css(".line-danger text")) == ["5"]
+    expect tab.texts(css(".cost"))
+      == ["Permission would lapse for Garth Meadows, and have to be given again."]
+    tab.click("Save the change")
+    expect tab.texts(css(".legs .badge"))
+      == ["Approved", "Waiting", "Waiting", "Approved", "Reopened"]
+
+    expect club.gil.open_tab("/land").texts(css("[aria-label='Waiting for you'] h3"))
+      == ["Garth Meadows, 11:10–11:34"]
+    expect club.bea.open_tab("/land").is_visible("The route no longer comes this way")
+  })
+}
+
+test "a leader fits the plan to an offer, which makes it an approval" with scenarios, test_tabs {
+  play(() => {
+    club = Club()
+    club.approve_all()
+    club.approve(:larch_ride, hours("09:00", "12:00", max_party: 8))
+    tab = club.lea.open_tab("/walks/{club.id}")
+    expect tab.is_visible(
+      "Would permit 09:00–12:00, up to 8 walkers. 12 walkers, but the limit is 8."
+    )
+    tab.click("Change the plan")
+    tab.type("Walkers", "8")
+    expect tab.texts(css(".legs .badge"))[1] == "Fits the offer"
+    tab.click("Save the change")
+    expect tab.is_visible("Awaiting release")
+  })
+}
+
+test "a landholder whose form was open during a change is stopped, and shown the new request"
+    with scenarios, test_tabs {
+  play(() => {
+    club = Club()
+    tab = club.gil.open_tab("/land/{club.id}/coffin_road")
+    _ = club.lea.send(changing(club, Plan { ..larch_round(), date: march(20) }, costing([])))
+    scenarios.wait(each(0s, 20s))
+    tab.click("Approve on these terms")
+    expect tab.has_text(css("body"), "changed since") and not permitted(club)[0]
+    expect tab.has_text(css("hgroup"), "Saturday 20 March 2027")
+    tab.click("Approve on these terms")
+    expect permitted(club)[0]
+  })
+}

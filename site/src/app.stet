@@ -3,6 +3,7 @@ import calls { CallError }
 import site
 import ./layout { Porch }
 import ./account_screen
+import ./change_screen
 import ./desk_screen
 import ./holders_screen
 import ./home_screen

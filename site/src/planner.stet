@@ -1,16 +1,19 @@
 // The fields and the map with which a leader puts a plan together.
 import editing { Draft }
+import ../../share/permission { Crossing }
 import ../../share/plan { Leg, Route }
 import ../../share/terrain { Pace, Place, Stretch }
 import ../../src/planning { Proposal }
 import ./fell_map { FellMap, RouteLine, WayOn }
+import ./leg_prospects { tone_of }
 import ./route_editor { RouteEditor }
 import ./walk_parts { PlanFigures }
 
-// Its children go at the end of the form.
-pub view Planner(edit draft: Draft<Proposal>, children: view()) {
+// `crossings` are the answers so far, for a walk that's being changed. Its children go at the end.
+pub view Planner(edit draft: Draft<Proposal>, crossings: [Crossing] = [], children: view()) {
   live route = @draft.plan.route.value() else Route { trailhead: :aldby }
   live plan = @draft.plan.value()  // This is none while a field is blank or wrong.
+  live asks = @plan?.asks() else []
 
   fn add(stretch: Stretch) {
     @draft.plan.route.set(Route { ..@route, legs: @route.legs + [Leg { stretch }] })
@@ -30,6 +33,7 @@ pub view Planner(edit draft: Draft<Proposal>, children: view()) {
       <RouteEditor
         route={@route}
         plan={@plan}
+        crossings={crossings}
         on.add={add(value)}
         on.change={@draft.plan.route.set(value)}
       />
@@ -39,7 +43,7 @@ pub view Planner(edit draft: Draft<Proposal>, children: view()) {
       <FellMap label="Your route">
         for stretch in @route.ways_on() { <WayOn stretch={stretch} on.choose={add(stretch)}/> }
         for i, leg in @route.legs key leg.stretch {
-          <RouteLine stretch={leg.stretch} mark="{i + 1}" tone="neutral"/>
+          <RouteLine stretch={leg.stretch} mark="{i + 1}" tone={tone_of(crossings, @asks.get(i))}/>
         }
       </FellMap>
       if @plan is some(plan) { <PlanFigures plan={plan}/> }

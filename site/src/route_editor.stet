@@ -1,25 +1,25 @@
 // The legs of a route that's being planned, and the ways to go on from its end.
 import icons { Icon }
 import ../../share/clock { duration_text, span_text }
-import ../../share/plan { Ask, Plan, Rest, Route }
+import ../../share/permission { Crossing, effect_on }
+import ../../share/plan { Plan, Rest, Route }
 import ../../share/terrain { Stretch }
 import ../../share/wording { distance_text }
+import ./leg_prospects { Obstacle, prospect, tone_of }
 
 const rests: [Rest] = [0, 10, 15, 20, 30, 45, 60, 90, 120]
 
 // Without a plan, the legs are drawn without their times.
-pub view RouteEditor(route: Route, plan: Plan?, on.add: Stretch, on.change: Route) {
-  live asks = plan?.asks() else []
-
+pub view RouteEditor(route: Route, plan: Plan?, crossings: [Crossing], on.add: Stretch, on.change: Route) {
   <ol class="legs" aria-label="Route">
     for i, leg in route.legs key leg.stretch {
-      <LegEditor route={route} index={i} ask={@asks.get(i)} on.change={on.change(value)}/>
+      <LegEditor route={route} index={i} plan={plan} crossings={crossings} on.change={on.change(value)}/>
     }
   </ol>
   <WaysOn route={route} on.add={on.add(value)}/>
 }
 
-view LegEditor(route: Route, index: Size, ask: Ask?, on.change: Route) {
+view LegEditor(route: Route, index: Size, plan: Plan?, crossings: [Crossing], on.change: Route) {
   fn set_rest(rest: Rest) {
     var changed = copy route
     changed.legs[index].rest = rest
@@ -29,14 +29,22 @@ view LegEditor(route: Route, index: Size, ask: Ask?, on.change: Route) {
   leg = route.legs.get(index) else return
   (stretch, to) = (leg.stretch, route.places()[index + 1])
   is_last = index + 1 == route.legs.size
-  <li class="tone-neutral">
+  ask = (plan?.asks() else []).get(index)
+  <li class="tone-{tone_of(crossings, ask)}">
     <span class="leg-number">"{index + 1}"</span>
     <div>
       <div class="row">
         <h3>{stretch.title}</h3>
-        if ask is some(timed) { <time>{span_text(timed.enters, timed.leaves)}</time> }
+        if ask is some(timed) {
+          <time>{span_text(timed.enters, timed.leaves)}</time>
+          (label, tone) = prospect(effect_on(crossings, timed))
+          if not crossings.is_empty() { <span class="badge end {tone}">{label}</span> }
+        }
       </div>
       <p class="muted">"To {to.title}, over {stretch.holding.title}"</p>
+      if plan is some(whole) {
+        <Obstacle plan={whole} index={index} crossings={crossings} on.divert={on.change(value)}/>
+      }
       <div class="row">
         if not is_last {
           <select class="rest" aria-label="Rest after {stretch.title}" value={leg.rest} on.change={set_rest(value)}>

@@ -16,7 +16,16 @@ view WalkScreen(id: Text) at "/walks/{id}" in Shell {
       <h1>{@walk.title}</h1>
       <p>"{day_text(@walk.plan.date)} · {party_text(@walk.plan.party)} · led by {@walk.leader}"</p>
     </hgroup>
-    if not @walk.status.is_closed() { <CancelButton walk={@walk}/> }
+    if not @walk.status.is_closed() {
+      <div class="row">
+        <CancelButton walk={@walk}/>
+        if @walk.is_mine {
+          <a class="button" class.primary={@walk.status is :blocked} href="/walks/{id}/change">
+            "Change the plan"
+          </a>
+        }
+      </div>
+    }
   </header>
   <Verdict walk={@walk}/>
   <div class="beside-map">
@@ -45,7 +54,7 @@ fn explanation(walk: Details) -> Text {
   so_far = "Permission for {permitted} of {walk.gates.size} stretches."
   match walk.status {
     :asking => "{so_far} The secretary can release the walk once it has them all."
-    :blocked => "{so_far} A landholder can't agree to the plan as it is."
+    :blocked => "{so_far} A landholder can't agree to the plan, so it needs other times or a detour."
     :ready => "Every landholder has agreed. It's with the walks secretary now."
     :cleared => "Every landholder has agreed, and the walks secretary has released it."
     :canceled => "The landholders can see that nobody is coming."

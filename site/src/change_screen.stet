@@ -1,0 +1,54 @@
+// Where a leader changes a walk, and sees what that would reopen before they save it.
+import editing { Draft }
+import router
+import ../../share/permission { Cost }
+import ../../src/planning { Proposal }
+import ../../src/walks { Details }
+import ./costs
+import ./layout { Shell }
+import ./planner { Planner }
+
+view ChangeScreen(id: Text) at "/walks/{id}/change" in Shell {
+  live walk = await Server.walks.details(id)
+
+  <title>"Change {@walk.title}"</title>
+  <hgroup>
+    <h1>"Change {@walk.title}"</h1>
+    <p>"An approval stands for as long as the plan keeps within its terms."</p>
+  </hgroup>
+  if not @walk.is_mine {
+    <p class="empty">"Only its leader can change a walk."</p>
+  } else if @walk.status.is_closed() {
+    <p class="empty">"{@walk.status.title}. This walk can't be changed."</p>
+  } else {
+    <ChangeForm id={id} walk={@walk}/>
+  }
+}
+
+view ChangeForm(id: Text, walk: Details) {
+  var draft = Draft.of(Proposal { title: walk.title, plan: walk.plan })
+  live wanted = @draft.plan.value() else walk.plan
+  live cost: Cost = costs.of(walk, @wanted)
+
+  <form
+    class="planner-form"
+    edits={edit @draft}
+    key={id}
+    on.submit={
+      await Server.planning.change(id, @cost, form)
+      router.push("/walks/{id}")
+    }
+  >
+    <Planner draft={edit @draft} crossings={costs.crossings(walk)}>
+      if @wanted != walk.plan {
+        <p class="cost alert" class.warning={not @cost.lapsing.is_empty() or @cost.reopens_release}>
+          {costs.text(@cost)}
+        </p>
+      }
+      <div class="row">
+        <button class="primary">"Save the change"</button>
+        <button type="button" on.click={router.push("/walks/{id}")}>"Leave it as it was"</button>
+      </div>
+    </Planner>
+  </form>
+}

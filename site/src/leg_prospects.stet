@@ -1,0 +1,48 @@
+// While a walk is being changed, these say what would become of each stretch's answer.
+import icons { Icon }
+import ../../share/clock { duration_text }
+import ../../share/detour
+import ../../share/permission { Crossing, Effect, crossing_of, effect_on }
+import ../../share/plan { Ask, Plan, Route }
+import ../../share/wording { breach_text, stretches_text }
+
+// An effect's name, and the tone that it's drawn in.
+pub table prospect(effect: Effect) -> (Str, Literal) {
+  :stands     => ("Approval stands", "success")
+  :gained     => ("Fits the offer", "success")
+  :lapses     => ("Would lapse", "danger")
+  :unresolved => ("No permission", "danger")
+  :asked      => ("To be answered", "neutral")
+}
+
+// A new walk has no crossings, and its legs are drawn plainly.
+pub fn tone_of(crossings: [Crossing], ask: Ask?) -> Literal {
+  if ask is some(timed) { prospect(effect_on(crossings, timed)).1 } else { "neutral" }
+}
+
+// Says what's in the way of this leg, if anything is, and offers a detour.
+pub view Obstacle(plan: Plan, index: Size, crossings: [Crossing], on.divert: Route) {
+  ask = plan.asks().get(index) else return
+  crossing = crossing_of(crossings, ask.stretch) else return
+  why = match crossing.answer {
+    :approved(terms) | :offered(terms) if not terms.covers(ask) => breach_text(terms, ask)
+    :declined(reason) => if reason.is_empty() { "Declined." } else { "Declined: “{reason}”" }
+    else => return
+  }
+
+  <p class="obstacle danger">{why}</p>
+  declined = crossings.filter(it => it.answer is :declined(_)).map(it => it.ask.stretch)
+  if detour.around(plan.route, index, plan.pace, closed: declined) is some(way) {
+    <button type="button" class="detour" on.click={on.divert(way.route)}>
+      <Icon name={icons.route}/>
+      "Go round by {stretches_text(way.via)} ({difference(way.extra_minutes)})"
+    </button>
+  } else {
+    <p class="muted">"There's no way round it that keeps this start and finish."</p>
+  }
+}
+
+fn difference(minutes: Int) -> Text {
+  if minutes == 0 { return "no longer" }
+  "{duration_text(minutes.abs())} {if minutes > 0 { "longer" } else { "shorter" }}"
+}
