@@ -108,6 +108,15 @@ pub fn lapsing(crossings: [Crossing], asks: [Ask]) -> List<Stretch> {
   asks.filter(ask => effect_on(crossings, ask) is :lapses).map(ask => ask.stretch)
 }
 
+// The longest delay to the start that every approval survives. It's none if there are no approvals.
+pub fn room_to_be_late(crossings: [Crossing]) -> Int? {
+  spare = crossings.filter_map(crossing => {
+    if crossing.answer is :approved(terms) { some(terms.until - crossing.ask.leaves) } else { none }
+  })
+
+  spare.min()
+}
+
 // What a leader gives up by a change. The page sends back the one that it showed them, and the
 // server refuses the change if it would now cost anything else.
 pub data Cost { lapsing: List<Stretch>, reopens_release: Bool }

@@ -1,10 +1,12 @@
 import test_tabs { css }
 import server/scenarios
-import ../share/plan { larch_round, march }
+import ../share/plan { at, larch_round, march }
 import ./account { joined }
+import ./desk { cleared_club }
 import ./holders { landholder }
 import ./main { play }
-import ./planning { proposed }
+import ./planning { permitted, proposed }
+import ./requests { Club, hours }
 
 test "a walk's screen has its timetable, its figures and its route on the map"
     with scenarios, test_tabs {
@@ -44,5 +46,92 @@ test "a leader's walks are listed by day, and apart once their day is over"
     later = lea.open_tab("/walks")
     expect later.texts(css("[aria-label=Ahead] h3")) == ["Larch round"]
     expect later.texts(css(".tiles .badge")) == ["Awaiting landholders", "Day has passed"]
+  })
+}
+
+// ## At the trailhead
+
+test "the gates have their times, their hours and their notes" with scenarios, test_tabs {
+  play(() => {
+    club = cleared_club()
+    tab = club.lea.open_tab("/walks/{club.id}")
+    tab.click("At the trailhead")
+    expect tab.is_visible("Cleared") and tab.has_text(css(".sign"), "a start up to 19 min late.")
+    expect tab.texts(css(".terminus")) == ["09:00 Aldby Green", "10:56 Aldby Green"]
+    expect tab.texts(css(".gate.open time")) == ["09:00", "09:44", "10:11", "10:32"]
+    expect tab.texts(css(".gate-terms")) == [
+      "Be off by 11:00, with 1 h 16 min to spare.",
+      "Be off by 10:30, with 19 min to spare.",
+      "Be off by 12:00, with 1 h 28 min to spare.",
+      "Be off by 11:30, with 34 min to spare.",
+    ]
+    expect tab.texts(css(".gate .note")) == ["The padlock is 4471.", "Lift the latch."]
+  })
+}
+
+test "trying a late start shows what would lapse, and saves nothing" with scenarios, test_tabs {
+  play(() => {
+    club = cleared_club()
+    tab = club.lea.open_tab("/walks/{club.id}/trailhead")
+    tab.click("+15 min")
+    expect tab.has_text(css(".sign"), "No permission would lapse. The secretary would have to")
+    tab.click("5 minutes later")
+    expect tab.texts(css(".gate-state")) == ["Approved", "Would lapse", "Approved", "Approved"]
+    expect tab.is_visible("Off at 10:31, but it closes at 10:30.") and not tab.is_visible("Cleared")
+    tab.click("+60 min")
+    expect tab.texts(css(".gate.shut h2")) == ["Larch Ride", "Garth Meadows"]
+    expect tab.count(css(".swung")) == 2
+    expect tab.texts(css(".gate time")) == ["10:00", "10:44", "11:11", "11:32"]
+    tab.click("Keep 09:00")
+    expect tab.is_visible("Cleared") and club.walk().plan == larch_round()
+  })
+}
+
+test "a late start is committed to, and then cleared again" with scenarios, test_tabs {
+  play(() => {
+    club = cleared_club()
+    scenarios.wait(12 * 24h + 25m)
+    tab = club.lea.open_tab("/walks/{club.id}/trailhead")
+    tab.click("Now")
+    tab.click("Commit to 09:25")
+    tab.set_network(each(:ok, :lost_reply(1)))
+    tab.click("Change the start")
+    scenarios.wait(20s)
+    expect club.walk().plan.start == at("09:25") and permitted(club) == [true, false, true, true]
+    expect tab.is_visible("Not cleared") and tab.count(css(".note")) == 0
+    expect tab.texts(css("output")) == ["09:25"] and tab.count(css(".commit")) == 0
+    expect tab.texts(css(".gate-state")) == ["Approved", "Reopened", "Approved", "Approved"]
+
+    club.approve(:larch_ride, hours("09:00", "11:00"))
+    club.sue.send(Server.desk.release(Seen.of(club.walk().version)))
+    expect scenarios.becomes_true(15s, () => tab.is_visible("Cleared"))
+  })
+}
+
+test "a late start isn't saved if its cost rose while the leader was being asked"
+    with scenarios, test_tabs {
+  play(() => {
+    club = cleared_club()
+    tab = club.lea.open_tab("/walks/{club.id}/trailhead")
+    tab.click("+15 min")
+    tab.click("Commit to 09:15")
+    club.approve(:coffin_road, hours("09:00", "09:50"))
+    scenarios.wait(10s)
+    tab.click("Change the start")
+    expect tab.has_text(css("body"), "Someone has just answered") and club.walk().status is :cleared
+    expect tab.texts(css(".gate.shut h2")) == ["Coffin Road"]
+  })
+}
+
+test "a walk isn't cleared at the trailhead before its release, or once it's canceled"
+    with scenarios, test_tabs {
+  play(() => {
+    club = Club()
+    club.approve_all()
+    tab = club.lea.open_tab("/walks/{club.id}/trailhead")
+    expect tab.is_visible("Not cleared") and tab.count(css(".note")) == 0
+    club.lea.send(Server.walks.cancel(Seen.of(club.walk().version)))
+    expect scenarios.becomes_true(15s, () => tab.count(css(".gate-state", text: "Ended")) == 4)
+    expect tab.count(css(".gate.open")) == 0 and not tab.is_visible("+15 min")
   })
 }

@@ -1,4 +1,5 @@
 // One walk, for its leader and the secretary.
+import icons { Icon }
 import ../../share/wording { day_text, party_text, standing }
 import ../../src/walks { Details }
 import ./fell_map { FellMap, RouteLine }
@@ -22,6 +23,10 @@ view WalkScreen(id: Text) at "/walks/{id}" in Shell {
         if @walk.is_mine {
           <a class="button" class.primary={@walk.status is :blocked} href="/walks/{id}/change">
             "Change the plan"
+          </a>
+          <a class="button" class.primary={@walk.status is :cleared} href="/walks/{id}/trailhead">
+            <Icon name={icons.signpost}/>
+            "At the trailhead"
           </a>
         }
       </div>
