@@ -31,6 +31,8 @@ fieldset[name=code] { display: contents }
   background: color-mix(in srgb, var(--tone) 10%, var(--background));
 }
 .verdict > div:first-child { flex: 1 1 18rem }
+.verdict p { max-width: none; margin: 0.15rem 0 0 }
+.verdict + .beside-map { margin-top: 0.75rem }
 .verdict h2 { color: var(--tone); font: 700 1.35rem var(--font-heading) }
 
 /* A column of text, and a map that stays in view beside it. */
@@ -49,25 +51,29 @@ fieldset[name=code] { display: contents }
 .legs > li:not(:last-child)::before {
   content: ""; position: absolute; inset: 2rem auto 0 calc(1rem - 1px); border-left: 2px dashed var(--border);
 }
-.legs > li > div { display: grid; flex: 1; gap: 0.2rem; min-width: 0; overflow-wrap: anywhere }
+.legs > li > div { display: grid; flex: 1; gap: 0.3rem; min-width: 0; overflow-wrap: anywhere }
 .legs .row { --gap: 0.2rem 0.7rem; min-height: 2rem }
 .legs h3, .tiles h3 { font: 600 1.15rem var(--font-heading) }
 .legs p { margin: 0; font-size: 0.92rem }
+@media (max-width: 30rem) {
+  .legs .badge { margin-inline-start: 0 }
+}
 .legs time { font-weight: 600; font-variant-numeric: tabular-nums }
 .leg-number {
   display: grid; flex: none; place-items: center; width: 2rem; height: 2rem; border-radius: 50%;
   background: var(--tone); color: var(--background); font-weight: 700;
 }
 
-/* Rows that are each one link. */
-.tiles { display: grid; gap: 0.6rem; padding: 0; list-style: none }
+/* Rows in boxes. A link in the heading covers its whole row. */
+.tiles { display: grid; grid-template-columns: minmax(0, 1fr); gap: 0.6rem; padding: 0; list-style: none }
 .tiles:empty { display: none }
 .tiles > li {
   position: relative; display: flex; flex-wrap: wrap; align-items: center; gap: 0.5rem 1rem;
   margin: 0; padding: 0.9rem 1rem; border: 1px solid var(--border); border-radius: var(--radius);
   background: var(--card);
 }
-.tiles > li:hover { border-color: var(--primary) }
+.tiles p { margin: 0.15rem 0 0 }
+.tiles > li:has(h3 a):hover { border-color: var(--primary) }
 .tiles > li > div { flex: 1 1 14rem; min-width: 0; overflow-wrap: anywhere }
 .tiles h3 a { color: inherit; text-decoration: none }
 .tiles h3 a::after { content: ""; position: absolute; inset: 0 }

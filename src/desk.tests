@@ -125,6 +125,7 @@ test "the secretary finds a walk that's ready, and releases it" with scenarios, 
       "Larch round", "Saturday 13 March 2027", "lea", "12", "4 of 4", "Awaiting release",
     ]
 
+    expect tab.has_text(css(".alert"), "Nobody answers for 4 holdings")
     tab.click(css("h3 a"))
     tab.click("Release the walk")
     expect tab.is_visible("Cleared") and not tab.screen().contains("4471")

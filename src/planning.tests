@@ -255,7 +255,7 @@ test "an unfinished route is explained, and survives a reload" with scenarios, t
     tab = joined("lea").open_tab("/plan")
     tab.type("Name of the walk", "Stroll")
     for stretch in ["Garth Meadows", "Charcoal Track", "Tarn Gill"] { tab.click("Add {stretch}") }
-    tab.click("Remove from Charcoal Track on")
+    tab.click("Cut here, at Charcoal Track")
     tab.click("Ask the landholders")
     expect tab.is_visible("The route stops at Mill Ford. Carry on to a trailhead.")
     tab.reload()

@@ -56,7 +56,8 @@ test "the gates have their times, their hours and their notes" with scenarios, t
     club = cleared_club()
     tab = club.lea.open_tab("/walks/{club.id}")
     tab.click("At the trailhead")
-    expect tab.is_visible("Cleared") and tab.has_text(css(".sign"), "a start up to 19 min late.")
+    expect tab.is_visible("Cleared for 09:00")
+      and tab.has_text(css(".sign"), "a start up to 19 min late.")
     expect tab.texts(css(".terminus")) == ["09:00 Aldby Green", "10:56 Aldby Green"]
     expect tab.texts(css(".gate.open time")) == ["09:00", "09:44", "10:11", "10:32"]
     expect tab.texts(css(".gate-terms")) == [
@@ -74,16 +75,17 @@ test "trying a late start shows what would lapse, and saves nothing" with scenar
     club = cleared_club()
     tab = club.lea.open_tab("/walks/{club.id}/trailhead")
     tab.click("+15 min")
-    expect tab.has_text(css(".sign"), "No permission would lapse. The secretary would have to")
+    expect tab.has_text(css(".trial"), "No permission would lapse. The secretary would have to")
     tab.click("5 minutes later")
     expect tab.texts(css(".gate-state")) == ["Approved", "Would lapse", "Approved", "Approved"]
-    expect tab.is_visible("Off at 10:31, but it closes at 10:30.") and not tab.is_visible("Cleared")
+    expect tab.is_visible("Off at 10:31, but it closes at 10:30.")
+      and tab.is_visible("If you start at 09:20")
     tab.click("+60 min")
     expect tab.texts(css(".gate.shut h2")) == ["Larch Ride", "Garth Meadows"]
     expect tab.count(css(".swung")) == 2
     expect tab.texts(css(".gate time")) == ["10:00", "10:44", "11:11", "11:32"]
     tab.click("Keep 09:00")
-    expect tab.is_visible("Cleared") and club.walk().plan == larch_round()
+    expect tab.count(css(".trial")) == 0 and club.walk().plan == larch_round()
   })
 }
 
@@ -104,7 +106,7 @@ test "a late start is committed to, and then cleared again" with scenarios, test
 
     club.approve(:larch_ride, hours("09:00", "11:00"))
     club.sue.send(Server.desk.release(Seen.of(club.walk().version)))
-    expect scenarios.becomes_true(15s, () => tab.is_visible("Cleared"))
+    expect scenarios.becomes_true(15s, () => tab.is_visible("Cleared for 09:25"))
   })
 }
 

@@ -5,6 +5,7 @@ import time { Date }
 import ../../share/status { Status }
 import ../../share/wording { day_text }
 import ../../src/desk
+import ../../src/holders
 import ../../src/walks { Summary }
 import ./layout { Shell }
 import ./walk_list { WalkList }
@@ -12,6 +13,8 @@ import ./walk_parts { StatusBadge }
 
 view DeskScreen() at "/desk" in Shell {
   live walks = await Server.desk.list()
+  live tenures = await Server.holders.list()
+  live unheld = @tenures.count(tenure => tenure.holder_id is none)
   live ready = @walks.filter(walk => walk.status is :ready)
 
   <title>"Release desk"</title>
@@ -19,6 +22,14 @@ view DeskScreen() at "/desk" in Shell {
     <h1>"Release desk"</h1>
     <p>"A walk is ready for you once every landholder along it has agreed."</p>
   </hgroup>
+  if @unheld > 0 {
+    <p class="alert warning">
+      <span>
+        "Nobody answers for {@unheld.with_noun("holding", "holdings")}, so no walk can cross there. "
+        <a href="/holdings">"Name the landholders"</a>
+      </span>
+    </p>
+  }
   if @ready.is_empty() { <p class="empty">"Nothing is waiting for release."</p> }
   <WalkList walks={@ready} label="Ready for release"/>
   <h2>"All walks"</h2>

@@ -41,3 +41,8 @@ text { text-anchor: middle; pointer-events: none }
 .way-on:hover .target { stroke-opacity: 0.45 }
 .way-on circle { fill: #fff; stroke: #1f4f8f; stroke-width: 3 }
 .way-on text { font-size: 28px; font-weight: 700; fill: #1f4f8f }
+
+@media (max-width: 30rem) {
+  .place text { font-size: 26px }
+  .holding-name { font-size: 24px; letter-spacing: 0 }
+}

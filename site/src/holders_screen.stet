@@ -19,7 +19,7 @@ view HoldersScreen() at "/holdings" in Shell {
     </hgroup>
     <a class="button" href="/people">"Invite a landholder"</a>
   </header>
-  <ul class="list">
+  <ul class="tiles">
     for tenure in @tenures { <TenureRow tenure={tenure} everyone={@everyone}/> }
   </ul>
 }
@@ -30,7 +30,7 @@ view TenureRow(tenure: Tenure, everyone: [Person]) {
   var draft = Draft.of(tenure.holder_id)
 
   <li>
-    <div><strong>{@holding.title}</strong><small>{@holding.land}</small></div>
+    <div><h3>{@holding.title}</h3><p class="muted">{@holding.land}</p></div>
     if @holder is some(person) {
       if person.is_disabled {
         <span class="badge danger">"Account disabled"</span>

@@ -29,6 +29,7 @@ pub view Planner(edit draft: Draft<Proposal>, crossings: [Crossing] = [], childr
             <option value={place.name}>{place.title}</option>
           }
         </select>
+        if not @route.legs.is_empty() { <small>"Another trailhead starts the route again."</small> }
       </label>
       <RouteEditor
         route={@route}

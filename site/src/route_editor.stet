@@ -58,11 +58,11 @@ view LegEditor(route: Route, index: Size, plan: Plan?, crossings: [Crossing], on
         <button
           type="button"
           class="ghost small"
-          aria-label={if is_last { "Remove {stretch.title}" } else { "Remove from {stretch.title} on" }}
+          aria-label={if is_last { "Remove {stretch.title}" } else { "Cut here, at {stretch.title}" }}
           on.click={on.change(Route { trailhead: route.trailhead, legs: route.legs[..index] })}
         >
           <Icon name={icons.scissors}/>
-          if is_last { "Remove" } else { "Remove from here on" }
+          if is_last { "Remove" } else { "Cut here" }
         </button>
       </div>
     </div>
@@ -89,7 +89,9 @@ view WaysOn(route: Route, on.add: Stretch) {
         <span>
           "{stretch.title} to {stretch.other_end(@end).title}"
           <small>
-            "{distance_text(stretch.meters)}, {stretch.climb(@end)} m up · {stretch.holding.title}"
+            {distance_text(stretch.meters)}
+            if stretch.climb(@end) > 0 { ", {stretch.climb(@end)} m up" } else { ", downhill" }
+            " · {stretch.holding.title}"
           </small>
         </span>
       </button>

@@ -1,1 +1,2 @@
 .terms { display: grid; grid-template-columns: repeat(auto-fit, minmax(8rem, 1fr)); gap: 0.75rem }
+.fit { margin: 0 }

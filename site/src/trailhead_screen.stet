@@ -36,12 +36,10 @@ view TrailheadScreen(id: Text) at "/walks/{id}/trailhead" in Layout {
         <h1>{@walk.title}</h1>
         <p>"{day_text(@walk.plan.date)} · {party_text(@walk.plan.party)}"</p>
       </hgroup>
-      if @tried == @walk.plan {
-        <Clearance walk={@walk}/>
-      } else {
-        <Trial walk={@walk} tried={@tried}/>
-      }
+      <Clearance walk={@walk}/>
       if @may_delay { <DelayPicker plan={@walk.plan} delay={edit @delay}/> }
+      // This is below the buttons, so that they don't move under a finger.
+      if @tried != @walk.plan { <Trial walk={@walk} tried={@tried}/> }
       <GateColumn walk={@walk} tried={@tried}/>
       <Commitment walk={@walk} tried={@tried} delay={@delay} on.drop={@delay = 0}/>
     </main>
@@ -51,7 +49,7 @@ view TrailheadScreen(id: Text) at "/walks/{id}/trailhead" in Layout {
 view Clearance(walk: Details) {
   if walk.status is :cleared {
     <div class="sign go" role="status">
-      <strong>"Cleared"</strong>
+      <strong>"Cleared for {clock_text(minute_of(walk.plan.start))}"</strong>
       match room_to_be_late(costs.crossings(walk)) {
         some(minutes) if minutes > 0 => "Every permission holds for a start up to {duration_text(minutes)} late."
         else => "Set off on time. A minute later, and a permission would lapse."

@@ -23,7 +23,6 @@ pub view CancelButton(walk: Details) {
   live decision = calls.deciding_on(walk.version)
 
   <button
-    class="ghost"
     on.click={
       is_sure = await dialog.confirm(
         "Cancel {walk.title}?",

@@ -9,10 +9,12 @@
 .figures dt { font-size: 0.8rem; font-weight: 400; color: var(--muted-foreground) }
 .figures dd { margin: 0; font: 600 1.15rem var(--font-heading) }
 
-.hours-bar { max-width: 26rem; margin-top: 0.35rem }
+.hours-bar { max-width: 26rem; margin-top: 0.35rem; padding-inline: 1rem }
 .track { position: relative; height: 0.9rem; overflow: hidden; border-radius: 4px; background: var(--muted) }
 .track span { position: absolute; inset-block: 0 }
 .permitted { background: light-dark(#a8d5a2, #2f6b3a) }
 .track .group { inset-block: 0.25rem; border-radius: 1rem; background: var(--foreground) }
 .track .outside { background: var(--destructive) }
 .hours { display: flex; justify-content: space-between; font-size: 0.7rem; color: var(--muted-foreground) }
+/* A label has no width, so that its middle is exactly at its hour. */
+.hours span { display: flex; justify-content: center; width: 0; white-space: nowrap }

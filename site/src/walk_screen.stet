@@ -17,18 +17,15 @@ view WalkScreen(id: Text) at "/walks/{id}" in Shell {
       <h1>{@walk.title}</h1>
       <p>"{day_text(@walk.plan.date)} · {party_text(@walk.plan.party)} · led by {@walk.leader}"</p>
     </hgroup>
-    if not @walk.status.is_closed() {
+    if @walk.is_mine and not @walk.status.is_closed() {
       <div class="row">
-        <CancelButton walk={@walk}/>
-        if @walk.is_mine {
-          <a class="button" class.primary={@walk.status is :blocked} href="/walks/{id}/change">
-            "Change the plan"
-          </a>
-          <a class="button" class.primary={@walk.status is :cleared} href="/walks/{id}/trailhead">
-            <Icon name={icons.signpost}/>
-            "At the trailhead"
-          </a>
-        }
+        <a class="button" class.primary={@walk.status is :blocked} href="/walks/{id}/change">
+          "Change the plan"
+        </a>
+        <a class="button" class.primary={@walk.status is :cleared} href="/walks/{id}/trailhead">
+          <Icon name={icons.signpost}/>
+          "At the trailhead"
+        </a>
       </div>
     }
   </header>
@@ -45,6 +42,7 @@ view WalkScreen(id: Text) at "/walks/{id}" in Shell {
       <PlanFigures plan={@walk.plan}/>
     </aside>
   </div>
+  if not @walk.status.is_closed() { <footer><CancelButton walk={@walk}/></footer> }
 }
 
 view Verdict(walk: Details) {
