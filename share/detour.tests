@@ -20,8 +20,9 @@ test "a detour adds no stretch that's closed" {
   expect around(route, 1, :steady, closed: [:miners_incline, :keepers_track]) is none
 }
 
-test "there's no way around the start of a round from a trailhead that has two stretches" {
-  expect around(larch_round().route, 0, :steady) is none
+test "a round isn't cut down to nothing for want of a detour" {
+  expect around(larch_round().route, 3, :steady)?.via == [:beck_side, :water_meadows]
+  expect around(larch_round().route, 3, :steady, closed: [:water_meadows]) is none
 }
 
 test "a detour can be walked, avoids its stretch, and ends where the route did" (

@@ -23,6 +23,7 @@ pub table Stretch | title: Str        | holding: Holding | a: Place       | b: P
   garth_meadows   | "Garth Meadows"   | :low_garth       | :aldby         | :mill_ford     | 1600
   coffin_road     | "Coffin Road"     | :low_garth       | :aldby         | :hanging_stone | 1800
   beck_side       | "Beck Side"       | :low_garth       | :mill_ford     | :skel_bridge   | 2000
+  water_meadows   | "Water Meadows"   | :low_garth       | :aldby         | :skel_bridge   | 3200
   charcoal_track  | "Charcoal Track"  | :birkrigg        | :mill_ford     | :three_larches | 1400
   larch_ride      | "Larch Ride"      | :birkrigg        | :hanging_stone | :three_larches | 1600
   bluebell_bank   | "Bluebell Bank"   | :birkrigg        | :mill_ford     | :drovers_cross | 2000
@@ -70,7 +71,8 @@ expect Stretch.west_ridge.minutes(:black_tarn, :steady) == 33 + 21
 expect Stretch.west_ridge.minutes(:great_skel, :steady) == 33
 expect Stretch.west_ridge.minutes(:great_skel, :brisk) == 27  // 26.4 is rounded up.
 
-test "no place is a dead end" {
+test "no place is a dead end, and a round from a trailhead has a spare way home" {
   place = each(Place.all)
-  expect Stretch.all.count(stretch => stretch.touches(place)) >= 2
+  expect Stretch.all.count(stretch => stretch.touches(place))
+    >= if place.is_trailhead { 3 } else { 2 }
 }

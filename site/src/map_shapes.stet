@@ -13,7 +13,7 @@ pub table boundary(holding: Holding) -> Str {
 }
 
 pub table label_position(holding: Holding) -> (Int, Int) {
-  :low_garth   => (270, 672)
+  :low_garth   => (300, 682)
   :birkrigg    => (215, 405)
   :tarn_house  => (130, 50)
   :high_intake => (440, 275)
