@@ -41,3 +41,4 @@
 - A request stays in its landholder's list for 30 days after its day.
 - A walk is cleared, and its gate notes can be read, until midnight on its day.
 - A change is refused if it would reopen anything other than what the page showed its leader.
+- Mail goes to a landholder when a request opens, or a group that they permitted stops coming; to the secretaries when a walk is ready; and to a leader when someone else clears, blocks or cancels their walk, or it stops being cleared. No mail has a gate note or a route in it.

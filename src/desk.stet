@@ -3,6 +3,7 @@ import calls { Seen }
 import server/backend { Now, Staff, Tx }
 import ./access
 import ./calendar
+import ./news
 import ./state { State }
 import ./walks { Summary, Version }
 
@@ -19,7 +20,7 @@ export mutation release(secretary: Staff, edit db: State, edit tx: Tx, seen: See
     fail calls.invalid("There's no permission for {lacking.ask.stretch.title} yet.")
   }
 
-  if saved.stage != :released { db.walks.put(seen.value.id, saved.with_stage(:released)) }
+  if saved.stage != :released { news.save_walk(edit db, edit tx, seen.value.id, saved.with_stage(:released)) }
 }
 
 // Takes a release back, as for bad weather. The landholders' approvals stand.
@@ -27,5 +28,5 @@ export mutation take_back(secretary: Staff, edit db: State, edit tx: Tx, seen: S
   saved = access.any_walk(db, secretary, seen.value.id)
   walks.check_open(saved, tx.now)
   walks.check_unchanged(seen, saved)
-  if saved.stage == :released { db.walks.put(seen.value.id, saved.with_stage(:asking)) }
+  if saved.stage == :released { news.save_walk(edit db, edit tx, seen.value.id, saved.with_stage(:asking)) }
 }

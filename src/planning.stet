@@ -6,6 +6,7 @@ import ../share/permission { Cost }
 import ../share/plan { Delay, Plan }
 import ./access
 import ./calendar
+import ./news
 import ./state { State }
 import ./walk { Walk }
 import ./walks
@@ -27,7 +28,7 @@ export mutation propose(user: User, edit db: State, edit tx: Tx, proposal: Propo
   }
 
   id = tx.new_id()
-  db.walks.insert(id, Walk(user.id, proposal.title.trim(), proposal.plan))
+  news.save_walk(edit db, edit tx, id, Walk(user.id, proposal.title.trim(), proposal.plan))
   id
 }
 
@@ -48,7 +49,7 @@ export mutation change(
   if wanted.plan.date != saved.plan.date { check_ahead(wanted.plan, tx.now) }
   check_change(saved, wanted.plan, accepted)
   changed = Walk { ..saved.with_plan(wanted.plan), title: wanted.title.trim() }
-  db.walks.put(id, changed)
+  news.save_walk(edit db, edit tx, id, changed)
   Proposal { title: changed.title, plan: changed.plan }
 }
 
@@ -66,7 +67,7 @@ export mutation start_late(
   seen.check_unchanged(saved.plan)
   wanted = saved.plan.delayed(delay) else fail calls.invalid("That start would be after midnight.")
   check_change(saved, wanted, accepted)
-  db.walks.put(id, saved.with_plan(wanted))
+  news.save_walk(edit db, edit tx, id, saved.with_plan(wanted))
 }
 
 fn check_walkable(wanted: Plan) {

@@ -12,6 +12,7 @@ import ../share/terrain { Stretch }
 import ./access { HeldStretch }
 import ./account
 import ./calendar
+import ./news
 import ./state { State }
 
 pub type GateNote = state.GateNote
@@ -67,7 +68,7 @@ export mutation approve(
 
   ask = current.crossing.ask
   terms = Terms { date: ask.date, from, until, max_party: approval.max_party }
-  record(edit db, current, terms.answer_to(ask))
+  record(edit db, edit tx, current, terms.answer_to(ask))
   db.gate_notes.put((current.walk_id, ask.stretch.name), Private(user.id, approval.gate_note))
 }
 
@@ -79,7 +80,7 @@ export mutation decline(
   reason: Reason,
 ) {
   current = answerable(db, user, seen, tx.now)
-  record(edit db, current, :declined(reason.trim()))
+  record(edit db, edit tx, current, :declined(reason.trim()))
   db.gate_notes.remove((current.walk_id, current.crossing.ask.stretch.name))
 }
 
@@ -100,8 +101,8 @@ table why_closed(outlook: Outlook) -> Str? {
   :past                        => "The day of this walk has passed."
 }
 
-fn record(edit db: State, current: Request, answer: Answer) {
+fn record(edit db: State, edit tx: Tx, current: Request, answer: Answer) {
   answered = Crossing { ask: current.crossing.ask, answer, revision: current.crossing.revision + 1 }
   saved = db.walks.get(current.walk_id) else panic("the request came from this walk")
-  db.walks.put(current.walk_id, saved.with_answer(answered))
+  news.save_walk(edit db, edit tx, current.walk_id, saved.with_answer(answered))
 }

@@ -5,6 +5,7 @@ import ./account
 import ./account_mail
 import ./desk
 import ./holders
+import ./news_mail
 import ./people
 import ./planning
 import ./requests
@@ -31,6 +32,7 @@ pub fn add(edit router: backend.Router) {
   backend.add_sign_out(edit router, database)
   router.background(() => account_mail.send_codes(database))
   router.background(() => account_mail.send_links(database))
+  router.background(() => news_mail.send_notices())
 }
 
 // Says who sent each request.

@@ -8,6 +8,7 @@ import ../share/status { Status }
 import ./access
 import ./account
 import ./calendar
+import ./news
 import ./roles
 import ./state { State }
 import ./walk { Walk }
@@ -73,7 +74,7 @@ export mutation cancel(user: User, edit db: State, edit tx: Tx, seen: Seen<Versi
   saved = access.walk(db, user, seen.value.id)
   check_open(saved, tx.now)
   check_unchanged(seen, saved)
-  db.walks.put(seen.value.id, saved.with_stage(:canceled))
+  news.save_walk(edit db, edit tx, seen.value.id, saved.with_stage(:canceled))
 }
 
 pub fn check_open(saved: Walk, now: Moment) {

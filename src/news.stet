@@ -1,0 +1,71 @@
+// Saves a walk, and works out who should hear about the change. Nobody sits watching this app, so a
+// request that isn't mailed wouldn't be answered.
+import time { Date }
+import server/backend { Tx }
+import server/jobs { Queue }
+import ../share/holdings { Holding }
+import ../share/status { Status }
+import ./calendar
+import ./news_mail { Notice, Notices, Topic }
+import ./roles
+import ./state { State }
+import ./walk { Walk }
+
+pub fn save_walk(edit db: State, edit tx: Tx, id: Str, changed: Walk) {
+  announce(db, edit tx, id, changed)
+  db.walks.put(id, changed)
+}
+
+// Nobody is told of what they did themselves.
+fn announce(db: State, edit tx: Tx, id: Str, changed: Walk) {
+  var told = Set<(Text, Topic)>()
+  for (audience, topic) in news(db.walks.get(id), changed, calendar.today(tx.now)) {
+    for recipient in recipients(db, tx, changed, audience) { told.add((recipient, topic)) }
+  }
+
+  for (recipient, topic) in told {
+    if recipient == tx.user_id { continue }
+    Notices {}.add(edit tx, recipient, Notice { recipient, topic, walk_id: id })
+  }
+}
+
+type Audience = leader | secretaries | holder(Holding)
+
+fn news(before: Walk?, after: Walk, today: Date) -> List<(Audience, Topic)> {
+  var found = List<(Audience, Topic)>()
+  for crossing in after.crossings {
+    was_open = before?.crossing(crossing.ask.stretch)?.is_open() else false
+    if crossing.is_open() and not was_open {
+      found.push((:holder(crossing.ask.stretch.holding), :asked))
+    }
+  }
+
+  previous = before else return found
+  for crossing in previous.crossings {
+    is_off = after.stage is :canceled or after.crossing(crossing.ask.stretch) is none
+    if crossing.is_permitted() and is_off {
+      found.push((:holder(crossing.ask.stretch.holding), :not_coming))
+    }
+  }
+
+  (old_status, new_status) = (previous.status(today), after.status(today))
+  if new_status == old_status { return found }
+  if new_status is :ready { found.push((:secretaries, :ready)) }
+  if concerns_leader(old_status, new_status) { found.push((:leader, :status)) }
+  found
+}
+
+table concerns_leader(old_status: Status, new_status: Status) -> Bool {
+  :cleared | _                                 => true
+  _        | :cleared or :blocked or :canceled => true
+  _        | _                                 => false
+}
+
+fn recipients(db: State, tx: Tx, changed: Walk, audience: Audience) -> List<Text> {
+  match audience {
+    :leader => [changed.leader_id]
+    :holder(holding) => if db.holder_of(holding) is some(id) { [id] } else { [] }
+    :secretaries =>
+      tx.members.list().items.filter(it => roles.is_secretary(it.role)).map(it => it.id)
+  }
+}

@@ -1,0 +1,62 @@
+// Mails the news that news.stet has queued. A mail only says where to look, so it has no gate note
+// in it, and tells a landholder nothing about the route.
+import error
+import json { Json }
+import smtp
+import server/jobs
+import server/mail
+import ../share/wording { day_text }
+import ./account_mail
+import ./calendar
+import ./mail_settings { Mailer }
+import ./state { database }
+
+pub type Topic = asked | not_coming | ready | status
+pub Topic is Json { is_saved = true }
+
+pub data Notice { recipient: Text, topic: Topic, walk_id: Text }
+pub Notice is Json { is_saved = true }
+
+pub data Notices {}
+
+pub Notices is jobs.Queue {
+  name = "notices"
+  Value = Notice
+}
+
+// Runs until the server stops. account_mail.stet logs what's wrong with the settings.
+pub fn send_notices() {
+  (mailer, site_url) = account_mail.read_settings() catch _ { return }
+  Notices {}.run_calls(database, :one_peer, job => send(mailer, site_url, job.value))
+}
+
+// If this fails, it's called again later.
+fn send(mailer: Mailer, site_url: Href, notice: Notice) {
+  member = database.members().get(notice.recipient) else return
+  if member.disabled { return }
+  address = smtp.Address.parse_international(member.name)
+    else fail jobs.give_up(error.other("that address can't be mailed"))
+  (subject, link) = wording(notice, site_url)
+  message = smtp.Mail {
+    sender: smtp.Mailbox { name: "Permission to Cross", address: mailer.sender },
+    to: [smtp.Mailbox { name: "", address }],
+    subject,
+    text: "{subject}.\n\n{link}\n",
+  }
+
+  with mail.Transport = mailer.relay { jobs.require_sent(mail.try_send("", message)) }
+}
+
+// A leader is told the status as it is now, so that a mail that's late can't say "Cleared" wrongly.
+fn wording(notice: Notice, site_url: Href) -> (Text, Href) {
+  match notice.topic {
+    :asked => ("The walking club asks to cross your land", "{site_url}/land")
+    :not_coming => ("A group that you permitted is no longer coming that way", "{site_url}/land")
+    :ready => ("A walk is ready for release", "{site_url}/walks/{notice.walk_id}")
+    :status => {
+      saved = database.state().walks.get(notice.walk_id) else panic("no walk is ever erased")
+      status = saved.status(calendar.today(Clock.now()))
+      ("Your walk on {day_text(saved.plan.date)}: {status.title}", "{site_url}/walks/{notice.walk_id}")
+    }
+  }
+}
