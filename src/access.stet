@@ -26,7 +26,10 @@ pub fn walk(db: State, user: User, id: Str) -> Walk {
   claim if succeeds { result.leader_id == user.id or roles.is_secretary(user.role) }
 
   saved = db.walks.get(id) else fail calls.not_found(no_such_walk)
-  if not (leads(user, saved) or roles.is_secretary(user.role)) { fail calls.not_found(no_such_walk) }
+  if not (leads(user, saved) or roles.is_secretary(user.role)) {
+    fail calls.not_found(no_such_walk)
+  }
+
   saved
 }
 

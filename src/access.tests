@@ -1,9 +1,17 @@
+import calls { Edit, Seen }
 import server/access_test { Customer }
-import server/scenarios { anonymous }
+import server/scenarios { TestClient, anonymous }
 import server/two_worlds
+import ../share/plan { Plan, larch_round, route_from }
+import ../share/terrain { Stretch }
 import ./account { joined, signed_in }
+import ./desk
+import ./holders { landholder }
 import ./main { play }
 import ./people { invited }
+import ./planning { Proposal, costing }
+import ./requests { Club, hours }
+import ./walks
 
 // This finds each export by itself, and fails if a user can see or change what's another's, or use
 // what's only for the secretary.
@@ -12,6 +20,8 @@ test "each route keeps users apart" with scenarios {
   access_test.run(play, set_up_users, [
     :shared("/_calls/account/join"),
     :shared("/_calls/reset/*"),
+    // Anyone's walk may ask to cross a user's land. The tests below say what that mustn't reveal.
+    :shared_reply("/_calls/requests/inbox"),
   ])
 }
 
@@ -20,27 +30,136 @@ test "each route keeps users apart" with scenarios {
 test "only a secretary can tell what a member's email address is" with scenarios {
   set_time_limit(5m)
   two_worlds.run(play, worlds => {
-    (admin, (bo, _)) = (signed_in("admin"), invited("bo"))
+    (admin, bo) = (signed_in("admin"), landholder("bo", [:birkrigg]))
     _ = worlds.secretly_either(
       owner: admin,
       outsiders: [bo, anonymous()],
       () => admin.post_call(Server.people.invite("Ann", "ann@example.com", :member)),
       () => admin.post_call(Server.people.invite("Ann", "amy@example.com", :member)),
     )
+
+    _ = plan_and_change("bo", bo)
+    answer_everything("bo", bo)
   })
 }
 
-// This is called for each of two users, on one server. If the test can't make an export work, it
-// prints a line to add here, and a release waits for that.
+test "until the release, nobody but its writer can tell what a gate note says" with scenarios {
+  set_time_limit(5m)
+  two_worlds.run(
+    play,
+    worlds => {
+      club = Club()
+      club.approve_all()
+      seen = club.request(:coffin_road)
+      _ = worlds.secretly_either(
+        owner: club.gil,
+        outsiders: [club.lea, club.bea, club.sue],
+        () => club.gil.post_call(
+          Server.requests.approve(seen, hours("08:00", "11:00", gate_note: "1111"))
+        ),
+        () => club.gil.post_call(
+          Server.requests.approve(seen, hours("08:00", "11:00", gate_note: "2222"))
+        ),
+      )
+    },
+    except: ["POST /_calls/desk/release"],
+  )
+}
+
+test "a landholder can't tell what a walk is called, or where else it goes" with scenarios {
+  set_time_limit(5m)
+  two_worlds.run(play, worlds => {
+    (lea, bea) = (joined("lea"), landholder("Bea", [:birkrigg]))
+    shared = [Stretch.coffin_road, :larch_ride]
+    by_the_lane = Plan {
+      ..larch_round(),
+      route: route_from(:aldby, shared + [:intake_wall, :drove_lane]),
+    }
+
+    by_the_tarn = Plan {
+      ..larch_round(),
+      route: route_from(:aldby, shared + [:tarn_gill, :west_ridge, :raven_edge, :miners_incline]),
+    }
+
+    _ = worlds.secretly_either(
+      owner: lea,
+      outsiders: [bea, anonymous()],
+      () => lea.post_call(Server.planning.propose(Proposal { title: "Lane", plan: by_the_lane })),
+      () => lea.post_call(Server.planning.propose(Proposal { title: "Tarn", plan: by_the_tarn })),
+    )
+
+    _ = plan_and_change("Bea", bea)
+    answer_everything("Bea", bea)
+  })
+}
+
+test "a landholder can't tell whether a neighbor has approved or declined" with scenarios {
+  set_time_limit(5m)
+  two_worlds.run(play, worlds => {
+    club = Club()
+    seen = club.request(:coffin_road)
+    _ = worlds.secretly_either(
+      owner: club.gil,
+      outsiders: [club.bea],
+      () => club.gil.post_call(Server.requests.approve(seen, hours("08:00", "11:00"))),
+      () => club.gil.post_call(Server.requests.decline(seen, "Silage")),
+    )
+  })
+}
+
+// This is called for each of two users, on one server. Each holds some land, and leads a walk that
+// crosses only that.
 fn set_up_users(name: Str) -> Customer {
-  (user, signed_out, admin) = (joined(name), joined("old-{name}"), signed_in("admin"))
+  route = if name == access_test.names[0] {
+    route_from(:aldby, [:garth_meadows, :beck_side])
+  } else {
+    route_from(:skel_bridge, [:lambing_fields, :tramway])
+  }
+
+  user = landholder(name, [route.legs[0].stretch.holding])
+  (signed_out, admin) = (joined("old-{name}"), signed_in("admin"))
   expect signed_out.post("/_calls/sign_out", "").status() == 204
   (leaver, leaver_id) = invited("left-{name}", :secretary)
+  use_every_export(name, user, admin, Plan { ..larch_round(), route })
   Customer {
     people: [user],
     staff: [copy admin],  // They may see every user's data.
-    staff_only: ["/_calls/people/* /_calls/holders/*"],
+    staff_only: ["/_calls/people/* /_calls/holders/* /_calls/desk/*"],
     refused: [(signed_out, "/_calls/account/me")],
     leavers: [(leaver, admin.new_call(Server.people.set_disabled(leaver_id, true)))],
   }
+}
+
+// The test learns from these calls how to use the exports that take what someone has seen.
+fn use_every_export(name: Str, user: TestClient, secretary: TestClient, wanted: Plan) {
+  id = plan_and_change(name, user, wanted)
+  answer_everything(name, user)
+  secretary.send(Server.desk.release(version_of(user, id)))
+  secretary.send(Server.desk.take_back(version_of(user, id)))
+  secretary.send(Server.desk.release(version_of(user, id)))
+  user.send(Server.walks.cancel(version_of(user, plan_and_change(name, user, wanted))))
+}
+
+fn plan_and_change(name: Str, user: TestClient, wanted: Plan = larch_round()) -> Text {
+  proposal = Proposal { title: "{name}'s walk", plan: wanted }
+  id = user.send(Server.planning.propose(proposal))
+  smaller = Proposal { ..proposal, plan: Plan { ..wanted, party: 9 } }
+  _ = user.send(Server.planning.change(id, costing([]), Edit.of(proposal, smaller)))
+  user.send(Server.planning.start_late(id, Seen.of(smaller.plan), 10, costing([])))
+  id
+}
+
+fn answer_everything(name: Str, holder: TestClient) {
+  for listed in holder.send(Server.requests.inbox()) {
+    holder.send(Server.requests.decline(Seen.of(listed.request), "{name}'s reason"))
+  }
+
+  for listed in holder.send(Server.requests.inbox()) {
+    approval = hours("06:00", "20:00", gate_note: "{name}'s padlock")
+    holder.send(Server.requests.approve(Seen.of(listed.request), approval))
+  }
+}
+
+fn version_of(leader: TestClient, id: Str) -> Seen<walks.Version> {
+  Seen.of(leader.send(Server.walks.details(id)).version)
 }
