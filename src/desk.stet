@@ -20,7 +20,9 @@ export mutation release(secretary: Staff, edit db: State, edit tx: Tx, seen: See
     fail calls.invalid("There's no permission for {lacking.ask.stretch.title} yet.")
   }
 
-  if saved.stage != :released { news.save_walk(edit db, edit tx, seen.value.id, saved.with_stage(:released)) }
+  if saved.stage != :released {
+    news.save_walk(edit db, edit tx, seen.value.id, saved.with_stage(:released))
+  }
 }
 
 // Takes a release back, as for bad weather. The landholders' approvals stand.
@@ -28,5 +30,7 @@ export mutation take_back(secretary: Staff, edit db: State, edit tx: Tx, seen: S
   saved = access.any_walk(db, secretary, seen.value.id)
   walks.check_open(saved, tx.now)
   walks.check_unchanged(seen, saved)
-  if saved.stage == :released { news.save_walk(edit db, edit tx, seen.value.id, saved.with_stage(:asking)) }
+  if saved.stage == :released {
+    news.save_walk(edit db, edit tx, seen.value.id, saved.with_stage(:asking))
+  }
 }

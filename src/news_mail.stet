@@ -56,7 +56,10 @@ fn wording(notice: Notice, site_url: Href) -> (Text, Href) {
     :status => {
       saved = database.state().walks.get(notice.walk_id) else panic("no walk is ever erased")
       status = saved.status(calendar.today(Clock.now()))
-      ("Your walk on {day_text(saved.plan.date)}: {status.title}", "{site_url}/walks/{notice.walk_id}")
+      (
+        "Your walk on {day_text(saved.plan.date)}: {status.title}",
+        "{site_url}/walks/{notice.walk_id}",
+      )
     }
   }
 }

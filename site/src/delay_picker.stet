@@ -23,11 +23,19 @@ pub view DelayPicker(plan: Plan, edit delay: Delay) {
   <div class="delay" role="group" aria-label="Try a late start">
     <h2>"Running late? Try a later start"</h2>
     <div class="stepper">
-      <button aria-label="{step} minutes earlier" disabled={@delay == 0} on.click={choose(@delay - step)}>
+      <button
+        aria-label="{step} minutes earlier"
+        disabled={@delay == 0}
+        on.click={choose(@delay - step)}
+      >
         <Icon name={icons.minus}/>
       </button>
       <output>{clock_text(minute_of(plan.start) + @delay)}</output>
-      <button aria-label="{step} minutes later" disabled={@delay >= @most} on.click={choose(@delay + step)}>
+      <button
+        aria-label="{step} minutes later"
+        disabled={@delay >= @most}
+        on.click={choose(@delay + step)}
+      >
         <Icon name={icons.plus}/>
       </button>
     </div>
@@ -36,7 +44,9 @@ pub view DelayPicker(plan: Plan, edit delay: Delay) {
         <button aria-pressed={@delay == @overdue} on.click={choose(@overdue)}>"Now"</button>
       }
       for minutes in [15, 30, 60] if minutes <= @most {
-        <button aria-pressed={@delay == minutes} on.click={choose(minutes)}>"+{minutes} min"</button>
+        <button aria-pressed={@delay == minutes} on.click={choose(minutes)}>
+          "+{minutes} min"
+        </button>
       }
     </div>
   </div>

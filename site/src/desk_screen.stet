@@ -1,7 +1,7 @@
 // The secretary's view of every walk.
-import extra/data_table
 import fields
 import time { Date }
+import extra/data_table
 import ../../share/status { Status }
 import ../../share/wording { day_text }
 import ../../src/desk
@@ -36,7 +36,15 @@ view DeskScreen() at "/desk" in Shell {
   <WalkTable walks={@walks}/>
 }
 
-data Row { id: Text, title: Text, day: Date, leader: Text, party: Int, permitted: Text, status: Status }
+data Row {
+  id: Text,
+  title: Text,
+  day: Date,
+  leader: Text,
+  party: Int,
+  permitted: Text,
+  status: Status,
+}
 
 Row is fields.Fields
 

@@ -50,6 +50,7 @@ view PlaceMark(place: Place) {
 // One stretch of a route. `mark` goes in a disc at its middle, and `tone` is one of the look's.
 pub view RouteLine(stretch: Stretch, mark: Str, tone: Literal) {
   (x, y) = map_shapes.middle(stretch)
+
   <g class="route-line line-{tone}" data-stretch={stretch.name}>
     <path class="casing" d={map_shapes.trail(stretch)}/>
     <path d={map_shapes.trail(stretch)}/>
@@ -63,7 +64,8 @@ pub view RouteLine(stretch: Stretch, mark: Str, tone: Literal) {
 // A stretch that the route could go on by. The planner has a button for each of these too.
 pub view WayOn(stretch: Stretch, on.choose) {
   (x, y) = map_shapes.middle(stretch)
-  <g class="way-on" data-stretch={stretch.name} on.click={on.choose()}>
+
+  <g class="way-on" role="presentation" data-stretch={stretch.name} on.click={on.choose()}>
     <path class="target" d={map_shapes.trail(stretch)}/>
     <circle cx={x} cy={y} r="18"/>
     <text x={x} y={y + 9}>"+"</text>

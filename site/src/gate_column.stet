@@ -1,4 +1,5 @@
-// The route as a column of gates. Each says in words, by its shape and by its color whether it's open.
+// The route as a column of gates. Each says in words, by its shape and by its color whether it's
+// open.
 import icons { Icon }
 import ../../share/clock { clock_text, duration_text, minute_of }
 import ../../share/permission { Crossing }
@@ -12,7 +13,11 @@ pub view GateColumn(walk: Details, tried: Plan) {
   <ol class="gates" aria-label="Gates">
     for i, ask in tried.asks() key ask.stretch {
       gate = walk.gates.get(i) else continue
-      <GateCard gate={gate} after={gate.crossing.with_ask(ask)} is_closed={walk.status.is_closed()}/>
+      <GateCard
+        gate={gate}
+        after={gate.crossing.with_ask(ask)}
+        is_closed={walk.status.is_closed()}
+      />
     }
   </ol>
   <p class="terminus">"{clock_text(tried.finish())} {tried.route.end().title}"</p>
@@ -22,6 +27,7 @@ view GateCard(gate: Gate, after: Crossing, is_closed: Bool) {
   ask = after.ask
   is_open = after.is_permitted() and not is_closed
   would_lapse = gate.crossing.is_permitted() and not after.is_permitted()
+
   <li class="gate" class.open={is_open} class.shut={would_lapse or after.answer is :declined(_)}>
     <div class="gate-top">
       <time>{clock_text(ask.enters)}</time>

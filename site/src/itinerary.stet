@@ -18,6 +18,7 @@ pub view Itinerary(walk: Details) {
 
 view LegRow(gate: Gate, number: Int, rest: Int) {
   ask = gate.crossing.ask
+
   <li class="tone-{standing(gate.crossing.answer).1}">
     <span class="leg-number">"{number}"</span>
     <div>
@@ -31,7 +32,9 @@ view LegRow(gate: Gate, number: Int, rest: Int) {
         if gate.holder is some(name) { " ({name})" }
       </p>
       if gate.holder is none and gate.crossing.is_open() {
-        <p class="warning">"Nobody answers for this holding yet. The secretary can name someone."</p>
+        <p class="warning">
+          "Nobody answers for this holding yet. The secretary can name someone."
+        </p>
       }
       <AnswerText crossing={gate.crossing}/>
       if gate.note is some(note) {

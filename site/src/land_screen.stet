@@ -47,6 +47,7 @@ view RequestList(heading: Str, listed: [Listed]) {
 view RequestTile(listed: Listed) {
   crossing = listed.request.crossing
   ask = crossing.ask
+
   <li>
     <DayLeaf date={ask.date}/>
     <div>

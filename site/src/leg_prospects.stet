@@ -31,7 +31,9 @@ pub view Obstacle(plan: Plan, index: Size, crossings: [Crossing], on.divert: Rou
   }
 
   <p class="obstacle danger">{why}</p>
+
   declined = crossings.filter(it => it.answer is :declined(_)).map(it => it.ask.stretch)
+
   if detour.around(plan.route, index, plan.pace, closed: declined) is some(way) {
     <button type="button" class="detour" on.click={on.divert(way.route)}>
       <Icon name={icons.route}/>

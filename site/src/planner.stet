@@ -24,7 +24,10 @@ pub view Planner(edit draft: Draft<Proposal>, crossings: [Crossing] = [], childr
     <div class="stack">
       <label>
         "Start from"
-        <select value={@route.trailhead} on.change={@draft.plan.route.set(Route { trailhead: value })}>
+        <select
+          value={@route.trailhead}
+          on.change={@draft.plan.route.set(Route { trailhead: value })}
+        >
           for place in Place.all if place.is_trailhead {
             <option value={place.name}>{place.title}</option>
           }
@@ -55,11 +58,15 @@ pub view Planner(edit draft: Draft<Proposal>, crossings: [Crossing] = [], childr
 view PlanFields(edit draft: Draft<Proposal>) {
   <div class="plan-fields">
     <div>
-      <label>"Name of the walk" <input value={edit @draft.title} required autocomplete="off"/></label>
+      <label>
+        "Name of the walk" <input value={edit @draft.title} required autocomplete="off"/>
+      </label>
     </div>
     <div><label>"Day" <input type="date" value={edit @draft.plan.date} required/></label></div>
     <div><label>"Start" <input type="time" value={edit @draft.plan.start} required/></label></div>
-    <div><label>"Walkers" <input type="number" value={edit @draft.plan.party} required/></label></div>
+    <div>
+      <label>"Walkers" <input type="number" value={edit @draft.plan.party} required/></label>
+    </div>
     <label>
       "Pace"
       <select value={edit @draft.plan.pace}>

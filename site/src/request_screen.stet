@@ -37,6 +37,7 @@ view RequestScreen(id: Text, stretch: Stretch) at "/land/{id}/{stretch}" in Shel
 // What has happened to the request, unless it's new.
 view SoFar(listed: Listed) {
   crossing = listed.request.crossing
+
   if not listed.outlook.is_open() {
     <p class="verdict tone-neutral">"{listed.outlook.title}. It needs no answer."</p>
     return
@@ -46,9 +47,12 @@ view SoFar(listed: Listed) {
     :waiting => return
     :approved(terms) => "You've permitted {terms_text(terms)}. {listed.outlook.title}."
     :offered(terms) => "You've offered {terms_text(terms)}, which doesn't fit the plan."
-    :lapsed(terms) =>
-      "You had permitted {terms_text(terms)}, and then the plan changed. {breach_text(terms, crossing.ask)}"
-    :declined(reason) => if reason.is_empty() { "You've declined." } else { "You've declined: “{reason}”" }
+    :lapsed(terms) => "You had permitted {terms_text(terms)}, and then the plan changed. {breach_text(terms, crossing.ask)}"
+    :declined(reason) => if reason.is_empty() {
+      "You've declined."
+    } else {
+      "You've declined: “{reason}”"
+    }
   }
 
   <p class="verdict tone-{standing(crossing.answer).1}">{said}</p>
@@ -68,7 +72,13 @@ view AnswerForms(listed: Listed) {
     router.push("/land")
   }
 
-  <tabs.Tabs id="answer" aria-label="Your answer" items={Choice.all} selected={@choice} on.select={@choice = value}>
+  <tabs.Tabs
+    id="answer"
+    aria-label="Your answer"
+    items={Choice.all}
+    selected={@choice}
+    on.select={@choice = value}
+  >
     view label(tab) { {tab.title} }
   </tabs.Tabs>
   <tabs.Panel id="answer">

@@ -10,10 +10,22 @@ import ./leg_prospects { Obstacle, prospect, tone_of }
 const rests: [Rest] = [0, 10, 15, 20, 30, 45, 60, 90, 120]
 
 // Without a plan, the legs are drawn without their times.
-pub view RouteEditor(route: Route, plan: Plan?, crossings: [Crossing], on.add: Stretch, on.change: Route) {
+pub view RouteEditor(
+  route: Route,
+  plan: Plan?,
+  crossings: [Crossing],
+  on.add: Stretch,
+  on.change: Route,
+) {
   <ol class="legs" aria-label="Route">
     for i, leg in route.legs key leg.stretch {
-      <LegEditor route={route} index={i} plan={plan} crossings={crossings} on.change={on.change(value)}/>
+      <LegEditor
+        route={route}
+        index={i}
+        plan={plan}
+        crossings={crossings}
+        on.change={on.change(value)}
+      />
     }
   </ol>
   <WaysOn route={route} on.add={on.add(value)}/>
@@ -30,6 +42,7 @@ view LegEditor(route: Route, index: Size, plan: Plan?, crossings: [Crossing], on
   (stretch, to) = (leg.stretch, route.places()[index + 1])
   is_last = index + 1 == route.legs.size
   ask = (plan?.asks() else []).get(index)
+
   <li class="tone-{tone_of(crossings, ask)}">
     <span class="leg-number">"{index + 1}"</span>
     <div>
@@ -47,7 +60,12 @@ view LegEditor(route: Route, index: Size, plan: Plan?, crossings: [Crossing], on
       }
       <div class="row">
         if not is_last {
-          <select class="rest" aria-label="Rest after {stretch.title}" value={leg.rest} on.change={set_rest(value)}>
+          <select
+            class="rest"
+            aria-label="Rest after {stretch.title}"
+            value={leg.rest}
+            on.change={set_rest(value)}
+          >
             for rest in rests {
               <option value={rest}>
                 if rest == 0 { "No rest" } else { "Rest {duration_text(rest)}" }
@@ -58,7 +76,9 @@ view LegEditor(route: Route, index: Size, plan: Plan?, crossings: [Crossing], on
         <button
           type="button"
           class="ghost small"
-          aria-label={if is_last { "Remove {stretch.title}" } else { "Cut here, at {stretch.title}" }}
+          aria-label={
+            if is_last { "Remove {stretch.title}" } else { "Cut here, at {stretch.title}" }
+          }
           on.click={on.change(Route { trailhead: route.trailhead, legs: route.legs[..index] })}
         >
           <Icon name={icons.scissors}/>

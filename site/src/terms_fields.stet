@@ -21,10 +21,17 @@ pub view TermsFields(crossing: Crossing, gate_note: Str) {
     </div>
   </div>
   if (@from, @until, @max_party) is (some(opens), some(closes), some(limit)) and opens < closes {
-    terms = Terms { date: crossing.ask.date, from: minute_of(opens), until: minute_of(closes), max_party: limit }
+    terms = Terms {
+      date: crossing.ask.date,
+      from: minute_of(opens),
+      until: minute_of(closes),
+      max_party: limit,
+    }
     <HoursBar ask={crossing.ask} terms={terms}/>
     if terms.covers(crossing.ask) {
-      <p class="fit muted">"That fits. You're only asked again if a change goes outside these terms."</p>
+      <p class="fit muted">
+        "That fits. You're only asked again if a change goes outside these terms."
+      </p>
     } else {
       <p class="fit alert warning">
         "{breach_text(terms, crossing.ask)} So this goes to the leader as an offer, "
@@ -35,7 +42,9 @@ pub view TermsFields(crossing: Crossing, gate_note: Str) {
   <label>
     "Gate note"
     <textarea name="gate_note" rows="3" value={gate_note} data-never-store=""></textarea>
-    <small>"Such as a padlock's code. Only the leader sees it, once the walk has been released."</small>
+    <small>
+      "Such as a padlock's code. Only the leader sees it, once the walk has been released."
+    </small>
   </label>
 }
 

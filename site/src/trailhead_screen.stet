@@ -51,7 +51,9 @@ view Clearance(walk: Details) {
     <div class="sign go" role="status">
       <strong>"Cleared for {clock_text(minute_of(walk.plan.start))}"</strong>
       match room_to_be_late(costs.crossings(walk)) {
-        some(minutes) if minutes > 0 => "Every permission holds for a start up to {duration_text(minutes)} late."
+        some(minutes)
+          if minutes
+            > 0 => "Every permission holds for a start up to {duration_text(minutes)} late."
         else => "Set off on time. A minute later, and a permission would lapse."
       }
     </div>
@@ -77,7 +79,11 @@ view Commitment(walk: Details, tried: Plan, delay: Delay, on.drop) {
   // The cost is worked out before the question, so that what's sent is what the leader agreed to.
   fn commit() {
     cost = costs.of(walk, tried)
-    if await dialog.confirm("Start at {@start}?", detail: costs.text(cost), accept: "Change the start") {
+    if await dialog.confirm(
+      "Start at {@start}?",
+      detail: costs.text(cost),
+      accept: "Change the start",
+    ) {
       await Server.planning.start_late(walk.version.id, @decision.seen, delay, cost)
     }
   }

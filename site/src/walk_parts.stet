@@ -6,10 +6,11 @@ import ../../share/plan { Ask, Plan }
 import ../../share/status { Status }
 import ../../share/wording { distance_text, standing }
 
-pub view StatusBadge(status: Status) {<span class="badge {status.tone}">{status.title}</span>}
+pub view StatusBadge(status: Status) { <span class="badge {status.tone}">{status.title}</span> }
 
 pub view AnswerBadge(answer: Answer) {
   (label, tone) = standing(answer)
+
   <span class="badge end {tone}">{label}</span>
 }
 
@@ -23,6 +24,7 @@ pub view DayLeaf(date: Date) {
 
 pub view PlanFigures(plan: Plan) {
   start = minute_of(plan.start)
+
   <dl class="figures">
     <div><dt>"On the hill"</dt><dd>{span_text(start, plan.finish())}</dd></div>
     <div><dt>"Time"</dt><dd>{duration_text(plan.finish() - start)}</dd></div>
@@ -37,7 +39,9 @@ pub view HoursBar(ask: Ask, terms: Terms) {
   live first = max(0, (ask.enters / 60 - 2) * 60)
   live last = min(minutes_in_day, (ask.leaves.ceil_div(60) + 2) * 60)
 
-  fn x(minute: Int) -> Int { (minute.clamp(@first, @last) - @first) * 100 / (@last - @first) }
+  fn x(minute: Int) -> Int {
+    (minute.clamp(@first, @last) - @first) * 100 / (@last - @first)
+  }
 
   <div class="hours-bar" aria-hidden="true">
     <div class="track">
