@@ -22,6 +22,13 @@ pub fn Ask.to(self) -> Place { @stretch.other_end(@from) }
 
 // The timetable, which has an ask for each leg, in order.
 pub fn Plan.asks(self) -> List<Ask> {
+  claim result.size == @route.legs.size
+  claim every i in 0..result.size {
+    result[i].stretch == @route.legs[i].stretch
+      and result[i].date == @date
+      and result[i].party == @party
+  }
+
   var asks = List<Ask>(), from = @route.trailhead, enters = minute_of(@start)
   for Leg { stretch, rest } in @route.legs {
     leaves = enters + stretch.minutes(from, @pace)

@@ -11,6 +11,11 @@ import ./roles
 import ./state { State }
 import ./walk { Walk }
 
+pub fn add_walk(edit db: State, edit tx: Tx, id: Str, added: Walk) {
+  announce(db, edit tx, id, added)
+  db.walks.insert(id, added)
+}
+
 pub fn save_walk(edit db: State, edit tx: Tx, id: Str, changed: Walk) {
   announce(db, edit tx, id, changed)
   db.walks.put(id, changed)

@@ -9,6 +9,7 @@ import ./calendar
 import ./news
 import ./state { State }
 import ./walk { Walk }
+import ./walk_rules
 import ./walks
 
 pub type Title = walk.Title
@@ -28,7 +29,7 @@ export mutation propose(user: User, edit db: State, edit tx: Tx, proposal: Propo
   }
 
   id = tx.new_id()
-  news.save_walk(edit db, edit tx, id, Walk(user.id, proposal.title.trim(), proposal.plan))
+  news.add_walk(edit db, edit tx, id, Walk(user.id, proposal.title.trim(), proposal.plan))
   id
 }
 
@@ -47,8 +48,7 @@ export mutation change(
 
   // On the day itself, a leader may need to change a walk whose start has passed.
   if wanted.plan.date != saved.plan.date { check_ahead(wanted.plan, tx.now) }
-  check_change(saved, wanted.plan, accepted)
-  changed = Walk { ..saved.with_plan(wanted.plan), title: wanted.title.trim() }
+  changed = replanned(saved, wanted, accepted)
   news.save_walk(edit db, edit tx, id, changed)
   Proposal { title: changed.title, plan: changed.plan }
 }
@@ -66,8 +66,8 @@ export mutation start_late(
   walks.check_open(saved, tx.now)
   seen.check_unchanged(saved.plan)
   wanted = saved.plan.delayed(delay) else fail calls.invalid("That start would be after midnight.")
-  check_change(saved, wanted, accepted)
-  news.save_walk(edit db, edit tx, id, saved.with_plan(wanted))
+  changed = replanned(saved, Proposal { title: saved.title, plan: wanted }, accepted)
+  news.save_walk(edit db, edit tx, id, changed)
 }
 
 fn check_walkable(wanted: Plan) {
@@ -82,11 +82,19 @@ fn check_ahead(wanted: Plan, now: Moment) {
   }
 }
 
-fn check_change(saved: Walk, wanted: Plan, accepted: Cost) {
-  check_walkable(wanted)
-  if Cost(saved.plan, saved.crossings, saved.stage is :released, wanted) != accepted {
+// Returns the walk as it would be, unless that costs anything but what its leader has accepted.
+fn replanned(saved: Walk, wanted: Proposal, accepted: Cost) -> Walk {
+  claim if succeeds { walk_rules.asks_follow_plan(saved, result) }
+  claim if succeeds {
+    every crossing in result.crossings { walk_rules.has_no_new_terms(saved, crossing) }
+  }
+
+  check_walkable(wanted.plan)
+  if Cost(saved.plan, saved.crossings, saved.stage is :released, wanted.plan) != accepted {
     fail calls.invalid(
       "Someone has just answered, which alters what this would reopen. Nothing was saved, so look again."
     )
   }
+
+  Walk { ..saved.with_plan(wanted.plan), title: wanted.title.trim() }
 }

@@ -86,6 +86,12 @@ export mutation decline(
 
 // Returns the request as it's saved, if it's still open and is the one that the landholder saw.
 fn answerable(db: State, user: User, seen: Seen<Request>, now: Moment) -> Request {
+  claim if succeeds {
+    db.walks.row(seen.value.walk_id) is some(saved)
+      and saved.crossing(seen.value.crossing.ask.stretch) == seen.value.crossing
+      and result == seen.value
+  }
+
   (id, stretch) = (seen.value.walk_id, seen.value.crossing.ask.stretch)
   held = access.held_stretch(db, user, id, stretch, calendar.today(now))
   if why_closed(held.outlook) is some(reason) { fail calls.invalid(reason) }

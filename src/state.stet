@@ -69,44 +69,58 @@ pub State is saved_state.Stored {
     tx.guard_rule("only the secretary sets someone else's name", only_own_name or is_secretary)
 
     named_by_secretary = holders.all_changes(before.holders, (_, _, _) => is_secretary)
-    tx.guard_rule("only the secretary says who answers for a holding", named_by_secretary)
+    kept_named_by_secretary =
+      tx.keeps_rule("only the secretary says who answers for a holding", named_by_secretary)
+    proved require kept_named_by_secretary
 
     planned_by_leader = walks.all_changes(before.walks, (_, previous, next) => {
       next is some(saved) and walk_rules.only_leader_plans(previous, saved, tx.user_id)
     })
 
-    tx.guard_rule("only its leader plans a walk, and nobody erases one", planned_by_leader)
+    kept_planned_by_leader =
+      tx.keeps_rule("only its leader plans a walk, and nobody erases one", planned_by_leader)
+    proved require kept_planned_by_leader
 
     asks_follow_plan = walks.all_changes(before.walks, (_, previous, next) => {
       next is not some(saved) or walk_rules.asks_follow_plan(previous, saved)
     })
 
-    tx.guard_rule("landholders are asked about the real plan", asks_follow_plan)
+    kept_asks_follow_plan =
+      tx.keeps_rule("landholders are asked about the real plan", asks_follow_plan)
+    proved require kept_asks_follow_plan
 
     permitted_by_holder = walks.all_changes(before.walks, (_, previous, next) => {
       next is not some(saved) or walk_rules.only_holder_permits(before, previous, saved, tx.user_id)
     })
 
-    tx.guard_rule("only a stretch's landholder gives permission for it", permitted_by_holder)
+    kept_permitted_by_holder =
+      tx.keeps_rule("only a stretch's landholder gives permission for it", permitted_by_holder)
+    proved require kept_permitted_by_holder
 
     approvals_stand = walks.all_changes(before.walks, (_, previous, next) => {
       next is not some(saved)
         or walk_rules.kept_approvals_stand(before, previous, saved, tx.user_id)
     })
 
-    tx.guard_rule("an approval stands while its terms are kept", approvals_stand)
+    kept_approvals_stand =
+      tx.keeps_rule("an approval stands while its terms are kept", approvals_stand)
+    proved require kept_approvals_stand
 
     released_by_secretary = walks.all_changes(before.walks, (_, previous, next) => {
       next is not some(saved) or walk_rules.only_secretary_releases(previous, saved, is_secretary)
     })
 
-    tx.guard_rule("only the secretary releases, and only that plan", released_by_secretary)
+    kept_released_by_secretary =
+      tx.keeps_rule("only the secretary releases, and only that plan", released_by_secretary)
+    proved require kept_released_by_secretary
 
     closed_stay_closed = walks.all_old_rows(before.walks, saved => {
       not walk_rules.is_closed(saved, calendar.today(tx.now))
     })
 
-    tx.guard_rule("a walk that's canceled or over never changes", closed_stay_closed)
+    kept_closed_stay_closed =
+      tx.keeps_rule("a walk that's canceled or over never changes", closed_stay_closed)
+    proved require kept_closed_stay_closed
 
     noted_by_holder = gate_notes.all_changes(before.gate_notes, (key, _, note) => {
       Stretch.from_name(key.1) is some(stretch)
@@ -114,7 +128,9 @@ pub State is saved_state.Stored {
         and (note is not some(written) or written.owner == tx.user_id)
     })
 
-    tx.guard_rule("only a stretch's landholder writes its gate note", noted_by_holder)
+    kept_noted_by_holder =
+      tx.keeps_rule("only a stretch's landholder writes its gate note", noted_by_holder)
+    proved require kept_noted_by_holder
   }
 }
 

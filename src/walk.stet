@@ -53,6 +53,20 @@ pub fn Walk.with_plan(self, plan: Plan) -> Walk {
   require @stage != :canceled
   claim result.plan == plan
   claim if plan != @plan { result.stage == :asking }
+  claim if plan != @plan {
+    result.crossings.map(crossing => crossing.ask) == plan.asks()
+  }
+
+  // A stretch that stays on the route is treated as `with_ask` says, and a new one has no answer.
+  claim if plan != @plan {
+    every crossing in result.crossings {
+      if @crossing(crossing.ask.stretch) is some(earlier) {
+        crossing == earlier.with_ask(crossing.ask)
+      } else {
+        crossing.answer == :waiting
+      }
+    }
+  }
 
   if plan == @plan { return self }
   crossings = plan.asks().map(ask => @crossing_for(ask))

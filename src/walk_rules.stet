@@ -21,14 +21,16 @@ pub fn asks_follow_plan(before: Walk?, after: Walk) -> Bool {
     and after.crossings.map(crossing => crossing.ask) == after.plan.asks()
 }
 
-// Terms that are in force, or on offer, were there before or come from the landholder.
 pub fn only_holder_permits(db: State, before: Walk?, after: Walk, user_id: Str) -> Bool {
   after.crossings.all(crossing => {
-    terms = live_terms(crossing.answer) else return true
-    is_untouched(before, crossing)
-      or live_terms(earlier_answer(before, crossing)) == terms
-      or db.is_holder(user_id, crossing.ask.stretch.holding)
+    has_no_new_terms(before, crossing) or db.is_holder(user_id, crossing.ask.stretch.holding)
   })
+}
+
+// Whether any terms that it has in force, or on offer, were so before.
+pub fn has_no_new_terms(before: Walk?, crossing: Crossing) -> Bool {
+  terms = live_terms(crossing.answer) else return true
+  is_untouched(before, crossing) or live_terms(earlier_answer(before, crossing)) == terms
 }
 
 // An approval whose terms are kept can only be changed by its landholder. That one whose terms are

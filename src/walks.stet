@@ -78,6 +78,8 @@ export mutation cancel(user: User, edit db: State, edit tx: Tx, seen: Seen<Versi
 }
 
 pub fn check_open(saved: Walk, now: Moment) {
+  claim succeeds == (saved.stage != :canceled and calendar.today(now) <= saved.plan.date)
+
   match saved.status(calendar.today(now)) {
     :canceled => fail calls.invalid("This walk has been canceled.")
     :past => fail calls.invalid("The day of this walk has passed.")
