@@ -44,7 +44,7 @@ pub table standing(answer: Answer) -> (Str, Literal) {
   :waiting     => ("Waiting", "warning")
   :approved(_) => ("Approved", "success")
   :offered(_)  => ("Other terms offered", "danger")
-  :lapsed(_)   => ("Reopened", "warning")
+  :lapsed(_)   => ("Asked again", "warning")
   :declined(_) => ("Declined", "danger")
 }
 

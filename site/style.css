@@ -84,3 +84,7 @@ fieldset[name=code] { display: contents }
 }
 .gate-note svg { flex: none; margin-top: 0.2em }
 .detour { justify-self: start; height: auto; padding-block: 0.4rem; text-align: start; white-space: normal }
+
+@media (max-width: 30rem) {
+  .people > li > div:first-child { flex-basis: 100% }
+}

@@ -293,7 +293,7 @@ test "a leader takes a detour, having seen which approvals it would cost"
       == ["Permission would lapse for Garth Meadows, and have to be given again."]
     tab.click("Save the change")
     expect tab.texts(css(".legs .badge"))
-      == ["Approved", "Waiting", "Waiting", "Approved", "Reopened"]
+      == ["Approved", "Waiting", "Waiting", "Approved", "Asked again"]
 
     expect club.gil.open_tab("/land").texts(css("[aria-label='Waiting for you'] h3"))
       == ["Garth Meadows, 11:10–11:34"]

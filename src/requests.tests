@@ -158,6 +158,9 @@ test "a landholder is warned that terms don't fit, and can decline" with scenari
     tab = club.gil.open_tab("/land/{club.id}/coffin_road")
     tab.type("Largest party", "8")
     expect tab.has_text(css(".fit"), "12 walkers, but the limit is 8. So this goes to the leader")
+    tab.type("From", "09:30")
+    tab.click("Widen my terms to fit")
+    expect ["From", "Until", "Largest party"].map(it => tab.value(it)) == ["09:00", "11:00", "12"]
     tab.click("No, not this time")
     tab.type(css("[name=reason]"), "The bull is out.")
     tab.click("Decline")

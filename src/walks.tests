@@ -102,7 +102,7 @@ test "a late start is committed to, and then cleared again" with scenarios, test
     expect club.walk().plan.start == at("09:25") and permitted(club) == [true, false, true, true]
     expect tab.is_visible("Not cleared") and tab.count(css(".note")) == 0
     expect tab.texts(css("output")) == ["09:25"] and tab.count(css(".commit")) == 0
-    expect tab.texts(css(".gate-state")) == ["Approved", "Reopened", "Approved", "Approved"]
+    expect tab.texts(css(".gate-state")) == ["Approved", "Asked again", "Approved", "Approved"]
 
     club.approve(:larch_ride, hours("09:00", "11:00"))
     club.sue.send(Server.desk.release(Seen.of(club.walk().version)))

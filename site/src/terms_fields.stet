@@ -10,6 +10,12 @@ pub view TermsFields(crossing: Crossing, gate_note: Str) {
   var until: TimeOfDay? = time_at(first_terms(crossing).until)
   var max_party: Int? = first_terms(crossing).max_party
 
+  fn widen(terms: Terms) {
+    @from = time_at(min(terms.from, crossing.ask.enters))
+    @until = time_at(max(terms.until, crossing.ask.leaves))
+    @max_party = max(terms.max_party, crossing.ask.party)
+  }
+
   <div class="terms">
     <div><label>"From" <input type="time" name="from" value={edit @from} required/></label></div>
     <div><label>"Until" <input type="time" name="until" value={edit @until} required/></label></div>
@@ -37,6 +43,7 @@ pub view TermsFields(crossing: Crossing, gate_note: Str) {
         "{breach_text(terms, crossing.ask)} So this goes to the leader as an offer, "
         "and only counts if they change the plan to fit."
       </p>
+      <button type="button" on.click={widen(terms)}>"Widen my terms to fit"</button>
     }
   }
   <label>
