@@ -127,6 +127,7 @@ test "the secretary finds a walk that's ready, and releases it" with scenarios, 
 
     expect tab.has_text(css(".alert"), "Nobody answers for 4 holdings")
     tab.click(css("h3 a"))
+    expect not tab.is_visible("Change the plan")
     tab.click("Release the walk")
     expect tab.is_visible("Cleared") and not tab.screen().contains("4471")
     expect becomes_true(15s, () => leader.is_visible("The padlock is 4471."))

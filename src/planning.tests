@@ -234,6 +234,12 @@ test "a leader strings stretches together, sees the times, and asks" with scenar
     tab.type("Name of the walk", "Kiln round")
     tab.type("Start from", "skel_bridge")
     tab.click("Add Drove Lane")
+    expect tab.texts(css(".ways-on small")) == [
+      "2.0 km, downhill · Birkrigg Wood",
+      "1.6 km, 10 m up · High Intake",
+      "2.2 km, 360 m up · High Intake",
+      "1.8 km, 170 m up · High Intake",
+    ]
     tab.click(css(".way-on[data-stretch=wether_trod] circle"))
     tab.click("Add Limestone Stair")
     tab.click("Add Lambing Fields")
@@ -244,9 +250,10 @@ test "a leader strings stretches together, sees the times, and asks" with scenar
     expect tab.texts(css(".legs time"))
       == ["10:00–10:48", "10:48–11:32", "12:02–12:35", "12:35–12:59"]
     expect tab.texts(css(".figures dd")) == ["10:00–12:59", "2 h 59 min", "7.6 km", "350 m"]
+    tab.type("Pace", "brisk")
     tab.click("Ask the landholders")
     expect tab.is_visible("Awaiting landholders")
-    expect tab.texts(css(".legs time"))[2] == "12:02–12:35"
+    expect tab.texts(css(".legs time"))[2] == "11:51–12:18"
   })
 }
 

@@ -4,7 +4,7 @@ import ../share/plan { at, larch_round }
 import ./account { joined, signed_in }
 import ./holders { landholder }
 import ./main { play }
-import ./planning { proposed }
+import ./planning { costing, proposed }
 import ./walks { Details }
 
 // Lea has asked for the larch round. Gil holds its first and last stretches, and Bea the two
@@ -167,5 +167,21 @@ test "a landholder is warned that terms don't fit, and can decline" with scenari
 
     leader = club.lea.open_tab("/walks/{club.id}")
     expect leader.is_visible("Needs a change") and leader.is_visible("“The bull is out.”")
+  })
+}
+
+test "a landholder is reminded of what they said, and told why they're asked again"
+    with scenarios, test_tabs {
+  play(() => {
+    club = Club()
+    club.approve_all()
+    tab = club.bea.open_tab("/land/{club.id}/larch_ride")
+    expect tab.texts(css(".verdict"))
+      == ["You've permitted 09:00–10:30, up to 20 walkers. The club hasn't confirmed the walk yet."]
+    club.lea.send(Server.planning.start_late(club.id, Seen.of(larch_round()), 20, costing([
+      :larch_ride,
+    ])))
+    tab.reload()
+    expect tab.has_text(css(".verdict"), "the plan changed. Off at 10:31, but it closes at 10:30.")
   })
 }

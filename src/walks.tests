@@ -49,6 +49,17 @@ test "a leader's walks are listed by day, and apart once their day is over"
   })
 }
 
+test "a walk's row counts its permissions, and not offers or refusals" with scenarios, test_tabs {
+  play(() => {
+    club = Club()
+    club.approve(:coffin_road, hours("08:00", "11:00"))
+    club.approve(:larch_ride, hours("14:00", "16:00"))
+    club.decline(:charcoal_track, "")
+    tab = club.lea.open_tab("/walks")
+    expect tab.is_visible("1 of 4 permitted") and tab.is_visible("Needs a change")
+  })
+}
+
 // ## At the trailhead
 
 test "the gates have their times, their hours and their notes" with scenarios, test_tabs {
