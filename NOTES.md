@@ -12,6 +12,8 @@
 | A landholder, who is a member that the secretary has named for a holding | For each stretch of their land: who leads, the day, the group's times and size there, their own answer, and whether the walk is going ahead | Approves or declines that stretch, and may change their answer |
 | The walks secretary | Every walk, but no gate notes | Releases a walk, takes a release back, cancels a walk, names landholders and manages accounts |
 
+Someone who is two of these, such as a landholder who leads a walk, sees and does what each may.
+
 ## Rules that always hold
 1. A walk is never cleared while any stretch lacks permission.
 2. A permission counts only if it's for the walk's day, the group is on and off the stretch within its hours, and the party is no larger than it allows.
@@ -21,7 +23,7 @@
 6. Only the secretary releases a walk, and any change to its plan reopens the release.
 7. An answer to an outdated request is refused, and so is the release of a walk that has changed since the secretary saw it.
 8. Landholders see only their own stretches.
-9. A gate note reaches the leader only while the walk is released, and reaches nobody else.
+9. A gate note reaches the leader only while the walk is released, and reaches nobody else but its writer.
 10. Only its leader changes a walk's plan.
 11. A walk that's canceled, or whose day is over, never changes again.
 12. Only the secretary says who answers for a holding.
