@@ -25,9 +25,9 @@ Anyone can join and ask for a walk, with a code that's mailed to their address. 
 
 It proves these of the functions that decide them. That the exports call those functions, and pass on their answers, is tested.
 - A walk's status is "Cleared" only if it's released, and every stretch has an approval whose terms cover the group.
-- A change of plan reopens an approval exactly when the day, the hours or the party is outside its terms.
+- On a stretch that stays on the route, a change of plan reopens an approval exactly when the day, the hours or the party is outside its terms.
 - An answer is accepted only if the request that its landholder saw is the one that's saved.
-- A whole walk is given only to its leader or a secretary, and a single request only to its landholder.
+- Only its leader or a secretary can open a walk, and only its landholder can open a request. What goes in their lists is only tested.
 - Only two functions can read a gate note. One gives it to its writer, and the other to the leader of a released walk.
 
 ## What's only tested
