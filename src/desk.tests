@@ -3,7 +3,8 @@ import test_tabs { css }
 import server/scenarios { becomes_true, kill, start, wait }
 import ../share/plan { Plan, larch_round, march }
 import ./main { play }
-import ./planning { proposed }
+import ./people { invited }
+import ./planning { changing, costing, proposed }
 import ./requests { Club, hours }
 
 pub fn version(club: Club) -> Seen<Version> { Seen.of(club.walk().version) }
@@ -60,6 +61,44 @@ test "a landholder who takes back a permission takes the release with it" with s
     expect club.walk().status is :blocked and gate_notes(club.walk()).is_empty()
     club.approve(:larch_ride, hours("08:00", "12:00"))
     expect club.walk().status is :ready
+  })
+}
+
+test "an old screen can't undo what another secretary has since decided" with scenarios {
+  play(() => {
+    (club, (sam, _)) = (Club(), invited("Sam", :secretary))
+    club.approve_all()
+    first_ready = version(club)
+    sam.send(Server.desk.release(first_ready))
+    first_cleared = version(club)
+    sam.send(Server.desk.take_back(first_cleared))
+
+    // The walk looks just as it did on the old screen, so only its revision tells them apart.
+    expect club.sue.send(Server.desk.release(first_ready)) fails e and e.code == "changed_elsewhere"
+    expect club.walk().status is :ready
+
+    sam.send(Server.desk.release(version(club)))
+    for stale in [Server.desk.take_back(first_cleared), Server.walks.cancel(first_cleared)] {
+      expect club.sue.send(stale) fails e and e.code == "changed_elsewhere"
+    }
+
+    expect club.walk().status is :cleared
+  })
+}
+
+test "a release is refused after a change that broke no terms, but not after a new name"
+    with scenarios {
+  play(() => {
+    club = Club()
+    club.approve_all()
+    (stale, smaller) = (version(club), Plan { ..larch_round(), party: 11 })
+    _ = club.lea.send(changing(club, smaller, costing([])))
+    expect club.sue.send(Server.desk.release(stale)) fails e and e.code == "changed_elsewhere"
+
+    seen = version(club)
+    _ = club.lea.send(changing(club, smaller, costing([]), title: "Larches"))
+    club.sue.send(Server.desk.release(seen))
+    expect club.walk().status is :cleared
   })
 }
 

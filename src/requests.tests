@@ -105,6 +105,18 @@ test "an answer that arrives late can't undo a newer one" with scenarios {
   })
 }
 
+test "an old screen can't overwrite a newer gate note that has the same terms" with scenarios {
+  play(() => {
+    club = Club()
+    club.approve(:coffin_road, hours("08:00", "11:00", gate_note: "1111"))
+    stale = club.request(:coffin_road)
+    club.approve(:coffin_road, hours("08:00", "11:00", gate_note: "2222"))
+    late = Server.requests.approve(stale, hours("08:00", "11:00", gate_note: "1111"))
+    expect club.gil.send(late) fails e and e.code == "changed_elsewhere"
+    expect club.gil.send(Server.requests.one(club.id, :coffin_road)).gate_note == "2222"
+  })
+}
+
 test "a request can't be answered after its day, and leaves the list a month later" with scenarios {
   play(() => {
     club = Club()
