@@ -4,6 +4,7 @@ import server/backend { Tx, User }
 import ../share/clock { minute_of }
 import ../share/permission { Cost }
 import ../share/plan { Delay, Plan }
+import ../share/terrain { Stretch }
 import ./access
 import ./calendar
 import ./news
@@ -85,6 +86,7 @@ fn check_ahead(wanted: Plan, now: Moment) {
 // Returns the walk as it would be, unless that costs anything but what its leader has accepted.
 fn replanned(saved: Walk, wanted: Proposal, accepted: Cost) -> Walk {
   claim if succeeds { walk_rules.asks_follow_plan(saved, result) }
+  claim if succeeds { walk_rules.requests_move_on(saved, result) }
   claim if succeeds {
     every crossing in result.crossings { walk_rules.has_no_new_terms(saved, crossing) }
   }
@@ -96,5 +98,7 @@ fn replanned(saved: Walk, wanted: Proposal, accepted: Cost) -> Walk {
     )
   }
 
-  Walk { ..saved.with_plan(wanted.plan), title: wanted.title.trim() }
+  changed = Walk { ..saved.with_plan(wanted.plan), title: wanted.title.trim() }
+  prove every stretch: Stretch { walk_rules.request_moves_on(saved, changed, stretch) }
+  changed
 }

@@ -114,6 +114,21 @@ pub State is saved_state.Stored {
       tx.keeps_rule("only the secretary releases, and only that plan", released_by_secretary)
     proved require kept_released_by_secretary
 
+    revision_rises = walks.all_changes(before.walks, (_, previous, next) => {
+      next is not some(saved) or walk_rules.changes_raise_revision(previous, saved)
+    })
+
+    kept_revision_rises = tx.keeps_rule("a walk that changes gets a new revision", revision_rises)
+    proved require kept_revision_rises
+
+    requests_move_on = walks.all_changes(before.walks, (_, previous, next) => {
+      next is not some(saved) or walk_rules.requests_move_on(previous, saved)
+    })
+
+    kept_requests_move_on =
+      tx.keeps_rule("a request that changes gets a new revision", requests_move_on)
+    proved require kept_requests_move_on
+
     closed_stay_closed = walks.all_old_rows(before.walks, saved => {
       not walk_rules.is_closed(saved, calendar.today(tx.now))
     })
@@ -131,6 +146,15 @@ pub State is saved_state.Stored {
     kept_noted_by_holder =
       tx.keeps_rule("only a stretch's landholder writes its gate note", noted_by_holder)
     proved require kept_noted_by_holder
+
+    noted_with_answer = gate_notes.all_changes(before.gate_notes, (key, _, _) => {
+      Stretch.from_name(key.1) is some(stretch)
+        and walk_rules.is_answered_anew(before.walks.get(key.0), walks.get(key.0), stretch)
+    })
+
+    kept_noted_with_answer =
+      tx.keeps_rule("a gate note only changes along with its request", noted_with_answer)
+    proved require kept_noted_with_answer
   }
 }
 

@@ -1,104 +1,167 @@
 // These tests break each rule in `State.rules` on purpose. The mutations never do, so nothing else
-// would notice if a rule were weakened or removed.
+// would notice if a rule were weakened or removed. Each names the rule that has to refuse the
+// change, so that another rule can't hide its loss.
 import ../share/permission { Answer, Crossing, Terms }
-import ../share/plan { at, larch_round, march }
+import ../share/plan { Plan, at, larch_round, march, route_from }
 import ./walk { approved_walk }
 
-// Returns whether the rules let `user_id` make this edit. Sue is the secretary, Gil holds Low Garth
-// Farm, and Lea leads the walk.
-fn is_allowed(
+// Returns the rule that stops `user_id` from making this edit, or none if it's allowed. Sue is the
+// secretary, Gil holds Low Garth Farm, and Lea leads the walk.
+fn refusal(
   user_id: Str,
   saved: Walk = approved_walk(),
   day: Int = 1,
   make_edit: fn(edit State),
-) -> Bool {
+) -> Text? {
   var before = State {}
   before.holders.put("low_garth", "gil")
   before.walks.put("1", saved)
+  before.gate_notes.put(("1", "garth_meadows"), note_by("gil"))
   role = if user_id == "sue" { Role.secretary } else { Role.member }
   var after = copy before, tx = saved_state.fake_tx(user_id, march(day).start_of_day(), role.rank())
   make_edit(edit after)
   saved_state.run_rules(before, after, edit tx)
-  tx.broken_rule is none
+  tx.broken_rule.map(broken => "{broken.text()}")
 }
 
-fn may_turn(user_id: Str, from: Walk, into: Walk, day: Int = 1) -> Bool {
-  is_allowed(user_id, saved: from, day: day, db => db.walks.put("1", into))
+fn turning(user_id: Str, from: Walk, into: Walk, day: Int = 1) -> Text? {
+  refusal(user_id, saved: from, day: day, db => db.walks.put("1", into))
 }
 
 fn answered(saved: Walk, leg: Int, answer: Answer) -> Walk {
-  saved.with_answer(Crossing { ask: saved.crossings[leg].ask, answer })
+  Crossing { ask, revision, .. } = saved.crossings[leg]
+  saved.with_answer(Crossing { ask, answer, revision: revision + 1 })
 }
 
 fn new_walk() -> Walk { Walk("lea", "Larch round", larch_round()) }
+
+fn smaller() -> Plan { Plan { ..larch_round(), party: 5 } }
 
 fn all_day() -> Terms {
   Terms { date: march(13), from: 0, until: 1439, max_party: 99 }
 }
 
+fn note_by(writer: Str) -> Private<GateNote> { Private<GateNote>.new(writer, "Lift the latch.") }
+
 test "only the secretary sets someone else's name" {
-  expect is_allowed(each("ann", "sue"), db => db.names.put("ann", "Ann"))
-  expect not is_allowed("bo", db => db.names.put("ann", "Ann"))
+  expect refusal(each("ann", "sue"), db => db.names.put("ann", "Ann")) is none
+  expect refusal("bo", db => db.names.put("ann", "Ann"))
+    == "only the secretary sets someone else's name"
 }
 
 test "only the secretary says who answers for a holding" {
-  expect is_allowed("sue", db => db.holders.put("low_garth", "ann"))
-  expect not is_allowed("ann", db => db.holders.put(each("low_garth", "birkrigg"), "ann"))
-  expect not is_allowed("gil", db => db.holders.remove("low_garth"))
+  rule = "only the secretary says who answers for a holding"
+  expect refusal("sue", db => db.holders.put("low_garth", "ann")) is none
+  expect refusal("ann", db => db.holders.put(each("low_garth", "birkrigg"), "ann")) == rule
+  expect refusal("gil", db => db.holders.remove("low_garth")) == rule
 }
 
 test "only its leader plans a walk, and nobody erases one" {
-  smaller = new_walk().with_plan(plan.Plan { ..larch_round(), party: 5 })
-  expect is_allowed("lea", db => db.walks.put("2", new_walk()))
-  expect may_turn("lea", new_walk(), smaller)
-  expect not is_allowed("ann", db => db.walks.put("2", new_walk()))
-  expect not may_turn(each("ann", "gil", "sue"), new_walk(), smaller)
-  expect not may_turn("ann", new_walk(), Walk { ..new_walk(), leader_id: "ann" })
-  expect not is_allowed("lea", db => db.walks.remove("1"))
+  rule = "only its leader plans a walk, and nobody erases one"
+  changed = new_walk().with_plan(smaller())
+  expect refusal("lea", db => db.walks.put("2", new_walk())) is none
+  expect turning("lea", new_walk(), changed) is none
+  expect refusal("ann", db => db.walks.put("2", new_walk())) == rule
+  expect turning(each("ann", "gil", "sue"), new_walk(), changed) == rule
+  expect turning("sue", new_walk(), Walk { ..new_walk(), title: "Sue's" }) == rule
+  expect turning("ann", new_walk(), Walk { ..new_walk(), leader_id: "ann" }) == rule
+  expect refusal("lea", db => db.walks.remove("1")) == rule
 }
 
 test "landholders are asked about the real plan" {
-  later = plan.Plan { ..larch_round(), start: at("15:00") }
-  expect not may_turn("lea", new_walk(), Walk { ..new_walk(), plan: later })
-  expect not may_turn("lea", new_walk(), Walk { ..new_walk(), crossings: [] })
-  nowhere = plan.Plan { ..larch_round(), route: plan.route_from(:aldby, []) }
-  expect not may_turn("lea", new_walk(), new_walk().with_plan(nowhere))
+  rule = "landholders are asked about the real plan"
+  later = Plan { ..larch_round(), start: at("15:00") }
+  expect turning("lea", new_walk(), Walk { ..new_walk(), plan: later }) == rule
+  expect turning("lea", new_walk(), Walk { ..new_walk(), crossings: [] }) == rule
+  nowhere = Plan { ..larch_round(), route: route_from(:aldby, []) }
+  expect turning("lea", new_walk(), new_walk().with_plan(nowhere)) == rule
 }
 
 test "only a stretch's landholder gives permission for it" {
+  rule = "only a stretch's landholder gives permission for it"
   approval = Answer.approved(all_day())
-  expect may_turn("gil", new_walk(), answered(new_walk(), 0, approval))
-  expect not may_turn("gil", new_walk(), answered(new_walk(), 1, approval))
-  expect not may_turn(each("lea", "sue"), new_walk(), answered(new_walk(), 0, approval))
-  expect not may_turn("lea", new_walk(), answered(new_walk(), 0, :offered(all_day())))
+  expect turning("gil", new_walk(), answered(new_walk(), 0, approval)) is none
+  expect turning("gil", new_walk(), answered(new_walk(), 1, approval)) == rule
+  expect turning(each("lea", "sue"), new_walk(), answered(new_walk(), 0, approval)) == rule
+  expect turning("lea", new_walk(), answered(new_walk(), 0, :offered(all_day()))) == rule
   lapsed = answered(new_walk(), 0, :lapsed(all_day()))
-  expect not may_turn("lea", lapsed, answered(lapsed, 0, approval))
+  expect turning("lea", lapsed, answered(lapsed, 0, approval)) == rule
 }
 
 test "an approval stands while its terms are kept" {
-  expect may_turn("gil", approved_walk(), answered(approved_walk(), 0, :declined("Silage")))
-  expect not may_turn(each("lea", "sue"), approved_walk(), answered(approved_walk(), 0, :waiting))
+  expect turning("gil", approved_walk(), answered(approved_walk(), 0, :declined("Silage"))) is none
+  expect turning(each("lea", "sue"), approved_walk(), answered(approved_walk(), 0, :waiting))
+    == "an approval stands while its terms are kept"
 }
 
 test "only the secretary releases, and only that plan" {
+  rule = "only the secretary releases, and only that plan"
   released = approved_walk().with_stage(:released)
-  expect may_turn("sue", approved_walk(), released)
-  expect not may_turn(each("lea", "gil"), approved_walk(), released)
-  smaller = released.with_plan(plan.Plan { ..larch_round(), party: 5 })
-  expect may_turn("lea", released, smaller)
-  expect not may_turn("lea", released, smaller.with_stage(:released))
+  expect turning("sue", approved_walk(), released) is none
+  expect turning(each("lea", "gil"), approved_walk(), released) == rule
+  changed = released.with_plan(smaller())
+  expect turning("lea", released, changed) is none
+  expect turning("lea", released, changed.with_stage(:released)) == rule
+}
+
+test "a walk that changes gets a new revision" {
+  saved = approved_walk()
+  expect turning("lea", saved, Walk { ..saved, title: "Larches" }) is none
+  (user_id, changed) = each(
+    ("sue", saved.with_stage(:released)),
+    ("lea", saved.with_plan(smaller())),
+    ("gil", answered(saved, 0, :approved(all_day()))),
+  )
+
+  expect turning(user_id, saved, changed) is none
+  expect turning(user_id, saved, Walk { ..changed, revision: saved.revision - each(0, 1) })
+    == "a walk that changes gets a new revision"
+}
+
+test "a request that changes gets a new revision" {
+  rule = "a request that changes gets a new revision"
+  declined = Crossing { ..new_walk().crossings[0], answer: :declined("Silage") }
+  expect turning("gil", new_walk(), new_walk().with_answer(declined)) == rule
+
+  route = route_from(:aldby, [:coffin_road, :larch_ride, :charcoal_track, :beck_side])
+  diverted = approved_walk().with_plan(Plan { ..larch_round(), route })
+  expect turning("lea", approved_walk(), diverted) is none
+  expect turning("lea", approved_walk(), Walk { ..diverted, dropped: [] }) == rule
+
+  var restored = diverted.with_plan(larch_round())
+  expect turning("lea", diverted, restored) is none
+  restored.crossings[3].revision = 1
+  expect turning("lea", diverted, restored) == rule
 }
 
 test "a walk that's canceled or over never changes" {
+  rule = "a walk that's canceled or over never changes"
   canceled = new_walk().with_stage(:canceled)
-  expect may_turn("lea", new_walk(), canceled, day: 13)
-  expect not may_turn("lea", new_walk(), canceled, day: 14)
-  expect not may_turn("lea", canceled, new_walk())
+  expect turning("lea", new_walk(), canceled, day: 13) is none
+  expect turning("lea", new_walk(), canceled, day: 14) == rule
+  expect turning("lea", canceled, canceled.with_stage(:asking)) == rule
 }
 
 test "only a stretch's landholder writes its gate note" {
-  note = Private<GateNote>.new("gil", "Lift the latch.")
-  expect is_allowed("gil", db => db.gate_notes.put(("1", "coffin_road"), note))
-  expect not is_allowed("gil", db => db.gate_notes.put(("1", "larch_ride"), note))
-  expect not is_allowed(each("lea", "sue"), db => db.gate_notes.put(("1", "coffin_road"), note))
+  rule = "only a stretch's landholder writes its gate note"
+  expect refusal("gil", db => db.gate_notes.put(("1", "larch_ride"), note_by("gil"))) == rule
+  expect refusal("gil", db => db.gate_notes.put(("1", "coffin_road"), note_by("lea"))) == rule
+  other = each("lea", "sue")
+  expect refusal(other, db => db.gate_notes.put(("1", "coffin_road"), note_by("gil"))) == rule
+  expect refusal(other, db => db.gate_notes.put(("1", "coffin_road"), note_by(other))) == rule
+  expect refusal(other, db => db.gate_notes.remove(("1", "garth_meadows"))) == rule
+}
+
+test "a gate note only changes along with its request" {
+  rule = "a gate note only changes along with its request"
+  expect refusal("gil", db => db.gate_notes.put(("1", "coffin_road"), note_by("gil"))) == rule
+  expect refusal("gil", db => db.gate_notes.remove(("1", "garth_meadows"))) == rule
+
+  leg = each(0, 3)
+  stopped_by = refusal("gil", db => {
+    db.walks.put("1", answered(approved_walk(), leg, :approved(all_day())))
+    db.gate_notes.put(("1", "coffin_road"), note_by("gil"))
+  })
+
+  expect stopped_by == if leg == 0 { none } else { some(Text(rule)) }
 }

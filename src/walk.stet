@@ -52,7 +52,7 @@ pub fn Walk.status(self, today: Date) -> Status {
 pub fn Walk.with_plan(self, plan: Plan) -> Walk {
   require @stage != :canceled
   claim result.plan == plan
-  claim if plan != @plan { result.stage == :asking }
+  claim if plan == @plan { result == self } else { result.stage == :asking }
   claim if plan != @plan {
     result.crossings.map(crossing => crossing.ask) == plan.asks()
   }
@@ -64,13 +64,23 @@ pub fn Walk.with_plan(self, plan: Plan) -> Walk {
         crossing == earlier.with_ask(crossing.ask)
       } else {
         crossing.answer == :waiting
+          and crossing.revision > (crossing_of(@dropped, crossing.ask.stretch)?.revision else 0)
+      }
+    }
+  }
+
+  // A stretch that's off the route keeps its last request, just as it was.
+  claim if plan != @plan {
+    every stretch: Stretch {
+      if result.crossing(stretch) is none {
+        crossing_of(result.dropped, stretch) == crossing_of(@crossings + @dropped, stretch)
       }
     }
   }
 
   if plan == @plan { return self }
   crossings = plan.asks().map(ask => @crossing_for(ask))
-  dropped = (@dropped + @crossings).filter(crossing => not plan.route.has(crossing.ask.stretch))
+  dropped = (@crossings + @dropped).filter(crossing => not plan.route.has(crossing.ask.stretch))
   Walk { ..self, plan, crossings, dropped, stage: :asking, revision: @revision + 1 }
 }
 

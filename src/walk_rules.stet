@@ -1,7 +1,8 @@
 // How one change may alter one walk. `State.rules` holds every change to these, so they're written
 // from NOTES.md and not from the code in walk.stet. `before` is none for a new walk.
 import time { Date }
-import ../share/permission { Answer, Crossing, Terms }
+import ../share/permission { Answer, Crossing, Terms, crossing_of }
+import ../share/terrain { Stretch }
 import ./state { State }
 import ./walk { Walk }
 
@@ -51,8 +52,43 @@ pub fn only_secretary_releases(before: Walk?, after: Walk, is_secretary: Bool) -
   after.plan == previous.plan and (previous.stage == :released or is_secretary)
 }
 
+// A release names the revision that its secretary saw, so no other state of the walk may ever have
+// that revision. Its title is the one thing that may change under it.
+pub fn changes_raise_revision(before: Walk?, after: Walk) -> Bool {
+  previous = before else return true
+  after.revision > previous.revision or after == Walk { ..previous, title: after.title }
+}
+
+// The same goes for an answer, and the request that its landholder saw. A request is remembered
+// when its stretch leaves the route, or its revisions would start again when it returned.
+pub fn requests_move_on(before: Walk?, after: Walk) -> Bool {
+  previous = before else return true
+  Stretch.all.all(stretch => request_moves_on(previous, after, stretch))
+}
+
+pub fn request_moves_on(before: Walk, after: Walk, stretch: Stretch) -> Bool {
+  earlier = latest_request(before, stretch) else return true
+  later = latest_request(after, stretch) else return false
+  later == earlier or later.revision > earlier.revision
+}
+
+// A gate note isn't part of the request, so an old screen only notices a new note by this.
+pub fn is_answered_anew(before: Walk?, after: Walk?, stretch: Stretch) -> Bool {
+  earlier = before?.crossing(stretch) else return false
+  later = after?.crossing(stretch) else return false
+  later.revision > earlier.revision
+}
+
 pub fn is_closed(saved: Walk, today: Date) -> Bool {
   saved.stage == :canceled or saved.plan.date < today
+}
+
+fn latest_request(saved: Walk, stretch: Stretch) -> Crossing? {
+  if saved.crossing(stretch) is some(current) {
+    current
+  } else {
+    crossing_of(saved.dropped, stretch)
+  }
 }
 
 fn is_untouched(before: Walk?, crossing: Crossing) -> Bool {
