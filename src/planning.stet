@@ -91,6 +91,10 @@ fn replanned(saved: Walk, wanted: Proposal, accepted: Cost) -> Walk {
     every crossing in result.crossings { walk_rules.has_no_new_terms(saved, crossing) }
   }
 
+  claim if succeeds {
+    every crossing in result.crossings { walk_rules.is_left_alone(saved, crossing) }
+  }
+
   check_walkable(wanted.plan)
   if Cost(saved.plan, saved.crossings, saved.stage is :released, wanted.plan) != accepted {
     fail calls.invalid(

@@ -106,6 +106,14 @@ pub State is saved_state.Stored {
       tx.keeps_rule("an approval stands while its terms are kept", approvals_stand)
     proved require kept_approvals_stand
 
+    answered_by_holder = walks.all_changes(before.walks, (_, previous, next) => {
+      next is not some(saved) or walk_rules.only_holder_answers(before, previous, saved, tx.user_id)
+    })
+
+    kept_answered_by_holder =
+      tx.keeps_rule("only a stretch's landholder declines it, or relents", answered_by_holder)
+    proved require kept_answered_by_holder
+
     released_by_secretary = walks.all_changes(before.walks, (_, previous, next) => {
       next is not some(saved) or walk_rules.only_secretary_releases(previous, saved, is_secretary)
     })
@@ -113,6 +121,22 @@ pub State is saved_state.Stored {
     kept_released_by_secretary =
       tx.keeps_rule("only the secretary releases, and only that plan", released_by_secretary)
     proved require kept_released_by_secretary
+
+    release_stands = walks.all_changes(before.walks, (_, previous, next) => {
+      next is not some(saved) or walk_rules.release_stands(previous, saved, is_secretary)
+    })
+
+    kept_release_stands = tx.keeps_rule("a release isn't reopened without cause", release_stands)
+    proved require kept_release_stands
+
+    canceled_rightly = walks.all_changes(before.walks, (_, _, next) => {
+      next is not some(saved)
+        or walk_rules.only_leader_or_secretary_cancels(saved, tx.user_id, is_secretary)
+    })
+
+    kept_canceled_rightly =
+      tx.keeps_rule("only its leader or the secretary cancels a walk", canceled_rightly)
+    proved require kept_canceled_rightly
 
     revision_rises = walks.all_changes(before.walks, (_, previous, next) => {
       next is not some(saved) or walk_rules.changes_raise_revision(previous, saved)

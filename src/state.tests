@@ -94,6 +94,18 @@ test "an approval stands while its terms are kept" {
     == "an approval stands while its terms are kept"
 }
 
+test "only a stretch's landholder declines it, or relents" {
+  rule = "only a stretch's landholder declines it, or relents"
+  declined = answered(new_walk(), 0, :declined("Silage"))
+  expect turning("gil", new_walk(), declined) is none
+  expect turning("gil", declined, answered(declined, 0, :approved(all_day()))) is none
+  expect turning("lea", declined, declined.with_plan(smaller())) is none
+  expect turning(each("lea", "sue", "bea"), new_walk(), declined) == rule
+  expect turning("lea", declined, answered(declined, 0, :waiting)) == rule
+  expect turning("lea", new_walk(), answered(new_walk().with_plan(smaller()), 0, :declined("")))
+    == rule
+}
+
 test "only the secretary releases, and only that plan" {
   rule = "only the secretary releases, and only that plan"
   released = approved_walk().with_stage(:released)
@@ -102,6 +114,21 @@ test "only the secretary releases, and only that plan" {
   changed = released.with_plan(smaller())
   expect turning("lea", released, changed) is none
   expect turning("lea", released, changed.with_stage(:released)) == rule
+}
+
+test "a release isn't reopened without cause" {
+  released = approved_walk().with_stage(:released)
+  expect turning("sue", released, released.with_stage(:asking)) is none
+  expect turning("gil", released, answered(released, 0, :declined("Silage"))) is none
+  expect turning(each("lea", "gil"), released, released.with_stage(:asking))
+    == "a release isn't reopened without cause"
+}
+
+test "only its leader or the secretary cancels a walk" {
+  canceled = new_walk().with_stage(:canceled)
+  expect turning(each("lea", "sue"), new_walk(), canceled) is none
+  expect turning(each("gil", "ann"), new_walk(), canceled)
+    == "only its leader or the secretary cancels a walk"
 }
 
 test "a walk that changes gets a new revision" {

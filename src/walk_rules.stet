@@ -46,10 +46,43 @@ pub fn kept_approvals_stand(db: State, before: Walk?, after: Walk, user_id: Str)
   })
 }
 
+// While the same thing is asked of a stretch, nobody else can touch its answer. So a leader can't
+// wipe out a refusal, and nobody can decline in a landholder's name.
+pub fn only_holder_answers(db: State, before: Walk?, after: Walk, user_id: Str) -> Bool {
+  after.crossings.all(crossing => {
+    is_left_alone(before, crossing) or db.is_holder(user_id, crossing.ask.stretch.holding)
+  })
+}
+
+// Whether it has the answer that it had, or else is a new ask that nobody has declined.
+pub fn is_left_alone(before: Walk?, crossing: Crossing) -> Bool {
+  if is_untouched(before, crossing) { return true }
+  if before?.crossing(crossing.ask.stretch) is some(earlier) and earlier.ask == crossing.ask {
+    return crossing.answer == earlier.answer
+  }
+
+  crossing.answer is not :declined(_)
+}
+
+pub fn only_leader_or_secretary_cancels(after: Walk, user_id: Str, is_secretary: Bool) -> Bool {
+  after.stage != :canceled or user_id == after.leader_id or is_secretary
+}
+
 pub fn only_secretary_releases(before: Walk?, after: Walk, is_secretary: Bool) -> Bool {
   if after.stage != :released { return true }
   previous = before else return false
   after.plan == previous.plan and (previous.stage == :released or is_secretary)
+}
+
+// A release only ends when it's taken back, the walk is canceled, the plan changes or a permission
+// goes.
+pub fn release_stands(before: Walk?, after: Walk, is_secretary: Bool) -> Bool {
+  previous = before else return true
+  previous.stage != :released
+    or after.stage != :asking
+    or is_secretary
+    or after.plan != previous.plan
+    or after.crossings.any(crossing => crossing.answer is not :approved(_))
 }
 
 // A release names the revision that its secretary saw, so no other state of the walk may ever have
