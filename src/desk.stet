@@ -13,6 +13,13 @@ export query list(secretary: Staff, db: State, now: Now) -> List<Summary> {
 }
 
 export mutation release(secretary: Staff, edit db: State, edit tx: Tx, seen: Seen<Version>) {
+  // It's refused just if the walk has changed since it was seen, is closed, or lacks a permission.
+  claim succeeds
+    == ((old db).walks.row(seen.value.id) is some(was)
+      and walks.is_open_as_seen(was, seen.value, old tx.now)
+      and every crossing in was.crossings { crossing.answer is :approved(_) })
+  claim if succeeds { db.walks.row(seen.value.id)?.stage == :released }
+
   saved = access.any_walk(db, secretary, seen.value.id)
   walks.check_open(saved, tx.now)
   walks.check_unchanged(seen, saved)
@@ -27,6 +34,11 @@ export mutation release(secretary: Staff, edit db: State, edit tx: Tx, seen: See
 
 // Takes a release back, as for bad weather. The landholders' approvals stand.
 export mutation take_back(secretary: Staff, edit db: State, edit tx: Tx, seen: Seen<Version>) {
+  claim succeeds
+    == ((old db).walks.row(seen.value.id) is some(was)
+      and walks.is_open_as_seen(was, seen.value, old tx.now))
+  claim if succeeds { db.walks.row(seen.value.id)?.stage == :asking }
+
   saved = access.any_walk(db, secretary, seen.value.id)
   walks.check_open(saved, tx.now)
   walks.check_unchanged(seen, saved)

@@ -60,6 +60,19 @@ export mutation approve(
   seen: Seen<Request>,
   approval: Approval,
 ) {
+  claim succeeds
+    == (may_answer(old db, user, seen.value, old tx.now)
+      and minute_of(approval.from) < minute_of(approval.until))
+
+  // What's saved is the terms that the landholder gave, for the day that they were asked about.
+  claim if succeeds {
+    saved_crossing(db, seen.value)?.answer is some(:approved(terms) | :offered(terms))
+      and terms.date == seen.value.crossing.ask.date
+      and terms.from == minute_of(approval.from)
+      and terms.until == minute_of(approval.until)
+      and terms.max_party == approval.max_party
+  }
+
   current = answerable(db, user, seen, tx.now)
   (from, until) = (minute_of(approval.from), minute_of(approval.until))
   if until <= from {
@@ -79,9 +92,26 @@ export mutation decline(
   seen: Seen<Request>,
   reason: Reason,
 ) {
+  claim succeeds == may_answer(old db, user, seen.value, old tx.now)
+  claim if succeeds { saved_crossing(db, seen.value)?.answer is some(:declined(_)) }
+
   current = answerable(db, user, seen, tx.now)
   record(edit db, edit tx, current, :declined(reason.trim()))
   db.gate_notes.remove((current.walk_id, current.crossing.ask.stretch.name))
+}
+
+// Whether this is the request as it's saved, on the route of an open walk, and on the user's land.
+spec fn may_answer(db: State, user: User, seen: Request, now: Moment) -> Bool {
+  stretch = seen.crossing.ask.stretch
+  db.walks.row(seen.walk_id) is some(saved)
+    and saved.crossing(stretch) == seen.crossing
+    and saved.stage != :canceled
+    and calendar.today(now) <= saved.plan.date
+    and db.holders.row(stretch.holding.name) == user.id
+}
+
+spec fn saved_crossing(db: State, request: Request) -> Crossing? {
+  db.walks.row(request.walk_id)?.crossing(request.crossing.ask.stretch)
 }
 
 // Returns the request as it's saved, if it's still open and is the one that the landholder saw.
@@ -108,6 +138,10 @@ table why_closed(outlook: Outlook) -> Str? {
 }
 
 fn record(edit db: State, edit tx: Tx, current: Request, answer: Answer) {
+  claim if saved_crossing(old db, current) == current.crossing {
+    saved_crossing(db, current)?.answer == answer
+  }
+
   answered = Crossing { ask: current.crossing.ask, answer, revision: current.crossing.revision + 1 }
   saved = db.walks.get(current.walk_id) else panic("the request came from this walk")
   news.save_walk(edit db, edit tx, current.walk_id, saved.with_answer(answered))
