@@ -55,10 +55,34 @@ test "a plan that can't be walked is refused, with the reason" with scenarios {
   })
 }
 
+test "in summer, a start has passed by the club's clock, and not by UTC's" with scenarios {
+  play(() => {
+    lea = joined("lea")
+    scenarios.wait(28 * 24h)  // The clocks have gone forward, so it's just after 10:00.
+    today = Plan { ..larch_round(), date: march(29), start: at("09:55") }
+    expect proposed(lea, wanted: today) fails e
+      and e.message == "That start time has already passed."
+    _ = proposed(lea, wanted: Plan { ..today, start: at("10:05") })
+  })
+}
+
 test "a leader can only have so many walks ahead" with scenarios {
   play(() => {
     lea = joined("lea")
-    for _ in 0..20 { _ = proposed(lea) }
+    _ = proposed(lea, wanted: Plan { ..larch_round(), date: march(2) })
+    for _ in 0..18 { _ = proposed(lea) }
+    last = lea.send(Server.walks.details(proposed(lea)))
+    expect proposed(lea) fails e and e.message.contains("up to 20 walks ahead")
+    _ = proposed(joined("ann"))
+
+    // A walk stops counting once it's canceled, or its day is over.
+    if each(true, false) {
+      lea.send(Server.walks.cancel(Seen.of(last.version)))
+    } else {
+      scenarios.wait(48h)
+    }
+
+    _ = proposed(lea)
     expect proposed(lea) fails e and e.message.contains("up to 20 walks ahead")
   })
 }
@@ -185,6 +209,33 @@ test "a late start isn't applied twice, or past midnight" with scenarios {
     club.lea.send(late)
     expect club.lea.send(late) fails e and e.code == "changed_elsewhere"
     expect club.walk().plan.start == at("09:30")
+  })
+}
+
+test "on its day, a walk can still be changed once its start has passed" with scenarios {
+  play(() => {
+    club = cleared_club()
+    scenarios.wait(12 * 24h + 30m)
+    smaller = Plan { ..larch_round(), party: 11 }
+    _ = club.lea.send(changing(club, smaller, costing([], reopens_release: true)))
+    expect club.walk().plan == smaller and club.walk().status is :ready
+
+    // The group set off at 09:10, and it's 09:30 by now.
+    later = Plan { ..smaller, start: at("09:10") }
+    _ = club.lea.send(changing(club, later, costing([])))
+    expect club.walk().plan == later
+    expect club.lea.send(changing(club, Plan { ..later, date: march(12) }, costing([]))) fails e
+      and e.message == "That day has already passed."
+  })
+}
+
+test "a change from an old screen can't undo a newer one" with scenarios {
+  play(() => {
+    club = Club()
+    stale = changing(club, Plan { ..larch_round(), party: 5 }, costing([]))
+    club.lea.send(Server.planning.start_late(club.id, Seen.of(larch_round()), 15, costing([])))
+    expect club.lea.send(stale) fails e and e.code == "changed_elsewhere"
+    expect club.walk().plan == Plan { ..larch_round(), start: at("09:15") }
   })
 }
 
