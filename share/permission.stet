@@ -105,11 +105,36 @@ pub fn effect_on(crossings: [Crossing], ask: Ask) -> Effect {
 
 // The stretches whose approvals would be reopened by a plan with these asks.
 pub fn lapsing(crossings: [Crossing], asks: [Ask]) -> List<Stretch> {
+  claim every stretch: Stretch {
+    result.has(stretch) == breaks_terms(crossings, asks, stretch)
+  }
+
   asks.filter(ask => effect_on(crossings, ask) is :lapses).map(ask => ask.stretch)
+}
+
+// Whether the stretch has an approval, and these asks are outside its terms.
+pub spec fn breaks_terms(crossings: [Crossing], asks: [Ask], stretch: Stretch) -> Bool {
+  crossing_of(crossings, stretch)?.answer is some(:approved(terms))
+    and any ask in asks { ask.stretch == stretch and not terms.covers(ask) }
 }
 
 // The longest delay to the start that every approval survives. It's none if there are no approvals.
 pub fn room_to_be_late(crossings: [Crossing]) -> Int? {
+  claim (result is none) == every crossing in crossings { crossing.answer is not :approved(_) }
+
+  // That delay keeps the group within everyone's hours, and a minute more wouldn't.
+  claim if result is some(delay) {
+    every crossing in crossings {
+      if crossing.answer is :approved(terms) { crossing.ask.leaves + delay <= terms.until }
+    }
+  }
+
+  claim if result is some(delay) {
+    any crossing in crossings {
+      crossing.answer is :approved(terms) and crossing.ask.leaves + delay == terms.until
+    }
+  }
+
   spare = crossings.filter_map(crossing => {
     if crossing.answer is :approved(terms) { some(terms.until - crossing.ask.leaves) } else { none }
   })

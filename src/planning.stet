@@ -95,6 +95,17 @@ fn replanned(saved: Walk, wanted: Proposal, accepted: Cost) -> Walk {
     every crossing in result.crossings { walk_rules.is_left_alone(saved, crossing) }
   }
 
+  // The leader loses just what they agreed to lose.
+  claim if succeeds {
+    every stretch: Stretch {
+      accepted.lapsing.has(stretch) == walk_rules.is_reopened(saved, result, stretch)
+    }
+  }
+
+  claim if succeeds {
+    accepted.reopens_release == (saved.stage == :released and result.stage != :released)
+  }
+
   check_walkable(wanted.plan)
   if Cost(saved.plan, saved.crossings, saved.stage is :released, wanted.plan) != accepted {
     fail calls.invalid(
@@ -102,7 +113,5 @@ fn replanned(saved: Walk, wanted: Proposal, accepted: Cost) -> Walk {
     )
   }
 
-  changed = Walk { ..saved.with_plan(wanted.plan), title: wanted.title.trim() }
-  prove every stretch: Stretch { walk_rules.request_moves_on(saved, changed, stretch) }
-  changed
+  Walk { ..saved.with_plan(wanted.plan), title: wanted.title.trim() }
 }

@@ -1,9 +1,10 @@
 // A saved walk, and each thing that can happen to it. access.stet says who may make it happen.
 import time { Date }
-import ../share/permission { Answer, Crossing, crossing_of }
+import ../share/permission { Answer, Crossing, breaks_terms, crossing_of }
 import ../share/plan { Ask, Plan }
 import ../share/status { Status }
 import ../share/terrain { Stretch }
+import ./walk_rules
 
 pub type Title = Text
   where not it.is_blank() and it.char_count() <= 80, "Name the walk, in up to 80 characters."
@@ -76,6 +77,14 @@ pub fn Walk.with_plan(self, plan: Plan) -> Walk {
         crossing_of(result.dropped, stretch) == crossing_of(@crossings + @dropped, stretch)
       }
     }
+  }
+
+  claim every stretch: Stretch { walk_rules.request_moves_on(self, result, stretch) }
+
+  // It reopens exactly the approvals whose terms it breaks.
+  claim every stretch: Stretch {
+    walk_rules.is_reopened(self, result, stretch)
+      == (plan != @plan and breaks_terms(@crossings, plan.asks(), stretch))
   }
 
   if plan == @plan { return self }

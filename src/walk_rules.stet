@@ -112,6 +112,15 @@ pub fn is_answered_anew(before: Walk?, after: Walk?, stretch: Stretch) -> Bool {
   later.revision > earlier.revision
 }
 
+// Whether the stretch had permission, is still on the route, and has lost it by a change of plan.
+pub spec fn is_reopened(before: Walk, after: Walk, stretch: Stretch) -> Bool {
+  after.plan != before.plan
+    and before.crossing(stretch)?.answer is some(:approved(_))
+    and any crossing in after.crossings {
+      crossing.ask.stretch == stretch and crossing.answer is not :approved(_)
+    }
+}
+
 pub fn is_closed(saved: Walk, today: Date) -> Bool {
   saved.stage == :canceled or saved.plan.date < today
 }
