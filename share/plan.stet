@@ -29,6 +29,21 @@ pub fn Plan.asks(self) -> List<Ask> {
       and result[i].party == @party
   }
 
+  // The group sets off at its start, and is on each stretch for as long as that takes to walk.
+  // Between two stretches it only stops for the rest that's planned there.
+  claim if result.first() is some(first) {
+    first.from == @route.trailhead and first.enters == @start.hour * 60 + @start.minute
+  }
+
+  claim every ask in result {
+    ask.leaves == ask.enters + ask.stretch.minutes(ask.from, @pace)
+  }
+
+  claim every i in 1..result.size {
+    result[i].from == result[i - 1].to()
+      and result[i].enters == result[i - 1].leaves + @route.legs[i - 1].rest
+  }
+
   var asks = List<Ask>(), from = @route.trailhead, enters = minute_of(@start)
   for Leg { stretch, rest } in @route.legs {
     leaves = enters + stretch.minutes(from, @pace)
@@ -55,6 +70,13 @@ pub fn Plan.problem(self) -> Text? {
 }
 
 pub fn Route.problem(self) -> Text? {
+  // An answer is found by its stretch, so one that was used twice would share its permission.
+  claim if result is none {
+    @legs.size > 0 and every i in 0..@legs.size {
+      every j in 0..i { @legs[i].stretch != @legs[j].stretch }
+    }
+  }
+
   if not @trailhead.is_trailhead { return "The route has to start at a trailhead." }
   if @legs.is_empty() { return "Add the route's first stretch." }
   var at = @trailhead
