@@ -9,6 +9,16 @@ pub data Detour { route: Route, via: List<Stretch>, extra_minutes: Int }
 // may have permission already, and of those the quickest. It adds no stretch that's in `closed`.
 pub fn around(route: Route, index: Size, pace: Pace, closed: [Stretch] = []) -> Detour? {
   require index < route.legs.size
+  claim if result is some(detour) {
+    every stretch in detour.via {
+      not closed.has(stretch) and stretch != route.legs[index].stretch
+    }
+  }
+
+  // So whatever else is on the new route was on the old one.
+  claim if result is some(detour) {
+    every leg in detour.route.legs { detour.via.has(leg.stretch) or route.legs.has(leg) }
+  }
 
   barred = closed + [route.legs[index].stretch]
   for count in 1..=route.legs.size {
@@ -25,6 +35,14 @@ pub fn around(route: Route, index: Size, pace: Pace, closed: [Stretch] = []) -> 
 
 // Replaces the legs from `first` up to `end`. A rest at the place where it rejoins is kept.
 fn replacing(route: Route, first: Size, end: Size, pace: Pace, barred: [Stretch]) -> Detour? {
+  claim if result is some(detour) {
+    every stretch in detour.via { not barred.has(stretch) }
+  }
+
+  claim if result is some(detour) {
+    every leg in detour.route.legs { detour.via.has(leg.stretch) or route.legs.has(leg) }
+  }
+
   (head, tail, places) = (route.legs[..first], route.legs[end..], route.places())
   kept = (head + tail).map(leg => leg.stretch)
   path = try quickest(places[first], places[end], pace, barred + kept)
@@ -48,6 +66,10 @@ data Path { end: Place, stretches: List<Stretch> = [], minutes: Int = 0 }
 
 // Dijkstra's search.
 fn quickest(from: Place, to: Place, pace: Pace, barred: [Stretch]) -> Path? {
+  claim if result is some(found) {
+    every stretch in found.stretches { not barred.has(stretch) }
+  }
+
   var frontier: List<Path> = [Path { end: from }], settled = Set<Place>()
   loop {
     path = copy try frontier.min_by(it => it.minutes)

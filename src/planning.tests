@@ -359,6 +359,24 @@ test "a leader takes a detour, having seen which approvals it would cost"
   })
 }
 
+test "a detour doesn't go back by a stretch that was declined" with scenarios, test_tabs {
+  play(() => {
+    club = Club()
+    to_the_bridge = Plan {
+      ..larch_round(),
+      route: route_from(:aldby, [:garth_meadows, :beck_side]),
+    }
+
+    _ = club.lea.send(changing(club, to_the_bridge, costing([])))
+    for stretch in [Stretch.garth_meadows, :beck_side] { club.decline(stretch, "Silage") }
+    tab = club.lea.open_tab("/walks/{club.id}/change")
+    tab.click("Go round by Coffin Road, Larch Ride and Charcoal Track (1 h 5 min longer)")
+
+    // Garth Meadows is off the route now, and by it and Water Meadows would be 3 minutes quicker.
+    expect tab.texts(css(".detour")) == ["Go round by Bluebell Bank and Drove Lane (46 min longer)"]
+  })
+}
+
 test "a leader fits the plan to an offer, which makes it an approval" with scenarios, test_tabs {
   play(() => {
     club = Club()
