@@ -1,9 +1,11 @@
-import server/scenarios { Checkpoint, checkpoint, last_as_reply, wait }
-import ../share/plan { Plan, at, larch_round }
+import server/scenarios { Checkpoint, checkpoint, last_as_reply, set_peer, wait }
+import ../share/plan { Leg, Plan, at, larch_round, route_from }
+import ../share/terrain { Stretch }
 import ./desk { cleared_club, version }
 import ./main { play }
+import ./people { invited }
 import ./planning { changing, costing, proposed }
-import ./requests { Club }
+import ./requests { Club, hours }
 import ./walks
 
 // Returns each mail that these steps cause, as its recipient and its first line.
@@ -13,11 +15,12 @@ fn mail_after(steps: fn()) -> List<Text> {
   steps()
   wait(10s)
   var sent = List<Text>()
-  for name in ["admin", "bea", "gil", "lea"] {
+  for name in ["admin", "bea", "gil", "lea", "sam"] {
     calls = since.outgoing_calls("MAIL {name}@example.com")
     for count in 1..=calls.size {
       body = last_as_reply(calls[..count]).body
       expect not body.contains("4471")
+      expect Stretch.all.all(stretch => not calls[count - 1].contains(stretch.title))
       sent.push("{name}: {body.lines()[0]}")
     }
   }
@@ -53,5 +56,102 @@ test "a change is mailed only to the landholders whose approvals it reopens" wit
       "bea: A group that you permitted is no longer coming that way.",
       "gil: A group that you permitted is no longer coming that way.",
     ]
+  })
+}
+
+test "a landholder is told when a stretch leaves the route, if they had permitted it"
+    with scenarios {
+  play(() => {
+    (club, has_permitted) = (Club(), each(true, false))
+    if has_permitted { club.approve(:larch_ride, hours("06:00", "20:00")) }
+    route =
+      route_from(:aldby, [:coffin_road, :peat_road, :tarn_gill, :charcoal_track, :garth_meadows])
+    cost = costing([])
+    sent =
+      mail_after(() => _ = club.lea.send(changing(club, Plan { ..larch_round(), route }, cost)))
+    if has_permitted {
+      expect sent == ["bea: A group that you permitted is no longer coming that way."]
+    } else {
+      expect sent.is_empty()
+    }
+  })
+}
+
+test "a landholder is asked about a stretch that's added, or one that they'd declined"
+    with scenarios {
+  play(() => {
+    club = Club()
+    club.decline(:larch_ride, "Felling")
+    later = Plan { ..larch_round(), start: at("14:00") }
+    expect mail_after(() => _ = club.lea.send(changing(club, later, costing([]))))
+      == ["bea: The walking club asks to cross your land."]
+    var longer = copy later
+    longer.route.legs.push(Leg { stretch: :water_meadows })
+    expect mail_after(() => _ = club.lea.send(changing(club, longer, costing([]))))
+      == ["gil: The walking club asks to cross your land."]
+  })
+}
+
+test "a leader is told when the secretary takes back the release" with scenarios {
+  play(() => {
+    club = cleared_club()
+    expect mail_after(() => club.sue.send(Server.desk.take_back(version(club))))
+      == ["lea: Your walk on Saturday 13 March 2027: Awaiting release."]
+  })
+}
+
+test "a leader is told when a walk that wasn't cleared is blocked, or canceled" with scenarios {
+  play(() => {
+    club = Club()
+    expect mail_after(() => club.approve(:coffin_road, hours("14:00", "16:00")))
+      == ["lea: Your walk on Saturday 13 March 2027: Needs a change."]
+    expect mail_after(() => club.decline(:larch_ride, "Felling")).is_empty()
+    expect mail_after(() => club.sue.send(Server.walks.cancel(version(club))))
+      == ["lea: Your walk on Saturday 13 March 2027: Canceled."]
+  })
+}
+
+test "every secretary who can sign in is told when a change needs a new release" with scenarios {
+  play(() => {
+    (club, (_, sam_id), is_disabled) =
+      (cleared_club(), invited("Sam", :secretary), each(false, true))
+    if is_disabled { club.sue.send(Server.people.set_disabled(sam_id, true)) }
+    smaller = Plan { ..larch_round(), party: 5 }
+    change = changing(club, smaller, costing([], reopens_release: true))
+    told: List<Text> = if is_disabled { ["admin"] } else { ["admin", "sam"] }
+    expect mail_after(() => _ = club.lea.send(change))
+      == told.map(name => "{name}: A walk is ready for release.")
+  })
+}
+
+test "a mail that's held up doesn't call a walk cleared once it isn't" with scenarios {
+  play(() => {
+    club = Club()
+    club.approve_all()
+    sent = mail_after(() => {
+      set_peer("smtp", :down)
+      club.sue.send(Server.desk.release(version(club)))
+      wait(10s)
+      club.decline(:larch_ride, "Felling")
+      wait(10s)
+      set_peer("smtp", :ok)
+      wait(10m)
+    })
+
+    expect not sent.is_empty()
+    expect sent.all(mail => mail == "lea: Your walk on Saturday 13 March 2027: Needs a change.")
+  })
+}
+
+test "no gate note goes into a mail or the log, even from an answer that's refused" with scenarios {
+  play(() => {
+    (since, club) = (checkpoint(), cleared_club())
+    expect club.approve(
+      :coffin_road,
+      hours("12:00", "08:00", gate_note: "The padlock is 4471."),
+    ) fails e and e.kind is :invalid
+    wait(20s)
+    expect since.places_reached("The padlock is").is_empty()
+    expect since.places_reached("13 March 2027") == [:mail("lea@example.com")]
   })
 }
