@@ -1,8 +1,13 @@
+import calls { Seen }
+import tasks
 import test_tabs { css }
-import server/scenarios { TestClient }
+import server/scenarios { TestClient, becomes_true }
+import ../share/terrain { Stretch }
 import ./account { signed_in }
+import ./desk { cleared_club, gate_notes, version }
 import ./main { play }
 import ./people { id_of, invited }
+import ./requests { Club, hours }
 
 // Invites someone, and makes them the landholder of these holdings.
 pub fn landholder(name: Str, holdings: [Holding]) -> TestClient {
@@ -49,5 +54,103 @@ test "withdrawing an invitation frees that person's land" with scenarios {
     _ = secretary.send(Server.holders.assign(:low_garth, Edit.of(none, some(id))))
     secretary.send(Server.people.withdraw(id))
     expect secretary.send(Server.holders.list()).all(tenure => tenure.holder_id is none)
+  })
+}
+
+test "an old screen can't undo another secretary's choice of landholder" with scenarios {
+  play(() => {
+    (gil, (_, ann_id)) = (landholder("Gil", [:low_garth]), invited("Ann"))
+    stale = Server.holders.assign(:low_garth, Edit.of(none, some(ann_id)))
+    expect signed_in("admin").send(stale) fails e and e.code == "changed_elsewhere"
+    expect gil.send(Server.account.me()).holdings == [:low_garth]
+  })
+}
+
+// ## When a holding changes hands
+
+test "the old landholder loses the requests, even those that they answered" with scenarios {
+  play(() => {
+    club = cleared_club()
+    seen = club.request(:coffin_road)
+    _ = landholder("Ned", [:low_garth])
+    expect club.gil.send(Server.requests.inbox()).is_empty()
+    expect club.gil.send(Server.requests.one(club.id, :coffin_road)) fails e
+      and e.kind is :not_found
+    for answer in [
+      Server.requests.approve(seen, hours("08:00", "12:00")),
+      Server.requests.decline(seen, ""),
+    ] {
+      expect club.gil.send(answer) fails e and e.kind is :not_found
+    }
+
+    expect club.bea.send(Server.requests.inbox()).size == 2
+  })
+}
+
+test "the answers stand, and the new landholder can change them but can't read the old note"
+    with scenarios {
+  play(() => {
+    club = cleared_club()
+    ned = landholder("Ned", [:low_garth])
+    listed = ned.send(Server.requests.inbox())
+    expect listed.map(it => it.request.crossing.ask.stretch) == [:coffin_road, :garth_meadows]
+    expect listed.all(it => it.request.crossing.is_permitted() and it.gate_note.is_empty())
+    expect ned.send(Server.requests.one(club.id, :coffin_road)).gate_note.is_empty()
+    expect club.walk().status is :cleared and club.walk().gates[0].holder == "Ned"
+    expect gate_notes(club.walk()) == ["The padlock is 4471.", "Lift the latch."]
+
+    approval = hours("08:00", "11:00", gate_note: "It's 9902 now.")
+    ned.send(Server.requests.approve(Seen.of(listed[0].request), approval))
+    expect gate_notes(club.walk()) == ["It's 9902 now.", "Lift the latch."]
+    ned.send(Server.requests.decline(Seen.of(listed[1].request), "Reseeding"))
+    expect club.walk().status is :blocked
+  })
+}
+
+test "a landholder who returns can read their own old notes, and not their successor's"
+    with scenarios {
+  play(() => {
+    club = cleared_club()
+    ned = landholder("Ned", [:low_garth])
+    seen = Seen.of(ned.send(Server.requests.one(club.id, :garth_meadows)).request)
+    ned.send(Server.requests.approve(seen, hours("09:00", "11:30", gate_note: "It's 9902.")))
+    _ = club.sue.send(handing_over(club, "Ned", "Gil"))
+    expect club.gil.send(Server.requests.inbox()).map(it => it.gate_note)
+      == ["The padlock is 4471.", ""]
+  })
+}
+
+fn handing_over(club: Club, from: Str, to: Str) -> calls.ExportCall<Text?> {
+  Server.holders.assign(:low_garth, Edit.of(some(id_of(club.sue, from)), some(id_of(club.sue, to))))
+}
+
+test "an answer that races a change of hands is saved whole, or not at all" with scenarios {
+  play(() => {
+    club = Club()
+    handover = handing_over(club, "Gil", "Bea")
+    answer = Server.requests.approve(
+      club.request(:coffin_road),
+      hours("08:00", "11:00", gate_note: "4471"),
+    )
+    simulate(only: [], () => {
+      replies = tasks.map_index(2, i => {
+        if i == 0 { club.sue.post_call(handover) } else { club.gil.post_call(answer) }
+      })
+
+      listed = club.bea.send(Server.requests.one(club.id, :coffin_road))
+      expect replies[0].status() == 200 and listed.gate_note.is_empty()
+      expect replies[1].status() == if listed.request.crossing.is_permitted() { 200 } else { 404 }
+    })
+  })
+}
+
+test "a request that's open on the old landholder's screen goes from it" with scenarios, test_tabs {
+  play(() => {
+    club = cleared_club()
+    tab = club.gil.open_tab("/land/{club.id}/coffin_road")
+    expect tab.is_visible("May 12 walkers cross Coffin Road?")
+    ned = landholder("Ned", [:low_garth])
+    expect becomes_true(15s, () => tab.is_visible("There's no such request for your land."))
+    expect ned.open_tab("/land/{club.id}/coffin_road").value(css("[name=gate_note]")) == ""
   })
 }
