@@ -56,9 +56,14 @@ pub data HeldStretch { walk_id: Text, leader_id: Text, crossing: Crossing, outlo
 
 const no_such_request = "There's no such request for your land."
 
+// For claims. It reads the table itself, so that a mistake in `is_holder` can't change them too.
+pub spec fn holds(db: State, user: User, stretch: Stretch) -> Bool {
+  db.holders.row(stretch.holding.name) == user.id
+}
+
 pub fn held_stretch(db: State, user: User, id: Str, stretch: Stretch, today: Date) -> HeldStretch {
   claim if succeeds {
-    result.crossing.ask.stretch == stretch and db.holders.row(stretch.holding.name) == user.id
+    result.crossing.ask.stretch == stretch and holds(db, user, stretch)
   }
 
   if not db.is_holder(user.id, stretch.holding) { fail calls.not_found(no_such_request) }
@@ -67,6 +72,8 @@ pub fn held_stretch(db: State, user: User, id: Str, stretch: Stretch, today: Dat
 }
 
 pub fn held_stretches(db: State, user: User, today: Date) -> List<HeldStretch> {
+  claim every held in result { holds(db, user, held.crossing.ask.stretch) }
+
   var found = List<HeldStretch>()
   for stretch in Stretch.all {
     if not db.is_holder(user.id, stretch.holding) { continue }

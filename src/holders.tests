@@ -2,7 +2,6 @@ import calls { Seen }
 import tasks
 import test_tabs { css }
 import server/scenarios { TestClient, becomes_true }
-import ../share/terrain { Stretch }
 import ./account { signed_in }
 import ./desk { cleared_club, gate_notes, version }
 import ./main { play }

@@ -29,6 +29,9 @@ const days_listed_after = 30
 
 // The requests for the user's land, soonest first.
 export query inbox(user: User, db: State, now: Now) -> List<Listed> {
+  claim succeeds
+    and every item in result { access.holds(db, user, item.request.crossing.ask.stretch) }
+
   today = calendar.today(now)
   recent = access.held_stretches(db, user, today).filter(held => {
     time.days_between(held.crossing.ask.date, today) <= days_listed_after
@@ -40,6 +43,10 @@ export query inbox(user: User, db: State, now: Now) -> List<Listed> {
 }
 
 export query one(user: User, db: State, now: Now, id: Text, stretch: Stretch) -> Listed {
+  claim if succeeds {
+    result.request.crossing.ask.stretch == stretch and access.holds(db, user, stretch)
+  }
+
   listed(db, user, access.held_stretch(db, user, id, stretch, calendar.today(now)))
 }
 
@@ -107,7 +114,7 @@ spec fn may_answer(db: State, user: User, seen: Request, now: Moment) -> Bool {
     and saved.crossing(stretch) == seen.crossing
     and saved.stage != :canceled
     and calendar.today(now) <= saved.plan.date
-    and db.holders.row(stretch.holding.name) == user.id
+    and access.holds(db, user, stretch)
 }
 
 spec fn saved_crossing(db: State, request: Request) -> Crossing? {

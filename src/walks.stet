@@ -42,10 +42,30 @@ pub data Details {
 
 // The walks that the user leads, by day.
 export query mine(user: User, db: State, now: Now) -> List<Summary> {
+  claim succeeds and every summary in result { db.walks.row(summary.id)?.leader_id == user.id }
+
   summaries(db, access.walks_led(db, user), calendar.today(now))
 }
 
 export query details(user: User, db: State, now: Now, id: Text) -> Details {
+  claim succeeds
+    == (db.walks.row(id) is some(row)
+      and (row.leader_id == user.id or roles.is_secretary(user.role)))
+
+  // What a secretary decides on is the saved walk, and is marked with that walk's revision.
+  claim if succeeds {
+    db.walks.row(id) is some(row)
+      and result.version == Version { id, revision: row.revision }
+      and result.plan == row.plan
+      and result.gates.map(it => it.crossing) == row.crossings
+  }
+
+  claim if succeeds and result.status == :cleared {
+    db.walks.row(id)?.stage == :released and every it in result.gates {
+      it.crossing.answer is :approved(terms) and terms.covers(it.crossing.ask)
+    }
+  }
+
   (saved, today) = (access.walk(db, user, id), calendar.today(now))
   Details {
     version: Version { id, revision: saved.revision },
@@ -104,6 +124,15 @@ pub fn check_unchanged(seen: Seen<Version>, saved: Walk) {
 }
 
 pub fn summaries(db: State, found: [(Text, Walk)], today: Date) -> List<Summary> {
+  claim every summary in result {
+    any pair in found {
+      pair.0 == summary.id
+        and if summary.status == :cleared {
+          pair.1.stage == :released and pair.1.is_fully_permitted()
+        }
+    }
+  }
+
   listed = found.map(((id, saved)) => Summary {
     id,
     title: saved.title,
