@@ -1,0 +1,139 @@
+// Proves that the queries give away no secret. Each function makes a reply, changes only a secret,
+// and makes the reply again. Nothing calls them, and none uses access.stet to say who may know, or
+// a mistake there would change the rule along with the code.
+import server/backend { Now, Staff, User }
+import server/private_rows { Private }
+import ../share/terrain { Stretch }
+import ./calendar
+import ./desk
+import ./requests
+import ./state { GateNote, State }
+import ./walk { Walk }
+import ./walks
+
+// A refusal could give a secret away too, so it's compared as a reply is.
+type Outcome<T, E> = replied(T) | refused(E)
+
+fn outcome<T, E>(query: fn() -> T fails E) -> Outcome<T, E> {
+  :replied(query() catch failure { return :refused(failure) })
+}
+
+// ## Gate notes
+// There's a proof for each query that tells of a walk or a request. Add one for each new query.
+
+// Writes a gate note, or removes it if `note` is none.
+pub data NoteChange { walk_id: Text, stretch: Text, note: Private<GateNote>? }
+
+// Makes the change, and returns whether the user mustn't be able to tell. They may if they wrote
+// the old note or the new one, or if they lead the walk, and it's released and not yet over.
+fn change_in_secret(edit db: State, user: User, now: Now, change: NoteChange) -> Bool {
+  key = (change.walk_id, change.stretch)
+  is_writer = db.gate_notes.get(key)?.owner == user.id or change.note?.owner == user.id
+  is_due = db.walks.get(change.walk_id) is some(led)
+    and led.leader_id == user.id
+    and led.stage == :released
+    and calendar.today(now) <= led.plan.date
+
+  if change.note is some(note) { db.gate_notes.put(key, note) } else { db.gate_notes.remove(key) }
+  not is_writer and not is_due
+}
+
+pub fn walk_hides_note(
+  edit db: State,
+  user: User,
+  now: Now,
+  change: NoteChange,
+  id: Text,
+) -> ProofOnly<Bool> fails nothing {
+  claim result
+
+  before = outcome(() => walks.details(user, db, now, id))
+  if not change_in_secret(edit db, user, now, change) { return proof_only(true) }
+  after = outcome(() => walks.details(user, db, now, id))
+  proof_only(identical(before, after))
+}
+
+pub fn my_walks_hide_note(
+  edit db: State,
+  user: User,
+  now: Now,
+  change: NoteChange,
+) -> ProofOnly<Bool> fails nothing {
+  claim result
+
+  before = outcome(() => walks.mine(user, db, now))
+  if not change_in_secret(edit db, user, now, change) { return proof_only(true) }
+  after = outcome(() => walks.mine(user, db, now))
+  proof_only(identical(before, after))
+}
+
+pub fn desk_hides_note(
+  edit db: State,
+  secretary: Staff,
+  now: Now,
+  change: NoteChange,
+) -> ProofOnly<Bool> fails nothing {
+  claim result
+
+  before = outcome(() => desk.list(secretary, db, now))
+  if not change_in_secret(edit db, User.of_staff(secretary), now, change) {
+    return proof_only(true)
+  }
+
+  after = outcome(() => desk.list(secretary, db, now))
+  proof_only(identical(before, after))
+}
+
+pub fn inbox_hides_note(edit db: State, user: User, now: Now, change: NoteChange) -> ProofOnly<Bool>
+    fails nothing {
+  claim result
+
+  before = outcome(() => requests.inbox(user, db, now))
+  if not change_in_secret(edit db, user, now, change) { return proof_only(true) }
+  after = outcome(() => requests.inbox(user, db, now))
+  proof_only(identical(before, after))
+}
+
+pub fn request_hides_note(
+  edit db: State,
+  user: User,
+  now: Now,
+  change: NoteChange,
+  id: Text,
+  stretch: Stretch,
+) -> ProofOnly<Bool> fails nothing {
+  claim result
+
+  before = outcome(() => requests.one(user, db, now, id, stretch))
+  if not change_in_secret(edit db, user, now, change) { return proof_only(true) }
+  after = outcome(() => requests.one(user, db, now, id, stretch))
+  proof_only(identical(before, after))
+}
+
+// ## The rest of a walk
+
+// A request, as its landholder opens it, doesn't depend on the walk's title, on the rest of its
+// route, or on the neighbors' answers.
+pub fn request_hides_rest_of_walk(
+  edit db: State,
+  user: User,
+  now: Now,
+  id: Text,
+  stretch: Stretch,
+  other: Walk,
+) -> ProofOnly<Bool> fails nothing {
+  claim result
+
+  saved = db.walks.get(id) else return proof_only(true)
+  looks_the_same = saved.crossing(stretch) is some(crossing)
+    and other.crossing(stretch) == crossing
+    and other.leader_id == saved.leader_id
+    and other.plan.date == saved.plan.date
+    and other.stage == saved.stage
+  if not looks_the_same { return proof_only(true) }
+
+  before = outcome(() => requests.one(user, db, now, id, stretch))
+  db.walks.put(id, other)
+  after = outcome(() => requests.one(user, db, now, id, stretch))
+  proof_only(identical(before, after))
+}
