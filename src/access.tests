@@ -2,14 +2,15 @@ import calls { Edit, Seen }
 import server/access_test { Customer }
 import server/scenarios { TestClient, anonymous }
 import server/two_worlds
-import ../share/plan { Plan, larch_round, route_from }
+import ../share/holdings { Holding }
+import ../share/plan { Plan, Route, at, larch_round, route_from }
 import ../share/terrain { Stretch }
 import ./account { joined, signed_in }
 import ./desk
 import ./holders { landholder }
 import ./main { play }
 import ./people { invited }
-import ./planning { Proposal, costing }
+import ./planning { Proposal, costing, proposed }
 import ./requests { Club, hours }
 import ./walks
 
@@ -25,6 +26,75 @@ test "each route keeps users apart" with scenarios {
   ])
 }
 
+// The test above can only try the stretches that its users hold, and it can't repeat a request
+// about one of those as the other user. So these scenes try every stretch.
+test "each stretch's request opens for its landholder, and for nobody else" with scenarios {
+  play(() => {
+    (holders, lea, sue) = (every_landholder(), joined("lea"), signed_in("admin"))
+    for stretch in Stretch.all {
+      id = proposed(lea, wanted: tour_over(stretch))
+      opening = Server.requests.one(id, stretch)
+      for i, user in holders + [lea, sue] {
+        if i == Int(stretch.holding) {
+          expect user.send(opening).request.crossing.ask.stretch == stretch
+        } else {
+          expect user.send(opening) fails e and e.kind is :not_found
+        }
+      }
+
+      lea.send(Server.walks.cancel(version_of(lea, id)))
+    }
+  })
+}
+
+test "whichever approval a change would reopen, only the leader can make it" with scenarios {
+  play(() => {
+    (holders, lea, sue) = (every_landholder(), joined("lea"), signed_in("admin"))
+    is_late_start = each(false, true)
+    for stretch in Stretch.all {
+      (tour, holder) = (tour_over(stretch), holders[Int(stretch.holding)])
+      id = proposed(lea, wanted: tour)
+      approve(holder, id, stretch, hours("06:00", "15:00"))
+      was = Proposal { title: "Larch round", plan: tour }
+      later = Proposal { ..was, plan: Plan { ..tour, start: at("15:00") } }
+      statuses = [holder, sue, anonymous(), lea].map(user => if is_late_start {
+        user.post_call(Server.planning.start_late(id, Seen.of(tour), 6 * 60, costing([stretch])))
+          .status()
+      } else {
+        user.post_call(Server.planning.change(id, costing([stretch]), Edit.of(was, later))).status()
+      })
+
+      expect statuses == [404, 403, 401, 200]
+      lea.send(Server.walks.cancel(version_of(lea, id)))
+    }
+  })
+}
+
+// In the order of `Holding.all`.
+fn every_landholder() -> List<TestClient> { Holding.all.map(it => landholder(it.name, [it])) }
+
+// Between them, these start from every trailhead and use every stretch.
+fn tour_over(stretch: Stretch) -> Plan {
+  routes = [
+    route_from(:aldby, [:coffin_road, :peat_road, :tarn_gill, :charcoal_track, :beck_side]),
+    route_from(:skel_bridge, [
+      :water_meadows, :garth_meadows, :bluebell_bank, :intake_wall, :larch_ride, :coffin_road,
+    ]),
+    route_from(:skel_bridge, [:lambing_fields, :limestone_stair, :wether_trod, :drove_lane]),
+    route_from(:quarry_foot, [
+      :keepers_track, :grouse_butts, :west_ridge, :peat_road, :coffin_road,
+    ]),
+    route_from(:quarry_foot, [
+      :miners_incline, :raven_edge, :shepherds_rake, :drove_lane, :lambing_fields, :tramway,
+    ]),
+  ]
+
+  Plan {
+    ..larch_round(),
+    route: routes.first_where(it => it.has(stretch)) else panic("no tour uses it"),
+  }
+}
+
 // Each of these plays a scene twice, changing only a secret, and fails if any route then sends an
 // outsider something different.
 test "only a secretary can tell what a member's email address is" with scenarios {
@@ -38,8 +108,10 @@ test "only a secretary can tell what a member's email address is" with scenarios
       () => admin.post_call(Server.people.invite("Ann", "amy@example.com", :member)),
     )
 
-    _ = plan_and_change("bo", bo)
+    id = plan_and_change("bo", bo)
     answer_everything("bo", bo)
+    release = Server.desk.release(version_of(bo, id))
+    expect bo.post_call(release).status() == 403 and anonymous().post_call(release).status() == 401
   })
 }
 
@@ -107,20 +179,26 @@ test "a landholder can't tell whether a neighbor has approved or declined" with 
   })
 }
 
-// This is called for each of two users, on one server. Each holds some land, and leads a walk that
-// crosses only that.
+// This is called for each of two users, on one server. Each holds some land, and leads walks that
+// keep off the other's.
 fn set_up_users(name: Str) -> Customer {
-  route = if name == access_test.names[0] {
-    route_from(:aldby, [:garth_meadows, :beck_side])
+  (holding, out) = if name == access_test.names[0] {
+    (Holding.low_garth, route_from(:aldby, [:garth_meadows, :beck_side]))
   } else {
-    route_from(:skel_bridge, [:lambing_fields, :tramway])
+    (Holding.kiln_farm, route_from(:skel_bridge, [:lambing_fields, :tramway]))
   }
 
-  user = landholder(name, [route.legs[0].stretch.holding])
-  (signed_out, admin) = (joined("old-{name}"), signed_in("admin"))
+  ((user, user_id), signed_out, admin) = (invited(name), joined("old-{name}"), signed_in("admin"))
   expect signed_out.post("/_calls/sign_out", "").status() == 204
   (leaver, leaver_id) = invited("left-{name}", :secretary)
-  use_every_export(name, user, admin, Plan { ..larch_round(), route })
+  _ = admin.send(Server.holders.assign(holding, Edit.of(none, some(user_id))))
+
+  use_every_export(name, user, admin, Plan { ..larch_round(), route: out })
+  back = Route { trailhead: out.end(), legs: out.legs.reversed() }
+  lapse_everything(name, user, Plan { ..larch_round(), route: back, pace: :brisk })
+  moor = route_from(:quarry_foot, [:keepers_track, :grouse_butts, :raven_edge, :miners_incline])
+  _ = plan_and_change(name, user, Plan { ..larch_round(), route: moor })
+
   Customer {
     people: [user],
     staff: [copy admin],  // They may see every user's data.
@@ -128,6 +206,26 @@ fn set_up_users(name: Str) -> Customer {
     refused: [(signed_out, "/_calls/account/me")],
     leavers: [(leaver, admin.new_call(Server.people.set_disabled(leaver_id, true)))],
   }
+}
+
+// Has both kinds of change reopen every approval of a walk over the user's own land.
+fn lapse_everything(name: Str, user: TestClient, wanted: Plan) {
+  proposal = Proposal { title: "{name}'s way back", plan: wanted }
+  id = user.send(Server.planning.propose(proposal))
+  stretches = wanted.route.legs.map(leg => leg.stretch)
+  larger = Proposal { ..proposal, plan: Plan { ..wanted, party: 16 } }
+  for stretch in stretches { approve(user, id, stretch, hours("06:00", "15:00")) }
+  _ = user.send(Server.planning.change(id, costing(stretches), Edit.of(proposal, larger)))
+  for stretch in stretches {
+    approve(user, id, stretch, hours("06:00", "15:00", max_party: 16))
+  }
+
+  user.send(Server.planning.start_late(id, Seen.of(larger.plan), 6 * 60, costing(stretches)))
+}
+
+fn approve(holder: TestClient, id: Str, stretch: Stretch, approval: requests.Approval) {
+  seen = Seen.of(holder.send(Server.requests.one(id, stretch)).request)
+  holder.send(Server.requests.approve(seen, approval))
 }
 
 // The test learns from these calls how to use the exports that take what someone has seen.
