@@ -6,11 +6,11 @@ import ../share/holdings { Holding }
 import ../share/plan { Plan, Route, at, larch_round, route_from }
 import ../share/terrain { Stretch }
 import ./account { joined, signed_in }
-import ./desk
-import ./holders { landholder }
+import ./desk { cleared_club }
+import ./holders { handing_over, landholder }
 import ./main { play }
 import ./people { invited }
-import ./planning { Proposal, costing, proposed }
+import ./planning { Proposal, changing, costing, proposed }
 import ./requests { Club, hours }
 import ./walks
 
@@ -136,6 +136,48 @@ test "until the release, nobody but its writer can tell what a gate note says" w
     },
     except: ["POST /_calls/desk/release"],
   )
+}
+
+test "after the release, a new landholder can't tell what the old one's note says" with scenarios {
+  set_time_limit(5m)
+  two_worlds.run(play, worlds => {
+    club = cleared_club()
+    (seen, ned) = (club.request(:coffin_road), landholder("Ned", []))
+    _ = worlds.secretly_either(
+      owner: club.lea,
+      outsiders: [ned, club.bea, club.sue],
+      () => club.gil.post_call(
+        Server.requests.approve(seen, hours("08:00", "11:00", gate_note: "1111"))
+      ),
+      () => club.gil.post_call(
+        Server.requests.approve(seen, hours("08:00", "11:00", gate_note: "2222"))
+      ),
+    )
+
+    _ = club.sue.send(handing_over(club, "Gil", "Ned"))
+    _ = ned.send(Server.requests.one(club.id, :coffin_road))
+    change = changing(club, Plan { ..larch_round(), party: 5 }, costing([], reopens_release: true))
+    late = Server.planning.start_late(club.id, Seen.of(larch_round()), 5, costing([]))
+    for outsider in [ned, club.bea, club.sue] {
+      _ = (outsider.post_call(change), outsider.post_call(late))
+    }
+  })
+}
+
+test "someone who has given up a holding can't tell how their successor answers" with scenarios {
+  set_time_limit(5m)
+  two_worlds.run(play, worlds => {
+    club = cleared_club()
+    (seen, ned) = (club.request(:coffin_road), landholder("Ned", [:low_garth]))
+    _ = worlds.secretly(
+      owner: ned,
+      outsiders: [club.gil],
+      () => ned.post_call(Server.requests.decline(seen, "Silage")),
+    )
+
+    _ = club.gil.post_call(Server.requests.one(club.id, :coffin_road))
+    _ = club.gil.post_call(Server.requests.decline(seen, ""))
+  })
 }
 
 test "a landholder can't tell what a walk is called, or where else it goes" with scenarios {

@@ -119,7 +119,8 @@ test "a landholder who returns can read their own old notes, and not their succe
   })
 }
 
-fn handing_over(club: Club, from: Str, to: Str) -> calls.ExportCall<Text?> {
+// The call that gives Low Garth Farm to someone else.
+pub fn handing_over(club: Club, from: Str, to: Str) -> calls.ExportCall<Text?> {
   Server.holders.assign(:low_garth, Edit.of(some(id_of(club.sue, from)), some(id_of(club.sue, to))))
 }
 
