@@ -1,0 +1,372 @@
+// Runs generated actions on the real server and on a plain model of NOTES.md, and compares them
+// after each one. The model calls none of the code that it checks. It has its own timetable, and
+// knows an outdated screen by remembering what has happened since, and not by a revision.
+import calls { Edit, Seen }
+import time
+import server/scenarios { TestClient, kill, move_clock, start }
+import ../share/permission { Answer, Cost, Terms }
+import ../share/plan { Plan, at, larch_round, march, route_from }
+import ../share/status { Outlook, Status }
+import ../share/terrain { Stretch }
+import ./desk { version }
+import ./holders { handing_over }
+import ./main { play }
+import ./planning { changing }
+import ./requests { Approval, Club, Request }
+import ./walks { Version }
+
+type Person = lea | gil | bea | sue
+
+// There are few of each choice, so that actions often meet.
+table Way | stretch: Stretch | minutes: Int | is_garth: Bool {
+  coffin  | :coffin_road     | 44           | true
+  larch   | :larch_ride      | 27           | false
+  track   | :charcoal_track  | 21           | false
+  meadows | :garth_meadows   | 24           | true
+  beck    | :beck_side       | 30           | true
+}
+
+// The first is the larch round's own time on Coffin Road, to the minute.
+table Hours | from: Int | until: Int | max_party: Int {
+  exact     | 540       | 584        | 12
+  morning   | 540       | 680        | 12
+  afternoon | 780       | 1080       | 16
+  all_day   | 360       | 1200       | 16
+}
+
+type Edition = start | party | day | last_stretch | nothing
+type Screen = fresh | old
+type Decision = release | take_back
+
+type Action =
+  | approve(Way, Hours, Screen)
+  | decline(Way, Screen)
+  | approve_all(Hours)
+  | change(Edition)
+  | decide(Decision, Screen)
+  | look  // Everyone's old screens are reloaded.
+  | hand_over
+  | seldom(Seldom)
+
+// Some of these end the walk, so they're kept rare.
+type Seldom = cancel(Screen) | next_day | crash | intrude(Person, Way)
+
+// ## The model
+
+data Sketch { start: Int = 540, party: Int = 12, day: Int = 13, last: Way = :meadows }
+
+data Visit { day: Int, enters: Int, leaves: Int, party: Int }
+
+fn Sketch.ways(self) -> List<Way> { [:coffin, :larch, :track, @last] }
+
+fn Sketch.visit(self, way: Way) -> Visit? {
+  index = try @ways().find(way)
+  enters = @start + @ways()[..index].sum(earlier => earlier.minutes)
+  Visit { day: @day, enters, leaves: enters + way.minutes, party: @party }
+}
+
+fn Sketch.edited(self, edition: Edition) -> Sketch {
+  match edition {
+    :start => Sketch {
+      ..self,
+      start: match @start {
+        540 => 564
+        564 => 840
+        else => 540
+      },
+    }
+    :party => Sketch { ..self, party: if @party == 12 { 13 } else { 12 } }
+    :day => Sketch { ..self, day: if @day == 13 { 14 } else { 13 } }
+    :last_stretch => Sketch { ..self, last: if @last is :beck { :meadows } else { :beck } }
+    :nothing => self
+  }
+}
+
+fn fits(terms: Terms, visit: Visit) -> Bool {
+  terms.date == march(visit.day)
+    and terms.from <= visit.enters
+    and visit.leaves <= terms.until
+    and visit.party <= terms.max_party
+}
+
+data Note { writer: Person, text: Text }
+
+data Model {
+  today: Int = 12,
+  sketch: Sketch = Sketch {},
+  is_released: Bool = false,
+  is_canceled: Bool = false,
+  garth_holder: Person = :gil,
+  answers: Map<Way, Answer> = Map(),
+  notes: Map<Way, Note> = Map(),
+  ever_asked: Set<Way> = Set.of(Sketch {}.ways()),
+  outdated_requests: Set<Way> = Set(),
+  is_version_outdated: Bool = false,
+}
+
+fn Model.holder(self, way: Way) -> Person {
+  if way.is_garth { @garth_holder } else { :bea }
+}
+
+fn Model.answer(self, way: Way) -> Answer { @answers.get(way) else :waiting }
+
+fn Model.status(self) -> Status {
+  answers = @sketch.ways().map(way => @answer(way))
+  if @is_canceled { return :canceled }
+  if @today > @sketch.day { return :past }
+  if answers.any(it => it is :declined(_) | :offered(_)) { return :blocked }
+  if answers.any(it => it is not :approved(_)) { return :asking }
+  if @is_released { :cleared } else { :ready }
+}
+
+fn Model.is_open(self) -> Bool { @status() is not :canceled | :past }
+
+// Each of these returns whether the server should accept it.
+fn Model.respond(edit self, way: Way, hours: Hours?, note: Str, screen: Screen) -> Bool {
+  visit = @sketch.visit(way) else return false
+  if not @is_open() or (screen is :old and @outdated_requests.has(way)) { return false }
+  if hours is some(given) {
+    terms = Terms {
+      date: march(visit.day),
+      from: given.from,
+      until: given.until,
+      max_party: given.max_party,
+    }
+
+    @answers[way] = if fits(terms, visit) { :approved(terms) } else { :offered(terms) }
+    @notes[way] = Note { writer: @holder(way), text: note }
+  } else {
+    @answers[way] = :declined("No")
+    _ = @notes.swap_remove(way)
+  }
+
+  if @answer(way) is not :approved(_) { @is_released = false }
+  @outdated_requests.add(way)
+  @is_version_outdated = true
+  true
+}
+
+// Returns what the change costs, or none if it should be refused.
+fn Model.change(edit self, wanted: Sketch) -> Cost? {
+  // It's just after 09:10 on each day.
+  has_begun = wanted.day < @today or (wanted.day == @today and wanted.start <= 550)
+  if not @is_open() or (wanted.day != @sketch.day and has_begun) { return none }
+  var cost = Cost { lapsing: [], reopens_release: @is_released and wanted != @sketch }
+  if wanted == @sketch { return cost }
+
+  for way in Way.all {
+    if wanted.visit(way) == @sketch.visit(way) { continue }
+    @outdated_requests.add(way)
+    visit = wanted.visit(way) else {
+      _ = @answers.swap_remove(way)
+      continue
+    }
+
+    @ever_asked.add(way)
+    @answers[way] = match @answer(way) {
+      :approved(terms) | :offered(terms) if fits(terms, visit) => :approved(terms)
+      :approved(terms) => {
+        cost.lapsing.push(way.stretch)
+        :lapsed(terms)
+      }
+      :offered(terms) if wanted.day == @sketch.day => :offered(terms)
+      :lapsed(terms) => :lapsed(terms)
+      else => :waiting
+    }
+  }
+
+  @sketch = wanted
+  @is_released = false
+  @is_version_outdated = true
+  cost
+}
+
+fn Model.may_decide(self, screen: Screen) -> Bool {
+  @is_open() and not (screen is :old and @is_version_outdated)
+}
+
+fn Model.decide(edit self, decision: Decision, screen: Screen) -> Bool {
+  is_release = decision is :release
+  if not @may_decide(screen) or (is_release and @status() is :asking | :blocked) { return false }
+  if @is_released != is_release { @is_version_outdated = true }
+  @is_released = is_release
+  true
+}
+
+fn Model.outlook(self, way: Way) -> Outlook {
+  if @sketch.visit(way) is none { return :rerouted }
+  match @status() {
+    :cleared => :going_ahead
+    :canceled => :canceled
+    :past => :past
+    else => :unconfirmed
+  }
+}
+
+// ## Playing it on the server
+
+data Game {
+  club: Club,
+  model: Model,
+  old_requests: Map<Way, Seen<Request>>,
+  old_version: Seen<Version>,
+}
+
+fn Game.client(self, person: Person) -> TestClient {
+  match person {
+    :lea => @club.lea
+    :gil => @club.gil
+    :bea => @club.bea
+    :sue => @club.sue
+  }
+}
+
+// This is none for a stretch that has never been on the route.
+fn Game.request(self, way: Way) -> Seen<Request>? {
+  if not @model.ever_asked.has(way) { return none }
+  Seen.of(@client(@model.holder(way)).send(Server.requests.one(@club.id, way.stretch)).request)
+}
+
+fn Game.look(edit self) {
+  for way in Way.all {
+    if @request(way) is some(seen) { @old_requests[way] = seen }
+  }
+
+  @old_version = version(@club)
+  @model.outdated_requests = Set()
+  @model.is_version_outdated = false
+}
+
+// A 500 would mean that only `State.rules` had stopped it.
+fn expect_outcome<T: Owned>(user: TestClient, call: calls.ExportCall<T>, is_accepted: Bool) {
+  status = user.post_call(call).status()
+  expect if is_accepted { status == 200 } else { 400 <= status < 500 }
+}
+
+fn Game.respond(edit self, way: Way, hours: Hours?, note: Str, screen: Screen) {
+  seen = (if screen is :old { @old_requests.get(way) } else { @request(way) }) else return
+  call = if hours is some(given) {
+    (from, until) = (time_of(given.from), time_of(given.until))
+    Server.requests.approve(seen, Approval {
+      from,
+      until,
+      max_party: given.max_party,
+      gate_note: note,
+    })
+  } else {
+    Server.requests.decline(seen, "No")
+  }
+
+  holder = @client(@model.holder(way))
+  expect_outcome(holder, call, @model.respond(way, hours, note, screen))
+}
+
+fn time_of(minute: Int) -> time.TimeOfDay { at("00:00").plus(1m * minute) }
+
+fn plan_of(sketch: Sketch) -> Plan {
+  route = route_from(:aldby, sketch.ways().map(way => way.stretch))
+  Plan {
+    ..larch_round(),
+    date: march(sketch.day),
+    start: time_of(sketch.start),
+    party: sketch.party,
+    route,
+  }
+}
+
+fn Game.version(self, screen: Screen) -> Seen<Version> {
+  if screen is :old { @old_version } else { version(@club) }
+}
+
+// `note` is different each time.
+fn Game.act(edit self, action: Action, note: Str) {
+  match action {
+    :approve(way, hours, screen) => @respond(way, hours, note, screen)
+    :decline(way, screen) => @respond(way, none, "", screen)
+    :approve_all(hours) => for way in Way.all { @respond(way, hours, "{note} {way.name}", :fresh) }
+    :change(edition) => {
+      wanted = @model.sketch.edited(edition)
+      cost = @model.change(wanted)
+      call = changing(@club, plan_of(wanted), cost else planning.costing([]), title: note)
+      expect_outcome(@club.lea, call, cost is not none)
+    }
+    :decide(decision, screen) => {
+      call = match decision {
+        :release => Server.desk.release(@version(screen))
+        :take_back => Server.desk.take_back(@version(screen))
+      }
+
+      is_accepted = @model.decide(decision, screen)
+      expect_outcome(@club.sue, call, is_accepted)
+    }
+    :look => @look()
+    :hand_over => {
+      is_gil = @model.garth_holder is :gil
+      (from, to) = if is_gil { ("Gil", "Bea") } else { ("Bea", "Gil") }
+      _ = @club.sue.send(handing_over(@club, from, to))
+      @model.garth_holder = if is_gil { :bea } else { :gil }
+    }
+    :seldom(:cancel(screen)) => {
+      is_accepted = @model.may_decide(screen)
+      expect_outcome(@club.lea, Server.walks.cancel(@version(screen)), is_accepted)
+      if is_accepted { @model.is_canceled = true }
+    }
+    :seldom(:next_day) => if @model.today < 15 {
+      move_clock(24h)
+      @model.today += 1
+    }
+    :seldom(:crash) => {
+      kill()
+      start([])
+    }
+    :seldom(:intrude(person, way)) => if person != @model.holder(way)
+        and @request(way) is some(seen) {
+      expect_outcome(@client(person), Server.requests.decline(seen, "No"), false)
+    }
+  }
+}
+
+fn Game.compare(self) {
+  (shown, ways) = (@club.walk(), @model.sketch.ways())
+  expect shown.status == @model.status() and shown.plan == plan_of(@model.sketch)
+  expect shown.gates.map(gate => gate.crossing.answer) == ways.map(way => @model.answer(way))
+  expect shown.gates.map(gate => gate.note)
+    == ways.map(way => if shown.status is :cleared { @model.notes.get(way)?.text } else { none })
+  expect @club.sue.send(Server.walks.details(@club.id)).gates.all(gate => gate.note is none)
+
+  for person in [Person.gil, :bea] {
+    inbox = @client(person).send(Server.requests.inbox())
+    held = Way.all.filter(way => @model.holder(way) == person and @model.ever_asked.has(way))
+    expect inbox.size == held.size
+    for way in held {
+      listed = inbox.first_where(it => it.request.crossing.ask.stretch == way.stretch) else never
+      own_note = if @model.notes.get(way) is some(note) and note.writer == person {
+        note.text
+      } else {
+        ""
+      }
+
+      expect listed.outlook == @model.outlook(way) and listed.gate_note == own_note
+      ask = listed.request.crossing.ask
+      expect @model.sketch.visit(way) is not some(visit)
+        or visit
+          == Visit { day: ask.date.day, enters: ask.enters, leaves: ask.leaves, party: ask.party }
+    }
+  }
+}
+
+type Actions = List<Action> where 20 <= it.size <= 40
+
+test "the server agrees with a plain model of the rules" (actions: Actions) with scenarios {
+  set_time_limit(5m)
+  play(() => {
+    club = Club()
+    move_clock(11 * 24h + 10m)  // to the day before the walk
+    var game = Game { club, model: Model {}, old_requests: Map(), old_version: version(club) }
+    cleared: List<Action> = [:approve_all(:morning), :look, :decide(:release, :fresh)]
+    for i, action in cleared + actions {
+      game.act(action, "note {i}")
+      game.compare()
+    }
+  })
+}
