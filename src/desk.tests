@@ -202,3 +202,28 @@ test "a leader cancels a walk, and its landholders can see that" with scenarios,
     expect holder.count(css(".outlook", text: "The walk has been canceled")) == 2
   })
 }
+
+test "the secretary takes a release back, and thinks better of canceling"
+    with scenarios, test_tabs {
+  play(() => {
+    club = cleared_club()
+    tab = club.sue.open_tab("/walks/{club.id}")
+    tab.click("Take back the release")
+    expect tab.is_visible("Awaiting release") and club.walk().status is :ready
+    tab.click("Cancel walk")
+    tab.click("Keep it")
+    expect club.walk().status is :ready
+  })
+}
+
+test "a walk that lacks a permission isn't offered for release" with scenarios, test_tabs {
+  play(() => {
+    club = Club()
+    club.approve_all()
+    club.decline(:larch_ride, "Felling")
+    tab = club.sue.open_tab("/desk")
+    expect tab.is_visible("Nothing is waiting for release.")
+    tab.visit("/walks/{club.id}")
+    expect tab.is_visible("Needs a change") and not tab.is_visible("Release the walk")
+  })
+}

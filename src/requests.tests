@@ -1,4 +1,4 @@
-import test_tabs { css }
+import test_tabs { TabStorageArea, css }
 import server/scenarios { TestClient, anonymous, wait }
 import ../share/plan { at, larch_round }
 import ./account { joined, signed_in }
@@ -195,5 +195,35 @@ test "a landholder is reminded of what they said, and told why they're asked aga
     ])))
     tab.reload()
     expect tab.has_text(css(".verdict"), "the plan changed. Off at 10:31, but it closes at 10:30.")
+  })
+}
+
+test "a landholder who is asked again starts from their own terms, and not from wider ones"
+    with scenarios, test_tabs {
+  play(() => {
+    club = Club()
+    club.approve_all()
+    late = Server.planning.start_late(club.id, Seen.of(larch_round()), 20, costing([:larch_ride]))
+    club.lea.send(late)
+    tab = club.bea.open_tab("/land/{club.id}/larch_ride")
+    expect ["From", "Until", "Largest party"].map(it => tab.value(it)) == ["09:00", "10:30", "20"]
+  })
+}
+
+test "a gate note that's half typed isn't kept on the device" with scenarios, test_tabs {
+  play(() => {
+    club = Club()
+    tab = club.gil.open_tab("/land/{club.id}/coffin_road")
+    tab.type(css("[name=gate_note]"), "The padlock is 4471.")
+    tab.click("No, not this time")
+    tab.type(css("[name=reason]"), "The bull is out.")
+    wait(5s)
+    tab.hide()
+    var stored = ""
+    for area in TabStorageArea.all {
+      for key in tab.stored_keys(area) { stored.add(tab.stored(area, key) else "") }
+    }
+
+    expect stored.contains("The bull is out.") and not stored.contains("The padlock")
   })
 }

@@ -148,3 +148,76 @@ test "a walk isn't cleared at the trailhead before its release, or once it's can
     expect tab.count(css(".gate.open")) == 0 and not tab.is_visible("+15 min")
   })
 }
+
+test "the trailhead says not to set off unless the walk is cleared, and opens only approved gates"
+    with scenarios, test_tabs {
+  play(() => {
+    club = Club()
+    club.approve(:coffin_road, hours("08:00", "11:00", gate_note: "The padlock is 4471."))
+    tab = club.lea.open_tab("/walks/{club.id}/trailhead")
+    expect tab.has_text(css(".sign.stop"), "Awaiting landholders. Don't set off.")
+    expect tab.texts(css(".gate.open h2")) == ["Coffin Road"]
+
+    club.approve(:larch_ride, hours("14:00", "16:00"))
+    club.decline(:charcoal_track, "Felling")
+    tab.reload()
+    expect tab.has_text(css(".sign.stop"), "Needs a change. Don't set off.")
+    expect tab.texts(css(".gate-state"))
+      == ["Approved", "Other terms offered", "Declined", "Waiting"]
+    expect tab.texts(css(".gate.open h2")) == ["Coffin Road"] and tab.count(css(".swung")) == 1
+    expect tab.count(css(".sign.go")) == 0 and not tab.screen().contains("4471")
+  })
+}
+
+test "an open trailhead screen stops saying cleared when a landholder withdraws"
+    with scenarios, test_tabs {
+  play(() => {
+    club = cleared_club()
+    tab = club.lea.open_tab("/walks/{club.id}/trailhead")
+    expect tab.is_visible("Cleared for 09:00")
+    club.decline(:larch_ride, "Storm damage")
+    expect scenarios.becomes_true(15s, () => tab.is_visible("Not cleared"))
+    expect tab.texts(css(".gate.shut h2")) == ["Larch Ride"] and not tab.screen().contains("4471")
+  })
+}
+
+test "a trailhead screen that's left open stops saying cleared once the day is over"
+    with scenarios, test_tabs {
+  play(() => {
+    club = cleared_club()
+    scenarios.wait(12 * 24h + 14h + 55m)
+    tab = club.lea.open_tab("/walks/{club.id}/trailhead")
+    expect tab.is_visible("Cleared for 09:00")
+    scenarios.wait(10m)
+    expect tab.has_text(css(".sign.stop"), "Day has passed. Don't set off.")
+    expect not tab.screen().contains("4471")
+  })
+}
+
+test "a leader who is told all that a late start costs can still back out"
+    with scenarios, test_tabs {
+  play(() => {
+    club = cleared_club()
+    tab = club.lea.open_tab("/walks/{club.id}/trailhead")
+    tab.click("+60 min")
+    tab.click("Commit to 10:00")
+    expect tab.has_text(
+      css("dialog"),
+      "2 permissions would lapse, and have to be given again: Larch Ride and Garth Meadows.",
+    )
+    expect tab.has_text(css("dialog"), "The secretary would have to release the walk again")
+    tab.click("Cancel")
+    expect club.walk().plan == larch_round() and club.walk().status is :cleared
+  })
+}
+
+test "in summer, starting now goes by the club's clock" with scenarios, test_tabs {
+  play(() => {
+    lea = joined("lea")
+    id = proposed(lea, wanted: Plan { ..larch_round(), date: march(29) })
+    scenarios.wait(28 * 24h)  // It's 09:00 in UTC, and the clocks have gone forward.
+    tab = lea.open_tab("/walks/{id}/trailhead")
+    tab.click("Now")
+    expect tab.texts(css("output")) == ["10:00"]
+  })
+}
