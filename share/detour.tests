@@ -14,6 +14,13 @@ test "a detour gives up a neighboring stretch if it has to" {
   expect around(route, 1, :steady)?.via == [:miners_incline, :raven_edge]
 }
 
+test "of two detours that give up as many stretches, the quicker is taken" {
+  // The other gives up Lambing Fields, for Drove Lane and Wether Trod, and saves no time.
+  route = route_from(:skel_bridge, [:lambing_fields, :limestone_stair, :miners_incline])
+  detour = around(route, 1, :steady, closed: [:grouse_butts]) else never
+  expect detour.via == [:tramway] and detour.extra_minutes == 24 - 61 - 30
+}
+
 test "a detour adds no stretch that's closed" {
   route = route_from(:skel_bridge, [:lambing_fields, :tramway])
   expect around(route, 1, :steady)?.via == [:limestone_stair, :miners_incline]

@@ -21,6 +21,9 @@ fn mail_after(steps: fn()) -> List<Text> {
       body = last_as_reply(calls[..count]).body
       expect not body.contains("4471")
       expect Stretch.all.all(stretch => not calls[count - 1].contains(stretch.title))
+      link = body.trim().lines().last() else ""
+      page: Str = if name is "bea" | "gil" { "land" } else { "walks/" }
+      expect link.starts_with("https://app.example/{page}")
       sent.push("{name}: {body.lines()[0]}")
     }
   }

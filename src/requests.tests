@@ -1,6 +1,6 @@
 import test_tabs { TabStorageArea, css }
 import server/scenarios { TestClient, anonymous, wait }
-import ../share/plan { at, larch_round }
+import ../share/plan { Plan, at, larch_round, march }
 import ./account { joined, signed_in }
 import ./holders { landholder }
 import ./main { play }
@@ -58,6 +58,19 @@ test "a landholder is asked about their own stretches, and no others" with scena
   })
 }
 
+test "requests and walks are listed by their day, and then by their time" with scenarios {
+  play(() => {
+    club = Club()
+    _ = proposed(club.lea, wanted: Plan { ..larch_round(), date: march(12), start: at("14:00") })
+    _ = proposed(club.lea, wanted: Plan { ..larch_round(), start: at("08:00") })
+    asks = club.gil.send(Server.requests.inbox()).map(it => it.request.crossing.ask)
+    expect asks.map(ask => (ask.date.day, ask.enters))
+      == [(12, 840), (12, 932), (13, 480), (13, 540), (13, 572), (13, 632)]
+    plans = club.lea.send(Server.walks.mine()).map(it => it.plan)
+    expect plans.map(it => (it.date.day, it.start.hour)) == [(12, 14), (13, 8), (13, 9)]
+  })
+}
+
 test "nobody else can answer for a landholder" with scenarios {
   play(() => {
     club = Club()
@@ -90,7 +103,7 @@ test "terms that don't fit are only an offer, and backward hours are refused" wi
     club.approve(:coffin_road, hours("09:01", "12:00"))
     club.approve(:larch_ride, hours("08:00", "12:00", max_party: 11))
     expect club.walk().gates[..2].all(gate => gate.crossing.answer is :offered(_))
-    expect club.approve(:coffin_road, hours("12:00", "08:00")) fails e
+    expect club.approve(:coffin_road, hours("12:00", each("08:00", "12:00"))) fails e
       and e.message == "The hours have to end after they begin."
   })
 }
@@ -124,7 +137,9 @@ test "a request can't be answered after its day, and leaves the list a month lat
     expect club.approve(:coffin_road, hours("08:00", "12:00")) fails e
       and e.message == "The day of this walk has passed."
     expect club.gil.send(Server.requests.inbox()).all(it => it.outlook is :past)
-    wait(30 * 24h)
+    wait(29 * 24h)
+    expect signed_in("Gil").send(Server.requests.inbox()).size == 2
+    wait(24h)
     expect signed_in("Gil").send(Server.requests.inbox()).is_empty()
   })
 }
