@@ -1,7 +1,8 @@
 import tasks
 import test_tabs { css }
+import time
 import server/scenarios { TestClient, anonymous, kill, start }
-import ../share/terrain { Stretch }
+import ../share/terrain { Place, Stretch }
 import ../share/plan { at, larch_round, march, route_from }
 import ./account { joined, signed_in }
 import ./desk { cleared_club, gate_notes, version }
@@ -52,6 +53,38 @@ test "a plan that can't be walked is refused, with the reason" with scenarios {
     expect proposed(lea, wanted: at_dawn) fails e
       and e.message == "That start time has already passed."
     _ = proposed(lea, wanted: Plan { ..at_dawn, start: at("10:00") })
+  })
+}
+
+test "a walk on the calendar's last day, with an odd name, can be cleared like any other"
+    with scenarios, test_tabs {
+  play(() => {
+    club = Club()
+    date = time.Date.of(9999, 12, 31) else never
+    title = each(" Larches\t", "\u{a0}Larches", "\u{b}x\u{c}", "é".repeat(80))
+    _ = club.lea.send(changing(club, Plan { ..larch_round(), date }, costing([]), title: title))
+    club.approve_all()
+    club.sue.send(Server.desk.release(version(club)))
+    expect club.walk().title == title.trim() and gate_notes(club.walk()).size == 2
+    expect club.lea.open_tab("/walks/{club.id}/trailhead").is_visible("Cleared for 09:00")
+    expect club.gil.open_tab("/land").count(css(".tiles li")) == 2
+  })
+}
+
+test "a route can only start at a trailhead, and a very long one is refused" with scenarios {
+  play(() => {
+    lea = joined("lea")
+    for place in Place.all.filter(it => not it.is_trailhead) {
+      stretch = Stretch.all.first_where(it => it.touches(place)) else never
+      expect proposed(lea, wanted: Plan {
+        ..larch_round(),
+        route: route_from(place, [stretch]),
+      }) fails e and e.message == "The route has to start at a trailhead."
+    }
+
+    endless = route_from(:aldby, List.filled(1000, Stretch.water_meadows))
+    expect proposed(lea, wanted: Plan { ..larch_round(), route: endless }) fails e
+      and e.message == "The route uses Water Meadows twice."
   })
 }
 
