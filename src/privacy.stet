@@ -3,6 +3,7 @@
 // a mistake there would change the rule along with the code.
 import server/backend { Now, Staff, User }
 import server/private_rows { Private }
+import ../share/permission { crossing_of }
 import ../share/terrain { Stretch }
 import ./calendar
 import ./desk
@@ -113,7 +114,8 @@ pub fn request_hides_note(
 // ## The rest of a walk
 
 // A request, as its landholder opens it, doesn't depend on the walk's title, on the rest of its
-// route, or on the neighbors' answers.
+// route, or on the neighbors' answers. Once its stretch is off the route, it doesn't depend on the
+// walk's day or its release either.
 pub fn request_hides_rest_of_walk(
   edit db: State,
   user: User,
@@ -125,11 +127,14 @@ pub fn request_hides_rest_of_walk(
   claim result
 
   saved = db.walks.get(id) else return proof_only(true)
-  looks_the_same = saved.crossing(stretch) is some(crossing)
-    and other.crossing(stretch) == crossing
-    and other.leader_id == saved.leader_id
-    and other.plan.date == saved.plan.date
-    and other.stage == saved.stage
+  looks_the_same = other.leader_id == saved.leader_id
+    and other.crossing(stretch) == saved.crossing(stretch)
+    and if saved.crossing(stretch) is none {
+      crossing_of(other.dropped, stretch) == crossing_of(saved.dropped, stretch)
+    } else {
+      other.plan.date == saved.plan.date and other.stage == saved.stage
+    }
+
   if not looks_the_same { return proof_only(true) }
 
   before = outcome(() => requests.one(user, db, now, id, stretch))

@@ -1,10 +1,11 @@
 import test_tabs { TabStorageArea, css }
 import server/scenarios { TestClient, anonymous, wait }
-import ../share/plan { Plan, at, larch_round, march }
+import ../share/plan { Plan, at, larch_round, march, route_from }
 import ./account { joined, signed_in }
+import ./desk { cleared_club, version }
 import ./holders { landholder }
 import ./main { play }
-import ./planning { costing, proposed }
+import ./planning { changing, costing, proposed }
 import ./walks { Details }
 
 // Lea has asked for the larch round. Gil holds its first and last stretches, and Bea the two
@@ -130,6 +131,35 @@ test "an old screen can't overwrite a newer gate note that has the same terms" w
   })
 }
 
+test "the longest gate note and the longest reason reach the leader whole" with scenarios {
+  play(() => {
+    (club, note, reason) = (cleared_club(), "é".repeat(496) + "4471", "é".repeat(300))
+    club.approve(:coffin_road, hours("08:00", "11:00", gate_note: note))
+    expect club.walk().gates[0].note == note
+    club.decline(:coffin_road, reason)
+    expect club.walk().gates[0].crossing.answer == :declined(reason)
+  })
+}
+
+test "once the route leaves their land, a landholder is told so, and learns nothing more"
+    with scenarios {
+  play(() => {
+    club = Club()
+    club.approve(:larch_ride, hours("09:00", "10:30"))
+    by_the_beck = Plan { ..larch_round(), route: route_from(:aldby, [:water_meadows]) }
+    _ = club.lea.send(changing(club, by_the_beck, costing([])))
+    told = club.bea.send(Server.requests.inbox())
+    expect told.map(it => it.outlook) == [:rerouted, :rerouted]
+
+    _ = club.lea.send(changing(club, Plan { ..by_the_beck, date: march(20) }, costing([])))
+    club.approve(:water_meadows, hours("06:00", "20:00"))
+    club.sue.send(Server.desk.release(version(club)))
+    expect club.bea.send(Server.requests.inbox()) == told
+    club.lea.send(Server.walks.cancel(version(club)))
+    expect club.bea.send(Server.requests.inbox()) == told
+  })
+}
+
 test "a request can't be answered after its day, and leaves the list a month later" with scenarios {
   play(() => {
     club = Club()
@@ -229,9 +259,11 @@ test "a gate note that's half typed isn't kept on the device" with scenarios, te
   play(() => {
     club = Club()
     tab = club.gil.open_tab("/land/{club.id}/coffin_road")
-    tab.type(css("[name=gate_note]"), "The padlock is 4471.")
-    tab.click("No, not this time")
-    tab.type(css("[name=reason]"), "The bull is out.")
+
+    // A reason is kept, which shows that this would find the note.
+    field = each("gate_note", "reason")
+    if field == "reason" { tab.click("No, not this time") }
+    tab.type(css("[name={field}]"), "The padlock is 4471.")
     wait(5s)
     tab.hide()
     var stored = ""
@@ -239,6 +271,6 @@ test "a gate note that's half typed isn't kept on the device" with scenarios, te
       for key in tab.stored_keys(area) { stored.add(tab.stored(area, key) else "") }
     }
 
-    expect stored.contains("The bull is out.") and not stored.contains("The padlock")
+    expect stored.contains("The padlock") == (field == "reason")
   })
 }
