@@ -3,6 +3,8 @@
 ## Open questions
 - **Does a change that breaks no approval still reopen the release?** The brief can be read either way. Here it does, since that's the safer reading: the secretary released one plan, and not another. So even a ten-minute late start needs the secretary again, and the trailhead screen says so before the leader commits.
 - **May the secretary release a walk that they lead?** Here they may, since a small club has only one secretary. They still need every landholder's yes.
+- **Should taking a release back tell the other secretaries that the walk is ready?** Here it does, since it is ready again. But the mail doesn't say that it was taken back, so it may lead one to release a walk that another stopped for bad weather.
+- **Should a newly named landholder be mailed about the requests that are already waiting?** Here they aren't, since mail only goes when a request opens. They see them when they sign in.
 
 ## Who may see and do what
 | Person | Sees | Does |
@@ -33,13 +35,14 @@ Someone who is two of these, such as a landholder who leads a walk, sees and doe
 - A route starts and ends at a trailhead, uses no stretch twice, and is over before midnight.
 - Permitted hours include both ends: a group may leave at 12:00 under a permission that runs until 12:00.
 - The direction of travel isn't one of the terms.
-- Renaming a walk isn't a change to its plan.
+- Renaming a walk isn't a change to its plan, and doesn't outdate what the secretary saw.
 - An approval that has lapsed doesn't come back if the leader changes the plan back. Nor does one for a stretch that left the route and returned. The landholder is asked again.
 - Terms that don't fit the request are an offer, and not a permission. An offer becomes an approval when the leader changes the plan to fit it, and ends if the day changes.
 - A refusal stands until what's asked of that stretch changes. The leader sees its reason at once.
+- A detour never adds a stretch that's declined on the saved route. Once a change has taken that stretch off the route, it can be asked for afresh.
 - If a landholder takes back a permission, the release is reopened. New terms that still fit leave it in place.
-- When a holding changes hands, the answers already given stand, and the new landholder can change them. They can't read their predecessor's gate notes.
-- A new walk can't start in the past, and a leader can have up to 20 walks ahead.
+- When a holding changes hands, the answers already given stand, and the new landholder can change them. They can't read their predecessor's gate notes, which still reach the leader until a new answer replaces them. The old landholder loses the requests.
+- A new walk can't start in the past, and a leader can have up to 20 walks ahead. On its own day, a walk can still be changed after its start has passed.
 - A request stays in its landholder's list for 30 days after its day.
 - A walk is cleared, and its gate notes can be read, until midnight on its day.
 - A change is refused if it would reopen anything other than what the page showed its leader.

@@ -16,22 +16,43 @@ Open http://127.0.0.1:8081 and sign in with those, as the secretary. Invite the 
 Anyone can join and ask for a walk, with a code that's mailed to their address. To allow only invited people, change share/joining.stet. Secretaries are trusted: they say who holds the land, so they could name themselves, and they can demote or disable each other.
 
 ## What's proved
-`stet prove --thorough` proves these for every mutation, by the rules in src/state.stet, which are also checked on every save:
-- Only a stretch's landholder gives permission for it, or writes its gate note. Only a secretary names landholders.
-- While a stretch stays on the route and its terms are kept, nobody but its landholder can end its approval.
-- Only a secretary releases a walk, and no release survives a change of plan.
-- Only its leader changes a plan, and landholders are asked about that plan's timetable. The walking times in the timetable are only tested.
-- A walk that's canceled, or whose day is over, never changes. Working out the club's date is only tested.
+`stet prove --thorough` proves all of this section. The numbers are those of the rules in NOTES.md.
 
-It proves these of the functions that decide them. That the exports call those functions, and pass on their answers, is tested.
-- A walk's status is "Cleared" only if it's released, and every stretch has an approval whose terms cover the group.
-- On a stretch that stays on the route, a change of plan reopens an approval exactly when the day, the hours or the party is outside its terms.
-- An answer is accepted only if the request that its landholder saw is the one that's saved.
-- Only its leader or a secretary can open a walk, and only its landholder can open a request. What goes in their lists is only tested.
-- Only two functions can read a gate note. One gives it to its writer, and the other to the leader of a released walk.
+**Of every mutation,** by the rules in src/state.stet, which are also checked on every save:
+- Only a stretch's landholder gives permission for it, declines it or writes its gate note (3). Only a secretary names landholders (12).
+- While a stretch stays on the route and its terms are kept, nobody but its landholder can end its approval (5). While the same is asked of it, nobody else can change its answer at all.
+- Only a secretary releases a walk, and no release survives a change of plan (6). Nobody else can reopen one, except by changing the plan or withdrawing a permission.
+- Only its leader changes a plan (10), and landholders are asked about that plan's timetable (4). Only its leader or a secretary cancels a walk.
+- Every change to a walk, apart from its name, gives it a higher revision. So does every change to a request or its gate note, even if the stretch leaves the route and returns (7).
+- A walk that's canceled, or whose day is over, never changes, and nor do its gate notes (11).
+
+**Of the calls that the page makes:**
+- An answer is accepted just when it comes from the stretch's landholder, is to the request as it's saved, and is for a stretch on the route of an open walk. An approval's hours also have to end after they begin, and the terms that are saved are those that were given (3, 7).
+- A secretary's release is accepted just when the walk is open, has the revision that they saw, and has every approval. Taking one back and canceling need that revision too (6, 7).
+- A walk opens just for its leader or a secretary. It opens as "Cleared" only if it's released, and every stretch has an approval whose terms cover the group (1, 2).
+- A landholder can only open or list requests for land that they hold now, and a leader's list has only their own walks (8). That nothing is missing from a list is only tested.
+- A request, as its landholder opens it, doesn't depend on the walk's name, the rest of its route or the neighbors' answers (8). For their list, that's only tested.
+- A gate note makes no difference to any walk, request or list of them that someone is sent, or is refused, unless they wrote it, or they lead the walk and it's released and not over (9). src/privacy.stet has a proof for each of those five queries, and a new query needs its own. Only two functions can read a note at all.
+
+**Of the functions that decide them.** That the mutations and the page call these with the right values is tested.
+- On a stretch that stays on the route, a change of plan reopens an approval exactly when the day, the hours or the party is outside its terms (5). It's refused unless those approvals, and the release, are just what its leader accepted. That a fair change is accepted is only tested.
+- The timetable follows from the start, each stretch's walking time and the rests, and an accepted route uses no stretch twice.
+- The room to be late is the most that keeps the group within every approval's hours.
+- A detour adds no stretch that it's told is closed. That the page closes the declined ones, and that a detour joins up, is only tested.
+
+**Where the proofs stop.** They share a few small helpers with the code, which are only tested: the club's date, a stretch's walking time and far end, the minute of a time of day, finding a stretch's answer, and who holds land or is a secretary. They trust Stet's store and its sign-in, and are about changes that this build makes, and not rows that another release saved. They say nothing of the page, of mail, or of how long a reply takes.
+
+## What's checked as it runs
+- Only a secretary can set someone else's name. This rule in src/state.stet is checked on every save, and isn't proved.
+- An approval's terms cover its group, and a released walk has every approval. These are conditions on the types `Crossing` and `Walk`, which the proofs above rest on. They're checked wherever the compiler can't prove them.
 
 ## What's only tested
-`stet test --thorough --scripts` tests the rest: the timetable, detours, lists, mail and all that the page shows, along with outdated screens, races, lost replies and restarts. src/access.tests plays scenes twice, to check that no reply gives away an unreleased gate note, the rest of a route or a neighbor's answer.
+`stet test --thorough --scripts` tests the rest: walking times, detours, lists, mail and all that the page shows, along with races, lost replies and restarts.
+- src/model.tests runs generated answers, changes, releases, old screens, changes of hands, crashes and passing days on the real server and on a plain model of the rules, and compares what each person is sent.
+- src/access.tests plays scenes twice, to check that no reply gives away a gate note, the rest of a route or a neighbor's answer, also after a holding has changed hands.
+- src/state.tests breaks each rule in src/state.stet on purpose.
+
+The first test in src/access.tests prints "not tested" for requests/one, and for some arguments of planning/*. Its two users can't hold the same stretch, and no route can start at a place that isn't a trailhead. The two scenes below it try every stretch, and src/planning.tests tries each of those places. The race tests reach fewer than ten orders each.
 
 The trailhead screen needs a signal to open, and to hear of changes.
 
