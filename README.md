@@ -31,7 +31,7 @@ Anyone can join and ask for a walk, with a code that's mailed to their address. 
 - A secretary's release is accepted just when the walk is open, has the revision that they saw, and has every approval. Taking one back and canceling need that revision too (6, 7).
 - A walk opens just for its leader or a secretary. It opens as "Cleared" only if it's released, and every stretch has an approval whose terms cover the group (1, 2).
 - A landholder can only open or list requests for land that they hold now, and a leader's list has only their own walks (8). That nothing is missing from a list is only tested.
-- A request, as its landholder opens it, doesn't depend on the walk's name, the rest of its route or the neighbors' answers (8). For their list, that's only tested.
+- Beyond its own times and whether the walk is going ahead, a request that its landholder opens doesn't depend on the walk's name, the rest of its route or the neighbors' answers (8). For their list, that's only tested.
 - A gate note makes no difference to any walk, request or list of them that someone is sent, or is refused, unless they wrote it, or they lead the walk and it's released and not over (9). src/privacy.stet has a proof for each of those five queries, and a new query needs its own. Only two functions can read a note at all.
 
 **Of the functions that decide them.** That the mutations and the page call these with the right values is tested.
