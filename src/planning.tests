@@ -120,6 +120,18 @@ test "a leader can only have so many walks ahead" with scenarios {
   })
 }
 
+test "canceling walks doesn't let a leader ask for them without end" with scenarios {
+  play(() => {
+    lea = joined("lea")
+    for _ in 0..60 {
+      added = lea.send(Server.walks.details(proposed(lea)))
+      lea.send(Server.walks.cancel(Seen.of(added.version)))
+    }
+
+    expect proposed(lea) fails e and e.message.contains("60 times today")
+  })
+}
+
 test "a walk is asked for once, even if it's sent again after a crash" with scenarios {
   play(() => {
     lea = joined("lea")
