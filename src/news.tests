@@ -1,10 +1,11 @@
-import server/scenarios { Checkpoint, checkpoint, last_as_reply, set_peer, wait }
+import calls { Edit, Seen }
+import server/scenarios { Checkpoint, TestClient, checkpoint, last_as_reply, set_peer, wait }
 import ../share/plan { Leg, Plan, at, larch_round, route_from }
 import ../share/terrain { Stretch }
 import ./desk { cleared_club, version }
 import ./main { play }
 import ./people { invited }
-import ./planning { changing, costing, proposed }
+import ./planning { Proposal, changing, costing, proposed }
 import ./requests { Club, hours }
 import ./walks
 
@@ -156,5 +157,51 @@ test "no gate note goes into a mail or the log, even from an answer that's refus
     wait(20s)
     expect since.places_reached("The padlock is").is_empty()
     expect since.places_reached("13 March 2027") == [:mail("lea@example.com")]
+  })
+}
+
+// ## A leader who won't stop
+
+type Move = propose | cancel | reroute | postpone | start_late
+
+// Makes the move on this walk, and returns the walk to go on with. The server may refuse any move.
+fn try_move(leader: TestClient, id: Str, move: Move) -> Text {
+  shown = leader.send(Server.walks.details(id))
+  (plan, was) = (shown.plan, Proposal { title: shown.title, plan: shown.plan })
+  var wanted = copy was
+  match move {
+    :propose => return proposed(leader) catch _ { Text(id) }
+    :cancel => _ = leader.post_call(Server.walks.cancel(Seen.of(shown.version)))
+    :start_late =>
+      _ = leader.post_call(Server.planning.start_late(id, Seen.of(plan), 1, costing([])))
+    :postpone => wanted.plan.date = plan.date.plus_days(1) else never
+    :reroute => wanted.plan.route.legs[3].stretch = if plan.route.has(:beck_side) {
+      :garth_meadows
+    } else {
+      :beck_side
+    }
+  }
+
+  if wanted != was {
+    _ = leader.post_call(Server.planning.change(id, costing([]), Edit.of(was, wanted)))
+  }
+
+  id
+}
+
+test "whatever one leader does in a day, a landholder gets only so many mails and walks"
+    with scenarios {
+  set_time_limit(5m)
+  play(() => {
+    (since, club, habit) = (checkpoint(), Club(), [each(Move.all), each(Move.all)])
+    var id = copy club.id
+    for _ in 0..65 {
+      for move in habit { id = try_move(club.lea, id, move) }
+    }
+
+    wait(1m)
+    mails = since.outgoing_calls("MAIL gil").count(mail => mail.contains("asks to cross"))
+    listed = Set.of(club.gil.send(Server.requests.inbox()).map(it => it.request.walk_id))
+    expect 1 <= mails <= 60 and 1 <= listed.size <= 60
   })
 }
