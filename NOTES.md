@@ -43,6 +43,7 @@ Someone who is two of these, such as a landholder who leads a walk, sees and doe
 - If a landholder takes back a permission, the release is reopened. New terms that still fit leave it in place.
 - When a holding changes hands, the answers already given stand, and the new landholder can change them. They can't read their predecessor's gate notes, which still reach the leader until a new answer replaces them. The old landholder loses the requests.
 - A new walk can't start in the past, and a leader can have up to 20 walks ahead. On its own day, a walk can still be changed after its start has passed.
+- A leader can ask for new land 60 times a day, by a new walk or by a change that adds a stretch. Canceling gives none of those back. Other changes, such as a late start, aren't counted.
 - A request stays in its landholder's list for 30 days after its day.
 - A walk is cleared, and its gate notes can be read, until midnight on its day.
 - A change is refused if it would reopen anything other than what the page showed its leader.

@@ -8,7 +8,7 @@ import ../share/terrain { Stretch }
 import ./access
 import ./calendar
 import ./news
-import ./state { State }
+import ./state { State, Tally }
 import ./walk { Walk }
 import ./walk_rules
 import ./walks
@@ -16,8 +16,9 @@ import ./walks
 pub type Title = walk.Title
 pub data Proposal { title: Title, plan: Plan }
 
-// Anyone can join, so this keeps one account from burying the landholders in requests.
+// Anyone can join, so these keep one account from burying the landholders in requests and mail.
 const max_open_walks = 20
+const max_asks_a_day = 60  // enough to plan all of those in one sitting, and reroute each twice
 
 // Returns the new walk's id.
 export mutation propose(user: User, edit db: State, edit tx: Tx, proposal: Proposal) -> Text {
@@ -29,6 +30,7 @@ export mutation propose(user: User, edit db: State, edit tx: Tx, proposal: Propo
     fail calls.invalid("You can have up to {max_open_walks} walks ahead. Cancel one first.")
   }
 
+  count_ask(edit db, user, tx.now)
   id = tx.new_id()
   news.add_walk(edit db, edit tx, id, Walk(user.id, proposal.title.trim(), proposal.plan))
   id
@@ -50,6 +52,10 @@ export mutation change(
   // On the day itself, a leader may need to change a walk whose start has passed.
   if wanted.plan.date != saved.plan.date { check_ahead(wanted.plan, tx.now) }
   changed = replanned(saved, wanted, accepted)
+  if wanted.plan.route.legs.any(leg => not saved.plan.route.has(leg.stretch)) {
+    count_ask(edit db, user, tx.now)
+  }
+
   news.save_walk(edit db, edit tx, id, changed)
   Proposal { title: changed.title, plan: changed.plan }
 }
@@ -69,6 +75,20 @@ export mutation start_late(
   wanted = saved.plan.delayed(delay) else fail calls.invalid("That start would be after midnight.")
   changed = replanned(saved, Proposal { title: saved.title, plan: wanted }, accepted)
   news.save_walk(edit db, edit tx, id, changed)
+}
+
+// Counts a new walk, or a change that adds a stretch. Nothing else that a leader does can mail a
+// landholder who hasn't answered, so a late start is never held up by this.
+fn count_ask(edit db: State, user: User, now: Moment) {
+  day = calendar.today(now)
+  so_far = if db.tallies.get(user.id) is some(tally) and tally.day == day { tally.count } else { 0 }
+  if so_far >= max_asks_a_day {
+    fail calls.invalid(
+      "You've asked for a new walk or a new stretch {max_asks_a_day} times today. Try again tomorrow."
+    )
+  }
+
+  db.tallies.put(user.id, Tally { day, count: so_far + 1 })
 }
 
 fn check_walkable(wanted: Plan) {

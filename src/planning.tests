@@ -129,6 +129,33 @@ test "canceling walks doesn't let a leader ask for them without end" with scenar
     }
 
     expect proposed(lea) fails e and e.message.contains("60 times today")
+    _ = proposed(joined("ann"))
+
+    kill()
+    start([])
+    scenarios.wait(14h)
+    expect proposed(lea) fails e and e.message.contains("60 times today")
+    scenarios.wait(1h)
+    _ = proposed(lea)
+  })
+}
+
+test "a leader can plan a season and reroute it twice, and then still change its times"
+    with scenarios {
+  play(() => {
+    club = Club()
+    route = route_from(:aldby, [:coffin_road, :larch_ride, :charcoal_track, :beck_side])
+    by_the_beck = Plan { ..larch_round(), route }
+    for id in [club.id] + List.filled_by(19, _ => proposed(club.lea)) {
+      for wanted in [by_the_beck, larch_round()] {
+        _ = club.lea.send(changing(Club { ..club, id }, wanted, costing([])))
+      }
+    }
+
+    expect club.lea.send(changing(club, by_the_beck, costing([]))) fails e
+      and e.message.contains("60 times today")
+    club.lea.send(Server.planning.start_late(club.id, Seen.of(larch_round()), 15, costing([])))
+    _ = club.lea.send(changing(club, Plan { ..larch_round(), date: march(20) }, costing([])))
   })
 }
 

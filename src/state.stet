@@ -1,5 +1,6 @@
 // What the server saves, and the rules that it follows. Rows are held in memory, and each change is
 // synced to a log on disk before the reply is sent.
+import time { Date }
 import server/members
 import server/private_rows { Private }
 import server/saved_state
@@ -18,6 +19,9 @@ pub type UserName = Text
 
 pub type GateNote = Text where it.char_count() <= 500, "Keep the note to 500 characters."
 
+// How many times a leader has asked for new land, on the last day that they did.
+pub data Tally { day: Date, count: Int }
+
 pub type State {
   // By user id. Show these to others, and not email addresses.
   pub names: store.Table<Text, UserName> = store.Table(),
@@ -26,6 +30,7 @@ pub type State {
   pub walks: store.Table<Text, Walk, store.InMemory, WalkIndexes> = store.Table(),  // by id
   // By the walk's id and the stretch's name. A note's owner is the landholder who wrote it.
   pub gate_notes: store.Table<(Text, Text), Private<GateNote>> = store.Table(),
+  pub tallies: store.Table<Text, Tally> = store.Table(),  // by the leader's id
 }
 
 pub State is store.Tables
@@ -62,7 +67,7 @@ pub State is saved_state.Stored {
   // This runs after every change, whichever mutation, job or sign-up made it. If a rule is broken,
   // nothing is saved.
   fn rules(before: State, after: State, edit tx: saved_state.Tx) {
-    State { names, holders, walks, gate_notes } = after
+    State { names, holders, walks, gate_notes, tallies } = after
     is_secretary = roles.is_secretary(tx.role)
 
     only_own_name = names.all_changes(before.names, (member_id, _, _) => member_id == tx.user_id)
@@ -179,6 +184,11 @@ pub State is saved_state.Stored {
     kept_noted_with_answer =
       tx.keeps_rule("a gate note only changes along with its request", noted_with_answer)
     proved require kept_noted_with_answer
+
+    only_own_tally =
+      tallies.all_changes(before.tallies, (leader_id, _, _) => leader_id == tx.user_id)
+    kept_only_own_tally = tx.keeps_rule("nobody uses up another leader's asks", only_own_tally)
+    proved require kept_only_own_tally
   }
 }
 

@@ -192,3 +192,10 @@ test "a gate note only changes along with its request" {
 
   expect stopped_by == if leg == 0 { none } else { some(Text(rule)) }
 }
+
+test "nobody uses up another leader's asks" {
+  tally = Tally { day: march(1), count: 60 }
+  expect refusal("lea", db => db.tallies.put("lea", tally)) is none
+  expect refusal(each("gil", "sue"), db => db.tallies.put("lea", tally))
+    == "nobody uses up another leader's asks"
+}
