@@ -181,6 +181,23 @@ test "an open trailhead screen stops saying cleared when a landholder withdraws"
   })
 }
 
+test "a trailhead screen that has lost its signal stops saying cleared, and keeps the gate notes"
+    with scenarios, test_tabs {
+  play(() => {
+    club = cleared_club()
+    tab = club.lea.open_tab("/walks/{club.id}/trailhead")
+    tab.set_network(:offline)
+    club.decline(:larch_ride, "Storm damage")
+    scenarios.wait(1m)
+    expect tab.count(css(".sign.go")) == 0
+    expect tab.has_text(css(".sign"), "It was cleared for 09:00, but that may have changed.")
+    expect tab.texts(css(".gate .note")) == ["The padlock is 4471.", "Lift the latch."]
+
+    tab.set_network(:ok)
+    expect scenarios.becomes_true(15s, () => tab.is_visible("Not cleared"))
+  })
+}
+
 test "a trailhead screen that's left open stops saying cleared once the day is over"
     with scenarios, test_tabs {
   play(() => {
