@@ -1,4 +1,4 @@
-import test_tabs { css }
+import test_tabs { BrowserTab, css }
 import server/scenarios
 import ../share/plan { at, larch_round, march }
 import ./account { joined }
@@ -237,4 +237,47 @@ test "in summer, starting now goes by the club's clock" with scenarios, test_tab
     tab.click("Now")
     expect tab.texts(css("output")) == ["10:00"]
   })
+}
+
+// ## Without a signal
+
+test "no screen calls a walk cleared while it can't hear the server, whatever is dismissed"
+    with scenarios, test_tabs {
+  play(() => {
+    club = cleared_club()
+    (user, address) = each(
+      (club.lea, "/walks"),
+      (club.lea, "/walks/{club.id}"),
+      (club.lea, "/walks/{club.id}/trailhead"),
+      (club.sue, "/desk"),
+    )
+
+    tab = user.open_tab(address)
+    expect says_cleared(tab)
+    outage = each(Outage.all)
+    match outage {
+      :no_signal => tab.set_network(:offline)
+      :phone_asleep => {
+        tab.hide()
+        tab.set_network(:offline)
+        scenarios.wait(1h)
+        tab.show()
+      }
+      :server_down => scenarios.kill()
+    }
+
+    scenarios.wait(45s)
+    if tab.is_visible("Dismiss") { tab.click("Dismiss") }
+    expect scenarios.consistently(1m, () => not says_cleared(tab))
+
+    if outage is :server_down { scenarios.start([]) } else { tab.set_network(:ok) }
+    expect scenarios.becomes_true(30s, () => says_cleared(tab))
+  })
+}
+
+type Outage = no_signal | phone_asleep | server_down
+
+// The desk's filter has the word too, which says nothing of a walk.
+fn says_cleared(tab: BrowserTab) -> Bool {
+  tab.texts(css("h2, strong, .badge")).any(text => text.starts_with("Cleared"))
 }
