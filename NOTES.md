@@ -46,5 +46,6 @@ Someone who is two of these, such as a landholder who leads a walk, sees and doe
 - A leader can ask for new land 60 times a day, by a new walk or by a change that adds a stretch. Canceling gives none of those back. Other changes, such as a late start, aren't counted.
 - A request stays in its landholder's list for 30 days after its day.
 - A walk is cleared, and its gate notes can be read, until midnight on its day.
+- A screen that has lost touch with the server stops saying "Cleared" within a minute, and says that the walk was cleared. It keeps the gates and their notes, which are needed on the hill.
 - A change is refused if it would reopen anything other than what the page showed its leader.
 - Mail goes to a landholder when a request opens, or a group that they permitted stops coming; to the secretaries when a walk is ready; and to a leader when someone else clears, blocks or cancels their walk, or it stops being cleared. No mail has a gate note or a route in it.

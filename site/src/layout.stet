@@ -6,11 +6,13 @@ import widgets/dialog
 import widgets/toasts
 import ../../src/account
 import ./sign_in { SignInAgain }
+import ./signal { LostSignalNotice }
 
 // Goes around every screen.
 pub view Layout(children: view()) {
   <title>"Permission to Cross"</title>
   if Server.session_ended { <SignInAgain/> }
+  <LostSignalNotice/>
 
   // An invisible screen keeps its typing and its scroll position.
   <div class.signed-out={Server.session_ended}>children()</div>

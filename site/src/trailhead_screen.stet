@@ -12,6 +12,7 @@ import ./costs
 import ./delay_picker { DelayPicker }
 import ./gate_column { GateColumn }
 import ./layout { Layout }
+import ./signal
 
 view TrailheadScreen(id: Text) at "/walks/{id}/trailhead" in Layout {
   live walk = await Server.walks.details(id)
@@ -47,9 +48,16 @@ view TrailheadScreen(id: Text) at "/walks/{id}/trailhead" in Layout {
 }
 
 view Clearance(walk: Details) {
-  if walk.status is :cleared {
+  start = clock_text(minute_of(walk.plan.start))
+
+  if walk.status is :cleared and signal.is_lost {
+    <div class="sign unsure" role="status">
+      <strong>"Can't check now"</strong>
+      "It was cleared for {start}, but that may have changed. Find a signal before you set off."
+    </div>
+  } else if walk.status is :cleared {
     <div class="sign go" role="status">
-      <strong>"Cleared for {clock_text(minute_of(walk.plan.start))}"</strong>
+      <strong>"Cleared for {start}"</strong>
       match room_to_be_late(costs.crossings(walk)) {
         some(minutes)
           if minutes

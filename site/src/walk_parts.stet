@@ -5,8 +5,13 @@ import ../../share/permission { Answer, Terms }
 import ../../share/plan { Ask, Plan }
 import ../../share/status { Status }
 import ../../share/wording { distance_text, standing }
+import ./signal
 
-pub view StatusBadge(status: Status) { <span class="badge {status.tone}">{status.title}</span> }
+pub view StatusBadge(status: Status) {
+  (title, tone) = signal.wording(status, signal.is_lost)
+
+  <span class="badge {tone}">{title}</span>
+}
 
 pub view AnswerBadge(answer: Answer) {
   (label, tone) = standing(answer)

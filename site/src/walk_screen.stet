@@ -5,6 +5,7 @@ import ../../src/walks { Details }
 import ./fell_map { FellMap, RouteLine }
 import ./itinerary { Itinerary }
 import ./layout { Shell }
+import ./signal
 import ./walk_decisions { CancelButton, ReleaseButtons }
 import ./walk_parts { PlanFigures }
 
@@ -46,8 +47,10 @@ view WalkScreen(id: Text) at "/walks/{id}" in Shell {
 }
 
 view Verdict(walk: Details) {
-  <div class="verdict tone-{walk.status.tone}">
-    <div role="status"><h2>{walk.status.title}</h2><p>{explanation(walk)}</p></div>
+  (title, tone) = signal.wording(walk.status, signal.is_lost)
+
+  <div class="verdict tone-{tone}">
+    <div role="status"><h2>{title}</h2><p>{explanation(walk)}</p></div>
     <ReleaseButtons walk={walk}/>
   </div>
 }
