@@ -106,6 +106,18 @@ test "the answers stand, and the new landholder can change them but can't read t
   })
 }
 
+test "a new landholder who only alters the hours leaves the old one's note for the leader"
+    with scenarios, test_tabs {
+  play(() => {
+    club = cleared_club()
+    tab = landholder("Ned", [:low_garth]).open_tab("/land/{club.id}/coffin_road")
+    tab.type("Until", "12:00")
+    tab.click("Approve on these terms")
+    expect club.walk().gates[0].crossing.answer is :approved(terms) and terms.until == 12 * 60
+    expect gate_notes(club.walk()) == ["The padlock is 4471.", "Lift the latch."]
+  })
+}
+
 test "a landholder who returns can read their own old notes, and not their successor's"
     with scenarios {
   play(() => {
