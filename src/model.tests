@@ -42,6 +42,7 @@ type Action =
   | approve(Way, Hours, Screen)
   | decline(Way, Screen)
   | approve_all(Hours)
+  | approve_without_note(Way, Hours)
   | change(Edition)
   | decide(Decision, Screen)
   | look  // Everyone's old screens are reloaded.
@@ -134,7 +135,12 @@ fn Model.respond(edit self, way: Way, hours: Hours?, note: Str, screen: Screen) 
     }
 
     @answers[way] = if fits(terms, visit) { :approved(terms) } else { :offered(terms) }
-    @notes[way] = Note { writer: @holder(way), text: note }
+    is_theirs_to_clear = (@notes.get(way)?.writer else @holder(way)) == @holder(way)
+    if note != "" {
+      @notes[way] = Note { writer: @holder(way), text: note }
+    } else if is_theirs_to_clear {
+      _ = @notes.swap_remove(way)
+    }
   } else {
     @answers[way] = :declined("No")
     _ = @notes.swap_remove(way)
@@ -282,6 +288,7 @@ fn Game.version(self, screen: Screen) -> Seen<Version> {
 fn Game.act(edit self, action: Action, note: Str) {
   match action {
     :approve(way, hours, screen) => @respond(way, hours, note, screen)
+    :approve_without_note(way, hours) => @respond(way, hours, "", :fresh)
     :decline(way, screen) => @respond(way, none, "", screen)
     :approve_all(hours) => for way in Way.all { @respond(way, hours, "{note} {way.name}", :fresh) }
     :change(edition) => {

@@ -80,6 +80,22 @@ export mutation approve(
       and terms.max_party == approval.max_party
   }
 
+  // It touches only its own stretch's gate note. Someone else's note, which this landholder can't
+  // have read, only gives way to one that says something.
+  spec key = (seen.value.walk_id, seen.value.crossing.ask.stretch.name)
+  spec is_kept = approval.gate_note.is_blank()
+    and (old db).gate_notes.row(key) is some(earlier)
+    and earlier.owner != user.id
+  claim if succeeds {
+    every other: (Text, Text) {
+      if other != key or is_kept {
+        identical(db.gate_notes.row(other), (old db).gate_notes.row(other))
+      } else {
+        db.gate_notes.row(other)?.owner == user.id
+      }
+    }
+  }
+
   current = answerable(db, user, seen, tx.now)
   (from, until) = (minute_of(approval.from), minute_of(approval.until))
   if until <= from {
