@@ -41,7 +41,7 @@ Someone who is two of these, such as a landholder who leads a walk, sees and doe
 - A refusal stands until what's asked of that stretch changes. The leader sees its reason at once.
 - A detour never adds a stretch that's declined on the saved route. Once a change has taken that stretch off the route, it can be asked for afresh.
 - If a landholder takes back a permission, the release is reopened. New terms that still fit leave it in place.
-- When a holding changes hands, the answers already given stand, and the new landholder can change them. They can't read their predecessor's gate notes, which still reach the leader until a new answer replaces them. The old landholder loses the requests.
+- When a holding changes hands, the answers already given stand, and the new landholder can change them. They can't read their predecessor's gate notes, which still reach the leader until they write another or decline. The old landholder loses the requests.
 - A new walk can't start in the past, and a leader can have up to 20 walks ahead. On its own day, a walk can still be changed after its start has passed.
 - A leader can ask for new land 60 times a day, by a new walk or by a change that adds a stretch. Canceling gives none of those back. Other changes, such as a late start, aren't counted.
 - A request stays in its landholder's list for 30 days after its day.

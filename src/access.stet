@@ -113,6 +113,11 @@ pub fn own_gate_note(db: State, user: User, id: Str, stretch: Stretch) -> Text? 
   Text(try stored.read(private_rows.read_as(user.id)))
 }
 
+// Whether it has a note from an earlier landholder, which the user can't read.
+pub fn has_others_gate_note(db: State, user: User, id: Str, stretch: Stretch) -> Bool {
+  db.gate_notes.get((id, stretch.name)) is some(stored) and stored.owner != user.id
+}
+
 // A landholder's note as the leader gets it. It's none for anyone else, and until the release.
 pub fn released_gate_note(db: State, user: User, id: Str, stretch: Stretch, today: Date) -> Text? {
   claim if result is not none {

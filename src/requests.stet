@@ -105,6 +105,8 @@ export mutation approve(
   ask = current.crossing.ask
   terms = Terms { date: ask.date, from, until, max_party: approval.max_party }
   record(edit db, edit tx, current, terms.answer_to(ask))
+  is_unseen = access.has_others_gate_note(db, user, current.walk_id, ask.stretch)
+  if is_unseen and approval.gate_note.is_blank() { return }
   db.gate_notes.put((current.walk_id, ask.stretch.name), Private(user.id, approval.gate_note))
 }
 
