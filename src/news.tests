@@ -3,6 +3,7 @@ import server/scenarios { Checkpoint, TestClient, checkpoint, last_as_reply, set
 import ../share/plan { Leg, Plan, at, larch_round, route_from }
 import ../share/terrain { Stretch }
 import ./desk { cleared_club, version }
+import ./holders { handing_over }
 import ./main { play }
 import ./people { invited }
 import ./planning { Proposal, changing, costing, proposed }
@@ -93,6 +94,14 @@ test "a landholder is asked about a stretch that's added, or one that they'd dec
     longer.route.legs.push(Leg { stretch: :water_meadows })
     expect mail_after(() => _ = club.lea.send(changing(club, longer, costing([]))))
       == ["gil: The walking club asks to cross your land."]
+  })
+}
+
+test "a new landholder is told that requests are waiting" with scenarios {
+  play(() => {
+    club = Club()
+    expect mail_after(() => _ = club.sue.send(handing_over(club, "Gil", "Bea")))
+      == ["bea: The walking club asks to cross your land."]
   })
 }
 
