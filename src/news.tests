@@ -2,10 +2,11 @@ import calls { Edit, Seen }
 import server/scenarios { Checkpoint, TestClient, checkpoint, last_as_reply, set_peer, wait }
 import ../share/plan { Leg, Plan, at, larch_round, route_from }
 import ../share/terrain { Stretch }
+import ./account { signed_in }
 import ./desk { cleared_club, version }
 import ./holders { handing_over }
 import ./main { play }
-import ./people { invited }
+import ./people { id_of, invited }
 import ./planning { Proposal, changing, costing, proposed }
 import ./requests { Club, hours }
 import ./walks
@@ -166,6 +167,67 @@ test "no gate note goes into a mail or the log, even from an answer that's refus
     wait(20s)
     expect since.places_reached("The padlock is").is_empty()
     expect since.places_reached("13 March 2027") == [:mail("lea@example.com")]
+  })
+}
+
+// ## Whose turn it is
+
+type Farmer = gil | bea
+
+type Event =
+  | give_garth(Farmer?)
+  | set_disabled(Farmer, Bool)
+  | declines(Farmer)
+  | propose
+  | postpone
+  | cancel
+
+type Events = List<Event> where 8 <= it.size <= 12
+
+// The requests that they'd find waiting if they signed in, which is none if they can't.
+fn waiting_for(farmer: Farmer, club: Club) -> List<requests.Request> {
+  everyone = club.sue.send(Server.people.list())
+  if everyone.any(it => it.email.starts_with(farmer.name) and it.is_disabled) { return [] }
+  inbox = signed_in(farmer.name).send(Server.requests.inbox())
+  inbox.filter(it => it.outlook.is_open() and it.request.crossing.is_open()).map(it => it.request)
+}
+
+fn happen(club: Club, event: Event) {
+  match event {
+    :give_garth(farmer) => {
+      was = club.sue.send(Server.holders.list())[0].holder_id
+      holder = Edit.of(was, farmer.map(it => id_of(club.sue, it.name)))
+      _ = club.sue.send(Server.holders.assign(:low_garth, holder))
+    }
+    :set_disabled(farmer, is_disabled) =>
+      club.sue.send(Server.people.set_disabled(id_of(club.sue, farmer.name), is_disabled))
+    :declines(farmer) => for request in waiting_for(farmer, club) {
+      signed_in(farmer.name).send(Server.requests.decline(Seen.of(request), ""))
+    }
+    :propose => _ = proposed(club.lea)
+    :postpone => _ = try_move(club.lea, club.id, :postpone)
+    :cancel => _ = try_move(club.lea, club.id, :cancel)
+  }
+}
+
+test "a landholder is asked by mail just when a request has become theirs to answer" (
+  events: Events,
+) with scenarios {
+  set_time_limit(5m)
+  play(() => {
+    club = Club()
+    for event in events {
+      before = Farmer.all.map(farmer => waiting_for(farmer, club))
+      sent = mail_after(() => happen(club, event))
+      for i, farmer in Farmer.all {
+        known = before[i].map(it => (it.walk_id, it.crossing.ask.stretch))
+        has_news =
+          waiting_for(farmer, club).any(it => not known.has((it.walk_id, it.crossing.ask.stretch)))
+        mails =
+          sent.count(mail => mail == "{farmer.name}: The walking club asks to cross your land.")
+        expect mails == if has_news { 1 } else { 0 }
+      }
+    }
   })
 }
 
