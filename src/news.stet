@@ -21,6 +21,23 @@ pub fn save_walk(edit db: State, edit tx: Tx, id: Str, changed: Walk) {
   db.walks.put(id, changed)
 }
 
+// For someone who has just become able to answer for these holdings. They get one mail, if any
+// request is waiting there.
+pub fn announce_waiting(db: State, edit tx: Tx, recipient: Str, holdings: [Holding]) {
+  if recipient == tx.user_id { return }
+  today = calendar.today(tx.now)
+  for holding in holdings {
+    for row in db.walks.all_with_key(it => it.holding, holding.name) {
+      saved = row.value()
+      is_waiting = saved.crossings.any(it => it.is_open() and it.ask.stretch.holding == holding)
+      if is_waiting and not saved.status(today).is_closed() {
+        Notices {}.add(edit tx, recipient, Notice { recipient, topic: :asked, walk_id: row.key() })
+        return
+      }
+    }
+  }
+}
+
 // Nobody is told of what they did themselves.
 fn announce(db: State, edit tx: Tx, id: Str, changed: Walk) {
   var told = Set<(Text, Topic)>()

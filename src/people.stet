@@ -10,6 +10,7 @@ import ../share/holdings { Holding }
 import ./account
 import ./account { UserName }
 import ./account_mail
+import ./news
 import ./roles
 import ./roles { Role }
 import ./state { database, State }
@@ -83,7 +84,7 @@ export mutation set_role(staff: Staff, edit _db: State, edit tx: Tx, id: Text, r
 // For someone who has left. They're signed out and can't sign in, and their rows stay.
 export mutation set_disabled(
   staff: Staff,
-  edit _db: State,
+  edit db: State,
   edit tx: Tx,
   id: Text,
   is_disabled: Bool,
@@ -91,6 +92,11 @@ export mutation set_disabled(
   if is_disabled {
     members.disable(edit tx, id, members.as_staff(staff), database)
   } else {
+    was_disabled = tx.members.get(id)?.disabled == true
     members.enable(edit tx, id, members.as_staff(staff), database)
+
+    // They've had no mail while they were disabled.
+    held = Holding.all.filter(holding => db.is_holder(id, holding))
+    if was_disabled { news.announce_waiting(db, edit tx, id, held) }
   }
 }
