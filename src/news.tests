@@ -114,6 +114,16 @@ test "a leader is told when the secretary takes back the release" with scenarios
   })
 }
 
+test "the other secretaries are told that a release was taken back" with scenarios {
+  play(() => {
+    (club, _) = (cleared_club(), invited("Sam", :secretary))
+    expect mail_after(() => club.sue.send(Server.desk.take_back(version(club)))) == [
+      "lea: Your walk on Saturday 13 March 2027: Awaiting release.",
+      "sam: Another secretary has taken back a walk's release.",
+    ]
+  })
+}
+
 test "a leader is told when a walk that wasn't cleared is blocked, or canceled" with scenarios {
   play(() => {
     club = Club()
