@@ -241,6 +241,35 @@ test "a landholder is asked by mail just when a request has become theirs to ans
   })
 }
 
+type Turn = release | take_back | cancel | withdraw | approve_again | shrink_party
+
+test "a secretary is asked for a release just when a leader or a landholder has made it ready"
+    with scenarios {
+  set_time_limit(5m)
+  play(() => {
+    (club, _) = (cleared_club(), invited("Sam", :secretary))
+    for turn in [each(Turn.all), each(Turn.all)] {
+      (shown, seen) = (club.walk(), version(club))
+      if shown.status.is_closed() { return }
+      smaller = Plan { ..shown.plan, party: shown.plan.party - 1 }
+      cost = costing([], reopens_release: shown.status is :cleared)
+      sent = mail_after(() => match turn {
+        :release => _ = club.sue.post_call(Server.desk.release(seen))
+        :take_back => club.sue.send(Server.desk.take_back(seen))
+        :cancel => club.sue.send(Server.walks.cancel(seen))
+        :withdraw => club.decline(:larch_ride, "Felling")
+        :approve_again => club.approve(:larch_ride, hours("06:00", "20:00"))
+        :shrink_party => _ = club.lea.send(changing(club, smaller, cost))
+      })
+
+      is_newly_ready = shown.status != :ready and club.walk().status is :ready
+      is_by_secretary = turn is :release | :take_back | :cancel
+      expect sent.has("sam: A walk is ready for release.")
+        == (is_newly_ready and not is_by_secretary)
+    }
+  })
+}
+
 // ## A leader who won't stop
 
 type Move = propose | cancel | reroute | postpone | start_late
