@@ -3,7 +3,6 @@
 ## Open questions
 - **Does a change that breaks no approval still reopen the release?** The brief can be read either way. Here it does, since that's the safer reading: the secretary released one plan, and not another. So even a ten-minute late start needs the secretary again, and the trailhead screen says so before the leader commits.
 - **May the secretary release a walk that they lead?** Here they may, since a small club has only one secretary. They still need every landholder's yes.
-- **Should taking a release back tell the other secretaries that the walk is ready?** Here it does, since it is ready again. But the mail doesn't say that it was taken back, so it may lead one to release a walk that another stopped for bad weather.
 
 ## Who may see and do what
 | Person | Sees | Does |
@@ -47,4 +46,4 @@ Someone who is two of these, such as a landholder who leads a walk, sees and doe
 - A walk is cleared, and its gate notes can be read, until midnight on its day.
 - A screen that has lost touch with the server stops saying "Cleared" within a minute, and says that the walk was cleared. It keeps the gates and their notes, which are needed on the hill.
 - A change is refused if it would reopen anything other than what the page showed its leader.
-- Mail goes to a landholder when a request opens, when they're named or enabled again while one is waiting, and when a group that they permitted stops coming; to the secretaries when a walk is ready; and to a leader when someone else clears, blocks or cancels their walk, or it stops being cleared. No mail has a gate note or a route in it.
+- Mail goes to a landholder when a request opens, when they're named or enabled again while one is waiting, and when a group that they permitted stops coming; to the secretaries when a walk is ready, or one of them takes a release back; and to a leader when someone else clears, blocks or cancels their walk, or it stops being cleared. No mail has a gate note or a route in it.

@@ -72,7 +72,11 @@ fn news(before: Walk?, after: Walk, today: Date) -> List<(Audience, Topic)> {
 
   (old_status, new_status) = (previous.status(today), after.status(today))
   if new_status == old_status { return found }
-  if new_status is :ready { found.push((:secretaries, :ready)) }
+  is_taken_back = old_status is :cleared and after.plan == previous.plan
+  if new_status is :ready {
+    found.push((:secretaries, if is_taken_back { :taken_back } else { :ready }))
+  }
+
   if concerns_leader(old_status, new_status) { found.push((:leader, :status)) }
   found
 }

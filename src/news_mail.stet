@@ -11,7 +11,7 @@ import ./calendar
 import ./mail_settings { Mailer }
 import ./state { database }
 
-pub type Topic = asked | not_coming | ready | status
+pub type Topic = asked | not_coming | ready | status | taken_back
 pub Topic is Json { is_saved = true }
 
 pub data Notice { recipient: Text, topic: Topic, walk_id: Text }
@@ -53,6 +53,7 @@ fn wording(notice: Notice, site_url: Href) -> (Text, Href) {
     :asked => ("The walking club asks to cross your land", "{site_url}/land")
     :not_coming => ("A group that you permitted is no longer coming that way", "{site_url}/land")
     :ready => ("A walk is ready for release", "{site_url}/walks/{notice.walk_id}")
+    :taken_back => ("Another secretary has taken back a walk's release", "{site_url}/walks/{notice.walk_id}")
     :status => {
       saved = database.state().walks.get(notice.walk_id) else panic("no walk is ever erased")
       status = saved.status(calendar.today(Clock.now()))
