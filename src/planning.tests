@@ -431,6 +431,31 @@ test "a leader takes a detour, having seen which approvals it would cost"
   })
 }
 
+test "a change that isn't saved yet survives a reload or Back, until its leader gives it up"
+    with scenarios, test_tabs {
+  play(() => {
+    club = Club()
+    club.decline(:larch_ride, "Felling")
+    tab = club.lea.open_tab("/walks/{club.id}/change")
+    tab.click("Go round by Peat Road and Tarn Gill (38 min longer)")
+    tab.type("Walkers", "8")
+    if each(true, false) {
+      tab.reload()
+    } else {
+      tab.click("My walks")
+      tab.back()
+    }
+
+    expect tab.texts(css(".legs h3"))[1] == "Peat Road" and tab.value("Walkers") == "8"
+    is_saved = each(true, false)
+    tab.click(if is_saved { "Save the change" } else { "Leave it as it was" })
+    expect club.walk().plan.route.has(:peat_road) == is_saved
+    tab.click("Change the plan")
+    expect tab.value("Walkers") == (if is_saved { "8" } else { "12" })
+      and tab.count(css(".cost")) == 0
+  })
+}
+
 test "a detour doesn't go back by a stretch that was declined" with scenarios, test_tabs {
   play(() => {
     club = Club()
