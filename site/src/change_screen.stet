@@ -1,4 +1,5 @@
 // Where a leader changes a walk, and sees what that would reopen before they save it.
+import drafts
 import editing { Draft }
 import router
 import ../../share/permission { Cost }
@@ -39,6 +40,7 @@ view ChangeForm(id: Text, walk: Details) {
       router.push("/walks/{id}")
     }
   >
+    <drafts.Autosave name="change"/>
     <Planner draft={edit @draft} crossings={costs.crossings(walk)}>
       if @wanted != walk.plan {
         <p class="cost alert" class.warning={not @cost.lapsing.is_empty() or @cost.reopens_release}>
@@ -47,7 +49,10 @@ view ChangeForm(id: Text, walk: Details) {
       }
       <div class="row">
         <button class="primary">"Save the change"</button>
-        <button type="button" on.click={router.push("/walks/{id}")}>"Leave it as it was"</button>
+        <button type="button" on.click={
+          form.reset()
+          router.push("/walks/{id}")
+        }>"Leave it as it was"</button>
       </div>
     </Planner>
   </form>
