@@ -99,6 +99,15 @@ test "in summer, a start has passed by the club's clock, and not by UTC's" with 
   })
 }
 
+test "a walk can't be out while the clocks change" with scenarios {
+  play(() => {
+    // It would be asked for Larch Ride from 01:14, when the clocks there would say 02:14.
+    by_night = Plan { ..larch_round(), date: march(28), start: at("00:30") }
+    expect proposed(joined("lea"), wanted: by_night) fails e
+      and e.message == "The clocks change during this walk. Finish before that, or start after it."
+  })
+}
+
 test "a leader can only have so many walks ahead" with scenarios {
   play(() => {
     lea = joined("lea")
