@@ -108,6 +108,39 @@ test "a walk can't be out while the clocks change" with scenarios {
   })
 }
 
+test "however it's asked for, a time is accepted just if the walk keeps clear of a change of clocks"
+    with scenarios {
+  set_time_limit(2m)
+  play(() => {
+    lea = joined("lea")
+    (month, day, is_change_day) = each((3, 27, false), (3, 28, true), (10, 31, true))
+    date = time.Date.of(2027, month, day) else never
+
+    // This takes 49 minutes. The clocks skip or repeat the hour from 01:00.
+    first = Plan {
+      ..larch_round(),
+      date,
+      start: at("00:00"),
+      route: route_from(:aldby, [:water_meadows]),
+    }
+
+    way = each("propose", "change", "start_late")
+    for minute in [10, 11, 30, 59, 60, 65, 119, 120, 180] {
+      was = Proposal { title: "Night walk", plan: first }
+      wanted = Proposal { ..was, plan: Plan { ..first, start: first.start.plus(1m * minute) } }
+      id = lea.send(Server.planning.propose(was))
+      reply = match way {
+        "propose" => lea.post_call(Server.planning.propose(wanted))
+        "change" => lea.post_call(Server.planning.change(id, costing([]), Edit.of(was, wanted)))
+        else => lea.post_call(Server.planning.start_late(id, Seen.of(first), minute, costing([])))
+      }
+
+      is_clear = not is_change_day or minute + 49 < 60 or minute >= 120
+      expect reply.status() == if is_clear { 200 } else { 400 }
+    }
+  })
+}
+
 test "a leader can only have so many walks ahead" with scenarios {
   play(() => {
     lea = joined("lea")
