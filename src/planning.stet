@@ -93,6 +93,9 @@ fn count_ask(edit db: State, user: User, now: Moment) {
 
 fn check_walkable(wanted: Plan) {
   if wanted.problem() is some(problem) { fail calls.invalid(problem) }
+  if not calendar.runs_evenly(wanted.date, minute_of(wanted.start), wanted.finish()) {
+    fail calls.invalid("The clocks change during this walk. Finish before that, or start after it.")
+  }
 }
 
 fn check_ahead(wanted: Plan, now: Moment) {
