@@ -100,6 +100,14 @@ test "trying a late start shows what would lapse, and saves nothing" with scenar
   })
 }
 
+test "a start that has seconds isn't taken for a late start" with scenarios, test_tabs {
+  play(() => {
+    lea = joined("lea")
+    id = proposed(lea, wanted: Plan { ..larch_round(), start: at("09:00:30") })
+    expect lea.open_tab("/walks/{id}/trailhead").count(css(".trial, .commit")) == 0
+  })
+}
+
 test "a late start is committed to, and then cleared again" with scenarios, test_tabs {
   play(() => {
     club = cleared_club()
