@@ -24,7 +24,9 @@ fn moment_at(date: Date, minute: Int) -> Moment? {
   if found is :unique(moment) { moment } else { none }
 }
 
-fn club_zone() -> Zone { tzdata.load(zone_name) else panic("the club's time zone is in the database") }
+fn club_zone() -> Zone {
+  tzdata.load(zone_name) else panic("the club's time zone is in the database")
+}
 
 test "in summer, the club's day begins an hour before UTC's" {
   expect "{today(time.parse("2027-06-01T23:30:00Z") else never)}" == "2027-06-02"

@@ -53,7 +53,8 @@ fn wording(notice: Notice, site_url: Href) -> (Text, Href) {
     :asked => ("The walking club asks to cross your land", "{site_url}/land")
     :not_coming => ("A group that you permitted is no longer coming that way", "{site_url}/land")
     :ready => ("A walk is ready for release", "{site_url}/walks/{notice.walk_id}")
-    :taken_back => ("Another secretary has taken back a walk's release", "{site_url}/walks/{notice.walk_id}")
+    :taken_back =>
+      ("Another secretary has taken back a walk's release", "{site_url}/walks/{notice.walk_id}")
     :status => {
       saved = database.state().walks.get(notice.walk_id) else panic("no walk is ever erased")
       status = saved.status(calendar.today(Clock.now()))

@@ -49,10 +49,15 @@ view ChangeForm(id: Text, walk: Details) {
       }
       <div class="row">
         <button class="primary">"Save the change"</button>
-        <button type="button" on.click={
-          form.reset()
-          router.push("/walks/{id}")
-        }>"Leave it as it was"</button>
+        <button
+          type="button"
+          on.click={
+            form.reset()
+            router.push("/walks/{id}")
+          }
+        >
+          "Leave it as it was"
+        </button>
       </div>
     </Planner>
   </form>
