@@ -59,6 +59,16 @@ pub fn Plan.finish(self) -> Int { @asks().last()?.leaves else minute_of(@start) 
 
 // Returns none if that start would be after midnight.
 pub fn Plan.delayed(self, minutes: Delay) -> Plan? {
+  claim (result is none) == (@start.hour * 60 + @start.minute + minutes >= minutes_in_day)
+
+  // It moves the start by just that long, and alters nothing else.
+  claim if result is some(late) {
+    late == Plan { ..self, start: late.start }
+      and (late.start.hour - @start.hour) * 60 + late.start.minute - @start.minute == minutes
+      and late.start.second == @start.second
+      and late.start.ms == @start.ms
+  }
+
   Plan { ..self, start: try time_at(minute_of(@start) + minutes) }
 }
 
