@@ -29,7 +29,7 @@ Someone who is two of these, such as a landholder who leads a walk, sees and doe
 12. Only the secretary says who answers for a holding.
 
 ## Other rules
-- Days and times are the club's, in Europe/London, wherever the reader is.
+- Days and times are the club's, in Europe/London, wherever the reader is. Seconds count for nothing.
 - A route starts and ends at a trailhead, uses no stretch twice, and is over before midnight. On the two nights that the clocks change, it's over before 01:00 or starts from 02:00.
 - Permitted hours include both ends: a group may leave at 12:00 under a permission that runs until 12:00.
 - The direction of travel isn't one of the terms.

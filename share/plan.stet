@@ -69,7 +69,8 @@ pub fn Plan.delayed(self, minutes: Delay) -> Plan? {
       and late.start.ms == @start.ms
   }
 
-  Plan { ..self, start: try time_at(minute_of(@start) + minutes) }
+  later = try time_at(minute_of(@start) + minutes)
+  Plan { ..self, start: TimeOfDay { ..@start, hour: later.hour, minute: later.minute } }
 }
 
 // Returns why the plan can't be walked, in words for its leader, or none if it can.
