@@ -52,11 +52,11 @@ export mutation change(
   // On the day itself, a leader may need to change a walk whose start has passed.
   if wanted.plan.date != saved.plan.date { check_ahead(wanted.plan, tx.now) }
   changed = replanned(saved, wanted, accepted)
+  news.save_walk(edit db, edit tx, id, changed)
   if wanted.plan.route.legs.any(leg => not saved.plan.route.has(leg.stretch)) {
     count_ask(edit db, user, tx.now)
   }
 
-  news.save_walk(edit db, edit tx, id, changed)
   Proposal { title: changed.title, plan: changed.plan }
 }
 
@@ -110,6 +110,12 @@ fn check_ahead(wanted: Plan, now: Moment) {
 fn replanned(saved: Walk, wanted: Proposal, accepted: Cost) -> Walk {
   claim if succeeds { walk_rules.asks_follow_plan(saved, result) }
   claim if succeeds { walk_rules.requests_move_on(saved, result) }
+  claim if succeeds { walk_rules.changes_raise_revision(saved, result) }
+  claim if succeeds { walk_rules.only_leader_plans(saved, result, saved.leader_id) }
+  claim if succeeds {
+    every crossing in result.crossings { walk_rules.keeps_its_approval(saved, crossing) }
+  }
+
   claim if succeeds {
     every crossing in result.crossings { walk_rules.has_no_new_terms(saved, crossing) }
   }

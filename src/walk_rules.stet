@@ -38,12 +38,16 @@ pub fn has_no_new_terms(before: Walk?, crossing: Crossing) -> Bool {
 // broken doesn't stand is part of the type Crossing.
 pub fn kept_approvals_stand(db: State, before: Walk?, after: Walk, user_id: Str) -> Bool {
   after.crossings.all(crossing => {
-    :approved(terms) = earlier_answer(before, crossing) else return true
-    is_untouched(before, crossing)
-      or not terms.covers(crossing.ask)
-      or crossing.answer == Answer.approved(terms)
-      or db.is_holder(user_id, crossing.ask.stretch.holding)
+    keeps_its_approval(before, crossing) or db.is_holder(user_id, crossing.ask.stretch.holding)
   })
+}
+
+// Whether it still has any approval that it had, unless it's now outside those terms.
+pub fn keeps_its_approval(before: Walk?, crossing: Crossing) -> Bool {
+  :approved(terms) = earlier_answer(before, crossing) else return true
+  is_untouched(before, crossing)
+    or not terms.covers(crossing.ask)
+    or crossing.answer == Answer.approved(terms)
 }
 
 // While the same thing is asked of a stretch, nobody else can touch its answer. So a leader can't
