@@ -19,7 +19,7 @@ Anyone can join and ask for a walk, with a code that's mailed to their address. 
 `stet prove --thorough` proves all of this section. The numbers are those of the rules in NOTES.md.
 
 **Of every mutation,** by the rules in src/state.stet, which are also checked on every save:
-- Only a stretch's landholder gives permission for it, declines it or writes its gate note (3). Only a secretary names landholders (12).
+- Only a stretch's landholder gives permission for it, declines it or writes its gate note (3). Only a secretary names landholders (12), or sets someone else's name.
 - While a stretch stays on the route and its terms are kept, nobody but its landholder can end its approval (5). While the same is asked of it, nobody else can change its answer at all.
 - Only a secretary releases a walk, and no release survives a change of plan (6). Nobody else can reopen one, except by changing the plan or withdrawing a permission.
 - Only its leader changes a plan (10), and landholders are asked about that plan's timetable (4). Only its leader or a secretary cancels a walk.
@@ -43,7 +43,6 @@ Anyone can join and ask for a walk, with a code that's mailed to their address. 
 **Where the proofs stop.** They share a few small helpers with the code, which are only tested: the club's date, a stretch's walking time and far end, the minute of a time of day, finding a stretch's answer, and who holds land or is a secretary. They trust Stet's store and its sign-in, and are about changes that this build makes, and not rows that another release saved. They say nothing of the page, of mail, or of how long a reply takes.
 
 ## What's checked as it runs
-- Only a secretary can set someone else's name. This rule in src/state.stet is checked on every save, and isn't proved.
 - An approval's terms cover its group, and a released walk has every approval. These are conditions on the types `Crossing` and `Walk`, which the proofs above rest on. They're checked wherever the compiler can't prove them.
 
 ## What's only tested

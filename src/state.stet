@@ -71,7 +71,9 @@ pub State is saved_state.Stored {
     is_secretary = roles.is_secretary(tx.role)
 
     only_own_name = names.all_changes(before.names, (member_id, _, _) => member_id == tx.user_id)
-    tx.guard_rule("only the secretary sets someone else's name", only_own_name or is_secretary)
+    kept_only_own_name =
+      tx.keeps_rule("only the secretary sets someone else's name", only_own_name or is_secretary)
+    proved require kept_only_own_name
 
     named_by_secretary = holders.all_changes(before.holders, (_, _, _) => is_secretary)
     kept_named_by_secretary =
