@@ -1,6 +1,14 @@
 # Notes
 
 ## Open questions
+The first three could each put a group on land without a real permission, so settle them before the app is used.
+- **Should a walk stop showing as cleared once it's too late to set off?** Here it's cleared until midnight, since the app can't tell whether the group has left. So at 14:00 the trailhead is still a green "Cleared for 09:00", though every permitted hour is over, and the secretary can still release such a walk. It could warn once the room to be late has run out, or ask the leader to say that they've set off.
+- **Should a landholder's answers outlive their hold on the land?** Here they do, even if they were named by mistake, or the holding now has nobody. A leader can still turn their offer into an approval. The screens put the new landholder's name beside those answers, and tell them "You've permitted". A change of hands could reopen them all instead, at the cost of the walks that are cleared.
+- **Should a stranger be able to join, under any name?** Here they can, and landholders and the release desk see only the name. So someone who joins as "Lea" looks just like her, and gets the padlock codes if their walk is approved and released. Each new account also gets its own 60 asks a day, and no walk is ever erased. share/joining.stet can allow only invited people.
+- **Should a leader be mailed when a gate note or the hours change on a cleared walk?** Here they aren't, as long as the terms still fit. They see the new ones when they next have a signal.
+- **Should the trailhead screen open with no signal?** Here it doesn't, so a reload on the hill loses the gate notes. It could keep them on the phone, where they would outlast a withdrawn permission.
+- **Should a refusal survive a small change?** Here any change to what's asked reopens it, even a minute's delay or a change that's then undone. The landholder is asked again, and their reason is gone.
+- **Should a leader be warned that a landholder's account is disabled?** Here their requests just stay "Waiting", and only the secretary's Holdings screen says why.
 - **Does a change that breaks no approval still reopen the release?** The brief can be read either way. Here it does, since that's the safer reading: the secretary released one plan, and not another. So even a ten-minute late start needs the secretary again, and the trailhead screen says so before the leader commits.
 - **May the secretary release a walk that they lead?** Here they may, since a small club has only one secretary. They still need every landholder's yes.
 
@@ -45,5 +53,6 @@ Someone who is two of these, such as a landholder who leads a walk, sees and doe
 - A request stays in its landholder's list for 30 days after its day.
 - A walk is cleared, and its gate notes can be read, until midnight on its day.
 - A screen that has lost touch with the server stops saying "Cleared" within a minute, and says that the walk was cleared. It keeps the gates and their notes, which are needed on the hill.
+- A change that isn't saved yet stays on the leader's device, until they save it or press "Leave it as it was".
 - A change is refused if it would reopen anything other than what the page showed its leader.
 - Mail goes to a landholder when a request opens, when they're named or enabled again while one is waiting, and when a group that they permitted stops coming; to the secretaries when a walk is ready, or one of them takes a release back; and to a leader when someone else clears, blocks or cancels their walk, or it stops being cleared. No mail has a gate note or a route in it.

@@ -19,15 +19,17 @@ Anyone can join and ask for a walk, with a code that's mailed to their address. 
 `stet prove --thorough` proves all of this section. The numbers are those of the rules in NOTES.md.
 
 **Of every mutation,** by the rules in src/state.stet, which are also checked on every save:
-- Only a stretch's landholder gives permission for it, declines it or writes its gate note (3). Only a secretary names landholders (12), or sets someone else's name.
+- Only a stretch's landholder gives permission for it, declines it or writes its gate note (3). That's whoever held the land when they answered, so an offer can become an approval after its maker has left. Only a secretary names landholders (12), or sets someone else's name.
 - While a stretch stays on the route and its terms are kept, nobody but its landholder can end its approval (5). While the same is asked of it, nobody else can change its answer at all.
 - Only a secretary releases a walk, and no release survives a change of plan (6). Nobody else can reopen one, except by changing the plan or withdrawing a permission.
 - Only its leader changes a plan (10), and landholders are asked about that plan's timetable (4). Only its leader or a secretary cancels a walk.
 - Every change to a walk, apart from its name, gives it a higher revision. So does every change to a request or its gate note, even if the stretch leaves the route and returns (7).
 - A walk that's canceled, or whose day is over, never changes, and nor do its gate notes (11).
+- Nobody can use up another leader's asks for the day. The limit itself is only tested.
 
 **Of the calls that the page makes:**
-- An answer is accepted just when it comes from the stretch's landholder, is to the request as it's saved, and is for a stretch on the route of an open walk. An approval's hours also have to end after they begin, and the terms that are saved are those that were given (3, 7).
+- An answer is accepted just when it comes from the stretch's landholder, is to the request as it's saved, and is for a stretch on the route of an open walk. An approval's hours also have to end after they begin, and the terms that are saved are those that were given (3, 7). That it leaves that landholder's other stretches alone is only tested.
+- An approval touches no other stretch's gate note, and a blank note never wipes out an earlier landholder's. That a note is saved as it was typed, and reaches the leader on release, is only tested.
 - A secretary's release is accepted just when the walk is open, has the revision that they saw, and has every approval. Taking one back and canceling need that revision too (6, 7).
 - A walk opens just for its leader or a secretary. It opens as "Cleared" only if it's released, and every stretch has an approval whose terms cover the group (1, 2).
 - A landholder can only open or list requests for land that they hold now, and a leader's list has only their own walks (8). That nothing is missing from a list is only tested.
@@ -36,7 +38,8 @@ Anyone can join and ask for a walk, with a code that's mailed to their address. 
 
 **Of the functions that decide them.** That the mutations and the page call these with the right values is tested.
 - On a stretch that stays on the route, a change of plan reopens an approval exactly when the day, the hours or the party is outside its terms (5). It's refused unless those approvals, and the release, are just what its leader accepted. That a fair change is accepted is only tested.
-- The timetable follows from the start, each stretch's walking time and the rests, and an accepted route uses no stretch twice.
+- The timetable follows from the start, each stretch's walking time and the rests, and an accepted route uses no stretch twice. That the clocks don't change during a walk is only tested.
+- A delay moves the start by just that long, and alters nothing else in the plan.
 - The room to be late is the most that keeps the group within every approval's hours.
 - A detour adds no stretch that it's told is closed. That the page closes the declined ones, and that a detour joins up, is only tested.
 
@@ -49,11 +52,12 @@ Anyone can join and ask for a walk, with a code that's mailed to their address. 
 `stet test --thorough --scripts` tests the rest: walking times, detours, lists, mail and all that the page shows, along with races, lost replies and restarts.
 - src/model.tests runs generated answers, changes, releases, old screens, changes of hands, crashes and passing days on the real server and on a plain model of the rules, and compares what each person is sent.
 - src/access.tests plays scenes twice, to check that no reply gives away a gate note, the rest of a route or a neighbor's answer, also after a holding has changed hands.
+- src/news.tests checks that a landholder is mailed just when a request becomes theirs to answer, and that one leader can't bury them in mail or requests.
 - src/state.tests breaks each rule in src/state.stet on purpose.
 
 The first test in src/access.tests prints "not tested" for requests/one, and for some arguments of planning/*. Its two users can't hold the same stretch, and no route can start at a place that isn't a trailhead. The two scenes below it try every stretch, and src/planning.tests tries each of those places. The race tests reach fewer than ten orders each.
 
-The trailhead screen needs a signal to open, and to hear of changes.
+The trailhead screen needs a signal to open, and to hear of changes. If it loses one, it stops saying "Cleared", which can take about 40 seconds on a line that dies with no sign.
 
 ## The code
 - share/ has what the server and the page both use: the terrain, the timetable (plan.stet), what a change does to an answer (permission.stet) and detours.

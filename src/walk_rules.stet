@@ -50,8 +50,8 @@ pub fn keeps_its_approval(before: Walk?, crossing: Crossing) -> Bool {
     or crossing.answer == Answer.approved(terms)
 }
 
-// While the same thing is asked of a stretch, nobody else can touch its answer. So a leader can't
-// wipe out a refusal, and nobody can decline in a landholder's name.
+// While the same thing is asked of a stretch, nobody else can touch its answer. So a leader can
+// only end a refusal by asking something else, and nobody can decline in a landholder's name.
 pub fn only_holder_answers(db: State, before: Walk?, after: Walk, user_id: Str) -> Bool {
   after.crossings.all(crossing => {
     is_left_alone(before, crossing) or db.is_holder(user_id, crossing.ask.stretch.holding)
