@@ -1,21 +1,14 @@
 # Notes
 
 ## Open questions
-The first three could each put a group on land without a real permission, so settle them before the app is used.
+These could each put a group on land without a real permission, so settle them before the app is used.
 - **Should a walk stop showing as cleared once it's too late to set off?** Here it's cleared until midnight, since the app can't tell whether the group has left. So at 14:00 the trailhead is still a green "Cleared for 09:00", though every permitted hour is over, and the secretary can still release such a walk. It could warn once the room to be late has run out, or ask the leader to say that they've set off.
 - **Should a landholder's answers outlive their hold on the land?** Here they do, even if they were named by mistake, or the holding now has nobody. A leader can still turn their offer into an approval. The screens put the new landholder's name beside those answers, and tell them "You've permitted". A change of hands could reopen them all instead, at the cost of the walks that are cleared.
-- **Should a stranger be able to join, under any name?** Here they can, and landholders and the release desk see only the name. So someone who joins as "Lea" looks just like her, and gets the padlock codes if their walk is approved and released. Each new account also gets its own 60 asks a day, and no walk is ever erased. share/joining.stet can allow only invited people.
-- **Should a leader be mailed when a gate note or the hours change on a cleared walk?** Here they aren't, as long as the terms still fit. They see the new ones when they next have a signal.
-- **Should the trailhead screen open with no signal?** Here it doesn't, so a reload on the hill loses the gate notes. It could keep them on the phone, where they would outlast a withdrawn permission.
-- **Should a refusal survive a small change?** Here any change to what's asked reopens it, even a minute's delay or a change that's then undone. The landholder is asked again, and their reason is gone.
-- **Should a leader be warned that a landholder's account is disabled?** Here their requests just stay "Waiting", and only the secretary's Holdings screen says why.
-- **Does a change that breaks no approval still reopen the release?** The brief can be read either way. Here it does, since that's the safer reading: the secretary released one plan, and not another. So even a ten-minute late start needs the secretary again, and the trailhead screen says so before the leader commits.
-- **May the secretary release a walk that they lead?** Here they may, since a small club has only one secretary. They still need every landholder's yes.
 
 ## Who may see and do what
 | Person | Sees | Does |
 |-|-|-|
-| A visitor | Nothing but the sign-in form | Joins, as a member |
+| A visitor | Nothing but the sign-in form | Signs in, or sets a password by a mailed link |
 | A member | The map, and the walks that they lead | Plans, changes and cancels their own walks |
 | A landholder, who is a member that the secretary has named for a holding | For each stretch of their land: who leads, the day, the group's times and size there, their own answer, and whether the walk is going ahead | Approves or declines that stretch, and may change their answer |
 | The walks secretary | Every walk, but no gate notes | Releases a walk, takes a release back, cancels a walk, names landholders and manages accounts |
@@ -35,16 +28,21 @@ Someone who is two of these, such as a landholder who leads a walk, sees and doe
 10. Only its leader changes a walk's plan.
 11. A walk that's canceled, or whose day is over, never changes again.
 12. Only the secretary says who answers for a holding.
+13. No mail has a gate note in it.
 
 ## Other rules
+- Only someone whom a secretary invites gets an account, and the sign-in screen says so. Those who joined by themselves in the past keep theirs.
 - Days and times are the club's, in Europe/London, wherever the reader is. Seconds count for nothing.
 - A route starts and ends at a trailhead, uses no stretch twice, and is over before midnight. On the two nights that the clocks change, it's over before 01:00 or starts from 02:00.
 - Permitted hours include both ends: a group may leave at 12:00 under a permission that runs until 12:00.
 - The direction of travel isn't one of the terms.
+- Any change of plan reopens the release, even a ten-minute late start that breaks no approval.
+- A secretary may release a walk that they lead.
 - Renaming a walk isn't a change to its plan, and doesn't outdate what the secretary saw.
 - An approval that has lapsed doesn't come back if the leader changes the plan back. Nor does one for a stretch that left the route and returned. The landholder is asked again.
 - Terms that don't fit the request are an offer, and not a permission. An offer becomes an approval when the leader changes the plan to fit it, and ends if the day changes.
-- A refusal stands until what's asked of that stretch changes. The leader sees its reason at once.
+- A refusal on the route ends when what's asked of that stretch changes, even by a minute. The leader sees its reason at once.
+- On a walk's screen, a waiting or lapsed stretch whose landholder's account is disabled says so, and what the secretary can do. The answers that they've already given stand.
 - A detour never adds a stretch that's declined on the saved route. Once a change has taken that stretch off the route, it can be asked for afresh.
 - If a landholder takes back a permission, the release is reopened. New terms that still fit leave it in place.
 - When a holding changes hands, the answers already given stand, and the new landholder can change them. They can't read their predecessor's gate notes, which still reach the leader until they write another or decline. The old landholder loses the requests.
@@ -52,7 +50,9 @@ Someone who is two of these, such as a landholder who leads a walk, sees and doe
 - A leader can ask for new land 60 times a day, by a new walk or by a change that adds a stretch. Canceling gives none of those back. Other changes, such as a late start, aren't counted.
 - A request stays in its landholder's list for 30 days after its day.
 - A walk is cleared, and its gate notes can be read, until midnight on its day.
+- The trailhead screen needs a signal to open.
 - A screen that has lost touch with the server stops saying "Cleared" within a minute, and says that the walk was cleared. It keeps the gates and their notes, which are needed on the hill.
 - A change that isn't saved yet stays on the leader's device, until they save it or press "Leave it as it was".
 - A change is refused if it would reopen anything other than what the page showed its leader.
-- Mail goes to a landholder when a request opens, when they're named or enabled again while one is waiting, and when a group that they permitted stops coming; to the secretaries when a walk is ready, or one of them takes a release back; and to a leader when someone else clears, blocks or cancels their walk, or it stops being cleared. No mail has a gate note or a route in it.
+- Mail goes to a landholder when a request opens, when they're named or enabled again while one is waiting, and when a group that they permitted stops coming; to the secretaries when a walk is ready, or one of them takes a release back; and to a leader when someone else clears, blocks or cancels their walk, or it stops being cleared. No mail has a route in it, and nobody is mailed about their own act.
+- A leader is also mailed when a landholder changes the hours, the largest party or the gate note, and the walk stays cleared. Saving the same again sends nothing, and nor does a change to the white space around a note.
