@@ -219,6 +219,44 @@ test "a trailhead screen that's left open stops saying cleared once the day is o
   })
 }
 
+test "an open trailhead screen warns once it's too late to set off, and keeps the gates"
+    with scenarios, test_tabs {
+  play(() => {
+    club = cleared_club()
+    wait_until(12, "14:00:00")
+    eve = club.lea.open_tab("/walks/{club.id}/trailhead")
+    expect eve.is_visible("Cleared for 09:00")
+    eve.close()
+
+    wait_until(13, "09:19:00")
+    tab = club.lea.open_tab("/walks/{club.id}/trailhead")
+    wait_until(13, "09:19:58")
+    expect tab.is_visible("Cleared for 09:00")
+    wait_until(13, "09:20:03")
+    expect_too_late(tab, "09:19")
+
+    tab.hide()
+    wait_until(13, "14:00:00")
+    tab.show()
+    scenarios.wait(5s)
+    expect_too_late(tab, "09:19")
+    expect tab.texts(css(".gate .note")) == ["The padlock is 4471.", "Lift the latch."]
+    expect tab.count(css(".gate.open")) == 4 and club.walk().status is :cleared
+  })
+}
+
+// Waits until this time in UTC, on a day in March.
+fn wait_until(day: Int, time_of_day: Str) {
+  until = time.parse("{march(day)}T{time_of_day}Z") else never
+  scenarios.wait(until - Clock.now())
+}
+
+fn expect_too_late(tab: BrowserTab, last_start: Str) {
+  expect tab.texts(css(".sign strong")) == ["Too late to set off"]
+  expect tab.has_text(css(".sign"), "The last start that the permissions allowed was {last_start}.")
+  expect tab.count(css(".sign.go")) == 0
+}
+
 test "a leader who is told all that a late start costs can still back out"
     with scenarios, test_tabs {
   play(() => {
