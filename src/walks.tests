@@ -5,8 +5,8 @@ import ./account { joined }
 import ./desk { cleared_club }
 import ./holders { landholder }
 import ./main { play }
-import ./planning { permitted, proposed }
-import ./requests { Club, hours }
+import ./planning { changing, costing, permitted, proposed }
+import ./requests { Approval, Club, hours }
 
 test "a walk's screen has its timetable, its figures and its route on the map"
     with scenarios, test_tabs {
@@ -242,6 +242,49 @@ test "an open trailhead screen warns once it's too late to set off, and keeps th
     expect_too_late(tab, "09:19")
     expect tab.texts(css(".gate .note")) == ["The padlock is 4471.", "Lift the latch."]
     expect tab.count(css(".gate.open")) == 4 and club.walk().status is :cleared
+  })
+}
+
+test "the sign is green just while setting off would keep every permission, summer or winter"
+    with scenarios, test_tabs {
+  set_time_limit(2m)
+  play(() => {
+    (day, hours_ahead) = each((13, 0), (29, 1))
+    (tightest, spare) = (each(0..4), each(0, 70))
+    (club, wanted) = (Club(), Plan { ..larch_round(), date: march(day) })
+    _ = club.lea.send(changing(club, wanted, costing([])))
+    for i, leaves in ["09:44", "10:11", "10:32", "10:56"] {
+      until = at(leaves).plus(1m * (if i == tightest { spare } else { spare + 1 }))
+      club.approve(wanted.route.legs[i].stretch, Approval { ..hours("06:00", "20:00"), until })
+    }
+
+    club.sue.send(Server.desk.release(Seen.of(club.walk().version)))
+    last_start = march(day).start_of_day() + 1h * (9 - hours_ahead) + 1m * spare
+    for since in [-20h, -8h, 0s, 58s, 60s, 59m, 13h] {
+      scenarios.wait(last_start + since - Clock.now())
+      tab = club.lea.open_tab("/walks/{club.id}/trailhead")
+      if since < 1m {
+        expect tab.texts(css(".sign.go strong")) == ["Cleared for 09:00"]
+      } else {
+        expect_too_late(tab, if spare == 0 { "09:00" } else { "10:10" })
+      }
+
+      tab.close()
+    }
+  })
+}
+
+test "having no signal, or no release, comes before being too late" with scenarios, test_tabs {
+  play(() => {
+    club = cleared_club()
+    wait_until(13, "14:00:00")
+    tab = club.lea.open_tab("/walks/{club.id}/trailhead")
+    tab.set_network(:offline)
+    scenarios.wait(1m)
+    expect tab.texts(css(".sign strong")) == ["Can't check now"]
+    club.sue.send(Server.desk.take_back(Seen.of(club.walk().version)))
+    tab.set_network(:ok)
+    expect scenarios.becomes_true(15s, () => tab.texts(css(".sign strong")) == ["Not cleared"])
   })
 }
 
