@@ -2,7 +2,6 @@
 
 ## Open questions
 These could each put a group on land without a real permission, so settle them before the app is used.
-- **Should a walk stop showing as cleared once it's too late to set off?** Here it's cleared until midnight, since the app can't tell whether the group has left. So at 14:00 the trailhead is still a green "Cleared for 09:00", though every permitted hour is over, and the secretary can still release such a walk. It could warn once the room to be late has run out, or ask the leader to say that they've set off.
 - **Should a landholder's answers outlive their hold on the land?** Here they do, even if they were named by mistake, or the holding now has nobody. A leader can still turn their offer into an approval. The screens put the new landholder's name beside those answers, and tell them "You've permitted". A change of hands could reopen them all instead, at the cost of the walks that are cleared.
 
 ## Who may see and do what
@@ -50,6 +49,7 @@ Someone who is two of these, such as a landholder who leads a walk, sees and doe
 - A leader can ask for new land 60 times a day, by a new walk or by a change that adds a stretch. Canceling gives none of those back. Other changes, such as a late start, aren't counted.
 - A request stays in its landholder's list for 30 days after its day.
 - A walk is cleared, and its gate notes can be read, until midnight on its day.
+- From the first minute of that day when setting off would break a permission, the trailhead says "Too late to set off", and names the last start that was allowed. The gates, their notes and the release stay, since the group may be out. "Not cleared" and "Can't check now" come first.
 - The trailhead screen needs a signal to open.
 - A screen that has lost touch with the server stops saying "Cleared" within a minute, and says that the walk was cleared. It keeps the gates and their notes, which are needed on the hill.
 - A change that isn't saved yet stays on the leader's device, until they save it or press "Leave it as it was".

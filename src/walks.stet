@@ -2,7 +2,8 @@
 import calls { Seen }
 import time { Date }
 import server/backend { Now, Tx, User }
-import ../share/permission { Crossing }
+import ../share/clock { minute_of }
+import ../share/permission { Crossing, room_to_be_late }
 import ../share/plan { Plan }
 import ../share/status { Status }
 import ./access
@@ -35,6 +36,8 @@ pub data Details {
   leader: Text,
   plan: Plan,
   status: Status,
+  // The last start that a cleared walk's permissions allowed, once it has passed.
+  missed_start: Int?,
   gates: List<Gate>,
   is_mine: Bool,
   is_secretary: Bool,
@@ -66,6 +69,18 @@ export query details(user: User, db: State, now: Now, id: Text) -> Details {
     }
   }
 
+  // On its day, a cleared walk is too late just if setting off now would overstay a permission.
+  claim if succeeds {
+    (result.missed_start is not none)
+      == (result.status == :cleared
+        and calendar.today(now) == result.plan.date
+        and overstays(result, minute_of(calendar.local(now).1)))
+  }
+
+  claim if succeeds and result.missed_start is some(last) {
+    not overstays(result, last) and overstays(result, last + 1)
+  }
+
   (saved, today) = (access.walk(db, user, id), calendar.today(now))
   Details {
     version: Version { id, revision: saved.revision },
@@ -73,10 +88,27 @@ export query details(user: User, db: State, now: Now, id: Text) -> Details {
     leader: account.name_of(db, saved.leader_id),
     plan: saved.plan,
     status: saved.status(today),
+    missed_start: missed_start(saved, now),
     gates: saved.crossings.map(crossing => gate(db, user, id, crossing, today)),
     is_mine: access.leads(user, saved),
     is_secretary: roles.is_secretary(user.role),
   }
+}
+
+// Whether a group that set off at this minute would still be on some stretch when its hours ended.
+spec fn overstays(shown: Details, start: Int) -> Bool {
+  any it in shown.gates {
+    it.crossing.answer is :approved(terms)
+      and it.crossing.ask.leaves + start - minute_of(shown.plan.start) > terms.until
+  }
+}
+
+// This goes by the server's clock, since a phone's may be wrong.
+fn missed_start(saved: Walk, now: Moment) -> Int? {
+  (today, time_now) = calendar.local(now)
+  if saved.status(today) is not :cleared or today != saved.plan.date { return none }
+  last = minute_of(saved.plan.start) + (try room_to_be_late(saved.crossings))
+  if minute_of(time_now) > last { last } else { none }
 }
 
 fn gate(db: State, user: User, id: Str, crossing: Crossing, today: Date) -> Gate {

@@ -206,13 +206,13 @@ test "a trailhead screen that has lost its signal stops saying cleared, and keep
   })
 }
 
-test "a trailhead screen that's left open stops saying cleared once the day is over"
+test "a trailhead screen that's left open isn't cleared, and has no notes, once the day is over"
     with scenarios, test_tabs {
   play(() => {
     club = cleared_club()
     scenarios.wait(12 * 24h + 14h + 55m)
     tab = club.lea.open_tab("/walks/{club.id}/trailhead")
-    expect tab.is_visible("Cleared for 09:00")
+    expect tab.is_visible("Too late to set off") and tab.screen().contains("4471")
     scenarios.wait(10m)
     expect tab.has_text(css(".sign.stop"), "Day has passed. Don't set off.")
     expect not tab.screen().contains("4471")

@@ -12,7 +12,7 @@ hgroup p { color: #fff; font-size: inherit }
 .sign { padding: 1rem; border-radius: 0.75rem; font-weight: 600; line-height: 1.3 }
 .sign strong { display: block; font-size: clamp(1.5rem, 7.6vw, 2.4rem); font-weight: 900; line-height: 1.15; text-transform: uppercase }
 .go { background: var(--go); color: #000 }
-.unsure { background: var(--wait); color: #000 }
+.unsure, .late { background: var(--wait); color: #000 }
 .stop { background: var(--stop); color: #fff }
 .trial { padding: calc(1rem - 4px); border: 4px dashed var(--wait); color: var(--wait) }
 .trial strong { font-size: 1.6rem }

@@ -55,6 +55,11 @@ view Clearance(walk: Details) {
       <strong>"Can't check now"</strong>
       "It was cleared for {start}, but that may have changed. Find a signal before you set off."
     </div>
+  } else if walk.missed_start is some(last) {
+    <div class="sign late" role="status">
+      <strong>"Too late to set off"</strong>
+      "The last start that the permissions allowed was {clock_text(last)}."
+    </div>
   } else if walk.status is :cleared {
     <div class="sign go" role="status">
       <strong>"Cleared for {start}"</strong>
