@@ -2,11 +2,16 @@ import calls { Seen }
 import tasks
 import test_tabs { css }
 import server/scenarios { TestClient, becomes_true }
+import ../share/permission { Crossing }
+import ../share/plan { Plan, at, larch_round }
+import ../share/wording { standing }
 import ./account { signed_in }
 import ./desk { cleared_club, gate_notes, version }
 import ./main { play }
 import ./people { id_of, invited }
+import ./planning { changing, costing, proposed }
 import ./requests { Club, hours }
+import ./walks
 
 // Invites someone, and makes them the landholder of these holdings.
 pub fn landholder(name: Str, holdings: [Holding]) -> TestClient {
@@ -66,6 +71,63 @@ test "an old screen can't undo another secretary's choice of landholder" with sc
 }
 
 // ## When a holding changes hands
+
+// Gives a holding to the person with this name, or to nobody.
+pub fn give(club: Club, holding: Holding, to: Str?) {
+  was = club.sue.send(Server.holders.list())[Int(holding)].holder_id
+  holder = Edit.of(was, to.map(name => id_of(club.sue, name)))
+  _ = club.sue.send(Server.holders.assign(holding, holder))
+}
+
+fn answers(club: Club) -> List<Text> {
+  club.walk().gates.map(gate => Text(standing(gate.crossing.answer).0))
+}
+
+test "a former landholder's approvals and notes end, and the release is reopened" with scenarios {
+  play(() => {
+    club = cleared_club()
+    ned = landholder("Ned", [:birkrigg])
+    expect answers(club) == ["Approved", "Waiting", "Waiting", "Approved"]
+    expect club.walk().status is :asking and gate_notes(club.walk()).is_empty()
+
+    for listed in ned.send(Server.requests.inbox()) {
+      ned.send(Server.requests.approve(Seen.of(listed.request), hours("09:00", "12:00")))
+    }
+
+    expect club.walk().status is :ready
+    club.sue.send(Server.desk.release(version(club)))
+    expect gate_notes(club.walk()) == ["The padlock is 4471."]
+  })
+}
+
+test "giving a holding to nobody, and then back, restores nothing, and spares a canceled walk"
+    with scenarios {
+  play(() => {
+    club = cleared_club()
+    canceled = Club { ..club, id: proposed(club.lea) }
+    canceled.approve_all()
+    club.lea.send(Server.walks.cancel(version(canceled)))
+    (was, opening) = (canceled.walk(), Server.requests.one(canceled.id, :charcoal_track))
+
+    give(club, :birkrigg, none)
+    expect club.walk().status is :asking
+    give(club, :birkrigg, "Bea")
+    expect answers(club) == ["Approved", "Waiting", "Waiting", "Approved"]
+    expect club.walk().status is :asking
+    expect canceled.walk() == was and club.bea.send(opening).gate_note == "Lift the latch."
+  })
+}
+
+test "a former landholder's offer can't become an approval" with scenarios {
+  play(() => {
+    club = Club()
+    club.approve(:larch_ride, hours("10:00", "12:00"))
+    give(club, :birkrigg, none)
+    _ = club.lea.send(changing(club, Plan { ..larch_round(), start: at("09:16") }, costing([])))
+    Crossing { ask, answer, .. } = club.walk().gates[1].crossing
+    expect (ask.enters, ask.leaves) == (600, 627) and answer is :waiting
+  })
+}
 
 test "the old landholder loses the requests, even those that they answered" with scenarios {
   play(() => {
