@@ -187,6 +187,18 @@ fn Model.change(edit self, wanted: Sketch) -> Cost? {
   cost
 }
 
+fn Model.hand_over(edit self, to: Person) {
+  @garth_holder = to
+  if not @is_open() { return }
+  for way in Way.all.filter(it => it.is_garth) {
+    _ = (@answers.swap_remove(way), @notes.swap_remove(way))
+    @outdated_requests.add(way)
+  }
+
+  @is_released = false  // Every route here begins on Low Garth Farm.
+  @is_version_outdated = true
+}
+
 fn Model.may_decide(self, screen: Screen) -> Bool {
   @is_open() and not (screen is :old and @is_version_outdated)
 }
@@ -311,7 +323,7 @@ fn Game.act(edit self, action: Action, note: Str) {
       is_gil = @model.garth_holder is :gil
       (from, to) = if is_gil { ("Gil", "Bea") } else { ("Bea", "Gil") }
       _ = @club.sue.send(handing_over(@club, from, to))
-      @model.garth_holder = if is_gil { :bea } else { :gil }
+      @model.hand_over(if is_gil { :bea } else { :gil })
     }
     :seldom(:cancel(screen)) => {
       is_accepted = @model.may_decide(screen)

@@ -80,6 +80,15 @@ pub State is saved_state.Stored {
       tx.keeps_rule("only the secretary says who answers for a holding", named_by_secretary)
     proved require kept_named_by_secretary
 
+    handed_over = Holding.all.filter(it => after.holder_of(it) != before.holder_of(it))
+    answers_end = handed_over.is_empty() or walks.all().keys().all(id => {
+      walk_rules.keeps_nothing_from(handed_over, after, id, calendar.today(tx.now))
+    })
+
+    kept_answers_end =
+      tx.keeps_rule("no answer or gate note outlasts a change of hands", answers_end)
+    proved require kept_answers_end
+
     planned_by_leader = walks.all_changes(before.walks, (_, previous, next) => {
       next is some(saved) and walk_rules.only_leader_plans(previous, saved, tx.user_id)
     })

@@ -1,6 +1,7 @@
 // How one change may alter one walk. `State.rules` holds every change to these, so they're written
 // from NOTES.md and not from the code in walk.stet. `before` is none for a new walk.
 import time { Date }
+import ../share/holdings { Holding }
 import ../share/permission { Answer, Crossing, Terms, crossing_of }
 import ../share/terrain { Stretch }
 import ./state { State }
@@ -66,6 +67,17 @@ pub fn is_left_alone(before: Walk?, crossing: Crossing) -> Bool {
   }
 
   crossing.answer is not :declined(_)
+}
+
+// Whether the walk is closed, or else has no answer or gate note on this land, even off its route.
+// So a walk that crosses there can't be released, by the type Walk.
+pub fn keeps_nothing_from(land: [Holding], db: State, id: Str, today: Date) -> Bool {
+  saved = db.walks.get(id) else return true
+  if is_closed(saved, today) { return true }
+  (saved.crossings + saved.dropped).all(it => {
+    not land.has(it.ask.stretch.holding)
+      or (it.answer is :waiting and not db.gate_notes.has((id, it.ask.stretch.name)))
+  })
 }
 
 pub fn only_leader_or_secretary_cancels(after: Walk, user_id: Str, is_secretary: Bool) -> Bool {
