@@ -1,8 +1,7 @@
 # Notes
 
 ## Open questions
-These could each put a group on land without a real permission, so settle them before the app is used.
-- **Should a landholder's answers outlive their hold on the land?** Here they do, even if they were named by mistake, or the holding now has nobody. A leader can still turn their offer into an approval. The screens put the new landholder's name beside those answers, and tell them "You've permitted". A change of hands could reopen them all instead, at the cost of the walks that are cleared.
+None.
 
 ## Who may see and do what
 | Person | Sees | Does |
@@ -19,7 +18,7 @@ Someone who is two of these, such as a landholder who leads a walk, sees and doe
 2. A permission counts only if it's for the walk's day, the group is on and off the stretch within its hours, and the party is no larger than it allows.
 3. Only a stretch's landholder can give permission for it.
 4. A landholder is asked about the times and the party that the plan really has.
-5. A change reopens exactly those approvals whose terms it breaks. The others stand.
+5. A change of plan reopens exactly those approvals whose terms it breaks. The others stand.
 6. Only the secretary releases a walk, and any change to its plan reopens the release.
 7. An answer to an outdated request is refused, and so is the release of a walk that has changed since the secretary saw it.
 8. Landholders see only their own stretches.
@@ -28,6 +27,8 @@ Someone who is two of these, such as a landholder who leads a walk, sees and doe
 11. A walk that's canceled, or whose day is over, never changes again.
 12. Only the secretary says who answers for a holding.
 13. No mail has a gate note in it.
+14. When a holding changes hands, no walk stays cleared on its former landholder's permission.
+15. A change of hands touches no other holding's answers, and no canceled or past walk.
 
 ## Other rules
 - Only someone whom a secretary invites gets an account, and the sign-in screen says so. Those who joined by themselves in the past keep theirs.
@@ -44,7 +45,9 @@ Someone who is two of these, such as a landholder who leads a walk, sees and doe
 - On a walk's screen, a waiting or lapsed stretch whose landholder's account is disabled says so, and what the secretary can do. The answers that they've already given stand.
 - A detour never adds a stretch that's declined on the saved route. Once a change has taken that stretch off the route, it can be asked for afresh.
 - If a landholder takes back a permission, the release is reopened. New terms that still fit leave it in place.
-- When a holding changes hands, the answers already given stand, and the new landholder can change them. They can't read their predecessor's gate notes, which still reach the leader until they write another or decline. The old landholder loses the requests.
+- When a holding goes to someone else or to nobody, every answer for its stretches ends with its gate note, on each walk that isn't canceled or past. Those on the route are waiting again, and the release is reopened. Giving it back restores nothing, and naming the same person again changes nothing. Deleting an invitation gives that person's holdings to nobody.
+- An answer for a stretch that has left the route ends too. That walk counts as losing an answer, but keeps its release.
+- Answers that outlived a change of hands under an older release stay until the next one. The present landholder can change them, but can't read their gate notes, which reach the leader until they write another or decline.
 - A new walk can't start in the past, and a leader can have up to 20 walks ahead. On its own day, a walk can still be changed after its start has passed.
 - A leader can ask for new land 60 times a day, by a new walk or by a change that adds a stretch. Canceling gives none of those back. Other changes, such as a late start, aren't counted.
 - A request stays in its landholder's list for 30 days after its day.
@@ -55,4 +58,5 @@ Someone who is two of these, such as a landholder who leads a walk, sees and doe
 - A change that isn't saved yet stays on the leader's device, until they save it or press "Leave it as it was".
 - A change is refused if it would reopen anything other than what the page showed its leader.
 - Mail goes to a landholder when a request opens, when they're named or enabled again while one is waiting, and when a group that they permitted stops coming; to the secretaries when a walk is ready, or one of them takes a release back; and to a leader when someone else clears, blocks or cancels their walk, or it stops being cleared. No mail has a route in it, and nobody is mailed about their own act.
+- A change of hands sends its new landholder one mail if any request is waiting, and a leader one for each walk that loses an answer.
 - A leader is also mailed when a landholder changes the hours, the largest party or the gate note, and the walk stays cleared. Saving the same again sends nothing, and nor does a change to the white space around a note.

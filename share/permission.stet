@@ -1,6 +1,7 @@
 // What a landholder answers, and what a change of plan does to that answer. The server decides by
 // these functions, and the page calls the same ones to show a leader what a change would cost.
 import time { Date }
+import ./holdings { Holding }
 import ./plan { Ask, Plan }
 import ./terrain { Stretch }
 
@@ -32,8 +33,8 @@ pub type Answer =
   | lapsed(Terms)   // A change broke these terms, and the landholder has been asked again.
   | declined(reason: Text)
 
-// One stretch of a walk. `revision` goes up whenever the ask or the answer changes, and only then,
-// so it tells a landholder nothing about the rest of the walk.
+// One stretch of a walk. `revision` goes up whenever the ask, the answer or the landholder changes,
+// and only then, so it tells a landholder nothing about the rest of the walk.
 pub data Crossing { ask: Ask, answer: Answer = :waiting, revision: Int = 1 }
   where @answer is not :approved(terms) or terms.covers(@ask)
 
@@ -41,6 +42,13 @@ pub fn Crossing.is_permitted(self) -> Bool { @answer is :approved(_) }
 
 // Whether it's the landholder's turn.
 pub fn Crossing.is_open(self) -> Bool { @answer is :waiting | :lapsed(_) }
+
+pub fn Crossing.is_on(self, land: [Holding]) -> Bool { land.has(@ask.stretch.holding) }
+
+// What a crossing becomes when this land changes hands.
+pub fn Crossing.without_answer_on(self, land: [Holding]) -> Crossing {
+  if @is_on(land) { Crossing { ask: @ask, revision: @revision + 1 } } else { self }
+}
 
 // The answer that these terms amount to.
 pub fn Terms.answer_to(self, ask: Ask) -> Answer {

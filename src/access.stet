@@ -113,7 +113,8 @@ pub fn own_gate_note(db: State, user: User, id: Str, stretch: Stretch) -> Text? 
   Text(try stored.read(private_rows.read_as(user.id)))
 }
 
-// Whether it has a note from an earlier landholder, which the user can't read.
+// Whether it has a note from an earlier landholder, which the user can't read. Only an older
+// release left those behind when a holding changed hands.
 pub fn has_others_gate_note(db: State, user: User, id: Str, stretch: Stretch) -> Bool {
   db.gate_notes.get((id, stretch.name)) is some(stored) and stored.owner != user.id
 }

@@ -138,8 +138,17 @@ test "until the release, nobody but its writer can tell what a gate note says" w
   )
 }
 
+test "after the release, only its writer and the leader can tell what a note says" with scenarios {
+  set_time_limit(5m)
+  keep_released_note_secret(changes_hands: false)
+}
+
 test "after the release, a new landholder can't tell what the old one's note says" with scenarios {
   set_time_limit(5m)
+  keep_released_note_secret(changes_hands: true)
+}
+
+fn keep_released_note_secret(changes_hands: Bool) {
   two_worlds.run(play, worlds => {
     club = cleared_club()
     (seen, ned) = (club.request(:coffin_road), landholder("Ned", []))
@@ -154,8 +163,12 @@ test "after the release, a new landholder can't tell what the old one's note say
       ),
     )
 
-    _ = club.sue.send(handing_over(club, "Gil", "Ned"))
-    _ = ned.send(Server.requests.one(club.id, :coffin_road))
+    if changes_hands {
+      _ = club.walk()  // The leader reads the note while it lasts.
+      _ = club.sue.send(handing_over(club, "Gil", "Ned"))
+      _ = ned.send(Server.requests.one(club.id, :coffin_road))
+    }
+
     change = changing(club, Plan { ..larch_round(), party: 5 }, costing([], reopens_release: true))
     late = Server.planning.start_late(club.id, Seen.of(larch_round()), 5, costing([]))
     for outsider in [ned, club.bea, club.sue] {
@@ -168,7 +181,8 @@ test "someone who has given up a holding can't tell how their successor answers"
   set_time_limit(5m)
   two_worlds.run(play, worlds => {
     club = cleared_club()
-    (seen, ned) = (club.request(:coffin_road), landholder("Ned", [:low_garth]))
+    ned = landholder("Ned", [:low_garth])
+    seen = Seen.of(ned.send(Server.requests.one(club.id, :coffin_road)).request)
     _ = worlds.secretly(
       owner: ned,
       outsiders: [club.gil],

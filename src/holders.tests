@@ -1,9 +1,11 @@
 import calls { Seen }
 import tasks
 import test_tabs { css }
+import server/private_rows { Private }
+import server/saved_state
 import server/scenarios { TestClient, becomes_true }
 import ../share/permission { Crossing }
-import ../share/plan { Plan, at, larch_round }
+import ../share/plan { Plan, at, larch_round, march, route_from }
 import ../share/wording { standing }
 import ./account { signed_in }
 import ./desk { cleared_club, gate_notes, version }
@@ -11,6 +13,9 @@ import ./main { play }
 import ./people { id_of, invited }
 import ./planning { changing, costing, proposed }
 import ./requests { Club, hours }
+import ./roles { Role }
+import ./state { GateNote }
+import ./walk { approved_walk }
 import ./walks
 
 // Invites someone, and makes them the landholder of these holdings.
@@ -148,48 +153,62 @@ test "the old landholder loses the requests, even those that they answered" with
   })
 }
 
-test "the answers stand, and the new landholder can change them but can't read the old note"
-    with scenarios {
+test "every kind of answer ends with its note, on the route or off it" with scenarios {
   play(() => {
-    club = cleared_club()
-    ned = landholder("Ned", [:low_garth])
-    listed = ned.send(Server.requests.inbox())
-    expect listed.map(it => it.request.crossing.ask.stretch) == [:coffin_road, :garth_meadows]
-    expect listed.all(it => it.request.crossing.is_permitted() and it.gate_note.is_empty())
-    expect ned.send(Server.requests.one(club.id, :coffin_road)).gate_note.is_empty()
-    expect club.walk().status is :cleared and club.walk().gates[0].holder == "Ned"
-    expect gate_notes(club.walk()) == ["The padlock is 4471.", "Lift the latch."]
+    club = Club()
+    club.approve(:larch_ride, hours("09:00", "10:30", gate_note: "Lift the latch."))
+    offer = hours("14:00", "16:00", gate_note: "Lift the latch.")
+    match each("approved", "offered", "lapsed", "declined", "waiting, with a note") {
+      "approved" => {}
+      "offered" => club.approve(:larch_ride, offer)
+      "declined" => club.decline(:larch_ride, "Felling")
+      "lapsed" => _ =
+        club.lea.send(changing(club, Plan { ..larch_round(), party: 16 }, costing([:larch_ride])))
+      else => {
+        club.approve(:larch_ride, offer)
+        _ = club.lea.send(changing(club, Plan { ..larch_round(), date: march(20) }, costing([])))
+      }
+    }
 
-    approval = hours("08:00", "11:00", gate_note: "It's 9902 now.")
-    ned.send(Server.requests.approve(Seen.of(listed[0].request), approval))
-    expect gate_notes(club.walk()) == ["It's 9902 now.", "Lift the latch."]
-    ned.send(Server.requests.decline(Seen.of(listed[1].request), "Reseeding"))
-    expect club.walk().status is :blocked
+    if each(false, true) {
+      by_the_beck = Plan { ..club.walk().plan, route: route_from(:aldby, [:water_meadows]) }
+      _ = club.lea.send(changing(club, by_the_beck, costing([])))
+    }
+
+    stale = club.request(:larch_ride)
+    give(club, :birkrigg, "Gil")
+    give(club, :birkrigg, "Bea")
+    listed = club.bea.send(Server.requests.one(club.id, :larch_ride))
+    expect listed.request.crossing.answer is :waiting and listed.gate_note.is_empty()
+    expect club.bea.send(Server.requests.approve(stale, offer)) fails _
   })
 }
 
-test "a new landholder who only alters the hours leaves the old one's note for the leader"
-    with scenarios, test_tabs {
+test "a walk that no longer crosses the holding stays cleared" with scenarios {
   play(() => {
-    club = cleared_club()
-    tab = landholder("Ned", [:low_garth]).open_tab("/land/{club.id}/coffin_road")
-    tab.type("Until", "12:00")
-    tab.click("Approve on these terms")
-    expect club.walk().gates[0].crossing.answer is :approved(terms) and terms.until == 12 * 60
-    expect gate_notes(club.walk()) == ["The padlock is 4471.", "Lift the latch."]
+    club = cleared_by_the_beck()
+    give(club, :birkrigg, none)
+    expect club.walk().status is :cleared and gate_notes(club.walk()) == ["The padlock is 4471."]
   })
 }
 
-test "a landholder who returns can read their own old notes, and not their successor's"
-    with scenarios {
+// Bea approved her stretches, which have since left the route.
+pub fn cleared_by_the_beck() -> Club {
+  club = Club()
+  club.approve_all()
+  by_the_beck = Plan { ..larch_round(), route: route_from(:aldby, [:water_meadows]) }
+  _ = club.lea.send(changing(club, by_the_beck, costing([])))
+  club.approve(:water_meadows, hours("06:00", "20:00", gate_note: "The padlock is 4471."))
+  club.sue.send(Server.desk.release(version(club)))
+  club
+}
+
+test "answers end on a walk's own day, but not once that's over" with scenarios {
   play(() => {
-    club = cleared_club()
-    ned = landholder("Ned", [:low_garth])
-    seen = Seen.of(ned.send(Server.requests.one(club.id, :garth_meadows)).request)
-    ned.send(Server.requests.approve(seen, hours("09:00", "11:30", gate_note: "It's 9902.")))
-    _ = club.sue.send(handing_over(club, "Ned", "Gil"))
-    expect club.gil.send(Server.requests.inbox()).map(it => it.gate_note)
-      == ["The padlock is 4471.", ""]
+    (club, is_over) = (cleared_club(), each(false, true))
+    scenarios.wait(12 * 24h + (if is_over { 15h } else { 14h }))
+    give(club, :birkrigg, none)
+    expect answers(club)[1] == if is_over { "Approved" } else { "Waiting" }
   })
 }
 
@@ -198,7 +217,7 @@ pub fn handing_over(club: Club, from: Str, to: Str) -> calls.ExportCall<Text?> {
   Server.holders.assign(:low_garth, Edit.of(some(id_of(club.sue, from)), some(id_of(club.sue, to))))
 }
 
-test "an answer that races a change of hands is saved whole, or not at all" with scenarios {
+test "an answer that races a change of hands never outlasts it" with scenarios {
   play(() => {
     club = Club()
     handover = handing_over(club, "Gil", "Bea")
@@ -213,7 +232,8 @@ test "an answer that races a change of hands is saved whole, or not at all" with
 
       listed = club.bea.send(Server.requests.one(club.id, :coffin_road))
       expect replies[0].status() == 200 and listed.gate_note.is_empty()
-      expect replies[1].status() == if listed.request.crossing.is_permitted() { 200 } else { 404 }
+      expect listed.request.crossing.answer is :waiting
+      expect replies[1].status() == if listed.request.crossing.revision == 3 { 200 } else { 404 }
     })
   })
 }
@@ -227,4 +247,36 @@ test "a request that's open on the old landholder's screen goes from it" with sc
     expect becomes_true(15s, () => tab.is_visible("There's no such request for your land."))
     expect ned.open_tab("/land/{club.id}/coffin_road").value(css("[name=gate_note]")) == ""
   })
+}
+
+// ## What an older release left behind
+
+// Gil approved Coffin Road and left a note. Low Garth Farm then went to Ned, which ended nothing.
+fn inherited() -> State {
+  var db = State {}
+  db.holders.put("low_garth", "ned")
+  db.walks.put("1", approved_walk().with_stage(:released))
+  db.gate_notes.put(("1", "coffin_road"), Private<GateNote>.new("gil", "The padlock is 4471."))
+  db
+}
+
+test "an inherited note reaches the leader, and not the new landholder, until they write another" {
+  var db = inherited(), tx = saved_state.fake_tx("ned", march(1).start_of_day(), 0)
+  (ned, written) = (backend.fake_user("ned"), each("", "It's 9902 now."))
+  listed = requests.one(ned, db, tx.now, "1", :coffin_road)
+  expect listed.request.crossing.is_permitted() and listed.gate_note.is_empty()
+
+  approval = hours("08:00", "12:00", gate_note: written)
+  requests.approve(ned, edit db, edit tx, Seen.of(listed.request), approval)
+  expect gate_notes(walks.details(backend.fake_user("lea"), db, tx.now, "1"))
+    == [if written == "" { "The padlock is 4471." } else { written }]
+}
+
+test "inherited answers and notes end when the holding next changes hands" {
+  var db = inherited()
+  var tx = saved_state.fake_tx("sue", march(1).start_of_day(), Role.secretary.rank())
+  vacate(edit db, edit tx, [:low_garth])
+  shown = walks.details(backend.fake_user("lea"), db, tx.now, "1")
+  expect shown.gates.map(it => it.crossing.is_permitted()) == [false, true, true, false]
+  expect shown.status is :asking and db.gate_notes.size() == 0
 }

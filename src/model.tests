@@ -135,10 +135,9 @@ fn Model.respond(edit self, way: Way, hours: Hours?, note: Str, screen: Screen) 
     }
 
     @answers[way] = if fits(terms, visit) { :approved(terms) } else { :offered(terms) }
-    is_theirs_to_clear = (@notes.get(way)?.writer else @holder(way)) == @holder(way)
     if note != "" {
       @notes[way] = Note { writer: @holder(way), text: note }
-    } else if is_theirs_to_clear {
+    } else {
       _ = @notes.swap_remove(way)
     }
   } else {

@@ -21,34 +21,42 @@ pub fn save_walk(edit db: State, edit tx: Tx, id: Str, changed: Walk) {
   db.walks.put(id, changed)
 }
 
+// Saves a walk without its answers for land that has changed hands. Its leader gets just this mail,
+// whatever becomes of its status. The new landholder gets one for all walks, by `announce_waiting`.
+pub fn save_vacated(edit db: State, edit tx: Tx, id: Str, saved: Walk, land: [Holding]) {
+  if saved.has_answer_on(land) { tell(edit tx, saved.leader_id, :changed_hands, id) }
+  db.walks.put(id, saved.without_answers_on(land))
+}
+
 // For someone who has just become able to answer for these holdings. They get one mail, if any
 // request is waiting there.
 pub fn announce_waiting(db: State, edit tx: Tx, recipient: Str, holdings: [Holding]) {
-  if recipient == tx.user_id { return }
   today = calendar.today(tx.now)
   for holding in holdings {
     for row in db.walks.all_with_key(it => it.holding, holding.name) {
       saved = row.value()
       is_waiting = saved.crossings.any(it => it.is_open() and it.ask.stretch.holding == holding)
       if is_waiting and not saved.status(today).is_closed() {
-        Notices {}.add(edit tx, recipient, Notice { recipient, topic: :asked, walk_id: row.key() })
+        tell(edit tx, recipient, :asked, row.key())
         return
       }
     }
   }
 }
 
-// Nobody is told of what they did themselves.
 fn announce(db: State, edit tx: Tx, id: Str, changed: Walk) {
   var told = Set<(Text, Topic)>()
   for (audience, topic) in news(db.walks.get(id), changed, calendar.today(tx.now)) {
     for recipient in recipients(db, tx, changed, audience) { told.add((recipient, topic)) }
   }
 
-  for (recipient, topic) in told {
-    if recipient == tx.user_id { continue }
-    Notices {}.add(edit tx, recipient, Notice { recipient, topic, walk_id: id })
-  }
+  for (recipient, topic) in told { tell(edit tx, recipient, topic, id) }
+}
+
+// Nobody is told of what they did themselves.
+fn tell(edit tx: Tx, recipient: Str, topic: Topic, walk_id: Str) {
+  if recipient == tx.user_id { return }
+  Notices {}.add(edit tx, recipient, Notice { recipient, topic, walk_id })
 }
 
 type Audience = leader | secretaries | holder(Holding)

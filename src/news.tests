@@ -4,7 +4,7 @@ import ../share/plan { Leg, Plan, at, larch_round, route_from }
 import ../share/terrain { Stretch }
 import ./account { signed_in }
 import ./desk { cleared_club, version }
-import ./holders { handing_over }
+import ./holders { cleared_by_the_beck, give, handing_over }
 import ./main { play }
 import ./people { id_of, invited }
 import ./planning { Proposal, changing, costing, proposed }
@@ -103,6 +103,41 @@ test "a new landholder is told that requests are waiting" with scenarios {
     club = Club()
     expect mail_after(() => _ = club.sue.send(handing_over(club, "Gil", "Bea")))
       == ["bea: The walking club asks to cross your land."]
+  })
+}
+
+const lost_answers = "lea: Your walk on Saturday 13 March 2027: A holding has changed hands, so its answers have ended."
+
+test "a change of hands mails its new landholder once, and a leader for each walk that loses answers"
+    with scenarios {
+  play(() => {
+    (club, has_more) = (cleared_club(), each(false, true))
+    if has_more {
+      _ = proposed(club.lea)  // This one has no answer to lose.
+      Club { ..club, id: proposed(club.lea) }.decline(:larch_ride, "Felling")
+      canceled = Club { ..club, id: proposed(club.lea) }
+      canceled.approve_all()
+      club.lea.send(Server.walks.cancel(version(canceled)))
+    }
+
+    sent = mail_after(() => give(club, :birkrigg, "Gil"))
+    expect sent[0] == "gil: The walking club asks to cross your land."
+    expect sent[1..] == List.filled(if has_more { 2 } else { 1 }, Text(lost_answers))
+  })
+}
+
+test "a leader is told of answers that end off the route, where no request waits" with scenarios {
+  play(() => {
+    club = cleared_by_the_beck()
+    expect mail_after(() => give(club, :birkrigg, "Gil")) == [lost_answers]
+  })
+}
+
+test "naming the same landholder again changes nothing, and mails nobody" with scenarios {
+  play(() => {
+    club = cleared_club()
+    was = club.walk()
+    expect mail_after(() => give(club, :birkrigg, "Bea")).is_empty() and club.walk() == was
   })
 }
 

@@ -10,8 +10,9 @@ import ./account_mail
 import ./calendar
 import ./mail_settings { Mailer }
 import ./state { database }
+import ./walk { Walk }
 
-pub type Topic = asked | not_coming | ready | status | taken_back
+pub type Topic = asked | not_coming | ready | status | taken_back | changed_hands
 pub Topic is Json { is_saved = true }
 
 pub data Notice { recipient: Text, topic: Topic, walk_id: Text }
@@ -56,12 +57,19 @@ fn wording(notice: Notice, site_url: Href) -> (Text, Href) {
     :taken_back =>
       ("Another secretary has taken back a walk's release", "{site_url}/walks/{notice.walk_id}")
     :status => {
-      saved = database.state().walks.get(notice.walk_id) else panic("no walk is ever erased")
-      status = saved.status(calendar.today(Clock.now()))
-      (
-        "Your walk on {day_text(saved.plan.date)}: {status.title}",
-        "{site_url}/walks/{notice.walk_id}",
-      )
+      status = saved_walk(notice).status(calendar.today(Clock.now()))
+      for_leader(notice, site_url, status.title)
     }
+    :changed_hands =>
+      for_leader(notice, site_url, "A holding has changed hands, so its answers have ended")
   }
+}
+
+fn for_leader(notice: Notice, site_url: Href, headline: Str) -> (Text, Href) {
+  day = day_text(saved_walk(notice).plan.date)
+  ("Your walk on {day}: {headline}", "{site_url}/walks/{notice.walk_id}")
+}
+
+fn saved_walk(notice: Notice) -> Walk {
+  database.state().walks.get(notice.walk_id) else panic("no walk is ever erased")
 }

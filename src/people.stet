@@ -10,6 +10,7 @@ import ../share/holdings { Holding }
 import ./account
 import ./account { UserName }
 import ./account_mail
+import ./holders
 import ./news
 import ./roles
 import ./roles { Role }
@@ -72,9 +73,7 @@ Invitation is backend.Change {
 export mutation withdraw(staff: Staff, edit db: State, edit tx: Tx, id: Text) {
   members.withdraw_invitation(edit tx, id, members.as_staff(staff), database)
   db.names.remove(id)
-  for holding in Holding.all {
-    if db.is_holder(id, holding) { db.holders.remove(holding.name) }
-  }
+  holders.vacate(edit db, edit tx, Holding.all.filter(holding => db.is_holder(id, holding)))
 }
 
 export mutation set_role(staff: Staff, edit _db: State, edit tx: Tx, id: Text, role: Role) {

@@ -89,6 +89,17 @@ pub State is saved_state.Stored {
       tx.keeps_rule("no answer or gate note outlasts a change of hands", answers_end)
     proved require kept_answers_end
 
+    others_stand = handed_over.is_empty()
+      or (walks.all_changes(before.walks, (_, previous, next) => {
+        next is not some(saved) or walk_rules.differs_only_on(handed_over, previous, saved)
+      })
+        and gate_notes.all_changes(before.gate_notes, (key, _, _) => {
+          Stretch.from_name(key.1) is some(stretch) and handed_over.has(stretch.holding)
+        }))
+
+    kept_others_stand = tx.keeps_rule("a change of hands leaves other holdings alone", others_stand)
+    proved require kept_others_stand
+
     planned_by_leader = walks.all_changes(before.walks, (_, previous, next) => {
       next is some(saved) and walk_rules.only_leader_plans(previous, saved, tx.user_id)
     })
@@ -115,7 +126,7 @@ pub State is saved_state.Stored {
 
     approvals_stand = walks.all_changes(before.walks, (_, previous, next) => {
       next is not some(saved)
-        or walk_rules.kept_approvals_stand(before, previous, saved, tx.user_id)
+        or walk_rules.kept_approvals_stand(before, previous, saved, tx.user_id, handed_over)
     })
 
     kept_approvals_stand =
@@ -123,7 +134,8 @@ pub State is saved_state.Stored {
     proved require kept_approvals_stand
 
     answered_by_holder = walks.all_changes(before.walks, (_, previous, next) => {
-      next is not some(saved) or walk_rules.only_holder_answers(before, previous, saved, tx.user_id)
+      next is not some(saved)
+        or walk_rules.only_holder_answers(before, previous, saved, tx.user_id, handed_over)
     })
 
     kept_answered_by_holder =
@@ -179,7 +191,8 @@ pub State is saved_state.Stored {
 
     noted_by_holder = gate_notes.all_changes(before.gate_notes, (key, _, note) => {
       Stretch.from_name(key.1) is some(stretch)
-        and before.is_holder(tx.user_id, stretch.holding)
+        and (before.is_holder(tx.user_id, stretch.holding)
+          or (note is none and handed_over.has(stretch.holding)))
         and (note is not some(written) or written.owner == tx.user_id)
     })
 

@@ -51,9 +51,61 @@ test "only the secretary sets someone else's name" {
 
 test "only the secretary says who answers for a holding" {
   rule = "only the secretary says who answers for a holding"
-  expect refusal("sue", db => db.holders.put("low_garth", "ann")) is none
+  expect refusal("sue", db => hand_over(edit db)) is none
   expect refusal("ann", db => db.holders.put(each("low_garth", "birkrigg"), "ann")) == rule
   expect refusal("gil", db => db.holders.remove("low_garth")) == rule
+}
+
+// Gives Low Garth Farm to Ann, as the rules ask.
+fn hand_over(edit db: State) {
+  db.holders.put("low_garth", "ann")
+  db.walks.put("1", (db.walks.get("1") else never).without_answers_on([:low_garth]))
+  db.gate_notes.remove(("1", "garth_meadows"))
+}
+
+// Each of the larch round's stretches was approved, and has left the route.
+fn rerouted_walk() -> Walk {
+  approved_walk().with_plan(Plan { ..larch_round(), route: route_from(:aldby, [:water_meadows]) })
+}
+
+test "no answer or gate note outlasts a change of hands" {
+  rule = "no answer or gate note outlasts a change of hands"
+  saved = each(
+    approved_walk().with_stage(:released),
+    rerouted_walk(),
+    answered(new_walk(), 3, :declined("Silage")),
+    answered(new_walk(), 3, :offered(all_day())),
+    answered(new_walk(), 3, :lapsed(all_day())),
+  )
+
+  expect refusal("sue", saved: saved, db => hand_over(edit db)) is none
+  expect refusal("sue", saved: saved, db => db.holders.remove("low_garth")) == rule
+  expect refusal("sue", saved: saved, day: 14, db => db.holders.remove("low_garth")) is none
+  keeps_note = each(false, true)
+  stopped_by = refusal("sue", saved: saved, db => {
+    hand_over(edit db)
+    if keeps_note {
+      db.gate_notes.put(("1", "garth_meadows"), note_by("gil"))
+    } else {
+      db.walks.put("1", saved)
+    }
+  })
+
+  expect stopped_by == rule
+}
+
+test "a change of hands leaves other holdings alone" {
+  (saved, touches_note) = (each(approved_walk(), rerouted_walk()), each(false, true))
+  stopped_by = refusal("sue", saved: saved, db => {
+    hand_over(edit db)
+    if touches_note {
+      db.gate_notes.put(("1", "larch_ride"), note_by("sue"))
+    } else {
+      db.walks.put("1", saved.without_answers_on([:low_garth, :birkrigg]))
+    }
+  })
+
+  expect stopped_by == "a change of hands leaves other holdings alone"
 }
 
 test "only its leader plans a walk, and nobody erases one" {
@@ -167,6 +219,7 @@ test "a walk that's canceled or over never changes" {
   expect turning("lea", new_walk(), canceled, day: 13) is none
   expect turning("lea", new_walk(), canceled, day: 14) == rule
   expect turning("lea", canceled, canceled.with_stage(:asking)) == rule
+  expect refusal("sue", saved: canceled, db => hand_over(edit db)) == rule
 }
 
 test "only a stretch's landholder writes its gate note" {

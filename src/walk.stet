@@ -1,5 +1,6 @@
 // A saved walk, and each thing that can happen to it. access.stet says who may make it happen.
 import time { Date }
+import ../share/holdings { Holding }
 import ../share/permission { Answer, Crossing, breaks_terms, crossing_of }
 import ../share/plan { Ask, Plan }
 import ../share/status { Status }
@@ -108,6 +109,27 @@ pub fn Walk.with_answer(self, answered: Crossing) -> Walk {
 
   stage: Stage = if @stage is :released and not answered.is_permitted() { :asking } else { @stage }
   Walk { ..self, crossings, stage, revision: @revision + 1 }
+}
+
+// What has been asked of this land, whether or not it's still on the route.
+pub fn Walk.requests_on(self, land: [Holding]) -> List<Crossing> {
+  (@crossings + @dropped).filter(crossing => crossing.is_on(land))
+}
+
+pub fn Walk.has_answer_on(self, land: [Holding]) -> Bool {
+  @requests_on(land).any(crossing => crossing.answer is not :waiting)
+}
+
+// Ends the answers for land that has changed hands. If the route crosses it, the release goes too.
+pub fn Walk.without_answers_on(self, land: [Holding]) -> Walk {
+  is_reopened = @stage is :released and @crossings.any(crossing => crossing.is_on(land))
+  Walk {
+    ..self,
+    crossings: @crossings.map(crossing => crossing.without_answer_on(land)),
+    dropped: @dropped.map(crossing => crossing.without_answer_on(land)),
+    stage: if is_reopened { :asking } else { @stage },
+    revision: @revision + 1,
+  }
 }
 
 pub fn Walk.with_stage(self, stage: Stage) -> Walk {

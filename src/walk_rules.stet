@@ -35,11 +35,19 @@ pub fn has_no_new_terms(before: Walk?, crossing: Crossing) -> Bool {
   is_untouched(before, crossing) or live_terms(earlier_answer(before, crossing)) == terms
 }
 
-// An approval whose terms are kept can only be changed by its landholder. That one whose terms are
-// broken doesn't stand is part of the type Crossing.
-pub fn kept_approvals_stand(db: State, before: Walk?, after: Walk, user_id: Str) -> Bool {
+// An approval whose terms are kept can only be changed by its landholder, or ended by a change of
+// hands. That one whose terms are broken doesn't stand is part of the type Crossing.
+pub fn kept_approvals_stand(
+  db: State,
+  before: Walk?,
+  after: Walk,
+  user_id: Str,
+  handed_over: [Holding],
+) -> Bool {
   after.crossings.all(crossing => {
-    keeps_its_approval(before, crossing) or db.is_holder(user_id, crossing.ask.stretch.holding)
+    keeps_its_approval(before, crossing)
+      or db.is_holder(user_id, crossing.ask.stretch.holding)
+      or is_asked_afresh(crossing, handed_over)
   })
 }
 
@@ -51,11 +59,20 @@ pub fn keeps_its_approval(before: Walk?, crossing: Crossing) -> Bool {
     or crossing.answer == Answer.approved(terms)
 }
 
-// While the same thing is asked of a stretch, nobody else can touch its answer. So a leader can
-// only end a refusal by asking something else, and nobody can decline in a landholder's name.
-pub fn only_holder_answers(db: State, before: Walk?, after: Walk, user_id: Str) -> Bool {
+// While the same thing is asked of the same landholder, nobody else can touch the answer. So a
+// leader can only end a refusal by asking something else, and nobody can decline in a landholder's
+// name.
+pub fn only_holder_answers(
+  db: State,
+  before: Walk?,
+  after: Walk,
+  user_id: Str,
+  handed_over: [Holding],
+) -> Bool {
   after.crossings.all(crossing => {
-    is_left_alone(before, crossing) or db.is_holder(user_id, crossing.ask.stretch.holding)
+    is_left_alone(before, crossing)
+      or db.is_holder(user_id, crossing.ask.stretch.holding)
+      or is_asked_afresh(crossing, handed_over)
   })
 }
 
@@ -78,6 +95,18 @@ pub fn keeps_nothing_from(land: [Holding], db: State, id: Str, today: Date) -> B
     not land.has(it.ask.stretch.holding)
       or (it.answer is :waiting and not db.gate_notes.has((id, it.ask.stretch.name)))
   })
+}
+
+// Whether each request that isn't for this land is just as it was, on the route and off it.
+pub fn differs_only_on(land: [Holding], before: Walk?, after: Walk) -> Bool {
+  previous = before else return false
+  are_same_outside(land, previous.crossings, after.crossings)
+    and are_same_outside(land, previous.dropped, after.dropped)
+}
+
+fn are_same_outside(land: [Holding], before: [Crossing], after: [Crossing]) -> Bool {
+  before.filter(it => not land.has(it.ask.stretch.holding))
+    == after.filter(it => not land.has(it.ask.stretch.holding))
 }
 
 pub fn only_leader_or_secretary_cancels(after: Walk, user_id: Str, is_secretary: Bool) -> Bool {
@@ -123,8 +152,8 @@ pub fn request_moves_on(before: Walk, after: Walk, stretch: Stretch) -> Bool {
 
 // A gate note isn't part of the request, so an old screen only notices a new note by this.
 pub fn is_answered_anew(before: Walk?, after: Walk?, stretch: Stretch) -> Bool {
-  earlier = before?.crossing(stretch) else return false
-  later = after?.crossing(stretch) else return false
+  earlier = latest_request(before else return false, stretch) else return false
+  later = latest_request(after else return false, stretch) else return false
   later.revision > earlier.revision
 }
 
@@ -147,6 +176,10 @@ fn latest_request(saved: Walk, stretch: Stretch) -> Crossing? {
   } else {
     crossing_of(saved.dropped, stretch)
   }
+}
+
+fn is_asked_afresh(crossing: Crossing, handed_over: [Holding]) -> Bool {
+  crossing.answer is :waiting and handed_over.has(crossing.ask.stretch.holding)
 }
 
 fn is_untouched(before: Walk?, crossing: Crossing) -> Bool {

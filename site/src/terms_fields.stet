@@ -51,9 +51,6 @@ pub view TermsFields(crossing: Crossing, gate_note: Str) {
     <textarea name="gate_note" rows="3" value={gate_note} data-never-store=""></textarea>
     <small>
       "Such as a padlock's code. Only the leader sees it, once the walk has been released."
-      if gate_note.is_blank() {
-        " If an earlier landholder left a note, it stays unless you write one."
-      }
     </small>
   </label>
 }
