@@ -47,6 +47,7 @@ Someone who is two of these, such as a landholder who leads a walk, sees and doe
 - If a landholder takes back a permission, the release is reopened. New terms that still fit leave it in place.
 - When a holding goes to someone else or to nobody, every answer for its stretches ends with its gate note, on each walk that isn't canceled or past. Those on the route are waiting again, and the release is reopened. Giving it back restores nothing, and naming the same person again changes nothing. Deleting an invitation gives that person's holdings to nobody.
 - An answer for a stretch that has left the route ends too. That walk counts as losing an answer, but keeps its release.
+- Before a change of hands is saved, the secretary is told how many walks would lose an answer, if any, and can back out. It's refused if that number has changed since.
 - Answers that outlived a change of hands under an older release stay until the next one. The present landholder can change them, but can't read their gate notes, which reach the leader until they write another or decline.
 - A new walk can't start in the past, and a leader can have up to 20 walks ahead. On its own day, a walk can still be changed after its start has passed.
 - A leader can ask for new land 60 times a day, by a new walk or by a change that adds a stretch. Canceling gives none of those back. Other changes, such as a late start, aren't counted.

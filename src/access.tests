@@ -247,7 +247,7 @@ fn set_up_users(name: Str) -> Customer {
   ((user, user_id), signed_out, admin) = (invited(name), joined("old-{name}"), signed_in("admin"))
   expect signed_out.post("/_calls/sign_out", "").status() == 204
   (leaver, leaver_id) = invited("left-{name}", :secretary)
-  _ = admin.send(Server.holders.assign(holding, Edit.of(none, some(user_id))))
+  _ = admin.send(Server.holders.assign(holding, 0, Edit.of(none, some(user_id))))
 
   use_every_export(name, user, admin, Plan { ..larch_round(), route: out })
   back = Route { trailhead: out.end(), legs: out.legs.reversed() }

@@ -1,6 +1,7 @@
 // Who answers for each holding. The secretary names them.
 import calls { Edit }
-import server/backend { Staff, Tx }
+import time { Date }
+import server/backend { Now, Staff, Tx }
 import ../share/holdings { Holding }
 import ./calendar
 import ./news
@@ -12,11 +13,28 @@ export query list(_: Staff, db: State) -> List<Tenure> {
   Holding.all.map(holding => Tenure { holding, holder_id: db.holder_of(holding) })
 }
 
+// How many walks would lose an answer if this land changed hands.
+export query walks_at_stake(_: Staff, db: State, now: Now, land: List<Holding>) -> Int {
+  count_at_stake(db, Holding.all.filter(holding => land.has(holding)), calendar.today(now))
+}
+
+fn count_at_stake(db: State, land: [Holding], today: Date) -> Int {
+  var count = 0
+  for row in db.walks.all() {
+    saved = row.value()
+    if not saved.status(today).is_closed() and saved.has_answer_on(land) { count += 1 }
+  }
+
+  count
+}
+
+// `accepted` is how many walks the page told the secretary would lose an answer.
 export mutation assign(
   _: Staff,
   edit db: State,
   edit tx: Tx,
   holding: Holding,
+  accepted: Int,
   holder: Edit<Text?>,
 ) -> Text? {
   holder_id = holder.over(db.holder_of(holding))
@@ -25,7 +43,7 @@ export mutation assign(
     fail calls.invalid("That person no longer has an account.")
   }
 
-  vacate(edit db, edit tx, [holding])
+  vacate(edit db, edit tx, [holding], accepted)
   if holder_id is some(id) {
     db.holders.put(holding.name, id)
     news.announce_waiting(db, edit tx, id, [holding])
@@ -35,8 +53,14 @@ export mutation assign(
 }
 
 // Leaves this land with nobody, and ends all that was said of it on the walks that are still open.
-pub fn vacate(edit db: State, edit tx: Tx, land: [Holding]) {
+pub fn vacate(edit db: State, edit tx: Tx, land: [Holding], accepted: Int) {
   today = calendar.today(tx.now)
+  if count_at_stake(db, land, today) != accepted {
+    fail calls.invalid(
+      "The number of walks that would lose answers has just changed. Nothing was saved, so try again."
+    )
+  }
+
   for id in db.walks.all().keys() {
     saved = db.walks.get(id) else panic("no walk is ever erased")
     asked = saved.requests_on(land)

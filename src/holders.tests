@@ -21,12 +21,15 @@ import ./walks
 // Invites someone, and makes them the landholder of these holdings.
 pub fn landholder(name: Str, holdings: [Holding]) -> TestClient {
   ((holder, id), secretary) = (invited(name), signed_in("admin"))
-  for tenure in secretary.send(Server.holders.list()) {
-    if not holdings.has(tenure.holding) { continue }
-    _ = secretary.send(Server.holders.assign(tenure.holding, Edit.of(tenure.holder_id, some(id))))
-  }
-
+  for holding in holdings { _ = secretary.send(assigning(secretary, holding, id)) }
   holder
+}
+
+// The call that the page would make, once the secretary had agreed to what it costs.
+fn assigning(secretary: TestClient, holding: Holding, id: Text?) -> calls.ExportCall<Text?> {
+  was = secretary.send(Server.holders.list())[Int(holding)].holder_id
+  accepted = secretary.send(Server.holders.walks_at_stake([holding]))
+  Server.holders.assign(holding, accepted, Edit.of(was, id))
 }
 
 test "the secretary names a landholder, and later nobody" with scenarios, test_tabs {
@@ -47,21 +50,21 @@ test "the secretary names a landholder, and later nobody" with scenarios, test_t
 test "a member can't take a holding, and it can't go to someone with no account" with scenarios {
   play(() => {
     (ann, ann_id) = invited("Ann")
-    taking = Server.holders.assign(:birkrigg, Edit.of(none, some(ann_id)))
+    taking = Server.holders.assign(:birkrigg, 0, Edit.of(none, some(ann_id)))
     expect ann.send(taking) fails e and e.kind is :forbidden
-    giving = Server.holders.assign(:birkrigg, Edit.of(none, some("nobody")))
+    giving = Server.holders.assign(:birkrigg, 0, Edit.of(none, some("nobody")))
     expect signed_in("admin").send(giving) fails e
       and e.message == "That person no longer has an account."
   })
 }
 
-test "withdrawing an invitation frees that person's land" with scenarios {
+test "withdrawing an invitation frees that person's land" with scenarios, test_tabs {
   play(() => {
     secretary = signed_in("admin")
     secretary.send(Server.people.invite("Gil", "gil@example.com", :member))
     id = id_of(secretary, "Gil")
-    _ = secretary.send(Server.holders.assign(:low_garth, Edit.of(none, some(id))))
-    secretary.send(Server.people.withdraw(id))
+    _ = secretary.send(Server.holders.assign(:low_garth, 0, Edit.of(none, some(id))))
+    secretary.open_tab("/people").click("Delete gil@example.com")
     expect secretary.send(Server.holders.list()).all(tenure => tenure.holder_id is none)
   })
 }
@@ -69,7 +72,7 @@ test "withdrawing an invitation frees that person's land" with scenarios {
 test "an old screen can't undo another secretary's choice of landholder" with scenarios {
   play(() => {
     (gil, (_, ann_id)) = (landholder("Gil", [:low_garth]), invited("Ann"))
-    stale = Server.holders.assign(:low_garth, Edit.of(none, some(ann_id)))
+    stale = Server.holders.assign(:low_garth, 0, Edit.of(none, some(ann_id)))
     expect signed_in("admin").send(stale) fails e and e.code == "changed_elsewhere"
     expect gil.send(Server.account.me()).holdings == [:low_garth]
   })
@@ -79,9 +82,7 @@ test "an old screen can't undo another secretary's choice of landholder" with sc
 
 // Gives a holding to the person with this name, or to nobody.
 pub fn give(club: Club, holding: Holding, to: Str?) {
-  was = club.sue.send(Server.holders.list())[Int(holding)].holder_id
-  holder = Edit.of(was, to.map(name => id_of(club.sue, name)))
-  _ = club.sue.send(Server.holders.assign(holding, holder))
+  _ = club.sue.send(assigning(club.sue, holding, to.map(name => id_of(club.sue, name))))
 }
 
 fn answers(club: Club) -> List<Text> {
@@ -214,12 +215,15 @@ test "answers end on a walk's own day, but not once that's over" with scenarios 
 
 // The call that gives Low Garth Farm to someone else.
 pub fn handing_over(club: Club, from: Str, to: Str) -> calls.ExportCall<Text?> {
-  Server.holders.assign(:low_garth, Edit.of(some(id_of(club.sue, from)), some(id_of(club.sue, to))))
+  accepted = club.sue.send(Server.holders.walks_at_stake([:low_garth]))
+  holder = Edit.of(some(id_of(club.sue, from)), some(id_of(club.sue, to)))
+  Server.holders.assign(:low_garth, accepted, holder)
 }
 
 test "an answer that races a change of hands never outlasts it" with scenarios {
   play(() => {
     club = Club()
+    club.decline(:garth_meadows, "Silage")  // So the walk is at stake, whichever comes first.
     handover = handing_over(club, "Gil", "Bea")
     answer = Server.requests.approve(
       club.request(:coffin_road),
@@ -249,6 +253,83 @@ test "a request that's open on the old landholder's screen goes from it" with sc
   })
 }
 
+// ## Warning the secretary
+
+test "the secretary is told how many walks would lose answers, and can back out"
+    with scenarios, test_tabs {
+  play(() => {
+    (club, (_, ned_id)) = (cleared_club(), invited("Ned"))
+    (was, tab, choice) = (club.walk(), club.sue.open_tab("/holdings"), each(ned_id, ""))
+    tab.type("Landholder of Birkrigg Wood", choice)
+    tab.click("Save Birkrigg Wood")
+    expect tab.has_text(css("dialog"), "1 walk would lose answers")
+    tab.click("Leave it as it is")
+    expect club.walk() == was and tab.value("Landholder of Birkrigg Wood") == id_of(club.sue, "Bea")
+
+    tab.type("Landholder of Birkrigg Wood", choice)
+    tab.click("Save Birkrigg Wood")
+    tab.set_network(each(:ok, :lost_reply(1)))
+    tab.click("End the answers")
+    expect becomes_true(45s, () => tab.is_visible("Birkrigg Wood has been saved."))
+    expect answers(club) == ["Approved", "Waiting", "Waiting", "Approved"]
+  })
+}
+
+test "the secretary isn't asked if no answer would end" with scenarios, test_tabs {
+  play(() => {
+    club = Club()
+    club.approve(:larch_ride, hours("09:00", "10:30"))
+    tab = club.sue.open_tab("/holdings")
+    tab.click("Save Birkrigg Wood")
+    expect tab.count(css("dialog")) == 0
+    tab.type("Landholder of Low Garth Farm", "")
+    tab.click("Save Low Garth Farm")
+    expect tab.count(css("dialog")) == 0 and club.walk().gates[0].holder is none
+    expect answers(club)[1] == "Approved"
+  })
+}
+
+test "a walk is at stake once, if it's open and has an answer on that land" with scenarios {
+  play(() => {
+    club = cleared_by_the_beck()
+    _ = proposed(club.lea)
+    for day in [2, 13, 14] {
+      other = Club {
+        ..club,
+        id: proposed(club.lea, wanted: Plan { ..larch_round(), date: march(day) }),
+      }
+
+      other.decline(:larch_ride, "Felling")
+      if day == 14 { club.lea.send(Server.walks.cancel(version(other))) }
+    }
+
+    scenarios.wait(48h)
+    lands: List<List<Holding>> = [
+      [:birkrigg],
+      [:low_garth],
+      [:birkrigg, :low_garth],
+      [:kiln_farm],
+      [],
+    ]
+    expect lands.map(land => club.sue.send(Server.holders.walks_at_stake(land))) == [2, 1, 2, 0, 0]
+  })
+}
+
+test "a change of hands is refused if more walks have answers than the secretary was told"
+    with scenarios, test_tabs {
+  play(() => {
+    club = cleared_club()
+    tab = club.sue.open_tab("/holdings")
+    tab.type("Landholder of Birkrigg Wood", "")
+    tab.click("Save Birkrigg Wood")
+    Club { ..club, id: proposed(club.lea) }.approve_all()
+    tab.click("End the answers")
+    expect tab.has_text(css("main"), "Nothing was saved") and club.walk().status is :cleared
+    tab.click("Save Birkrigg Wood")
+    expect tab.has_text(css("dialog"), "2 walks would lose answers")
+  })
+}
+
 // ## What an older release left behind
 
 // Gil approved Coffin Road and left a note. Low Garth Farm then went to Ned, which ended nothing.
@@ -275,7 +356,7 @@ test "an inherited note reaches the leader, and not the new landholder, until th
 test "inherited answers and notes end when the holding next changes hands" {
   var db = inherited()
   var tx = saved_state.fake_tx("sue", march(1).start_of_day(), Role.secretary.rank())
-  vacate(edit db, edit tx, [:low_garth])
+  vacate(edit db, edit tx, [:low_garth], 1)
   shown = walks.details(backend.fake_user("lea"), db, tx.now, "1")
   expect shown.gates.map(it => it.crossing.is_permitted()) == [false, true, true, false]
   expect shown.status is :asking and db.gate_notes.size() == 0

@@ -239,11 +239,7 @@ fn waiting_for(farmer: Farmer, club: Club) -> List<requests.Request> {
 
 fn happen(club: Club, event: Event) {
   match event {
-    :give_garth(farmer) => {
-      was = club.sue.send(Server.holders.list())[0].holder_id
-      holder = Edit.of(was, farmer.map(it => id_of(club.sue, it.name)))
-      _ = club.sue.send(Server.holders.assign(:low_garth, holder))
-    }
+    :give_garth(farmer) => give(club, :low_garth, farmer?.name)
     :set_disabled(farmer, is_disabled) =>
       club.sue.send(Server.people.set_disabled(id_of(club.sue, farmer.name), is_disabled))
     :declines(farmer) => for request in waiting_for(farmer, club) {

@@ -69,11 +69,12 @@ Invitation is backend.Change {
 }
 
 // Removes someone who hasn't accepted, which ends their link and frees their address and their
-// land.
-export mutation withdraw(staff: Staff, edit db: State, edit tx: Tx, id: Text) {
+// land. `accepted` is as for `holders.assign`.
+export mutation withdraw(staff: Staff, edit db: State, edit tx: Tx, id: Text, accepted: Int) {
   members.withdraw_invitation(edit tx, id, members.as_staff(staff), database)
   db.names.remove(id)
-  holders.vacate(edit db, edit tx, Holding.all.filter(holding => db.is_holder(id, holding)))
+  held = Holding.all.filter(holding => db.is_holder(id, holding))
+  holders.vacate(edit db, edit tx, held, accepted)
 }
 
 export mutation set_role(staff: Staff, edit _db: State, edit tx: Tx, id: Text, role: Role) {

@@ -3,10 +3,12 @@
 // a mistake there would change the rule along with the code.
 import server/backend { Now, Staff, User }
 import server/private_rows { Private }
+import ../share/holdings { Holding }
 import ../share/permission { crossing_of }
 import ../share/terrain { Stretch }
 import ./calendar
 import ./desk
+import ./holders
 import ./requests
 import ./state { GateNote, State }
 import ./walk { Walk }
@@ -82,6 +84,24 @@ pub fn desk_hides_note(
   }
 
   after = outcome(() => desk.list(secretary, db, now))
+  proof_only(identical(before, after))
+}
+
+pub fn stake_hides_note(
+  edit db: State,
+  secretary: Staff,
+  now: Now,
+  change: NoteChange,
+  land: List<Holding>,
+) -> ProofOnly<Bool> fails nothing {
+  claim result
+
+  before = outcome(() => holders.walks_at_stake(secretary, db, now, land))
+  if not change_in_secret(edit db, User.of_staff(secretary), now, change) {
+    return proof_only(true)
+  }
+
+  after = outcome(() => holders.walks_at_stake(secretary, db, now, land))
   proof_only(identical(before, after))
 }
 

@@ -3,6 +3,7 @@ import editing { Draft }
 import widgets/toasts
 import ../../src/holders { Tenure }
 import ../../src/people { Person }
+import ./handover
 import ./layout { Shell }
 
 view HoldersScreen() at "/holdings" in Shell {
@@ -45,7 +46,13 @@ view TenureRow(tenure: Tenure, everyone: [Person]) {
       edits={edit @draft}
       key={@holding.name}
       on.submit={
-        await Server.holders.assign(@holding, form)
+        is_same = @draft.value() == tenure.holder_id
+        accepted = (if is_same { some(0) } else { await handover.confirm([@holding]) }) else {
+          form.reset()
+          return
+        }
+
+        await Server.holders.assign(@holding, accepted, form)
         toasts.show("{@holding.title} has been saved.", kind: :success)
       }
     >

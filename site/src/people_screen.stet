@@ -1,7 +1,9 @@
 // The secretary's list of accounts. For anyone else the query is refused, and they get the error
 // page.
+import ../../src/holders
 import ../../src/people { Person }
 import ../../src/roles { Role }
+import ./handover
 import ./layout { Field, Shell }
 
 view PeopleScreen() at "/people" in Shell {
@@ -36,6 +38,13 @@ view PeopleScreen() at "/people" in Shell {
 }
 
 view PersonRow(person: Person) {
+  fn withdraw() {
+    tenures = await Server.holders.list()
+    land = tenures.filter(it => it.holder_id == person.id).map(it => it.holding)
+    accepted = await handover.confirm(land) else return
+    await Server.people.withdraw(person.id, accepted)
+  }
+
   <li tabindex="-1">
     <div>
       "{person.name} ({person.email})"
@@ -62,12 +71,7 @@ view PersonRow(person: Person) {
         {verb}
       </button>
       if person.is_invited {
-        <button
-          aria-label="Delete {person.email}"
-          on.click={await Server.people.withdraw(person.id)}
-        >
-          "Delete"
-        </button>
+        <button aria-label="Delete {person.email}" on.click={await withdraw()}>"Delete"</button>
       }
     }
   </li>
