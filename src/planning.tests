@@ -516,6 +516,22 @@ test "a detour doesn't go back by a stretch that was declined" with scenarios, t
   })
 }
 
+test "a second detour doesn't go back by the stretch that the first one avoided"
+    with scenarios, test_tabs {
+  play(() => {
+    (club, tam) = (Club(), landholder("Tam", [:tarn_house]))
+    club.decline(:larch_ride, "Felling")
+    tab = club.lea.open_tab("/walks/{club.id}/change")
+    tab.click("Go round by Peat Road and Tarn Gill (38 min longer)")
+    tab.click("Save the change")
+    seen = Seen.of(tam.send(Server.requests.one(club.id, :peat_road)).request)
+    tam.send(Server.requests.decline(seen, "Gathering"))
+    tab.visit("/walks/{club.id}/change")
+    expect tab.texts(css(".detour")).map(it => Text(it.cut('(').0))
+      == ["Go round by Water Meadows, Drove Lane, Shepherd's Rake and West Ridge "]
+  })
+}
+
 test "a leader fits the plan to an offer, which makes it an approval" with scenarios, test_tabs {
   play(() => {
     club = Club()
