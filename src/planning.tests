@@ -2,11 +2,14 @@ import tasks
 import test_tabs { css }
 import time
 import server/scenarios { TestClient, anonymous, kill, start }
+import ../share/detour
+import ../share/holdings { Holding }
+import ../share/wording { stretches_text }
 import ../share/terrain { Place, Stretch }
 import ../share/plan { at, larch_round, march, route_from }
 import ./account { joined, signed_in }
 import ./desk { cleared_club, gate_notes, version }
-import ./holders { landholder }
+import ./holders { give, landholder }
 import ./main { play }
 import ./requests { Club, hours }
 import ./walks
@@ -561,5 +564,65 @@ test "a landholder whose form was open during a change is stopped, and shown the
     expect tab.has_text(css("hgroup"), "Saturday 20 March 2027")
     tab.click("Approve on these terms")
     expect permitted(club)[0]
+  })
+}
+
+// ## Refusals that have left the route
+
+type Sequel = nothing | later_start | other_day | other_day_and_back | asked_afresh | new_landholder
+
+test "the detours on offer are the best that avoid every refusal for that day"
+    with scenarios, test_tabs {
+  set_time_limit(2m)
+  play(() => {
+    (first, tam) = (Club(), landholder("Tam", Holding.all))
+    (club, round, index) = (Club { ..first, gil: tam, bea: tam }, larch_round(), each(0..4))
+    (refused, sequel) = (round.route.legs[index].stretch, each(Sequel.all))
+    club.decline(refused, "")
+    route =
+      detour.around(round.route, index, :steady)?.route else route_from(:aldby, [:water_meadows])
+    diverted = Plan { ..round, route }
+    later_plans: List<Plan> = match sequel {
+      :nothing | :new_landholder => []
+      :later_start => [Plan { ..diverted, start: at("10:00") }]
+      :other_day => [Plan { ..diverted, date: march(14) }]
+      :other_day_and_back => [Plan { ..diverted, date: march(14) }, diverted]
+      :asked_afresh => [round, diverted]
+    }
+
+    for wanted in [diverted] + later_plans {
+      _ = club.lea.send(changing(club, wanted, costing([])))
+    }
+
+    if sequel is :new_landholder {
+      for name in ["Bea", "Tam"] { give(club, refused.holding, name) }
+    }
+
+    on_route = route.legs.map(leg => leg.stretch)
+    for stretch in on_route { club.decline(stretch, "") }
+    tab = club.lea.open_tab("/walks/{club.id}/change")
+    for day in [13, 14] {
+      tab.type("Day", "{march(day)}")
+      stands = day == 13 and sequel is not :asked_afresh | :new_landholder
+      closed = if stands { on_route + [refused] } else { on_route }
+      ways = List.filled_by(on_route.size, i => detour.around(route, i, :steady, closed: closed))
+      expect tab.texts(css(".detour")).map(it => Text(it.cut('(').0))
+        == ways.filter_map(way => way.map(it => "Go round by {stretches_text(it.via)} "))
+    }
+  })
+}
+
+test "a stretch that was declined can be added again by hand, which asks afresh"
+    with scenarios, test_tabs {
+  play(() => {
+    club = Club()
+    club.decline(:garth_meadows, "Silage")
+    by_the_beck = Plan { ..larch_round(), route: route_from(:aldby, [:water_meadows]) }
+    _ = club.lea.send(changing(club, by_the_beck, costing([])))
+    tab = club.lea.open_tab("/walks/{club.id}/change")
+    for stretch in ["Beck Side", "Garth Meadows"] { tab.click("Add {stretch}") }
+    expect tab.texts(css(".legs .badge"))[2] == "To be answered"
+    tab.click("Save the change")
+    expect tab.texts(css(".legs .badge")) == ["Waiting", "Waiting", "Waiting"]
   })
 }
