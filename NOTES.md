@@ -43,7 +43,7 @@ Someone who is two of these, such as a landholder who leads a walk, sees and doe
 - Terms that don't fit the request are an offer, and not a permission. An offer becomes an approval when the leader changes the plan to fit it, and ends if the day changes.
 - A refusal on the route ends when what's asked of that stretch changes, even by a minute. The leader sees its reason at once.
 - On a walk's screen, a waiting or lapsed stretch whose landholder's account is disabled says so, and what the secretary can do. The answers that they've already given stand.
-- A detour never adds a stretch that's declined on the saved route. Once a change has taken that stretch off the route, it can be asked for afresh.
+- A detour never adds a stretch that's declined on the saved route, or that was declined when it left the route, if the plan is for that same day. The leader can still add it by hand, which asks afresh. That ends the refusal, and so does a change of hands.
 - If a landholder takes back a permission, the release is reopened. New terms that still fit leave it in place.
 - When a holding goes to someone else or to nobody, every answer for its stretches ends with its gate note, on each walk that isn't canceled or past. Those on the route are waiting again, and the release is reopened. Giving it back restores nothing, and naming the same person again changes nothing. Deleting an invitation gives that person's holdings to nobody.
 - An answer for a stretch that has left the route ends too. That walk counts as losing an answer, but keeps its release.

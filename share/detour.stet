@@ -1,9 +1,18 @@
 // Finds a way around one stretch of a route.
+import time { Date }
+import ./permission { Crossing }
 import ./plan { Leg, Route }
 import ./terrain { Pace, Place, Stretch }
 
 // `via` is the part of `route` that's new.
 pub data Detour { route: Route, via: List<Stretch>, extra_minutes: Int }
+
+// The stretches that a detour mustn't add to a walk on this day. A refusal that has left the route
+// only speaks for the day that was asked about.
+pub fn closed_on(date: Date, crossings: [Crossing], dropped: [Crossing]) -> List<Stretch> {
+  heeded = crossings + dropped.filter(it => it.ask.date == date)
+  heeded.filter(it => it.answer is :declined(_)).map(it => it.ask.stretch)
+}
 
 // Returns the detour around this leg that gives up the fewest of the route's stretches, since they
 // may have permission already, and of those the quickest. It adds no stretch that's in `closed`.

@@ -39,6 +39,7 @@ pub data Details {
   // The last start that a cleared walk's permissions allowed, once it has passed.
   missed_start: Int?,
   gates: List<Gate>,
+  dropped: List<Crossing>,  // The stretches that have left the route.
   is_mine: Bool,
   is_secretary: Bool,
 }
@@ -61,6 +62,7 @@ export query details(user: User, db: State, now: Now, id: Text) -> Details {
       and result.version == Version { id, revision: row.revision }
       and result.plan == row.plan
       and result.gates.map(it => it.crossing) == row.crossings
+      and result.dropped == row.dropped
   }
 
   claim if succeeds and result.status == :cleared {
@@ -90,6 +92,7 @@ export query details(user: User, db: State, now: Now, id: Text) -> Details {
     status: saved.status(today),
     missed_start: missed_start(saved, now),
     gates: saved.crossings.map(crossing => gate(db, user, id, crossing, today)),
+    dropped: saved.dropped,
     is_mine: access.leads(user, saved),
     is_secretary: roles.is_secretary(user.role),
   }

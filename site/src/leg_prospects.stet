@@ -4,6 +4,7 @@ import ../../share/clock { duration_text }
 import ../../share/detour
 import ../../share/permission { Crossing, Effect, crossing_of, effect_on }
 import ../../share/plan { Ask, Plan, Route }
+import ../../share/terrain { Stretch }
 import ../../share/wording { breach_text, stretches_text }
 
 // An effect's name, and the tone that it's drawn in.
@@ -21,7 +22,13 @@ pub fn tone_of(crossings: [Crossing], ask: Ask?) -> Literal {
 }
 
 // Says what's in the way of this leg, if anything is, and offers a detour.
-pub view Obstacle(plan: Plan, index: Size, crossings: [Crossing], on.divert: Route) {
+pub view Obstacle(
+  plan: Plan,
+  index: Size,
+  crossings: [Crossing],
+  closed: [Stretch],
+  on.divert: Route,
+) {
   ask = plan.asks().get(index) else return
   crossing = crossing_of(crossings, ask.stretch) else return
   why = match crossing.answer {
@@ -32,9 +39,7 @@ pub view Obstacle(plan: Plan, index: Size, crossings: [Crossing], on.divert: Rou
 
   <p class="obstacle danger">{why}</p>
 
-  declined = crossings.filter(it => it.answer is :declined(_)).map(it => it.ask.stretch)
-
-  if detour.around(plan.route, index, plan.pace, closed: declined) is some(way) {
+  if detour.around(plan.route, index, plan.pace, closed: closed) is some(way) {
     <button type="button" class="detour" on.click={on.divert(way.route)}>
       <Icon name={icons.route}/>
       "Go round by {stretches_text(way.via)} ({difference(way.extra_minutes)})"

@@ -9,8 +9,14 @@ import ./leg_prospects { tone_of }
 import ./route_editor { RouteEditor }
 import ./walk_parts { PlanFigures }
 
-// `crossings` are the answers so far, for a walk that's being changed. Its children go at the end.
-pub view Planner(edit draft: Draft<Proposal>, crossings: [Crossing] = [], children: view()) {
+// `crossings` are the answers so far, for a walk that's being changed, and its detours avoid
+// `closed`. Its children go at the end.
+pub view Planner(
+  edit draft: Draft<Proposal>,
+  crossings: [Crossing] = [],
+  closed: [Stretch] = [],
+  children: view(),
+) {
   live route = @draft.plan.route.value() else Route { trailhead: :aldby }
   live plan = @draft.plan.value()  // This is none while a field is blank or wrong.
   live asks = @plan?.asks() else []
@@ -38,6 +44,7 @@ pub view Planner(edit draft: Draft<Proposal>, crossings: [Crossing] = [], childr
         route={@route}
         plan={@plan}
         crossings={crossings}
+        closed={closed}
         on.add={add(value)}
         on.change={@draft.plan.route.set(value)}
       />

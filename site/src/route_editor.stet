@@ -14,6 +14,7 @@ pub view RouteEditor(
   route: Route,
   plan: Plan?,
   crossings: [Crossing],
+  closed: [Stretch],
   on.add: Stretch,
   on.change: Route,
 ) {
@@ -24,6 +25,7 @@ pub view RouteEditor(
         index={i}
         plan={plan}
         crossings={crossings}
+        closed={closed}
         on.change={on.change(value)}
       />
     }
@@ -31,7 +33,14 @@ pub view RouteEditor(
   <WaysOn route={route} on.add={on.add(value)}/>
 }
 
-view LegEditor(route: Route, index: Size, plan: Plan?, crossings: [Crossing], on.change: Route) {
+view LegEditor(
+  route: Route,
+  index: Size,
+  plan: Plan?,
+  crossings: [Crossing],
+  closed: [Stretch],
+  on.change: Route,
+) {
   fn set_rest(rest: Rest) {
     var changed = copy route
     changed.legs[index].rest = rest
@@ -56,7 +65,13 @@ view LegEditor(route: Route, index: Size, plan: Plan?, crossings: [Crossing], on
       </div>
       <p class="muted">"To {to.title}, over {stretch.holding.title}"</p>
       if plan is some(whole) {
-        <Obstacle plan={whole} index={index} crossings={crossings} on.divert={on.change(value)}/>
+        <Obstacle
+          plan={whole}
+          index={index}
+          crossings={crossings}
+          closed={closed}
+          on.divert={on.change(value)}
+        />
       }
       <div class="row">
         if not is_last {
