@@ -11,9 +11,9 @@ Each is mailed when it's their turn. NOTES.md has the rules, and the questions t
 ## Starting it
     ADMIN_EMAIL=you@example.com ADMIN_PASSWORD=… stet run --watch
 
-Open http://127.0.0.1:8081 and sign in with those, as the secretary. Invite the landholders under People, and give them their land under Holdings. One person may hold several holdings. `stet run` prints the mail in place of sending it. It needs Node 22.15 or later, and also starts with no settings, though then there's no secretary.
+Those two settings make the first secretary's account, which is the only one that needs no invitation. Open http://127.0.0.1:8081 and sign in with them. Invite the leaders and the landholders under People, and give out the land under Holdings. One person may hold several holdings. `stet run` prints the mail in place of sending it. It needs Node 22.15 or later, and also starts with no settings, though then there's no secretary, and so nobody can get in.
 
-Anyone can join and ask for a walk, with a code that's mailed to their address. To allow only invited people, change share/joining.stet. Secretaries are trusted: they say who holds the land, so they could name themselves, and they can demote or disable each other.
+Nobody can join by themselves. Someone who is invited chooses a password by a mailed link, and can then ask for a walk. Secretaries are trusted: they say who holds the land, so they could name themselves, and they can demote or disable each other.
 
 ## What's proved
 `stet prove --thorough` proves all of this section. The numbers are those of the rules in NOTES.md.

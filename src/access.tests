@@ -133,6 +133,8 @@ test "until the release, nobody but its writer can tell what a gate note says" w
           Server.requests.approve(seen, hours("08:00", "11:00", gate_note: "2222"))
         ),
       )
+
+      try_to_change(club, [club.lea, club.bea, club.sue])
     },
     except: ["POST /_calls/desk/release"],
   )
@@ -169,12 +171,17 @@ fn keep_released_note_secret(changes_hands: Bool) {
       _ = ned.send(Server.requests.one(club.id, :coffin_road))
     }
 
-    change = changing(club, Plan { ..larch_round(), party: 5 }, costing([], reopens_release: true))
-    late = Server.planning.start_late(club.id, Seen.of(larch_round()), 5, costing([]))
-    for outsider in [ned, club.bea, club.sue] {
-      _ = (outsider.post_call(change), outsider.post_call(late))
-    }
+    try_to_change(club, [ned, club.bea, club.sue])
   })
+}
+
+// Shows two_worlds how to make these calls, which only work for the leader.
+fn try_to_change(club: Club, outsiders: [TestClient]) {
+  for outsider in outsiders {
+    cost = costing([], reopens_release: club.walk().status is :cleared)
+    _ = outsider.post_call(changing(club, Plan { ..larch_round(), party: 5 }, cost))
+    _ = outsider.post_call(Server.planning.start_late(club.id, Seen.of(club.walk().plan), 5, cost))
+  }
 }
 
 test "someone who has given up a holding can't tell how their successor answers" with scenarios {
@@ -191,6 +198,7 @@ test "someone who has given up a holding can't tell how their successor answers"
 
     _ = club.gil.post_call(Server.requests.one(club.id, :coffin_road))
     _ = club.gil.post_call(Server.requests.decline(seen, ""))
+    try_to_change(club, [club.gil])
   })
 }
 
@@ -232,6 +240,8 @@ test "a landholder can't tell whether a neighbor has approved or declined" with 
       () => club.gil.post_call(Server.requests.approve(seen, hours("08:00", "11:00"))),
       () => club.gil.post_call(Server.requests.decline(seen, "Silage")),
     )
+
+    try_to_change(club, [club.bea])
   })
 }
 

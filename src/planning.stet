@@ -16,7 +16,7 @@ import ./walks
 pub type Title = walk.Title
 pub data Proposal { title: Title, plan: Plan }
 
-// Anyone can join, so these keep one account from burying the landholders in requests and mail.
+// These keep one account from burying the landholders in requests and mail.
 const max_open_walks = 20
 const max_asks_a_day = 60  // enough to plan all of those in one sitting, and reroute each twice
 
