@@ -12,12 +12,13 @@ import ./state { State }
 import ./walk { Walk }
 
 pub fn add_walk(edit db: State, edit tx: Tx, id: Str, added: Walk) {
-  announce(db, edit tx, id, added)
+  announce(db, edit tx, id, added, has_new_note: false)
   db.walks.insert(id, added)
 }
 
-pub fn save_walk(edit db: State, edit tx: Tx, id: Str, changed: Walk) {
-  announce(db, edit tx, id, changed)
+// Gate notes are kept apart from the walk, so the caller says whether one is changing.
+pub fn save_walk(edit db: State, edit tx: Tx, id: Str, changed: Walk, has_new_note: Bool = false) {
+  announce(db, edit tx, id, changed, has_new_note)
   db.walks.put(id, changed)
 }
 
@@ -44,9 +45,9 @@ pub fn announce_waiting(db: State, edit tx: Tx, recipient: Str, holdings: [Holdi
   }
 }
 
-fn announce(db: State, edit tx: Tx, id: Str, changed: Walk) {
+fn announce(db: State, edit tx: Tx, id: Str, changed: Walk, has_new_note: Bool) {
   var told = Set<(Text, Topic)>()
-  for (audience, topic) in news(db.walks.get(id), changed, calendar.today(tx.now)) {
+  for (audience, topic) in news(db.walks.get(id), changed, has_new_note, calendar.today(tx.now)) {
     for recipient in recipients(db, tx, changed, audience) { told.add((recipient, topic)) }
   }
 
@@ -61,7 +62,7 @@ fn tell(edit tx: Tx, recipient: Str, topic: Topic, walk_id: Str) {
 
 type Audience = leader | secretaries | holder(Holding)
 
-fn news(before: Walk?, after: Walk, today: Date) -> List<(Audience, Topic)> {
+fn news(before: Walk?, after: Walk, has_new_note: Bool, today: Date) -> List<(Audience, Topic)> {
   var found = List<(Audience, Topic)>()
   for crossing in after.crossings {
     was_open = before?.crossing(crossing.ask.stretch)?.is_open() else false
@@ -79,6 +80,11 @@ fn news(before: Walk?, after: Walk, today: Date) -> List<(Audience, Topic)> {
   }
 
   (old_status, new_status) = (previous.status(today), after.status(today))
+  if old_status is :cleared and new_status is :cleared {
+    has_new_terms = after.crossings.map(it => it.answer) != previous.crossings.map(it => it.answer)
+    if has_new_terms or has_new_note { found.push((:leader, :new_terms)) }
+  }
+
   if new_status == old_status { return found }
   is_taken_back = old_status is :cleared and after.plan == previous.plan
   if new_status is :ready {

@@ -1,4 +1,5 @@
 import calls { Edit, Seen }
+import test_tabs { css }
 import server/scenarios { Checkpoint, TestClient, checkpoint, last_as_reply, set_peer, wait }
 import ../share/plan { Leg, Plan, at, larch_round, route_from }
 import ../share/terrain { Stretch }
@@ -22,7 +23,8 @@ fn mail_after(steps: fn()) -> List<Text> {
     calls = since.outgoing_calls("MAIL {name}@example.com")
     for count in 1..=calls.size {
       body = last_as_reply(calls[..count]).body
-      expect not body.contains("4471")
+      expect not body.contains("4471") and not body.contains("9902")
+      expect not calls[count - 1].contains("padlock")
       expect Stretch.all.all(stretch => not calls[count - 1].contains(stretch.title))
       link = body.trim().lines().last() else ""
       page: Str = if name is "bea" | "gil" { "land" } else { "walks/" }
@@ -212,6 +214,70 @@ test "no gate note goes into a mail or the log, even from an answer that's refus
     wait(20s)
     expect since.places_reached("The padlock is").is_empty()
     expect since.places_reached("13 March 2027") == [:mail("lea@example.com")]
+  })
+}
+
+// ## New terms for a walk that stays cleared
+
+const look_again = "lea: Your walk on Saturday 13 March 2027: A landholder has changed their terms or gate note, so look again."
+
+test "a leader is told once of new hours, a new limit or a new note, if the walk is cleared"
+    with scenarios {
+  play(() => {
+    (club, is_released) = (Club(), each(true, false))
+    club.approve_all()
+    if is_released { club.sue.send(Server.desk.release(version(club))) }
+    changes: List<(Stretch, requests.Approval)> = [
+      (:coffin_road, hours("08:00", "11:00", gate_note: "The padlock is 9902.")),
+      (:larch_ride, hours("09:00", "10:15", max_party: 20)),
+      (:larch_ride, hours("09:30", "10:15", max_party: 20)),
+      (:larch_ride, hours("09:30", "10:15", max_party: 12)),
+      (:larch_ride, hours("09:30", "10:15", max_party: 12, gate_note: "There's a padlock now.")),
+      (:coffin_road, hours("08:00", "11:00")),
+      (:coffin_road, hours("07:00", "12:00", max_party: 30, gate_note: "The padlock is 4471.")),
+    ]
+
+    for (stretch, approval) in changes {
+      sent = mail_after(() => club.approve(stretch, approval))
+      expect if is_released { sent == [look_again] } else { sent.is_empty() }
+      expect mail_after(() => club.approve(stretch, approval)).is_empty()
+      expect club.walk().status == if is_released { Status.cleared } else { Status.ready }
+    }
+  })
+}
+
+test "a form that's saved as it opened, or with only a space added, sends nothing"
+    with scenarios, test_tabs {
+  play(() => {
+    club = cleared_club()
+    tab = club.gil.open_tab("/land/{club.id}/{each("coffin_road", "garth_meadows")}")
+    (note, was) = (css("[name=gate_note]"), club.walk().version)
+    if each(false, true) { tab.type(note, "{tab.value(note)} ") }
+    expect mail_after(() => tab.click("Approve on these terms")).is_empty()
+    expect club.walk().version != was
+  })
+}
+
+test "a leader isn't told of their own new terms, or of a change of hands that they made"
+    with scenarios {
+  play(() => {
+    first = Club()
+    give(first, :birkrigg, "admin")
+    club = Club { ..first, lea: first.sue, bea: first.sue, id: proposed(first.sue) }
+    club.approve_all()
+    club.sue.send(Server.desk.release(version(club)))
+    expect mail_after(() => club.approve(:larch_ride, hours("09:00", "10:15"))).is_empty()
+    expect club.walk().status is :cleared
+    expect mail_after(() => give(club, :birkrigg, none)).is_empty()
+  })
+}
+
+test "new terms that no longer fit send just the mail that the walk needs a change" with scenarios {
+  play(() => {
+    club = cleared_club()
+    offer = hours("14:00", "16:00", gate_note: "The padlock is 9902.")
+    expect mail_after(() => club.approve(:coffin_road, offer))
+      == ["lea: Your walk on Saturday 13 March 2027: Needs a change."]
   })
 }
 

@@ -5,6 +5,7 @@ import json { Json }
 import smtp
 import server/jobs
 import server/mail
+import server/private_rows
 import ../share/wording { day_text }
 import ./account_mail
 import ./calendar
@@ -12,7 +13,7 @@ import ./mail_settings { Mailer }
 import ./state { database }
 import ./walk { Walk }
 
-pub type Topic = asked | not_coming | ready | status | taken_back | changed_hands
+pub type Topic = asked | not_coming | ready | status | taken_back | changed_hands | new_terms
 pub Topic is Json { is_saved = true }
 
 pub data Notice { recipient: Text, topic: Topic, walk_id: Text }
@@ -27,6 +28,8 @@ pub Notices is jobs.Queue {
 
 // Runs until the server stops. account_mail.stet logs what's wrong with the settings.
 pub fn send_notices() {
+  claim never uses private_rows.read_as  // So it can't look inside a gate note.
+
   (mailer, site_url) = account_mail.read_settings() catch _ { return }
   Notices {}.run_calls(database, :one_peer, job => send(mailer, site_url, job.value))
 }
@@ -62,6 +65,11 @@ fn wording(notice: Notice, site_url: Href) -> (Text, Href) {
     }
     :changed_hands =>
       for_leader(notice, site_url, "A holding has changed hands, so its answers have ended")
+    :new_terms => for_leader(
+      notice,
+      site_url,
+      "A landholder has changed their terms or gate note, so look again",
+    )
   }
 }
 

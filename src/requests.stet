@@ -104,7 +104,9 @@ export mutation approve(
 
   ask = current.crossing.ask
   terms = Terms { date: ask.date, from, until, max_party: approval.max_party }
-  record(edit db, edit tx, current, terms.answer_to(ask))
+  own_note = access.own_gate_note(db, user, current.walk_id, ask.stretch) else ""
+  has_new_note = approval.gate_note.trim() != own_note.trim()
+  record(edit db, edit tx, current, terms.answer_to(ask), has_new_note: has_new_note)
   is_unseen = access.has_others_gate_note(db, user, current.walk_id, ask.stretch)
   if is_unseen and approval.gate_note.is_blank() { return }
   db.gate_notes.put((current.walk_id, ask.stretch.name), Private(user.id, approval.gate_note))
@@ -162,12 +164,24 @@ table why_closed(outlook: Outlook) -> Str? {
   :past                        => "The day of this walk has passed."
 }
 
-fn record(edit db: State, edit tx: Tx, current: Request, answer: Answer) {
+fn record(
+  edit db: State,
+  edit tx: Tx,
+  current: Request,
+  answer: Answer,
+  has_new_note: Bool = false,
+) {
   claim if saved_crossing(old db, current) == current.crossing {
     saved_crossing(db, current)?.answer == answer
   }
 
   answered = Crossing { ask: current.crossing.ask, answer, revision: current.crossing.revision + 1 }
   saved = db.walks.get(current.walk_id) else panic("the request came from this walk")
-  news.save_walk(edit db, edit tx, current.walk_id, saved.with_answer(answered))
+  news.save_walk(
+    edit db,
+    edit tx,
+    current.walk_id,
+    saved.with_answer(answered),
+    has_new_note: has_new_note,
+  )
 }
