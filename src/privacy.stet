@@ -56,6 +56,22 @@ pub fn walk_hides_note(
   proof_only(identical(before, after))
 }
 
+// This is all that `walks.locked_out` reads of the State.
+pub fn awaited_hides_note(
+  edit db: State,
+  user: User,
+  now: Now,
+  change: NoteChange,
+  id: Text,
+) -> ProofOnly<Bool> fails nothing {
+  claim result
+
+  before = outcome(() => walks.awaited(user, db, id))
+  if not change_in_secret(edit db, user, now, change) { return proof_only(true) }
+  after = outcome(() => walks.awaited(user, db, id))
+  proof_only(identical(before, after))
+}
+
 pub fn my_walks_hide_note(
   edit db: State,
   user: User,

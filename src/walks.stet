@@ -6,12 +6,13 @@ import ../share/clock { minute_of }
 import ../share/permission { Crossing, room_to_be_late }
 import ../share/plan { Plan }
 import ../share/status { Status }
+import ../share/terrain { Stretch }
 import ./access
 import ./account
 import ./calendar
 import ./news
 import ./roles
-import ./state { State }
+import ./state { database, State }
 import ./walk { Walk }
 
 pub data Summary {
@@ -122,6 +123,24 @@ fn gate(db: State, user: User, id: Str, crossing: Crossing, today: Date) -> Gate
     holder: db.holder_of(stretch.holding).map(holder_id => account.name_of(db, holder_id)),
     note: if note.is_blank() { none } else { note },
   }
+}
+
+// The stretches that are waiting for a landholder whose account is disabled. This isn't part of
+// `details`, since a query that takes `db` can't read the accounts.
+export query locked_out(user: User, id: Text) -> List<Stretch> {
+  awaited(user, database.state(), id).filter_map(((stretch, holder_id)) => {
+    if database.members().get(holder_id)?.disabled == true { some(stretch) } else { none }
+  })
+}
+
+// Each stretch on which it's a landholder's turn, with their id.
+pub fn awaited(user: User, db: State, id: Text) -> List<(Stretch, Text)> {
+  claim if succeeds {
+    db.walks.row(id)?.leader_id == user.id or roles.is_secretary(user.role)
+  }
+
+  open = access.walk(db, user, id).crossings.filter(it => it.is_open()).map(it => it.ask.stretch)
+  open.filter_map(stretch => db.holder_of(stretch.holding).map(holder_id => (stretch, holder_id)))
 }
 
 // The secretary may cancel a walk too, since its leader may have left the club.

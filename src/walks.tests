@@ -5,6 +5,7 @@ import ./account { joined }
 import ./desk { cleared_club }
 import ./holders { landholder }
 import ./main { play }
+import ./people { id_of }
 import ./planning { changing, costing, permitted, proposed }
 import ./requests { Approval, Club, hours }
 
@@ -57,6 +58,49 @@ test "a walk's row counts its permissions, and not offers or refusals" with scen
     club.decline(:charcoal_track, "")
     tab = club.lea.open_tab("/walks")
     expect tab.is_visible("1 of 4 permitted") and tab.is_visible("Needs a change")
+  })
+}
+
+// The stretches that have the warning beside them.
+fn warned(tab: BrowserTab) -> List<Text> {
+  warning = "This landholder can't sign in. The secretary can enable them, or name someone else."
+  rows = tab.texts(css(".legs li", showing: warning))
+  tab.texts(css(".legs h3")).filter(title => rows.any(row => row.contains(title)))
+}
+
+test "a walk's screen says when a landholder can't sign in, until they're enabled"
+    with scenarios, test_tabs {
+  play(() => {
+    club = Club()
+    (tab, bea_id) = (each(club.lea, club.sue).open_tab("/walks/{club.id}"), id_of(club.sue, "Bea"))
+    expect warned(tab).is_empty()
+    club.sue.send(Server.people.set_disabled(bea_id, true))
+    expect scenarios.becomes_true(15s, () => warned(tab) == ["Larch Ride", "Charcoal Track"])
+    expect club.gil.send(Server.walks.locked_out(club.id)) fails e and e.kind is :not_found
+    club.sue.send(Server.people.set_disabled(bea_id, false))
+    expect scenarios.becomes_true(15s, () => warned(tab).is_empty())
+  })
+}
+
+test "a disabled landholder's answers stand, and only one that lapses gets the warning"
+    with scenarios, test_tabs {
+  play(() => {
+    club = cleared_club()
+    match each("approved", "offered", "declined") {
+      "offered" => club.approve(:charcoal_track, hours("14:00", "16:00"))
+      "declined" => club.decline(:charcoal_track, "Felling")
+      else => {}
+    }
+
+    was = club.walk()
+    club.sue.send(Server.people.set_disabled(id_of(club.sue, "Bea"), true))
+    tab = club.lea.open_tab("/walks/{club.id}")
+    expect club.walk() == was and warned(tab).is_empty()
+    if was.status is not :cleared { return }
+
+    cost = costing([:larch_ride], reopens_release: true)
+    club.lea.send(Server.planning.start_late(club.id, Seen.of(larch_round()), 20, cost))
+    expect scenarios.becomes_true(15s, () => warned(tab) == ["Larch Ride"])
   })
 }
 

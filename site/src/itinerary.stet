@@ -2,21 +2,28 @@
 import icons { Icon }
 import ../../share/clock { duration_text, span_text }
 import ../../share/permission { Crossing }
+import ../../share/terrain { Stretch }
 import ../../share/wording { breach_text, standing, terms_text }
 import ../../src/walks { Details, Gate }
 import ./walk_parts { AnswerBadge, HoursBar }
 
-pub view Itinerary(walk: Details) {
+// `locked_out` has the stretches that are waiting for someone whose account is disabled.
+pub view Itinerary(walk: Details, locked_out: [Stretch]) {
   <ol class="legs" aria-label="Stretches">
     for i, gate in walk.gates key gate.crossing.ask.stretch {
       is_last = i + 1 == walk.gates.size
       rest = if is_last { 0 } else { walk.plan.route.legs[i].rest }
-      <LegRow gate={gate} number={i + 1} rest={rest}/>
+      <LegRow
+        gate={gate}
+        number={i + 1}
+        rest={rest}
+        is_locked_out={locked_out.has(gate.crossing.ask.stretch)}
+      />
     }
   </ol>
 }
 
-view LegRow(gate: Gate, number: Int, rest: Int) {
+view LegRow(gate: Gate, number: Int, rest: Int, is_locked_out: Bool) {
   ask = gate.crossing.ask
 
   <li class="tone-{standing(gate.crossing.answer).1}">
@@ -34,6 +41,10 @@ view LegRow(gate: Gate, number: Int, rest: Int) {
       if gate.holder is none and gate.crossing.is_open() {
         <p class="warning">
           "Nobody answers for this holding yet. The secretary can name someone."
+        </p>
+      } else if is_locked_out {
+        <p class="warning">
+          "This landholder can't sign in. The secretary can enable them, or name someone else."
         </p>
       }
       <AnswerText crossing={gate.crossing}/>

@@ -11,6 +11,7 @@ import ./walk_parts { PlanFigures }
 
 view WalkScreen(id: Text) at "/walks/{id}" in Shell {
   live walk = await Server.walks.details(id)
+  live locked_out = await Server.walks.locked_out(id)
 
   <title>{@walk.title}</title>
   <header>
@@ -32,7 +33,7 @@ view WalkScreen(id: Text) at "/walks/{id}" in Shell {
   </header>
   <Verdict walk={@walk}/>
   <div class="beside-map">
-    <Itinerary walk={@walk}/>
+    <Itinerary walk={@walk} locked_out={@locked_out}/>
     <aside>
       <FellMap label="The route">
         for i, gate in @walk.gates key gate.crossing.ask.stretch {
