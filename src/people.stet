@@ -10,6 +10,7 @@ import ../share/holdings { Holding }
 import ./account
 import ./account { UserName }
 import ./account_mail
+import ./calendar
 import ./holders
 import ./news
 import ./roles
@@ -75,6 +76,7 @@ export mutation withdraw(staff: Staff, edit db: State, edit tx: Tx, id: Text, ac
   db.names.remove(id)
   held = Holding.all.filter(holding => db.is_holder(id, holding))
   holders.vacate(edit db, edit tx, held, accepted)
+  proof holders.vacating_keeps_rules(old db, db, held, calendar.today(tx.now))
 }
 
 export mutation set_role(staff: Staff, edit _db: State, edit tx: Tx, id: Text, role: Role) {

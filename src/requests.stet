@@ -14,6 +14,7 @@ import ./account
 import ./calendar
 import ./news
 import ./state { State }
+import ./walk_rules
 
 pub type GateNote = state.GateNote
 pub type Reason = Text where it.char_count() <= 300, "Keep it to 300 characters."
@@ -124,7 +125,10 @@ export mutation decline(
 
   current = answerable(db, user, seen, tx.now)
   record(edit db, edit tx, current, :declined(reason.trim()))
-  db.gate_notes.remove((current.walk_id, current.crossing.ask.stretch.name))
+  (id, stretch) = (current.walk_id, current.crossing.ask.stretch)
+  db.gate_notes.remove((id, stretch.name))
+  prove Stretch.from_name(stretch.name) == stretch
+  prove walk_rules.is_answered_anew((old db).walks.row(id), db.walks.row(id), stretch)
 }
 
 // Whether this is the request as it's saved, on the route of an open walk, and on the user's land.
@@ -173,6 +177,7 @@ fn record(
 ) {
   claim if saved_crossing(old db, current) == current.crossing {
     saved_crossing(db, current)?.answer == answer
+      and saved_crossing(db, current)?.revision == current.crossing.revision + 1
   }
 
   answered = Crossing { ask: current.crossing.ask, answer, revision: current.crossing.revision + 1 }

@@ -80,22 +80,20 @@ pub State is saved_state.Stored {
       tx.keeps_rule("only the secretary says who answers for a holding", named_by_secretary)
     proved require kept_named_by_secretary
 
-    handed_over = Holding.all.filter(it => after.holder_of(it) != before.holder_of(it))
-    answers_end = handed_over.is_empty() or walks.all().keys().all(id => {
-      walk_rules.keeps_nothing_from(handed_over, after, id, calendar.today(tx.now))
+    answers_end = holders.all_changes(before.holders, (_, _, _) => {
+      walks.all()
+        .keys()
+        .all(id => walk_rules.inherits_nothing(before, after, id, calendar.today(tx.now)))
     })
 
     kept_answers_end =
       tx.keeps_rule("no answer or gate note outlasts a change of hands", answers_end)
     proved require kept_answers_end
 
-    others_stand = handed_over.is_empty()
-      or (walks.all_changes(before.walks, (_, previous, next) => {
-        next is not some(saved) or walk_rules.differs_only_on(handed_over, previous, saved)
-      })
-        and gate_notes.all_changes(before.gate_notes, (key, _, _) => {
-          Stretch.from_name(key.1) is some(stretch) and handed_over.has(stretch.holding)
-        }))
+    has_same_holders = holders.all_changes(before.holders, (_, _, _) => false)
+    others_stand = has_same_holders or walks.all_changes(before.walks, (_, previous, next) => {
+      next is not some(saved) or walk_rules.others_stand(before, after, previous, saved)
+    })
 
     kept_others_stand = tx.keeps_rule("a change of hands leaves other holdings alone", others_stand)
     proved require kept_others_stand
@@ -126,7 +124,7 @@ pub State is saved_state.Stored {
 
     approvals_stand = walks.all_changes(before.walks, (_, previous, next) => {
       next is not some(saved)
-        or walk_rules.kept_approvals_stand(before, previous, saved, tx.user_id, handed_over)
+        or walk_rules.kept_approvals_stand(before, after, previous, saved, tx.user_id)
     })
 
     kept_approvals_stand =
@@ -135,7 +133,7 @@ pub State is saved_state.Stored {
 
     answered_by_holder = walks.all_changes(before.walks, (_, previous, next) => {
       next is not some(saved)
-        or walk_rules.only_holder_answers(before, previous, saved, tx.user_id, handed_over)
+        or walk_rules.only_holder_answers(before, after, previous, saved, tx.user_id)
     })
 
     kept_answered_by_holder =
@@ -192,7 +190,7 @@ pub State is saved_state.Stored {
     noted_by_holder = gate_notes.all_changes(before.gate_notes, (key, _, note) => {
       Stretch.from_name(key.1) is some(stretch)
         and (before.is_holder(tx.user_id, stretch.holding)
-          or (note is none and handed_over.has(stretch.holding)))
+          or (note is none and walk_rules.changes_hands(before, after, stretch)))
         and (note is not some(written) or written.owner == tx.user_id)
     })
 
@@ -201,8 +199,11 @@ pub State is saved_state.Stored {
     proved require kept_noted_by_holder
 
     noted_with_answer = gate_notes.all_changes(before.gate_notes, (key, _, _) => {
+      (previous, next) = (before.walks.get(key.0), walks.get(key.0))
       Stretch.from_name(key.1) is some(stretch)
-        and walk_rules.is_answered_anew(before.walks.get(key.0), walks.get(key.0), stretch)
+        and (walk_rules.is_answered_anew(previous, next, stretch)
+          or (walk_rules.changes_hands(before, after, stretch)
+            and walk_rules.is_asked_anew(previous, next, stretch)))
     })
 
     kept_noted_with_answer =

@@ -95,17 +95,22 @@ test "no answer or gate note outlasts a change of hands" {
 }
 
 test "a change of hands leaves other holdings alone" {
-  (saved, touches_note) = (each(approved_walk(), rerouted_walk()), each(false, true))
+  saved = each(approved_walk(), rerouted_walk())
   stopped_by = refusal("sue", saved: saved, db => {
     hand_over(edit db)
-    if touches_note {
-      db.gate_notes.put(("1", "larch_ride"), note_by("sue"))
-    } else {
-      db.walks.put("1", saved.without_answers_on([:low_garth, :birkrigg]))
-    }
+    db.walks.put("1", saved.without_answers_on([:low_garth, :birkrigg]))
   })
 
   expect stopped_by == "a change of hands leaves other holdings alone"
+}
+
+test "a change of hands doesn't let the secretary write a gate note" {
+  stopped_by = refusal("sue", db => {
+    hand_over(edit db)
+    db.gate_notes.put(("1", each("beck_side", "larch_ride")), note_by("sue"))
+  })
+
+  expect stopped_by == "only a stretch's landholder writes its gate note"
 }
 
 test "only its leader plans a walk, and nobody erases one" {

@@ -103,6 +103,13 @@ fn Walk.crossing_for(self, ask: Ask) -> Crossing {
 
 // Records what a landholder has said. If that takes away a permission, the release goes with it.
 pub fn Walk.with_answer(self, answered: Crossing) -> Walk {
+  claim if @crossing(answered.ask.stretch) is some(earlier)
+      and earlier.ask == answered.ask
+      and earlier.revision < answered.revision {
+    walk_rules.is_answered_anew(self, result, answered.ask.stretch)
+      and every stretch: Stretch { walk_rules.request_moves_on(self, result, stretch) }
+  }
+
   crossings = @crossings.map(crossing => {
     if crossing.ask == answered.ask { answered } else { crossing }
   })
@@ -116,12 +123,18 @@ pub fn Walk.requests_on(self, land: [Holding]) -> List<Crossing> {
   (@crossings + @dropped).filter(crossing => crossing.is_on(land))
 }
 
+pub fn Walk.has_asked_for(self, land: [Holding]) -> Bool {
+  @crossings.any(it => it.is_on(land)) or @dropped.any(it => it.is_on(land))
+}
+
 pub fn Walk.has_answer_on(self, land: [Holding]) -> Bool {
   @requests_on(land).any(crossing => crossing.answer is not :waiting)
 }
 
 // Ends the answers for land that has changed hands. If the route crosses it, the release goes too.
 pub fn Walk.without_answers_on(self, land: [Holding]) -> Walk {
+  claim is_without_answers(self, result, land)
+
   is_reopened = @stage is :released and @crossings.any(crossing => crossing.is_on(land))
   Walk {
     ..self,
@@ -129,6 +142,30 @@ pub fn Walk.without_answers_on(self, land: [Holding]) -> Walk {
     dropped: @dropped.map(crossing => crossing.without_answer_on(land)),
     stage: if is_reopened { :asking } else { @stage },
     revision: @revision + 1,
+  }
+}
+
+// What `State.rules` needs to know of `without_answers_on`.
+pub spec fn is_without_answers(before: Walk, after: Walk, land: [Holding]) -> Bool {
+  (after.leader_id, after.title, after.plan) == (before.leader_id, before.title, before.plan)
+    and (after.stage == before.stage or after.stage == :asking)
+    and after.revision > before.revision
+    and are_without_answers(before.crossings, after.crossings, land)
+    and are_without_answers(before.dropped, after.dropped, land)
+    and every it in before.crossings + before.dropped {
+      if it.is_on(land) { walk_rules.is_asked_anew(before, after, it.ask.stretch) }
+    }
+    and every stretch: Stretch { walk_rules.request_moves_on(before, after, stretch) }
+    and walk_rules.asks_follow_plan(before, after)
+}
+
+spec fn are_without_answers(before: [Crossing], after: [Crossing], land: [Holding]) -> Bool {
+  before.size == after.size and every i in 0..before.size {
+    if before[i].is_on(land) {
+      after[i].ask == before[i].ask and after[i].answer == :waiting
+    } else {
+      after[i] == before[i]
+    }
   }
 }
 

@@ -1,7 +1,7 @@
 // How one change may alter one walk. `State.rules` holds every change to these, so they're written
-// from NOTES.md and not from the code in walk.stet. `before` is none for a new walk.
+// from NOTES.md and not from the code in walk.stet. `before` is none for a new walk. `db` is the
+// State before the change, and `new_db` the one after it.
 import time { Date }
-import ../share/holdings { Holding }
 import ../share/permission { Answer, Crossing, Terms, crossing_of }
 import ../share/terrain { Stretch }
 import ./state { State }
@@ -39,15 +39,15 @@ pub fn has_no_new_terms(before: Walk?, crossing: Crossing) -> Bool {
 // hands. That one whose terms are broken doesn't stand is part of the type Crossing.
 pub fn kept_approvals_stand(
   db: State,
+  new_db: State,
   before: Walk?,
   after: Walk,
   user_id: Str,
-  handed_over: [Holding],
 ) -> Bool {
   after.crossings.all(crossing => {
     keeps_its_approval(before, crossing)
       or db.is_holder(user_id, crossing.ask.stretch.holding)
-      or is_asked_afresh(crossing, handed_over)
+      or is_asked_afresh(db, new_db, crossing)
   })
 }
 
@@ -64,15 +64,15 @@ pub fn keeps_its_approval(before: Walk?, crossing: Crossing) -> Bool {
 // name.
 pub fn only_holder_answers(
   db: State,
+  new_db: State,
   before: Walk?,
   after: Walk,
   user_id: Str,
-  handed_over: [Holding],
 ) -> Bool {
   after.crossings.all(crossing => {
     is_left_alone(before, crossing)
       or db.is_holder(user_id, crossing.ask.stretch.holding)
-      or is_asked_afresh(crossing, handed_over)
+      or is_asked_afresh(db, new_db, crossing)
   })
 }
 
@@ -86,27 +86,38 @@ pub fn is_left_alone(before: Walk?, crossing: Crossing) -> Bool {
   crossing.answer is not :declined(_)
 }
 
-// Whether the walk is closed, or else has no answer or gate note on this land, even off its route.
-// So a walk that crosses there can't be released, by the type Walk.
-pub fn keeps_nothing_from(land: [Holding], db: State, id: Str, today: Date) -> Bool {
-  saved = db.walks.get(id) else return true
-  if is_closed(saved, today) { return true }
-  (saved.crossings + saved.dropped).all(it => {
-    not land.has(it.ask.stretch.holding)
-      or (it.answer is :waiting and not db.gate_notes.has((id, it.ask.stretch.name)))
-  })
+// Whether the stretch's holding has gone to someone else, or to nobody.
+pub fn changes_hands(db: State, new_db: State, stretch: Stretch) -> Bool {
+  db.holder_of(stretch.holding) != new_db.holder_of(stretch.holding)
 }
 
-// Whether each request that isn't for this land is just as it was, on the route and off it.
-pub fn differs_only_on(land: [Holding], before: Walk?, after: Walk) -> Bool {
+// Whether the walk is closed, or else has no answer or gate note on land that has changed hands,
+// even off its route. So a walk that crosses there can't be released, by the type Walk.
+pub fn inherits_nothing(db: State, new_db: State, id: Text, today: Date) -> Bool {
+  saved = new_db.walks.get(id) else return true
+  is_closed(saved, today)
+    or (saved.crossings.all(it => is_not_inherited(db, new_db, id, it))
+      and saved.dropped.all(it => is_not_inherited(db, new_db, id, it)))
+}
+
+fn is_not_inherited(db: State, new_db: State, id: Text, crossing: Crossing) -> Bool {
+  not changes_hands(db, new_db, crossing.ask.stretch)
+    or (crossing.answer is :waiting and not new_db.gate_notes.has((id, crossing.ask.stretch.name)))
+}
+
+// Whether each request for land that hasn't changed hands is just as it was, on the route and off
+// it.
+pub fn others_stand(db: State, new_db: State, before: Walk?, after: Walk) -> Bool {
   previous = before else return false
-  are_same_outside(land, previous.crossings, after.crossings)
-    and are_same_outside(land, previous.dropped, after.dropped)
+  are_same_elsewhere(db, new_db, previous.crossings, after.crossings)
+    and are_same_elsewhere(db, new_db, previous.dropped, after.dropped)
 }
 
-fn are_same_outside(land: [Holding], before: [Crossing], after: [Crossing]) -> Bool {
-  before.filter(it => not land.has(it.ask.stretch.holding))
-    == after.filter(it => not land.has(it.ask.stretch.holding))
+fn are_same_elsewhere(db: State, new_db: State, before: [Crossing], after: [Crossing]) -> Bool {
+  before.size == after.size and every i in 0..before.size {
+    before[i] == after[i]
+      or (before[i].ask == after[i].ask and changes_hands(db, new_db, before[i].ask.stretch))
+  }
 }
 
 pub fn only_leader_or_secretary_cancels(after: Walk, user_id: Str, is_secretary: Bool) -> Bool {
@@ -152,8 +163,16 @@ pub fn request_moves_on(before: Walk, after: Walk, stretch: Stretch) -> Bool {
 
 // A gate note isn't part of the request, so an old screen only notices a new note by this.
 pub fn is_answered_anew(before: Walk?, after: Walk?, stretch: Stretch) -> Bool {
-  earlier = latest_request(before else return false, stretch) else return false
-  later = latest_request(after else return false, stretch) else return false
+  earlier = before?.crossing(stretch) else return false
+  later = after?.crossing(stretch) else return false
+  later.revision > earlier.revision
+}
+
+// The same for a change of hands, which also reaches a request that has left the route.
+pub fn is_asked_anew(before: Walk?, after: Walk?, stretch: Stretch) -> Bool {
+  (some(previous), some(next)) = (before, after) else return false
+  earlier = latest_request(previous, stretch) else return false
+  later = latest_request(next, stretch) else return false
   later.revision > earlier.revision
 }
 
@@ -178,8 +197,8 @@ fn latest_request(saved: Walk, stretch: Stretch) -> Crossing? {
   }
 }
 
-fn is_asked_afresh(crossing: Crossing, handed_over: [Holding]) -> Bool {
-  crossing.answer is :waiting and handed_over.has(crossing.ask.stretch.holding)
+pub fn is_asked_afresh(db: State, new_db: State, crossing: Crossing) -> Bool {
+  crossing.answer is :waiting and changes_hands(db, new_db, crossing.ask.stretch)
 }
 
 fn is_untouched(before: Walk?, crossing: Crossing) -> Bool {
