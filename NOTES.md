@@ -1,7 +1,8 @@
 # Notes
 
 ## Open questions
-None.
+- **Should a detour offer a stretch that was refused, once its holding has changed hands?** A detour never adds a stretch that left the route declined, but a change of hands ends every refusal. Here the second rule wins, since the new landholder hasn't said no.
+- **Should a walk that no longer crosses a holding lose its release when that changes hands?** Here it stays cleared, since it rests on none of those answers. They still end, so the secretary's count includes it and its leader is mailed.
 
 ## Who may see and do what
 | Person | Sees | Does |
@@ -31,7 +32,7 @@ Someone who is two of these, such as a landholder who leads a walk, sees and doe
 15. A change of hands touches no other holding's answers, and no canceled or past walk.
 
 ## Other rules
-- Only someone whom a secretary invites gets an account, and the sign-in screen says so. Those who joined by themselves in the past keep theirs.
+- After the first secretary, only someone who is invited gets an account, and the sign-in screen says so. Those who joined by themselves in the past keep theirs.
 - Days and times are the club's, in Europe/London, wherever the reader is. Seconds count for nothing.
 - A route starts and ends at a trailhead, uses no stretch twice, and is over before midnight. On the two nights that the clocks change, it's over before 01:00 or starts from 02:00.
 - Permitted hours include both ends: a group may leave at 12:00 under a permission that runs until 12:00.
