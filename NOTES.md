@@ -1,15 +1,15 @@
 # Notes
 
 ## Open questions
-- **Should a detour offer a stretch that was refused, once its holding has changed hands?** A detour never adds a stretch that left the route declined, but a change of hands ends every refusal. Here the second rule wins, since the new landholder hasn't said no.
-- **Should a walk that no longer crosses a holding lose its release when that changes hands?** Here it stays cleared, since it rests on none of those answers. They still end, so the secretary's count includes it and its leader is mailed.
+- **Should mail be limited when a leader keeps moving a walk in and out of standing terms?** Each move out lapses the approval and mails the landholder, and each move back can mail the secretaries. Nobody has to answer in between, and changes of time aren't counted, so nothing limits this.
+- **Should standing terms apply to an older request that may have been answered by hand?** Older releases didn't record an answer that had ended. Here a request of theirs that's waiting, and has changed at least twice, counts as answered by hand, so its landholder still has to answer it.
 
 ## Who may see and do what
 | Person | Sees | Does |
 |-|-|-|
 | A visitor | Nothing but the sign-in form | Signs in, or sets a password by a mailed link |
-| A member | The map, and the walks that they lead | Plans, changes and cancels their own walks |
-| A landholder, who is a member that the secretary has named for a holding | For each stretch of their land: who leads, the day, the group's times and size there, their own answer, and whether the walk is going ahead | Approves or declines that stretch, and may change their answer |
+| A member | The map, every stretch's closures and standing hours and party, and the walks that they lead | Plans, changes and cancels their own walks |
+| A landholder, who is a member that the secretary has named for a holding | For each stretch of their land: who leads, the day, the group's times and size there, their own answer, and whether the walk is going ahead | Approves or declines that stretch, and may change their answer. Sets its standing terms, and closes it |
 | The walks secretary | Every walk, but no gate notes | Releases a walk, takes a release back, cancels a walk, names landholders and manages accounts |
 
 Someone who is two of these, such as a landholder who leads a walk, sees and does what each may.
@@ -17,12 +17,12 @@ Someone who is two of these, such as a landholder who leads a walk, sees and doe
 ## Rules that always hold
 1. A walk is never cleared while any stretch lacks permission.
 2. A permission counts only if it's for the walk's day, the group is on and off the stretch within its hours, and the party is no larger than it allows.
-3. Only a stretch's landholder can give permission for it.
+3. Only a stretch's landholder can give permission for it, by hand or by standing terms.
 4. A landholder is asked about the times and the party that the plan really has.
-5. A change of plan reopens exactly those approvals whose terms it breaks. The others stand.
+5. A change of plan reopens exactly those approvals whose terms it breaks, unless standing terms approve the stretch again at once. The others stand.
 6. Only the secretary releases a walk, and any change to its plan reopens the release.
 7. An answer to an outdated request is refused, and so is the release of a walk that has changed since the secretary saw it.
-8. Landholders see only their own stretches.
+8. Of a walk, landholders see only their own stretches.
 9. A gate note reaches the leader only while the walk is released, and reaches nobody else but its writer.
 10. Only its leader changes a walk's plan.
 11. A walk that's canceled, or whose day is over, never changes again.
@@ -30,6 +30,10 @@ Someone who is two of these, such as a landholder who leads a walk, sees and doe
 13. No mail has a gate note in it.
 14. When a holding changes hands, no walk stays cleared on its former landholder's permission.
 15. A change of hands touches no other holding's answers, and no canceled or past walk.
+16. No walk is ever cleared over a stretch on a day when it's closed.
+17. Standing terms approve only within the hours and party that the present landholder set, and never overrule their answer by hand.
+18. A standing gate note reaches nobody but its writer, and the leader of a released walk that those terms approved.
+19. Only a stretch's landholder sets its standing terms, closes it or lifts a closure.
 
 ## Other rules
 - After the first secretary, only someone who is invited gets an account, and the sign-in screen says so. Those who joined by themselves in the past keep theirs.
@@ -40,14 +44,14 @@ Someone who is two of these, such as a landholder who leads a walk, sees and doe
 - Any change of plan reopens the release, even a ten-minute late start that breaks no approval.
 - A secretary may release a walk that they lead.
 - Renaming a walk isn't a change to its plan, and doesn't outdate what the secretary saw.
-- An approval that has lapsed doesn't come back if the leader changes the plan back. Nor does one for a stretch that left the route and returned. The landholder is asked again.
+- An approval by hand that has lapsed doesn't come back if the leader changes the plan back. Nor does one for a stretch that left the route and returned. The landholder is asked again.
 - Terms that don't fit the request are an offer, and not a permission. An offer becomes an approval when the leader changes the plan to fit it, and ends if the day changes.
 - A refusal on the route ends when what's asked of that stretch changes, even by a minute. The leader sees its reason at once.
 - On a walk's screen, a waiting or lapsed stretch whose landholder's account is disabled says so, and what the secretary can do. The answers that they've already given stand.
-- A detour never adds a stretch that's declined on the saved route, or that was declined when it left the route, if the plan is for that same day. The leader can still add it by hand, which asks afresh. That ends the refusal, and so does a change of hands.
+- A detour never adds a stretch that's declined on the saved route, or that was declined when it left the route, if the plan is for that same day. The leader can still add it by hand, which asks afresh. That ends the refusal. So does a change of hands, after which a detour may offer the stretch again.
 - If a landholder takes back a permission, the release is reopened. New terms that still fit leave it in place.
-- When a holding goes to someone else or to nobody, every answer for its stretches ends with its gate note, on each walk that isn't canceled or past. Those on the route are waiting again, and the release is reopened. Giving it back restores nothing, and naming the same person again changes nothing. Deleting an invitation gives that person's holdings to nobody.
-- An answer for a stretch that has left the route ends too. That walk counts as losing an answer, but keeps its release.
+- When a holding goes to someone else or to nobody, every answer for its stretches ends with its gate note, on each walk that isn't canceled or past. Those on the route are waiting again, and the release is reopened. Its standing terms and closures end too, and no stretch of it counts as answered by hand any more. Giving it back restores nothing, and naming the same person again changes nothing. Deleting an invitation gives that person's holdings to nobody.
+- An answer for a stretch that has left the route ends too. That walk counts as losing an answer and its leader is mailed, but if it no longer crosses the holding, it stays cleared.
 - Before a change of hands is saved, the secretary is told how many walks would lose an answer, if any, and can back out. It's refused if that number has changed since.
 - Answers that outlived a change of hands under an older release stay until the next one. The present landholder can change them, but can't read their gate notes, which reach the leader until they write another or decline.
 - A new walk can't start in the past, and a leader can have up to 20 walks ahead. On its own day, a walk can still be changed after its start has passed.
@@ -62,3 +66,21 @@ Someone who is two of these, such as a landholder who leads a walk, sees and doe
 - Mail goes to a landholder when a request opens, when they're named or enabled again while one is waiting, and when a group that they permitted stops coming; to the secretaries when a walk is ready, or one of them takes a release back; and to a leader when someone else clears, blocks or cancels their walk, or it stops being cleared. No mail has a route in it, and nobody is mailed about their own act.
 - A change of hands sends its new landholder one mail if any request is waiting, and a leader one for each walk that loses an answer.
 - A leader is also mailed when a landholder changes the hours, the largest party or the gate note, and the walk stays cleared. Saving the same again sends nothing, and nor does a change to the white space around a note.
+
+## Standing terms
+- A stretch has one set at most: hours, a largest party and a gate note, within an approval's limits.
+- Whenever a stretch on an open walk's route would be waiting or lapsed, and its standing terms cover the group, it's approved at once on those terms, for that day, with that note. That includes the requests that are there when the terms are saved.
+- They never apply to a walk's stretch that its landholder has answered by hand, even if that answer has since lapsed, ended or left the route.
+- Such an approval is marked "By standing terms", and its landholder can still answer by hand. It needs a release like any other.
+- Changing or removing the terms leaves an approval as it was given, except that a new gate note replaces its note on open walks. A cleared walk's leader is then mailed. Emptying the note counts as a new one, but setting fresh terms with no note doesn't.
+- No request is mailed for such an approval. Its landholder gets one mail each time that the walk is released, and the usual one if the group stops coming.
+- Disabling a landholder removes their standing terms, and enabling them doesn't bring those back. Their closures stay, and so do the approvals already given.
+
+## Closures
+- A closure has a first and a last day, both included, and a reason of up to 300 characters, which may be blank. Its last day can't be past, or before its first. A stretch can have 20 that aren't over. They may overlap, and each can be lifted.
+- Saving one makes the stretch "Closed" on every open walk that crosses it on those days, whatever its answer was. Its gate note goes, the release is reopened, and the walk needs a change. Where closures overlap, the reason is that of the one saved last.
+- The leader gets one mail for each such walk, even if it was closed already. Lifting a closure sends them none.
+- Before a closure is saved, the landholder is told how many walks that is, if any, and can back out. It's refused if that number has changed since.
+- A closed request can't be answered. A new walk or a change of plan that would have a stretch on a closed day is refused, naming each such stretch. Renaming and canceling still work.
+- Once no closure covers a request, it's waiting again, and standing terms apply. Its earlier answer doesn't return.
+- The planner's map marks what's closed on the chosen day. Before a plan or a late start is saved, its leader sees which stretches are closed, and which would be approved at once. Those don't count as lapsing. A closed stretch on the route is offered a detour, and no detour adds one.
