@@ -35,10 +35,23 @@ pub type Answer =
 
 // One stretch of a walk. `revision` goes up whenever the ask, the answer or the landholder changes,
 // and only then, so it tells a landholder nothing about the rest of the walk.
-pub data Crossing { ask: Ask, answer: Answer = :waiting, revision: Int = 1 }
+// `by_hand` is none until it's first changed, and in what older releases saved. See `is_by_hand`.
+pub data Crossing { ask: Ask, answer: Answer = :waiting, revision: Int = 1, by_hand: Bool? = none }
   where @answer is not :approved(terms) or terms.covers(@ask)
 
 pub fn Crossing.is_permitted(self) -> Bool { @answer is :approved(_) }
+
+// Whether its landholder has answered it by hand, even if that answer has since lapsed or ended.
+// Older releases didn't record this. An answer and its ending took a revision each, so a request of
+// theirs that has changed twice may have had one.
+pub fn Crossing.is_by_hand(self) -> Bool {
+  @by_hand else (@answer is not :waiting or @revision > 2)
+}
+
+// What a crossing becomes when its landholder gives this answer.
+pub fn Crossing.answered(self, answer: Answer) -> Crossing {
+  Crossing { ask: @ask, answer, revision: @revision + 1, by_hand: true }
+}
 
 // Whether it's the landholder's turn.
 pub fn Crossing.is_open(self) -> Bool { @answer is :waiting | :lapsed(_) }
@@ -47,7 +60,11 @@ pub fn Crossing.is_on(self, land: [Holding]) -> Bool { land.has(@ask.stretch.hol
 
 // What a crossing becomes when this land changes hands.
 pub fn Crossing.without_answer_on(self, land: [Holding]) -> Crossing {
-  if @is_on(land) { Crossing { ask: @ask, revision: @revision + 1 } } else { self }
+  if @is_on(land) {
+    Crossing { ask: @ask, revision: @revision + 1, by_hand: false }
+  } else {
+    self
+  }
 }
 
 // The answer that these terms amount to.
@@ -57,7 +74,7 @@ pub fn Terms.answer_to(self, ask: Ask) -> Answer {
 
 // What a crossing becomes when the plan now asks this of its stretch.
 pub fn Crossing.with_ask(self, ask: Ask) -> Crossing {
-  claim result.ask == ask
+  claim result.ask == ask and result.is_by_hand() == @is_by_hand()
 
   // An approval stands just if its terms are kept.
   claim if @answer is :approved(terms) {
@@ -85,7 +102,7 @@ pub fn Crossing.with_ask(self, ask: Ask) -> Crossing {
     :waiting | :offered(_) | :declined(_) => :waiting
   }
 
-  Crossing { ask, answer, revision: @revision + 1 }
+  Crossing { ask, answer, revision: @revision + 1, by_hand: @is_by_hand() }
 }
 
 pub fn crossing_of(crossings: [Crossing], stretch: Stretch) -> Crossing? {

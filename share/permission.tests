@@ -45,6 +45,22 @@ test "a refusal stands until something else is asked" {
   expect answer_after(:declined("Felling"), asked, ask_at(610, 640, day: 20)) == :waiting
 }
 
+test "an answer by hand is remembered when it ends, until the land changes hands" {
+  unanswered = Crossing { ask: ask_at(610, 640) }
+  expect not unanswered.with_ask(ask_at(611, 641)).with_ask(ask_at(612, 642)).is_by_hand()
+  given: Answer = each(:declined(""), :approved(ten_to_noon()))
+  ended = unanswered.answered(given).with_ask(ask_at(610, 640, day: 20))
+  expect ended.is_open() and ended.is_by_hand()
+  expect not ended.without_answer_on([:birkrigg]).is_by_hand()
+}
+
+test "a request that an older release saved counts as answered by hand if it may have been" {
+  ask = ask_at(610, 640)
+  expect [1, 2, 3].map(revision => Crossing { ask, revision }.is_by_hand()) == [false, false, true]
+  answer: Answer = each(:approved(ten_to_noon()), :lapsed(ten_to_noon()), :declined(""))
+  expect Crossing { ask, answer, revision: 2 }.is_by_hand()
+}
+
 test "the effect of a change on a stretch" {
   (terms, early, fitting) = (ten_to_noon(), ask_at(540, 570), ask_at(610, 640))
   approved = [Crossing { ask: fitting, answer: :approved(terms) }]

@@ -180,13 +180,12 @@ fn record(
       and saved_crossing(db, current)?.revision == current.crossing.revision + 1
   }
 
-  answered = Crossing { ask: current.crossing.ask, answer, revision: current.crossing.revision + 1 }
   saved = db.walks.get(current.walk_id) else panic("the request came from this walk")
   news.save_walk(
     edit db,
     edit tx,
     current.walk_id,
-    saved.with_answer(answered),
+    saved.with_answer(current.crossing.answered(answer)),
     has_new_note: has_new_note,
   )
 }

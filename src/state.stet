@@ -179,6 +179,14 @@ pub State is saved_state.Stored {
       tx.keeps_rule("a request that changes gets a new revision", requests_move_on)
     proved require kept_requests_move_on
 
+    hand_remembered = walks.all_changes(before.walks, (_, previous, next) => {
+      next is not some(saved)
+        or walk_rules.hand_answers_are_remembered(before, after, previous, saved, tx.user_id)
+    })
+
+    kept_hand_remembered = tx.keeps_rule("an answer by hand is remembered", hand_remembered)
+    proved require kept_hand_remembered
+
     closed_stay_closed = walks.all_old_rows(before.walks, saved => {
       not walk_rules.is_closed(saved, calendar.today(tx.now))
     })

@@ -218,6 +218,22 @@ test "a request that changes gets a new revision" {
   expect turning("lea", diverted, restored) == rule
 }
 
+test "an answer by hand is remembered" {
+  rule = "an answer by hand is remembered"
+  var restored = rerouted_walk().with_plan(larch_round())
+  expect turning("lea", rerouted_walk(), restored) is none
+  restored.crossings[0].by_hand = false
+  expect turning("lea", rerouted_walk(), restored) == rule
+
+  var forgotten = rerouted_walk().with_stage(:asking)
+  forgotten.dropped[0] = forgotten.dropped[0].without_answer_on([:low_garth])
+  expect turning(each("lea", "gil", "sue"), rerouted_walk(), forgotten) == rule
+
+  var invented = new_walk().with_plan(smaller())
+  invented.crossings[0].by_hand = true
+  expect turning("lea", new_walk(), invented) == rule
+}
+
 test "a walk that's canceled or over never changes" {
   rule = "a walk that's canceled or over never changes"
   canceled = new_walk().with_stage(:canceled)

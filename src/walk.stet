@@ -98,7 +98,8 @@ pub fn Walk.with_plan(self, plan: Plan) -> Walk {
 // first request could pass for an answer to this one.
 fn Walk.crossing_for(self, ask: Ask) -> Crossing {
   if @crossing(ask.stretch) is some(current) { return current.with_ask(ask) }
-  Crossing { ask, revision: (crossing_of(@dropped, ask.stretch)?.revision else 0) + 1 }
+  last = crossing_of(@dropped, ask.stretch) else return Crossing { ask }
+  Crossing { ask, revision: last.revision + 1, by_hand: last.is_by_hand() }
 }
 
 // Records what a landholder has said. If that takes away a permission, the release goes with it.

@@ -86,6 +86,28 @@ pub fn is_left_alone(before: Walk?, crossing: Crossing) -> Bool {
   crossing.answer is not :declined(_)
 }
 
+// Only a change of hands makes the club forget that a stretch was answered by hand, even off the
+// route. Only its landholder can make it count as answered.
+pub fn hand_answers_are_remembered(
+  db: State,
+  new_db: State,
+  before: Walk?,
+  after: Walk,
+  user_id: Str,
+) -> Bool {
+  Stretch.all.all(stretch => {
+    match (was_answered(before, stretch), was_answered(after, stretch)) {
+      (true, false) => changes_hands(db, new_db, stretch)
+      (false, true) => db.is_holder(user_id, stretch.holding)
+      else => true
+    }
+  })
+}
+
+pub fn was_answered(saved: Walk?, stretch: Stretch) -> Bool {
+  saved is some(found) and latest_request(found, stretch)?.is_by_hand() == true
+}
+
 // Whether the stretch's holding has gone to someone else, or to nobody.
 pub fn changes_hands(db: State, new_db: State, stretch: Stretch) -> Bool {
   db.holder_of(stretch.holding) != new_db.holder_of(stretch.holding)
