@@ -61,6 +61,15 @@ pub spec fn holds(db: State, user: User, stretch: Stretch) -> Bool {
   db.holders.row(stretch.holding.name) == user.id
 }
 
+// For posting on a stretch. Anyone can see that it exists, so there's nothing to hide.
+pub fn check_holds(db: State, user: User, stretch: Stretch) {
+  claim succeeds == holds(db, user, stretch)
+
+  if not db.is_holder(user.id, stretch.holding) {
+    fail calls.forbidden("You don't answer for {stretch.title}.")
+  }
+}
+
 pub fn held_stretch(db: State, user: User, id: Str, stretch: Stretch, today: Date) -> HeldStretch {
   claim if succeeds {
     result.crossing.ask.stretch == stretch and holds(db, user, stretch)
@@ -111,6 +120,13 @@ pub fn own_gate_note(db: State, user: User, id: Str, stretch: Stretch) -> Text? 
 
   stored = try db.gate_notes.get((id, stretch.name))
   Text(try stored.read(private_rows.read_as(user.id)))
+}
+
+pub fn own_standing_note(db: State, user: User, stretch: Stretch) -> Text? {
+  claim if result is not none { db.standing.row(stretch.name)?.note.owner == user.id }
+
+  stored = try db.standing.get(stretch.name)
+  Text(try stored.note.read(private_rows.read_as(user.id)))
 }
 
 // Whether it has a note from an earlier landholder, which the user can't read. Only an older

@@ -6,6 +6,7 @@ import ../share/holdings { Holding }
 import ../share/terrain { Stretch }
 import ./calendar
 import ./news
+import ./standing
 import ./state { State }
 import ./walk { Walk }
 import ./walk_rules
@@ -56,7 +57,8 @@ export mutation assign(
   holder_id
 }
 
-// Leaves this land with nobody, and ends all that was said of it on the walks that are still open.
+// Leaves this land with nobody, and ends all that was posted on it, or said of it on the walks that
+// are still open.
 pub fn vacate(edit db: State, edit tx: Tx, land: [Holding], accepted: Int) {
   spec day = calendar.today(old tx.now)
   claim if succeeds {
@@ -96,6 +98,7 @@ pub fn vacate(edit db: State, edit tx: Tx, land: [Holding], accepted: Int) {
     db.holders.remove(holding.name)
   }
 
+  standing.remove_all_on(edit db, land)
   ids = db.walks.all().keys()
   for done, id in ids {
     invariant every other: Text {

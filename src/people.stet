@@ -15,6 +15,7 @@ import ./holders
 import ./news
 import ./roles
 import ./roles { Role }
+import ./standing
 import ./state { database, State }
 
 // If the role went to whoever joined first, a stranger could take over a new server. If no
@@ -83,7 +84,8 @@ export mutation set_role(staff: Staff, edit _db: State, edit tx: Tx, id: Text, r
   members.set_role(edit tx, id, role.rank(), members.as_staff(staff), database)
 }
 
-// For someone who has left. They're signed out and can't sign in, and their rows stay.
+// For someone who has left. They're signed out and can't sign in, and their rows stay, apart from
+// standing terms, which would go on speaking for them.
 export mutation set_disabled(
   staff: Staff,
   edit db: State,
@@ -91,14 +93,15 @@ export mutation set_disabled(
   id: Text,
   is_disabled: Bool,
 ) {
+  held = Holding.all.filter(holding => db.is_holder(id, holding))
   if is_disabled {
     members.disable(edit tx, id, members.as_staff(staff), database)
+    standing.remove_all_on(edit db, held)
   } else {
     was_disabled = tx.members.get(id)?.disabled == true
     members.enable(edit tx, id, members.as_staff(staff), database)
 
     // They've had no mail while they were disabled.
-    held = Holding.all.filter(holding => db.is_holder(id, holding))
     if was_disabled { news.announce_waiting(db, edit tx, id, held) }
   }
 }

@@ -98,11 +98,7 @@ export mutation approve(
   }
 
   current = answerable(db, user, seen, tx.now)
-  (from, until) = (minute_of(approval.from), minute_of(approval.until))
-  if until <= from {
-    fail calls.invalid("The hours have to end after they begin.", field: "until")
-  }
-
+  (from, until) = checked_hours(approval)
   ask = current.crossing.ask
   terms = Terms { date: ask.date, from, until, max_party: approval.max_party }
   own_note = access.own_gate_note(db, user, current.walk_id, ask.stretch) else ""
@@ -111,6 +107,16 @@ export mutation approve(
   is_unseen = access.has_others_gate_note(db, user, current.walk_id, ask.stretch)
   if is_unseen and approval.gate_note.is_blank() { return }
   db.gate_notes.put((current.walk_id, ask.stretch.name), Private(user.id, approval.gate_note))
+}
+
+// Returns them as minutes since midnight.
+pub fn checked_hours(approval: Approval) -> (Int, Int) {
+  (from, until) = (minute_of(approval.from), minute_of(approval.until))
+  if until <= from {
+    fail calls.invalid("The hours have to end after they begin.", field: "until")
+  }
+
+  (from, until)
 }
 
 export mutation decline(

@@ -8,8 +8,10 @@ import ./holders
 import ./news_mail
 import ./people
 import ./planning
+import ./postings
 import ./requests
 import ./reset
+import ./standing
 import ./state { database }
 import ./walks
 
@@ -26,8 +28,10 @@ pub fn add(edit router: backend.Router) {
   holders.add_routes(edit router)
   people.add_routes(edit router)
   planning.add_routes(edit router)
+  postings.add_routes(edit router)
   requests.add_routes(edit router)
   reset.add_routes(edit router)
+  standing.add_routes(edit router)
   walks.add_routes(edit router)
   backend.add_sign_out(edit router, database)
   router.background(() => account_mail.send_codes(database))

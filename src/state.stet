@@ -6,6 +6,7 @@ import server/private_rows { Private }
 import server/saved_state
 import server/store
 import ../share/holdings { Holding }
+import ../share/posting { Posting, StandingTerms }
 import ../share/terrain { Stretch }
 import ./calendar
 import ./roles
@@ -22,6 +23,9 @@ pub type GateNote = Text where it.char_count() <= 500, "Keep the note to 500 cha
 // How many times a leader has asked for new land, on the last day that they did.
 pub data Tally { day: Date, count: Int }
 
+// The note's owner is the landholder who set the terms.
+pub data Standing { terms: StandingTerms, note: Private<GateNote> }
+
 pub type State {
   // By user id. Show these to others, and not email addresses.
   pub names: store.Table<Text, UserName> = store.Table(),
@@ -30,7 +34,8 @@ pub type State {
   pub walks: store.Table<Text, Walk, store.InMemory, WalkIndexes> = store.Table(),  // by id
   // By the walk's id and the stretch's name. A note's owner is the landholder who wrote it.
   pub gate_notes: store.Table<(Text, Text), Private<GateNote>> = store.Table(),
-  pub tallies: store.Table<Text, Tally> = store.Table(),  // by the leader's id
+  pub tallies: store.Table<Text, Tally> = store.Table(),      // by the leader's id
+  pub standing: store.Table<Text, Standing> = store.Table(),  // by the stretch's name
 }
 
 pub State is store.Tables
@@ -67,7 +72,7 @@ pub State is saved_state.Stored {
   // This runs after every change, whichever mutation, job or sign-up made it. If a rule is broken,
   // nothing is saved.
   fn rules(before: State, after: State, edit tx: saved_state.Tx) {
-    State { names, holders, walks, gate_notes, tallies } = after
+    State { names, holders, walks, gate_notes, tallies, standing } = after
     is_secretary = roles.is_secretary(tx.role)
 
     only_own_name = names.all_changes(before.names, (member_id, _, _) => member_id == tx.user_id)
@@ -222,6 +227,25 @@ pub State is saved_state.Stored {
       tallies.all_changes(before.tallies, (leader_id, _, _) => leader_id == tx.user_id)
     kept_only_own_tally = tx.keeps_rule("nobody uses up another leader's asks", only_own_tally)
     proved require kept_only_own_tally
+
+    set_by_holder = standing.all_changes(before.standing, (name, _, row) => {
+      Stretch.from_name(name) is some(stretch) and match row {
+        some(set) => before.is_holder(tx.user_id, stretch.holding) and set.note.owner == tx.user_id
+        none => before.is_holder(tx.user_id, stretch.holding) or is_secretary
+      }
+    })
+
+    kept_set_by_holder =
+      tx.keeps_rule("only a stretch's landholder sets its standing terms", set_by_holder)
+    proved require kept_set_by_holder
+
+    postings_end = Stretch.all.all(stretch => {
+      not walk_rules.changes_hands(before, after, stretch) or not standing.has(stretch.name)
+    })
+
+    kept_postings_end =
+      tx.keeps_rule("nothing that's posted outlasts a change of hands", postings_end)
+    proved require kept_postings_end
   }
 }
 
@@ -230,3 +254,9 @@ pub fn State.holder_of(self, holding: Holding) -> Text? { @holders.get(holding.n
 pub fn State.is_holder(self, user_id: Str, holding: Holding) -> Bool {
   @holder_of(holding) is some(holder_id) and holder_id == user_id
 }
+
+pub fn State.posting(self, stretch: Stretch) -> Posting {
+  Posting { stretch, terms: @standing.get(stretch.name)?.terms }
+}
+
+pub fn State.postings(self) -> List<Posting> { Stretch.all.map(stretch => @posting(stretch)) }

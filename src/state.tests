@@ -17,6 +17,7 @@ fn refusal(
   before.holders.put("low_garth", "gil")
   before.walks.put("1", saved)
   before.gate_notes.put(("1", "garth_meadows"), note_by("gil"))
+  before.standing.put("beck_side", terms_by("gil"))
   role = if user_id == "sue" { Role.secretary } else { Role.member }
   var after = copy before, tx = saved_state.fake_tx(user_id, march(day).start_of_day(), role.rank())
   make_edit(edit after)
@@ -43,6 +44,10 @@ fn all_day() -> Terms {
 
 fn note_by(writer: Str) -> Private<GateNote> { Private<GateNote>.new(writer, "Lift the latch.") }
 
+fn terms_by(writer: Str) -> Standing {
+  Standing { terms: StandingTerms { from: 480, until: 720, max_party: 15 }, note: note_by(writer) }
+}
+
 test "only the secretary sets someone else's name" {
   expect refusal(each("ann", "sue"), db => db.names.put("ann", "Ann")) is none
   expect refusal("bo", db => db.names.put("ann", "Ann"))
@@ -61,6 +66,7 @@ fn hand_over(edit db: State) {
   db.holders.put("low_garth", "ann")
   db.walks.put("1", (db.walks.get("1") else never).without_answers_on([:low_garth]))
   db.gate_notes.remove(("1", "garth_meadows"))
+  db.standing.remove("beck_side")
 }
 
 // Each of the larch round's stretches was approved, and has left the route.
@@ -80,7 +86,12 @@ test "no answer or gate note outlasts a change of hands" {
 
   expect refusal("sue", saved: saved, db => hand_over(edit db)) is none
   expect refusal("sue", saved: saved, db => db.holders.remove("low_garth")) == rule
-  expect refusal("sue", saved: saved, day: 14, db => db.holders.remove("low_garth")) is none
+  once_past = refusal("sue", saved: saved, day: 14, db => {
+    db.holders.remove("low_garth")
+    db.standing.remove("beck_side")
+  })
+
+  expect once_past is none
   keeps_note = each(false, true)
   stopped_by = refusal("sue", saved: saved, db => {
     hand_over(edit db)
@@ -272,4 +283,24 @@ test "nobody uses up another leader's asks" {
   expect refusal("lea", db => db.tallies.put("lea", tally)) is none
   expect refusal(each("gil", "sue"), db => db.tallies.put("lea", tally))
     == "nobody uses up another leader's asks"
+}
+
+test "only a stretch's landholder sets its standing terms" {
+  rule = "only a stretch's landholder sets its standing terms"
+  expect refusal("gil", db => db.standing.put("coffin_road", terms_by("gil"))) is none
+  expect refusal(each("gil", "sue"), db => db.standing.remove("beck_side")) is none
+  expect refusal("gil", db => db.standing.put("larch_ride", terms_by("gil"))) == rule
+  expect refusal("gil", db => db.standing.put("coffin_road", terms_by("lea"))) == rule
+  other = each("lea", "sue")
+  expect refusal(other, db => db.standing.put("coffin_road", terms_by(other))) == rule
+  expect refusal("lea", db => db.standing.remove("beck_side")) == rule
+}
+
+test "nothing that's posted outlasts a change of hands" {
+  stopped_by = refusal("sue", db => {
+    hand_over(edit db)
+    db.standing.put("beck_side", terms_by("gil"))
+  })
+
+  expect stopped_by == "nothing that's posted outlasts a change of hands"
 }
