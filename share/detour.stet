@@ -1,6 +1,6 @@
 // Finds a way around one stretch of a route.
 import time { Date }
-import ./permission { Crossing }
+import ./permission { Situation }
 import ./plan { Leg, Route }
 import ./terrain { Pace, Place, Stretch }
 
@@ -9,8 +9,8 @@ pub data Detour { route: Route, via: List<Stretch>, extra_minutes: Int }
 
 // The stretches that a detour mustn't add to a walk on this day. A refusal that has left the route
 // only speaks for the day that was asked about.
-pub fn closed_on(date: Date, crossings: [Crossing], dropped: [Crossing]) -> List<Stretch> {
-  heeded = crossings + dropped.filter(it => it.ask.date == date)
+pub fn closed_on(date: Date, situation: Situation) -> List<Stretch> {
+  heeded = situation.crossings + situation.dropped.filter(it => it.ask.date == date)
   heeded.filter(it => it.answer is :declined(_)).map(it => it.ask.stretch)
 }
 

@@ -109,6 +109,18 @@ pub fn crossing_of(crossings: [Crossing], stretch: Stretch) -> Crossing? {
   crossings.first_where(crossing => crossing.ask.stretch == stretch)
 }
 
+// All that decides what a plan's asks come to: a walk's requests on its route, and those that have
+// left it. A new walk has neither.
+pub data Situation { crossings: List<Crossing> = [], dropped: List<Crossing> = [] }
+
+// A stretch that returns to the route goes on from its last revision. Otherwise an answer to its
+// first request could pass for an answer to this one.
+pub fn Situation.crossing_for(self, ask: Ask) -> Crossing {
+  if crossing_of(@crossings, ask.stretch) is some(current) { return current.with_ask(ask) }
+  last = crossing_of(@dropped, ask.stretch) else return Crossing { ask }
+  Crossing { ask, revision: last.revision + 1, by_hand: last.is_by_hand() }
+}
+
 // What a change of plan does to one stretch of the new route.
 pub type Effect =
   | stands      // Its approval still holds.
@@ -117,9 +129,9 @@ pub type Effect =
   | asked       // Its landholder has yet to answer.
   | unresolved  // It's still declined, or still doesn't fit an offer.
 
-pub fn effect_on(crossings: [Crossing], ask: Ask) -> Effect {
-  before = crossing_of(crossings, ask.stretch) else return :asked
-  after = before.with_ask(ask)
+pub fn Situation.effect_on(self, ask: Ask) -> Effect {
+  before = crossing_of(@crossings, ask.stretch) else return :asked
+  after = @crossing_for(ask)
   match (before.is_permitted(), after.is_permitted()) {
     (true, true) => :stands
     (true, false) => :lapses
@@ -129,12 +141,12 @@ pub fn effect_on(crossings: [Crossing], ask: Ask) -> Effect {
 }
 
 // The stretches whose approvals would be reopened by a plan with these asks.
-pub fn lapsing(crossings: [Crossing], asks: [Ask]) -> List<Stretch> {
+pub fn Situation.lapsing(self, asks: [Ask]) -> List<Stretch> {
   claim every stretch: Stretch {
-    result.has(stretch) == breaks_terms(crossings, asks, stretch)
+    result.has(stretch) == breaks_terms(@crossings, asks, stretch)
   }
 
-  asks.filter(ask => effect_on(crossings, ask) is :lapses).map(ask => ask.stretch)
+  asks.filter(ask => @effect_on(ask) is :lapses).map(ask => ask.stretch)
 }
 
 // Whether the stretch has an approval, and these asks are outside its terms.
@@ -171,7 +183,7 @@ pub fn room_to_be_late(crossings: [Crossing]) -> Int? {
 // server refuses the change if it would now cost anything else.
 pub data Cost { lapsing: List<Stretch>, reopens_release: Bool }
 
-pub fn Cost.new(current: Plan, crossings: [Crossing], is_released: Bool, wanted: Plan) -> Cost {
+pub fn Cost.new(current: Plan, situation: Situation, is_released: Bool, wanted: Plan) -> Cost {
   if wanted == current { return Cost { lapsing: [], reopens_release: false } }
-  Cost { lapsing: lapsing(crossings, wanted.asks()), reopens_release: is_released }
+  Cost { lapsing: situation.lapsing(wanted.asks()), reopens_release: is_released }
 }

@@ -63,10 +63,10 @@ test "a request that an older release saved counts as answered by hand if it may
 
 test "the effect of a change on a stretch" {
   (terms, early, fitting) = (ten_to_noon(), ask_at(540, 570), ask_at(610, 640))
-  approved = [Crossing { ask: fitting, answer: :approved(terms) }]
-  offered = [Crossing { ask: early, answer: :offered(terms) }]
-  expect effect_on(approved, fitting) is :stands and effect_on(approved, early) is :lapses
-  expect effect_on(offered, fitting) is :gained and effect_on(offered, early) is :unresolved
-  expect effect_on([], fitting) is :asked
-  expect lapsing(approved, [early]) == [:larch_ride] and lapsing(offered, [early]).is_empty()
+  approved = Situation { crossings: [Crossing { ask: fitting, answer: :approved(terms) }] }
+  offered = Situation { crossings: [Crossing { ask: early, answer: :offered(terms) }] }
+  expect approved.effect_on(fitting) is :stands and approved.effect_on(early) is :lapses
+  expect offered.effect_on(fitting) is :gained and offered.effect_on(early) is :unresolved
+  expect Situation {}.effect_on(fitting) is :asked
+  expect approved.lapsing([early]) == [:larch_ride] and offered.lapsing([early]).is_empty()
 }

@@ -136,7 +136,7 @@ fn replanned(saved: Walk, wanted: Proposal, accepted: Cost) -> Walk {
   }
 
   check_walkable(wanted.plan)
-  if Cost(saved.plan, saved.crossings, saved.stage is :released, wanted.plan) != accepted {
+  if Cost(saved.plan, saved.situation(), saved.stage is :released, wanted.plan) != accepted {
     fail calls.invalid(
       "Someone has just answered, which alters what this would reopen. Nothing was saved, so look again."
     )

@@ -1,8 +1,8 @@
 // A saved walk, and each thing that can happen to it. access.stet says who may make it happen.
 import time { Date }
 import ../share/holdings { Holding }
-import ../share/permission { Answer, Crossing, breaks_terms, crossing_of }
-import ../share/plan { Ask, Plan }
+import ../share/permission { Answer, Crossing, Situation, breaks_terms, crossing_of }
+import ../share/plan { Plan }
 import ../share/status { Status }
 import ../share/terrain { Stretch }
 import ./walk_rules
@@ -32,6 +32,8 @@ pub fn Walk.new(leader_id: Str, title: Title, plan: Plan) -> Walk {
 pub fn Walk.is_fully_permitted(self) -> Bool { @crossings.all(crossing => crossing.is_permitted()) }
 
 pub fn Walk.crossing(self, stretch: Stretch) -> Crossing? { crossing_of(@crossings, stretch) }
+
+pub fn Walk.situation(self) -> Situation { Situation { crossings: @crossings, dropped: @dropped } }
 
 // Every screen takes the word "cleared" from here.
 pub fn Walk.status(self, today: Date) -> Status {
@@ -89,17 +91,10 @@ pub fn Walk.with_plan(self, plan: Plan) -> Walk {
   }
 
   if plan == @plan { return self }
-  crossings = plan.asks().map(ask => @crossing_for(ask))
+  situation = @situation()
+  crossings = plan.asks().map(ask => situation.crossing_for(ask))
   dropped = (@crossings + @dropped).filter(crossing => not plan.route.has(crossing.ask.stretch))
   Walk { ..self, plan, crossings, dropped, stage: :asking, revision: @revision + 1 }
-}
-
-// A stretch that returns to the route goes on from its last revision. Otherwise an answer to its
-// first request could pass for an answer to this one.
-fn Walk.crossing_for(self, ask: Ask) -> Crossing {
-  if @crossing(ask.stretch) is some(current) { return current.with_ask(ask) }
-  last = crossing_of(@dropped, ask.stretch) else return Crossing { ask }
-  Crossing { ask, revision: last.revision + 1, by_hand: last.is_by_hand() }
 }
 
 // Records what a landholder has said. If that takes away a permission, the release goes with it.

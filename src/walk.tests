@@ -1,4 +1,4 @@
-import ../share/permission { Terms, lapsing, room_to_be_late }
+import ../share/permission { Terms, room_to_be_late }
 import ../share/plan { at, larch_round, march, route_from }
 
 // Approves each stretch for a party of 15, with this many minutes to spare at its end.
@@ -55,6 +55,6 @@ test "a stretch lapses just if the delay is more than it had to spare, as the pr
   changed = walk.with_plan(late)
   expect permitted(changed) == spares.map(minutes => delay <= minutes)
   expect changed.is_fully_permitted() == (delay <= (room_to_be_late(walk.crossings) else never))
-  expect lapsing(walk.crossings, late.asks())
+  expect walk.situation().lapsing(late.asks())
     == changed.crossings.filter(it => not it.is_permitted()).map(it => it.ask.stretch)
 }

@@ -2,7 +2,6 @@
 import drafts
 import editing { Draft }
 import router
-import ../../share/detour
 import ../../share/permission { Cost }
 import ../../src/planning { Proposal }
 import ../../src/walks { Details }
@@ -31,7 +30,6 @@ view ChangeForm(id: Text, walk: Details) {
   var draft = Draft.of(Proposal { title: walk.title, plan: walk.plan })
   live wanted = @draft.plan.value() else walk.plan
   live cost: Cost = costs.of(walk, @wanted)
-  live closed = detour.closed_on(@wanted.date, costs.crossings(walk), walk.dropped)
 
   <form
     class="planner-form"
@@ -43,7 +41,7 @@ view ChangeForm(id: Text, walk: Details) {
     }
   >
     <drafts.Autosave name="change"/>
-    <Planner draft={edit @draft} crossings={costs.crossings(walk)} closed={@closed}>
+    <Planner draft={edit @draft} situation={costs.situation(walk)}>
       if @wanted != walk.plan {
         <p class="cost alert" class.warning={not @cost.lapsing.is_empty() or @cost.reopens_release}>
           {costs.text(@cost)}

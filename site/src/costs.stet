@@ -1,13 +1,17 @@
 // What a change would cost a leader, for the planner and the trailhead.
-import ../../share/permission { Cost, Crossing }
+import ../../share/permission { Cost, Crossing, Situation }
 import ../../share/plan { Plan }
 import ../../share/wording { stretches_text }
 import ../../src/walks { Details }
 
 pub fn crossings(walk: Details) -> List<Crossing> { walk.gates.map(gate => gate.crossing) }
 
+pub fn situation(walk: Details) -> Situation {
+  Situation { crossings: crossings(walk), dropped: walk.dropped }
+}
+
 pub fn of(walk: Details, wanted: Plan) -> Cost {
-  Cost(walk.plan, crossings(walk), walk.status is :cleared, wanted)
+  Cost(walk.plan, situation(walk), walk.status is :cleared, wanted)
 }
 
 pub fn text(cost: Cost) -> Text {

@@ -2,9 +2,8 @@
 import icons { Icon }
 import ../../share/clock { duration_text }
 import ../../share/detour
-import ../../share/permission { Crossing, Effect, crossing_of, effect_on }
+import ../../share/permission { Effect, Situation, crossing_of }
 import ../../share/plan { Ask, Plan, Route }
-import ../../share/terrain { Stretch }
 import ../../share/wording { breach_text, stretches_text }
 
 // An effect's name, and the tone that it's drawn in.
@@ -17,20 +16,19 @@ pub table prospect(effect: Effect) -> (Str, Literal) {
 }
 
 // A new walk has no crossings, and its legs are drawn plainly.
-pub fn tone_of(crossings: [Crossing], ask: Ask?) -> Literal {
-  if ask is some(timed) { prospect(effect_on(crossings, timed)).1 } else { "neutral" }
+pub fn tone_of(situation: Situation, ask: Ask?) -> Literal {
+  if ask is some(timed) { prospect(situation.effect_on(timed)).1 } else { "neutral" }
 }
 
 // Says what's in the way of this leg, if anything is, and offers a detour.
 pub view Obstacle(
   plan: Plan,
   index: Size,
-  crossings: [Crossing],
-  closed: [Stretch],
+  situation: Situation,
   on.divert: Route,
 ) {
   ask = plan.asks().get(index) else return
-  crossing = crossing_of(crossings, ask.stretch) else return
+  crossing = crossing_of(situation.crossings, ask.stretch) else return
   why = match crossing.answer {
     :approved(terms) | :offered(terms) if not terms.covers(ask) => breach_text(terms, ask)
     :declined(reason) => if reason.is_empty() { "Declined." } else { "Declined: “{reason}”" }
@@ -39,6 +37,7 @@ pub view Obstacle(
 
   <p class="obstacle danger">{why}</p>
 
+  closed = detour.closed_on(plan.date, situation)
   if detour.around(plan.route, index, plan.pace, closed: closed) is some(way) {
     <button type="button" class="detour" on.click={on.divert(way.route)}>
       <Icon name={icons.route}/>

@@ -5,6 +5,7 @@ import locale
 import router
 import time { TimeOfDay }
 import ../../share/clock { zone_name }
+import ../../share/permission { Situation }
 import ../../share/plan { Route }
 import ../../src/planning { Proposal }
 import ./layout { Shell }
@@ -36,7 +37,7 @@ view PlanScreen() at "/plan" in Shell {
     }
   >
     <drafts.Autosave name="new walk"/>
-    <Planner draft={edit @draft}>
+    <Planner draft={edit @draft} situation={Situation {}}>
       <button class="primary">"Ask the landholders"</button>
     </Planner>
   </form>

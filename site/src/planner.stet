@@ -1,6 +1,6 @@
 // The fields and the map with which a leader puts a plan together.
 import editing { Draft }
-import ../../share/permission { Crossing }
+import ../../share/permission { Situation }
 import ../../share/plan { Leg, Route }
 import ../../share/terrain { Pace, Place, Stretch }
 import ../../src/planning { Proposal }
@@ -9,14 +9,8 @@ import ./leg_prospects { tone_of }
 import ./route_editor { RouteEditor }
 import ./walk_parts { PlanFigures }
 
-// `crossings` are the answers so far, for a walk that's being changed, and its detours avoid
-// `closed`. Its children go at the end.
-pub view Planner(
-  edit draft: Draft<Proposal>,
-  crossings: [Crossing] = [],
-  closed: [Stretch] = [],
-  children: view(),
-) {
+// Its children go at the end.
+pub view Planner(edit draft: Draft<Proposal>, situation: Situation, children: view()) {
   live route = @draft.plan.route.value() else Route { trailhead: :aldby }
   live plan = @draft.plan.value()  // This is none while a field is blank or wrong.
   live asks = @plan?.asks() else []
@@ -43,8 +37,7 @@ pub view Planner(
       <RouteEditor
         route={@route}
         plan={@plan}
-        crossings={crossings}
-        closed={closed}
+        situation={situation}
         on.add={add(value)}
         on.change={@draft.plan.route.set(value)}
       />
@@ -54,7 +47,7 @@ pub view Planner(
       <FellMap label="Your route">
         for stretch in @route.ways_on() { <WayOn stretch={stretch} on.choose={add(stretch)}/> }
         for i, leg in @route.legs key leg.stretch {
-          <RouteLine stretch={leg.stretch} mark="{i + 1}" tone={tone_of(crossings, @asks.get(i))}/>
+          <RouteLine stretch={leg.stretch} mark="{i + 1}" tone={tone_of(situation, @asks.get(i))}/>
         }
       </FellMap>
       if @plan is some(plan) { <PlanFigures plan={plan}/> }

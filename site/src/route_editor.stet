@@ -1,7 +1,7 @@
 // The legs of a route that's being planned, and the ways to go on from its end.
 import icons { Icon }
 import ../../share/clock { duration_text, span_text }
-import ../../share/permission { Crossing, effect_on }
+import ../../share/permission { Situation }
 import ../../share/plan { Plan, Rest, Route }
 import ../../share/terrain { Stretch }
 import ../../share/wording { distance_text }
@@ -13,8 +13,7 @@ const rests: [Rest] = [0, 10, 15, 20, 30, 45, 60, 90, 120]
 pub view RouteEditor(
   route: Route,
   plan: Plan?,
-  crossings: [Crossing],
-  closed: [Stretch],
+  situation: Situation,
   on.add: Stretch,
   on.change: Route,
 ) {
@@ -24,8 +23,7 @@ pub view RouteEditor(
         route={route}
         index={i}
         plan={plan}
-        crossings={crossings}
-        closed={closed}
+        situation={situation}
         on.change={on.change(value)}
       />
     }
@@ -37,8 +35,7 @@ view LegEditor(
   route: Route,
   index: Size,
   plan: Plan?,
-  crossings: [Crossing],
-  closed: [Stretch],
+  situation: Situation,
   on.change: Route,
 ) {
   fn set_rest(rest: Rest) {
@@ -52,15 +49,15 @@ view LegEditor(
   is_last = index + 1 == route.legs.size
   ask = (plan?.asks() else []).get(index)
 
-  <li class="tone-{tone_of(crossings, ask)}">
+  <li class="tone-{tone_of(situation, ask)}">
     <span class="leg-number">"{index + 1}"</span>
     <div>
       <div class="row">
         <h3>{stretch.title}</h3>
         if ask is some(timed) {
           <time>{span_text(timed.enters, timed.leaves)}</time>
-          (label, tone) = prospect(effect_on(crossings, timed))
-          if not crossings.is_empty() { <span class="badge end {tone}">{label}</span> }
+          (label, tone) = prospect(situation.effect_on(timed))
+          if not situation.crossings.is_empty() { <span class="badge end {tone}">{label}</span> }
         }
       </div>
       <p class="muted">"To {to.title}, over {stretch.holding.title}"</p>
@@ -68,8 +65,7 @@ view LegEditor(
         <Obstacle
           plan={whole}
           index={index}
-          crossings={crossings}
-          closed={closed}
+          situation={situation}
           on.divert={on.change(value)}
         />
       }
