@@ -3,6 +3,7 @@
 import time { Date }
 import ./holdings { Holding }
 import ./plan { Ask, Plan }
+import ./posting { Posting, StandingTerms, posting_of }
 import ./terrain { Stretch }
 
 // `from` and `until` are minutes since midnight. The gate note isn't here, since it's a secret.
@@ -47,6 +48,8 @@ pub fn Crossing.is_permitted(self) -> Bool { @answer is :approved(_) }
 pub fn Crossing.is_by_hand(self) -> Bool {
   @by_hand else (@answer is not :waiting or @revision > 2)
 }
+
+pub fn Crossing.is_by_standing_terms(self) -> Bool { @is_permitted() and not @is_by_hand() }
 
 // What a crossing becomes when its landholder gives this answer.
 pub fn Crossing.answered(self, answer: Answer) -> Crossing {
@@ -105,18 +108,38 @@ pub fn Crossing.with_ask(self, ask: Ask) -> Crossing {
   Crossing { ask, answer, revision: @revision + 1, by_hand: @is_by_hand() }
 }
 
+pub fn terms_on(date: Date, standing: StandingTerms) -> Terms {
+  Terms { date, from: standing.from, until: standing.until, max_party: standing.max_party }
+}
+
+// What a crossing becomes, given what's posted on its stretch.
+pub fn Crossing.under(self, posting: Posting) -> Crossing {
+  terms = terms_on(@ask.date, posting.terms else return self)
+  if not @is_open() or @is_by_hand() or not terms.covers(@ask) { return self }
+  Crossing { ask: @ask, answer: :approved(terms), revision: @revision + 1, by_hand: false }
+}
+
 pub fn crossing_of(crossings: [Crossing], stretch: Stretch) -> Crossing? {
   crossings.first_where(crossing => crossing.ask.stretch == stretch)
 }
 
-// All that decides what a plan's asks come to: a walk's requests on its route, and those that have
-// left it. A new walk has neither.
-pub data Situation { crossings: List<Crossing> = [], dropped: List<Crossing> = [] }
+// All that decides what a plan's asks come to: a walk's requests on its route, those that have left
+// it, and what's posted on the stretches. A new walk has only the last.
+pub data Situation {
+  crossings: List<Crossing> = [],
+  dropped: List<Crossing> = [],
+  postings: List<Posting> = [],
+}
+
+pub fn Situation.crossing_for(self, ask: Ask) -> Crossing {
+  posting = posting_of(@postings, ask.stretch)
+  current = crossing_of(@crossings, ask.stretch) else return @asked_afresh(ask).under(posting)
+  if current.ask == ask { current } else { current.with_ask(ask).under(posting) }
+}
 
 // A stretch that returns to the route goes on from its last revision. Otherwise an answer to its
 // first request could pass for an answer to this one.
-pub fn Situation.crossing_for(self, ask: Ask) -> Crossing {
-  if crossing_of(@crossings, ask.stretch) is some(current) { return current.with_ask(ask) }
+fn Situation.asked_afresh(self, ask: Ask) -> Crossing {
   last = crossing_of(@dropped, ask.stretch) else return Crossing { ask }
   Crossing { ask, revision: last.revision + 1, by_hand: last.is_by_hand() }
 }
@@ -126,12 +149,13 @@ pub type Effect =
   | stands      // Its approval still holds.
   | lapses      // Its approval is reopened.
   | gained      // The plan now fits its landholder's offer.
+  | at_once     // Standing terms approve it.
   | asked       // Its landholder has yet to answer.
   | unresolved  // It's still declined, or still doesn't fit an offer.
 
 pub fn Situation.effect_on(self, ask: Ask) -> Effect {
-  before = crossing_of(@crossings, ask.stretch) else return :asked
-  after = @crossing_for(ask)
+  (before, after) = (crossing_of(@crossings, ask.stretch) else Crossing { ask }, @crossing_for(ask))
+  if after.is_by_standing_terms() and after.answer != before.answer { return :at_once }
   match (before.is_permitted(), after.is_permitted()) {
     (true, true) => :stands
     (true, false) => :lapses

@@ -71,7 +71,11 @@ fn news(before: Walk?, after: Walk, has_new_note: Bool, today: Date) -> List<(Au
     }
   }
 
-  previous = before else return found
+  previous = before else {
+    if after.status(today) is :ready { found.push((:secretaries, :ready)) }
+    return found
+  }
+
   for crossing in previous.crossings {
     is_off = after.stage is :canceled or after.crossing(crossing.ask.stretch) is none
     if crossing.is_permitted() and is_off {
@@ -89,6 +93,12 @@ fn news(before: Walk?, after: Walk, has_new_note: Bool, today: Date) -> List<(Au
   is_taken_back = old_status is :cleared and after.plan == previous.plan
   if new_status is :ready {
     found.push((:secretaries, if is_taken_back { :taken_back } else { :ready }))
+  }
+
+  if new_status is :cleared {
+    for crossing in after.crossings.filter(it => it.is_by_standing_terms()) {
+      found.push((:holder(crossing.ask.stretch.holding), :released))
+    }
   }
 
   if concerns_leader(old_status, new_status) { found.push((:leader, :status)) }

@@ -13,7 +13,7 @@ import ./requests { Club, hours }
 import ./walks
 
 // Returns each mail that these steps cause, as its recipient and its first line.
-fn mail_after(steps: fn()) -> List<Text> {
+pub fn mail_after(steps: fn()) -> List<Text> {
   wait(10s)
   since = checkpoint()
   steps()

@@ -13,7 +13,7 @@ import ./mail_settings { Mailer }
 import ./state { database }
 import ./walk { Walk }
 
-pub type Topic = asked | not_coming | ready | status | taken_back | changed_hands | new_terms
+pub type Topic = asked | not_coming | ready | status | taken_back | changed_hands | new_terms | released
 pub Topic is Json { is_saved = true }
 
 pub data Notice { recipient: Text, topic: Topic, walk_id: Text }
@@ -56,6 +56,7 @@ fn wording(notice: Notice, site_url: Href) -> (Text, Href) {
   match notice.topic {
     :asked => ("The walking club asks to cross your land", "{site_url}/land")
     :not_coming => ("A group that you permitted is no longer coming that way", "{site_url}/land")
+    :released => ("A walk that your standing terms approved has been released", "{site_url}/land")
     :ready => ("A walk is ready for release", "{site_url}/walks/{notice.walk_id}")
     :taken_back =>
       ("Another secretary has taken back a walk's release", "{site_url}/walks/{notice.walk_id}")

@@ -4,10 +4,12 @@ import server/backend { Tx, User }
 import ../share/clock { minute_of }
 import ../share/permission { Cost }
 import ../share/plan { Delay, Plan }
+import ../share/posting { Posting }
 import ../share/terrain { Stretch }
 import ./access
 import ./calendar
 import ./news
+import ./standing
 import ./state { State, Tally }
 import ./walk { Walk }
 import ./walk_rules
@@ -32,7 +34,9 @@ export mutation propose(user: User, edit db: State, edit tx: Tx, proposal: Propo
 
   count_ask(edit db, user, tx.now)
   id = tx.new_id()
-  news.add_walk(edit db, edit tx, id, Walk(user.id, proposal.title.trim(), proposal.plan))
+  added = Walk(user.id, proposal.title.trim(), proposal.plan, postings: db.postings())
+  news.add_walk(edit db, edit tx, id, added)
+  standing.give_notes(edit db, id, none, added)
   id
 }
 
@@ -51,8 +55,9 @@ export mutation change(
 
   // On the day itself, a leader may need to change a walk whose start has passed.
   if wanted.plan.date != saved.plan.date { check_ahead(wanted.plan, tx.now) }
-  changed = replanned(saved, wanted, accepted)
+  changed = replanned(saved, wanted, accepted, db.postings())
   news.save_walk(edit db, edit tx, id, changed)
+  standing.give_notes(edit db, id, saved, changed)
   if wanted.plan.route.legs.any(leg => not saved.plan.route.has(leg.stretch)) {
     count_ask(edit db, user, tx.now)
   }
@@ -73,12 +78,13 @@ export mutation start_late(
   walks.check_open(saved, tx.now)
   seen.check_unchanged(saved.plan)
   wanted = saved.plan.delayed(delay) else fail calls.invalid("That start would be after midnight.")
-  changed = replanned(saved, Proposal { title: saved.title, plan: wanted }, accepted)
+  changed = replanned(saved, Proposal { title: saved.title, plan: wanted }, accepted, db.postings())
   news.save_walk(edit db, edit tx, id, changed)
+  standing.give_notes(edit db, id, saved, changed)
 }
 
 // Counts a new walk, or a change that adds a stretch. Nothing else that a leader does can mail a
-// landholder who hasn't answered, so a late start is never held up by this.
+// landholder who has neither answered nor set standing terms, so a late start is never held up.
 fn count_ask(edit db: State, user: User, now: Moment) {
   day = calendar.today(now)
   so_far = if db.tallies.get(user.id) is some(tally) and tally.day == day { tally.count } else { 0 }
@@ -107,7 +113,7 @@ fn check_ahead(wanted: Plan, now: Moment) {
 }
 
 // Returns the walk as it would be, unless that costs anything but what its leader has accepted.
-fn replanned(saved: Walk, wanted: Proposal, accepted: Cost) -> Walk {
+fn replanned(saved: Walk, wanted: Proposal, accepted: Cost, postings: [Posting]) -> Walk {
   claim if succeeds { walk_rules.asks_follow_plan(saved, result) }
   claim if succeeds { walk_rules.requests_move_on(saved, result) }
   claim if succeeds { walk_rules.changes_raise_revision(saved, result) }
@@ -136,11 +142,12 @@ fn replanned(saved: Walk, wanted: Proposal, accepted: Cost) -> Walk {
   }
 
   check_walkable(wanted.plan)
-  if Cost(saved.plan, saved.situation(), saved.stage is :released, wanted.plan) != accepted {
+  if Cost(saved.plan, saved.situation(postings), saved.stage is :released, wanted.plan)
+      != accepted {
     fail calls.invalid(
       "Someone has just answered, which alters what this would reopen. Nothing was saved, so look again."
     )
   }
 
-  Walk { ..saved.with_plan(wanted.plan), title: wanted.title.trim() }
+  Walk { ..saved.with_plan(wanted.plan, postings: postings), title: wanted.title.trim() }
 }

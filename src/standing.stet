@@ -1,14 +1,16 @@
 // Standing terms, which a landholder gives once for every walk over a stretch.
 import calls { Seen }
-import server/backend { User }
+import server/backend { Tx, User }
 import server/private_rows { Private }
 import ../share/clock { minute_of }
 import ../share/holdings { Holding }
 import ../share/posting { StandingTerms }
 import ../share/terrain { Stretch }
 import ./access
+import ./postings
 import ./requests { Approval }
 import ./state { Standing, State }
+import ./walk { Walk }
 
 // A stretch's terms as its landholder sees them. A change is refused if they've changed since.
 pub data OwnTerms { stretch: Stretch, terms: StandingTerms?, gate_note: Text }
@@ -24,7 +26,13 @@ export query own(user: User, db: State, stretch: Stretch) -> OwnTerms {
   }
 }
 
-export mutation save(user: User, edit db: State, seen: Seen<OwnTerms>, approval: Approval) {
+export mutation save(
+  user: User,
+  edit db: State,
+  edit tx: Tx,
+  seen: Seen<OwnTerms>,
+  approval: Approval,
+) {
   claim if succeeds {
     db.standing.row(seen.value.stretch.name)?.terms == StandingTerms {
       from: minute_of(approval.from),
@@ -36,10 +44,13 @@ export mutation save(user: User, edit db: State, seen: Seen<OwnTerms>, approval:
   current = own(user, db, seen.value.stretch)
   seen.check_unchanged(current)
   (from, until) = requests.checked_hours(approval)
+  note = approval.gate_note.trim()
   db.standing.put(current.stretch.name, Standing {
     terms: StandingTerms { from, until, max_party: approval.max_party },
-    note: Private(user.id, approval.gate_note),
+    note: Private(user.id, note),
   })
+
+  postings.review_walks(edit db, edit tx, current.stretch, has_new_note: note != current.gate_note)
 }
 
 // The approvals that they've given stay.
@@ -53,4 +64,20 @@ pub fn remove_all_on(edit db: State, land: [Holding]) {
   for stretch in Stretch.all {
     if land.has(stretch.holding) { db.standing.remove(stretch.name) }
   }
+}
+
+// Gives a walk the note of each stretch that standing terms have just approved. It's a copy, since
+// an approval keeps its note when the terms are removed.
+pub fn give_notes(edit db: State, id: Text, before: Walk?, after: Walk) {
+  for crossing in after.crossings {
+    stretch = crossing.ask.stretch
+    if crossing.is_by_standing_terms() and before?.crossing(stretch)?.answer != crossing.answer {
+      give_note(edit db, id, stretch)
+    }
+  }
+}
+
+pub fn give_note(edit db: State, id: Text, stretch: Stretch) {
+  given = db.standing.get(stretch.name) else panic("the note comes with standing terms")
+  db.gate_notes.put((id, stretch.name), given.note)
 }

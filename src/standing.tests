@@ -1,12 +1,17 @@
 import tasks
 import server/scenarios { TestClient, anonymous, kill, start }
+import ../share/plan { Plan, at, larch_round, march, route_from }
 import ../share/posting { posting_of }
 import ./account { joined, signed_in }
+import ./desk { gate_notes, version }
 import ./holders { give, landholder }
 import ./main { play }
+import ./news { mail_after }
 import ./people { id_of }
+import ./planning { changing, costing, proposed }
 import ./postings
 import ./requests { Club, hours }
+import ./walks
 
 pub fn own_terms(holder: TestClient, stretch: Stretch) -> Seen<OwnTerms> {
   Seen.of(holder.send(Server.standing.own(stretch)))
@@ -120,5 +125,191 @@ test "terms that race their landholder's disabling never outlast it" with scenar
       expect replies[0].status() == 200 and replies[1].status() is 200 | 401
       expect with_terms(sue).is_empty()
     })
+  })
+}
+
+// ## The ticket's cases
+
+// Everyone has set their terms, and there's no walk yet.
+pub fn club_with_terms() -> Club {
+  (lea, gil, bea) = (joined("lea"), landholder("Gil", [:low_garth]), landholder("Bea", [:birkrigg]))
+  set_farm_terms(gil)
+  set_wood_terms(bea)
+  Club { lea, gil, bea, sue: signed_in("admin"), id: "" }
+}
+
+// The same club, with a new walk.
+pub fn another_round(club: Club, wanted: Plan = larch_round()) -> Club {
+  Club { ..club, id: proposed(club.lea, wanted: wanted) }
+}
+
+pub fn release(club: Club) { club.sue.send(Server.desk.release(version(club))) }
+
+pub fn cleared_by_terms() -> Club {
+  club = another_round(club_with_terms())
+  release(club)
+  club
+}
+
+// A word for each stretch's answer.
+pub fn answers(club: Club) -> Text {
+  words: List<Text> = club.walk().gates.map(gate => match gate.crossing.answer {
+    :approved(_) => if gate.crossing.is_by_standing_terms() { "standing" } else { "approved" }
+    :waiting => "waiting"
+    :offered(_) => "offered"
+    :lapsed(_) => "lapsed"
+    :declined(_) => "declined"
+  })
+
+  words.join(" ")
+}
+
+pub const all_standing = "standing standing standing standing"
+
+fn starting(start: Str) -> Plan { Plan { ..larch_round(), start: at(start) } }
+
+const bea_is_asked = "bea: The walking club asks to cross your land."
+const secretary_is_asked = "admin: A walk is ready for release."
+
+test "case 1: terms approve a walk at once, and their landholders hear of each release"
+    with scenarios {
+  play(() => {
+    var club = club_with_terms()
+    expect mail_after(() => club = another_round(club)) == [secretary_is_asked]
+    expect answers(club) == all_standing and club.walk().status is :ready
+    for _ in 0..2 {
+      expect gate_notes(club.walk()).is_empty()
+      expect mail_after(() => release(club)) == [
+        "bea: A walk that your standing terms approved has been released.",
+        "gil: A walk that your standing terms approved has been released.",
+        "lea: Your walk on Saturday 13 March 2027: Cleared.",
+      ]
+      expect gate_notes(club.walk()) == ["The padlock is 4471."]
+      expect mail_after(() => release(club)).is_empty()
+      club.sue.send(Server.desk.take_back(version(club)))
+    }
+
+    larger = Plan { ..larch_round(), party: 13 }
+    expect mail_after(() => club = another_round(club, wanted: larger)) == [bea_is_asked]
+    expect answers(club) == "standing waiting waiting standing"
+  })
+}
+
+test "case 2: an approval lapses outside the terms, and is given again inside them" with scenarios {
+  play(() => {
+    club = cleared_by_terms()
+    cost = costing([:charcoal_track], reopens_release: true)
+    late = Server.planning.start_late(club.id, Seen.of(larch_round()), 29, cost)
+    expect mail_after(() => club.lea.send(late)) == [bea_is_asked]
+    expect answers(club) == "standing standing lapsed standing"
+    _ = club.lea.send(changing(club, larch_round(), costing([])))
+    expect answers(club) == all_standing
+
+    release(club)
+    moving =
+      changing(club, Plan { ..larch_round(), date: march(20) }, costing([], reopens_release: true))
+    expect mail_after(() => _ = club.lea.send(moving)) == [secretary_is_asked]
+    expect answers(club) == all_standing and club.walk().status is :ready
+    expect club.walk().gates
+      .all(it => it.crossing.answer is :approved(terms) and terms.date == march(20))
+  })
+}
+
+test "case 3: terms never apply to a stretch that was answered by hand" with scenarios {
+  play(() => {
+    club = another_round(club_with_terms())
+    club.decline(:larch_ride, "Felling")
+    _ = club.lea.send(changing(club, starting("09:01"), costing([])))
+    expect answers(club) == "standing waiting standing standing"
+
+    route =
+      route_from(:aldby, [:coffin_road, :peat_road, :tarn_gill, :charcoal_track, :garth_meadows])
+    _ = club.lea.send(changing(club, Plan { ..starting("09:01"), route }, costing([
+      :charcoal_track,
+    ])))
+    _ = club.lea.send(changing(club, starting("09:01"), costing([])))
+    set_wood_terms(club.bea)
+    expect answers(club) == "standing waiting standing standing"
+    expect answers(another_round(club)) == all_standing
+  })
+}
+
+test "case 4: terms answer the requests that are already waiting, if they cover them"
+    with scenarios {
+  play(() => {
+    club = Club()
+    club.approve(:garth_meadows, hours("14:00", "16:00"))
+    set_farm_terms(club.gil)
+    expect answers(club) == "standing waiting waiting offered"
+    set_wood_terms(club.bea, until: "10:11")
+    expect answers(club) == "standing standing waiting offered"
+
+    club.approve(:garth_meadows, hours("08:00", "16:00"))
+    expect mail_after(() => set_wood_terms(club.bea)) == [secretary_is_asked]
+    release(club)
+    expect gate_notes(club.walk()) == ["The padlock is 4471."]
+  })
+}
+
+test "case 5: changing or removing terms leaves an approval as given, but for a new note"
+    with scenarios {
+  play(() => {
+    club = cleared_by_terms()
+    (given, afternoon) = (
+      club.walk().gates[0].crossing.answer,
+      hours("14:00", "16:00", gate_note: "The padlock is 9902."),
+    )
+
+    expect mail_after(() => set_terms(club.gil, :coffin_road, afternoon)) == [
+      "lea: Your walk on Saturday 13 March 2027: A landholder has changed their terms or gate note, so look again.",
+    ]
+    was = club.walk()
+    expect was.status is :cleared and was.gates[0].crossing.answer == given
+    expect gate_notes(was) == ["The padlock is 9902."]
+    expect answers(another_round(club)) == "waiting standing standing standing"
+
+    // None of these has a note that's new to the walk.
+    sent = mail_after(() => {
+      set_terms(club.gil, :coffin_road, hours("15:00", "16:00", gate_note: " The padlock is 9902."))
+      for again in [afternoon, hours("14:00", "16:00")] {
+        club.gil.send(Server.standing.remove(own_terms(club.gil, :coffin_road)))
+        expect club.walk() == was
+        set_terms(club.gil, :coffin_road, again)
+      }
+    })
+
+    expect sent.is_empty() and club.walk() == was
+  })
+}
+
+test "an answer by hand replaces a standing approval, and keeps its own note" with scenarios {
+  play(() => {
+    club = cleared_by_terms()
+    club.approve(:coffin_road, hours("08:00", "10:00", gate_note: "Knock first."))
+    set_terms(club.gil, :coffin_road, hours("06:00", "20:00", gate_note: "The padlock is 9902."))
+    expect answers(club) == "approved standing standing standing"
+    expect gate_notes(club.walk()) == ["Knock first."]
+    cost = costing([:coffin_road], reopens_release: true)
+    _ = club.lea.send(changing(club, starting("09:17"), cost))
+    expect answers(club) == "lapsed standing standing standing"
+  })
+}
+
+test "terms and their notes leave canceled and past walks alone" with scenarios {
+  play(() => {
+    (club, wanted) = (club_with_terms(), Plan { ..larch_round(), date: march(2), party: 13 })
+    ended = another_round(club, wanted: wanted)
+    if each(true, false) {
+      club.lea.send(Server.walks.cancel(version(ended)))
+    } else {
+      scenarios.wait(48h)
+    }
+
+    was = ended.walk()
+    set_terms(club.bea, :larch_ride, hours("06:00", "20:00"))
+    set_terms(club.gil, :coffin_road, hours("06:00", "20:00", gate_note: "The padlock is 9902."))
+    expect ended.walk() == was
+    expect club.gil.send(Server.requests.one(ended.id, :coffin_road)).gate_note
+      == "The padlock is 4471."
   })
 }

@@ -120,7 +120,8 @@ pub State is saved_state.Stored {
     proved require kept_asks_follow_plan
 
     permitted_by_holder = walks.all_changes(before.walks, (_, previous, next) => {
-      next is not some(saved) or walk_rules.only_holder_permits(before, previous, saved, tx.user_id)
+      next is not some(saved)
+        or walk_rules.only_holder_permits(before, after, previous, saved, tx.user_id)
     })
 
     kept_permitted_by_holder =
@@ -201,10 +202,13 @@ pub State is saved_state.Stored {
     proved require kept_closed_stay_closed
 
     noted_by_holder = gate_notes.all_changes(before.gate_notes, (key, _, note) => {
-      Stretch.from_name(key.1) is some(stretch)
-        and (before.is_holder(tx.user_id, stretch.holding)
-          or (note is none and walk_rules.changes_hands(before, after, stretch)))
-        and (note is not some(written) or written.owner == tx.user_id)
+      Stretch.from_name(key.1) is some(stretch) and match note {
+        some(written) => (before.is_holder(tx.user_id, stretch.holding)
+            and written.owner == tx.user_id)
+          or walk_rules.is_standing_note(after, key.0, stretch)
+        none => before.is_holder(tx.user_id, stretch.holding)
+          or walk_rules.changes_hands(before, after, stretch)
+      }
     })
 
     kept_noted_by_holder =

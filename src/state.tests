@@ -3,6 +3,7 @@
 // change, so that another rule can't hide its loss.
 import ../share/permission { Answer, Crossing, Terms }
 import ../share/plan { Plan, at, larch_round, march, route_from }
+import ../share/posting { Posting }
 import ./walk { approved_walk }
 
 // Returns the rule that stops `user_id` from making this edit, or none if it's allowed. Sue is the
@@ -294,6 +295,51 @@ test "only a stretch's landholder sets its standing terms" {
   other = each("lea", "sue")
   expect refusal(other, db => db.standing.put("coffin_road", terms_by(other))) == rule
   expect refusal("lea", db => db.standing.remove("beck_side")) == rule
+}
+
+fn by_the_beck() -> Plan {
+  Plan { ..larch_round(), route: route_from(:aldby, [:garth_meadows, :beck_side]) }
+}
+
+// Lea's walk by the beck, as it would be if this stretch had these standing terms.
+fn approved_at_once(stretch: Stretch, terms: StandingTerms = terms_by("gil").terms) -> Walk {
+  new_walk().with_plan(by_the_beck(), postings: [Posting { stretch, terms }])
+}
+
+test "standing terms approve only their own stretch, as they were set" {
+  (rule, set) = ("only a stretch's landholder gives permission for it", terms_by("gil").terms)
+  expect turning("lea", new_walk(), approved_at_once(:beck_side)) is none
+  expect turning("lea", new_walk(), approved_at_once(:garth_meadows)) == rule
+  wider = each(
+    StandingTerms { ..set, from: 479 },
+    StandingTerms { ..set, until: 721 },
+    StandingTerms { ..set, max_party: 16 },
+  )
+
+  expect turning("lea", new_walk(), approved_at_once(:beck_side, terms: wider)) == rule
+}
+
+test "standing terms never overrule an answer by hand" {
+  var overruled = approved_at_once(:beck_side).with_stage(:asking)
+  declined = answered(new_walk().with_plan(by_the_beck()), 1, :declined("Silage"))
+  overruled = Walk { ..overruled, revision: 9 }
+  overruled.crossings[1].revision = 9
+  expect turning("gil", declined, overruled) == "an answer by hand is remembered"
+  overruled.crossings[1].by_hand = true
+  expect turning("lea", declined, overruled)
+    == "only a stretch's landholder gives permission for it"
+}
+
+test "a standing note only goes to a walk that those terms approve" {
+  (is_approved, is_standing) = (each(true, false), each(true, false))
+  stopped_by = refusal("lea", saved: new_walk(), db => {
+    db.walks.put("1", approved_at_once(if is_approved { :beck_side } else { :tramway }))
+    note = if is_standing { note_by("gil") } else { Private<GateNote>.new("gil", "Made up") }
+    db.gate_notes.put(("1", "beck_side"), note)
+  })
+
+  rule = Text("only a stretch's landholder writes its gate note")
+  expect stopped_by == if is_approved and is_standing { none } else { some(rule) }
 }
 
 test "nothing that's posted outlasts a change of hands" {

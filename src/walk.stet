@@ -3,6 +3,7 @@ import time { Date }
 import ../share/holdings { Holding }
 import ../share/permission { Answer, Crossing, Situation, breaks_terms, crossing_of }
 import ../share/plan { Plan }
+import ../share/posting { Posting }
 import ../share/status { Status }
 import ../share/terrain { Stretch }
 import ./walk_rules
@@ -25,15 +26,18 @@ pub data Walk {
   revision: Int = 1,
 } where @stage != :released or @crossings.all(crossing => crossing.is_permitted())
 
-pub fn Walk.new(leader_id: Str, title: Title, plan: Plan) -> Walk {
-  Walk { leader_id, title, plan, crossings: plan.asks().map(ask => Crossing { ask }) }
+pub fn Walk.new(leader_id: Str, title: Title, plan: Plan, postings: [Posting] = []) -> Walk {
+  situation = Situation { postings }
+  Walk { leader_id, title, plan, crossings: plan.asks().map(ask => situation.crossing_for(ask)) }
 }
 
 pub fn Walk.is_fully_permitted(self) -> Bool { @crossings.all(crossing => crossing.is_permitted()) }
 
 pub fn Walk.crossing(self, stretch: Stretch) -> Crossing? { crossing_of(@crossings, stretch) }
 
-pub fn Walk.situation(self) -> Situation { Situation { crossings: @crossings, dropped: @dropped } }
+pub fn Walk.situation(self, postings: [Posting]) -> Situation {
+  Situation { crossings: @crossings, dropped: @dropped, postings }
+}
 
 // Every screen takes the word "cleared" from here.
 pub fn Walk.status(self, today: Date) -> Status {
@@ -53,7 +57,7 @@ pub fn Walk.status(self, today: Date) -> Status {
   if @crossings.any(it => it.answer is :declined(_) | :offered(_)) { :blocked } else { :asking }
 }
 
-pub fn Walk.with_plan(self, plan: Plan) -> Walk {
+pub fn Walk.with_plan(self, plan: Plan, postings: [Posting] = []) -> Walk {
   require @stage != :canceled
   claim result.plan == plan
   claim if plan == @plan { result == self } else { result.stage == :asking }
@@ -91,7 +95,7 @@ pub fn Walk.with_plan(self, plan: Plan) -> Walk {
   }
 
   if plan == @plan { return self }
-  situation = @situation()
+  situation = @situation(postings)
   crossings = plan.asks().map(ask => situation.crossing_for(ask))
   dropped = (@crossings + @dropped).filter(crossing => not plan.route.has(crossing.ask.stretch))
   Walk { ..self, plan, crossings, dropped, stage: :asking, revision: @revision + 1 }

@@ -55,6 +55,6 @@ test "a stretch lapses just if the delay is more than it had to spare, as the pr
   changed = walk.with_plan(late)
   expect permitted(changed) == spares.map(minutes => delay <= minutes)
   expect changed.is_fully_permitted() == (delay <= (room_to_be_late(walk.crossings) else never))
-  expect walk.situation().lapsing(late.asks())
+  expect walk.situation([]).lapsing(late.asks())
     == changed.crossings.filter(it => not it.is_permitted()).map(it => it.ask.stretch)
 }

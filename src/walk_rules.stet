@@ -23,10 +23,29 @@ pub fn asks_follow_plan(before: Walk?, after: Walk) -> Bool {
     and after.crossings.map(crossing => crossing.ask) == after.plan.asks()
 }
 
-pub fn only_holder_permits(db: State, before: Walk?, after: Walk, user_id: Str) -> Bool {
+pub fn only_holder_permits(db: State, new_db: State, before: Walk?, after: Walk, user_id: Str) -> Bool {
   after.crossings.all(crossing => {
-    has_no_new_terms(before, crossing) or db.is_holder(user_id, crossing.ask.stretch.holding)
+    has_no_new_terms(before, crossing) or if crossing.is_by_hand() {
+      db.is_holder(user_id, crossing.ask.stretch.holding)
+    } else {
+      follows_standing_terms(new_db, crossing)
+    }
   })
+}
+
+// Whether it's approved on just the hours and party that are standing, and wasn't answered by hand.
+pub fn follows_standing_terms(db: State, crossing: Crossing) -> Bool {
+  set = db.standing.get(crossing.ask.stretch.name)?.terms else return false
+  not crossing.is_by_hand()
+    and crossing.answer is :approved(terms)
+    and (terms.from, terms.until, terms.max_party) == (set.from, set.until, set.max_party)
+}
+
+// Whether the note is the stretch's standing note, on a walk that those terms approve.
+pub fn is_standing_note(db: State, id: Text, stretch: Stretch) -> Bool {
+  crossing = db.walks.get(id)?.crossing(stretch) else return false
+  follows_standing_terms(db, crossing)
+    and db.gate_notes.get((id, stretch.name)) == db.standing.get(stretch.name)?.note
 }
 
 // Whether any terms that it has in force, or on offer, were so before.
@@ -185,8 +204,9 @@ pub fn request_moves_on(before: Walk, after: Walk, stretch: Stretch) -> Bool {
 
 // A gate note isn't part of the request, so an old screen only notices a new note by this.
 pub fn is_answered_anew(before: Walk?, after: Walk?, stretch: Stretch) -> Bool {
-  earlier = before?.crossing(stretch) else return false
   later = after?.crossing(stretch) else return false
+  previous = before else return true
+  earlier = latest_request(previous, stretch) else return true
   later.revision > earlier.revision
 }
 

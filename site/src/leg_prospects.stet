@@ -10,6 +10,7 @@ import ../../share/wording { breach_text, stretches_text }
 pub table prospect(effect: Effect) -> (Str, Literal) {
   :stands     => ("Approval stands", "success")
   :gained     => ("Fits the offer", "success")
+  :at_once    => ("Approved at once", "success")
   :lapses     => ("Would lapse", "danger")
   :unresolved => ("No permission", "danger")
   :asked      => ("To be answered", "neutral")
