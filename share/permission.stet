@@ -33,6 +33,7 @@ pub type Answer =
   | offered(Terms)  // The landholder would agree to these terms, but the ask doesn't fit them.
   | lapsed(Terms)   // A change broke these terms, and the landholder has been asked again.
   | declined(reason: Text)
+  | closed(reason: Text)  // A closure covers its day.
 
 // One stretch of a walk. `revision` goes up whenever the ask, the answer or the landholder changes,
 // and only then, so it tells a landholder nothing about the rest of the walk.
@@ -102,7 +103,7 @@ pub fn Crossing.with_ask(self, ask: Ask) -> Crossing {
     :approved(terms) => if terms.covers(ask) { :approved(terms) } else { :lapsed(terms) }
     :offered(terms) if terms.date == ask.date => terms.answer_to(ask)
     :lapsed(terms) => :lapsed(terms)
-    :waiting | :offered(_) | :declined(_) => :waiting
+    :waiting | :offered(_) | :declined(_) | :closed(_) => :waiting
   }
 
   Crossing { ask, answer, revision: @revision + 1, by_hand: @is_by_hand() }
@@ -114,9 +115,17 @@ pub fn terms_on(date: Date, standing: StandingTerms) -> Terms {
 
 // What a crossing becomes, given what's posted on its stretch.
 pub fn Crossing.under(self, posting: Posting) -> Crossing {
-  terms = terms_on(@ask.date, posting.terms else return self)
-  if not @is_open() or @is_by_hand() or not terms.covers(@ask) { return self }
-  Crossing { ask: @ask, answer: :approved(terms), revision: @revision + 1, by_hand: false }
+  answer = @answer_under(posting)
+  if answer == @answer { return self }
+  Crossing { ask: @ask, answer, revision: @revision + 1, by_hand: @is_by_hand() }
+}
+
+fn Crossing.answer_under(self, posting: Posting) -> Answer {
+  if posting.closure_on(@ask.date) is some(closure) { return :closed(closure.reason) }
+  otherwise: Answer = if @answer is :closed(_) { :waiting } else { @answer }
+  if otherwise is not :waiting | :lapsed(_) or @is_by_hand() { return otherwise }
+  terms = terms_on(@ask.date, posting.terms else return otherwise)
+  if terms.covers(@ask) { :approved(terms) } else { otherwise }
 }
 
 pub fn crossing_of(crossings: [Crossing], stretch: Stretch) -> Crossing? {
@@ -149,12 +158,14 @@ pub type Effect =
   | stands      // Its approval still holds.
   | lapses      // Its approval is reopened.
   | gained      // The plan now fits its landholder's offer.
+  | closed      // It's closed on that day, so the plan can't be saved.
   | at_once     // Standing terms approve it.
   | asked       // Its landholder has yet to answer.
   | unresolved  // It's still declined, or still doesn't fit an offer.
 
 pub fn Situation.effect_on(self, ask: Ask) -> Effect {
   (before, after) = (crossing_of(@crossings, ask.stretch) else Crossing { ask }, @crossing_for(ask))
+  if after.answer is :closed(_) { return :closed }
   if after.is_by_standing_terms() and after.answer != before.answer { return :at_once }
   match (before.is_permitted(), after.is_permitted()) {
     (true, true) => :stands

@@ -122,6 +122,8 @@ pub fn Route.end(self) -> Place { @places().last() else @trailhead }
 
 pub fn Route.has(self, stretch: Stretch) -> Bool { @legs.any(leg => leg.stretch == stretch) }
 
+pub fn Route.stretches(self) -> List<Stretch> { @legs.map(leg => leg.stretch) }
+
 // The stretches that the route could go on by.
 pub fn Route.ways_on(self) -> List<Stretch> {
   end = @end()

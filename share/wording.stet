@@ -23,6 +23,10 @@ pub fn stretches_text(stretches: [Stretch]) -> Text {
   if others.is_empty() { last.title } else { "{others.join(", ")} and {last.title}" }
 }
 
+pub fn closed_text(stretches: [Stretch], date: Date) -> Text {
+  "{stretches_text(stretches)} {if stretches.size == 1 { "is" } else { "are" }} closed on {day_text(date)}."
+}
+
 pub fn terms_text(terms: Terms) -> Text {
   "{span_text(terms.from, terms.until)}, up to {party_text(terms.max_party)}"
 }
@@ -46,6 +50,7 @@ pub table standing(answer: Answer) -> (Str, Literal) {
   :offered(_)  => ("Other terms offered", "danger")
   :lapsed(_)   => ("Asked again", "warning")
   :declined(_) => ("Declined", "danger")
+  :closed(_)   => ("Closed", "danger")
 }
 
 expect day_text(Date.of(2027, 3, 14) else never) == "Sunday 14 March 2027"

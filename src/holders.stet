@@ -5,6 +5,7 @@ import server/backend { Now, Staff, Tx }
 import ../share/holdings { Holding }
 import ../share/terrain { Stretch }
 import ./calendar
+import ./closures
 import ./news
 import ./standing
 import ./state { State }
@@ -99,6 +100,7 @@ pub fn vacate(edit db: State, edit tx: Tx, land: [Holding], accepted: Int) {
   }
 
   standing.remove_all_on(edit db, land)
+  closures.remove_all_on(edit db, land)
   ids = db.walks.all().keys()
   for done, id in ids {
     invariant every other: Text {

@@ -45,6 +45,14 @@ pub fn announce_waiting(db: State, edit tx: Tx, recipient: Str, holdings: [Holdi
   }
 }
 
+// Each leader gets just this mail for a walk that a closure stops, whatever its status was.
+pub fn announce_closure(db: State, edit tx: Tx, walk_ids: [Text]) {
+  for id in walk_ids {
+    saved = db.walks.get(id) else panic("no walk is ever erased")
+    tell(edit tx, saved.leader_id, :closed, id)
+  }
+}
+
 fn announce(db: State, edit tx: Tx, id: Str, changed: Walk, has_new_note: Bool) {
   var told = Set<(Text, Topic)>()
   for (audience, topic) in news(db.walks.get(id), changed, has_new_note, calendar.today(tx.now)) {
@@ -101,7 +109,9 @@ fn news(before: Walk?, after: Walk, has_new_note: Bool, today: Date) -> List<(Au
     }
   }
 
-  if concerns_leader(old_status, new_status) { found.push((:leader, :status)) }
+  // `announce_closure` tells the leader of that.
+  is_stopped = new_status is :blocked and after.crossings.any(it => it.answer is :closed(_))
+  if concerns_leader(old_status, new_status) and not is_stopped { found.push((:leader, :status)) }
   found
 }
 

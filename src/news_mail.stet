@@ -13,7 +13,7 @@ import ./mail_settings { Mailer }
 import ./state { database }
 import ./walk { Walk }
 
-pub type Topic = asked | not_coming | ready | status | taken_back | changed_hands | new_terms | released
+pub type Topic = asked | not_coming | ready | status | taken_back | changed_hands | new_terms | released | closed
 pub Topic is Json { is_saved = true }
 
 pub data Notice { recipient: Text, topic: Topic, walk_id: Text }
@@ -64,6 +64,7 @@ fn wording(notice: Notice, site_url: Href) -> (Text, Href) {
       status = saved_walk(notice).status(calendar.today(Clock.now()))
       for_leader(notice, site_url, status.title)
     }
+    :closed => for_leader(notice, site_url, "A stretch has been closed, so it needs a change")
     :changed_hands =>
       for_leader(notice, site_url, "A holding has changed hands, so its answers have ended")
     :new_terms => for_leader(

@@ -4,8 +4,9 @@ import server/backend { Tx, User }
 import ../share/clock { minute_of }
 import ../share/permission { Cost }
 import ../share/plan { Delay, Plan }
-import ../share/posting { Posting }
+import ../share/posting { Posting, closed_among }
 import ../share/terrain { Stretch }
+import ../share/wording { closed_text }
 import ./access
 import ./calendar
 import ./news
@@ -26,6 +27,7 @@ const max_asks_a_day = 60  // enough to plan all of those in one sitting, and re
 export mutation propose(user: User, edit db: State, edit tx: Tx, proposal: Proposal) -> Text {
   check_walkable(proposal.plan)
   check_ahead(proposal.plan, tx.now)
+  check_not_closed(proposal.plan, db.postings())
   today = calendar.today(tx.now)
   open = access.walks_led(db, user).count(((_, saved)) => not saved.status(today).is_closed())
   if open >= max_open_walks {
@@ -104,6 +106,11 @@ fn check_walkable(wanted: Plan) {
   }
 }
 
+fn check_not_closed(wanted: Plan, postings: [Posting]) {
+  closed = closed_among(wanted.route.stretches(), postings, wanted.date)
+  if not closed.is_empty() { fail calls.invalid(closed_text(closed, wanted.date)) }
+}
+
 fn check_ahead(wanted: Plan, now: Moment) {
   (today, time_now) = calendar.local(now)
   if wanted.date < today { fail calls.invalid("That day has already passed.") }
@@ -142,6 +149,7 @@ fn replanned(saved: Walk, wanted: Proposal, accepted: Cost, postings: [Posting])
   }
 
   check_walkable(wanted.plan)
+  if wanted.plan != saved.plan { check_not_closed(wanted.plan, postings) }
   if Cost(saved.plan, saved.situation(postings), saved.stage is :released, wanted.plan)
       != accepted {
     fail calls.invalid(

@@ -1,6 +1,6 @@
 // What landholders have posted on their stretches, and what that does to the walks over them.
 import time { Date }
-import server/backend { Tx, User }
+import server/backend { Now, Tx, User }
 import ../share/permission { Crossing }
 import ../share/posting { Posting }
 import ../share/terrain { Stretch }
@@ -10,7 +10,10 @@ import ./standing
 import ./state { State }
 
 // There's one for each stretch, and every member may see them all.
-export query list(_: User, db: State) -> List<Posting> { db.postings() }
+export query list(_: User, db: State, now: Now) -> List<Posting> {
+  today = calendar.today(now)
+  db.postings().map(posting => posting.as_of(today))
+}
 
 // Brings the open walks into line with what's now posted on this stretch.
 pub fn review_walks(edit db: State, edit tx: Tx, stretch: Stretch, has_new_note: Bool = false) {
@@ -26,7 +29,11 @@ fn review(edit db: State, edit tx: Tx, id: Text, stretch: Stretch, has_new_note:
   reviewed = current.under(db.posting(stretch))
   if reviewed != current {
     news.save_walk(edit db, edit tx, id, saved.with_answer(reviewed))
-    standing.give_note(edit db, id, stretch)
+    if reviewed.is_permitted() {
+      standing.give_note(edit db, id, stretch)
+    } else {
+      db.gate_notes.remove((id, stretch.name))
+    }
   } else if has_new_note and has_older_note(db, id, current) {
     renewed = Crossing { ..current, revision: current.revision + 1 }
     news.save_walk(edit db, edit tx, id, saved.with_answer(renewed), has_new_note: true)

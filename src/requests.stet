@@ -137,7 +137,8 @@ export mutation decline(
   prove walk_rules.is_answered_anew((old db).walks.row(id), db.walks.row(id), stretch)
 }
 
-// Whether this is the request as it's saved, on the route of an open walk, and on the user's land.
+// Whether this is the request as it's saved, on the route of an open walk, on the user's land, and
+// not on a day when that's closed.
 spec fn may_answer(db: State, user: User, seen: Request, now: Moment) -> Bool {
   stretch = seen.crossing.ask.stretch
   db.walks.row(seen.walk_id) is some(saved)
@@ -145,6 +146,9 @@ spec fn may_answer(db: State, user: User, seen: Request, now: Moment) -> Bool {
     and saved.stage != :canceled
     and calendar.today(now) <= saved.plan.date
     and access.holds(db, user, stretch)
+    and every it in db.closures.row(stretch.name) else [] {
+      not (it.first <= seen.crossing.ask.date <= it.last)
+    }
 }
 
 spec fn saved_crossing(db: State, request: Request) -> Crossing? {
@@ -162,6 +166,10 @@ fn answerable(db: State, user: User, seen: Seen<Request>, now: Moment) -> Reques
   (id, stretch) = (seen.value.walk_id, seen.value.crossing.ask.stretch)
   held = access.held_stretch(db, user, id, stretch, calendar.today(now))
   if why_closed(held.outlook) is some(reason) { fail calls.invalid(reason) }
+  if db.posting(stretch).closure_on(held.crossing.ask.date) is not none {
+    fail calls.invalid("You've closed this stretch on that day, so it can't be answered.")
+  }
+
   current = Request { walk_id: id, crossing: held.crossing }
   seen.check_unchanged(current)
   current

@@ -159,6 +159,7 @@ pub fn answers(club: Club) -> Text {
     :offered(_) => "offered"
     :lapsed(_) => "lapsed"
     :declined(_) => "declined"
+    :closed(reason) => "closed:{reason}"
   })
 
   words.join(" ")

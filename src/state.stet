@@ -6,7 +6,7 @@ import server/private_rows { Private }
 import server/saved_state
 import server/store
 import ../share/holdings { Holding }
-import ../share/posting { Posting, StandingTerms }
+import ../share/posting { Closure, Posting, StandingTerms }
 import ../share/terrain { Stretch }
 import ./calendar
 import ./roles
@@ -34,8 +34,9 @@ pub type State {
   pub walks: store.Table<Text, Walk, store.InMemory, WalkIndexes> = store.Table(),  // by id
   // By the walk's id and the stretch's name. A note's owner is the landholder who wrote it.
   pub gate_notes: store.Table<(Text, Text), Private<GateNote>> = store.Table(),
-  pub tallies: store.Table<Text, Tally> = store.Table(),      // by the leader's id
-  pub standing: store.Table<Text, Standing> = store.Table(),  // by the stretch's name
+  pub tallies: store.Table<Text, Tally> = store.Table(),           // by the leader's id
+  pub standing: store.Table<Text, Standing> = store.Table(),       // by the stretch's name
+  pub closures: store.Table<Text, List<Closure>> = store.Table(),  // by the stretch's name
 }
 
 pub State is store.Tables
@@ -72,7 +73,7 @@ pub State is saved_state.Stored {
   // This runs after every change, whichever mutation, job or sign-up made it. If a rule is broken,
   // nothing is saved.
   fn rules(before: State, after: State, edit tx: saved_state.Tx) {
-    State { names, holders, walks, gate_notes, tallies, standing } = after
+    State { names, holders, walks, gate_notes, tallies, standing, closures } = after
     is_secretary = roles.is_secretary(tx.role)
 
     only_own_name = names.all_changes(before.names, (member_id, _, _) => member_id == tx.user_id)
@@ -243,8 +244,35 @@ pub State is saved_state.Stored {
       tx.keeps_rule("only a stretch's landholder sets its standing terms", set_by_holder)
     proved require kept_set_by_holder
 
+    closed_by_holder = closures.all_changes(before.closures, (name, _, row) => {
+      Stretch.from_name(name) is some(stretch)
+        and (before.is_holder(tx.user_id, stretch.holding)
+          or (row is none and walk_rules.changes_hands(before, after, stretch)))
+    })
+
+    kept_closed_by_holder =
+      tx.keeps_rule("only a stretch's landholder closes it, or lifts a closure", closed_by_holder)
+    proved require kept_closed_by_holder
+
+    closures_reach_walks = closures.all_changes(before.closures, (name, _, _) => {
+      walks.all()
+        .keys()
+        .all(id => walk_rules.heeds_closures_of(after, id, name, calendar.today(tx.now)))
+    })
+
+    walks_heed_closures = walks.all_changes(before.walks, (_, previous, next) => {
+      next is not some(saved) or walk_rules.changes_heed_closures(after, previous, saved)
+    })
+
+    kept_closures_heeded = tx.keeps_rule(
+      "a request is closed just while a closure covers it",
+      closures_reach_walks and walks_heed_closures,
+    )
+    proved require kept_closures_heeded
+
     postings_end = Stretch.all.all(stretch => {
-      not walk_rules.changes_hands(before, after, stretch) or not standing.has(stretch.name)
+      not walk_rules.changes_hands(before, after, stretch)
+        or not (standing.has(stretch.name) or closures.has(stretch.name))
     })
 
     kept_postings_end =
@@ -260,7 +288,8 @@ pub fn State.is_holder(self, user_id: Str, holding: Holding) -> Bool {
 }
 
 pub fn State.posting(self, stretch: Stretch) -> Posting {
-  Posting { stretch, terms: @standing.get(stretch.name)?.terms }
+  closures = @closures.get(stretch.name) else []
+  Posting { stretch, terms: @standing.get(stretch.name)?.terms, closures }
 }
 
 pub fn State.postings(self) -> List<Posting> { Stretch.all.map(stretch => @posting(stretch)) }

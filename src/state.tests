@@ -19,6 +19,7 @@ fn refusal(
   before.walks.put("1", saved)
   before.gate_notes.put(("1", "garth_meadows"), note_by("gil"))
   before.standing.put("beck_side", terms_by("gil"))
+  before.closures.put("coffin_road", closed_from(14))
   role = if user_id == "sue" { Role.secretary } else { Role.member }
   var after = copy before, tx = saved_state.fake_tx(user_id, march(day).start_of_day(), role.rank())
   make_edit(edit after)
@@ -49,6 +50,10 @@ fn terms_by(writer: Str) -> Standing {
   Standing { terms: StandingTerms { from: 480, until: 720, max_party: 15 }, note: note_by(writer) }
 }
 
+fn closed_from(day: Int) -> List<Closure> {
+  [Closure { id: "1", first: march(day), last: march(20), reason: "Silage" }]
+}
+
 test "only the secretary sets someone else's name" {
   expect refusal(each("ann", "sue"), db => db.names.put("ann", "Ann")) is none
   expect refusal("bo", db => db.names.put("ann", "Ann"))
@@ -68,6 +73,7 @@ fn hand_over(edit db: State) {
   db.walks.put("1", (db.walks.get("1") else never).without_answers_on([:low_garth]))
   db.gate_notes.remove(("1", "garth_meadows"))
   db.standing.remove("beck_side")
+  db.closures.remove("coffin_road")
 }
 
 // Each of the larch round's stretches was approved, and has left the route.
@@ -90,6 +96,7 @@ test "no answer or gate note outlasts a change of hands" {
   once_past = refusal("sue", saved: saved, day: 14, db => {
     db.holders.remove("low_garth")
     db.standing.remove("beck_side")
+    db.closures.remove("coffin_road")
   })
 
   expect once_past is none
@@ -342,10 +349,46 @@ test "a standing note only goes to a walk that those terms approve" {
   expect stopped_by == if is_approved and is_standing { none } else { some(rule) }
 }
 
+test "only a stretch's landholder closes it, or lifts a closure" {
+  rule = "only a stretch's landholder closes it, or lifts a closure"
+  expect refusal("gil", db => db.closures.put("beck_side", closed_from(13))) is none
+  expect refusal("gil", db => db.closures.remove("coffin_road")) is none
+  expect refusal("gil", db => db.closures.put("tramway", closed_from(13))) == rule
+  other = each("lea", "sue")
+  expect refusal(other, db => db.closures.put("beck_side", closed_from(13))) == rule
+  expect refusal(other, db => db.closures.remove("coffin_road")) == rule
+}
+
+test "a request is closed just while a closure covers it" {
+  (rule, released) =
+    ("a request is closed just while a closure covers it", approved_walk().with_stage(:released))
+  expect refusal("gil", saved: released, db => db.closures.put("coffin_road", closed_from(13)))
+    == rule
+  stopped = answered(released, 0, :closed("Silage"))
+  expect turning("gil", released, stopped) == rule
+  expect refusal("gil", saved: stopped, db => db.closures.remove("coffin_road")) == rule
+  expect turning("lea", released, released.with_plan(Plan {
+    ..larch_round(),
+    date: march(each(14, 20)),
+  })) == rule
+
+  stopped_by = refusal("gil", saved: released, db => {
+    db.closures.put("coffin_road", closed_from(13))
+    db.walks.put("1", stopped)
+  })
+
+  expect stopped_by is none
+}
+
 test "nothing that's posted outlasts a change of hands" {
+  keeps_terms = each(true, false)
   stopped_by = refusal("sue", db => {
     hand_over(edit db)
-    db.standing.put("beck_side", terms_by("gil"))
+    if keeps_terms {
+      db.standing.put("beck_side", terms_by("gil"))
+    } else {
+      db.closures.put("coffin_road", closed_from(14))
+    }
   })
 
   expect stopped_by == "nothing that's posted outlasts a change of hands"

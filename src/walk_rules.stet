@@ -127,6 +127,25 @@ pub fn was_answered(saved: Walk?, stretch: Stretch) -> Bool {
   saved is some(found) and latest_request(found, stretch)?.is_by_hand() == true
 }
 
+// Whether it's closed just if a closure covers its day. A walk with a closed request can't be
+// released, by the type Walk.
+pub fn heeds_closures(db: State, crossing: Crossing) -> Bool {
+  (closures, day) = (db.closures.get(crossing.ask.stretch.name) else [], crossing.ask.date)
+  (crossing.answer is :closed(_)) == closures.any(it => it.first <= day and day <= it.last)
+}
+
+pub fn changes_heed_closures(new_db: State, before: Walk?, after: Walk) -> Bool {
+  after.crossings.all(crossing => is_untouched(before, crossing) or heeds_closures(new_db, crossing))
+}
+
+// For when the closures of the stretch with this name have changed.
+pub fn heeds_closures_of(new_db: State, id: Text, name: Text, today: Date) -> Bool {
+  saved = new_db.walks.get(id) else return true
+  stretch = Stretch.from_name(name) else return true
+  crossing = saved.crossing(stretch) else return true
+  is_closed(saved, today) or heeds_closures(new_db, crossing)
+}
+
 // Whether the stretch's holding has gone to someone else, or to nobody.
 pub fn changes_hands(db: State, new_db: State, stretch: Stretch) -> Bool {
   db.holder_of(stretch.holding) != new_db.holder_of(stretch.holding)
@@ -255,6 +274,6 @@ fn earlier_answer(before: Walk?, crossing: Crossing) -> Answer {
 fn live_terms(answer: Answer) -> Terms? {
   match answer {
     :approved(terms) | :offered(terms) => terms
-    :waiting | :lapsed(_) | :declined(_) => none
+    :waiting | :lapsed(_) | :declined(_) | :closed(_) => none
   }
 }

@@ -75,7 +75,7 @@ view AnswerText(crossing: Crossing) {
         {breach_text(terms, crossing.ask)}
       </p>
     }
-    :declined(reason) => {
+    :declined(reason) | :closed(reason) => {
       if not reason.is_empty() { <p class="answer">"“{reason}”"</p> }
     }
   }

@@ -12,6 +12,7 @@ pub table prospect(effect: Effect) -> (Str, Literal) {
   :gained     => ("Fits the offer", "success")
   :at_once    => ("Approved at once", "success")
   :lapses     => ("Would lapse", "danger")
+  :closed     => ("Closed", "danger")
   :unresolved => ("No permission", "danger")
   :asked      => ("To be answered", "neutral")
 }

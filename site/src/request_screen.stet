@@ -53,6 +53,7 @@ view SoFar(listed: Listed) {
     } else {
       "You've declined: “{reason}”"
     }
+    :closed(_) => "You've closed this stretch on that day."
   }
 
   <p class="verdict tone-{standing(crossing.answer).1}">{said}</p>

@@ -1,0 +1,251 @@
+import calls { Seen }
+import tasks
+import server/scenarios { TestClient, kill, start, wait }
+import ../share/plan { Plan, larch_round, march, route_from }
+import ../share/posting { posting_of }
+import ./account { joined }
+import ./desk { cleared_club, gate_notes, version }
+import ./holders { give, landholder }
+import ./main { play }
+import ./news { mail_after }
+import ./people { id_of }
+import ./planning { changing, costing }
+import ./requests { Club, hours }
+import ./standing { all_standing, another_round, answers, cleared_by_terms, release, with_terms }
+import ./walks
+
+// The days are counted from 1 March.
+pub fn days(first: Int, last: Int, reason: Str = "Felling") -> Closing {
+  (from, until) = (march(1).plus_days(first - 1), march(1).plus_days(last - 1))
+  Closing { first: from else never, last: until else never, reason }
+}
+
+// Closes the stretch as the page would, and returns how many walks its landholder was told of.
+pub fn close(holder: TestClient, stretch: Stretch, closing: Closing) -> Int {
+  accepted = holder.send(Server.closures.walks_at_stake(stretch, closing))
+  holder.send(Server.closures.add(stretch, closing, accepted))
+  accepted
+}
+
+pub fn closures_of(member: TestClient, stretch: Stretch) -> List<Closure> {
+  posting_of(member.send(Server.postings.list()), stretch).closures
+}
+
+pub fn lift_one(holder: TestClient, stretch: Stretch, index: Int = 0) {
+  holder.send(Server.closures.lift(stretch, closures_of(holder, stretch)[index].id))
+}
+
+fn on(day: Int) -> Plan { Plan { ..larch_round(), date: march(day) } }
+
+const told_of_closure =
+  "lea: Your walk on Saturday 13 March 2027: A stretch has been closed, so it needs a change."
+
+test "case 6: a closure stops a cleared walk, and keeps every plan off those days" with scenarios {
+  play(() => {
+    club = cleared_by_terms()
+    sent = mail_after(() => { expect close(club.bea, :larch_ride, days(10, 13)) == 1 })
+    kill()
+    start([])
+    expect sent == [told_of_closure]
+      and answers(club) == "standing closed:Felling standing standing"
+    expect club.walk().status is :blocked and gate_notes(club.walk()).is_empty()
+    expect release(club) fails e and e.message == "There's no permission for Larch Ride yet."
+
+    unanswerable = "You've closed this stretch on that day, so it can't be answered."
+    expect club.approve(:larch_ride, hours("08:00", "12:00")) fails e and e.message == unanswerable
+    expect club.decline(:larch_ride, "") fails e and e.message == unanswerable
+    late = Server.planning.start_late(club.id, Seen.of(larch_round()), 10, costing([]))
+    expect club.lea.send(late) fails e
+      and e.message == "Larch Ride is closed on Saturday 13 March 2027."
+    for day in [10, 13] {
+      expect another_round(club, wanted: on(day)) fails e
+        and e.message.starts_with("Larch Ride is closed on")
+    }
+
+    for day in [9, 14] {
+      expect answers(another_round(club, wanted: on(day))) == all_standing
+    }
+
+    _ = club.lea.send(changing(club, larch_round(), costing([]), title: "Larches"))
+    club.lea.send(Server.walks.cancel(version(club)))
+    expect club.walk().title == "Larches" and club.walk().status is :canceled
+  })
+}
+
+test "case 7: a request is asked afresh once no closure covers it" with scenarios {
+  play(() => {
+    (club, is_by_hand) = (cleared_by_terms(), each(false, true))
+    if is_by_hand { club.approve(:larch_ride, hours("08:00", "12:00")) }
+    _ = close(club.bea, :larch_ride, days(10, 13))
+    expect mail_after(() => _ = close(club.bea, :larch_ride, days(13, 15, reason: " Hauling ")))
+      == [told_of_closure]
+    expect answers(club) == "standing closed:Hauling standing standing"
+
+    (index, left) = each((0, "Hauling"), (1, "Felling"))
+    expect mail_after(() => lift_one(club.bea, :larch_ride, index: index)).is_empty()
+    expect answers(club) == "standing closed:{left} standing standing"
+    sent = mail_after(() => lift_one(club.bea, :larch_ride))
+    if is_by_hand {
+      expect answers(club) == "standing waiting standing standing" and sent.is_empty()
+    } else {
+      expect answers(club) == all_standing and club.walk().status is :ready
+      expect sent == ["admin: A walk is ready for release."]
+    }
+  })
+}
+
+test "case 7: only its landholder closes a stretch, or lifts a closure" with scenarios {
+  play(() => {
+    club = Club()
+    _ = close(club.bea, :larch_ride, days(20, 20))
+    lifting = Server.closures.lift(:larch_ride, closures_of(club.lea, :larch_ride)[0].id)
+    for other in [club.lea, club.gil, club.sue] {
+      expect other.send(Server.closures.walks_at_stake(:larch_ride, days(10, 13))) fails e
+        and e.kind is :forbidden
+      for call in [Server.closures.add(:larch_ride, days(10, 13), 1), lifting] {
+        expect other.send(call) fails e and e.kind is :forbidden
+      }
+    }
+
+    club.bea.send(lifting)
+    expect club.bea.send(lifting) fails e and e.kind is :not_found
+  })
+}
+
+test "case 7: a closure's last day can't be before its first, or past" with scenarios {
+  play(() => {
+    bea = landholder("Bea", [:birkrigg])
+    expect bea.send(Server.closures.add(:larch_ride, days(13, 12), 0)) fails e
+      and e.message == "The last day can't be before the first."
+    expect bea.send(Server.closures.add(:larch_ride, days(-5, 0), 0)) fails e
+      and e.message == "That day has already passed."
+    _ = close(bea, :larch_ride, days(-5, 1, reason: each("", "é".repeat(300))))
+  })
+}
+
+test "a stretch can have 20 closures that aren't over" with scenarios {
+  play(() => {
+    bea = landholder("Bea", [:birkrigg])
+    for last in 1..=20 { _ = close(bea, :larch_ride, days(1, last)) }
+    _ = close(bea, :charcoal_track, days(1, 1))
+    another = Server.closures.add(:larch_ride, days(1, 30), 0)
+    expect bea.send(another) fails e and e.message.contains("up to 20 closures")
+    if each(true, false) { lift_one(bea, :larch_ride) } else { wait(15h) }
+    expect closures_of(bea, :larch_ride).size == 19
+    bea.send(another)
+    expect bea.send(another) fails e and e.message.contains("up to 20 closures")
+  })
+}
+
+test "case 8: a change of hands ends terms and closures, and disabling ends only terms"
+    with scenarios {
+  play(() => {
+    club = cleared_by_terms()
+    _ = close(club.bea, :bluebell_bank, days(32, 61))
+    _ = close(club.gil, :beck_side, days(32, 61))
+    _ = landholder("Ned", [:birkrigg])
+    expect answers(club) == "standing waiting waiting standing"
+    expect with_terms(club.lea) == [:garth_meadows, :coffin_road]
+    expect closures_of(club.lea, :bluebell_bank).is_empty()
+
+    club.sue.send(Server.people.set_disabled(id_of(club.sue, "Gil"), true))
+    expect answers(club) == "standing waiting waiting standing"
+    expect answers(another_round(club)) == "waiting waiting waiting waiting"
+    expect closures_of(club.lea, :beck_side).size == 1
+  })
+}
+
+test "a new landholder's terms apply to what the old one had answered by hand, or closed"
+    with scenarios {
+  play(() => {
+    club = cleared_club()
+    if each(true, false) { _ = close(club.bea, :larch_ride, days(13, 13)) }
+    give(club, :birkrigg, "Gil")
+    standing.set_terms(club.gil, :larch_ride, hours("08:00", "12:00"))
+    expect answers(club) == "approved standing waiting approved"
+  })
+}
+
+test "a closure takes any answer and its note, and neither returns" with scenarios {
+  play(() => {
+    club = Club()
+    match each("waiting", "approved", "offered", "lapsed", "declined") {
+      "waiting" => {}
+      "approved" => club.approve(:larch_ride, hours("09:00", "12:00", gate_note: "4471"))
+      "offered" => club.approve(:larch_ride, hours("14:00", "16:00", gate_note: "4471"))
+      "declined" => club.decline(:larch_ride, "No")
+      else => {
+        club.approve(:larch_ride, hours("09:00", "12:00", gate_note: "4471"))
+        _ = club.lea.send(changing(club, Plan { ..on(13), party: 16 }, costing([:larch_ride])))
+      }
+    }
+
+    stale = club.request(:larch_ride)
+    expect mail_after(() => _ = close(club.bea, :larch_ride, days(13, 13))) == [told_of_closure]
+    expect answers(club) == "waiting closed:Felling waiting waiting"
+    if each(true, false) {
+      lift_one(club.bea, :larch_ride)
+    } else {
+      expect mail_after(() => _ = club.lea.send(changing(club, on(14), costing([]))))
+        == ["bea: The walking club asks to cross your land."]
+    }
+
+    expect answers(club) == "waiting waiting waiting waiting"
+    expect club.bea.send(Server.requests.one(club.id, :larch_ride)).gate_note.is_empty()
+    expect club.bea.send(Server.requests.approve(stale, hours("08:00", "12:00"))) fails e
+      and e.code == "changed_elsewhere"
+  })
+}
+
+test "a closure counts and touches just the open walks that cross it on its days" with scenarios {
+  play(() => {
+    club = cleared_by_terms()
+    (past, canceled, rerouted) =
+      (another_round(club, wanted: on(2)), another_round(club), another_round(club))
+    club.lea.send(Server.walks.cancel(version(canceled)))
+    by_the_beck = Plan { ..on(13), route: route_from(:aldby, [:water_meadows]) }
+    _ = club.lea.send(changing(rerouted, by_the_beck, costing([])))
+    spared = [past, canceled, rerouted, another_round(club, wanted: on(14))]
+    today = another_round(club, wanted: on(3))
+    wait(48h)
+
+    were = spared.map(it => it.walk())
+    expect club.bea.send(Server.closures.add(:larch_ride, days(1, 13), each(1, 3))) fails e
+      and e.message.contains("Nothing was saved")
+    sent = mail_after(() => { expect close(club.bea, :larch_ride, days(1, 13)) == 2 })
+    expect sent.size == 2 and answers(today) == answers(club) and today.walk().status is :blocked
+    lift_one(club.bea, :larch_ride)
+    expect spared.map(it => it.walk()) == were
+  })
+}
+
+test "a change can't move a walk onto a closure, and is told of each" with scenarios {
+  play(() => {
+    club = cleared_by_terms()
+    _ = close(club.bea, :larch_ride, days(14, 14))
+    _ = close(club.gil, :garth_meadows, days(14, 20))
+    expect club.lea.send(changing(club, on(14), costing([], reopens_release: true))) fails e
+      and e.message == "Larch Ride and Garth Meadows are closed on Sunday 14 March 2027."
+    expect club.walk().status is :cleared
+  })
+}
+
+test "a closure that races a release and a new walk leaves nobody permitted there" with scenarios {
+  play(() => {
+    club = another_round(standing.club_with_terms())
+    releasing = Server.desk.release(version(club))
+    proposing = Server.planning.propose(planning.Proposal { title: "Second", plan: larch_round() })
+    closing = Server.closures.add(:larch_ride, days(13, 13), 1)
+    simulate(only: [], () => {
+      statuses = tasks.map_index(3, i => match i {
+        0 => club.bea.post_call(closing).status()
+        1 => club.lea.post_call(proposing).status()
+        else => club.sue.post_call(releasing).status()
+      })
+
+      // The second walk either came first, and so changed the count, or was refused.
+      expect statuses[..2] == [200, 400] or statuses[..2] == [400, 200]
+      expect club.walk().status == if statuses[0] == 200 { :blocked } else { :cleared }
+    })
+  })
+}
