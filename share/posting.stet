@@ -11,7 +11,11 @@ pub data Closure { key id: Text, first: Date, last: Date, reason: Text }
 pub Closure is Json  // All of it is for every member to see.
 
 // Its closures are in the order that they were saved.
-pub data Posting { key stretch: Stretch, terms: StandingTerms? = none, closures: List<Closure> = [] }
+pub data Posting {
+  key stretch: Stretch,
+  terms: StandingTerms? = none,
+  closures: List<Closure> = [],
+}
 
 // Of closures that overlap, this gives the newest.
 pub fn Posting.closure_on(self, date: Date) -> Closure? {

@@ -3,14 +3,27 @@ import time { Date }
 import ./clock { clock_text, span_text }
 import ./permission { Answer, Terms }
 import ./plan { Ask }
+import ./posting { Closure, StandingTerms }
 import ./terrain { Stretch }
 
 const weekdays: [Str] = [
   "Monday", "Tuesday", "Wednesday", "Thursday", "Friday", "Saturday", "Sunday",
 ]
 
-pub fn day_text(date: Date) -> Text {
-  "{weekdays[date.weekday() - 1]} {date.day} {time.month_names[date.month - 1]} {date.year}"
+pub fn day_text(date: Date) -> Text { "{weekdays[date.weekday() - 1]} {date_text(date)}" }
+
+fn date_text(date: Date) -> Text { "{date.day} {time.month_names[date.month - 1]} {date.year}" }
+
+pub fn days_text(closure: Closure) -> Text {
+  (first, last) = (closure.first, closure.last)
+  if first == last { return date_text(last) }
+  is_one_month = (first.year, first.month) == (last.year, last.month)
+  "{if is_one_month { "{first.day}" } else { date_text(first) }} to {date_text(last)}"
+}
+
+pub fn closure_text(closure: Closure) -> Text {
+  days = "Closed {days_text(closure)}"
+  if closure.reason.is_empty() { days } else { "{days}: “{closure.reason}”" }
 }
 
 pub fn distance_text(meters: Int) -> Text { "{(F64(meters) / 1000.0).to_fixed(1)} km" }
@@ -28,6 +41,10 @@ pub fn closed_text(stretches: [Stretch], date: Date) -> Text {
 }
 
 pub fn terms_text(terms: Terms) -> Text {
+  "{span_text(terms.from, terms.until)}, up to {party_text(terms.max_party)}"
+}
+
+pub fn standing_text(terms: StandingTerms) -> Text {
   "{span_text(terms.from, terms.until)}, up to {party_text(terms.max_party)}"
 }
 

@@ -1,9 +1,9 @@
 import calls { Seen }
 import tasks
+import test_tabs { css }
 import server/scenarios { TestClient, kill, start, wait }
 import ../share/plan { Plan, larch_round, march, route_from }
 import ../share/posting { posting_of }
-import ./account { joined }
 import ./desk { cleared_club, gate_notes, version }
 import ./holders { give, landholder }
 import ./main { play }
@@ -247,5 +247,57 @@ test "a closure that races a release and a new walk leaves nobody permitted ther
       expect statuses[..2] == [200, 400] or statuses[..2] == [400, 200]
       expect club.walk().status == if statuses[0] == 200 { :blocked } else { :cleared }
     })
+  })
+}
+
+// ## Through the page
+
+test "a landholder is told how many walks a closure would stop, and can back out"
+    with scenarios, test_tabs {
+  play(() => {
+    club = cleared_by_terms()
+    tab = club.bea.open_tab("/land/larch_ride")
+    tab.type("First day", "2027-03-10")
+    tab.type("Last day", "2027-03-09")
+    tab.type(css("[name=reason]"), "Felling")
+    tab.click("Close the stretch")
+    expect tab.is_visible("The last day can't be before the first.")
+    tab.type("Last day", "2027-03-13")
+    tab.click("Close the stretch")
+    expect tab.has_text(css("dialog"), "This would stop 1 walk")
+    tab.click("Leave it open")
+    expect club.walk().status is :cleared and closures_of(club.lea, :larch_ride).is_empty()
+
+    tab.click("Close the stretch")
+    tab.set_network(each(:ok, :lost_reply(1)))
+    tab.click("Close it")
+    wait(45s)
+    expect tab.texts(css("[aria-label=Closures] h3")) == ["10 to 13 March 2027"]
+    expect tab.value("First day") == ""
+    leader = club.lea.open_tab("/walks/{club.id}")
+    expect leader.texts(css(".legs .badge")) == ["Approved", "Closed", "Approved", "Approved"]
+    expect leader.is_visible("“Felling”") and leader.count(css(".gate-note")) == 0
+    expect leader.has_text(css(".verdict"), "A stretch is closed that day")
+
+    tab.visit("/land/{club.id}/larch_ride")
+    expect tab.texts(css(".verdict")) == ["Closed on that day, so it can't be answered: “Felling”"]
+    expect tab.count(css("form")) == 0
+    tab.click("Standing terms and closures for Larch Ride")
+    tab.click("Lift the closure for 10 to 13 March 2027")
+    expect tab.is_visible("It isn't closed on any day ahead.") and club.walk().status is :ready
+  })
+}
+
+test "a closure that stops no walk is saved without a question" with scenarios, test_tabs {
+  play(() => {
+    club = Club()
+    _ = close(club.bea, :larch_ride, days(30, 61, reason: "Nesting"))
+    tab = club.bea.open_tab("/land/larch_ride")
+    for field in ["First day", "Last day"] { tab.type(field, "2027-03-14") }
+    tab.click("Close the stretch")
+    expect tab.count(css("dialog")) == 0
+    tab.click("My land")
+    expect tab.texts(css(".closure"))
+      == ["Closed 14 March 2027", "Closed 30 March 2027 to 30 April 2027: “Nesting”"]
   })
 }

@@ -19,7 +19,11 @@ import ./routes
 import ./state { database }
 
 // No other code can look inside a saved gate note.
-claim never uses private_rows.read_as except [access.own_gate_note, access.own_standing_note, access.released_gate_note]
+claim never uses private_rows.read_as except [
+  access.own_gate_note,
+  access.own_standing_note,
+  access.released_gate_note,
+]
 
 fn main() {
   system.private_file_modes()  // so that this machine's other users can't read what it saves

@@ -13,7 +13,17 @@ import ./mail_settings { Mailer }
 import ./state { database }
 import ./walk { Walk }
 
-pub type Topic = asked | not_coming | ready | status | taken_back | changed_hands | new_terms | released | closed
+pub type Topic =
+  | asked
+  | not_coming
+  | ready
+  | status
+  | taken_back
+  | changed_hands
+  | new_terms
+  | released
+  | closed
+
 pub Topic is Json { is_saved = true }
 
 pub data Notice { recipient: Text, topic: Topic, walk_id: Text }

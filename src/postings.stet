@@ -21,7 +21,14 @@ pub fn review_walks(edit db: State, edit tx: Tx, stretch: Stretch, has_new_note:
   for id in db.walks.all().keys() { review(edit db, edit tx, id, stretch, has_new_note, today) }
 }
 
-fn review(edit db: State, edit tx: Tx, id: Text, stretch: Stretch, has_new_note: Bool, today: Date) {
+fn review(
+  edit db: State,
+  edit tx: Tx,
+  id: Text,
+  stretch: Stretch,
+  has_new_note: Bool,
+  today: Date,
+) {
   saved = db.walks.get(id) else panic("no walk is ever erased")
   current = saved.crossing(stretch) else return
   if saved.status(today).is_closed() { return }

@@ -1,4 +1,5 @@
 import tasks
+import test_tabs { TabStorageArea, css }
 import server/scenarios { TestClient, anonymous, kill, start }
 import ../share/plan { Plan, at, larch_round, march, route_from }
 import ../share/posting { posting_of }
@@ -312,5 +313,70 @@ test "terms and their notes leave canceled and past walks alone" with scenarios 
     expect ended.walk() == was
     expect club.gil.send(Server.requests.one(ended.id, :coffin_road)).gate_note
       == "The padlock is 4471."
+  })
+}
+
+// ## Through the page
+
+test "a landholder sets, changes and removes terms under My land" with scenarios, test_tabs {
+  play(() => {
+    club = Club()
+    (tab, fields) = (club.gil.open_tab("/land"), ["From", "Until", "Largest party"])
+    expect tab.texts(css("[aria-label='Your stretches'] strong"))
+      == ["Garth Meadows", "Coffin Road", "Beck Side", "Water Meadows"]
+    tab.click("Change the terms or closures of Coffin Road")
+    for i, typed in ["08:00", "07:00", "15"] { tab.type(fields[i], typed) }
+    tab.type(css("[name=gate_note]"), "The padlock is 4471.")
+    tab.click("Save the terms")
+    expect tab.is_visible("The hours have to end after they begin.")
+    for until in ["11:00", "12:00"] {
+      tab.type("Until", until)
+      tab.click("Save the terms")
+      expect tab.has_text(css(".verdict"), "approved at once for 08:00–{until}, up to 15 walkers")
+    }
+
+    tab.click("My land")
+    expect tab.is_visible("Standing terms: 08:00–12:00, up to 15 walkers")
+    expect tab.texts(css("[aria-label=Answered] .by-terms")) == ["By standing terms"]
+    tab.click("Change the terms or closures of Coffin Road")
+    expect fields.map(it => tab.value(it)) == ["08:00", "12:00", "15"]
+    expect tab.value(css("[name=gate_note]")) == "The padlock is 4471."
+    tab.click("Remove the terms")
+    expect tab.is_visible("There are none, so you're asked about every walk.")
+    expect tab.value("From") == "" and tab.value(css("[name=gate_note]")) == ""
+    expect club.bea.open_tab("/land/coffin_road").is_visible("You don't answer for Coffin Road.")
+  })
+}
+
+test "a standing approval is marked as one, until its landholder answers by hand"
+    with scenarios, test_tabs {
+  play(() => {
+    club = cleared_by_terms()
+    leader = club.lea.open_tab("/walks/{club.id}")
+    expect leader.count(css(".by-terms", text: "By standing terms")) == 4
+    tab = club.gil.open_tab("/land/{club.id}/coffin_road")
+    expect tab.texts(css(".verdict")) == [
+      "By standing terms, you've permitted 08:00–12:00, up to 15 walkers. The walk is going ahead.",
+    ]
+    tab.click("Approve on these terms")
+    leader.reload()
+    expect leader.count(css(".by-terms")) == 3 and leader.is_visible("The padlock is 4471.")
+  })
+}
+
+test "a standing note that's half typed isn't kept on the device" with scenarios, test_tabs {
+  play(() => {
+    tab = landholder("Gil", [:low_garth]).open_tab("/land/coffin_road")
+
+    // A reason is kept, which shows that this would find the note.
+    field = each("gate_note", "reason")
+    tab.type(css("[name={field}]"), "The padlock is 4471.")
+    scenarios.wait(5s)
+    tab.hide()
+    stored = TabStorageArea.all.flat_map(area => {
+      tab.stored_keys(area).filter_map(key => tab.stored(area, key))
+    })
+
+    expect stored.any(it => it.contains("The padlock")) == (field == "reason")
   })
 }

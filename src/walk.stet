@@ -54,7 +54,11 @@ pub fn Walk.status(self, today: Date) -> Status {
   if @plan.date < today { return :past }
   if @stage is :released { return :cleared }
   if @is_fully_permitted() { return :ready }
-  if @crossings.any(it => it.answer is :declined(_) | :offered(_) | :closed(_)) { :blocked } else { :asking }
+  if @crossings.any(it => it.answer is :declined(_) | :offered(_) | :closed(_)) {
+    :blocked
+  } else {
+    :asking
+  }
 }
 
 pub fn Walk.with_plan(self, plan: Plan, postings: [Posting] = []) -> Walk {

@@ -23,13 +23,20 @@ pub fn asks_follow_plan(before: Walk?, after: Walk) -> Bool {
     and after.crossings.map(crossing => crossing.ask) == after.plan.asks()
 }
 
-pub fn only_holder_permits(db: State, new_db: State, before: Walk?, after: Walk, user_id: Str) -> Bool {
+pub fn only_holder_permits(
+  db: State,
+  new_db: State,
+  before: Walk?,
+  after: Walk,
+  user_id: Str,
+) -> Bool {
   after.crossings.all(crossing => {
-    has_no_new_terms(before, crossing) or if crossing.is_by_hand() {
-      db.is_holder(user_id, crossing.ask.stretch.holding)
-    } else {
-      follows_standing_terms(new_db, crossing)
-    }
+    has_no_new_terms(before, crossing)
+      or if crossing.is_by_hand() {
+        db.is_holder(user_id, crossing.ask.stretch.holding)
+      } else {
+        follows_standing_terms(new_db, crossing)
+      }
   })
 }
 
@@ -135,7 +142,9 @@ pub fn heeds_closures(db: State, crossing: Crossing) -> Bool {
 }
 
 pub fn changes_heed_closures(new_db: State, before: Walk?, after: Walk) -> Bool {
-  after.crossings.all(crossing => is_untouched(before, crossing) or heeds_closures(new_db, crossing))
+  after.crossings.all(
+    crossing => is_untouched(before, crossing) or heeds_closures(new_db, crossing)
+  )
 }
 
 // For when the closures of the stretch with this name have changed.

@@ -13,6 +13,7 @@ import ./people_screen
 import ./plan_screen
 import ./request_screen
 import ./reset_screens
+import ./stretch_screen
 import ./trailhead_screen
 import ./walk_screen
 import ./welcome { Welcome }

@@ -28,7 +28,11 @@ view GateCard(gate: Gate, after: Crossing, is_closed: Bool) {
   is_open = after.is_permitted() and not is_closed
   would_lapse = gate.crossing.is_permitted() and not after.is_permitted()
 
-  <li class="gate" class.open={is_open} class.shut={would_lapse or after.answer is :declined(_) | :closed(_)}>
+  <li
+    class="gate"
+    class.open={is_open}
+    class.shut={would_lapse or after.answer is :declined(_) | :closed(_)}
+  >
     <div class="gate-top">
       <time>{clock_text(ask.enters)}</time>
       <strong class="gate-state">

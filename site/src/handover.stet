@@ -11,7 +11,7 @@ pub fn confirm(land: List<Holding>) -> Int? {
   names = locale.list(land.map(holding => Text(holding.title)))
   is_sure = await dialog.confirm(
     "{count.with_noun("walk", "walks")} would lose answers",
-    detail: "Every answer and gate note for {names} would end, and no walk over that land would stay cleared. Giving it back restores nothing.",
+    detail: "Every answer and gate note for {names} would end, along with its standing terms and closures, and no walk over that land would stay cleared. Giving it back restores nothing.",
     accept: "End the answers",
     decline: "Leave it as it is",
     is_destructive: true,

@@ -15,7 +15,8 @@ view HoldersScreen() at "/holdings" in Shell {
     <hgroup>
       <h1>"Holdings"</h1>
       <p>
-        "Say who answers for each holding. They'll see the requests to cross it, and no others."
+        "Say who answers for each holding. They'll see the requests to cross it, and no others. "
+        "Its standing terms and closures end when it changes hands."
       </p>
     </hgroup>
     <a class="button" href="/people">"Invite a landholder"</a>

@@ -32,7 +32,7 @@ view LegRow(gate: Gate, number: Int, rest: Int, is_locked_out: Bool) {
       <div class="row">
         <h3>{ask.stretch.title}</h3>
         <time>{span_text(ask.enters, ask.leaves)}</time>
-        <AnswerBadge answer={gate.crossing.answer}/>
+        <AnswerBadge crossing={gate.crossing}/>
       </div>
       <p class="muted">
         "To {ask.to().title}, over {ask.stretch.holding.title}"

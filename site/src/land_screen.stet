@@ -1,15 +1,19 @@
-// A landholder's requests.
+// A landholder's requests, and the stretches that they hold.
 import locale
 import ../../share/clock { span_text }
+import ../../share/posting { Posting }
 import ../../share/wording { day_text, party_text }
 import ../../src/account
+import ../../src/postings
 import ../../src/requests { Listed }
 import ./layout { Shell }
+import ./posting_parts { PostingLines }
 import ./walk_parts { AnswerBadge, DayLeaf }
 
 view LandScreen() at "/land" in Shell {
   live me = await Server.account.me()
   live inbox = await Server.requests.inbox()
+  live posted = await Server.postings.list()
   live current = @inbox.filter(it => it.outlook.is_open())
   live waiting = @current.filter(it => it.request.crossing.is_open())
   live answered = @current.filter(it => not it.request.crossing.is_open())
@@ -30,8 +34,28 @@ view LandScreen() at "/land" in Shell {
     <p class="empty">"Nothing is waiting for your answer."</p>
   }
   <RequestList heading="Waiting for you" listed={@waiting}/>
+  <StretchList held={@posted.filter(it => @me.holdings.has(it.stretch.holding))}/>
   <RequestList heading="Answered" listed={@answered}/>
   <RequestList heading="Past, or no longer coming" listed={@closed}/>
+}
+
+view StretchList(held: [Posting]) {
+  if held.is_empty() { return }
+  <h2>"Standing terms and closures"</h2>
+  <ul class="list" aria-label="Your stretches">
+    for posting in held {
+      <li>
+        <div><strong>{posting.stretch.title}</strong><PostingLines posting={posting}/></div>
+        <a
+          class="button"
+          href="/land/{posting.stretch.name}"
+          aria-label="Change the terms or closures of {posting.stretch.title}"
+        >
+          "Change"
+        </a>
+      </li>
+    }
+  </ul>
 }
 
 view RequestList(heading: Str, listed: [Listed]) {
@@ -61,6 +85,6 @@ view RequestTile(listed: Listed) {
     if crossing.is_permitted() or not listed.outlook.is_open() {
       <span class="outlook muted">{listed.outlook.title}</span>
     }
-    if listed.outlook.is_open() { <AnswerBadge answer={crossing.answer}/> }
+    if listed.outlook.is_open() { <AnswerBadge crossing={crossing}/> }
   </li>
 }

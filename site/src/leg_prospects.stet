@@ -23,12 +23,7 @@ pub fn tone_of(situation: Situation, ask: Ask?) -> Literal {
 }
 
 // Says what's in the way of this leg, if anything is, and offers a detour.
-pub view Obstacle(
-  plan: Plan,
-  index: Size,
-  situation: Situation,
-  on.divert: Route,
-) {
+pub view Obstacle(plan: Plan, index: Size, situation: Situation, on.divert: Route) {
   ask = plan.asks().get(index) else return
   crossing = crossing_of(situation.crossings, ask.stretch) else return
   why = match crossing.answer {
@@ -40,6 +35,7 @@ pub view Obstacle(
   <p class="obstacle danger">{why}</p>
 
   closed = detour.closed_on(plan.date, situation)
+
   if detour.around(plan.route, index, plan.pace, closed: closed) is some(way) {
     <button type="button" class="detour" on.click={on.divert(way.route)}>
       <Icon name={icons.route}/>

@@ -23,7 +23,10 @@ view RequestScreen(id: Text, stretch: Stretch) at "/land/{id}/{stretch}" in Shel
   <div class="beside-map">
     <div class="stack">
       <SoFar listed={@listed}/>
-      if @listed.outlook.is_open() { <AnswerForms listed={@listed}/> }
+      if @listed.outlook.is_open() {
+        if @listed.request.crossing.answer is not :closed(_) { <AnswerForms listed={@listed}/> }
+        <a href="/land/{stretch.name}">"Standing terms and closures for {stretch.title}"</a>
+      }
     </div>
     <aside>
       <FellMap label="Your stretch"><RouteLine stretch={stretch} mark="" tone="neutral"/></FellMap>
@@ -45,6 +48,8 @@ view SoFar(listed: Listed) {
 
   said = match crossing.answer {
     :waiting => return
+    :approved(terms) if crossing.is_by_standing_terms() =>
+      "By standing terms, you've permitted {terms_text(terms)}. {listed.outlook.title}."
     :approved(terms) => "You've permitted {terms_text(terms)}. {listed.outlook.title}."
     :offered(terms) => "You've offered {terms_text(terms)}, which doesn't fit the plan."
     :lapsed(terms) => "You had permitted {terms_text(terms)}, and then the plan changed. {breach_text(terms, crossing.ask)}"
@@ -53,7 +58,11 @@ view SoFar(listed: Listed) {
     } else {
       "You've declined: “{reason}”"
     }
-    :closed(_) => "You've closed this stretch on that day."
+    :closed(reason) => if reason.is_empty() {
+      "Closed on that day, so it can't be answered."
+    } else {
+      "Closed on that day, so it can't be answered: “{reason}”"
+    }
   }
 
   <p class="verdict tone-{standing(crossing.answer).1}">{said}</p>

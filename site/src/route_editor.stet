@@ -31,13 +31,7 @@ pub view RouteEditor(
   <WaysOn route={route} on.add={on.add(value)}/>
 }
 
-view LegEditor(
-  route: Route,
-  index: Size,
-  plan: Plan?,
-  situation: Situation,
-  on.change: Route,
-) {
+view LegEditor(route: Route, index: Size, plan: Plan?, situation: Situation, on.change: Route) {
   fn set_rest(rest: Rest) {
     var changed = copy route
     changed.legs[index].rest = rest
@@ -62,12 +56,7 @@ view LegEditor(
       </div>
       <p class="muted">"To {to.title}, over {stretch.holding.title}"</p>
       if plan is some(whole) {
-        <Obstacle
-          plan={whole}
-          index={index}
-          situation={situation}
-          on.divert={on.change(value)}
-        />
+        <Obstacle plan={whole} index={index} situation={situation} on.divert={on.change(value)}/>
       }
       <div class="row">
         if not is_last {

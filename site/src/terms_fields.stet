@@ -1,8 +1,10 @@
 // The fields in which a landholder sets their terms, with a picture of how those fit the request.
 import time { TimeOfDay }
-import ../../share/clock { minute_of, minutes_in_day, time_at }
+import ../../share/clock { clock_text, minute_of, minutes_in_day, time_at }
 import ../../share/permission { Crossing, Terms }
+import ../../share/posting { StandingTerms }
 import ../../share/wording { breach_text }
+import ./layout { Field }
 import ./walk_parts { HoursBar }
 
 pub view TermsFields(crossing: Crossing, gate_note: Str) {
@@ -46,6 +48,38 @@ pub view TermsFields(crossing: Crossing, gate_note: Str) {
       <button type="button" on.click={widen(terms)}>"Widen my terms to fit"</button>
     }
   }
+  <NoteField gate_note={gate_note}/>
+}
+
+// The same fields for standing terms, which have no request to fit.
+pub view StandingFields(terms: StandingTerms?, gate_note: Str) {
+  <div class="terms">
+    <Field
+      label="From"
+      type="time"
+      name="from"
+      value={terms.map(it => clock_text(it.from)) else ""}
+      required
+    />
+    <Field
+      label="Until"
+      type="time"
+      name="until"
+      value={terms.map(it => clock_text(it.until)) else ""}
+      required
+    />
+    <Field
+      label="Largest party"
+      type="number"
+      name="max_party"
+      value={terms.map(it => "{it.max_party}") else ""}
+      required
+    />
+  </div>
+  <NoteField gate_note={gate_note}/>
+}
+
+view NoteField(gate_note: Str) {
   <label>
     "Gate note"
     <textarea name="gate_note" rows="3" value={gate_note} data-never-store=""></textarea>

@@ -5,6 +5,8 @@
 }
 .day-leaf b { font: 700 1.4rem/1.1 var(--font-heading) }
 
+.by-terms { font-size: 0.92rem }
+
 .figures { display: flex; flex-wrap: wrap; justify-content: space-between; gap: 0.5rem 1rem }
 .figures dt { font-size: 0.8rem; font-weight: 400; color: var(--muted-foreground) }
 .figures dd { margin: 0; font: 600 1.15rem var(--font-heading) }

@@ -1,7 +1,7 @@
 // Small pieces that several screens draw.
 import time { Date }
 import ../../share/clock { clock_text, duration_text, minute_of, minutes_in_day, span_text }
-import ../../share/permission { Answer, Terms }
+import ../../share/permission { Crossing, Terms }
 import ../../share/plan { Ask, Plan }
 import ../../share/status { Status }
 import ../../share/wording { distance_text, standing }
@@ -13,10 +13,11 @@ pub view StatusBadge(status: Status) {
   <span class="badge {tone}">{title}</span>
 }
 
-pub view AnswerBadge(answer: Answer) {
-  (label, tone) = standing(answer)
+pub view AnswerBadge(crossing: Crossing) {
+  (label, tone) = standing(crossing.answer)
 
   <span class="badge end {tone}">{label}</span>
+  if crossing.is_by_standing_terms() { <span class="by-terms muted">"By standing terms"</span> }
 }
 
 // A leaf from a calendar. The row that it's in gives the day in words too.

@@ -61,6 +61,8 @@ fn explanation(walk: Details) -> Text {
   so_far = "Permission for {permitted} of {walk.gates.size} stretches."
   match walk.status {
     :asking => "{so_far} The secretary can release the walk once it has them all."
+    :blocked if walk.gates.any(gate => gate.crossing.answer is :closed(_)) =>
+      "{so_far} A stretch is closed that day, so it needs another day or a detour."
     :blocked =>
       "{so_far} A landholder can't agree to the plan, so it needs other times or a detour."
     :ready => "Every landholder has agreed. It's with the walks secretary now."
