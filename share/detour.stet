@@ -2,16 +2,18 @@
 import time { Date }
 import ./permission { Situation }
 import ./plan { Leg, Route }
+import ./posting { closed_among }
 import ./terrain { Pace, Place, Stretch }
 
 // `via` is the part of `route` that's new.
 pub data Detour { route: Route, via: List<Stretch>, extra_minutes: Int }
 
-// The stretches that a detour mustn't add to a walk on this day. A refusal that has left the route
-// only speaks for the day that was asked about.
+// The stretches that a detour mustn't add to a walk on this day, since they're closed or refused. A
+// refusal that has left the route only speaks for the day that was asked about.
 pub fn closed_on(date: Date, situation: Situation) -> List<Stretch> {
   heeded = situation.crossings + situation.dropped.filter(it => it.ask.date == date)
-  heeded.filter(it => it.answer is :declined(_)).map(it => it.ask.stretch)
+  refused = heeded.filter(it => it.answer is :declined(_)).map(it => it.ask.stretch)
+  refused + closed_among(Stretch.all, situation.postings, date)
 }
 
 // Returns the detour around this leg that gives up the fewest of the route's stretches, since they

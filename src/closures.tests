@@ -1,9 +1,10 @@
 import calls { Seen }
 import tasks
-import test_tabs { css }
+import test_tabs { BrowserTab, css }
 import server/scenarios { TestClient, kill, start, wait }
 import ../share/plan { Plan, larch_round, march, route_from }
 import ../share/posting { posting_of }
+import ./account { joined }
 import ./desk { cleared_club, gate_notes, version }
 import ./holders { give, landholder }
 import ./main { play }
@@ -299,5 +300,68 @@ test "a closure that stops no walk is saved without a question" with scenarios, 
     tab.click("My land")
     expect tab.texts(css(".closure"))
       == ["Closed 14 March 2027", "Closed 30 March 2027 to 30 April 2027: “Nesting”"]
+  })
+}
+
+fn marked_closed(tab: BrowserTab) -> List<Stretch> {
+  Stretch.all.filter(it => tab.count(css(".closed-line[data-stretch={it.name}]")) == 1)
+}
+
+test "case 6: a closed stretch is offered a detour, which adds none that's closed"
+    with scenarios, test_tabs {
+  play(() => {
+    (club, tam) = (cleared_by_terms(), landholder("Tam", [:tarn_house]))
+    _ = close(club.bea, :larch_ride, days(10, 13))
+    is_new = each(false, true)
+    tab = if is_new {
+      standing.planning_round(club.lea)
+    } else {
+      club.lea.open_tab("/walks/{club.id}/change")
+    }
+
+    expect tab.texts(css(".legs .badge"))[1] == "Closed" and marked_closed(tab) == [:larch_ride]
+    expect tab.texts(css(".obstacle")) == ["Closed 10 to 13 March 2027: “Felling”"]
+    expect tab.texts(css(".detour")) == ["Go round by Peat Road and Tarn Gill (38 min longer)"]
+    expect tab.has_text(css(".prospect"), "Larch Ride is closed on Saturday 13 March 2027.")
+
+    _ = close(tam, :peat_road, days(13, 13))
+    wait(15s)
+    expect tab.texts(css(".map-key"))
+      == ["Larch Ride and Peat Road are closed on Saturday 13 March 2027."]
+    expect tab.has_text(css(".detour"), "Go round by Water Meadows, Drove Lane and Intake Wall")
+    tab.click(css(".detour"))
+    tab.click(if is_new { "Ask the landholders" } else { "Save the change" })
+    expect tab.is_visible("Awaiting landholders")
+  })
+}
+
+test "the planner's map marks what's closed on the chosen day, and on no other"
+    with scenarios, test_tabs {
+  play(() => {
+    _ = close(landholder("Gil", [:low_garth]), :coffin_road, days(10, 13))
+    tab = joined("lea").open_tab("/plan")
+    tab.type("Walkers", each("12", ""))
+    for (day, is_closed) in [(9, false), (10, true), (13, true), (14, false)] {
+      tab.type("Day", "{march(day)}")
+      expect marked_closed(tab).size == if is_closed { 1 } else { 0 }
+      expect tab.is_visible("Closed on this day") == is_closed
+      expect tab.texts(css(".closure")) == ["Closed 10 to 13 March 2027: “Felling”"]
+    }
+  })
+}
+
+test "case 6: the trailhead shuts a closed gate, and offers no late start over it"
+    with scenarios, test_tabs {
+  play(() => {
+    club = cleared_by_terms()
+    tab = club.lea.open_tab("/walks/{club.id}/trailhead")
+    _ = close(club.bea, :larch_ride, days(10, 13))
+    wait(15s)
+    expect tab.is_visible("Not cleared") and tab.count(css(".note")) == 0
+    for _ in 0..2 { tab.click("5 minutes later") }
+    expect tab.texts(css(".gate-state")) == ["Approved", "Closed", "Approved", "Approved"]
+    expect tab.texts(css(".shut .gate-terms")) == ["Felling"]
+    expect tab.has_text(css(".trial"), "Larch Ride is closed on Saturday 13 March 2027.")
+    expect tab.count(css(".commit")) == 0
   })
 }

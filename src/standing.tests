@@ -1,5 +1,5 @@
 import tasks
-import test_tabs { TabStorageArea, css }
+import test_tabs { BrowserTab, TabStorageArea, css }
 import server/scenarios { TestClient, anonymous, kill, start }
 import ../share/plan { Plan, at, larch_round, march, route_from }
 import ../share/posting { posting_of }
@@ -378,5 +378,89 @@ test "a standing note that's half typed isn't kept on the device" with scenarios
     })
 
     expect stored.any(it => it.contains("The padlock")) == (field == "reason")
+  })
+}
+
+// Strings the larch round together on the screen for a new walk.
+pub fn planning_round(leader: TestClient) -> BrowserTab {
+  tab = leader.open_tab("/plan")
+  tab.type("Name of the walk", "Larch round")
+  tab.type("Start", "09:00")
+  tab.type("Walkers", "12")
+  for stretch in larch_round().route.stretches() { tab.click("Add {stretch.title}") }
+  tab
+}
+
+test "case 1: the planner shows what would be approved at once" with scenarios, test_tabs {
+  play(() => {
+    tab = planning_round(club_with_terms().lea)
+    expect tab.texts(css(".legs .badge")) == List.filled(4, Text("Approved at once"))
+    expect tab.texts(css("[aria-label='Standing terms and closures'] small")) == [
+      "Standing terms: 08:00–12:00, up to 15 walkers",
+      "Standing terms: 08:00–12:00, up to 15 walkers",
+      "Standing terms: 09:00–11:00, up to 12 walkers",
+      "Standing terms: 09:00–11:00, up to 12 walkers",
+    ]
+    tab.type("Walkers", "13")
+    expect tab.texts(css(".line-success text")) == ["1", "4"]
+    expect tab.texts(css(".prospect"))
+      == ["Coffin Road and Garth Meadows would be approved at once, by standing terms."]
+    tab.type("Walkers", "12")
+    tab.click("Ask the landholders")
+    expect tab.is_visible("Awaiting release") and tab.count(css(".by-terms")) == 4
+    expect not tab.screen().contains("4471")
+  })
+}
+
+test "case 2: what would be approved at once isn't shown as lapsing" with scenarios, test_tabs {
+  play(() => {
+    club = cleared_by_terms()
+    tab = club.lea.open_tab("/walks/{club.id}/change")
+    tab.type("Start", "09:28")
+    expect tab.texts(css(".legs .badge")) == List.filled(4, Text("Approval stands"))
+    tab.type("Start", "09:29")
+    expect tab.has_text(css(".cost"), "Permission would lapse for Charcoal Track, and")
+    expect tab.texts(css(".legs time"))[2] == "10:40–11:01"
+
+    tab.type("Start", "09:00")
+    tab.type("Day", "2027-03-20")
+    expect tab.texts(css(".legs .badge")) == List.filled(4, Text("Approved at once"))
+    expect tab.count(css(".obstacle")) == 0
+    expect tab.has_text(css(".cost"), "No permission would lapse. The secretary would have to")
+    tab.click("Save the change")
+    expect tab.is_visible("Awaiting release") and answers(club) == all_standing
+  })
+}
+
+test "case 3: the planner knows of an answer by hand that has left the route"
+    with scenarios, test_tabs {
+  play(() => {
+    club = another_round(club_with_terms())
+    club.decline(:larch_ride, "Felling")
+    by_the_beck = Plan { ..larch_round(), route: route_from(:aldby, [:water_meadows]) }
+    _ = club.lea.send(changing(club, by_the_beck, costing([])))
+    tab = club.lea.open_tab("/walks/{club.id}/change")
+    tab.click("Remove Water Meadows")
+    for stretch in larch_round().route.stretches() { tab.click("Add {stretch.title}") }
+    expect tab.texts(css(".legs .badge"))
+      == ["Approved at once", "To be answered", "Approved at once", "Approved at once"]
+  })
+}
+
+test "a late start shows which gates would lapse, and which be approved at once"
+    with scenarios, test_tabs {
+  play(() => {
+    club = cleared_by_terms()
+    set_terms(club.bea, :larch_ride, hours("10:00", "14:00"))
+    tab = club.lea.open_tab("/walks/{club.id}/trailhead")
+    expect tab.count(css(".gate p", text: "By standing terms")) == 4
+    tab.click("+60 min")
+    expect tab.texts(css(".gate-state"))
+      == ["Approved", "Would be approved at once", "Would lapse", "Approved"]
+    expect tab.has_text(css(".trial"), "Permission would lapse for Charcoal Track, and")
+    expect tab.has_text(css(".trial"), "Larch Ride would be approved at once")
+    tab.click("Commit to 10:00")
+    tab.click("Change the start")
+    expect answers(club) == "standing standing lapsed standing"
   })
 }

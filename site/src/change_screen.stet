@@ -3,7 +3,9 @@ import drafts
 import editing { Draft }
 import router
 import ../../share/permission { Cost }
+import ../../share/posting { Posting }
 import ../../src/planning { Proposal }
+import ../../src/postings
 import ../../src/walks { Details }
 import ./costs
 import ./layout { Shell }
@@ -11,6 +13,7 @@ import ./planner { Planner }
 
 view ChangeScreen(id: Text) at "/walks/{id}/change" in Shell {
   live walk = await Server.walks.details(id)
+  live posted = await Server.postings.list()
 
   <title>"Change {@walk.title}"</title>
   <hgroup>
@@ -22,14 +25,14 @@ view ChangeScreen(id: Text) at "/walks/{id}/change" in Shell {
   } else if @walk.status.is_closed() {
     <p class="empty">"{@walk.status.title}. This walk can't be changed."</p>
   } else {
-    <ChangeForm id={id} walk={@walk}/>
+    <ChangeForm id={id} walk={@walk} posted={@posted}/>
   }
 }
 
-view ChangeForm(id: Text, walk: Details) {
+view ChangeForm(id: Text, walk: Details, posted: [Posting]) {
   var draft = Draft.of(Proposal { title: walk.title, plan: walk.plan })
   live wanted = @draft.plan.value() else walk.plan
-  live cost: Cost = costs.of(walk, @wanted)
+  live cost: Cost = costs.of(walk, posted, @wanted)
 
   <form
     class="planner-form"
@@ -41,8 +44,8 @@ view ChangeForm(id: Text, walk: Details) {
     }
   >
     <drafts.Autosave name="change"/>
-    <Planner draft={edit @draft} situation={costs.situation(walk)}>
-      if @wanted != walk.plan {
+    <Planner draft={edit @draft} situation={costs.situation(walk, posted)}>
+      if @wanted != walk.plan and costs.closures_text(posted, @wanted) is none {
         <p class="cost alert" class.warning={not @cost.lapsing.is_empty() or @cost.reopens_release}>
           {costs.text(@cost)}
         </p>

@@ -36,6 +36,12 @@ text { text-anchor: middle; pointer-events: none }
 .route-line circle { fill: currentColor; stroke: #fff; stroke-width: 3 }
 .route-line text { font-size: 20px; font-weight: 700; fill: #fff }
 
+.closed-line { pointer-events: none }
+.closed-line path { fill: none; stroke: #fff; stroke-width: 15; stroke-linecap: round }
+.closed-line .barred { stroke: #c22a22; stroke-width: 11; stroke-linecap: butt; stroke-dasharray: 12 10 }
+.closed-line circle { fill: #c22a22; stroke: #fff; stroke-width: 3 }
+.closed-line rect { fill: #fff }
+
 .way-on { cursor: pointer }
 .way-on .target { fill: none; stroke: #1f4f8f; stroke-opacity: 0.2; stroke-width: 26; stroke-linecap: round }
 .way-on:hover .target { stroke-opacity: 0.45 }

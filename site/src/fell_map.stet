@@ -61,6 +61,18 @@ pub view RouteLine(stretch: Stretch, mark: Str, tone: Literal) {
   </g>
 }
 
+// A stretch that's closed, with a no-entry sign that's big enough for a phone.
+pub view ClosedLine(stretch: Stretch) {
+  (x, y) = map_shapes.middle(stretch)
+
+  <g class="closed-line" data-stretch={stretch.name}>
+    <path class="casing" d={map_shapes.trail(stretch)}/>
+    <path class="barred" d={map_shapes.trail(stretch)}/>
+    <circle cx={x} cy={y} r="26"/>
+    <rect x={x - 17} y={y - 5} width="34" height="10"/>
+  </g>
+}
+
 // A stretch that the route could go on by. The planner has a button for each of these too.
 pub view WayOn(stretch: Stretch, on.choose) {
   (x, y) = map_shapes.middle(stretch)

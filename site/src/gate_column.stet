@@ -2,20 +2,20 @@
 // open.
 import icons { Icon }
 import ../../share/clock { clock_text, duration_text, minute_of }
-import ../../share/permission { Crossing }
+import ../../share/permission { Crossing, Situation }
 import ../../share/plan { Plan }
 import ../../share/wording { breach_text, standing }
 import ../../src/walks { Details, Gate }
 
 // The gates are drawn as they would be under `tried`, which may be the saved plan.
-pub view GateColumn(walk: Details, tried: Plan) {
+pub view GateColumn(walk: Details, situation: Situation, tried: Plan) {
   <p class="terminus">"{clock_text(minute_of(tried.start))} {tried.route.trailhead.title}"</p>
   <ol class="gates" aria-label="Gates">
     for i, ask in tried.asks() key ask.stretch {
       gate = walk.gates.get(i) else continue
       <GateCard
         gate={gate}
-        after={gate.crossing.with_ask(ask)}
+        after={situation.crossing_for(ask)}
         is_closed={walk.status.is_closed()}
       />
     }
@@ -40,6 +40,8 @@ view GateCard(gate: Gate, after: Crossing, is_closed: Bool) {
           "Ended"
         } else if would_lapse {
           "Would lapse"
+        } else if after.is_by_standing_terms() and after.answer != gate.crossing.answer {
+          "Would be approved at once"
         } else {
           "{standing(after.answer).0}"
         }
@@ -49,6 +51,7 @@ view GateCard(gate: Gate, after: Crossing, is_closed: Bool) {
     <h2>{ask.stretch.title}</h2>
     <p>"{ask.stretch.holding.title}, to {ask.to().title}"</p>
     if not is_closed { <p class="gate-terms">{terms_line(after)}</p> }
+    if is_open and after.is_by_standing_terms() { <p>"By standing terms"</p> }
     if gate.note is some(note) {
       <p class="note"><Icon name={icons.key_round}/><span>{note}</span></p>
     }

@@ -4,7 +4,8 @@ import ../../share/clock { duration_text }
 import ../../share/detour
 import ../../share/permission { Effect, Situation, crossing_of }
 import ../../share/plan { Ask, Plan, Route }
-import ../../share/wording { breach_text, stretches_text }
+import ../../share/posting { posting_of }
+import ../../share/wording { breach_text, closure_text, stretches_text }
 
 // An effect's name, and the tone that it's drawn in.
 pub table prospect(effect: Effect) -> (Str, Literal) {
@@ -17,7 +18,6 @@ pub table prospect(effect: Effect) -> (Str, Literal) {
   :asked      => ("To be answered", "neutral")
 }
 
-// A new walk has no crossings, and its legs are drawn plainly.
 pub fn tone_of(situation: Situation, ask: Ask?) -> Literal {
   if ask is some(timed) { prospect(situation.effect_on(timed)).1 } else { "neutral" }
 }
@@ -25,12 +25,7 @@ pub fn tone_of(situation: Situation, ask: Ask?) -> Literal {
 // Says what's in the way of this leg, if anything is, and offers a detour.
 pub view Obstacle(plan: Plan, index: Size, situation: Situation, on.divert: Route) {
   ask = plan.asks().get(index) else return
-  crossing = crossing_of(situation.crossings, ask.stretch) else return
-  why = match crossing.answer {
-    :approved(terms) | :offered(terms) if not terms.covers(ask) => breach_text(terms, ask)
-    :declined(reason) => if reason.is_empty() { "Declined." } else { "Declined: “{reason}”" }
-    else => return
-  }
+  why = obstacle_text(situation, ask) else return
 
   <p class="obstacle danger">{why}</p>
 
@@ -43,6 +38,19 @@ pub view Obstacle(plan: Plan, index: Size, situation: Situation, on.divert: Rout
     </button>
   } else {
     <p class="muted">"There's no way round it that keeps this start and finish."</p>
+  }
+}
+
+fn obstacle_text(situation: Situation, ask: Ask) -> Text? {
+  if posting_of(situation.postings, ask.stretch).closure_on(ask.date) is some(closure) {
+    return closure_text(closure)
+  }
+
+  if situation.effect_on(ask) is :at_once { return none }
+  match (try crossing_of(situation.crossings, ask.stretch)).answer {
+    :approved(terms) | :offered(terms) if not terms.covers(ask) => breach_text(terms, ask)
+    :declined(reason) => if reason.is_empty() { "Declined." } else { "Declined: “{reason}”" }
+    else => none
   }
 }
 

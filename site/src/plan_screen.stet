@@ -8,10 +8,12 @@ import ../../share/clock { zone_name }
 import ../../share/permission { Situation }
 import ../../share/plan { Route }
 import ../../src/planning { Proposal }
+import ../../src/postings
 import ./layout { Shell }
 import ./planner { Planner }
 
 view PlanScreen() at "/plan" in Shell {
+  live posted = await Server.postings.list()
   var today = locale.local_date(Clock.now(), zone: zone_name)
   var draft = Draft<Proposal>.blank().preset((edit new) => {
     if @today?.monday().plus_days(12) is some(next_saturday) { new.plan.date.set(next_saturday) }
@@ -37,7 +39,7 @@ view PlanScreen() at "/plan" in Shell {
     }
   >
     <drafts.Autosave name="new walk"/>
-    <Planner draft={edit @draft} situation={Situation {}}>
+    <Planner draft={edit @draft} situation={Situation { postings: @posted }}>
       <button class="primary">"Ask the landholders"</button>
     </Planner>
   </form>

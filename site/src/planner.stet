@@ -2,10 +2,14 @@
 import editing { Draft }
 import ../../share/permission { Situation }
 import ../../share/plan { Leg, Route }
+import ../../share/posting { closed_among }
 import ../../share/terrain { Pace, Place, Stretch }
+import ../../share/wording { closed_text }
 import ../../src/planning { Proposal }
-import ./fell_map { FellMap, RouteLine, WayOn }
+import ./costs
+import ./fell_map { ClosedLine, FellMap, RouteLine, WayOn }
 import ./leg_prospects { tone_of }
+import ./posting_parts { PostingList }
 import ./route_editor { RouteEditor }
 import ./walk_parts { PlanFigures }
 
@@ -14,6 +18,8 @@ pub view Planner(edit draft: Draft<Proposal>, situation: Situation, children: vi
   live route = @draft.plan.route.value() else Route { trailhead: :aldby }
   live plan = @draft.plan.value()  // This is none while a field is blank or wrong.
   live asks = @plan?.asks() else []
+  live day = @draft.plan.date.value()
+  live closed = @day.map(date => closed_among(Stretch.all, situation.postings, date)) else []
 
   fn add(stretch: Stretch) {
     @draft.plan.route.set(Route { ..@route, legs: @route.legs + [Leg { stretch }] })
@@ -38,9 +44,17 @@ pub view Planner(edit draft: Draft<Proposal>, situation: Situation, children: vi
         route={@route}
         plan={@plan}
         situation={situation}
+        closed={@closed}
         on.add={add(value)}
         on.change={@draft.plan.route.set(value)}
       />
+      if @plan is some(plan) {
+        if costs.closures_text(situation.postings, plan) is some(text) {
+          <p class="prospect alert danger">{text}</p>
+        } else if costs.at_once_text(situation, plan) is some(text) {
+          <p class="prospect alert success">{text}</p>
+        }
+      }
       children()
     </div>
     <aside>
@@ -49,10 +63,15 @@ pub view Planner(edit draft: Draft<Proposal>, situation: Situation, children: vi
         for i, leg in @route.legs key leg.stretch {
           <RouteLine stretch={leg.stretch} mark="{i + 1}" tone={tone_of(situation, @asks.get(i))}/>
         }
+        for stretch in @closed { <ClosedLine stretch={stretch}/> }
       </FellMap>
+      if @day is some(date) and not @closed.is_empty() {
+        <p class="map-key danger">{closed_text(@closed, date)}</p>
+      }
       if @plan is some(plan) { <PlanFigures plan={plan}/> }
     </aside>
   </div>
+  <PostingList postings={situation.postings}/>
 }
 
 view PlanFields(edit draft: Draft<Proposal>) {

@@ -3,17 +3,19 @@ import icons { Icon }
 import ../../share/clock { duration_text, span_text }
 import ../../share/permission { Situation }
 import ../../share/plan { Plan, Rest, Route }
+import ../../share/posting { Posting, posting_of }
 import ../../share/terrain { Stretch }
-import ../../share/wording { distance_text }
+import ../../share/wording { distance_text, standing_text }
 import ./leg_prospects { Obstacle, prospect, tone_of }
 
 const rests: [Rest] = [0, 10, 15, 20, 30, 45, 60, 90, 120]
 
-// Without a plan, the legs are drawn without their times.
+// Without a plan, the legs are drawn without their times. `closed` is for the chosen day.
 pub view RouteEditor(
   route: Route,
   plan: Plan?,
   situation: Situation,
+  closed: [Stretch],
   on.add: Stretch,
   on.change: Route,
 ) {
@@ -28,7 +30,7 @@ pub view RouteEditor(
       />
     }
   </ol>
-  <WaysOn route={route} on.add={on.add(value)}/>
+  <WaysOn route={route} postings={situation.postings} closed={closed} on.add={on.add(value)}/>
 }
 
 view LegEditor(route: Route, index: Size, plan: Plan?, situation: Situation, on.change: Route) {
@@ -50,11 +52,17 @@ view LegEditor(route: Route, index: Size, plan: Plan?, situation: Situation, on.
         <h3>{stretch.title}</h3>
         if ask is some(timed) {
           <time>{span_text(timed.enters, timed.leaves)}</time>
-          (label, tone) = prospect(situation.effect_on(timed))
-          if not situation.crossings.is_empty() { <span class="badge end {tone}">{label}</span> }
+          effect = situation.effect_on(timed)
+          (label, tone) = prospect(effect)
+          if not situation.crossings.is_empty() or effect is not :asked {
+            <span class="badge end {tone}">{label}</span>
+          }
         }
       </div>
       <p class="muted">"To {to.title}, over {stretch.holding.title}"</p>
+      if posting_of(situation.postings, stretch).terms is some(terms) {
+        <p class="muted">"Standing terms: {standing_text(terms)}"</p>
+      }
       if plan is some(whole) {
         <Obstacle plan={whole} index={index} situation={situation} on.divert={on.change(value)}/>
       }
@@ -89,7 +97,7 @@ view LegEditor(route: Route, index: Size, plan: Plan?, situation: Situation, on.
   </li>
 }
 
-view WaysOn(route: Route, on.add: Stretch) {
+view WaysOn(route: Route, postings: [Posting], closed: [Stretch], on.add: Stretch) {
   live end = route.end()
 
   <div class="ways-on">
@@ -113,6 +121,11 @@ view WaysOn(route: Route, on.add: Stretch) {
             if stretch.climb(@end) > 0 { ", {stretch.climb(@end)} m up" } else { ", downhill" }
             " · {stretch.holding.title}"
           </small>
+          if closed.has(stretch) {
+            <strong class="danger">"Closed on this day"</strong>
+          } else if posting_of(postings, stretch).terms is some(terms) {
+            <small>"Standing terms: {standing_text(terms)}"</small>
+          }
         </span>
       </button>
     }

@@ -5,8 +5,10 @@ import widgets/dialog
 import ../../share/clock { clock_text, duration_text, minute_of }
 import ../../share/permission { room_to_be_late }
 import ../../share/plan { Delay, Plan }
+import ../../share/posting { Posting }
 import ../../share/wording { day_text, party_text }
 import ../../src/planning
+import ../../src/postings
 import ../../src/walks { Details }
 import ./costs
 import ./delay_picker { DelayPicker }
@@ -16,6 +18,7 @@ import ./signal
 
 view TrailheadScreen(id: Text) at "/walks/{id}/trailhead" in Layout {
   live walk = await Server.walks.details(id)
+  live posted = await Server.postings.list()
   var delay: Delay = 0
   live may_delay = @walk.is_mine and not @walk.status.is_closed()
   live tried = if @may_delay { @walk.plan.delayed(@delay) else @walk.plan } else { @walk.plan }
@@ -40,9 +43,9 @@ view TrailheadScreen(id: Text) at "/walks/{id}/trailhead" in Layout {
       <Clearance walk={@walk}/>
       if @may_delay { <DelayPicker plan={@walk.plan} delay={edit @delay}/> }
       // This is below the buttons, so that they don't move under a finger.
-      if @tried != @walk.plan { <Trial walk={@walk} tried={@tried}/> }
-      <GateColumn walk={@walk} tried={@tried}/>
-      <Commitment walk={@walk} tried={@tried} delay={@delay} on.drop={@delay = 0}/>
+      if @tried != @walk.plan { <Trial walk={@walk} posted={@posted} tried={@tried}/> }
+      <GateColumn walk={@walk} situation={costs.situation(@walk, @posted)} tried={@tried}/>
+      <Commitment walk={@walk} posted={@posted} tried={@tried} delay={@delay} on.drop={@delay = 0}/>
     </main>
   </div>
 }
@@ -78,20 +81,25 @@ view Clearance(walk: Details) {
   }
 }
 
-view Trial(walk: Details, tried: Plan) {
+view Trial(walk: Details, posted: [Posting], tried: Plan) {
   <div class="sign trial" role="status">
     <strong>"If you start at {clock_text(minute_of(tried.start))}"</strong>
-    {costs.text(costs.of(walk, tried))}
+    if costs.closures_text(posted, tried) is some(text) {
+      {text}
+    } else {
+      {costs.text(costs.of(walk, posted, tried))}
+      if costs.at_once_text(costs.situation(walk, posted), tried) is some(text) { " {text}" }
+    }
   </div>
 }
 
-view Commitment(walk: Details, tried: Plan, delay: Delay, on.drop) {
+view Commitment(walk: Details, posted: [Posting], tried: Plan, delay: Delay, on.drop) {
   live decision = calls.deciding_on(walk.plan)
   live start = clock_text(minute_of(tried.start))
 
   // The cost is worked out before the question, so that what's sent is what the leader agreed to.
   fn commit() {
-    cost = costs.of(walk, tried)
+    cost = costs.of(walk, posted, tried)
     if await dialog.confirm(
       "Start at {@start}?",
       detail: costs.text(cost),
@@ -104,6 +112,8 @@ view Commitment(walk: Details, tried: Plan, delay: Delay, on.drop) {
   if tried == walk.plan { return }
   <div class="commitment">
     <button on.click={on.drop()}>"Keep {clock_text(minute_of(walk.plan.start))}"</button>
-    <button class="commit" on.click={await commit()}>"Commit to {@start}"</button>
+    if costs.closures_text(posted, tried) is none {
+      <button class="commit" on.click={await commit()}>"Commit to {@start}"</button>
+    }
   </div>
 }
