@@ -23,6 +23,6 @@ pub view PostingLines(posting: Posting) {
     <small>"No standing terms"</small>
   }
   for closure in posting.closures.sorted_by(it => it.first) {
-    <small class="closure danger">{closure_text(closure)}</small>
+    <small class="closure">{closure_text(closure)}</small>
   }
 }
