@@ -6,14 +6,20 @@ import time
 import server/scenarios { TestClient, kill, move_clock, start }
 import ../share/permission { Answer, Cost, Terms }
 import ../share/plan { Plan, at, larch_round, march, route_from }
+import ../share/posting { Posting }
 import ../share/status { Outlook, Status }
 import ../share/terrain { Stretch }
+import ./account { signed_in }
+import ./closures { closures_of, days }
 import ./desk { version }
 import ./holders { handing_over }
 import ./main { play }
+import ./people { id_of }
 import ./planning { changing }
 import ./requests { Approval, Club, Request }
+import ./standing { own_terms }
 import ./walks { Version }
+import ./postings
 
 type Person = lea | gil | bea | sue
 
@@ -34,6 +40,13 @@ table Hours | from: Int | until: Int | max_party: Int {
   all_day   | 360       | 1200       | 16
 }
 
+table Days | first: Int | last: Int {
+  saturday | 13         | 13
+  weekend  | 13         | 14
+  sunday   | 14         | 14
+}
+
+type Wording = same_note | new_note | no_note
 type Edition = start | party | day | last_stretch | nothing
 type Screen = fresh | old
 type Decision = release | take_back
@@ -44,13 +57,19 @@ type Action =
   | approve_all(Hours)
   | approve_without_note(Way, Hours)
   | change(Edition)
+  | set_terms(Way, Hours, Wording)
+  | set_all_terms(Hours)
+  | remove_terms(Way)
+  | close(Way, Days)
+  | lift_oldest
+  | lift_newest
   | decide(Decision, Screen)
   | look  // Everyone's old screens are reloaded.
   | hand_over
   | seldom(Seldom)
 
 // Some of these end the walk, so they're kept rare.
-type Seldom = cancel(Screen) | next_day | crash | intrude(Person, Way)
+type Seldom = cancel(Screen) | next_day | crash | suspend_gil | intrude(Person, Way)
 
 // ## The model
 
@@ -91,6 +110,8 @@ fn fits(terms: Terms, visit: Visit) -> Bool {
 }
 
 data Note { writer: Person, text: Text }
+data Rule { hours: Hours, note: Text }
+data Shut { way: Way, days: Days, reason: Text }
 
 data Model {
   today: Int = 12,
@@ -100,6 +121,9 @@ data Model {
   garth_holder: Person = :gil,
   answers: Map<Way, Answer> = Map(),
   notes: Map<Way, Note> = Map(),
+  by_hand: Set<Way> = Set(),
+  rules: Map<Way, Rule> = Map(),
+  shut: List<Shut> = [],  // Those that aren't over, oldest first.
   ever_asked: Set<Way> = Set.of(Sketch {}.ways()),
   outdated_requests: Set<Way> = Set(),
   is_version_outdated: Bool = false,
@@ -115,31 +139,76 @@ fn Model.status(self) -> Status {
   answers = @sketch.ways().map(way => @answer(way))
   if @is_canceled { return :canceled }
   if @today > @sketch.day { return :past }
-  if answers.any(it => it is :declined(_) | :offered(_)) { return :blocked }
+  if answers.any(it => it is :declined(_) | :offered(_) | :closed(_)) { return :blocked }
   if answers.any(it => it is not :approved(_)) { return :asking }
   if @is_released { :cleared } else { :ready }
 }
 
 fn Model.is_open(self) -> Bool { @status() is not :canceled | :past }
 
+fn Model.closure_on(self, way: Way, day: Int) -> Shut? {
+  @shut.last_where(it => it.way == way and it.days.first <= day and day <= it.days.last)
+}
+
+fn Model.write_note(edit self, way: Way, text: Str) {
+  _ = @notes.swap_remove(way)
+  if text != "" { @notes[way] = Note { writer: @holder(way), text } }
+}
+
+fn Model.set_answer(edit self, way: Way, answer: Answer) {
+  if answer == @answer(way) { return }
+  @answers[way] = answer
+  if answer is not :approved(_) { @is_released = false }
+  @outdated_requests.add(way)
+  @is_version_outdated = true
+}
+
+// Applies the closures and the standing terms to the whole route. It's run after every action.
+fn Model.settle(edit self) {
+  if not @is_open() { return }
+  for way in @sketch.ways() {
+    visit = @sketch.visit(way) else never
+    if @closure_on(way, visit.day) is some(closure) {
+      @set_answer(way, :closed(closure.reason))
+      @write_note(way, "")
+      continue
+    }
+
+    if @answer(way) is :closed(_) { @set_answer(way, :waiting) }
+    Rule { hours, note } = copy @rules.get(way) else continue
+    terms = terms_of(hours, visit.day)
+    if @answer(way) is :waiting | :lapsed(_) and not @by_hand.has(way) and fits(terms, visit) {
+      @set_answer(way, :approved(terms))
+      @write_note(way, note)
+    }
+  }
+}
+
+fn terms_of(hours: Hours, day: Int) -> Terms {
+  Terms { date: march(day), from: hours.from, until: hours.until, max_party: hours.max_party }
+}
+
+fn Model.set_terms(edit self, way: Way, hours: Hours, note: Str) {
+  is_new = note != (@rules.get(way)?.note else "") and note != (@notes.get(way)?.text else "")
+  @rules[way] = Rule { hours, note }
+  was_given = not @by_hand.has(way) and @answer(way) is :approved(_) | :lapsed(_)
+  if is_new and was_given and @is_open() {
+    @write_note(way, note)
+    @outdated_requests.add(way)
+    @is_version_outdated = true
+  }
+}
+
 // Each of these returns whether the server should accept it.
 fn Model.respond(edit self, way: Way, hours: Hours?, note: Str, screen: Screen) -> Bool {
   visit = @sketch.visit(way) else return false
   if not @is_open() or (screen is :old and @outdated_requests.has(way)) { return false }
+  if @answer(way) is :closed(_) { return false }
+  @by_hand.add(way)
   if hours is some(given) {
-    terms = Terms {
-      date: march(visit.day),
-      from: given.from,
-      until: given.until,
-      max_party: given.max_party,
-    }
-
+    terms = terms_of(given, visit.day)
     @answers[way] = if fits(terms, visit) { :approved(terms) } else { :offered(terms) }
-    if note != "" {
-      @notes[way] = Note { writer: @holder(way), text: note }
-    } else {
-      _ = @notes.swap_remove(way)
-    }
+    @write_note(way, note)
   } else {
     @answers[way] = :declined("No")
     _ = @notes.swap_remove(way)
@@ -158,6 +227,7 @@ fn Model.change(edit self, wanted: Sketch) -> Cost? {
   if not @is_open() or (wanted.day != @sketch.day and has_begun) { return none }
   var cost = Cost { lapsing: [], reopens_release: @is_released and wanted != @sketch }
   if wanted == @sketch { return cost }
+  if wanted.ways().any(way => @closure_on(way, wanted.day) is not none) { return none }
 
   for way in Way.all {
     if wanted.visit(way) == @sketch.visit(way) { continue }
@@ -183,14 +253,21 @@ fn Model.change(edit self, wanted: Sketch) -> Cost? {
   @sketch = wanted
   @is_released = false
   @is_version_outdated = true
+  @settle()
+  cost.lapsing.retain(stretch => {
+    Way.all.any(way => way.stretch == stretch and @answer(way) is :lapsed(_))
+  })
+
   cost
 }
 
 fn Model.hand_over(edit self, to: Person) {
   @garth_holder = to
+  @rules.retain((way, _) => not way.is_garth)
+  @shut.retain(it => not it.way.is_garth)
   if not @is_open() { return }
   for way in Way.all.filter(it => it.is_garth) {
-    _ = (@answers.swap_remove(way), @notes.swap_remove(way))
+    _ = (@answers.swap_remove(way), @notes.swap_remove(way), @by_hand.swap_remove(way))
     @outdated_requests.add(way)
   }
 
@@ -263,19 +340,42 @@ fn expect_outcome<T: Owned>(user: TestClient, call: calls.ExportCall<T>, is_acce
 fn Game.respond(edit self, way: Way, hours: Hours?, note: Str, screen: Screen) {
   seen = (if screen is :old { @old_requests.get(way) } else { @request(way) }) else return
   call = if hours is some(given) {
-    (from, until) = (time_of(given.from), time_of(given.until))
-    Server.requests.approve(seen, Approval {
-      from,
-      until,
-      max_party: given.max_party,
-      gate_note: note,
-    })
+    Server.requests.approve(seen, approval_of(given, note))
   } else {
     Server.requests.decline(seen, "No")
   }
 
   holder = @client(@model.holder(way))
   expect_outcome(holder, call, @model.respond(way, hours, note, screen))
+}
+
+fn approval_of(hours: Hours, gate_note: Str) -> Approval {
+  (from, until) = (time_of(hours.from), time_of(hours.until))
+  Approval { from, until, max_party: hours.max_party, gate_note }
+}
+
+fn Game.set_terms(edit self, way: Way, hours: Hours, note: Str) {
+  standing.set_terms(@client(@model.holder(way)), way.stretch, approval_of(hours, note))
+  @model.set_terms(way, hours, note)
+}
+
+fn Game.close(edit self, way: Way, closed: Days, reason: Str) {
+  day = @model.sketch.day
+  is_stopped =
+    @model.is_open() and @model.sketch.ways().has(way) and closed.first <= day <= closed.last
+  closing = days(closed.first, closed.last, reason: reason)
+  call = Server.closures.add(way.stretch, closing, if is_stopped { 1 } else { 0 })
+  is_accepted = closed.last >= @model.today and @model.shut.count(it => it.way == way) < 20
+  expect_outcome(@client(@model.holder(way)), call, is_accepted)
+  if is_accepted { @model.shut.push(Shut { way, days: closed, reason }) }
+}
+
+fn Game.lift(edit self, index: Int) {
+  Shut { way, reason, .. } = copy @model.shut.get(index) else return
+  holder = @client(@model.holder(way))
+  lifted = closures_of(holder, way.stretch).first_where(it => it.reason == reason) else never
+  holder.send(Server.closures.lift(way.stretch, lifted.id))
+  _ = @model.shut.remove(index)
 }
 
 fn time_of(minute: Int) -> time.TimeOfDay { at("00:00").plus(1m * minute) }
@@ -308,6 +408,20 @@ fn Game.act(edit self, action: Action, note: Str) {
       call = changing(@club, plan_of(wanted), cost else planning.costing([]), title: note)
       expect_outcome(@club.lea, call, cost is not none)
     }
+    :set_terms(way, hours, wording) => @set_terms(way, hours, match wording {
+      :same_note => @model.rules.get(way)?.note else ""
+      :new_note => note
+      :no_note => ""
+    })
+    :set_all_terms(hours) => for way in Way.all { @set_terms(way, hours, "{note} {way.name}") }
+    :remove_terms(way) => {
+      holder = @client(@model.holder(way))
+      holder.send(Server.standing.remove(own_terms(holder, way.stretch)))
+      _ = @model.rules.swap_remove(way)
+    }
+    :close(way, closed) => @close(way, closed, note)
+    :lift_oldest => @lift(0)
+    :lift_newest => @lift(@model.shut.size - 1)
     :decide(decision, screen) => {
       call = match decision {
         :release => Server.desk.release(@version(screen))
@@ -332,6 +446,16 @@ fn Game.act(edit self, action: Action, note: Str) {
     :seldom(:next_day) => if @model.today < 15 {
       move_clock(24h)
       @model.today += 1
+      today = @model.today
+      @model.shut.retain(it => it.days.last >= today)
+    }
+    :seldom(:suspend_gil) => {
+      for is_disabled in [true, false] {
+        @club.sue.send(Server.people.set_disabled(id_of(@club.sue, "Gil"), is_disabled))
+      }
+
+      @club.gil = signed_in("Gil")
+      if @model.garth_holder is :gil { @model.rules.retain((way, _) => not way.is_garth) }
     }
     :seldom(:crash) => {
       kill()
@@ -348,9 +472,20 @@ fn Game.compare(self) {
   (shown, ways) = (@club.walk(), @model.sketch.ways())
   expect shown.status == @model.status() and shown.plan == plan_of(@model.sketch)
   expect shown.gates.map(gate => gate.crossing.answer) == ways.map(way => @model.answer(way))
+  expect shown.gates.map(gate => gate.crossing.is_by_hand())
+    == ways.map(way => @model.by_hand.has(way))
   expect shown.gates.map(gate => gate.note)
     == ways.map(way => if shown.status is :cleared { @model.notes.get(way)?.text } else { none })
   expect @club.sue.send(Server.walks.details(@club.id)).gates.all(gate => gate.note is none)
+
+  posted = @club.lea.send(Server.postings.list())
+  for way in Way.all {
+    Posting { terms, closures, .. } = posted[Int(way.stretch)]
+    expect terms.map(it => (it.from, it.until, it.max_party))
+      == @model.rules.get(way).map(it => (it.hours.from, it.hours.until, it.hours.max_party))
+    expect closures.map(it => it.reason)
+      == @model.shut.filter(it => it.way == way).map(it => it.reason)
+  }
 
   for person in [Person.gil, :bea] {
     inbox = @client(person).send(Server.requests.inbox())
@@ -377,13 +512,23 @@ type Actions = List<Action> where 20 <= it.size <= 40
 
 test "the server agrees with a plain model of the rules" (actions: Actions) with scenarios {
   set_time_limit(5m)
+  play_from(:approve_all(:morning), actions)
+}
+
+test "it agrees too when standing terms have cleared the walk" (actions: Actions) with scenarios {
+  set_time_limit(5m)
+  play_from(:set_all_terms(:morning), actions)
+}
+
+fn play_from(approving: Action, actions: [Action]) {
   play(() => {
     club = Club()
     move_clock(11 * 24h + 10m)  // to the day before the walk
     var game = Game { club, model: Model {}, old_requests: Map(), old_version: version(club) }
-    cleared: List<Action> = [:approve_all(:morning), :look, :decide(:release, :fresh)]
+    cleared: List<Action> = [approving, :look, :decide(:release, :fresh)]
     for i, action in cleared + actions {
       game.act(action, "note {i}")
+      game.model.settle()
       game.compare()
     }
   })
