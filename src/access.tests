@@ -3,15 +3,18 @@ import server/access_test { Customer }
 import server/scenarios { TestClient, anonymous }
 import server/two_worlds
 import ../share/holdings { Holding }
+import ../share/permission { Crossing }
 import ../share/plan { Plan, Route, at, larch_round, route_from }
 import ../share/terrain { Stretch }
 import ./account { joined, signed_in }
+import ./closures { close, closures_of, days, lift_one }
 import ./desk { cleared_club }
 import ./holders { handing_over, landholder }
 import ./main { play }
 import ./people { invited }
 import ./planning { Proposal, changing, costing, proposed }
-import ./requests { Club, hours }
+import ./requests { Club, Request, hours }
+import ./standing { OwnTerms, another_round, cleared_by_terms, own_terms, set_terms }
 import ./walks
 
 // This finds each export by itself, and fails if a user can see or change what's another's, or use
@@ -23,6 +26,8 @@ test "each route keeps users apart" with scenarios {
     :shared("/_calls/reset/*"),
     // Anyone's walk may ask to cross a user's land. The tests below say what that mustn't reveal.
     :shared_reply("/_calls/requests/inbox"),
+    // Every member can see closures, and standing hours and parties.
+    :shared_reply("/_calls/postings/list"),
   ])
 }
 
@@ -43,6 +48,32 @@ test "each stretch's request opens for its landholder, and for nobody else" with
       }
 
       lea.send(Server.walks.cancel(version_of(lea, id)))
+    }
+  })
+}
+
+test "each stretch takes terms and closures from its landholder, and from nobody else"
+    with scenarios {
+  play(() => {
+    (holders, others) = (every_landholder(), [joined("lea"), signed_in("admin")])
+    for stretch in Stretch.all {
+      holder = holders[Int(stretch.holding)]
+      set_terms(holder, stretch, hours("08:00", "12:00", gate_note: "4471"))
+      _ = close(holder, stretch, days(10, 13))
+      (seen, closure) = (own_terms(holder, stretch), closures_of(holder, stretch)[0])
+      for i, user in holders + others {
+        statuses = [
+          user.post_call(Server.standing.own(stretch)).status(),
+          user.post_call(Server.closures.walks_at_stake(stretch, days(1, 2))).status(),
+          user.post_call(Server.closures.add(stretch, days(1, 2), 0)).status(),
+          user.post_call(Server.closures.lift(stretch, closure.id)).status(),
+          user.post_call(Server.standing.save(seen, hours("08:00", "12:00", gate_note: "4471")))
+            .status(),
+          user.post_call(Server.standing.remove(seen)).status(),
+        ]
+
+        expect statuses.all(status => status == if i == Int(stretch.holding) { 200 } else { 403 })
+      }
     }
   })
 }
@@ -175,12 +206,73 @@ fn keep_released_note_secret(changes_hands: Bool) {
   })
 }
 
-// Shows two_worlds how to make these calls, which only work for the leader.
+// Gil secretly gives Coffin Road one of two standing notes.
+fn set_secret_note(edit worlds: two_worlds.Worlds, club: Club, outsiders: [TestClient]) {
+  seen = own_terms(club.gil, :coffin_road)
+  _ = worlds.secretly_either(
+    owner: club.gil,
+    outsiders: outsiders,
+    () => club.gil.post_call(
+      Server.standing.save(seen, hours("08:00", "12:00", gate_note: "1111"))
+    ),
+    () => club.gil.post_call(
+      Server.standing.save(seen, hours("08:00", "12:00", gate_note: "2222"))
+    ),
+  )
+}
+
+test "until a release, nobody but its writer can tell what a standing note says" with scenarios {
+  set_time_limit(5m)
+  two_worlds.run(
+    play,
+    worlds => {
+      club = Club()
+      set_secret_note(edit worlds, club, [club.lea, club.bea, club.sue])
+      _ = another_round(club)
+      try_to_change(club, [club.lea, club.bea, club.sue])
+    },
+    except: ["POST /_calls/desk/release"],
+  )
+}
+
+test "a standing note doesn't reach the leader of a released walk that was approved by hand"
+    with scenarios {
+  set_time_limit(5m)
+  two_worlds.run(play, worlds => {
+    club = cleared_club()
+    set_secret_note(edit worlds, club, [club.lea, club.bea, club.sue])
+    _ = club.walk()
+    try_to_change(club, [club.lea, club.bea, club.sue])
+  })
+}
+
+test "after a release, a standing note reaches no neighbor, secretary or new landholder"
+    with scenarios {
+  set_time_limit(5m)
+  two_worlds.run(play, worlds => {
+    (club, ned) = (cleared_by_terms(), landholder("Ned", []))
+    set_secret_note(edit worlds, club, [ned, club.bea, club.sue])
+    _ = own_terms(club.gil, :coffin_road)  // Its writer reads the note while it lasts.
+    _ = club.sue.send(Server.walks.details(club.id))
+    _ = club.sue.send(handing_over(club, "Gil", "Ned"))
+    _ = (own_terms(ned, :coffin_road), ned.send(Server.requests.one(club.id, :coffin_road)))
+    try_to_change(club, [ned, club.bea, club.sue])
+  })
+}
+
+// Shows two_worlds how to make these calls, which only work for the leader or a landholder.
 fn try_to_change(club: Club, outsiders: [TestClient]) {
   for outsider in outsiders {
     cost = costing([], reopens_release: club.walk().status is :cleared)
     _ = outsider.post_call(changing(club, Plan { ..larch_round(), party: 5 }, cost))
     _ = outsider.post_call(Server.planning.start_late(club.id, Seen.of(club.walk().plan), 5, cost))
+    _ = outsider.post_call(Server.requests.one(club.id, :coffin_road))
+    unset = Seen.of(OwnTerms { stretch: :bluebell_bank, terms: none, gate_note: "" })
+    _ = outsider.post_call(Server.standing.save(unset, hours("08:00", "12:00")))
+    outdated =
+      Seen.of(Request { walk_id: club.id, crossing: Crossing { ask: larch_round().asks()[0] } })
+    _ = outsider.post_call(Server.requests.approve(outdated, hours("08:00", "12:00")))
+    _ = outsider.post_call(Server.requests.decline(outdated, ""))
   }
 }
 
@@ -265,6 +357,8 @@ fn set_up_users(name: Str) -> Customer {
   moor = route_from(:quarry_foot, [:keepers_track, :grouse_butts, :raven_edge, :miners_incline])
   _ = plan_and_change(name, user, Plan { ..larch_round(), route: moor })
 
+  post_everything(name, user, out.legs[0].stretch)
+
   Customer {
     people: [user],
     staff: [copy admin],  // They may see every user's data.
@@ -302,6 +396,18 @@ fn use_every_export(name: Str, user: TestClient, secretary: TestClient, wanted: 
   secretary.send(Server.desk.take_back(version_of(user, id)))
   secretary.send(Server.desk.release(version_of(user, id)))
   user.send(Server.walks.cancel(version_of(user, plan_and_change(name, user, wanted))))
+}
+
+fn post_everything(name: Str, holder: TestClient, stretch: Stretch) {
+  terms = hours("18:00", "20:00", gate_note: "{name}'s standing padlock")
+  set_terms(holder, stretch, terms)
+  holder.send(Server.standing.remove(own_terms(holder, stretch)))
+  set_terms(holder, stretch, terms)
+  for day in [25, 26] {
+    _ = close(holder, stretch, days(day, day, reason: "{name}'s lambs"))
+  }
+
+  lift_one(holder, stretch)
 }
 
 fn plan_and_change(name: Str, user: TestClient, wanted: Plan = larch_round()) -> Text {
