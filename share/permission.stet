@@ -47,6 +47,7 @@ pub fn Crossing.is_permitted(self) -> Bool { @answer is :approved(_) }
 // Older releases didn't record this. An answer and its ending took a revision each, so a request of
 // theirs that has changed twice may have had one.
 pub fn Crossing.is_by_hand(self) -> Bool {
+  if @answer is :offered(_) | :declined(_) { return true }
   @by_hand else (@answer is not :waiting or @revision > 2)
 }
 
@@ -115,6 +116,17 @@ pub fn terms_on(date: Date, standing: StandingTerms) -> Terms {
 
 // What a crossing becomes, given what's posted on its stretch.
 pub fn Crossing.under(self, posting: Posting) -> Crossing {
+  claim result.ask == @ask and result.is_by_hand() == @is_by_hand()
+  claim if result.answer == @answer { result == self } else { result.revision > @revision }
+  claim comes_to(posting, @ask, @is_by_hand(), @answer, result.answer)
+
+  // Nothing that's posted lets a group in on a closed day, outside the standing hours or party, or
+  // after its landholder has had their say.
+  claim if result.is_permitted() {
+    not is_closed_on(posting, @ask.date)
+      and (result == self or (not @is_by_hand() and admits(posting, @ask)))
+  }
+
   answer = @answer_under(posting)
   if answer == @answer { return self }
   Crossing { ask: @ask, answer, revision: @revision + 1, by_hand: @is_by_hand() }
@@ -126,6 +138,37 @@ fn Crossing.answer_under(self, posting: Posting) -> Answer {
   if otherwise is not :waiting | :lapsed(_) or @is_by_hand() { return otherwise }
   terms = terms_on(@ask.date, posting.terms else return otherwise)
   if terms.covers(@ask) { :approved(terms) } else { otherwise }
+}
+
+// Whether what's posted turns the first answer into the second. When a closure ends, no earlier
+// answer returns.
+pub spec fn comes_to(
+  posting: Posting,
+  ask: Ask,
+  is_by_hand: Bool,
+  was: Answer,
+  now: Answer,
+) -> Bool {
+  if is_closed_on(posting, ask.date) { return now is :closed(_) }
+  if was is :waiting | :lapsed(_) | :closed(_) and not is_by_hand and admits(posting, ask) {
+    return now is :approved(terms)
+      and posting.terms is some(set)
+      and (terms.from, terms.until, terms.max_party) == (set.from, set.until, set.max_party)
+  }
+
+  now == if was is :closed(_) { Answer.waiting } else { was }
+}
+
+pub spec fn is_closed_on(posting: Posting, date: Date) -> Bool {
+  any it in posting.closures { it.first <= date and date <= it.last }
+}
+
+// Whether there are standing terms, and this ask is within them.
+pub spec fn admits(posting: Posting, ask: Ask) -> Bool {
+  posting.terms is some(set)
+    and set.from <= ask.enters
+    and ask.leaves <= set.until
+    and ask.party <= set.max_party
 }
 
 pub fn crossing_of(crossings: [Crossing], stretch: Stretch) -> Crossing? {
@@ -141,9 +184,31 @@ pub data Situation {
 }
 
 pub fn Situation.crossing_for(self, ask: Ask) -> Crossing {
+  claim result.ask == ask and follows_from(self, result)
+
   posting = posting_of(@postings, ask.stretch)
   current = crossing_of(@crossings, ask.stretch) else return @asked_afresh(ask).under(posting)
   if current.ask == ask { current } else { current.with_ask(ask).under(posting) }
+}
+
+// A stretch that stays on the route is treated as `with_ask` says, and a new one has no answer.
+// What's posted on it then applies, unless the same is asked as before.
+pub spec fn follows_from(known: Situation, crossing: Crossing) -> Bool {
+  opaque
+
+  (ask, is_by_hand) = (crossing.ask, crossing.is_by_hand())
+  posting = posting_of(known.postings, ask.stretch)
+  if crossing_of(known.crossings, ask.stretch) is some(current) {
+    if current.ask == ask { return crossing == current }
+    return crossing.revision > current.revision
+      and is_by_hand == current.is_by_hand()
+      and comes_to(posting, ask, is_by_hand, current.with_ask(ask).answer, crossing.answer)
+  }
+
+  last = crossing_of(known.dropped, ask.stretch)
+  crossing.revision > (last?.revision else 0)
+    and is_by_hand == (last?.is_by_hand() == true)
+    and comes_to(posting, ask, is_by_hand, :waiting, crossing.answer)
 }
 
 // A stretch that returns to the route goes on from its last revision. Otherwise an answer to its
@@ -177,17 +242,23 @@ pub fn Situation.effect_on(self, ask: Ask) -> Effect {
 
 // The stretches whose approvals would be reopened by a plan with these asks.
 pub fn Situation.lapsing(self, asks: [Ask]) -> List<Stretch> {
-  claim every stretch: Stretch {
-    result.has(stretch) == breaks_terms(@crossings, asks, stretch)
-  }
+  claim every stretch: Stretch { result.has(stretch) == breaks_terms(self, asks, stretch) }
 
   asks.filter(ask => @effect_on(ask) is :lapses).map(ask => ask.stretch)
 }
 
-// Whether the stretch has an approval, and these asks are outside its terms.
-pub spec fn breaks_terms(crossings: [Crossing], asks: [Ask], stretch: Stretch) -> Bool {
-  crossing_of(crossings, stretch)?.answer is some(:approved(terms))
-    and any ask in asks { ask.stretch == stretch and not terms.covers(ask) }
+// Whether the stretch has an approval, these asks are outside its terms, and standing terms don't
+// approve it again. A plan that has it on a closed day is refused, and so reopens nothing.
+pub spec fn breaks_terms(known: Situation, asks: [Ask], stretch: Stretch) -> Bool {
+  posting = posting_of(known.postings, stretch)
+  crossing_of(known.crossings, stretch) is some(current)
+    and current.answer is :approved(terms)
+    and any ask in asks {
+      ask.stretch == stretch
+        and not terms.covers(ask)
+        and (current.is_by_hand() or not admits(posting, ask))
+        and not is_closed_on(posting, ask.date)
+    }
 }
 
 // The longest delay to the start that every approval survives. It's none if there are no approvals.

@@ -3,14 +3,17 @@ import calls
 import time { Date }
 import server/backend { Now, Tx, User }
 import ../share/holdings { Holding }
+import ../share/permission { is_closed_on }
 import ../share/posting { Closure }
 import ../share/terrain { Stretch }
 import ./access
 import ./calendar
+import ./holders
 import ./news
 import ./postings
 import ./requests { Reason }
 import ./state { State }
+import ./walk_rules
 
 pub data Closing { first: Date, last: Date, reason: Reason }
 
@@ -38,6 +41,26 @@ export mutation add(
   closing: Closing,
   accepted: Int,
 ) {
+  claim if succeeds {
+    every date: Date {
+      if closing.first <= date <= closing.last { is_closed_on(db.posting(stretch), date) }
+    }
+  }
+
+  // It opens no day that's still to come.
+  spec day = calendar.today(old tx.now)
+  claim if succeeds {
+    every date: Date {
+      if date >= day and is_closed_on((old db).posting(stretch), date) {
+        is_closed_on(db.posting(stretch), date)
+      }
+    }
+  }
+
+  claim if succeeds {
+    every id: Text { postings.is_reviewed(old db, db, id, stretch, false, day) }
+  }
+
   today = calendar.today(tx.now)
   stopped = checked_stake(db, user, stretch, closing, today)
   if stopped.size != accepted {
@@ -59,6 +82,13 @@ export mutation add(
 }
 
 export mutation lift(user: User, edit db: State, edit tx: Tx, stretch: Stretch, id: Text) {
+  spec day = calendar.today(old tx.now)
+  claim if succeeds {
+    every walk_id: Text {
+      postings.is_reviewed(old db, db, walk_id, stretch, false, day)
+    }
+  }
+
   access.check_holds(db, user, stretch)
   closures = db.posting(stretch).closures
   if not closures.any(it => it.id == id) { fail calls.not_found("That closure has already ended.") }
@@ -74,6 +104,8 @@ fn checked_stake(
   closing: Closing,
   today: Date,
 ) -> List<Text> {
+  claim if succeeds { access.holds(db, user, stretch) }
+
   access.check_holds(db, user, stretch)
   if closing.last < closing.first {
     fail calls.invalid("The last day can't be before the first.", field: "last")
@@ -87,6 +119,10 @@ fn checked_stake(
     fail calls.invalid("A stretch can have up to {max_closures} closures. Lift one first.")
   }
 
+  walks_over(db, stretch, closing, today)
+}
+
+fn walks_over(db: State, stretch: Stretch, closing: Closing, today: Date) -> List<Text> {
   var ids = List<Text>()
   for row in db.walks.all_with_key(it => it.holding, stretch.holding.name) {
     saved = row.value()
@@ -99,7 +135,37 @@ fn checked_stake(
 
 // For land that's changing hands.
 pub fn remove_all_on(edit db: State, land: [Holding]) {
+  claim holders.ends_rows_on(land, (old db).closures, db.closures)
+
   for stretch in Stretch.all {
     if land.has(stretch.holding) { db.closures.remove(stretch.name) }
+  }
+}
+
+// `State.rules` only looks at what a change touches. This shows that it's enough: a walk that
+// heeded a stretch's closures still does, and so isn't cleared over it on a closed day.
+pub proof fn is_never_cleared_while_closed(
+  before: State,
+  after: State,
+  id: Text,
+  stretch: Stretch,
+  today: Date,
+) {
+  require walk_rules.heeds_closures_of(before, id, stretch.name, today)
+  require before.closures.get(stretch.name) == after.closures.get(stretch.name)
+    or walk_rules.heeds_closures_of(after, id, stretch.name, today)
+  require before.walks.get(id) == after.walks.get(id)
+    or (after.walks.get(id) is some(changed)
+      and walk_rules.changes_heed_closures(after, before.walks.get(id), changed)
+      and (before.walks.get(id) is not some(previous) or not walk_rules.is_closed(previous, today)))
+
+  // No route uses a stretch twice.
+  require before.walks.get(id) is not some(was)
+    or every it in was.crossings { was.crossing(it.ask.stretch) == it }
+
+  claim walk_rules.heeds_closures_of(after, id, stretch.name, today)
+  claim if after.walks.get(id) is some(saved) and saved.crossing(stretch) is some(crossing) {
+    not (saved.status(today) is :cleared
+      and is_closed_on(after.posting(stretch), crossing.ask.date))
   }
 }

@@ -2,6 +2,7 @@
 import calls { Edit }
 import time { Date }
 import server/backend { Now, Staff, Tx }
+import server/store
 import ../share/holdings { Holding }
 import ../share/terrain { Stretch }
 import ./calendar
@@ -48,19 +49,78 @@ export mutation assign(
     fail calls.invalid("That person no longer has an account.")
   }
 
-  vacate(edit db, edit tx, [holding], accepted)
-  if holder_id is some(id) {
-    db.holders.put(holding.name, id)
-    news.announce_waiting(db, edit tx, id, [holding])
+  hand_over(edit db, edit tx, [holding], holder_id, accepted)
+  if holder_id is some(id) { news.announce_waiting(db, edit tx, id, [holding]) }
+  holder_id
+}
+
+// Gives this land to someone else, or to nobody. Its claims are what `State.rules` needs to know.
+pub fn hand_over(edit db: State, edit tx: Tx, land: [Holding], to: Text?, accepted: Int) {
+  proved require every holding in land { db.holder_of(holding) != to }
+  spec day = calendar.today(old tx.now)
+  claim if succeeds {
+    every id: Text { walk_rules.inherits_nothing(old db, db, id, day) }
   }
 
-  proof vacating_keeps_rules(old db, db, [holding], calendar.today(tx.now))
-  holder_id
+  claim if succeeds {
+    every id: Text { is_handed_over(old db, db, id, day) }
+  }
+
+  claim if succeeds {
+    every key: (Text, Text) {
+      identical(db.gate_notes.row(key), (old db).gate_notes.row(key))
+        or (db.gate_notes.row(key) is none
+          and Stretch.from_name(key.1) is some(stretch)
+          and walk_rules.changes_hands(old db, db, stretch)
+          and walk_rules.is_asked_anew((old db).walks.row(key.0), db.walks.row(key.0), stretch))
+    }
+  }
+
+  claim if succeeds {
+    every stretch: Stretch {
+      if walk_rules.changes_hands(old db, db, stretch) {
+        db.standing.row(stretch.name) is none and db.closures.row(stretch.name) is none
+      }
+    }
+  }
+
+  claim if succeeds {
+    every name: Text {
+      (identical(db.standing.row(name), (old db).standing.row(name))
+          and identical(db.closures.row(name), (old db).closures.row(name)))
+        or (db.standing.row(name) is none
+          and db.closures.row(name) is none
+          and Stretch.from_name(name) is some(stretch)
+          and walk_rules.changes_hands(old db, db, stretch)
+          and every id: Text { walk_rules.heeds_closures_of(db, id, name, day) })
+    }
+  }
+
+  vacate(edit db, edit tx, land, accepted)
+  if to is some(id) {
+    for done, holding in land {
+      invariant every other: Holding {
+        db.holders.row(other.name)
+          == if land[..done].has(other) {
+            to
+          } else if land.has(other) {
+            none
+          } else {
+            (old db).holders.row(other.name)
+          }
+      }
+
+      db.holders.put(holding.name, id)
+    }
+  }
+
+  proof vacating_keeps_rules(old db, db, land, day)
+  proof vacating_heeds_closures(old db, db, day)
 }
 
 // Leaves this land with nobody, and ends all that was posted on it, or said of it on the walks that
 // are still open.
-pub fn vacate(edit db: State, edit tx: Tx, land: [Holding], accepted: Int) {
+fn vacate(edit db: State, edit tx: Tx, land: [Holding], accepted: Int) {
   spec day = calendar.today(old tx.now)
   claim if succeeds {
     every id: Text { is_vacated(old db, db, id, land, day) }
@@ -82,6 +142,9 @@ pub fn vacate(edit db: State, edit tx: Tx, land: [Holding], accepted: Int) {
         == if land.has(holding) { none } else { (old db).holders.row(holding.name) }
     }
   }
+
+  claim if succeeds { ends_rows_on(land, (old db).standing, db.standing) }
+  claim if succeeds { ends_rows_on(land, (old db).closures, db.closures) }
 
   today = calendar.today(tx.now)
   if count_at_stake(db, land, today) != accepted {
@@ -151,6 +214,27 @@ fn remove_notes(edit db: State, id: Text, saved: Walk, land: [Holding]) {
 
 // ## For the proofs of `State.rules`
 
+// Whether the walk is as it was, or has changed as a change of hands may change it.
+spec fn is_handed_over(before: State, after: State, id: Text, today: Date) -> Bool {
+  if identical(after.walks.row(id), before.walks.row(id)) { return true }
+  (some(was), some(row)) = (before.walks.row(id), after.walks.row(id)) else return false
+  not walk_rules.is_closed(was, today)
+    and (row.leader_id, row.title, row.plan) == (was.leader_id, was.title, was.plan)
+    and (row.stage == was.stage or row.stage == :asking)
+    and row.revision > was.revision
+    and walk_rules.asks_follow_plan(was, row)
+    and walk_rules.requests_move_on(was, row)
+    and walk_rules.others_stand(before, after, was, row)
+    and walk_rules.changes_heed_closures(after, was, row)
+    and every it: Stretch {
+      walk_rules.was_answered(row, it)
+        == (walk_rules.was_answered(was, it) and not walk_rules.changes_hands(before, after, it))
+    }
+    and every it in row.crossings {
+      was.crossings.has(it) or walk_rules.is_asked_afresh(before, after, it)
+    }
+}
+
 // What a change of hands does to one walk and its notes.
 spec fn is_vacated(before: State, after: State, id: Text, land: [Holding], today: Date) -> Bool {
   was = before.walks.row(id) else return is_untouched(before, after, id)
@@ -169,19 +253,36 @@ spec fn is_vacated(before: State, after: State, id: Text, land: [Holding], today
     }
 }
 
+// Whether the rows for this land's stretches have gone, and no other has changed.
+pub spec fn ends_rows_on<T: store.Row + Copy + Owned>(
+  land: [Holding],
+  before: store.Table<Text, T>,
+  after: store.Table<Text, T>,
+) -> Bool {
+  every stretch: Stretch {
+    not land.has(stretch.holding) or after.row(stretch.name) is none
+  }
+    and every name: Text {
+      identical(after.row(name), before.row(name))
+        or (after.row(name) is none
+          and Stretch.from_name(name) is some(stretch)
+          and land.has(stretch.holding))
+    }
+}
+
 spec fn was_asked(saved: Walk, stretch_name: Text, land: [Holding]) -> Bool {
   any it in saved.crossings + saved.dropped {
     it.is_on(land) and it.ask.stretch.name == stretch_name
   }
 }
 
-spec fn is_untouched(before: State, after: State, id: Text) -> Bool {
+pub spec fn is_untouched(before: State, after: State, id: Text) -> Bool {
   identical(after.walks.row(id), before.walks.row(id)) and every name: Text {
     identical(after.gate_notes.row((id, name)), before.gate_notes.row((id, name)))
   }
 }
 
-pub proof fn vacating_keeps_rules(before: State, after: State, land: [Holding], today: Date) {
+proof fn vacating_keeps_rules(before: State, after: State, land: [Holding], today: Date) {
   require every id: Text { is_vacated(before, after, id, land, today) }
   require every it: Stretch {
     walk_rules.changes_hands(before, after, it) == land.has(it.holding)
@@ -195,10 +296,37 @@ pub proof fn vacating_keeps_rules(before: State, after: State, land: [Holding], 
   }
 
   claim every id: Text {
-    if (before.walks.row(id), after.walks.row(id)) is (some(was), some(row)) {
-      every it in row.crossings {
+    if after.walks.row(id) is some(row) {
+      before.walks.row(id) is some(was) and every it in row.crossings {
         was.crossings.has(it) or walk_rules.is_asked_afresh(before, after, it)
       }
+    }
+  }
+}
+
+proof fn vacating_heeds_closures(before: State, after: State, today: Date) {
+  require every id: Text { walk_rules.inherits_nothing(before, after, id, today) }
+  require every it: Stretch {
+    if walk_rules.changes_hands(before, after, it) { after.closures.row(it.name) is none }
+  }
+
+  require every id: Text {
+    if after.walks.row(id) is some(row) {
+      before.walks.row(id) is some(was) and every it in row.crossings {
+        was.crossings.has(it) or walk_rules.is_asked_afresh(before, after, it)
+      }
+    }
+  }
+
+  claim every id: Text {
+    if after.walks.row(id) is some(row) {
+      walk_rules.changes_heed_closures(after, before.walks.row(id), row)
+    }
+  }
+
+  claim every name: Text {
+    if Stretch.from_name(name) is some(it) and walk_rules.changes_hands(before, after, it) {
+      every id: Text { walk_rules.heeds_closures_of(after, id, name, today) }
     }
   }
 }

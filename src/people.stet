@@ -6,11 +6,10 @@
 import server/backend { After, Staff, Tx }
 import server/members
 import server/password_reset
-import ../share/holdings { Holding }
+import ../share/terrain { Stretch }
 import ./account
 import ./account { UserName }
 import ./account_mail
-import ./calendar
 import ./holders
 import ./news
 import ./roles
@@ -75,9 +74,7 @@ Invitation is backend.Change {
 export mutation withdraw(staff: Staff, edit db: State, edit tx: Tx, id: Text, accepted: Int) {
   members.withdraw_invitation(edit tx, id, members.as_staff(staff), database)
   db.names.remove(id)
-  held = Holding.all.filter(holding => db.is_holder(id, holding))
-  holders.vacate(edit db, edit tx, held, accepted)
-  proof holders.vacating_keeps_rules(old db, db, held, calendar.today(tx.now))
+  holders.hand_over(edit db, edit tx, db.land_of(id), none, accepted)
 }
 
 export mutation set_role(staff: Staff, edit _db: State, edit tx: Tx, id: Text, role: Role) {
@@ -93,7 +90,13 @@ export mutation set_disabled(
   id: Text,
   is_disabled: Bool,
 ) {
-  held = Holding.all.filter(holding => db.is_holder(id, holding))
+  claim if succeeds and is_disabled {
+    every stretch: Stretch {
+      if db.holders.row(stretch.holding.name) == id { db.standing.row(stretch.name) is none }
+    }
+  }
+
+  held = db.land_of(id)
   if is_disabled {
     members.disable(edit tx, id, members.as_staff(staff), database)
     standing.remove_all_on(edit db, held)

@@ -2,9 +2,9 @@
 import calls { Edit, Seen }
 import server/backend { Tx, User }
 import ../share/clock { minute_of }
-import ../share/permission { Cost }
+import ../share/permission { Cost, Crossing, Situation, crossing_of, follows_from, is_closed_on }
 import ../share/plan { Delay, Plan }
-import ../share/posting { Posting, closed_among }
+import ../share/posting { Posting, closed_among, posting_of }
 import ../share/terrain { Stretch }
 import ../share/wording { closed_text }
 import ./access
@@ -27,7 +27,7 @@ const max_asks_a_day = 60  // enough to plan all of those in one sitting, and re
 export mutation propose(user: User, edit db: State, edit tx: Tx, proposal: Proposal) -> Text {
   check_walkable(proposal.plan)
   check_ahead(proposal.plan, tx.now)
-  check_not_closed(proposal.plan, db.postings())
+  added = planned(db, user.id, proposal)
   today = calendar.today(tx.now)
   open = access.walks_led(db, user).count(((_, saved)) => not saved.status(today).is_closed())
   if open >= max_open_walks {
@@ -36,7 +36,6 @@ export mutation propose(user: User, edit db: State, edit tx: Tx, proposal: Propo
 
   count_ask(edit db, user, tx.now)
   id = tx.new_id()
-  added = Walk(user.id, proposal.title.trim(), proposal.plan, postings: db.postings())
   news.add_walk(edit db, edit tx, id, added)
   standing.give_notes(edit db, id, none, added)
   id
@@ -57,9 +56,8 @@ export mutation change(
 
   // On the day itself, a leader may need to change a walk whose start has passed.
   if wanted.plan.date != saved.plan.date { check_ahead(wanted.plan, tx.now) }
-  changed = replanned(saved, wanted, accepted, db.postings())
-  news.save_walk(edit db, edit tx, id, changed)
-  standing.give_notes(edit db, id, saved, changed)
+  changed = replanned(db, saved, wanted, accepted)
+  save_change(edit db, edit tx, id, saved, changed)
   if wanted.plan.route.legs.any(leg => not saved.plan.route.has(leg.stretch)) {
     count_ask(edit db, user, tx.now)
   }
@@ -80,7 +78,26 @@ export mutation start_late(
   walks.check_open(saved, tx.now)
   seen.check_unchanged(saved.plan)
   wanted = saved.plan.delayed(delay) else fail calls.invalid("That start would be after midnight.")
-  changed = replanned(saved, Proposal { title: saved.title, plan: wanted }, accepted, db.postings())
+  changed = replanned(db, saved, Proposal { title: saved.title, plan: wanted }, accepted)
+  save_change(edit db, edit tx, id, saved, changed)
+}
+
+fn save_change(edit db: State, edit tx: Tx, id: Text, saved: Walk, changed: Walk) {
+  proved require db.walks.row(id) == saved and may_take_notes(db, saved, changed)
+  claim if succeeds {
+    db.walks.row(id) == changed and db.walks.differs_only_at((old db).walks, id)
+  }
+
+  claim if succeeds {
+    every key: (Text, Text) {
+      identical(db.gate_notes.row(key), (old db).gate_notes.row(key))
+        or (db.gate_notes.row(key) is not none
+          and Stretch.from_name(key.1) is some(stretch)
+          and walk_rules.is_standing_note(db, key.0, stretch)
+          and walk_rules.is_answered_anew((old db).walks.row(key.0), db.walks.row(key.0), stretch))
+    }
+  }
+
   news.save_walk(edit db, edit tx, id, changed)
   standing.give_notes(edit db, id, saved, changed)
 }
@@ -106,8 +123,11 @@ fn check_walkable(wanted: Plan) {
   }
 }
 
-fn check_not_closed(wanted: Plan, postings: [Posting]) {
-  closed = closed_among(wanted.route.stretches(), postings, wanted.date)
+fn check_not_closed(db: State, wanted: Plan) {
+  claim succeeds
+    == every leg in wanted.route.legs { not is_closed_on(db.posting(leg.stretch), wanted.date) }
+
+  closed = closed_among(wanted.route.stretches(), db.postings(), wanted.date)
   if not closed.is_empty() { fail calls.invalid(closed_text(closed, wanted.date)) }
 }
 
@@ -119,8 +139,27 @@ fn check_ahead(wanted: Plan, now: Moment) {
   }
 }
 
+fn planned(db: State, leader_id: Str, proposal: Proposal) -> Walk {
+  claim if succeeds {
+    every crossing in result.crossings { is_fairly_asked(db, none, crossing) }
+  }
+
+  claim if succeeds {
+    every stretch: Stretch { not walk_rules.was_answered(result, stretch) }
+  }
+
+  check_not_closed(db, proposal.plan)
+  postings = db.postings()
+  added = Walk(leader_id, proposal.title.trim(), proposal.plan, postings: postings)
+  prove every crossing in added.crossings { is_fairly_asked(db, none, crossing) } by {
+    asking_keeps_rules(db, none, postings, crossing)
+  }
+
+  added
+}
+
 // Returns the walk as it would be, unless that costs anything but what its leader has accepted.
-fn replanned(saved: Walk, wanted: Proposal, accepted: Cost, postings: [Posting]) -> Walk {
+fn replanned(db: State, saved: Walk, wanted: Proposal, accepted: Cost) -> Walk {
   claim if succeeds { walk_rules.asks_follow_plan(saved, result) }
   claim if succeeds { walk_rules.requests_move_on(saved, result) }
   claim if succeeds { walk_rules.changes_raise_revision(saved, result) }
@@ -130,12 +169,24 @@ fn replanned(saved: Walk, wanted: Proposal, accepted: Cost, postings: [Posting])
   }
 
   claim if succeeds {
-    every crossing in result.crossings { walk_rules.has_no_new_terms(saved, crossing) }
+    every crossing in result.crossings {
+      walk_rules.has_no_new_terms(saved, crossing)
+        or walk_rules.follows_standing_terms(db, crossing)
+    }
   }
 
   claim if succeeds {
     every crossing in result.crossings { walk_rules.is_left_alone(saved, crossing) }
   }
+
+  claim if succeeds { walk_rules.changes_heed_closures(db, saved, result) }
+  claim if succeeds {
+    every stretch: Stretch {
+      walk_rules.was_answered(result, stretch) == walk_rules.was_answered(saved, stretch)
+    }
+  }
+
+  claim if succeeds { may_take_notes(db, saved, result) }
 
   // The leader loses just what they agreed to lose.
   claim if succeeds {
@@ -149,7 +200,8 @@ fn replanned(saved: Walk, wanted: Proposal, accepted: Cost, postings: [Posting])
   }
 
   check_walkable(wanted.plan)
-  if wanted.plan != saved.plan { check_not_closed(wanted.plan, postings) }
+  if wanted.plan != saved.plan { check_not_closed(db, wanted.plan) }
+  postings = db.postings()
   if Cost(saved.plan, saved.situation(postings), saved.stage is :released, wanted.plan)
       != accepted {
     fail calls.invalid(
@@ -157,5 +209,55 @@ fn replanned(saved: Walk, wanted: Proposal, accepted: Cost, postings: [Posting])
     )
   }
 
-  Walk { ..saved.with_plan(wanted.plan, postings: postings), title: wanted.title.trim() }
+  changed = saved.with_plan(wanted.plan, postings: postings)
+  if wanted.plan != saved.plan {
+    prove every crossing in changed.crossings { is_fairly_asked(db, saved, crossing) } by {
+      asking_keeps_rules(db, saved, postings, crossing)
+    }
+  }
+
+  prove every stretch: Stretch {
+    if changed.crossing(stretch) is some(later) and saved.crossing(stretch) != later {
+      walk_rules.is_answered_anew(saved, changed, stretch)
+    }
+  }
+
+  Walk { ..changed, title: wanted.title.trim() }
+}
+
+// ## For the proofs of `State.rules`
+
+spec fn may_take_notes(db: State, saved: Walk, changed: Walk) -> Bool {
+  every stretch: Stretch {
+    if standing.is_newly_approved(saved, changed, stretch) {
+      changed.crossing(stretch) is some(crossing)
+        and walk_rules.follows_standing_terms(db, crossing)
+        and walk_rules.is_answered_anew(saved, changed, stretch)
+    }
+  }
+}
+
+spec fn is_fairly_asked(db: State, saved: Walk?, crossing: Crossing) -> Bool {
+  stretch = crossing.ask.stretch
+  walk_rules.keeps_its_approval(saved, crossing)
+    and walk_rules.is_left_alone(saved, crossing)
+    and (walk_rules.has_no_new_terms(saved, crossing)
+      or walk_rules.follows_standing_terms(db, crossing))
+    and (saved?.crossings.has(crossing) == true or walk_rules.heeds_closures(db, crossing))
+    and (saved?.crossing(stretch) == crossing
+      or crossing.revision
+        > (saved?.crossing(stretch)?.revision
+          else crossing_of(saved?.dropped else [], stretch)?.revision
+          else 0))
+    and crossing.is_by_hand() == walk_rules.was_answered(saved, stretch)
+    and (not crossing.is_by_standing_terms()
+      or saved?.crossing(stretch)?.answer == crossing.answer
+      or walk_rules.follows_standing_terms(db, crossing))
+}
+
+proof fn asking_keeps_rules(db: State, saved: Walk?, postings: [Posting], crossing: Crossing) {
+  require follows_from(saved?.situation(postings) else Situation { postings }, crossing)
+  require posting_of(postings, crossing.ask.stretch) == db.posting(crossing.ask.stretch)
+  require not is_closed_on(db.posting(crossing.ask.stretch), crossing.ask.date)
+  claim is_fairly_asked(db, saved, crossing)
 }

@@ -1,13 +1,16 @@
 // What landholders have posted on their stretches, and what that does to the walks over them.
 import time { Date }
 import server/backend { Now, Tx, User }
-import ../share/permission { Crossing }
+import ../share/permission { Crossing, comes_to }
 import ../share/posting { Posting }
 import ../share/terrain { Stretch }
 import ./calendar
+import ./holders { is_untouched }
 import ./news
 import ./standing
 import ./state { State }
+import ./walk
+import ./walk_rules
 
 // There's one for each stretch, and every member may see them all.
 export query list(_: User, db: State, now: Now) -> List<Posting> {
@@ -17,8 +20,24 @@ export query list(_: User, db: State, now: Now) -> List<Posting> {
 
 // Brings the open walks into line with what's now posted on this stretch.
 pub fn review_walks(edit db: State, edit tx: Tx, stretch: Stretch, has_new_note: Bool = false) {
+  spec day = calendar.today(old tx.now)
+  claim if succeeds {
+    every id: Text { is_reviewed(old db, db, id, stretch, has_new_note, day) }
+  }
+
   today = calendar.today(tx.now)
-  for id in db.walks.all().keys() { review(edit db, edit tx, id, stretch, has_new_note, today) }
+  ids = db.walks.all().keys()
+  for done, id in ids {
+    invariant every other: Text {
+      if ids[..done].has(other) {
+        is_reviewed(old db, db, other, stretch, has_new_note, today)
+      } else {
+        is_untouched(old db, db, other)
+      }
+    }
+
+    review(edit db, edit tx, id, stretch, has_new_note, today)
+  }
 }
 
 fn review(
@@ -29,6 +48,9 @@ fn review(
   has_new_note: Bool,
   today: Date,
 ) {
+  claim is_reviewed(old db, db, id, stretch, has_new_note, today)
+  claim every other: Text { other == id or is_untouched(old db, db, other) }
+
   saved = db.walks.get(id) else panic("no walk is ever erased")
   current = saved.crossing(stretch) else return
   if saved.status(today).is_closed() { return }
@@ -54,4 +76,40 @@ fn has_older_note(db: State, id: Text, crossing: Crossing) -> Bool {
   not crossing.is_by_hand()
     and crossing.answer is :approved(_) | :lapsed(_)
     and db.gate_notes.get((id, name)) != db.standing.get(name)?.note
+}
+
+// What `review_walks` does to one walk and its notes. It only touches the request for that stretch,
+// on the route of an open walk.
+pub spec fn is_reviewed(
+  before: State,
+  after: State,
+  id: Text,
+  stretch: Stretch,
+  has_new_note: Bool,
+  today: Date,
+) -> Bool {
+  was = before.walks.row(id) else return is_untouched(before, after, id)
+  current = was.crossing(stretch) else return is_untouched(before, after, id)
+  if walk_rules.is_closed(was, today) { return is_untouched(before, after, id) }
+
+  row = after.walks.row(id) else return false
+  now = row.crossing(stretch) else return false
+  is_due =
+    comes_to(after.posting(stretch), current.ask, current.is_by_hand(), current.answer, now.answer)
+  if not is_due or now.ask != current.ask or now.is_by_hand() != current.is_by_hand() {
+    return false
+  }
+
+  if now == current { return is_untouched(before, after, id) }
+
+  note = after.gate_notes.row((id, stretch.name))
+  is_renewed = has_new_note and not now.is_by_hand() and now.answer is :approved(_) | :lapsed(_)
+  walk.is_with_answer(was, row, now)
+    and (note is none
+      or (identical(note, after.standing.row(stretch.name)?.note)
+        and (walk_rules.follows_standing_terms(after, now) or is_renewed)))
+    and every name: Text {
+      name == stretch.name
+        or identical(after.gate_notes.row((id, name)), before.gate_notes.row((id, name)))
+    }
 }

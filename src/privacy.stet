@@ -7,10 +7,13 @@ import ../share/holdings { Holding }
 import ../share/permission { crossing_of }
 import ../share/terrain { Stretch }
 import ./calendar
+import ./closures { Closing }
 import ./desk
 import ./holders
+import ./postings
 import ./requests
-import ./state { GateNote, State }
+import ./standing
+import ./state { GateNote, Standing, State }
 import ./walk { Walk }
 import ./walks
 
@@ -22,23 +25,40 @@ fn outcome<T, E>(query: fn() -> T fails E) -> Outcome<T, E> {
 }
 
 // ## Gate notes
-// There's a proof for each query that tells of a walk or a request. Add one for each new query.
+// There's a proof for each query that tells of a walk, a request or a posting. Add one for each new
+// query.
 
-// Writes a gate note, or removes it if `note` is none.
-pub data NoteChange { walk_id: Text, stretch: Text, note: Private<GateNote>? }
+pub type NoteChange =
+  | on_walk(walk_id: Text, stretch: Text, note: Private<GateNote>?)  // None removes it.
+  | standing(stretch: Text, note: Private<GateNote>)
 
 // Makes the change, and returns whether the user mustn't be able to tell. They may if they wrote
-// the old note or the new one, or if they lead the walk, and it's released and not yet over.
+// the old note or the new one, or if it's on a walk that they lead, which is released and not yet
+// over.
 fn change_in_secret(edit db: State, user: User, now: Now, change: NoteChange) -> Bool {
-  key = (change.walk_id, change.stretch)
-  is_writer = db.gate_notes.get(key)?.owner == user.id or change.note?.owner == user.id
-  is_due = db.walks.get(change.walk_id) is some(led)
-    and led.leader_id == user.id
-    and led.stage == :released
-    and calendar.today(now) <= led.plan.date
+  match change {
+    :on_walk(walk_id, stretch, note) => {
+      key = (walk_id, stretch)
+      is_writer = db.gate_notes.get(key)?.owner == user.id or note?.owner == user.id
+      is_due = db.walks.get(walk_id) is some(led)
+        and led.leader_id == user.id
+        and led.stage == :released
+        and calendar.today(now) <= led.plan.date
 
-  if change.note is some(note) { db.gate_notes.put(key, note) } else { db.gate_notes.remove(key) }
-  not is_writer and not is_due
+      if note is some(written) {
+        db.gate_notes.put(key, written)
+      } else {
+        db.gate_notes.remove(key)
+      }
+
+      not is_writer and not is_due
+    }
+    :standing(stretch, note) => {
+      was = db.standing.get(stretch) else return false
+      db.standing.put(stretch, Standing { terms: was.terms, note })
+      was.note.owner != user.id and note.owner != user.id
+    }
+  }
 }
 
 pub fn walk_hides_note(
@@ -144,6 +164,53 @@ pub fn request_hides_note(
   before = outcome(() => requests.one(user, db, now, id, stretch))
   if not change_in_secret(edit db, user, now, change) { return proof_only(true) }
   after = outcome(() => requests.one(user, db, now, id, stretch))
+  proof_only(identical(before, after))
+}
+
+pub fn postings_hide_note(
+  edit db: State,
+  user: User,
+  now: Now,
+  change: NoteChange,
+) -> ProofOnly<Bool> fails nothing {
+  claim result
+
+  before = outcome(() => postings.list(user, db, now))
+  if not change_in_secret(edit db, user, now, change) { return proof_only(true) }
+  prove every it: Stretch { identical(db.posting(it), (old db).posting(it)) }
+  after = outcome(() => postings.list(user, db, now))
+  proof_only(identical(before, after))
+}
+
+pub fn own_terms_hide_note(
+  edit db: State,
+  user: User,
+  now: Now,
+  change: NoteChange,
+  stretch: Stretch,
+) -> ProofOnly<Bool> fails nothing {
+  claim result
+
+  before = outcome(() => standing.own(user, db, stretch))
+  if not change_in_secret(edit db, user, now, change) { return proof_only(true) }
+  after = outcome(() => standing.own(user, db, stretch))
+  proof_only(identical(before, after))
+}
+
+pub fn closure_stake_hides_note(
+  edit db: State,
+  user: User,
+  now: Now,
+  change: NoteChange,
+  stretch: Stretch,
+  closing: Closing,
+) -> ProofOnly<Bool> fails nothing {
+  claim result
+
+  before = outcome(() => closures.walks_at_stake(user, db, now, stretch, closing))
+  if not change_in_secret(edit db, user, now, change) { return proof_only(true) }
+  prove identical(db.posting(stretch), (old db).posting(stretch))
+  after = outcome(() => closures.walks_at_stake(user, db, now, stretch, closing))
   proof_only(identical(before, after))
 }
 

@@ -7,6 +7,8 @@ import ../share/holdings { Holding }
 import ../share/posting { StandingTerms }
 import ../share/terrain { Stretch }
 import ./access
+import ./calendar
+import ./holders
 import ./postings
 import ./requests { Approval }
 import ./state { Standing, State }
@@ -41,6 +43,13 @@ export mutation save(
     }
   }
 
+  spec day = calendar.today(old tx.now)
+  claim if succeeds {
+    every id: Text {
+      postings.is_reviewed(old db, db, id, seen.value.stretch, true, day)
+    }
+  }
+
   current = own(user, db, seen.value.stretch)
   seen.check_unchanged(current)
   (from, until) = requests.checked_hours(approval)
@@ -55,12 +64,16 @@ export mutation save(
 
 // The approvals that they've given stay.
 export mutation remove(user: User, edit db: State, seen: Seen<OwnTerms>) {
+  claim if succeeds { db.standing.row(seen.value.stretch.name) is none }
+
   seen.check_unchanged(own(user, db, seen.value.stretch))
   db.standing.remove(seen.value.stretch.name)
 }
 
 // For land whose holder can no longer answer for it.
 pub fn remove_all_on(edit db: State, land: [Holding]) {
+  claim holders.ends_rows_on(land, (old db).standing, db.standing)
+
   for stretch in Stretch.all {
     if land.has(stretch.holding) { db.standing.remove(stretch.name) }
   }
@@ -69,12 +82,35 @@ pub fn remove_all_on(edit db: State, land: [Holding]) {
 // Gives a walk the note of each stretch that standing terms have just approved. It's a copy, since
 // an approval keeps its note when the terms are removed.
 pub fn give_notes(edit db: State, id: Text, before: Walk?, after: Walk) {
-  for crossing in after.crossings {
-    stretch = crossing.ask.stretch
-    if crossing.is_by_standing_terms() and before?.crossing(stretch)?.answer != crossing.answer {
-      give_note(edit db, id, stretch)
+  claim every key: (Text, Text) {
+    if key.0 == id
+        and Stretch.from_name(key.1) is some(stretch)
+        and is_newly_approved(before, after, stretch) {
+      identical(db.gate_notes.row(key), db.standing.row(key.1)?.note)
+    } else {
+      identical(db.gate_notes.row(key), (old db).gate_notes.row(key))
     }
   }
+
+  for done, stretch in Stretch.all {
+    invariant every key: (Text, Text) {
+      if key.0 == id
+          and Stretch.from_name(key.1) is some(it)
+          and Int(it) < done
+          and is_newly_approved(before, after, it) {
+        identical(db.gate_notes.row(key), db.standing.row(key.1)?.note)
+      } else {
+        identical(db.gate_notes.row(key), (old db).gate_notes.row(key))
+      }
+    }
+
+    if is_newly_approved(before, after, stretch) { give_note(edit db, id, stretch) }
+  }
+}
+
+pub fn is_newly_approved(before: Walk?, after: Walk, stretch: Stretch) -> Bool {
+  crossing = after.crossing(stretch) else return false
+  crossing.is_by_standing_terms() and before?.crossing(stretch)?.answer != crossing.answer
 }
 
 pub fn give_note(edit db: State, id: Text, stretch: Stretch) {

@@ -6,7 +6,7 @@ import server/private_rows { Private }
 import server/saved_state
 import server/store
 import ../share/holdings { Holding }
-import ../share/posting { Closure, Posting, StandingTerms }
+import ../share/posting { Closure, Posting, StandingTerms, posting_of }
 import ../share/terrain { Stretch }
 import ./calendar
 import ./roles
@@ -260,14 +260,16 @@ pub State is saved_state.Stored {
         .all(id => walk_rules.heeds_closures_of(after, id, name, calendar.today(tx.now)))
     })
 
-    walks_heed_closures = walks.all_changes(before.walks, (_, previous, next) => {
+    kept_closures_reach_walks =
+      tx.keeps_rule("a closure, or its end, reaches every open walk", closures_reach_walks)
+    proved require kept_closures_reach_walks
+
+    closures_heeded = walks.all_changes(before.walks, (_, previous, next) => {
       next is not some(saved) or walk_rules.changes_heed_closures(after, previous, saved)
     })
 
-    kept_closures_heeded = tx.keeps_rule(
-      "a request is closed just while a closure covers it",
-      closures_reach_walks and walks_heed_closures,
-    )
+    kept_closures_heeded =
+      tx.keeps_rule("a request is closed just while a closure covers it", closures_heeded)
     proved require kept_closures_heeded
 
     postings_end = Stretch.all.all(stretch => {
@@ -287,9 +289,24 @@ pub fn State.is_holder(self, user_id: Str, holding: Holding) -> Bool {
   @holder_of(holding) is some(holder_id) and holder_id == user_id
 }
 
+pub fn State.land_of(self, user_id: Str) -> List<Holding> {
+  claim every holding: Holding { result.has(holding) == @is_holder(user_id, holding) }
+
+  var land = List<Holding>()
+  for holding in Holding.all {
+    if @is_holder(user_id, holding) { land.push(holding) }
+  }
+
+  land
+}
+
 pub fn State.posting(self, stretch: Stretch) -> Posting {
   closures = @closures.get(stretch.name) else []
   Posting { stretch, terms: @standing.get(stretch.name)?.terms, closures }
 }
 
-pub fn State.postings(self) -> List<Posting> { Stretch.all.map(stretch => @posting(stretch)) }
+pub fn State.postings(self) -> List<Posting> {
+  claim every stretch: Stretch { posting_of(result, stretch) == @posting(stretch) }
+
+  Stretch.all.map(stretch => @posting(stretch))
+}

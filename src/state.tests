@@ -359,18 +359,13 @@ test "only a stretch's landholder closes it, or lifts a closure" {
   expect refusal(other, db => db.closures.remove("coffin_road")) == rule
 }
 
-test "a request is closed just while a closure covers it" {
+test "a closure, or its end, reaches every open walk" {
   (rule, released) =
-    ("a request is closed just while a closure covers it", approved_walk().with_stage(:released))
+    ("a closure, or its end, reaches every open walk", approved_walk().with_stage(:released))
+  stopped = answered(released, 0, :closed("Silage"))
   expect refusal("gil", saved: released, db => db.closures.put("coffin_road", closed_from(13)))
     == rule
-  stopped = answered(released, 0, :closed("Silage"))
-  expect turning("gil", released, stopped) == rule
   expect refusal("gil", saved: stopped, db => db.closures.remove("coffin_road")) == rule
-  expect turning("lea", released, released.with_plan(Plan {
-    ..larch_round(),
-    date: march(each(14, 20)),
-  })) == rule
 
   stopped_by = refusal("gil", saved: released, db => {
     db.closures.put("coffin_road", closed_from(13))
@@ -378,6 +373,14 @@ test "a request is closed just while a closure covers it" {
   })
 
   expect stopped_by is none
+}
+
+test "a request is closed just while a closure covers it" {
+  (rule, saved) = ("a request is closed just while a closure covers it", approved_walk())
+  expect turning("gil", saved, answered(saved, 0, :closed("Silage"))) == rule
+  expect turning("lea", saved, saved.with_plan(Plan { ..larch_round(), date: march(21) })) is none
+  expect turning("lea", saved, saved.with_plan(Plan { ..larch_round(), date: march(each(14, 20)) }))
+    == rule
 }
 
 test "nothing that's posted outlasts a change of hands" {

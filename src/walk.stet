@@ -1,9 +1,11 @@
 // A saved walk, and each thing that can happen to it. access.stet says who may make it happen.
 import time { Date }
 import ../share/holdings { Holding }
-import ../share/permission { Answer, Crossing, Situation, breaks_terms, crossing_of }
+import ../share/permission {
+  Answer, Crossing, Situation, breaks_terms, crossing_of, follows_from, is_closed_on,
+}
 import ../share/plan { Plan }
-import ../share/posting { Posting }
+import ../share/posting { Posting, posting_of }
 import ../share/status { Status }
 import ../share/terrain { Stretch }
 import ./walk_rules
@@ -27,6 +29,9 @@ pub data Walk {
 } where @stage != :released or @crossings.all(crossing => crossing.is_permitted())
 
 pub fn Walk.new(leader_id: Str, title: Title, plan: Plan, postings: [Posting] = []) -> Walk {
+  claim result.crossings.map(crossing => crossing.ask) == plan.asks()
+  claim every crossing in result.crossings { follows_from(Situation { postings }, crossing) }
+
   situation = Situation { postings }
   Walk { leader_id, title, plan, crossings: plan.asks().map(ask => situation.crossing_for(ask)) }
 }
@@ -69,16 +74,8 @@ pub fn Walk.with_plan(self, plan: Plan, postings: [Posting] = []) -> Walk {
     result.crossings.map(crossing => crossing.ask) == plan.asks()
   }
 
-  // A stretch that stays on the route is treated as `with_ask` says, and a new one has no answer.
   claim if plan != @plan {
-    every crossing in result.crossings {
-      if @crossing(crossing.ask.stretch) is some(earlier) {
-        crossing == earlier.with_ask(crossing.ask)
-      } else {
-        crossing.answer == :waiting
-          and crossing.revision > (crossing_of(@dropped, crossing.ask.stretch)?.revision else 0)
-      }
-    }
+    every crossing in result.crossings { follows_from(@situation(postings), crossing) }
   }
 
   // A stretch that's off the route keeps its last request, just as it was.
@@ -92,10 +89,16 @@ pub fn Walk.with_plan(self, plan: Plan, postings: [Posting] = []) -> Walk {
 
   claim every stretch: Stretch { walk_rules.request_moves_on(self, result, stretch) }
 
-  // It reopens exactly the approvals whose terms it breaks.
-  claim every stretch: Stretch {
-    walk_rules.is_reopened(self, result, stretch)
-      == (plan != @plan and breaks_terms(@crossings, plan.asks(), stretch))
+  // It reopens exactly the approvals whose terms it breaks, unless it's refused for a closure.
+  spec is_walkable = every leg in plan.route.legs {
+    not is_closed_on(posting_of(postings, leg.stretch), plan.date)
+  }
+
+  claim if plan == @plan or is_walkable {
+    every stretch: Stretch {
+      walk_rules.is_reopened(self, result, stretch)
+        == (plan != @plan and breaks_terms(@situation(postings), plan.asks(), stretch))
+    }
   }
 
   if plan == @plan { return self }
@@ -110,8 +113,7 @@ pub fn Walk.with_answer(self, answered: Crossing) -> Walk {
   claim if @crossing(answered.ask.stretch) is some(earlier)
       and earlier.ask == answered.ask
       and earlier.revision < answered.revision {
-    walk_rules.is_answered_anew(self, result, answered.ask.stretch)
-      and every stretch: Stretch { walk_rules.request_moves_on(self, result, stretch) }
+    is_with_answer(self, result, answered)
   }
 
   crossings = @crossings.map(crossing => {
@@ -120,6 +122,24 @@ pub fn Walk.with_answer(self, answered: Crossing) -> Walk {
 
   stage: Stage = if @stage is :released and not answered.is_permitted() { :asking } else { @stage }
   Walk { ..self, crossings, stage, revision: @revision + 1 }
+}
+
+// What `State.rules` needs to know of `with_answer`.
+pub spec fn is_with_answer(before: Walk, after: Walk, answered: Crossing) -> Bool {
+  stretch = answered.ask.stretch
+  (after.leader_id, after.title, after.plan) == (before.leader_id, before.title, before.plan)
+    and after.dropped == before.dropped
+    and (after.stage == before.stage
+      or (after.stage == :asking and after.crossings.any(it => it.answer is not :approved(_))))
+    and after.revision > before.revision
+    and after.crossing(stretch) == answered
+    and every other: Stretch {
+      other == stretch or after.crossing(other) == before.crossing(other)
+    }
+    and every it in after.crossings { it == answered or before.crossings.has(it) }
+    and walk_rules.is_answered_anew(before, after, stretch)
+    and every other: Stretch { walk_rules.request_moves_on(before, after, other) }
+    and walk_rules.asks_follow_plan(before, after)
 }
 
 // What has been asked of this land, whether or not it's still on the route.
@@ -160,6 +180,10 @@ pub spec fn is_without_answers(before: Walk, after: Walk, land: [Holding]) -> Bo
       if it.is_on(land) { walk_rules.is_asked_anew(before, after, it.ask.stretch) }
     }
     and every stretch: Stretch { walk_rules.request_moves_on(before, after, stretch) }
+    and every stretch: Stretch {
+      walk_rules.was_answered(after, stretch)
+        == (walk_rules.was_answered(before, stretch) and not land.has(stretch.holding))
+    }
     and walk_rules.asks_follow_plan(before, after)
 }
 
