@@ -297,6 +297,16 @@ test "an answer by hand replaces a standing approval, and keeps its own note" wi
   })
 }
 
+test "a landholder is told when a group that their terms permitted stops coming" with scenarios {
+  play(() => {
+    club = cleared_by_terms()
+    expect mail_after(() => club.lea.send(Server.walks.cancel(version(club)))) == [
+      "bea: A group that you permitted is no longer coming that way.",
+      "gil: A group that you permitted is no longer coming that way.",
+    ]
+  })
+}
+
 test "terms and their notes leave canceled and past walks alone" with scenarios {
   play(() => {
     (club, wanted) = (club_with_terms(), Plan { ..larch_round(), date: march(2), party: 13 })
