@@ -48,7 +48,7 @@ Someone who is two of these, such as a landholder who leads a walk, sees and doe
 - Terms that don't fit the request are an offer, and not a permission. An offer becomes an approval when the leader changes the plan to fit it, and ends if the day changes.
 - A refusal on the route ends when what's asked of that stretch changes, even by a minute. The leader sees its reason at once.
 - On a walk's screen, a waiting or lapsed stretch whose landholder's account is disabled says so, and what the secretary can do. The answers that they've already given stand.
-- A detour never adds a stretch that's declined on the saved route, or that was declined when it left the route, if the plan is for that same day. The leader can still add it by hand, which asks afresh. That ends the refusal. So does a change of hands, after which a detour may offer the stretch again.
+- A detour never adds a stretch that's declined on the saved route, or that was declined when it left the route, if the plan is for that same day. The leader can still add a declined one by hand, which asks afresh. That ends the refusal. So does a change of hands, after which a detour may offer the stretch again.
 - If a landholder takes back a permission, the release is reopened. New terms that still fit leave it in place.
 - When a holding goes to someone else or to nobody, every answer for its stretches ends with its gate note, on each walk that isn't canceled or past. Those on the route are waiting again, and the release is reopened. Its standing terms and closures end too, and no stretch of it counts as answered by hand any more. Giving it back restores nothing, and naming the same person again changes nothing. Deleting an invitation gives that person's holdings to nobody.
 - An answer for a stretch that has left the route ends too. That walk counts as losing an answer and its leader is mailed, but if it no longer crosses the holding, it stays cleared.
@@ -63,7 +63,7 @@ Someone who is two of these, such as a landholder who leads a walk, sees and doe
 - A screen that has lost touch with the server stops saying "Cleared" within a minute, and says that the walk was cleared. It keeps the gates and their notes, which are needed on the hill.
 - A change that isn't saved yet stays on the leader's device, until they save it or press "Leave it as it was".
 - A change is refused if it would reopen anything other than what the page showed its leader.
-- Mail goes to a landholder when a request opens, when they're named or enabled again while one is waiting, and when a group that they permitted stops coming; to the secretaries when a walk is ready, or one of them takes a release back; and to a leader when someone else clears, blocks or cancels their walk, or it stops being cleared. No mail has a route in it, and nobody is mailed about their own act.
+- Besides what's said below of standing terms and closures, mail goes to a landholder when a request opens, when they're named or enabled again while one is waiting, and when a group that they permitted stops coming; to the secretaries when a walk is ready, or one of them takes a release back; and to a leader when someone else clears, blocks or cancels their walk, or it stops being cleared. No mail has a route in it, and nobody is mailed about their own act.
 - A change of hands sends its new landholder one mail if any request is waiting, and a leader one for each walk that loses an answer.
 - A leader is also mailed when a landholder changes the hours, the largest party or the gate note, and the walk stays cleared. Saving the same again sends nothing, and nor does a change to the white space around a note.
 
