@@ -20,7 +20,7 @@ Nobody can join by themselves. Someone who is invited chooses a password by a ma
 
 **Of every mutation,** by the rules in src/state.stet, which are also checked on every save:
 - Only a stretch's landholder answers it by hand, writes its gate note, sets its standing terms, closes it or lifts a closure (3, 19). A secretary may only remove standing terms, or end closures by a change of hands. Only a secretary names landholders (12), or sets someone else's name.
-- Any other new approval has just the standing hours and party, and is for a stretch that wasn't answered by hand on that walk. Such an answer is remembered, on the route and off it, until a change of hands (17). A leader's change can only bring a walk a gate note that's the standing note of a stretch that those terms approve (18).
+- Any other new terms on a walk are just the standing hours and party, and are for a stretch that wasn't answered by hand on that walk. Such an answer is remembered, on the route and off it, until a change of hands (17). The only gate note that anyone else's change can bring a walk is the standing note of a stretch that those terms approve (18).
 - A request on an open walk is closed just while a closure covers its day, so no walk is cleared over it (16). src/closures.stet proves that this lasts from one change to the next.
 - When a holding changes hands, no walk that's still open keeps an answer or a gate note for it, so none that crosses it stays cleared (14). Its standing terms and closures end too (17). Every other holding's answers and notes are left as they were (15). That a walk which no longer crosses it keeps its release is only tested. Answers that an older release let outlive their giver stay until the next change of hands.
 - While a stretch stays on the route and in the same hands, nobody but its landholder can end an approval whose terms are kept (5). If the same is asked of it, nobody else can change its answer at all.
