@@ -1,8 +1,8 @@
 # Notes
 
 ## Open questions
-- **Should mail be limited when a leader keeps moving a walk in and out of standing terms?** Each move out lapses the approval and mails the landholder, and each move back can mail the secretaries. Nobody has to answer in between, and changes of time aren't counted, so nothing limits this.
-- **Should standing terms apply to an older request that may have been answered by hand?** Older releases didn't record an answer that had ended. Here a request of theirs that's waiting, and has changed at least twice, counts as answered by hand, so its landholder still has to answer it.
+- **Should a gate sheet carry the gate notes?** The trailhead screen shows them, but rule 13 keeps them out of mail, and a mail can't be hidden again when a release is reopened (rule 9). So the sheet only says which gates have one, and the leader has to read those while they have a signal.
+- **Should mail be limited when a leader acts as a secretary or a landholder?** Rule 21 rests on a leader's asks. Someone who keeps releasing a walk and taking that back, or withdrawing a permission and giving it again, causes mail each time, on their own walk as on any other. Nothing limits that.
 
 ## Who may see and do what
 | Person | Sees | Does |
@@ -34,6 +34,8 @@ Someone who is two of these, such as a landholder who leads a walk, sees and doe
 17. Standing terms approve only within the hours and party that the present landholder set, and never overrule their answer by hand.
 18. A standing gate note reaches nobody but its writer, and the leader of a released walk that those terms approved.
 19. Only a stretch's landholder sets its standing terms, closes it or lifts a closure.
+20. A gate sheet goes only to its walk's leader, and has that walk's real times and hours.
+21. One leader can't bury a landholder or a secretary in mail.
 
 ## Other rules
 - After the first secretary, only someone who is invited gets an account, and the sign-in screen says so. Those who joined by themselves in the past keep theirs.
@@ -55,7 +57,8 @@ Someone who is two of these, such as a landholder who leads a walk, sees and doe
 - Before a change of hands is saved, the secretary is told how many walks would lose an answer, if any, and can back out. It's refused if that number has changed since.
 - Answers that outlived a change of hands under an older release stay until the next one. The present landholder can change them, but can't read their gate notes, which reach the leader until they write another or decline.
 - A new walk can't start in the past, and a leader can have up to 20 walks ahead. On its own day, a walk can still be changed after its start has passed.
-- A leader can ask for new land 60 times a day, by a new walk or by a change that adds a stretch. Canceling gives none of those back. Other changes, such as a late start, aren't counted.
+- A leader has 60 asks a day. A new walk uses one, and so does a change or a late start that adds a stretch, or that lapses or gains an approval by standing terms. No change counts twice, and canceling gives none back. Being approved again at once, as on another day, is a gain. Taking a stretch off the route isn't a lapse.
+- Once those are used, a new walk or a change that adds a stretch is refused. Any other change that would have counted is saved, but mails no landholder or secretary, then or later, even one whose approval by hand it lapses. Its requests are still in their lists. A change that doesn't count is mailed as usual.
 - A request stays in its landholder's list for 30 days after its day.
 - A walk is cleared, and its gate notes can be read, until midnight on its day.
 - From the first minute of that day when setting off would break a permission, the trailhead says "Too late to set off", and names the last start that was allowed. The gates, their notes and the release stay, since the group may be out. "Not cleared" and "Can't check now" come first.
@@ -63,14 +66,21 @@ Someone who is two of these, such as a landholder who leads a walk, sees and doe
 - A screen that has lost touch with the server stops saying "Cleared" within a minute, and says that the walk was cleared. It keeps the gates and their notes, which are needed on the hill.
 - A change that isn't saved yet stays on the leader's device, until they save it or press "Leave it as it was".
 - A change is refused if it would reopen anything other than what the page showed its leader.
-- Besides what's said below of standing terms and closures, mail goes to a landholder when a request opens, when they're named or enabled again while one is waiting, and when a group that they permitted stops coming; to the secretaries when a walk is ready, or one of them takes a release back; and to a leader when someone else clears, blocks or cancels their walk, or it stops being cleared. No mail has a route in it, and nobody is mailed about their own act.
+- Besides what's said below of standing terms and closures, mail goes to a landholder when a request opens, when they're named or enabled again while one is waiting, and when a group that they permitted stops coming; to the secretaries when a walk is ready, or one of them takes a release back; and to a leader when someone else clears, blocks or cancels their walk, or it stops being cleared. Apart from the two mails that carry a gate sheet, none has a route in it, and nobody is mailed about their own act.
 - A change of hands sends its new landholder one mail if any request is waiting, and a leader one for each walk that loses an answer.
 - A leader is also mailed when a landholder changes the hours, the largest party or the gate note, and the walk stays cleared. Saving the same again sends nothing, and nor does a change to the white space around a note.
+
+## The gate sheet
+- Two mails to a leader carry one, between their first line and their link: the one that says "Cleared", and the one for a landholder's change to a walk that stays cleared. The leader gets both even when the act was their own.
+- It has the start, the trailhead, the party and the last start that every permission allows. Then comes a line for each gate, in the route's order, with its times, its holding, its far end and when to be off it. It ends with the finish, and a warning that things may have changed.
+- Under a gate's line come "By standing terms", that it has a gate note, and the rest that follows it, where those apply. A rest after the last gate is left out, as it is on the walk's screen.
+- It's written when the mail is sent. So a mail that was held up has the walk as it is by then, and no sheet if that's no longer cleared.
 
 ## Standing terms
 - A stretch has one set at most: hours, a largest party and a gate note, within an approval's limits.
 - Whenever a stretch on an open walk's route would be waiting or lapsed, and its standing terms cover the group, it's approved at once on those terms, for that day, with that note. That includes the requests that are there when the terms are saved.
 - They never apply to a walk's stretch that its landholder has answered by hand, even if that answer has since lapsed, ended or left the route.
+- Older releases didn't record an answer that had ended. So a request of theirs that's waiting, and has changed at least twice, counts as answered by hand.
 - Such an approval is marked "By standing terms", and its landholder can still answer by hand. It needs a release like any other.
 - Changing or removing the terms leaves an approval as it was given, except that a new gate note replaces its note on open walks. A cleared walk's leader is then mailed. Emptying the note counts as a new one, but setting fresh terms with no note doesn't.
 - No request is mailed for such an approval. Its landholder gets one mail each time that the walk is released, and the usual one if the group stops coming.
