@@ -43,6 +43,12 @@ pub fn walks_led(db: State, user: User) -> List<(Text, Walk)> {
   db.walks.all_with_key(it => it.leader, user.id).to_list()
 }
 
+// The walk as it may be mailed, which is only to its leader, and only while it's cleared.
+pub fn cleared_walk_led_by(db: State, member_id: Str, id: Str, today: Date) -> Walk? {
+  saved = try db.walks.get(id)
+  if saved.leader_id == member_id and saved.status(today) is :cleared { saved } else { none }
+}
+
 pub fn any_walk(db: State, _secretary: Staff, id: Str) -> Walk {
   db.walks.get(id) else fail calls.not_found(no_such_walk)
 }

@@ -12,28 +12,45 @@ import ./planning { Proposal, changing, costing, proposed }
 import ./requests { Club, hours }
 import ./walks
 
-// Returns each mail that these steps cause, as its recipient and its first line.
-pub fn mail_after(steps: fn()) -> List<Text> {
+// `sheet` has the lines between the first and the link.
+pub data Letter { to: Text, first_line: Text, sheet: List<Text> }
+
+// Returns each mail that these steps cause. None may have a gate note, or a route outside a sheet.
+pub fn letters_after(steps: fn()) -> List<Letter> {
   wait(10s)
   since = checkpoint()
   steps()
   wait(10s)
-  var sent = List<Text>()
+  var sent = List<Letter>()
   for name in ["admin", "bea", "gil", "lea", "sam"] {
     calls = since.outgoing_calls("MAIL {name}@example.com")
     for count in 1..=calls.size {
-      body = last_as_reply(calls[..count]).body
+      (call, body) = (calls[count - 1], last_as_reply(calls[..count]).body)
       expect not body.contains("4471") and not body.contains("9902")
-      expect not calls[count - 1].contains("padlock")
-      expect Stretch.all.all(stretch => not calls[count - 1].contains(stretch.title))
-      link = body.trim().lines().last() else ""
+      expect not call.contains("padlock")
+      lines = body.lines().filter(line => not line.is_empty())
+      (first_line, link) = (lines[0], lines[lines.size - 1])
       page: Str = if name is "bea" | "gil" { "land" } else { "walks/" }
       expect link.starts_with("https://app.example/{page}")
-      sent.push("{name}: {body.lines()[0]}")
+      expect "{call.header("subject")}." == first_line
+      if not (first_line.ends_with(": Cleared.") or first_line.ends_with("so look again.")) {
+        expect lines.size == 2 and Stretch.all.all(stretch => not call.contains(stretch.title))
+      }
+
+      sent.push(Letter {
+        to: name,
+        first_line,
+        sheet: lines[1..lines.size - 1].map(it => Text(it)),
+      })
     }
   }
 
   sent
+}
+
+// The same mails, each as its recipient and its first line.
+pub fn mail_after(steps: fn()) -> List<Text> {
+  letters_after(steps).map(it => "{it.to}: {it.first_line}")
 }
 
 test "each person is mailed once, when it's their turn" with scenarios {

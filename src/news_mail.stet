@@ -1,16 +1,18 @@
-// Mails the news that news.stet has queued. A mail only says where to look, so it has no gate note
-// in it, and tells a landholder nothing about the route.
+// Mails the news that news.stet has queued. No mail has a gate note in it, and only a leader's gate
+// sheet says anything about the route.
 import error
 import json { Json }
 import smtp
+import time { Date }
 import server/jobs
 import server/mail
 import server/private_rows
 import ../share/wording { day_text }
 import ./account_mail
 import ./calendar
+import ./gate_sheet
 import ./mail_settings { Mailer }
-import ./state { database }
+import ./state { State, database }
 import ./walk { Walk }
 
 pub type Topic =
@@ -50,46 +52,45 @@ fn send(mailer: Mailer, site_url: Href, notice: Notice) {
   if member.disabled { return }
   address = smtp.Address.parse_international(member.name)
     else fail jobs.give_up(error.other("that address can't be mailed"))
-  (subject, link) = wording(notice, site_url)
+  (subject, text) = letter(database.state(), notice, calendar.today(Clock.now()), site_url)
   message = smtp.Mail {
     sender: smtp.Mailbox { name: "Permission to Cross", address: mailer.sender },
     to: [smtp.Mailbox { name: "", address }],
     subject,
-    text: "{subject}.\n\n{link}\n",
+    text,
   }
 
   with mail.Transport = mailer.relay { jobs.require_sent(mail.try_send("", message)) }
 }
 
-// A leader is told the status as it is now, so that a mail that's late can't say "Cleared" wrongly.
-fn wording(notice: Notice, site_url: Href) -> (Text, Href) {
+// Returns the mail's subject and its text. A leader is told of the walk as it is now, so that a mail
+// that's late can't say "Cleared" wrongly, or carry an old sheet.
+fn letter(db: State, notice: Notice, today: Date, site_url: Href) -> (Text, Text) {
+  saved = db.walks.get(notice.walk_id) else panic("no walk is ever erased")
+  (subject, link) = wording(notice, saved, today, site_url)
+  if notice.topic is :status | :new_terms
+      and gate_sheet.text_for(db, notice.recipient, notice.walk_id, today) is some(sheet) {
+    return (subject, "{subject}.\n\n{sheet}\n\n{link}\n")
+  }
+
+  (subject, "{subject}.\n\n{link}\n")
+}
+
+fn wording(notice: Notice, saved: Walk, today: Date, site_url: Href) -> (Text, Href) {
+  walk_link: Href = "{site_url}/walks/{notice.walk_id}"
   match notice.topic {
     :asked => ("The walking club asks to cross your land", "{site_url}/land")
     :not_coming => ("A group that you permitted is no longer coming that way", "{site_url}/land")
     :released => ("A walk that your standing terms approved has been released", "{site_url}/land")
-    :ready => ("A walk is ready for release", "{site_url}/walks/{notice.walk_id}")
-    :taken_back =>
-      ("Another secretary has taken back a walk's release", "{site_url}/walks/{notice.walk_id}")
-    :status => {
-      status = saved_walk(notice).status(calendar.today(Clock.now()))
-      for_leader(notice, site_url, status.title)
-    }
-    :closed => for_leader(notice, site_url, "A stretch has been closed, so it needs a change")
-    :changed_hands =>
-      for_leader(notice, site_url, "A holding has changed hands, so its answers have ended")
-    :new_terms => for_leader(
-      notice,
-      site_url,
-      "A landholder has changed their terms or gate note, so look again",
-    )
+    :ready => ("A walk is ready for release", walk_link)
+    :taken_back => ("Another secretary has taken back a walk's release", walk_link)
+    :status => (for_leader(saved, saved.status(today).title), walk_link)
+    :closed => (for_leader(saved, "A stretch has been closed, so it needs a change"), walk_link)
+    :changed_hands => (for_leader(saved, "A holding has changed hands, so its answers have ended"), walk_link)
+    :new_terms => (for_leader(saved, "A landholder has changed their terms or gate note, so look again"), walk_link)
   }
 }
 
-fn for_leader(notice: Notice, site_url: Href, headline: Str) -> (Text, Href) {
-  day = day_text(saved_walk(notice).plan.date)
-  ("Your walk on {day}: {headline}", "{site_url}/walks/{notice.walk_id}")
-}
-
-fn saved_walk(notice: Notice) -> Walk {
-  database.state().walks.get(notice.walk_id) else panic("no walk is ever erased")
+fn for_leader(saved: Walk, headline: Str) -> Text {
+  "Your walk on {day_text(saved.plan.date)}: {headline}"
 }

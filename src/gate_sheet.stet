@@ -1,0 +1,42 @@
+// A cleared walk's gates in plain text, for a leader who has no signal at the trailhead.
+import time { Date }
+import ../share/clock { clock_text, duration_text, minute_of, span_text }
+import ../share/permission { room_to_be_late }
+import ../share/plan { Ask }
+import ../share/wording { party_text }
+import ./access
+import ./state { State }
+import ./walk { Walk }
+
+// Returns none unless the walk is cleared, and this is its leader.
+pub fn text_for(db: State, recipient: Str, id: Str, today: Date) -> Text? {
+  saved = try access.cleared_walk_led_by(db, recipient, id, today)
+  text(saved)
+}
+
+const warning =
+  "This may have changed since it was sent. Check the trailhead screen when you have a signal."
+
+fn text(saved: Walk) -> Text {
+  plan = saved.plan
+  start = minute_of(plan.start)
+  room = room_to_be_late(saved.crossings) else panic("a cleared walk has approvals")
+  setting_off = "{clock_text(start)} {plan.route.trailhead.title}, {party_text(plan.party)}."
+  var lines: List<Text> = ["{setting_off} Set off by {clock_text(start + room)}."]
+  for i, crossing in saved.crossings {
+    :approved(terms) = crossing.answer else panic("a cleared walk has every approval")
+    lines.push(gate_line(crossing.ask, terms.until))
+    if crossing.is_by_standing_terms() { lines.push("By standing terms") }
+    rest = plan.route.legs[i].rest
+    if rest > 0 and i + 1 < saved.crossings.size { lines.push("Then rest {duration_text(rest)}") }
+  }
+
+  lines.push("{clock_text(plan.finish())} {plan.route.end().title}.")
+  lines.push(warning)
+  lines.join("\n")
+}
+
+fn gate_line(ask: Ask, until: Int) -> Text {
+  way = "{ask.stretch.title} ({ask.stretch.holding.title}), to {ask.to().title}"
+  "{span_text(ask.enters, ask.leaves)} {way}. Be off by {clock_text(until)}."
+}

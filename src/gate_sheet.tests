@@ -1,0 +1,172 @@
+import calls { Seen }
+import server/scenarios { checkpoint, last_as_reply, set_peer, wait }
+import ../share/plan { Plan, at, larch_round, march, route_from }
+import ../share/terrain { Stretch }
+import ./account { joined }
+import ./desk { version }
+import ./holders { landholder }
+import ./main { play }
+import ./news { Letter, letters_after }
+import ./planning { changing, costing }
+import ./requests { Club, hours }
+import ./standing { release, set_terms }
+
+// The ticket's approvals, which have no gate notes.
+fn approve_by_hand(club: Club, except: Stretch? = none) {
+  given: List<(Stretch, requests.Approval)> = [
+    (:coffin_road, hours("08:00", "11:00")),
+    (:larch_ride, hours("09:00", "10:30")),
+    (:charcoal_track, hours("10:00", "12:00")),
+    (:garth_meadows, hours("09:00", "11:30")),
+  ]
+
+  for (stretch, approval) in given {
+    if except != stretch { club.approve(stretch, approval) }
+  }
+}
+
+fn ready_club() -> Club {
+  club = Club()
+  approve_by_hand(club)
+  club
+}
+
+fn released_club() -> Club {
+  club = ready_club()
+  release(club)
+  club
+}
+
+const cleared = "Your walk on Saturday 13 March 2027: Cleared."
+const look_again = "Your walk on Saturday 13 March 2027: A landholder has changed their terms or gate note, so look again."
+
+const first_sheet: List<Text> = [
+  "09:00 Aldby Green, 12 walkers. Set off by 09:19.",
+  "09:00–09:44 Coffin Road (Low Garth Farm), to Hanging Stone. Be off by 11:00.",
+  "09:44–10:11 Larch Ride (Birkrigg Wood), to Three Larches. Be off by 10:30.",
+  "10:11–10:32 Charcoal Track (Birkrigg Wood), to Mill Ford. Be off by 12:00.",
+  "10:32–10:56 Garth Meadows (Low Garth Farm), to Aldby Green. Be off by 11:30.",
+  "10:56 Aldby Green.",
+  "This may have changed since it was sent. Check the trailhead screen when you have a signal.",
+]
+
+// The same, once Larch Ride's hours run until 11:00.
+fn roomier_sheet() -> List<Text> {
+  var sheet = copy first_sheet
+  sheet[0] = "09:00 Aldby Green, 12 walkers. Set off by 09:34."
+  sheet[2] = "09:44–10:11 Larch Ride (Birkrigg Wood), to Three Larches. Be off by 11:00."
+  sheet
+}
+
+test "case 1: the mail that says Cleared has a sheet, between its first line and its link"
+    with scenarios {
+  play(() => {
+    (since, club) = (checkpoint(), ready_club())
+    expect letters_after(() => release(club))
+      == [Letter { to: "lea", first_line: cleared, sheet: first_sheet }]
+    expect last_as_reply(since.outgoing_calls("MAIL lea")).body.trim().lines().join("\n")
+      == "{cleared}\n\n{first_sheet.join("\n")}\n\nhttps://app.example/walks/{club.id}"
+  })
+}
+
+test "case 2: after a late start, there's no sheet until the walk is released again"
+    with scenarios {
+  play(() => {
+    (club, cost) = (released_club(), costing([], reopens_release: true))
+    late = Server.planning.start_late(club.id, Seen.of(larch_round()), 15, cost)
+    expect letters_after(() => club.lea.send(late))
+      == [Letter { to: "admin", first_line: "A walk is ready for release.", sheet: [] }]
+    sheet: List<Text> = [
+      "09:15 Aldby Green, 12 walkers. Set off by 09:19.",
+      "09:15–09:59 Coffin Road (Low Garth Farm), to Hanging Stone. Be off by 11:00.",
+      "09:59–10:26 Larch Ride (Birkrigg Wood), to Three Larches. Be off by 10:30.",
+      "10:26–10:47 Charcoal Track (Birkrigg Wood), to Mill Ford. Be off by 12:00.",
+      "10:47–11:11 Garth Meadows (Low Garth Farm), to Aldby Green. Be off by 11:30.",
+      "11:11 Aldby Green.",
+      warning,
+    ]
+
+    expect letters_after(() => release(club)) == [Letter { to: "lea", first_line: cleared, sheet }]
+  })
+}
+
+test "case 3: new hours bring a fresh sheet, and taking the release back brings none"
+    with scenarios {
+  play(() => {
+    club = released_club()
+    expect letters_after(() => club.approve(:larch_ride, hours("09:00", "11:00")))
+      == [Letter { to: "lea", first_line: look_again, sheet: roomier_sheet() }]
+    first_line = "Your walk on Saturday 13 March 2027: Awaiting release."
+    expect letters_after(() => club.sue.send(Server.desk.take_back(version(club))))
+      == [Letter { to: "lea", first_line, sheet: [] }]
+  })
+}
+
+test "case 4: standing terms and a rest are under their gates, and a landholder gets no sheet"
+    with scenarios {
+  play(() => {
+    var club = Club(), wanted = larch_round()
+    wanted.route.legs[1].rest = 15
+    set_terms(club.gil, :coffin_road, hours("08:00", "12:00"))
+    club = standing.another_round(club, wanted: wanted)
+    approve_by_hand(club, except: :coffin_road)
+    sheet: List<Text> = [
+      "09:00 Aldby Green, 12 walkers. Set off by 09:19.",
+      "09:00–09:44 Coffin Road (Low Garth Farm), to Hanging Stone. Be off by 12:00.",
+      "By standing terms",
+      "09:44–10:11 Larch Ride (Birkrigg Wood), to Three Larches. Be off by 10:30.",
+      "Then rest 15 min",
+      "10:26–10:47 Charcoal Track (Birkrigg Wood), to Mill Ford. Be off by 12:00.",
+      "10:47–11:11 Garth Meadows (Low Garth Farm), to Aldby Green. Be off by 11:30.",
+      "11:11 Aldby Green.",
+      warning,
+    ]
+
+    released = "A walk that your standing terms approved has been released."
+    expect letters_after(() => release(club)) == [
+      Letter { to: "gil", first_line: released, sheet: [] },
+      Letter { to: "lea", first_line: cleared, sheet },
+    ]
+  })
+}
+
+test "a sheet follows a walk to another trailhead, with no room to be late and no rest at the end"
+    with scenarios {
+  play(() => {
+    var route = route_from(:skel_bridge, [:beck_side, :garth_meadows])
+    route.legs[0].rest = 90
+    route.legs[1].rest = 30
+    wanted = Plan { ..larch_round(), start: at("21:33:40"), party: 1, route }
+    club = standing.another_round(Club(), wanted: wanted)
+    for stretch in route.stretches() { club.approve(stretch, hours("21:00", "23:59")) }
+    expect letters_after(() => release(club))[0].sheet == [
+      "21:33 Skel Bridge, 1 walker. Set off by 21:33.",
+      "21:33–22:05 Beck Side (Low Garth Farm), to Mill Ford. Be off by 23:59.",
+      "Then rest 1 h 30 min",
+      "23:35–23:59 Garth Meadows (Low Garth Farm), to Aldby Green. Be off by 23:59.",
+      "23:59 Aldby Green.",
+      warning,
+    ]
+  })
+}
+
+test "a mail that's held up has the sheet as it is by then, and none if the walk isn't cleared"
+    with scenarios {
+  play(() => {
+    (club, is_taken_back) = (ready_club(), each(false, true))
+    sent = letters_after(() => {
+      set_peer("smtp", :down)
+      release(club)
+      wait(10s)
+      club.approve(:larch_ride, hours("09:00", "11:00"))
+      wait(10s)
+      if is_taken_back { club.sue.send(Server.desk.take_back(version(club))) }
+      wait(10s)
+      set_peer("smtp", :ok)
+      wait(10m)
+    })
+
+    expect sent.size == if is_taken_back { 3 } else { 2 }
+    expect sent.all(it => it.sheet == if is_taken_back { [] } else { roomier_sheet() })
+  })
+}
