@@ -1,13 +1,12 @@
 import calls { Seen }
 import server/scenarios { checkpoint, last_as_reply, set_peer, wait }
-import ../share/plan { Plan, at, larch_round, march, route_from }
+import ../share/plan { Plan, at, larch_round, route_from }
 import ../share/terrain { Stretch }
-import ./account { joined }
 import ./desk { version }
-import ./holders { landholder }
 import ./main { play }
-import ./news { Letter, letters_after }
-import ./planning { changing, costing }
+import ./news { Letter, letters_after, mail_after }
+import ./people { invited }
+import ./planning { costing }
 import ./requests { Club, hours }
 import ./standing { release, set_terms }
 
@@ -127,6 +126,32 @@ test "case 4: standing terms and a rest are under their gates, and a landholder 
       Letter { to: "gil", first_line: released, sheet: [] },
       Letter { to: "lea", first_line: cleared, sheet },
     ]
+  })
+}
+
+test "case 5: a secretary who releases their own walk gets its sheet, and no other secretary does"
+    with scenarios {
+  play(() => {
+    (first, (sam, _)) = (Club(), invited("Sam", :secretary))
+    club = standing.another_round(Club { ..first, lea: sam, sue: sam })
+    approve_by_hand(club)
+    expect letters_after(() => release(club))
+      == [Letter { to: "sam", first_line: cleared, sheet: first_sheet }]
+    expect mail_after(() => sam.send(Server.desk.take_back(version(club))))
+      == ["admin: Another secretary has taken back a walk's release."]
+  })
+}
+
+test "a leader who changes the terms on their own land gets a fresh sheet, while it stays cleared"
+    with scenarios {
+  play(() => {
+    first = Club()
+    club = standing.another_round(Club { ..first, lea: first.bea })
+    approve_by_hand(club)
+    release(club)
+    expect letters_after(() => club.approve(:larch_ride, hours("09:00", "11:00")))
+      == [Letter { to: "bea", first_line: look_again, sheet: roomier_sheet() }]
+    expect mail_after(() => club.decline(:larch_ride, "Felling")).is_empty()
   })
 }
 

@@ -54,17 +54,21 @@ pub fn announce_closure(db: State, edit tx: Tx, walk_ids: [Text]) {
 }
 
 fn announce(db: State, edit tx: Tx, id: Str, changed: Walk, has_new_note: Bool) {
+  today = calendar.today(tx.now)
   var told = Set<(Text, Topic)>()
-  for (audience, topic) in news(db.walks.get(id), changed, has_new_note, calendar.today(tx.now)) {
+  for (audience, topic) in news(db.walks.get(id), changed, has_new_note, today) {
     for recipient in recipients(db, tx, changed, audience) { told.add((recipient, topic)) }
   }
 
-  for (recipient, topic) in told { tell(edit tx, recipient, topic, id) }
+  is_cleared = changed.status(today) is :cleared
+  for (recipient, topic) in told {
+    tell(edit tx, recipient, topic, id, has_sheet: is_cleared and topic.may_have_sheet())
+  }
 }
 
-// Nobody is told of what they did themselves.
-fn tell(edit tx: Tx, recipient: Str, topic: Topic, walk_id: Str) {
-  if recipient == tx.user_id { return }
+// Nobody is told of what they did themselves, except that a leader still needs their gate sheet.
+fn tell(edit tx: Tx, recipient: Str, topic: Topic, walk_id: Str, has_sheet: Bool = false) {
+  if recipient == tx.user_id and not has_sheet { return }
   Notices {}.add(edit tx, recipient, Notice { recipient, topic, walk_id })
 }
 

@@ -30,7 +30,12 @@ pub fn letters_after(steps: fn()) -> List<Letter> {
       expect not call.contains("padlock")
       lines = body.lines().filter(line => not line.is_empty())
       (first_line, link) = (lines[0], lines[lines.size - 1])
-      page: Str = if name is "bea" | "gil" { "land" } else { "walks/" }
+      page: Str = if name is "bea" | "gil" and not first_line.starts_with("Your walk") {
+        "land"
+      } else {
+        "walks/"
+      }
+
       expect link.starts_with("https://app.example/{page}")
       expect "{call.header("subject")}." == first_line
       if not (first_line.ends_with(": Cleared.") or first_line.ends_with("so look again.")) {
@@ -275,7 +280,7 @@ test "a form that's saved as it opened, or with only a space added, sends nothin
   })
 }
 
-test "a leader isn't told of their own new terms, or of a change of hands that they made"
+test "a leader is told of their own new terms, but not of a change of hands that they made"
     with scenarios {
   play(() => {
     first = Club()
@@ -283,7 +288,8 @@ test "a leader isn't told of their own new terms, or of a change of hands that t
     club = Club { ..first, lea: first.sue, bea: first.sue, id: proposed(first.sue) }
     club.approve_all()
     club.sue.send(Server.desk.release(version(club)))
-    expect mail_after(() => club.approve(:larch_ride, hours("09:00", "10:15"))).is_empty()
+    expect mail_after(() => club.approve(:larch_ride, hours("09:00", "10:15")))
+      == [look_again.replace("lea:", "admin:")]
     expect club.walk().status is :cleared
     expect mail_after(() => give(club, :birkrigg, none)).is_empty()
   })

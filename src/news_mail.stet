@@ -28,6 +28,9 @@ pub type Topic =
 
 pub Topic is Json { is_saved = true }
 
+// These are for a walk's leader, and carry its gate sheet while it's cleared.
+pub fn Topic.may_have_sheet(self) -> Bool { self is :status | :new_terms }
+
 pub data Notice { recipient: Text, topic: Topic, walk_id: Text }
 pub Notice is Json { is_saved = true }
 
@@ -68,7 +71,7 @@ fn send(mailer: Mailer, site_url: Href, notice: Notice) {
 fn letter(db: State, notice: Notice, today: Date, site_url: Href) -> (Text, Text) {
   saved = db.walks.get(notice.walk_id) else panic("no walk is ever erased")
   (subject, link) = wording(notice, saved, today, site_url)
-  if notice.topic is :status | :new_terms
+  if notice.topic.may_have_sheet()
       and gate_sheet.text_for(db, notice.recipient, notice.walk_id, today) is some(sheet) {
     return (subject, "{subject}.\n\n{sheet}\n\n{link}\n")
   }
