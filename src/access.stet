@@ -3,13 +3,13 @@
 import calls
 import time { Date }
 import server/backend { Staff, User }
-import server/private_rows
+import server/private_rows { Private }
 import ../share/holdings { Holding }
 import ../share/permission { Crossing, crossing_of }
 import ../share/status { Outlook, Status }
 import ../share/terrain { Stretch }
 import ./roles
-import ./state { State }
+import ./state { GateNote, State }
 import ./walk { Walk }
 
 pub fn holdings_of(db: State, user: User) -> List<Holding> {
@@ -139,6 +139,12 @@ pub fn own_standing_note(db: State, user: User, stretch: Stretch) -> Text? {
 // release left those behind when a holding changed hands.
 pub fn has_others_gate_note(db: State, user: User, id: Str, stretch: Stretch) -> Bool {
   db.gate_notes.get((id, stretch.name)) is some(stored) and stored.owner != user.id
+}
+
+// For the gate sheet, which may say that there's a note, but not what's in it. This reads no note,
+// and only tells an empty one from the rest.
+pub fn has_gate_note(db: State, id: Str, stretch: Stretch) -> Bool {
+  db.gate_notes.get((id, stretch.name)) is some(stored) and stored != Private<GateNote>(stored.owner, "")
 }
 
 // A landholder's note as the leader gets it. It's none for anyone else, and until the release.

@@ -3,6 +3,7 @@ import time { Date }
 import ../share/clock { clock_text, duration_text, minute_of, span_text }
 import ../share/permission { room_to_be_late }
 import ../share/plan { Ask }
+import ../share/terrain { Stretch }
 import ../share/wording { party_text }
 import ./access
 import ./state { State }
@@ -11,13 +12,16 @@ import ./walk { Walk }
 // Returns none unless the walk is cleared, and this is its leader.
 pub fn text_for(db: State, recipient: Str, id: Str, today: Date) -> Text? {
   saved = try access.cleared_walk_led_by(db, recipient, id, today)
-  text(saved)
+  text(saved, saved.plan.route.stretches().filter(it => access.has_gate_note(db, id, it)))
 }
+
+const note_pointer = "Has a gate note. Read it on the trailhead screen while you have a signal."
 
 const warning =
   "This may have changed since it was sent. Check the trailhead screen when you have a signal."
 
-fn text(saved: Walk) -> Text {
+// No mail may have a gate note in it, so this is only told which stretches have one.
+fn text(saved: Walk, noted: [Stretch]) -> Text {
   plan = saved.plan
   start = minute_of(plan.start)
   room = room_to_be_late(saved.crossings) else panic("a cleared walk has approvals")
@@ -27,6 +31,7 @@ fn text(saved: Walk) -> Text {
     :approved(terms) = crossing.answer else panic("a cleared walk has every approval")
     lines.push(gate_line(crossing.ask, terms.until))
     if crossing.is_by_standing_terms() { lines.push("By standing terms") }
+    if noted.has(crossing.ask.stretch) { lines.push(note_pointer) }
     rest = plan.route.legs[i].rest
     if rest > 0 and i + 1 < saved.crossings.size { lines.push("Then rest {duration_text(rest)}") }
   }

@@ -1,7 +1,6 @@
 import calls { Seen }
 import server/scenarios { checkpoint, last_as_reply, set_peer, wait }
 import ../share/plan { Plan, at, larch_round, route_from }
-import ../share/terrain { Stretch }
 import ./desk { version }
 import ./main { play }
 import ./news { Letter, letters_after, mail_after }
@@ -152,6 +151,28 @@ test "a leader who changes the terms on their own land gets a fresh sheet, while
     expect letters_after(() => club.approve(:larch_ride, hours("09:00", "11:00")))
       == [Letter { to: "bea", first_line: look_again, sheet: roomier_sheet() }]
     expect mail_after(() => club.decline(:larch_ride, "Felling")).is_empty()
+  })
+}
+
+test "a sheet says which gates have a note, by hand or standing, but never what it is"
+    with scenarios {
+  play(() => {
+    (since, club) = (checkpoint(), Club())
+    set_terms(club.gil, :coffin_road, hours("08:00", "11:00", gate_note: "The padlock is 4471."))
+    approve_by_hand(club, except: :coffin_road)
+    club.approve(:larch_ride, hours("09:00", "10:30", gate_note: "The padlock is 9902."))
+    club.approve(:charcoal_track, hours("10:00", "12:00", gate_note: " \n"))
+    var sheet = copy first_sheet
+    sheet.insert(3, "Has a gate note. Read it on the trailhead screen while you have a signal.")
+    sheet.insert(2, note_pointer)
+    sheet.insert(2, "By standing terms")
+    expect letters_after(() => release(club)).last()
+      == Letter { to: "lea", first_line: cleared, sheet }
+
+    _ = sheet.remove(3)
+    expect letters_after(() => set_terms(club.gil, :coffin_road, hours("08:00", "11:00")))
+      == [Letter { to: "lea", first_line: look_again, sheet }]
+    expect since.places_reached("The padlock is").is_empty()
   })
 }
 

@@ -106,7 +106,10 @@ export mutation approve(
   record(edit db, edit tx, current, terms.answer_to(ask), has_new_note: has_new_note)
   is_unseen = access.has_others_gate_note(db, user, current.walk_id, ask.stretch)
   if is_unseen and approval.gate_note.is_blank() { return }
-  db.gate_notes.put((current.walk_id, ask.stretch.name), Private(user.id, approval.gate_note))
+
+  // A blank note is saved as an empty one, so that the gate sheet doesn't point to it.
+  note: GateNote = if approval.gate_note.is_blank() { "" } else { approval.gate_note }
+  db.gate_notes.put((current.walk_id, ask.stretch.name), Private(user.id, note))
 }
 
 // Returns them as minutes since midnight.
