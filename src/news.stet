@@ -22,6 +22,9 @@ pub fn save_walk(edit db: State, edit tx: Tx, id: Str, changed: Walk, has_new_no
   db.walks.put(id, changed)
 }
 
+// For a change by a leader who has used up their asks for the day.
+pub fn save_quietly(edit db: State, id: Str, changed: Walk) { db.walks.put(id, changed) }
+
 // Saves a walk without its answers for land that has changed hands. Its leader gets just this mail,
 // whatever becomes of its status. The new landholder gets one for all walks, by `announce_waiting`.
 pub fn save_vacated(edit db: State, edit tx: Tx, id: Str, saved: Walk, land: [Holding]) {

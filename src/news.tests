@@ -1,7 +1,8 @@
 import calls { Edit, Seen }
 import test_tabs { css }
 import server/scenarios { Checkpoint, TestClient, checkpoint, last_as_reply, set_peer, wait }
-import ../share/plan { Leg, Plan, at, larch_round, route_from }
+import ../share/permission { Cost, Situation }
+import ../share/plan { Leg, Plan, at, larch_round, march, route_from }
 import ../share/terrain { Stretch }
 import ./account { signed_in }
 import ./desk { cleared_club, version }
@@ -9,7 +10,9 @@ import ./holders { cleared_by_the_beck, give, handing_over }
 import ./main { play }
 import ./people { id_of, invited }
 import ./planning { Proposal, changing, costing, proposed }
+import ./postings
 import ./requests { Club, hours }
+import ./standing
 import ./walks
 
 // `sheet` has the lines between the first and the link.
@@ -433,5 +436,63 @@ test "whatever one leader does in a day, a landholder gets only so many mails an
     mails = since.outgoing_calls("MAIL gil").count(mail => mail.contains("asks to cross"))
     listed = Set.of(club.gil.send(Server.requests.inbox()).map(it => it.request.walk_id))
     expect 1 <= mails <= 60 and 1 <= listed.size <= 60
+  })
+}
+
+// Each of these goes back and forth, so that it can be kept up for ever.
+type Swing = start | party | day | last_stretch | extra_stretch
+
+fn swung(plan: Plan, swing: Swing) -> Plan {
+  var wanted = copy plan
+  match swing {
+    :start => wanted.start = if plan.start == at("09:00") { at("09:29") } else { at("09:00") }
+    :party => wanted.party = if plan.party == 12 { 16 } else { 12 }
+    :day => wanted.date = march(if plan.date.day == 13 { 20 } else { 13 })
+    :last_stretch => wanted.route.legs[3].stretch = if plan.route.has(:beck_side) {
+      :garth_meadows
+    } else {
+      :beck_side
+    }
+    :extra_stretch => if plan.route.legs.size == 4 {
+      wanted.route.legs.push(Leg { stretch: :water_meadows })
+    } else {
+      wanted.route.legs.truncate(4)
+    }
+  }
+
+  wanted
+}
+
+test "with standing terms too, a leader's mail to landholders and secretaries comes to an end"
+    with scenarios {
+  set_time_limit(5m)
+  play(() => {
+    (club, habit) = (standing.cleared_by_terms(), [each(Swing.all), each(Swing.all)])
+    postings = club.lea.send(Server.postings.list())
+    var rounds = List<List<Text>>()
+    for count in [130, 10] {
+      rounds.push(
+        mail_after(
+          () => for i in 0..count {
+            shown = club.walk()
+            (crossings, wanted) =
+              (shown.gates.map(it => it.crossing), swung(shown.plan, habit[i % 2]))
+            known = Situation { crossings, dropped: shown.dropped, postings }
+            cost = Cost(shown.plan, known, shown.status is :cleared, wanted)
+            _ = club.lea.send(changing(club, wanted, cost)) catch e {
+              expect e.message.contains("60 times today")
+              continue
+            }
+          }
+        )
+      )
+    }
+
+    // An ask can bring someone a request, and later the news that the group isn't coming.
+    for name in ["admin", "bea", "gil"] {
+      expect rounds[0].count(it => it.starts_with(name)) <= 120
+    }
+
+    expect not rounds[0].is_empty() and rounds[1].is_empty()
   })
 }

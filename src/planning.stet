@@ -57,11 +57,7 @@ export mutation change(
   // On the day itself, a leader may need to change a walk whose start has passed.
   if wanted.plan.date != saved.plan.date { check_ahead(wanted.plan, tx.now) }
   changed = replanned(db, saved, wanted, accepted)
-  save_change(edit db, edit tx, id, saved, changed)
-  if wanted.plan.route.legs.any(leg => not saved.plan.route.has(leg.stretch)) {
-    count_ask(edit db, user, tx.now)
-  }
-
+  save_change(edit db, edit tx, user, id, saved, changed)
   Proposal { title: changed.title, plan: changed.plan }
 }
 
@@ -79,10 +75,10 @@ export mutation start_late(
   seen.check_unchanged(saved.plan)
   wanted = saved.plan.delayed(delay) else fail calls.invalid("That start would be after midnight.")
   changed = replanned(db, saved, Proposal { title: saved.title, plan: wanted }, accepted)
-  save_change(edit db, edit tx, id, saved, changed)
+  save_change(edit db, edit tx, user, id, saved, changed)
 }
 
-fn save_change(edit db: State, edit tx: Tx, id: Text, saved: Walk, changed: Walk) {
+fn save_change(edit db: State, edit tx: Tx, user: User, id: Text, saved: Walk, changed: Walk) {
   proved require db.walks.row(id) == saved and may_take_notes(db, saved, changed)
   claim if succeeds {
     db.walks.row(id) == changed and db.walks.differs_only_at((old db).walks, id)
@@ -98,22 +94,40 @@ fn save_change(edit db: State, edit tx: Tx, id: Text, saved: Walk, changed: Walk
     }
   }
 
-  news.save_walk(edit db, edit tx, id, changed)
+  // Standing terms answer by themselves, so only the asks limit the mail of moves in and out of
+  // them. Such a move is saved even so, since a late start mustn't be held up.
+  var is_mailed = true
+  if changed.plan.route.legs.any(leg => not saved.plan.route.has(leg.stretch)) {
+    count_ask(edit db, user, tx.now)
+  } else if standing.lapses_or_gains(saved, changed) {
+    is_mailed = take_ask(edit db, user, tx.now)
+  }
+
+  if is_mailed {
+    news.save_walk(edit db, edit tx, id, changed)
+  } else {
+    news.save_quietly(edit db, id, changed)
+  }
+
   standing.give_notes(edit db, id, saved, changed)
 }
 
-// Counts a new walk, or a change that adds a stretch. Nothing else that a leader does can mail a
-// landholder who has neither answered nor set standing terms, so a late start is never held up.
+// For a new walk, or a change that adds a stretch, which are refused once the asks are used.
 fn count_ask(edit db: State, user: User, now: Moment) {
-  day = calendar.today(now)
-  so_far = if db.tallies.get(user.id) is some(tally) and tally.day == day { tally.count } else { 0 }
-  if so_far >= max_asks_a_day {
+  if not take_ask(edit db, user, now) {
     fail calls.invalid(
-      "You've asked for a new walk or a new stretch {max_asks_a_day} times today. Try again tomorrow."
+      "You've asked for a new walk or a new stretch, or changed what standing terms approve, {max_asks_a_day} times today. Try again tomorrow."
     )
   }
+}
 
+// Uses one of the leader's asks for today. Returns false if there's none left.
+fn take_ask(edit db: State, user: User, now: Moment) -> Bool {
+  day = calendar.today(now)
+  so_far = if db.tallies.get(user.id) is some(tally) and tally.day == day { tally.count } else { 0 }
+  if so_far >= max_asks_a_day { return false }
   db.tallies.put(user.id, Tally { day, count: so_far + 1 })
+  true
 }
 
 fn check_walkable(wanted: Plan) {

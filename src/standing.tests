@@ -326,6 +326,146 @@ test "terms and their notes leave canceled and past walks alone" with scenarios 
   })
 }
 
+// ## A leader's asks
+
+// As in the gate sheet ticket's case 6, the walk is its leader's first ask of the day, and the
+// wood's terms are for up to 15.
+fn round_by_terms() -> Club {
+  club = club_with_terms()
+  for stretch in [Stretch.larch_ride, :charcoal_track] {
+    set_terms(club.bea, stretch, hours("09:00", "11:00"))
+  }
+
+  another_round(club)
+}
+
+fn move_out(club: Club, is_late_start: Bool = false) {
+  cost = costing([:charcoal_track])
+  if is_late_start {
+    club.lea.send(Server.planning.start_late(club.id, Seen.of(larch_round()), 29, cost))
+  } else {
+    _ = club.lea.send(changing(club, starting("09:29"), cost))
+  }
+}
+
+fn move_to(club: Club, wanted: Plan) { _ = club.lea.send(changing(club, wanted, costing([]))) }
+
+// Uses this many of the leader's asks, on walks that mail nobody.
+fn use_asks(club: Club, count: Int) {
+  unheld = Plan { ..larch_round(), route: route_from(:skel_bridge, [:lambing_fields, :tramway]) }
+  for _ in 0..count {
+    club.lea.send(Server.walks.cancel(version(another_round(club, wanted: unheld))))
+  }
+}
+
+// Finds how many asks are left, by using them.
+fn asks_left(club: Club) -> Int {
+  for used in 0..=60 {
+    use_asks(club, 1) catch e {
+      expect e.message.contains("60 times today")
+      return used
+    }
+  }
+
+  panic("the asks have no end")
+}
+
+test "moves in and out of standing terms are all saved, but mailed only 59 times" with scenarios {
+  set_time_limit(2m)
+  play(() => {
+    (club, is_late_start) = (round_by_terms(), each(false, true))
+    sent = mail_after(
+      () => for _ in 0..100 {
+        move_out(club, is_late_start: is_late_start)
+        expect answers(club) == "standing standing lapsed standing"
+        move_to(club, larch_round())
+        expect answers(club) == all_standing
+      }
+    )
+
+    expect sent == List.filled(29, Text(secretary_is_asked)) + List.filled(30, Text(bea_is_asked))
+    expect another_round(club) fails e and e.message.contains("60 times today")
+    scenarios.wait(24h)
+    expect mail_after(() => move_out(club, is_late_start: is_late_start)) == [bea_is_asked]
+  })
+}
+
+test "a change uses one ask if it adds a stretch, or lapses or gains standing terms, or else none"
+    with scenarios {
+  set_time_limit(2m)
+  round = larch_round()
+  longer = route_from(:aldby, round.route.stretches() + [:water_meadows])
+  changes: List<(Plan, List<Stretch>, Int)> = [
+    (round, [], 0),
+    (starting("09:28"), [], 0),
+    (Plan { ..round, party: 16 }, round.route.stretches(), 1),
+    (Plan { ..round, date: march(20) }, [], 1),
+    (Plan { ..starting("09:29"), date: march(20), route: longer }, [:charcoal_track], 1),
+  ]
+
+  play(() => {
+    (club, (wanted, lapsing, asks)) = (round_by_terms(), changes[each(0..changes.size)])
+    _ = club.lea.send(changing(club, wanted, costing(lapsing), title: "Renamed"))
+    expect asks_left(club) == 59 - asks
+  })
+}
+
+test "once the asks are used, a change that doesn't count is still mailed, and a new stretch refused"
+    with scenarios {
+  play(() => {
+    longer = Plan {
+      ..larch_round(),
+      route: route_from(:aldby, larch_round().route.stretches() + [:water_meadows]),
+    }
+
+    club = club_with_terms()
+    set_terms(club.gil, :water_meadows, hours("08:00", "14:00"))
+    walk = another_round(club, wanted: longer)
+    walk.approve(:coffin_road, hours("08:00", "10:00"))
+    use_asks(walk, 59)
+    expect mail_after(() => move_to(walk, larch_round()))
+      == ["gil: A group that you permitted is no longer coming that way."]
+    expect move_to(walk, longer) fails e and e.message.contains("60 times today")
+
+    // The first start lapses only the approval by hand. The second lapses a standing one too.
+    (start, lapsing) =
+      each(("09:17", costing([:coffin_road])), ("09:29", costing([:coffin_road, :charcoal_track])))
+
+    sent = mail_after(() => _ = club.lea.send(changing(walk, starting(start), lapsing)))
+    expect sent
+      == if start == "09:17" { ["gil: The walking club asks to cross your land."] } else { [] }
+    expect walk.request(:coffin_road).value.crossing.is_open()
+  })
+}
+
+test "a change that isn't mailed still brings its standing note, and its release is mailed"
+    with scenarios {
+  play(() => {
+    club = another_round(club_with_terms(), wanted: Plan { ..larch_round(), party: 16 })
+    use_asks(club, 59)
+    expect mail_after(() => move_to(club, larch_round())).is_empty()
+    expect mail_after(() => release(club)).size == 3
+    expect gate_notes(club.walk()) == ["The padlock is 4471."]
+  })
+}
+
+test "of two moves that race for the last ask, both are saved and one is mailed" with scenarios {
+  play(() => {
+    first = round_by_terms()
+    clubs = [first, another_round(first)]
+    use_asks(first, 57)
+    moves = clubs.map(club => changing(club, starting("09:29"), costing([:charcoal_track])))
+    simulate(only: [], () => {
+      sent = mail_after(() => {
+        replies = tasks.map_index(2, i => first.lea.post_call(moves[i]))
+        expect replies.all(reply => reply.status() == 200)
+      })
+
+      expect sent == [bea_is_asked]
+    })
+  })
+}
+
 // ## Through the page
 
 test "a landholder sets, changes and removes terms under My land" with scenarios, test_tabs {

@@ -20,7 +20,7 @@ pub type UserName = Text
 
 pub type GateNote = Text where it.char_count() <= 500, "Keep the note to 500 characters."
 
-// How many times a leader has asked for new land, on the last day that they did.
+// How many of their asks a leader has used, on the last day that they used one.
 pub data Tally { day: Date, count: Int }
 
 // The note's owner is the landholder who set the terms.
