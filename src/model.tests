@@ -14,6 +14,7 @@ import ./closures { closures_of, days }
 import ./desk { version }
 import ./holders { handing_over }
 import ./main { play }
+import ./news { Letter, letters_after }
 import ./people { id_of }
 import ./planning { changing }
 import ./requests { Approval, Club, Request }
@@ -24,12 +25,12 @@ import ./postings
 type Person = lea | gil | bea | sue
 
 // There are few of each choice, so that actions often meet.
-table Way | stretch: Stretch | minutes: Int | is_garth: Bool {
-  coffin  | :coffin_road     | 44           | true
-  larch   | :larch_ride      | 27           | false
-  track   | :charcoal_track  | 21           | false
-  meadows | :garth_meadows   | 24           | true
-  beck    | :beck_side       | 30           | true
+table Way | stretch: Stretch | minutes: Int | is_garth: Bool | to: Str {
+  coffin  | :coffin_road     | 44           | true           | "Hanging Stone"
+  larch   | :larch_ride      | 27           | false          | "Three Larches"
+  track   | :charcoal_track  | 21           | false          | "Mill Ford"
+  meadows | :garth_meadows   | 24           | true           | "Aldby Green"
+  beck    | :beck_side       | 30           | true           | "Skel Bridge"
 }
 
 // The first is the larch round's own time on Coffin Road, to the minute.
@@ -127,6 +128,8 @@ data Model {
   ever_asked: Set<Way> = Set.of(Sketch {}.ways()),
   outdated_requests: Set<Way> = Set(),
   is_version_outdated: Bool = false,
+  asks_left: Int,
+  is_quiet: Bool = false,  // Whether the last change of plan should have mailed nobody.
 }
 
 fn Model.holder(self, way: Way) -> Person {
@@ -222,13 +225,16 @@ fn Model.respond(edit self, way: Way, hours: Hours?, note: Str, screen: Screen) 
 
 // Returns what the change costs, or none if it should be refused.
 fn Model.change(edit self, wanted: Sketch) -> Cost? {
-  // It's just after 09:10 on each day.
+  // It's between 09:01 and 09:20 on each day.
   has_begun = wanted.day < @today or (wanted.day == @today and wanted.start <= 550)
   if not @is_open() or (wanted.day != @sketch.day and has_begun) { return none }
   var cost = Cost { lapsing: [], reopens_release: @is_released and wanted != @sketch }
   if wanted == @sketch { return cost }
   if wanted.ways().any(way => @closure_on(way, wanted.day) is not none) { return none }
+  adds_stretch = wanted.last != @sketch.last
+  if adds_stretch and @asks_left == 0 { return none }
 
+  was = copy @answers
   for way in Way.all {
     if wanted.visit(way) == @sketch.visit(way) { continue }
     @outdated_requests.add(way)
@@ -254,6 +260,13 @@ fn Model.change(edit self, wanted: Sketch) -> Cost? {
   @is_released = false
   @is_version_outdated = true
   @settle()
+  is_ask = adds_stretch or wanted.ways().any(way => {
+    (before, after) = (was.get(way) else :waiting, @answer(way))
+    not @by_hand.has(way) and before != after and (before is :approved(_) or after is :approved(_))
+  })
+
+  @is_quiet = is_ask and @asks_left == 0
+  if is_ask and not @is_quiet { @asks_left -= 1 }
   cost.lapsing.retain(stretch => {
     Way.all.any(way => way.stretch == stretch and @answer(way) is :lapsed(_))
   })
@@ -295,6 +308,50 @@ fn Model.outlook(self, way: Way) -> Outlook {
     :past => :past
     else => :unconfirmed
   }
+}
+
+fn hhmm(minute: Int) -> Text { "{(minute / 60).zero_pad(2)}:{(minute % 60).zero_pad(2)}" }
+
+// It's empty unless the walk is cleared. The last start is found by trying each minute.
+fn Model.sheet(self) -> List<Text> {
+  if @status() is not :cleared { return [] }
+  var late = copy @sketch
+  while late.ways()
+      .all(way => @answer(way) is :approved(terms) and fits(terms, late.visit(way) else never)) {
+    late.start += 1
+  }
+
+  var lines: List<Text> = [
+    "{hhmm(@sketch.start)} Aldby Green, {@sketch.party} walkers. Set off by {hhmm(late.start - 1)}.",
+  ]
+
+  for way in @sketch.ways() {
+    Visit { enters, leaves, .. } = @sketch.visit(way) else never
+    :approved(terms) = @answer(way) else never
+    land: Str = if way.is_garth { "Low Garth Farm" } else { "Birkrigg Wood" }
+    lines.push(
+      "{hhmm(enters)}–{hhmm(leaves)} {way.stretch.title} ({land}), to {way.to}. Be off by {hhmm(terms.until)}."
+    )
+    if not @by_hand.has(way) { lines.push("By standing terms") }
+    if @notes.has(way) {
+      lines.push("Has a gate note. Read it on the trailhead screen while you have a signal.")
+    }
+  }
+
+  lines.push("{hhmm(@sketch.visit(@sketch.last)?.leaves else never)} {@sketch.last.to}.")
+  lines.push(
+    "This may have changed since it was sent. Check the trailhead screen when you have a signal."
+  )
+  lines
+}
+
+// A leader gets a new sheet when this changes, if the walk is then cleared.
+fn Model.clearance(self) -> (Status, List<(Answer, Text?)>) {
+  (@status(), @sketch.ways().map(way => (@answer(way), @notes.get(way)?.text)))
+}
+
+fn Model.awaits(self, way: Way) -> Bool {
+  @sketch.ways().has(way) and @answer(way) is :waiting | :lapsed(_)
 }
 
 // ## Playing it on the server
@@ -446,6 +503,7 @@ fn Game.act(edit self, action: Action, note: Str) {
     :seldom(:next_day) => if @model.today < 15 {
       move_clock(24h)
       @model.today += 1
+      @model.asks_left = 60
       today = @model.today
       @model.shut.retain(it => it.days.last >= today)
     }
@@ -508,6 +566,36 @@ fn Game.compare(self) {
   }
 }
 
+fn Game.compare_mail(self, before: Model, action: Action, sent: [Letter]) {
+  sheets = sent.filter(it => not it.sheet.is_empty())
+  expect sheets.all(it => it.to == "lea")
+  is_due = @model.status() is :cleared and @model.clearance() != before.clearance()
+
+  // These are several steps, each of which may send a sheet.
+  if action is :approve_all(_) | :set_all_terms(_) {
+    expect not is_due or sheets.any(it => it.sheet == @model.sheet())
+  } else {
+    expect sheets.map(it => it.sheet) == if is_due { [@model.sheet()] } else { [] }
+  }
+
+  if @model.sketch == before.sketch { return }
+  if @model.is_quiet {
+    expect sent.is_empty()
+    return
+  }
+
+  for person in [Person.gil, :bea] {
+    is_asked = Way.all.any(
+      way => @model.holder(way) == person and @model.awaits(way) and not before.awaits(way)
+    )
+    expect sent.any(it => it.to == person.name and it.first_line.contains("asks to cross"))
+      == is_asked
+  }
+
+  expect sent.any(it => it.to == "admin")
+    == (@model.status() is :ready and before.status() is not :ready)
+}
+
 type Actions = List<Action> where 20 <= it.size <= 40
 
 test "the server agrees with a plain model of the rules" (actions: Actions) with scenarios {
@@ -520,16 +608,30 @@ test "it agrees too when standing terms have cleared the walk" (actions: Actions
   play_from(:set_all_terms(:morning), actions)
 }
 
-fn play_from(approving: Action, actions: [Action]) {
+test "it agrees too when the leader's asks are running out" (actions: Actions) with scenarios {
+  set_time_limit(5m)
+  play_from(:set_all_terms(:morning), actions, asks_left: 1)
+}
+
+fn play_from(approving: Action, actions: [Action], asks_left: Int = 60) {
   play(() => {
     club = Club()
-    move_clock(11 * 24h + 10m)  // to the day before the walk
-    var game = Game { club, model: Model {}, old_requests: Map(), old_version: version(club) }
+    move_clock(11 * 24h + 1m)  // to the day before the walk
+    standing.use_asks(club, 60 - asks_left)
+    var game = Game {
+      club,
+      model: Model { asks_left },
+      old_requests: Map(),
+      old_version: version(club),
+    }
+
     cleared: List<Action> = [approving, :look, :decide(:release, :fresh)]
     for i, action in cleared + actions {
-      game.act(action, "note {i}")
+      before = copy game.model
+      sent = letters_after(() => game.act(action, "note {i}"))
       game.model.settle()
       game.compare()
+      game.compare_mail(before, action, sent)
     }
   })
 }

@@ -351,7 +351,7 @@ fn move_out(club: Club, is_late_start: Bool = false) {
 fn move_to(club: Club, wanted: Plan) { _ = club.lea.send(changing(club, wanted, costing([]))) }
 
 // Uses this many of the leader's asks, on walks that mail nobody.
-fn use_asks(club: Club, count: Int) {
+pub fn use_asks(club: Club, count: Int) {
   unheld = Plan { ..larch_round(), route: route_from(:skel_bridge, [:lambing_fields, :tramway]) }
   for _ in 0..count {
     club.lea.send(Server.walks.cancel(version(another_round(club, wanted: unheld))))
