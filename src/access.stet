@@ -144,7 +144,8 @@ pub fn has_others_gate_note(db: State, user: User, id: Str, stretch: Stretch) ->
 // For the gate sheet, which may say that there's a note, but not what's in it. This reads no note,
 // and only tells an empty one from the rest.
 pub fn has_gate_note(db: State, id: Str, stretch: Stretch) -> Bool {
-  db.gate_notes.get((id, stretch.name)) is some(stored) and stored != Private<GateNote>(stored.owner, "")
+  db.gate_notes.get((id, stretch.name)) is some(stored)
+    and stored != Private<GateNote>(stored.owner, "")
 }
 
 // A landholder's note as the leader gets it. It's none for anyone else, and until the release.

@@ -11,8 +11,18 @@ import ./walk { Walk }
 
 // Returns none unless the walk is cleared, and this is its leader.
 pub fn text_for(db: State, recipient: Str, id: Str, today: Date) -> Text? {
+  claim (result is not none) == is_due(db, recipient, id, today)
+
   saved = try access.cleared_walk_led_by(db, recipient, id, today)
-  text(saved, saved.plan.route.stretches().filter(it => access.has_gate_note(db, id, it)))
+  noted = saved.plan.route.stretches().filter(it => access.has_gate_note(db, id, it))
+  lines_of(saved, noted).join("\n")
+}
+
+pub spec fn is_due(db: State, recipient: Str, id: Str, today: Date) -> Bool {
+  db.walks.row(id) is some(led)
+    and led.leader_id == recipient
+    and led.stage == :released
+    and today <= led.plan.date
 }
 
 const note_pointer = "Has a gate note. Read it on the trailhead screen while you have a signal."
@@ -21,13 +31,22 @@ const warning =
   "This may have changed since it was sent. Check the trailhead screen when you have a signal."
 
 // No mail may have a gate note in it, so this is only told which stretches have one.
-fn text(saved: Walk, noted: [Stretch]) -> Text {
+fn lines_of(saved: Walk, noted: [Stretch]) -> List<Text> {
+  claim every crossing in saved.crossings {
+    crossing.answer is :approved(terms)
+      and terms.covers(crossing.ask)
+      and result.has(gate_line(crossing.ask, terms.until))
+  }
+
   plan = saved.plan
   start = minute_of(plan.start)
-  room = room_to_be_late(saved.crossings) else panic("a cleared walk has approvals")
   setting_off = "{clock_text(start)} {plan.route.trailhead.title}, {party_text(plan.party)}."
-  var lines: List<Text> = ["{setting_off} Set off by {clock_text(start + room)}."]
+  var lines: List<Text> = ["{setting_off} Set off by {clock_text(last_start(saved))}."]
   for i, crossing in saved.crossings {
+    invariant every it in saved.crossings[..i] {
+      it.answer is :approved(terms) and lines.has(gate_line(it.ask, terms.until))
+    }
+
     :approved(terms) = crossing.answer else panic("a cleared walk has every approval")
     lines.push(gate_line(crossing.ask, terms.until))
     if crossing.is_by_standing_terms() { lines.push("By standing terms") }
@@ -38,7 +57,22 @@ fn text(saved: Walk, noted: [Stretch]) -> Text {
 
   lines.push("{clock_text(plan.finish())} {plan.route.end().title}.")
   lines.push(warning)
-  lines.join("\n")
+  lines
+}
+
+fn last_start(saved: Walk) -> Int {
+  claim not overstays(saved, result) and overstays(saved, result + 1)
+
+  room = room_to_be_late(saved.crossings) else panic("a cleared walk has approvals")
+  minute_of(saved.plan.start) + room
+}
+
+// Whether a group that set off at this minute would still be on some stretch when its hours ended.
+spec fn overstays(saved: Walk, start: Int) -> Bool {
+  any it in saved.crossings {
+    it.answer is :approved(terms)
+      and it.ask.leaves + start - minute_of(saved.plan.start) > terms.until
+  }
 }
 
 fn gate_line(ask: Ask, until: Int) -> Text {

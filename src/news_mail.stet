@@ -66,9 +66,15 @@ fn send(mailer: Mailer, site_url: Href, notice: Notice) {
   with mail.Transport = mailer.relay { jobs.require_sent(mail.try_send("", message)) }
 }
 
-// Returns the mail's subject and its text. A leader is told of the walk as it is now, so that a mail
-// that's late can't say "Cleared" wrongly, or carry an old sheet.
+// Returns the mail's subject and its text. A leader is told of the walk as it is now, so that a
+// mail that's late can't say "Cleared" wrongly, or carry an old sheet.
 fn letter(db: State, notice: Notice, today: Date, site_url: Href) -> (Text, Text) {
+  // Anyone but the leader of a cleared walk gets just the subject and the link.
+  claim if not gate_sheet.is_due(db, notice.recipient, notice.walk_id, today) {
+    db.walks.row(notice.walk_id) is some(row)
+      and result.1 == "{result.0}.\n\n{wording(notice, row, today, site_url).1}\n"
+  }
+
   saved = db.walks.get(notice.walk_id) else panic("no walk is ever erased")
   (subject, link) = wording(notice, saved, today, site_url)
   if notice.topic.may_have_sheet()
@@ -89,8 +95,12 @@ fn wording(notice: Notice, saved: Walk, today: Date, site_url: Href) -> (Text, H
     :taken_back => ("Another secretary has taken back a walk's release", walk_link)
     :status => (for_leader(saved, saved.status(today).title), walk_link)
     :closed => (for_leader(saved, "A stretch has been closed, so it needs a change"), walk_link)
-    :changed_hands => (for_leader(saved, "A holding has changed hands, so its answers have ended"), walk_link)
-    :new_terms => (for_leader(saved, "A landholder has changed their terms or gate note, so look again"), walk_link)
+    :changed_hands =>
+      (for_leader(saved, "A holding has changed hands, so its answers have ended"), walk_link)
+    :new_terms => (
+      for_leader(saved, "A landholder has changed their terms or gate note, so look again"),
+      walk_link,
+    )
   }
 }
 

@@ -1,5 +1,6 @@
 // What a leader does: asking for a walk, and changing it.
 import calls { Edit, Seen }
+import time { Date }
 import server/backend { Tx, User }
 import ../share/clock { minute_of }
 import ../share/permission { Cost, Crossing, Situation, crossing_of, follows_from, is_closed_on }
@@ -25,6 +26,10 @@ const max_asks_a_day = 60  // enough to plan all of those in one sitting, and re
 
 // Returns the new walk's id.
 export mutation propose(user: User, edit db: State, edit tx: Tx, proposal: Proposal) -> Text {
+  spec day = calendar.today(old tx.now)
+  spec used = asks_used(old db, user.id, day)
+  claim if succeeds { used < 60 and asks_used(db, user.id, day) == used + 1 }
+
   check_walkable(proposal.plan)
   check_ahead(proposal.plan, tx.now)
   added = planned(db, user.id, proposal)
@@ -37,6 +42,12 @@ export mutation propose(user: User, edit db: State, edit tx: Tx, proposal: Propo
   count_ask(edit db, user, tx.now)
   id = tx.new_id()
   news.add_walk(edit db, edit tx, id, added)
+  prove every stretch: Stretch {
+    if standing.is_newly_approved(none, added, stretch) {
+      added.crossing(stretch) is some(crossing) and walk_rules.follows_standing_terms(db, crossing)
+    }
+  }
+
   standing.give_notes(edit db, id, none, added)
   id
 }
@@ -94,6 +105,29 @@ fn save_change(edit db: State, edit tx: Tx, user: User, id: Text, saved: Walk, c
     }
   }
 
+  claim db.tallies.differs_only_at((old db).tallies, user.id)
+
+  // A change that counts uses just one ask. If there's none left, it mails nobody, or is refused.
+  spec day = calendar.today(old tx.now)
+  spec used = asks_used(old db, user.id, day)
+  spec counts = adds_stretch(saved, changed) or moves_standing_terms(saved, changed)
+  claim if succeeds {
+    asks_used(db, user.id, day) == used + (if counts and used < 60 { 1 } else { 0 })
+  }
+
+  claim if counts and used >= 60 { news.tell never called }
+  claim if adds_stretch(saved, changed) and used >= 60 { fails }
+
+  // A leader can't keep asking for free. If a change leaves an ask unused, every permission
+  // that it brings or ends on the route is one that its landholder had to give by hand.
+  claim if succeeds and used < 60 and asks_used(db, user.id, day) == used {
+    every stretch: Stretch {
+      if saved.crossing(stretch) is some(was) and changed.crossing(stretch) is some(now) {
+        was.is_by_hand() or now.is_by_hand() or was.is_permitted() == now.is_permitted()
+      }
+    }
+  }
+
   // Standing terms answer by themselves, so only the asks limit the mail of moves in and out of
   // them. Such a move is saved even so, since a late start mustn't be held up.
   var is_mailed = true
@@ -123,6 +157,11 @@ fn count_ask(edit db: State, user: User, now: Moment) {
 
 // Uses one of the leader's asks for today. Returns false if there's none left.
 fn take_ask(edit db: State, user: User, now: Moment) -> Bool {
+  spec used = asks_used(old db, user.id, calendar.today(now))
+  claim result == (used < 60)
+  claim asks_used(db, user.id, calendar.today(now)) == used + (if result { 1 } else { 0 })
+  claim db.tallies.differs_only_at((old db).tallies, user.id)
+
   day = calendar.today(now)
   so_far = if db.tallies.get(user.id) is some(tally) and tally.day == day { tally.count } else { 0 }
   if so_far >= max_asks_a_day { return false }
@@ -237,6 +276,29 @@ fn replanned(db: State, saved: Walk, wanted: Proposal, accepted: Cost) -> Walk {
   }
 
   Walk { ..changed, title: wanted.title.trim() }
+}
+
+// ## For the claims about asks
+
+spec fn asks_used(db: State, leader_id: Text, day: Date) -> Int {
+  if db.tallies.row(leader_id) is some(tally) and tally.day == day { tally.count } else { 0 }
+}
+
+spec fn adds_stretch(saved: Walk, changed: Walk) -> Bool {
+  any leg in changed.plan.route.legs {
+    every earlier in saved.plan.route.legs { earlier.stretch != leg.stretch }
+  }
+}
+
+spec fn moves_standing_terms(saved: Walk, changed: Walk) -> Bool {
+  any stretch: Stretch {
+    changed.crossing(stretch) is some(now)
+      and if now.answer is :approved(_) {
+        not now.is_by_hand() and saved.crossing(stretch)?.answer != now.answer
+      } else {
+        saved.crossing(stretch) is some(was) and was.answer is :approved(_) and not was.is_by_hand()
+      }
+  }
 }
 
 // ## For the proofs of `State.rules`
