@@ -74,7 +74,8 @@ Someone who is two of these, such as a landholder who leads a walk, sees and doe
 - Two mails to a leader carry one, between their first line and their link: the one that says "Cleared", and the one for a landholder's change to a walk that stays cleared. The leader gets both even when the act was their own.
 - It has the start, the trailhead, the party and the last start that every permission allows. Then comes a line for each gate, in the route's order, with its times, its holding, its far end and when to be off it. It ends with the finish, and a warning that things may have changed.
 - Under a gate's line come "By standing terms", that it has a gate note, and the rest that follows it, where those apply. A rest after the last gate is left out, as it is on the walk's screen.
-- It's written when the mail is sent. So a mail that was held up has the walk as it is by then, and no sheet if that's no longer cleared.
+- A gate note of nothing but white space is saved as none. The sheet still points to such a note if an older release saved it.
+- A sheet is written when the mail is sent. So a mail that was held up has the walk as it is by then, and no sheet if that's no longer cleared.
 
 ## Standing terms
 - A stretch has one set at most: hours, a largest party and a gate note, within an approval's limits.

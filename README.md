@@ -2,7 +2,7 @@
 
 A hiking club's walks over the invented Skelder Fells, approved stretch by stretch by the people whose land they cross.
 
-- **A leader** strings stretches together on a map, and sees when the group will reach each one. Before saving a change or a detour, they see which approvals it would reopen, which stretches are closed, and which would be approved at once. At the trailhead they get a column of big gates, can try a late start, and are warned once it's too late to set off.
+- **A leader** strings stretches together on a map, and sees when the group will reach each one. Before saving a change or a detour, they see which approvals it would reopen, which stretches are closed, and which would be approved at once. At the trailhead they get a column of big gates, can try a late start, and are warned once it's too late to set off. In case there's no signal there, the mail that says "Cleared" carries a gate sheet, with each gate's times and hours but not its note.
 - **A landholder** sees only their own stretches. They decline, or approve with hours, a largest party and a gate note. Under My land they can give those once, as a stretch's standing terms, or close it for some days.
 - **The walks secretary** releases a walk once everyone has agreed, which brings its leader the gate notes.
 
@@ -28,7 +28,7 @@ Nobody can join by themselves. Someone who is invited chooses a password by a ma
 - Only its leader changes a plan (10), and landholders are asked about that plan's timetable (4). Only its leader or a secretary cancels a walk.
 - Every change to a walk, apart from its name, gives it a higher revision. So does every change to a request or its gate note, even if the stretch leaves the route and returns (7).
 - A walk that's canceled, or whose day is over, never changes, and nor do its gate notes (11).
-- Nobody can use up another leader's asks for the day. The limit itself is only tested.
+- Nobody can use up another leader's asks for the day.
 
 **Of the calls that the page makes:**
 - An answer is accepted just when it comes from the stretch's landholder, is to the request as it's saved, and is for a stretch on the route of an open walk, on a day when it isn't closed. An approval's hours also have to end after they begin, and the terms that are saved are those that were given (3, 7). That it leaves that landholder's other stretches alone is only tested.
@@ -40,25 +40,28 @@ Nobody can join by themselves. Someone who is invited chooses a password by a ma
 - A walk opens as too late just when it's cleared, it's the walk's day, and setting off in that minute would overstay some permission. The start that's named is the last that wouldn't. That the trailhead's sign follows this is only tested.
 - A landholder can only open or list requests for land that they hold now, and a leader's list has only their own walks (8). That nothing is missing from a list is only tested.
 - Beyond its own times and whether the walk is going ahead, a request that its landholder opens doesn't depend on the walk's name, the rest of its route or the neighbors' answers (8). For their list, that's only tested.
-- A gate note makes no difference to any walk, request, terms or list of them that someone is sent, or is refused, unless they wrote it, or it's on a walk that they lead, which is released and not over (9, 18). src/privacy.stet has a proof for each of those seven queries, for the counts of walks that a change of hands or a closure would cost, and for the list of whom a walk is waiting for. A new query needs its own. That an answer by hand replaces a standing note's text is only tested. Only three functions can read a note at all, and the code that writes mail about walks can't reach them (13).
+- A gate note makes no difference to any walk, request, terms or list of them that someone is sent, or is refused, unless they wrote it, or it's on a walk that they lead, which is released and not over (9, 18). src/privacy.stet has a proof for each of those seven queries, for the counts of walks that a change of hands or a closure would cost, and for the list of whom a walk is waiting for. A new query needs its own. That an answer by hand replaces a standing note's text is only tested. Only three functions can read a note at all, and the code that writes mail about walks can't reach them (13). It does ask whether a note is empty, and that it learns no more than that is only tested.
 
 **Of the functions that decide them.** That the mutations and the page call these with the right values is tested.
 - On a stretch that stays on the route, a change of plan reopens an approval exactly when the day, the hours or the party is outside its terms, and standing terms don't approve it again (5). Standing terms approve whatever is newly asked, if it fits them and wasn't answered by hand. A new or changed plan is refused if it has a stretch on a closed day. A change is refused unless those approvals, and the release, are just what its leader accepted. That a fair change is accepted is only tested.
+- A new walk uses one of its leader's 60 asks for the day, and is refused if there's none left. A change that adds a stretch, or that lapses or gains an approval by standing terms, uses just one, and no other change uses any. With none left, the first kind is refused, and the second mails nobody (21). That the second is still saved, and how much mail a day's asks can cause, are only tested.
+- A mail about a walk is just its subject and a link, unless it's written for that walk's leader while the walk is cleared (20). A gate sheet has a line made from each stretch's saved times and permitted hours, and its last start is worked out as the last that overstays no permission. The sheet's wording and order, which mails carry it, and that a mail goes to the address of the person it was written for, are only tested.
 - The timetable follows from the start, each stretch's walking time and the rests, and an accepted route uses no stretch twice. That the clocks don't change during a walk is only tested.
 - A delay moves the start by just that long, and alters nothing else in the plan.
 - The room to be late is the most that keeps the group within every approval's hours.
 - A detour adds no stretch that it's told is closed. That the page tells it of the closed and the declined ones, and that a detour joins up, is only tested.
 
-**Where the proofs stop.** They share a few small helpers with the code, which are only tested: the club's date and time, a stretch's walking time and far end, the minute of a time of day, finding a stretch's answer or what's posted on it, whether an older release's request counts as answered by hand, and who holds land or is a secretary. They trust Stet's store and its sign-in, and are about changes that this build makes, and not rows that another release saved. They say nothing of the page, of who is mailed, or of how long a reply takes.
+**Where the proofs stop.** They share a few small helpers with the code, which are only tested: the club's date and time, a stretch's walking time and far end, the minute of a time of day, finding a stretch's answer or what's posted on it, whether an older release's request counts as answered by hand, and who holds land or is a secretary. They trust Stet's store and its sign-in, and are about changes that this build makes, and not rows that another release saved. They say nothing of the page, of how long a reply takes, or of who is mailed, beyond what's said above.
 
 ## What's checked as it runs
 - An approval's terms cover its group, and a released walk has every approval. These are conditions on the types `Crossing` and `Walk`, which the proofs above rest on. They're checked wherever the compiler can't prove them.
 
 ## What's only tested
 `stet test --thorough --scripts` tests the rest: walking times, detours, lists, invitations, the warnings before a change of hands or a closure, mail and all that the page shows, along with races, lost replies and restarts.
-- src/model.tests runs generated answers, standing terms, closures, changes, releases, old screens, changes of hands, crashes and passing days on the real server and on a plain model of the rules, and compares what each person is sent.
+- src/model.tests runs generated answers, standing terms, closures, changes, releases, old screens, changes of hands, crashes and passing days on the real server and on a plain model of the rules, and compares what each person is sent, including every gate sheet and the mail of a change when the asks run out.
 - src/access.tests plays scenes twice, to check that no reply gives away a gate note, a standing note, the rest of a route or a neighbor's answer, also after a holding has changed hands.
-- src/news.tests checks that a landholder is mailed just when a request becomes theirs to answer, and that one leader can't bury them in mail or requests. That doesn't hold where there are standing terms, as the first question in NOTES.md says.
+- src/news.tests checks that a landholder is mailed just when a request becomes theirs to answer, and that one leader can't bury them in mail or requests. Where there are standing terms, it checks the secretary's mail too. That doesn't cover what a leader does as a secretary or a landholder, as the second question in NOTES.md says.
+- src/gate_sheet.tests reads back the sheets, including those that were held up or are for the leader's own act.
 - src/standing.tests and src/closures.tests play standing terms and closures, by calls and through the page.
 - src/holders.tests ends each kind of answer by a change of hands, on the route and off it, and covers those that an older release left behind.
 - src/state.tests breaks each rule in src/state.stet on purpose.
