@@ -16,42 +16,54 @@ Those two settings make the first secretary's account, which is the only one tha
 Nobody can join by themselves. Someone who is invited chooses a password by a mailed link, and can then ask for a walk. Secretaries are trusted: they say who holds the land, so they could name themselves, and they can demote or disable each other.
 
 ## What's proved
-`stet prove --thorough` proves all of this section. The numbers are those of the rules in NOTES.md.
+`stet prove --thorough` proves the rules below, apart from whatever is called only tested. The numbers are those of the rules in NOTES.md. An *open* walk is one that isn't canceled or past. A *request* is what a walk asks of one stretch, along with its answer.
 
-**Of every mutation,** by the rules in src/state.stet, which are also checked on every save:
-- Only a stretch's landholder answers it by hand, writes its gate note, sets its standing terms, closes it or lifts a closure (3, 19). A secretary may only remove standing terms, or end closures by a change of hands. Only a secretary names landholders (12), or sets someone else's name.
-- Any other new terms on a walk are just the standing hours and party, and are for a stretch that wasn't answered by hand on that walk. Such an answer is remembered, on the route and off it, until a change of hands (17). The only gate note that anyone else's change can bring a walk is the standing note of a stretch that those terms approve (18).
-- A request on an open walk is closed just while a closure covers its day, so no walk is cleared over it (16). src/closures.stet proves that this lasts from one change to the next.
-- When a holding changes hands, no walk that's still open keeps an answer or a gate note for it, so none that crosses it stays cleared (14). Its standing terms and closures end too (17). Every other holding's answers and notes are left as they were (15). That a walk which no longer crosses it keeps its release is only tested. Answers that an older release let outlive their giver stay until the next change of hands.
-- While a stretch stays on the route and in the same hands, nobody but its landholder can end an approval whose terms are kept (5). If the same is asked of it, nobody else can change its answer at all.
-- Only a secretary releases a walk, and no release survives a change of plan (6). Nobody else can reopen one, except by changing the plan or withdrawing a permission.
-- Only its leader changes a plan (10), and landholders are asked about that plan's timetable (4). Only its leader or a secretary cancels a walk.
-- Every change to a walk, apart from its name, gives it a higher revision. So does every change to a request or its gate note, even if the stretch leaves the route and returns (7).
-- A walk that's canceled, or whose day is over, never changes, and nor do its gate notes (11).
-- Nobody can use up another leader's asks for the day.
+**Whatever is saved.** These hold for every change, and are also checked on every save (src/state.stet).
+- Only a stretch's landholder answers for it by hand, writes its gate note, sets its standing terms, closes it or lifts a closure (3, 19). A secretary can remove standing terms, and can end closures by a change of hands.
+- Any permission that wasn't given by hand has just the standing hours and party, and can bring no note but the standing one (17, 18). Once a landholder has answered a walk's stretch by hand, standing terms don't approve it until the land changes hands.
+- A request on an open walk is closed just while a closure covers its day, so no walk is cleared over a closed stretch (16).
+- When a holding changes hands, its standing terms and closures end, and so do its answers and gate notes on open walks. So no walk over it stays cleared (14, 17). Other holdings' answers and notes are left alone (15).
+- Otherwise, while a stretch is on the route, only its landholder can end an approval whose terms are kept (5). Nobody else can change its answer without changing what's asked.
+- Only a secretary releases a walk, and any change of plan reopens the release (6). Nobody else can reopen it, except by withdrawing a permission.
+- Only its leader changes a plan (10), and landholders are asked about that plan's real times and party (4). Only its leader or a secretary cancels a walk.
+- Every change to a walk, a request or a gate note makes older screens of it out of date, apart from a new name for the walk (7).
+- A walk that's canceled or past never changes, and nor do its gate notes (11).
+- Only a secretary names landholders (12), or sets someone else's name. Nobody can use up another leader's asks.
 
-**Of the calls that the page makes:**
-- An answer is accepted just when it comes from the stretch's landholder, is to the request as it's saved, and is for a stretch on the route of an open walk, on a day when it isn't closed. An approval's hours also have to end after they begin, and the terms that are saved are those that were given (3, 7). That it leaves that landholder's other stretches alone is only tested.
-- An approval touches no other stretch's gate note, and a blank note never wipes out an earlier landholder's. That a note is saved as it was typed, and reaches the leader on release, is only tested.
-- Standing terms are saved with the hours and party that were given, and a closure closes each of its days and opens no other. Saving terms, closing and lifting each touch only that stretch's request, on open walks. It's then closed if a closure covers it, or else approved if it would be waiting or lapsed, fits the terms and wasn't answered by hand. Any other answer stays, and one that a closure took doesn't return (16, 17). The standing note only goes to a request that standing terms have approved (18). That it does get there, that fair terms and closures are accepted, and the limits on closures, are only tested.
+**Answering and releasing**
+- An answer is accepted just when it's from the stretch's landholder, the request is up to date and on an open walk's route, and the stretch isn't closed that day (3, 7). An approval's hours also have to end after they begin.
+- An approval, and standing terms, are saved with the hours and party that were given. An approval touches no other stretch's gate note, and a blank note never wipes out an earlier landholder's.
+- A new closure closes each of its days, and reopens none that's closed.
+- Saving standing terms, closing and lifting touch only that stretch's requests, on open walks. Each is then closed if a closure covers it. If not, it's approved if it has no answer or a lapsed one, fits the standing terms and was never answered by hand. Other answers stay, and one that a closure took doesn't return (16, 17).
 - Disabling someone removes the standing terms on all their land.
-- A secretary's release is accepted just when the walk is open, has the revision that they saw, and has every approval. Taking one back and canceling need that revision too (6, 7).
-- A walk opens just for its leader or a secretary. It opens as "Cleared" only if it's released, and every stretch has an approval whose terms cover the group (1, 2).
-- A walk opens as too late just when it's cleared, it's the walk's day, and setting off in that minute would overstay some permission. The start that's named is the last that wouldn't. That the trailhead's sign follows this is only tested.
-- A landholder can only open or list requests for land that they hold now, and a leader's list has only their own walks (8). That nothing is missing from a list is only tested.
-- Beyond its own times and whether the walk is going ahead, a request that its landholder opens doesn't depend on the walk's name, the rest of its route or the neighbors' answers (8). For their list, that's only tested.
-- A gate note makes no difference to any walk, request, terms or list of them that someone is sent, or is refused, unless they wrote it, or it's on a walk that they lead, which is released and not over (9, 18). src/privacy.stet has a proof for each of those seven queries, for the counts of walks that a change of hands or a closure would cost, and for the list of whom a walk is waiting for. A new query needs its own. That an answer by hand replaces a standing note's text is only tested. Only three functions can read a note at all, and the code that writes mail about walks can't reach them (13). It does ask whether a note is empty, and that it learns no more than that is only tested.
+- A release is accepted just when the walk is open, is as the secretary saw it, and has every approval (6, 7). Taking a release back and canceling are also refused from an out-of-date screen.
 
-**Of the functions that decide them.** That the mutations and the page call these with the right values is tested.
-- On a stretch that stays on the route, a change of plan reopens an approval exactly when the day, the hours or the party is outside its terms, and standing terms don't approve it again (5). Standing terms approve whatever is newly asked, if it fits them and wasn't answered by hand. A new or changed plan is refused if it has a stretch on a closed day. A change is refused unless those approvals, and the release, are just what its leader accepted. That a fair change is accepted is only tested.
-- A new walk uses one of its leader's 60 asks for the day, and is refused if there's none left. A change that adds a stretch, or that lapses or gains an approval by standing terms, uses just one, and no other change uses any. With none left, the first kind is refused, and the second mails nobody (21). That the second is still saved, and how much mail a day's asks can cause, are only tested.
-- A mail about a walk is just its subject and a link, unless it's written for that walk's leader while the walk is cleared (20). A gate sheet has a line made from each stretch's saved times and permitted hours, and its last start is worked out as the last that overstays no permission. The sheet's wording and order, which mails carry it, and that a mail goes to the address of the person it was written for, are only tested.
-- The timetable follows from the start, each stretch's walking time and the rests, and an accepted route uses no stretch twice. That the clocks don't change during a walk is only tested.
-- A delay moves the start by just that long, and alters nothing else in the plan.
-- The room to be late is the most that keeps the group within every approval's hours.
-- A detour adds no stretch that it's told is closed. That the page tells it of the closed and the declined ones, and that a detour joins up, is only tested.
+**What each person is sent**
+- A walk opens just for its leader or a secretary. It opens as "Cleared" only if it's released, and every stretch has an approval that covers the group (1, 2).
+- A cleared walk opens as too late just when it's the walk's day, and setting off now would overstay a permission. It then names the last start that wouldn't.
+- A landholder can only open or list requests for land that they hold now, and a leader's list has only their own walks (8).
+- A request that its landholder opens gives away nothing of the walk's name, the rest of its route or the neighbors' answers, beyond its own times and whether the walk is going ahead (8). For their list, that's only tested.
+- A gate note makes no difference to any walk, request, terms or list that someone is sent, unless they wrote it, or it's on a cleared walk that they lead (9, 18). src/privacy.stet proves this query by query, so a new query needs its own proof.
+- The code that writes mail about walks can't read a gate note (13). It does ask whether one is empty, and that it learns no more is only tested.
+- A gate sheet is written only for the leader of a walk that's cleared at that moment (20). Any other mail about a walk is just a subject and a link. That the sheet prints the walk's real times, hours and last start is only tested.
 
-**Where the proofs stop.** They share a few small helpers with the code, which are only tested: the club's date and time, a stretch's walking time and far end, the minute of a time of day, finding a stretch's answer or what's posted on it, whether an older release's request counts as answered by hand, and who holds land or is a secretary. They trust Stet's store and its sign-in, and are about changes that this build makes, and not rows that another release saved. They say nothing of the page, of how long a reply takes, or of who is mailed, beyond what's said above.
+**Planning.** These are proved of the functions that decide them. That the server and the page call those with the right values is only tested.
+- A change of plan reopens a stretch's approval exactly when the day, the hours or the party is outside its terms, and standing terms don't approve it again (5). It's refused unless it reopens just what its leader agreed to.
+- Standing terms approve whatever is newly asked, if it fits them and wasn't answered by hand. A new or changed plan is refused if it has a stretch on a closed day.
+- A leader has 60 asks a day. A new walk uses one, and so does a change that adds a stretch, or that lapses or gains an approval by standing terms. With none left, new walks and new stretches are refused, and those other changes mail nobody. This doesn't prove rule 21, since a change that uses no ask can still send mail. REVIEWS.md shows one leader sending a landholder 240 mails in a day.
+- The timetable follows from the start, each stretch's walking time and the rests. No route uses a stretch twice.
+- A late start moves the start by just that long, and alters nothing else. The room to be late is the most that keeps the group within every approval's hours.
+- A detour adds no stretch that it's told is closed or declined.
+
+**Where the proofs stop.** They say nothing of what the page shows, how long a reply takes, who is mailed, or when and in what order mail arrives. These are only tested too:
+- that a fair plan, change, closure or set of standing terms is accepted, and that terms which fit make an approval and not an offer;
+- that an answer leaves its landholder's other stretches alone, and that a change of hands leaves a walk released if it no longer crosses that land;
+- that a closure closes no other days, that lifting one ends it and no other, and the limits on closures;
+- that a gate note is saved as it was typed, replaces an older one and reaches the leader on release;
+- that nothing is missing from a list, that a detour joins up, and that no walk is out while the clocks change;
+- the small helpers that the proofs share with the code: the club's date and time, a stretch's walking time and far end, finding a stretch's answer, terms and closures, and who holds land or is a secretary.
+
+The proofs trust Stet's store and its sign-in. They cover what this build saves, and not what an older release left behind, such as an answer that outlived a change of hands, or a request that doesn't say whether it was answered by hand.
 
 ## What's checked as it runs
 - An approval's terms cover its group, and a released walk has every approval. These are conditions on the types `Crossing` and `Walk`, which the proofs above rest on. They're checked wherever the compiler can't prove them.
@@ -60,7 +72,7 @@ Nobody can join by themselves. Someone who is invited chooses a password by a ma
 `stet test --thorough --scripts` tests the rest: walking times, detours, lists, invitations, the warnings before a change of hands or a closure, mail and all that the page shows, along with races, lost replies and restarts.
 - src/model.tests runs generated answers, standing terms, closures, changes, releases, old screens, changes of hands, crashes and passing days on the real server and on a plain model of the rules, and compares what each person is sent, including every gate sheet and the mail of a change when the asks run out.
 - src/access.tests plays scenes twice, to check that no reply gives away a gate note, a standing note, the rest of a route or a neighbor's answer, also after a holding has changed hands.
-- src/news.tests checks that a landholder is mailed just when a request becomes theirs to answer, and that one leader can't bury them in mail or requests. Where there are standing terms, it checks the secretary's mail too. That doesn't cover what a leader does as a secretary or a landholder, as the second question in NOTES.md says.
+- src/news.tests checks that a landholder is mailed just when a request becomes theirs to answer, and that the mail and requests come to an end when a leader keeps repeating a pair of moves. Where there are standing terms, it checks the secretary's mail too. That doesn't cover taking several stretches off a route one by one (see REVIEWS.md), or what a leader does as a secretary or a landholder, as the second question in NOTES.md says.
 - src/gate_sheet.tests reads back the sheets, including those that were held up or are for the leader's own act.
 - src/standing.tests and src/closures.tests play standing terms and closures, by calls and through the page.
 - src/holders.tests ends each kind of answer by a change of hands, on the route and off it, and covers those that an older release left behind.
