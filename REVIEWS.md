@@ -42,3 +42,39 @@ Each of these was seen, and looks deliberate or could fairly be wanted.
 - **A form that was left open keeps the old hours.** A landholder narrows 08:00–11:00 to 09:00–10:00 on another device, with a new note. The open form takes the new note, but still has 08:00–11:00. Its first press is stopped with a warning, and the wider hours stay in it for the next.
 - **A walk can be released once it's too late to set off.** At 14:00 on its day, the larch round's leader is mailed "Cleared", with "Set off by 09:19". Unlike the trailhead screen, the mail doesn't say that this has passed.
 - **A landholder isn't told when a released walk moves to another day,** if their standing terms approve it again. Their next mail comes with the next release.
+
+## 9 January 2027, a second look, at 2868456
+
+The code is the same as above, so those findings stand, and aren't repeated here.
+
+**Tried.** On the built server: upgrading the data and the waiting mail of three older releases, a journal cut short, two servers on one folder, a missing disk, a new ADMIN_EMAIL, two secretaries demoting each other at once, a relay that turns away one address, and 2,400 walks by 40 leaders, where no call that I timed took over 0.1 seconds. In scenes: detours around rests, drafts that are a week old or meet another route, signing in again under an open screen, a late start whose reply is lost, phones in other time zones, narrow screens and the desk's search. I saw no panic, no lost data, no leak, and no walk cleared without permission. I couldn't try out/backup, since `stet deploy` needs tools that weren't installed.
+
+### Bugs, worst first
+All three are small, and are on the page.
+
+1. **A detour can say that it's longer when it makes the walk shorter.**
+   - Input: plan a walk for 13 March, 09:30, steady, from Quarry Foot by Miners' Incline, Raven Edge, Grouse Butts and Keeper's Track, with a rest of an hour after Grouse Butts. Keeper's Track is closed that day. Take the detour on offer.
+   - Right: the button's figure is the change in the walk's time, as share/detour.tests expects of routes with no rests. Or else the button says that the rest goes.
+   - Seen: it says "Go round by Shepherd's Rake, Drove Lane, Lambing Fields and Old Tramway (40 min longer)". Pressing it moves the finish from 13:39 to 13:19, and the hour's rest is gone without a word. Coming by Coffin Road, Peat Road and West Ridge instead, it says "15 min shorter" for a walk that ends 75 minutes sooner.
+
+2. **The planner can show a timetable for a route that doesn't join up.**
+   - Input: on the larch round's change screen, remove Garth Meadows, add Beck Side, and close the tab. From another device, change the walk to Lambing Fields and Old Tramway, from Skel Bridge. Open the change screen on the first device again.
+   - Right: it shows the draft's route, from Aldby Green, or the saved one.
+   - Seen: it starts from Skel Bridge with the draft's stretches, as in "Coffin Road 09:00–09:27, To Aldby Green" and then "Larch Ride 09:27–10:08, To Hanging Stone". After Save and "Keep mine", it's refused with "Coffin Road doesn't start from Skel Bridge." So nothing wrong is saved, but the leader can't keep their route.
+
+3. **The desk's search doesn't find a day as it's shown.**
+   - Input: on the release desk, with a row that says "Saturday 13 March 2027", search for "13 March", "March" or "Saturday".
+   - Right: that row, as for "Mar" and "2027-03-13".
+   - Seen: "No results".
+
+### For the owner to decide
+Each of these was seen, and looks deliberate or could fairly be wanted.
+
+- **A leader can get round a refusal by asking again.** The larch round is approved by standing terms, and Larch Ride's landholder then declines by hand. The leader cancels, and asks for the very same walk. It's approved at once, the secretary is told that it's ready, and the landholder isn't mailed until it's released. Rule 17 only protects an answer within one walk.
+- **The largest party is for each walk.** Three walks of 12, at the same minute and by one leader, were all approved at once under standing terms for up to 12.
+- **One press of Disable erases a landholder's standing terms and their notes.** NOTES.md has that rule, but the People screen neither asks nor mentions it, and Enable doesn't undo it. A change of hands that stops no walk also ends a lambing closure with no question, though that screen does mention it.
+- **"No permission would lapse" is all that's said of approvals that leave the route.** On the cleared larch round, that's the message for changing to Water Meadows alone. Changing straight back leaves all four stretches waiting.
+- **Trying a late start hides a refusal.** With Larch Ride declined for "Felling all day", +15 min turns its gate into "Waiting. The landholder hasn't answered." The sign still says "Not cleared". Committing ends the refusal, and the question before that says only "No permission would lapse."
+- **Nobody is shown that a landholder can't be reached.** When the relay refuses their address with a 550, the walk is just waiting for them, and People has nothing amiss. If their invitation has expired, the leader sees their name and "Waiting", without the warning that a disabled account gets.
+- **A late start can be one that has passed.** At 10:00 on the larch round's day, +15 min says "If you start at 09:15, no permission would lapse", and offers to commit to that, under "Too late to set off".
+- **A long link in a refusal's reason** makes its landholder's screen scroll sideways on a phone.
