@@ -152,6 +152,18 @@ pub fn cleared_by_terms() -> Club {
   club
 }
 
+// The same, with terms of 06:00–22:00 on the whole round.
+pub fn cleared_all_day() -> Club {
+  club = club_with_terms()
+  for stretch in larch_round().route.stretches() {
+    set_terms(club.holder(stretch), stretch, hours("06:00", "22:00"))
+  }
+
+  walk = another_round(club)
+  release(walk)
+  walk
+}
+
 // A word for each stretch's answer.
 pub fn answers(club: Club) -> Text {
   words: List<Text> = club.walk().gates.map(gate => match gate.crossing.answer {
