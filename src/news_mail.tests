@@ -1,11 +1,16 @@
-import server/scenarios { checkpoint, set_peer, wait }
-import ../share/plan { larch_round }
-import ./closures { close, days, lift_one }
+import server/scenarios { Checkpoint, checkpoint, kill, last_as_reply, set_peer, start, wait }
+import ../share/plan { Plan, larch_round, route_from }
+import ../share/terrain { Stretch }
+import ./account { signed_in }
+import ./closures { close, closures_of, days, lift_one }
+import ./desk { version }
 import ./holders { cleared_by_the_beck, give }
 import ./main { play }
 import ./news { Letter, letters_after }
+import ./people { id_of }
+import ./planning { changing, costing }
 import ./requests { Club, hours }
-import ./standing { cleared_all_day, release }
+import ./standing { cleared_all_day, release, set_terms }
 
 const headline = "Your walk on Saturday 13 March 2027:"
 
@@ -71,5 +76,151 @@ test "the mail for a change of hands has the sheet, if the walk stays cleared" w
     last = last_letter(() => give(club, :birkrigg, "Gil"))
     expect last.first_line == "{headline} A holding has changed hands, so its answers have ended."
     expect last.sheet.first() == "09:00 Aldby Green, 12 walkers. Set off by 19:11."
+  })
+}
+
+// ## Whatever the relay does
+
+type Event =
+  | release
+  | take_back
+  | decline
+  | approve(is_tight: Bool)
+  | close
+  | lift
+  | hand_over(is_on_route: Bool)
+  | shrink_party
+  | crash
+
+type Relay = ok | slow | down
+data Step { event: Event, relay: Relay, is_long: Bool }
+type Steps = List<Step> where 4 <= it.size <= 10
+
+// A mail without its link.
+data Told { subject: Text, sheet: List<Text> = [] }
+
+// The round is ready for release, and has left Peat Road, which had been approved. A leader who has
+// other roles is a secretary and holds the farm, and so gets those mails about their walk too.
+fn busy_club(has_other_roles: Bool) -> Club {
+  first = Club()
+  give(first, :tarn_house, "Bea")
+  if has_other_roles {
+    first.sue.send(Server.people.set_role(id_of(first.sue, "lea"), :secretary))
+    give(first, :low_garth, "lea")
+  }
+
+  club = if has_other_roles {
+    Club { ..first, lea: signed_in("lea"), gil: signed_in("lea") }
+  } else {
+    first
+  }
+
+  route =
+    route_from(:aldby, [:coffin_road, :peat_road, :tarn_gill, :charcoal_track, :garth_meadows])
+  _ = club.lea.send(changing(club, Plan { ..larch_round(), route }, costing([])))
+  club.approve(:peat_road, hours("06:00", "22:00"))
+  _ = club.lea.send(changing(club, larch_round(), costing([])))
+  for stretch in larch_round().route.stretches() {
+    set_terms(club.holder(stretch), stretch, hours("06:00", "22:00"))
+  }
+
+  wait(10s)
+  club
+}
+
+// The server may refuse any of these.
+fn happen(club: Club, event: Event) {
+  match event {
+    :release => _ = club.sue.post_call(Server.desk.release(version(club)))
+    :take_back => club.sue.send(Server.desk.take_back(version(club)))
+    :decline => _ = club.bea.post_call(Server.requests.decline(club.request(:larch_ride), ""))
+    :approve(is_tight) => for stretch in [Stretch.larch_ride, :charcoal_track] {
+      terms = hours("06:00", if is_tight { "10:45" } else { "22:00" })
+      _ = club.bea.post_call(Server.requests.approve(club.request(stretch), terms))
+    }
+    :close => _ = close(club.bea, :larch_ride, days(13, 13))
+    :lift => for _ in closures_of(club.bea, :larch_ride) { lift_one(club.bea, :larch_ride) }
+    :hand_over(is_on_route) => for to in [none, some("Bea")] {
+      give(club, if is_on_route { :birkrigg } else { :tarn_house }, to)
+    }
+    :shrink_party => {
+      shown = club.walk()
+      smaller = Plan { ..shown.plan, party: shown.plan.party - 1 }
+      cost = costing([], reopens_release: shown.status is :cleared)
+      _ = club.lea.post_call(changing(club, smaller, cost))
+    }
+    :crash => {
+      kill()
+      start([])
+    }
+  }
+}
+
+fn last_told(since: Checkpoint) -> Told? {
+  call = try since.outgoing_calls("MAIL lea").last()
+  lines = last_as_reply([call]).body.lines().filter(line => not line.is_empty())
+  Told { subject: call.header("subject"), sheet: lines[1..lines.size - 1].map(it => Text(it)) }
+}
+
+// Plays the steps with a sound relay, and returns what the leader's last mail may be. It's the last
+// that they get, or that one as it would be written after a later change that mails them nothing.
+fn fair_endings(steps: [Step], has_other_roles: Bool) -> List<Told> {
+  var fair = List<Told>(), names_status = false
+  play(() => {
+    club = busy_club(has_other_roles)
+    for event in [Event.release] + steps.map(it => it.event) {
+      since = checkpoint()
+      happen(club, event)
+      wait(10s)
+      status = club.walk().status
+      status_line = "{headline} {status.title}"
+      if last_told(since) is some(told) {
+        expect told.sheet.is_empty() == (status is not :cleared)
+        (fair, names_status) = ([told], told.subject == status_line)
+      } else if status is not :cleared {
+        fair.push(Told { subject: if names_status { status_line } else { fair[0].subject } })
+      }
+    }
+  })
+
+  fair
+}
+
+test "however the relay delays mail, a leader's last one about a walk is the latest news" (
+  steps: Steps,
+  has_other_roles: Bool,
+) with scenarios {
+  set_time_limit(5m)
+  fair = fair_endings(steps, has_other_roles)
+  play(() => {
+    club = busy_club(has_other_roles)
+    since = checkpoint()
+    release(club)
+    wait(10s)
+    for Step { event, relay, is_long } in steps {
+      earlier = since.outgoing_calls("MAIL lea").size
+      set_peer(
+        "smtp",
+        match relay {
+          :ok => :ok
+          :slow => :slow(15s)
+          :down => :down
+        },
+        optional: true,
+      )
+
+      happen(club, event)
+      wait(if is_long { 5m } else { 4s })
+
+      // Two that the relay had at once could arrive in either order.
+      offered = since.outgoing_calls("MAIL lea")[earlier..]
+      if relay is :slow and event is not :crash {
+        for i in 1..offered.size { expect offered[i].at - offered[i - 1].at >= 15_000 }
+      }
+    }
+
+    set_peer("smtp", :ok, optional: true)
+    wait(30m)
+    expect fair.has(last_told(since) else never)
   })
 }
