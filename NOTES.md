@@ -36,6 +36,7 @@ Someone who is two of these, such as a landholder who leads a walk, sees and doe
 19. Only a stretch's landholder sets its standing terms, closes it or lifts a closure.
 20. A gate sheet goes only to its walk's leader, and has that walk's real times and hours.
 21. One leader can't bury a landholder or a secretary in mail.
+22. A leader's last mail about a walk is never older news than one before it.
 
 ## Other rules
 - After the first secretary, only someone who is invited gets an account, and the sign-in screen says so. Those who joined by themselves in the past keep theirs.
@@ -66,12 +67,13 @@ Someone who is two of these, such as a landholder who leads a walk, sees and doe
 - A screen that has lost touch with the server stops saying "Cleared" within a minute, and says that the walk was cleared. It keeps the gates and their notes, which are needed on the hill.
 - A change that isn't saved yet stays on the leader's device, until they save it or press "Leave it as it was".
 - A change is refused if it would reopen anything other than what the page showed its leader.
-- Besides what's said below of standing terms and closures, mail goes to a landholder when a request opens, when they're named or enabled again while one is waiting, and when a group that they permitted stops coming; to the secretaries when a walk is ready, or one of them takes a release back; and to a leader when someone else clears, blocks or cancels their walk, or it stops being cleared. Apart from the two mails that carry a gate sheet, none has a route in it, and nobody is mailed about their own act.
+- Besides what's said below of standing terms and closures, mail goes to a landholder when a request opens, when they're named or enabled again while one is waiting, and when a group that they permitted stops coming; to the secretaries when a walk is ready, or one of them takes a release back; and to a leader when someone else clears, blocks or cancels their walk, or it stops being cleared. Apart from the mails that carry a gate sheet, none has a route in it, and nobody is mailed about their own act.
 - A change of hands sends its new landholder one mail if any request is waiting, and a leader one for each walk that loses an answer.
 - A leader is also mailed when a landholder changes the hours, the largest party or the gate note, and the walk stays cleared. Saving the same again sends nothing, and nor does a change to the white space around a note.
+- Each person's mail goes to the relay one at a time. A mail to a leader about their walk is dropped if newer news of it has gone to them first, as after an outage. That includes what they get about it as a secretary or a landholder, but not a request to cross their land.
 
 ## The gate sheet
-- Two mails to a leader carry one, between their first line and their link: the one that says "Cleared", and the one for a landholder's change to a walk that stays cleared. The leader gets both even when the act was their own.
+- Three mails to a leader carry one, between their first line and their link: the one that says "Cleared", and those for a landholder's change, or a change of hands, that leaves the walk cleared. The leader gets the first two even when the act was their own.
 - It has the start, the trailhead, the party and the last start that every permission allows. Then comes a line for each gate, in the route's order, with its times, its holding, its far end and when to be off it. It ends with the finish, and a warning that things may have changed.
 - Under a gate's line come "By standing terms", that it has a gate note, and the rest that follows it, where those apply. A rest after the last gate is left out, as it is on the walk's screen.
 - A gate note of nothing but white space is saved as none. The sheet still points to such a note if an older release saved it.

@@ -74,6 +74,7 @@ The proofs trust Stet's store and its sign-in. They cover what this build saves,
 - src/access.tests plays scenes twice, to check that no reply gives away a gate note, a standing note, the rest of a route or a neighbor's answer, also after a holding has changed hands.
 - src/news.tests checks that a landholder is mailed just when a request becomes theirs to answer, and that the mail and requests come to an end when a leader keeps repeating a pair of moves. Where there are standing terms, it checks the secretary's mail too. That doesn't cover taking several stretches off a route one by one (see REVIEWS.md), or what a leader does as a secretary or a landholder, as the second question in NOTES.md says.
 - src/gate_sheet.tests reads back the sheets, including those that were held up or are for the leader's own act.
+- src/news_mail.tests draws events with a slow or dead relay and crashes, and checks that a leader's last mail is the one that a sound relay would have brought (22).
 - src/standing.tests and src/closures.tests play standing terms and closures, by calls and through the page.
 - src/holders.tests ends each kind of answer by a change of hands, on the route and off it, and covers those that an older release left behind.
 - src/state.tests breaks each rule in src/state.stet on purpose.
@@ -81,6 +82,8 @@ The proofs trust Stet's store and its sign-in. They cover what this build saves,
 The first test in src/access.tests prints "not tested" for requests/one, standing/own and closures/walks_at_stake, and for some arguments of planning/* and closures/add. Its two users can't hold the same stretch, and no route can start at a place that isn't a trailhead. The three scenes below it try every stretch, and src/planning.tests tries each of those places. It says the same of walks/locked_out, whose reply has no text of a user's. That it only answers a walk's leader or a secretary is proved of its helper, and src/walks.tests tries it. Two of the scenes about standing notes each name one mutation that they found no arguments for, which the others try. The race tests reach fewer than ten orders each.
 
 The trailhead screen needs a signal to open, and to hear of changes. That includes its turning to "Too late to set off", which goes by the server's clock and takes about two seconds. If it loses one, it stops saying "Cleared", which can take about 40 seconds on a line that dies with no sign.
+
+A leader's mail about a walk reaches the relay with the latest news last. The order after the relay is beyond us, so an older mail can still reach their inbox later.
 
 ## The code
 - share/ has what the server and the page both use: the terrain, the timetable (plan.stet), standing terms and closures (posting.stet), what those and a change do to an answer (permission.stet) and detours.

@@ -212,7 +212,10 @@ test "a mail that's held up has the sheet as it is by then, and none if the walk
       wait(10m)
     })
 
-    expect sent.size == if is_taken_back { 3 } else { 2 }
+    // One that's been overtaken may be dropped.
+    expect 1 <= sent.size <= (if is_taken_back { 3 } else { 2 })
+    expect sent[sent.size - 1].first_line
+      == if is_taken_back { cleared.replace("Cleared", "Awaiting release") } else { look_again }
     expect sent.all(it => it.sheet == if is_taken_back { [] } else { roomier_sheet() })
   })
 }

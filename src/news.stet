@@ -28,8 +28,9 @@ pub fn save_quietly(edit db: State, id: Str, changed: Walk) { db.walks.put(id, c
 // Saves a walk without its answers for land that has changed hands. Its leader gets just this mail,
 // whatever becomes of its status. The new landholder gets one for all walks, by `announce_waiting`.
 pub fn save_vacated(edit db: State, edit tx: Tx, id: Str, saved: Walk, land: [Holding]) {
-  if saved.has_answer_on(land) { tell(edit tx, saved.leader_id, :changed_hands, id) }
-  db.walks.put(id, saved.without_answers_on(land))
+  vacated = saved.without_answers_on(land)
+  if saved.has_answer_on(land) { tell(edit tx, saved.leader_id, :changed_hands, id, vacated) }
+  db.walks.put(id, vacated)
 }
 
 // For someone who has just become able to answer for these holdings. They get one mail, if any
@@ -41,7 +42,7 @@ pub fn announce_waiting(db: State, edit tx: Tx, recipient: Str, holdings: [Holdi
       saved = row.value()
       is_waiting = saved.crossings.any(it => it.is_open() and it.ask.stretch.holding == holding)
       if is_waiting and not saved.status(today).is_closed() {
-        tell(edit tx, recipient, :asked, row.key())
+        tell(edit tx, recipient, :asked, row.key(), saved)
         return
       }
     }
@@ -52,7 +53,7 @@ pub fn announce_waiting(db: State, edit tx: Tx, recipient: Str, holdings: [Holdi
 pub fn announce_closure(db: State, edit tx: Tx, walk_ids: [Text]) {
   for id in walk_ids {
     saved = db.walks.get(id) else panic("no walk is ever erased")
-    tell(edit tx, saved.leader_id, :closed, id)
+    tell(edit tx, saved.leader_id, :closed, id, saved)
   }
 }
 
@@ -65,14 +66,21 @@ fn announce(db: State, edit tx: Tx, id: Str, changed: Walk, has_new_note: Bool) 
 
   is_cleared = changed.status(today) is :cleared
   for (recipient, topic) in told {
-    tell(edit tx, recipient, topic, id, has_sheet: is_cleared and topic.may_have_sheet())
+    tell(edit tx, recipient, topic, id, changed, has_sheet: is_cleared and topic.may_have_sheet())
   }
 }
 
 // Nobody is told of what they did themselves, except that a leader still needs their gate sheet.
-fn tell(edit tx: Tx, recipient: Str, topic: Topic, walk_id: Str, has_sheet: Bool = false) {
+fn tell(
+  edit tx: Tx,
+  recipient: Str,
+  topic: Topic,
+  walk_id: Str,
+  about: Walk,
+  has_sheet: Bool = false,
+) {
   if recipient == tx.user_id and not has_sheet { return }
-  Notices {}.add(edit tx, recipient, Notice { recipient, topic, walk_id })
+  Notices {}.add(edit tx, recipient, Notice { recipient, topic, walk_id, revision: about.revision })
 }
 
 type Audience = leader | secretaries | holder(Holding)

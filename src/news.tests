@@ -41,7 +41,7 @@ pub fn letters_after(steps: fn()) -> List<Letter> {
 
       expect link.starts_with("https://app.example/{page}")
       expect "{call.header("subject")}." == first_line
-      if not (first_line.ends_with(": Cleared.") or first_line.ends_with("so look again.")) {
+      if not [": Cleared.", "so look again.", "have ended."].any(it => first_line.ends_with(it)) {
         expect lines.size == 2 and Stretch.all.all(stretch => not call.contains(stretch.title))
       }
 
@@ -147,7 +147,9 @@ test "a change of hands mails its new landholder once, and a leader for each wal
       club.lea.send(Server.walks.cancel(version(canceled)))
     }
 
-    sent = mail_after(() => give(club, :birkrigg, "Gil"))
+    letters = letters_after(() => give(club, :birkrigg, "Gil"))
+    expect letters.all(it => it.sheet.is_empty())
+    sent = letters.map(it => "{it.to}: {it.first_line}")
     expect sent[0] == "gil: The walking club asks to cross your land."
     expect sent[1..] == List.filled(if has_more { 2 } else { 1 }, Text(lost_answers))
   })

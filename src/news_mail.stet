@@ -4,7 +4,8 @@ import error
 import json { Json }
 import smtp
 import time { Date }
-import server/jobs
+import server/backend { Tx }
+import server/jobs { Job }
 import server/mail
 import server/private_rows
 import ../share/wording { day_text }
@@ -12,7 +13,7 @@ import ./account_mail
 import ./calendar
 import ./gate_sheet
 import ./mail_settings { Mailer }
-import ./state { State, database }
+import ./state { State, Turn, database }
 import ./walk { Walk }
 
 pub type Topic =
@@ -28,10 +29,13 @@ pub type Topic =
 
 pub Topic is Json { is_saved = true }
 
-// These are for a walk's leader, and carry its gate sheet while it's cleared.
-pub fn Topic.may_have_sheet(self) -> Bool { self is :status | :new_terms }
+// These carry the walk's gate sheet while it's cleared.
+pub fn Topic.may_have_sheet(self) -> Bool { self is :status | :new_terms | :changed_hands }
 
-pub data Notice { recipient: Text, topic: Topic, walk_id: Text }
+fn Topic.is_for_leader(self) -> Bool { @may_have_sheet() or self is :closed }
+
+// `revision` is the walk's, after the change that this tells of. Older releases didn't save it.
+pub data Notice { recipient: Text, topic: Topic, walk_id: Text, revision: Int = 0 }
 pub Notice is Json { is_saved = true }
 
 pub data Notices {}
@@ -46,10 +50,43 @@ pub fn send_notices() {
   claim never uses private_rows.read_as  // So it can't look inside a gate note.
 
   (mailer, site_url) = account_mail.read_settings() catch _ { return }
-  Notices {}.run_calls(database, :one_peer, job => send(mailer, site_url, job.value))
+
+  // Two mails that the relay had at once could arrive in either order, so each person's go singly.
+  Notices {}.run(
+    database,
+    :one_peer,
+    job => send_in_turn(mailer, site_url, job),
+    record_turn,
+    options: jobs.Options { max_concurrent_per_owner: 1 },
+  )
 }
 
-// If this fails, it's called again later.
+// If this fails, it's called again later. By then a leader may have had newer news of the walk, and
+// so it's dropped.
+fn send_in_turn(mailer: Mailer, site_url: Href, job: Job<Notice>) -> Turn? {
+  turn = turn_of(database.state(), job.value, job.added_at)
+  if turn is some(its) and is_overtaken(database.state(), job.value.walk_id, its) { return none }
+  send(mailer, site_url, job.value)
+  turn
+}
+
+fn record_turn(edit db: State, edit _tx: Tx, notice: Notice, sent: Turn?) {
+  turn = sent else return
+  if not is_overtaken(db, notice.walk_id, turn) { db.last_told.put(notice.walk_id, turn) }
+}
+
+// Returns none unless it's to a leader, about their own walk. One request speaks for all that are
+// waiting on its reader's land, so no news of a walk replaces it.
+fn turn_of(db: State, notice: Notice, queued_at: Moment) -> Turn? {
+  is_to_leader = db.walks.get(notice.walk_id)?.leader_id == notice.recipient
+  if not is_to_leader or notice.topic is :asked { return none }
+  Turn { revision: notice.revision, queued_at, is_for_leader: notice.topic.is_for_leader() }
+}
+
+fn is_overtaken(db: State, walk_id: Text, turn: Turn) -> Bool {
+  db.last_told.get(walk_id) is some(last) and turn < last
+}
+
 fn send(mailer: Mailer, site_url: Href, notice: Notice) {
   member = database.members().get(notice.recipient) else return
   if member.disabled { return }

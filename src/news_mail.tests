@@ -1,5 +1,6 @@
+import server/saved_state
 import server/scenarios { Checkpoint, checkpoint, kill, last_as_reply, set_peer, start, wait }
-import ../share/plan { Plan, larch_round, route_from }
+import ../share/plan { Plan, larch_round, march, route_from }
 import ../share/terrain { Stretch }
 import ./account { signed_in }
 import ./closures { close, closures_of, days, lift_one }
@@ -11,6 +12,7 @@ import ./people { id_of }
 import ./planning { changing, costing }
 import ./requests { Club, hours }
 import ./standing { cleared_all_day, release, set_terms }
+import ./walk { approved_walk }
 
 const headline = "Your walk on Saturday 13 March 2027:"
 
@@ -77,6 +79,55 @@ test "the mail for a change of hands has the sheet, if the walk stays cleared" w
     expect last.first_line == "{headline} A holding has changed hands, so its answers have ended."
     expect last.sheet.first() == "09:00 Aldby Green, 12 walkers. Set off by 19:11."
   })
+}
+
+test "a leader who holds land on the route gets both mails of a release, and their sheet last"
+    with scenarios {
+  play(() => {
+    club = busy_club(true)
+    for _ in 0..10 {
+      since = checkpoint()
+      release(club)
+      wait(10s)
+      expect since.outgoing_calls("MAIL lea").map(it => it.header("subject"))
+        == ["A walk that your standing terms approved has been released", "{headline} Cleared"]
+      happen(club, :take_back)
+      wait(10s)
+    }
+  })
+}
+
+test "a late mail isn't dropped for news of another walk, or for a clock that was set back"
+    with scenarios {
+  play(() => {
+    first = cleared_all_day()
+    second = standing.another_round(first)
+    sent = letters_after(() => {
+      set_peer("smtp", :down)
+      first.decline(:larch_ride, "Felling")
+      wait(40m)
+      set_peer("smtp", :ok)
+      release(second)
+      wait(1h)
+      scenarios.move_clock(-2h)
+      second.decline(:larch_ride, "Felling")
+    })
+
+    expect sent.filter(it => it.to == "lea").map(it => it.first_line)
+      == ["{headline} Cleared.", "{headline} Needs a change.", "{headline} Needs a change."]
+  })
+}
+
+test "mail that an older release queued is ordered by its time, before any of this one's" {
+  var db = State {}, tx = saved_state.fake_tx("", march(1).start_of_day(), 0)
+  db.walks.put("1", approved_walk())
+  older = Notice { recipient: "lea", topic: :closed, walk_id: "1" }
+  turns = [(older, 1m), (older, 2m), (Notice { ..older, revision: 5 }, 0s)].map(
+    ((notice, after)) => turn_of(db, notice, tx.now + after) else never
+  )
+  sent = each(0..3)
+  record_turn(edit db, edit tx, older, turns[sent])
+  for i, turn in turns { expect is_overtaken(db, "1", turn) == (i < sent) }
 }
 
 // ## Whatever the relay does

@@ -23,6 +23,12 @@ pub type GateNote = Text where it.char_count() <= 500, "Keep the note to 500 cha
 // How many of their asks a leader has used, on the last day that they used one.
 pub data Tally { day: Date, count: Int }
 
+// Where a mail stands among those that a leader gets about one walk. `revision` is the walk's. The
+// time orders what an older release queued, which has none. Of one change's mails, the leader's own
+// comes after any that they get as a secretary or a landholder.
+pub data Turn { revision: Int, queued_at: Moment, is_for_leader: Bool }
+pub Turn is Ordered
+
 // The note's owner is the landholder who set the terms.
 pub data Standing { terms: StandingTerms, note: Private<GateNote> }
 
@@ -37,6 +43,8 @@ pub type State {
   pub tallies: store.Table<Text, Tally> = store.Table(),           // by the leader's id
   pub standing: store.Table<Text, Standing> = store.Table(),       // by the stretch's name
   pub closures: store.Table<Text, List<Closure>> = store.Table(),  // by the stretch's name
+  // The latest news that has gone to a walk's leader, by the walk's id.
+  pub last_told: store.Table<Text, Turn> = store.Table(),
 }
 
 pub State is store.Tables
@@ -73,7 +81,7 @@ pub State is saved_state.Stored {
   // This runs after every change, whichever mutation, job or sign-up made it. If a rule is broken,
   // nothing is saved.
   fn rules(before: State, after: State, edit tx: saved_state.Tx) {
-    State { names, holders, walks, gate_notes, tallies, standing, closures } = after
+    State { names, holders, walks, gate_notes, tallies, standing, closures, last_told } = after
     is_secretary = roles.is_secretary(tx.role)
 
     only_own_name = names.all_changes(before.names, (member_id, _, _) => member_id == tx.user_id)
@@ -280,6 +288,13 @@ pub State is saved_state.Stored {
     kept_postings_end =
       tx.keeps_rule("nothing that's posted outlasts a change of hands", postings_end)
     proved require kept_postings_end
+
+    news_moves_on = last_told.all_changes(before.last_told, (_, previous, next) => {
+      next is some(later) and (previous is not some(earlier) or earlier <= later)
+    })
+
+    kept_news_moves_on = tx.keeps_rule("what a leader was last told never goes back", news_moves_on)
+    proved require kept_news_moves_on
   }
 }
 

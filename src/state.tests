@@ -20,6 +20,7 @@ fn refusal(
   before.gate_notes.put(("1", "garth_meadows"), note_by("gil"))
   before.standing.put("beck_side", terms_by("gil"))
   before.closures.put("coffin_road", closed_from(14))
+  before.last_told.put("1", turn_at(5))
   role = if user_id == "sue" { Role.secretary } else { Role.member }
   var after = copy before, tx = saved_state.fake_tx(user_id, march(day).start_of_day(), role.rank())
   make_edit(edit after)
@@ -48,6 +49,10 @@ fn note_by(writer: Str) -> Private<GateNote> { Private<GateNote>.new(writer, "Li
 
 fn terms_by(writer: Str) -> Standing {
   Standing { terms: StandingTerms { from: 480, until: 720, max_party: 15 }, note: note_by(writer) }
+}
+
+fn turn_at(revision: Int) -> Turn {
+  Turn { revision, queued_at: march(1).start_of_day(), is_for_leader: true }
 }
 
 fn closed_from(day: Int) -> List<Closure> {
@@ -395,4 +400,11 @@ test "nothing that's posted outlasts a change of hands" {
   })
 
   expect stopped_by == "nothing that's posted outlasts a change of hands"
+}
+
+test "what a leader was last told never goes back" {
+  rule = "what a leader was last told never goes back"
+  expect refusal("", db => db.last_told.put(each("1", "2"), turn_at(6))) is none
+  expect refusal("", db => db.last_told.put("1", turn_at(4))) == rule
+  expect refusal("", db => db.last_told.remove("1")) == rule
 }
