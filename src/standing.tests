@@ -152,16 +152,20 @@ pub fn cleared_by_terms() -> Club {
   club
 }
 
-// The same, with terms of 06:00–22:00 on the whole round.
-pub fn cleared_all_day() -> Club {
+// The whole round has terms of 06:00–22:00, which have approved it.
+pub fn approved_all_day() -> Club {
   club = club_with_terms()
   for stretch in larch_round().route.stretches() {
     set_terms(club.holder(stretch), stretch, hours("06:00", "22:00"))
   }
 
-  walk = another_round(club)
-  release(walk)
-  walk
+  another_round(club)
+}
+
+pub fn cleared_all_day() -> Club {
+  club = approved_all_day()
+  release(club)
+  club
 }
 
 // A word for each stretch's answer.
