@@ -1,11 +1,18 @@
 import test_tabs { css }
 import server/scenarios { kill, start }
-import ../share/plan { Plan, larch_round, march }
-import ./account { joined }
+import ../share/holdings { Holding }
+import ../share/permission { Cost, Crossing, Situation, crossing_of }
+import ../share/plan { Plan, larch_round, march, route_from }
+import ../share/terrain { Stretch }
+import ./account { joined, signed_in }
+import ./closures { close, days, lift_one }
 import ./desk { version }
-import ./holders { landholder }
+import ./holders { give, landholder }
 import ./main { play }
 import ./news { mail_after }
+import ./people { id_of }
+import ./planning { changing }
+import ./postings
 import ./requests { Club, hours }
 import ./standing {
   all_standing, another_round, answers, approved_all_day, planning_round, release, set_terms,
@@ -64,5 +71,144 @@ test "case 4: a walk that moves to the refused day lapses, until the land change
     set_terms(ned, :larch_ride, hours("06:00", "22:00"))
     set_terms(ned, :charcoal_track, hours("06:00", "22:00"))
     expect answers(club) == all_standing
+  })
+}
+
+// ## Whatever the leaders try
+
+// Each wish is for 13 or 14 March. Narrow terms don't admit a large party.
+data Wish { is_sunday: Bool, is_large: Bool, is_by_the_tarn: Bool }
+type Slot = first | second | anns
+
+type Action =
+  | ask_again(Slot, Wish)  // Cancels that walk, and asks for another.
+  | change(Slot, Wish)
+  | decline(Slot)
+  | approve(Slot)
+  | set_terms(is_wide: Bool)
+  | close_and_lift
+  | seldom(Seldom)
+
+type Seldom = hand_over(Holding) | suspend_bea | crash
+type Actions = List<Action> where 15 <= it.size <= 30
+
+fn Wish.plan(self) -> Plan {
+  way: List<Stretch> = if @is_by_the_tarn { [:peat_road, :tarn_gill] } else { [:larch_ride] }
+  Plan {
+    ..larch_round(),
+    date: march(if @is_sunday { 14 } else { 13 }),
+    party: if @is_large { 16 } else { 12 },
+    route: route_from(:aldby, [Stretch.coffin_road] + way + [:charcoal_track, :garth_meadows]),
+  }
+}
+
+// Lea leads two walks and Ann one. The rest is what has been said of Larch Ride.
+data Season {
+  walks: List<Club>,
+  max_party: Int? = 15,
+  declined: Set<(Bool, Int)> = Set(),  // whether it was to Ann, and the day
+  answered: Set<Text> = Set(),         // the walks' ids
+}
+
+fn ride_of(club: Club) -> Crossing? {
+  crossing_of(club.walk().gates.map(it => it.crossing), :larch_ride)
+}
+
+// What the leader's planner knows, about this walk or a new one.
+fn situation_of(club: Club, is_new: Bool) -> Situation {
+  (shown, postings) = (club.walk(), club.lea.send(Server.postings.list()))
+  if is_new { return Situation { postings } }
+  Situation { crossings: shown.gates.map(it => it.crossing), dropped: shown.dropped, postings }
+}
+
+fn expect_as_promised(club: Club, known: Situation) {
+  expect club.walk().gates.map(it => it.crossing.answer)
+    == club.walk().plan.asks().map(ask => known.crossing_for(ask).answer)
+}
+
+fn Season.act(edit self, action: Action) {
+  club = copy @walks[0]
+  match action {
+    :ask_again(slot, wish) => {
+      was = copy @walks[Int(slot)]
+      was.lea.send(Server.walks.cancel(version(was)))
+      known = situation_of(was, true)
+      @walks[Int(slot)] = another_round(was, wanted: wish.plan())
+      expect_as_promised(@walks[Int(slot)], known)
+    }
+    :change(slot, wish) => {
+      walk = @walks[Int(slot)]
+      known = situation_of(walk, false)
+      cost = Cost(walk.walk().plan, known, false, wish.plan())
+      _ = walk.lea.send(changing(walk, wish.plan(), cost))
+      expect_as_promised(walk, known)
+    }
+    :decline(slot) | :approve(slot) => {
+      walk = copy @walks[Int(slot)]
+      ride = ride_of(walk) else return
+      @answered.add(walk.id)
+      if action is :approve(_) { return walk.approve(:larch_ride, hours("06:00", "22:00")) }
+      walk.decline(:larch_ride, "Felling")
+      @declined.add((slot is :anns, ride.ask.date.day))
+    }
+    :set_terms(is_wide) => {
+      max_party = if is_wide { 20 } else { 15 }
+      set_terms(club.bea, :larch_ride, hours("06:00", "22:00", max_party: max_party))
+      @max_party = max_party
+    }
+    :close_and_lift => {
+      _ = close(club.bea, :larch_ride, days(13, 14))
+      lift_one(club.bea, :larch_ride)
+    }
+    :seldom(:hand_over(holding)) => {
+      for to in [none, some("Bea")] { give(club, holding, to) }
+      if holding is :birkrigg { self = Season { walks: @walks, max_party: none } }
+    }
+    :seldom(:suspend_bea) => {
+      for is_disabled in [true, false] {
+        club.sue.send(Server.people.set_disabled(id_of(club.sue, "Bea"), is_disabled))
+      }
+
+      bea = signed_in("Bea")
+      for edit walk in @walks { walk.bea = bea }
+      @max_party = none
+    }
+    :seldom(:crash) => {
+      kill()
+      start([])
+    }
+  }
+}
+
+test "standing terms approve a stretch just if it wasn't declined for that leader and day" (
+  actions: Actions,
+) with scenarios {
+  set_time_limit(5m)
+  play(() => {
+    first = approved_all_day()
+    var season = Season {
+      walks: [first, another_round(first), another_round(Club { ..first, lea: joined("ann") })],
+    }
+
+    for action in actions {
+      before = Map.of(season.walks, walk => (copy walk.id, ride_of(walk)?.answer))
+      season.act(action)
+      is_ended = action is :close_and_lift | :seldom(:hand_over(:birkrigg))
+      for slot in Slot.all {
+        walk = season.walks[Int(slot)]
+        ride = ride_of(walk) else continue
+        if season.answered.has(walk.id) {
+          expect not ride.is_by_standing_terms()
+        } else if before.get(walk.id) is some(some(:approved(terms)))
+            and terms.covers(ride.ask)
+            and not is_ended {
+          expect ride.answer == :approved(terms)
+        } else {
+          is_declined = season.declined.has((slot is :anns, ride.ask.date.day))
+          expect ride.is_permitted()
+            == (ride.ask.party <= (season.max_party else 0) and not is_declined)
+        }
+      }
+    }
   })
 }
