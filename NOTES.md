@@ -8,7 +8,7 @@
 | Person | Sees | Does |
 |-|-|-|
 | A visitor | Nothing but the sign-in form | Signs in, or sets a password by a mailed link |
-| A member | The map, every stretch's closures and standing hours and party, and the walks that they lead | Plans, changes and cancels their own walks |
+| A member | The map, every stretch's closures and standing hours and party, the walks that they lead, and the days for which they were declined | Plans, changes and cancels their own walks |
 | A landholder, who is a member that the secretary has named for a holding | For each stretch of their land: who leads, the day, the group's times and size there, their own answer, and whether the walk is going ahead | Approves or declines that stretch, and may change their answer. Sets its standing terms, and closes it |
 | The walks secretary | Every walk, but no gate notes | Releases a walk, takes a release back, cancels a walk, names landholders and manages accounts |
 
@@ -37,6 +37,7 @@ Someone who is two of these, such as a landholder who leads a walk, sees and doe
 20. A gate sheet goes only to its walk's leader, and has that walk's real times and hours.
 21. One leader can't bury a landholder or a secretary in mail.
 22. A leader's last mail about a walk is never older news than one before it.
+23. Until the land changes hands, standing terms never approve a declined stretch for the same leader and day.
 
 ## Other rules
 - After the first secretary, only someone who is invited gets an account, and the sign-in screen says so. Those who joined by themselves in the past keep theirs.
@@ -53,7 +54,7 @@ Someone who is two of these, such as a landholder who leads a walk, sees and doe
 - On a walk's screen, a waiting or lapsed stretch whose landholder's account is disabled says so, and what the secretary can do. The answers that they've already given stand.
 - A detour never adds a stretch that's declined on the saved route, or that was declined when it left the route, if the plan is for that same day. The leader can still add a declined one by hand, which asks afresh. That ends the refusal. So does a change of hands, after which a detour may offer the stretch again.
 - If a landholder takes back a permission, the release is reopened. New terms that still fit leave it in place.
-- When a holding goes to someone else or to nobody, every answer for its stretches ends with its gate note, on each walk that isn't canceled or past. Those on the route are waiting again, and the release is reopened. Its standing terms and closures end too, and no stretch of it counts as answered by hand any more. Giving it back restores nothing, and naming the same person again changes nothing. Deleting an invitation gives that person's holdings to nobody.
+- When a holding goes to someone else or to nobody, every answer for its stretches ends with its gate note, on each walk that isn't canceled or past. Those on the route are waiting again, and the release is reopened. Its standing terms and closures end too, and no stretch of it counts as answered by hand or declined any more. Giving it back restores nothing, and naming the same person again changes nothing. Deleting an invitation gives that person's holdings to nobody.
 - An answer for a stretch that has left the route ends too. That walk counts as losing an answer and its leader is mailed, but if it no longer crosses the holding, it stays cleared.
 - Before a change of hands is saved, the secretary is told how many walks would lose an answer, if any, and can back out. It's refused if that number has changed since.
 - Answers that outlived a change of hands under an older release stay until the next one. The present landholder can change them, but can't read their gate notes, which reach the leader until they write another or decline.
@@ -83,6 +84,7 @@ Someone who is two of these, such as a landholder who leads a walk, sees and doe
 - A stretch has one set at most: hours, a largest party and a gate note, within an approval's limits.
 - Whenever a stretch on an open walk's route would be waiting or lapsed, and its standing terms cover the group, it's approved at once on those terms, for that day, with that note. That includes the requests that are there when the terms are saved.
 - They never apply to a walk's stretch that its landholder has answered by hand, even if that answer has since lapsed, ended or left the route.
+- Nor do they apply to a stretch on a day for which it has been declined, on any walk of that leader's, even once the refusal has ended or the landholder has relented. The planner says so, and the landholder is asked by hand. Approvals already given stay while their terms are kept. An offer isn't a refusal, and disabling a landholder forgets none.
 - Older releases didn't record an answer that had ended. So a request of theirs that's waiting, and has changed at least twice, counts as answered by hand.
 - Such an approval is marked "By standing terms", and its landholder can still answer by hand. It needs a release like any other.
 - Changing or removing the terms leaves an approval as it was given, except that a new gate note replaces its note on open walks. A cleared walk's leader is then mailed. Emptying the note counts as a new one, but setting fresh terms with no note doesn't.

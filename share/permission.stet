@@ -121,7 +121,7 @@ pub fn Crossing.under(self, posting: Posting) -> Crossing {
   claim comes_to(posting, @ask, @is_by_hand(), @answer, result.answer)
 
   // Nothing that's posted lets a group in on a closed day, outside the standing hours or party, or
-  // after its landholder has had their say.
+  // after its landholder has had their say, on this walk or by declining its leader for that day.
   claim if result.is_permitted() {
     not is_closed_on(posting, @ask.date)
       and (result == self or (not @is_by_hand() and admits(posting, @ask)))
@@ -136,6 +136,7 @@ fn Crossing.answer_under(self, posting: Posting) -> Answer {
   if posting.closure_on(@ask.date) is some(closure) { return :closed(closure.reason) }
   otherwise: Answer = if @answer is :closed(_) { :waiting } else { @answer }
   if otherwise is not :waiting | :lapsed(_) or @is_by_hand() { return otherwise }
+  if posting.declined_days.has(@ask.date) { return otherwise }
   terms = terms_on(@ask.date, posting.terms else return otherwise)
   if terms.covers(@ask) { :approved(terms) } else { otherwise }
 }
@@ -163,12 +164,13 @@ pub spec fn is_closed_on(posting: Posting, date: Date) -> Bool {
   any it in posting.closures { it.first <= date and date <= it.last }
 }
 
-// Whether there are standing terms, and this ask is within them.
+// Whether there are standing terms, this ask is within them, and its day wasn't declined.
 pub spec fn admits(posting: Posting, ask: Ask) -> Bool {
   posting.terms is some(set)
     and set.from <= ask.enters
     and ask.leaves <= set.until
     and ask.party <= set.max_party
+    and every day in posting.declined_days { day != ask.date }
 }
 
 pub fn crossing_of(crossings: [Crossing], stretch: Stretch) -> Crossing? {

@@ -1,4 +1,4 @@
-// What a landholder says of a stretch once, for every walk. Any member may read it.
+// What a landholder says of a stretch once, for every walk.
 import json { Json }
 import time { Date }
 import ./terrain { Stretch }
@@ -10,11 +10,13 @@ pub data StandingTerms { from: Int, until: Int, max_party: Int }
 pub data Closure { key id: Text, first: Date, last: Date, reason: Text }
 pub Closure is Json  // All of it is for every member to see.
 
-// Its closures are in the order that they were saved.
+// Its closures are in the order that they were saved. Any member may read those and the terms.
+// `declined_days` are one leader's, and the terms approve nothing of theirs on those days.
 pub data Posting {
   key stretch: Stretch,
   terms: StandingTerms? = none,
   closures: List<Closure> = [],
+  declined_days: List<Date> = [],
 }
 
 // Of closures that overlap, this gives the newest.

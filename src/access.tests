@@ -26,7 +26,8 @@ test "each route keeps users apart" with scenarios {
     :shared("/_calls/reset/*"),
     // Anyone's walk may ask to cross a user's land. The tests below say what that mustn't reveal.
     :shared_reply("/_calls/requests/inbox"),
-    // Every member can see closures, and standing hours and parties.
+    // Every member can see closures, and standing hours and parties. That a neighbor can't see a
+    // refusal there is tested below.
     :shared_reply("/_calls/postings/list"),
   ])
 }

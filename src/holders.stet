@@ -8,6 +8,7 @@ import ../share/terrain { Stretch }
 import ./calendar
 import ./closures
 import ./news
+import ./refusals
 import ./standing
 import ./state { State }
 import ./walk { Walk }
@@ -96,7 +97,20 @@ pub fn hand_over(edit db: State, edit tx: Tx, land: [Holding], to: Text?, accept
     }
   }
 
+  // It ends the refusals on that land, and no others.
+  claim if succeeds {
+    every key: (Text, Text) {
+      if Stretch.from_name(key.0) is some(stretch)
+          and walk_rules.changes_hands(old db, db, stretch) {
+        db.refusals.row(key) is none
+      } else {
+        identical(db.refusals.row(key), (old db).refusals.row(key))
+      }
+    }
+  }
+
   vacate(edit db, edit tx, land, accepted)
+  refusals.remove_all_on(edit db, land)
   if to is some(id) {
     for done, holding in land {
       invariant every other: Holding {

@@ -176,11 +176,12 @@ fn check_walkable(wanted: Plan) {
   }
 }
 
-fn check_not_closed(db: State, wanted: Plan) {
-  claim succeeds
-    == every leg in wanted.route.legs { not is_closed_on(db.posting(leg.stretch), wanted.date) }
+fn check_not_closed(postings: [Posting], wanted: Plan) {
+  claim succeeds == every leg in wanted.route.legs {
+    not is_closed_on(posting_of(postings, leg.stretch), wanted.date)
+  }
 
-  closed = closed_among(wanted.route.stretches(), db.postings(), wanted.date)
+  closed = closed_among(wanted.route.stretches(), postings, wanted.date)
   if not closed.is_empty() { fail calls.invalid(closed_text(closed, wanted.date)) }
 }
 
@@ -192,20 +193,20 @@ fn check_ahead(wanted: Plan, now: Moment) {
   }
 }
 
-fn planned(db: State, leader_id: Str, proposal: Proposal) -> Walk {
+fn planned(db: State, leader_id: Text, proposal: Proposal) -> Walk {
   claim if succeeds {
-    every crossing in result.crossings { is_fairly_asked(db, none, crossing) }
+    every crossing in result.crossings { is_fairly_asked(db, leader_id, none, crossing) }
   }
 
   claim if succeeds {
     every stretch: Stretch { not walk_rules.was_answered(result, stretch) }
   }
 
-  check_not_closed(db, proposal.plan)
-  postings = db.postings()
+  postings = db.postings_for(leader_id)
+  check_not_closed(postings, proposal.plan)
   added = Walk(leader_id, proposal.title.trim(), proposal.plan, postings: postings)
-  prove every crossing in added.crossings { is_fairly_asked(db, none, crossing) } by {
-    asking_keeps_rules(db, none, postings, crossing)
+  prove every crossing in added.crossings { is_fairly_asked(db, leader_id, none, crossing) } by {
+    asking_keeps_rules(db, leader_id, none, postings, crossing)
   }
 
   added
@@ -233,6 +234,8 @@ fn replanned(db: State, saved: Walk, wanted: Proposal, accepted: Cost) -> Walk {
   }
 
   claim if succeeds { walk_rules.changes_heed_closures(db, saved, result) }
+  claim if succeeds { walk_rules.refusals_are_recorded(db, saved, result) }
+  claim if succeeds { walk_rules.heeds_refusals(db, saved, result) }
   claim if succeeds {
     every stretch: Stretch {
       walk_rules.was_answered(result, stretch) == walk_rules.was_answered(saved, stretch)
@@ -253,8 +256,8 @@ fn replanned(db: State, saved: Walk, wanted: Proposal, accepted: Cost) -> Walk {
   }
 
   check_walkable(wanted.plan)
-  if wanted.plan != saved.plan { check_not_closed(db, wanted.plan) }
-  postings = db.postings()
+  postings = db.postings_for(saved.leader_id)
+  if wanted.plan != saved.plan { check_not_closed(postings, wanted.plan) }
   if Cost(saved.plan, saved.situation(postings), saved.stage is :released, wanted.plan)
       != accepted {
     fail calls.invalid(
@@ -264,8 +267,10 @@ fn replanned(db: State, saved: Walk, wanted: Proposal, accepted: Cost) -> Walk {
 
   changed = saved.with_plan(wanted.plan, postings: postings)
   if wanted.plan != saved.plan {
-    prove every crossing in changed.crossings { is_fairly_asked(db, saved, crossing) } by {
-      asking_keeps_rules(db, saved, postings, crossing)
+    prove every crossing in changed.crossings {
+      is_fairly_asked(db, saved.leader_id, saved, crossing)
+    } by {
+      asking_keeps_rules(db, saved.leader_id, saved, postings, crossing)
     }
   }
 
@@ -313,13 +318,15 @@ spec fn may_take_notes(db: State, saved: Walk, changed: Walk) -> Bool {
   }
 }
 
-spec fn is_fairly_asked(db: State, saved: Walk?, crossing: Crossing) -> Bool {
+spec fn is_fairly_asked(db: State, leader_id: Text, saved: Walk?, crossing: Crossing) -> Bool {
   stretch = crossing.ask.stretch
   walk_rules.keeps_its_approval(saved, crossing)
     and walk_rules.is_left_alone(saved, crossing)
     and (walk_rules.has_no_new_terms(saved, crossing)
-      or walk_rules.follows_standing_terms(db, crossing))
-    and (saved?.crossings.has(crossing) == true or walk_rules.heeds_closures(db, crossing))
+      or (walk_rules.follows_standing_terms(db, crossing)
+        and not walk_rules.was_declined(db, leader_id, crossing)))
+    and (saved?.crossings.has(crossing) == true
+      or (walk_rules.heeds_closures(db, crossing) and crossing.answer is not :declined(_)))
     and (saved?.crossing(stretch) == crossing
       or crossing.revision
         > (saved?.crossing(stretch)?.revision
@@ -331,9 +338,16 @@ spec fn is_fairly_asked(db: State, saved: Walk?, crossing: Crossing) -> Bool {
       or walk_rules.follows_standing_terms(db, crossing))
 }
 
-proof fn asking_keeps_rules(db: State, saved: Walk?, postings: [Posting], crossing: Crossing) {
+proof fn asking_keeps_rules(
+  db: State,
+  leader_id: Text,
+  saved: Walk?,
+  postings: [Posting],
+  crossing: Crossing,
+) {
   require follows_from(saved?.situation(postings) else Situation { postings }, crossing)
-  require posting_of(postings, crossing.ask.stretch) == db.posting(crossing.ask.stretch)
+  require posting_of(postings, crossing.ask.stretch)
+    == db.posting_for(leader_id, crossing.ask.stretch)
   require not is_closed_on(db.posting(crossing.ask.stretch), crossing.ask.date)
-  claim is_fairly_asked(db, saved, crossing)
+  claim is_fairly_asked(db, leader_id, saved, crossing)
 }

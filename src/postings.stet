@@ -12,10 +12,10 @@ import ./state { State }
 import ./walk
 import ./walk_rules
 
-// There's one for each stretch, and every member may see them all.
-export query list(_: User, db: State, now: Now) -> List<Posting> {
+// There's one for each stretch. Every member gets the same, apart from their own refusals.
+export query list(user: User, db: State, now: Now) -> List<Posting> {
   today = calendar.today(now)
-  db.postings().map(posting => posting.as_of(today))
+  db.postings_for(user.id).map(posting => posting.as_of(today))
 }
 
 // Brings the open walks into line with what's now posted on this stretch.
@@ -55,7 +55,7 @@ fn review(
   current = saved.crossing(stretch) else return
   if saved.status(today).is_closed() { return }
 
-  reviewed = current.under(db.posting(stretch))
+  reviewed = current.under(db.posting_for(saved.leader_id, stretch))
   if reviewed != current {
     news.save_walk(edit db, edit tx, id, saved.with_answer(reviewed))
     if reviewed.is_permitted() {
@@ -94,8 +94,8 @@ pub spec fn is_reviewed(
 
   row = after.walks.row(id) else return false
   now = row.crossing(stretch) else return false
-  is_due =
-    comes_to(after.posting(stretch), current.ask, current.is_by_hand(), current.answer, now.answer)
+  posting = after.posting_for(was.leader_id, stretch)
+  is_due = comes_to(posting, current.ask, current.is_by_hand(), current.answer, now.answer)
   if not is_due or now.ask != current.ask or now.is_by_hand() != current.is_by_hand() {
     return false
   }

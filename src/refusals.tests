@@ -40,6 +40,10 @@ test "case 3: a leader who asks again after a refusal is answered by hand"
       "Coffin Road, Charcoal Track and Garth Meadows would be approved at once, by standing terms.",
     ]
     expect tab.texts(css(".legs .badge")) == List.filled(3, Text("Approved at once"))
+    expect tab.texts(css(".legs p.warning"))
+      == ["You were declined here for this day, so its landholder is asked by hand."]
+    tab.type("Day", "2027-03-14")
+    expect tab.count(css(".legs .badge")) == 4 and tab.count(css(".legs p.warning")) == 0
     tab.close()
 
     expect mail_after(() => club = another_round(club))

@@ -13,6 +13,7 @@ import ./access { HeldStretch }
 import ./account
 import ./calendar
 import ./news
+import ./refusals
 import ./state { State }
 import ./walk_rules
 
@@ -136,6 +137,8 @@ export mutation decline(
   record(edit db, edit tx, current, :declined(reason.trim()))
   (id, stretch) = (current.walk_id, current.crossing.ask.stretch)
   db.gate_notes.remove((id, stretch.name))
+  leader_id = db.walks.get(id)?.leader_id else panic("the request came from this walk")
+  refusals.record(edit db, leader_id, current.crossing.ask)
   prove Stretch.from_name(stretch.name) == stretch
   prove walk_rules.is_answered_anew((old db).walks.row(id), db.walks.row(id), stretch)
 }

@@ -248,7 +248,9 @@ test "case 3: terms never apply to a stretch that was answered by hand" with sce
     _ = club.lea.send(changing(club, starting("09:01"), costing([])))
     set_wood_terms(club.bea)
     expect answers(club) == "standing waiting standing standing"
-    expect answers(another_round(club)) == all_standing
+    expect answers(another_round(club)) == "standing waiting standing standing"
+    expect answers(another_round(club, wanted: Plan { ..larch_round(), date: march(20) }))
+      == all_standing
   })
 }
 

@@ -43,6 +43,8 @@ pub type State {
   pub tallies: store.Table<Text, Tally> = store.Table(),           // by the leader's id
   pub standing: store.Table<Text, Standing> = store.Table(),       // by the stretch's name
   pub closures: store.Table<Text, List<Closure>> = store.Table(),  // by the stretch's name
+  // The days that have been declined, by the stretch's name and the leader's id.
+  pub refusals: store.Table<(Text, Text), List<Date>> = store.Table(),
   // The latest news that has gone to a walk's leader, by the walk's id.
   pub last_told: store.Table<Text, Turn> = store.Table(),
 }
@@ -81,7 +83,8 @@ pub State is saved_state.Stored {
   // This runs after every change, whichever mutation, job or sign-up made it. If a rule is broken,
   // nothing is saved.
   fn rules(before: State, after: State, edit tx: saved_state.Tx) {
-    State { names, holders, walks, gate_notes, tallies, standing, closures, last_told } = after
+    State { names, holders, walks, gate_notes, tallies, standing, closures, refusals, last_told } =
+      after
     is_secretary = roles.is_secretary(tx.role)
 
     only_own_name = names.all_changes(before.names, (member_id, _, _) => member_id == tx.user_id)
@@ -289,6 +292,33 @@ pub State is saved_state.Stored {
       tx.keeps_rule("nothing that's posted outlasts a change of hands", postings_end)
     proved require kept_postings_end
 
+    refusals_recorded = walks.all_changes(before.walks, (_, previous, next) => {
+      next is not some(saved) or walk_rules.refusals_are_recorded(after, previous, saved)
+    })
+
+    kept_refusals_recorded = tx.keeps_rule("every refusal is recorded", refusals_recorded)
+    proved require kept_refusals_recorded
+
+    refusals_kept = refusals.all_changes(before.refusals, (key, previous, next) => {
+      Stretch.from_name(key.0) is some(stretch) and match next {
+        some(days) => before.is_holder(tx.user_id, stretch.holding)
+          and (previous else []).all(day => days.has(day))
+        none => walk_rules.changes_hands(before, after, stretch)
+      }
+    })
+
+    kept_refusals_kept =
+      tx.keeps_rule("only its landholder records a refusal, and nobody erases one", refusals_kept)
+    proved require kept_refusals_kept
+
+    refusals_heeded = walks.all_changes(before.walks, (_, previous, next) => {
+      next is not some(saved) or walk_rules.heeds_refusals(after, previous, saved)
+    })
+
+    kept_refusals_heeded =
+      tx.keeps_rule("standing terms never approve what was declined", refusals_heeded)
+    proved require kept_refusals_heeded
+
     news_moves_on = last_told.all_changes(before.last_told, (_, previous, next) => {
       next is some(later) and (previous is not some(earlier) or earlier <= later)
     })
@@ -315,13 +345,24 @@ pub fn State.land_of(self, user_id: Str) -> List<Holding> {
   land
 }
 
+pub fn State.declined_days(self, leader_id: Text, stretch: Stretch) -> List<Date> {
+  @refusals.get((stretch.name, leader_id)) else []
+}
+
+// What every member may see. To answer a walk's request, use `posting_for`.
 pub fn State.posting(self, stretch: Stretch) -> Posting {
   closures = @closures.get(stretch.name) else []
   Posting { stretch, terms: @standing.get(stretch.name)?.terms, closures }
 }
 
-pub fn State.postings(self) -> List<Posting> {
-  claim every stretch: Stretch { posting_of(result, stretch) == @posting(stretch) }
+pub fn State.posting_for(self, leader_id: Text, stretch: Stretch) -> Posting {
+  Posting { ..@posting(stretch), declined_days: @declined_days(leader_id, stretch) }
+}
 
-  Stretch.all.map(stretch => @posting(stretch))
+pub fn State.postings_for(self, leader_id: Text) -> List<Posting> {
+  claim every stretch: Stretch {
+    posting_of(result, stretch) == @posting_for(leader_id, stretch)
+  }
+
+  Stretch.all.map(stretch => @posting_for(leader_id, stretch))
 }

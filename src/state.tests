@@ -20,6 +20,8 @@ fn refusal(
   before.gate_notes.put(("1", "garth_meadows"), note_by("gil"))
   before.standing.put("beck_side", terms_by("gil"))
   before.closures.put("coffin_road", closed_from(14))
+  before.refusals.put(("coffin_road", "lea"), [march(13)])
+  before.refusals.put(("beck_side", "lea"), [march(12)])
   before.last_told.put("1", turn_at(5))
   role = if user_id == "sue" { Role.secretary } else { Role.member }
   var after = copy before, tx = saved_state.fake_tx(user_id, march(day).start_of_day(), role.rank())
@@ -400,6 +402,42 @@ test "nothing that's posted outlasts a change of hands" {
   })
 
   expect stopped_by == "nothing that's posted outlasts a change of hands"
+}
+
+test "every refusal is recorded" {
+  declined = answered(new_walk(), 3, :declined("Silage"))
+  (leader_id, day) = each(("lea", 13), ("ann", 13), ("lea", 14))
+  stopped_by = refusal("gil", saved: new_walk(), db => {
+    db.walks.put("1", declined)
+    db.refusals.put(("garth_meadows", leader_id), [march(day)])
+  })
+
+  rule = Text("every refusal is recorded")
+  expect stopped_by == if leader_id == "lea" and day == 13 { none } else { some(rule) }
+}
+
+test "only its landholder records a refusal, and nobody erases one" {
+  rule = "only its landholder records a refusal, and nobody erases one"
+  key: (Text, Text) = ("beck_side", "lea")
+  expect refusal("gil", db => db.refusals.put(key, [march(12), march(13)])) is none
+  expect refusal(each("lea", "sue"), db => db.refusals.put(key, [march(12), march(13)])) == rule
+  expect refusal("gil", db => db.refusals.put(key, [march(13)])) == rule
+  expect refusal(each("lea", "gil", "sue"), db => db.refusals.remove(key)) == rule
+  stopped_by = refusal("sue", db => {
+    hand_over(edit db)
+    db.refusals.remove(key)
+  })
+
+  expect stopped_by is none
+}
+
+test "standing terms never approve what was declined" {
+  (leader_id, day) = each(("lea", 12), ("ann", 12), ("lea", 13))
+  posting = Posting { stretch: :beck_side, terms: terms_by("gil").terms }
+  added = Walk(leader_id, "Beck", Plan { ..by_the_beck(), date: march(day) }, postings: [posting])
+  rule = Text("standing terms never approve what was declined")
+  expect refusal(leader_id, db => db.walks.put("2", added))
+    == if leader_id == "lea" and day == 12 { some(rule) } else { none }
 }
 
 test "what a leader was last told never goes back" {

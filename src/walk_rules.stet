@@ -134,6 +134,30 @@ pub fn was_answered(saved: Walk?, stretch: Stretch) -> Bool {
   saved is some(found) and latest_request(found, stretch)?.is_by_hand() == true
 }
 
+// A refusal is recorded apart from its walk, since it outlasts the answer and speaks for all that
+// its leader plans for that day.
+pub fn refusals_are_recorded(new_db: State, before: Walk?, after: Walk) -> Bool {
+  after.crossings.all(crossing => {
+    crossing.answer is not :declined(_)
+      or is_untouched(before, crossing)
+      or was_declined(new_db, after.leader_id, crossing)
+  })
+}
+
+// Where a leader has been declined, only an answer by hand brings them new terms.
+pub fn heeds_refusals(new_db: State, before: Walk?, after: Walk) -> Bool {
+  after.crossings.all(crossing => {
+    has_no_new_terms(before, crossing)
+      or crossing.is_by_hand()
+      or not was_declined(new_db, after.leader_id, crossing)
+  })
+}
+
+pub fn was_declined(db: State, leader_id: Text, crossing: Crossing) -> Bool {
+  db.refusals.get((crossing.ask.stretch.name, leader_id)) is some(days)
+    and days.has(crossing.ask.date)
+}
+
 // Whether it's closed just if a closure covers its day. A walk with a closed request can't be
 // released, by the type Walk.
 pub fn heeds_closures(db: State, crossing: Crossing) -> Bool {

@@ -60,8 +60,14 @@ view LegEditor(route: Route, index: Size, plan: Plan?, situation: Situation, on.
         }
       </div>
       <p class="muted">"To {to.title}, over {stretch.holding.title}"</p>
-      if posting_of(situation.postings, stretch).terms is some(terms) {
+      posting = posting_of(situation.postings, stretch)
+      if posting.terms is some(terms) {
         <p class="muted">"Standing terms: {standing_text(terms)}"</p>
+        if ask is some(timed)
+            and posting.declined_days.has(timed.date)
+            and situation.effect_on(timed) is :asked | :lapses {
+          <p class="warning">"You were declined here for this day, so its landholder is asked by hand."</p>
+        }
       }
       if plan is some(whole) {
         <Obstacle plan={whole} index={index} situation={situation} on.divert={on.change(value)}/>

@@ -41,6 +41,7 @@ view TermsForm(own: OwnTerms) {
   if own.terms is some(terms) {
     <p class="verdict tone-success">
       "Groups are approved at once for {standing_text(terms)}, unless you've answered them by hand."
+      " If you decline a leader, you're asked about all their walks on that day."
     </p>
   } else {
     <p class="verdict tone-neutral">"There are none, so you're asked about every walk."</p>
