@@ -85,6 +85,7 @@ Someone who is two of these, such as a landholder who leads a walk, sees and doe
 - Whenever a stretch on an open walk's route would be waiting or lapsed, and its standing terms cover the group, it's approved at once on those terms, for that day, with that note. That includes the requests that are there when the terms are saved.
 - They never apply to a walk's stretch that its landholder has answered by hand, even if that answer has since lapsed, ended or left the route.
 - Nor do they apply to a stretch on a day for which it has been declined, on any walk of that leader's, even once the refusal has ended or the landholder has relented. The planner says so, and the landholder is asked by hand. Approvals already given stay while their terms are kept. An offer isn't a refusal, and disabling a landholder forgets none.
+- A refusal from an older release counts if a walk still showed it at the upgrade, even off its route. So does one on a canceled walk, although the land may have changed hands since, because nothing records that.
 - Older releases didn't record an answer that had ended. So a request of theirs that's waiting, and has changed at least twice, counts as answered by hand.
 - Such an approval is marked "By standing terms", and its landholder can still answer by hand. It needs a release like any other.
 - Changing or removing the terms leaves an approval as it was given, except that a new gate note replaces its note on open walks. A cleared walk's leader is then mailed. Emptying the note counts as a new one, but setting fresh terms with no note doesn't.

@@ -1,9 +1,10 @@
 // The days for which a landholder has declined a leader. Standing terms don't approve that stretch
 // for them on those days, on any walk, until the land changes hands.
+import server/rules
 import ../share/holdings { Holding }
 import ../share/plan { Ask }
 import ../share/terrain { Stretch }
-import ./state { State }
+import ./state { State, database }
 
 pub fn record(edit db: State, leader_id: Text, ask: Ask) {
   claim db.declined_days(leader_id, ask.stretch).has(ask.date)
@@ -15,6 +16,23 @@ pub fn record(edit db: State, leader_id: Text, ask: Ask) {
   days = db.declined_days(leader_id, ask.stretch)
   if not days.has(ask.date) {
     db.refusals.put((ask.stretch.name, leader_id), days + [ask.date])
+  }
+}
+
+// For a start. It only copies once, since a canceled walk goes on showing a refusal after the land
+// has changed hands.
+pub fn record_older_once() {
+  if database.state().has_copied_refusals { return }
+  database.change(rules.no_caller(), (db, _) => record_older(edit db))
+}
+
+fn record_older(edit db: State) {
+  if db.has_copied_refusals { return }
+  db.has_copied_refusals = true
+  for saved in db.walks.all().values() {
+    for crossing in saved.crossings + saved.dropped {
+      if crossing.answer is :declined(_) { record(edit db, saved.leader_id, crossing.ask) }
+    }
   }
 }
 

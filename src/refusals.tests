@@ -1,4 +1,5 @@
 import test_tabs { css }
+import server/saved_state
 import server/scenarios { kill, start }
 import ../share/holdings { Holding }
 import ../share/permission { Cost, Crossing, Situation, crossing_of }
@@ -17,6 +18,7 @@ import ./requests { Club, hours }
 import ./standing {
   all_standing, another_round, answers, approved_all_day, planning_round, release, set_terms,
 }
+import ./walk { Walk }
 import ./walks
 
 // Larch Ride was declined for 13 March, and Lea has canceled that walk.
@@ -76,6 +78,36 @@ test "case 4: a walk that moves to the refused day lapses, until the land change
     set_terms(ned, :charcoal_track, hours("06:00", "22:00"))
     expect answers(club) == all_standing
   })
+}
+
+test "a restart doesn't bring back a refusal that a change of hands ended" with scenarios {
+  play(() => {
+    club = refused_club()
+    for to in [none, some("Bea")] { give(club, :birkrigg, to) }
+    kill()
+    start([])
+    for stretch in [Stretch.larch_ride, :charcoal_track] {
+      set_terms(club.bea, stretch, hours("06:00", "22:00"))
+    }
+
+    expect answers(another_round(club)) == all_standing
+  })
+}
+
+test "a refusal that an older release saved counts, on the route or off it, canceled or not" {
+  asked = Walk("lea", "Larch round", larch_round())
+  declined = asked.with_answer(asked.crossings[1].answered(:declined("Felling")))
+  elsewhere = Plan { ..larch_round(), date: march(20), route: route_from(:aldby, [:water_meadows]) }
+  var before = State {}, tx = saved_state.fake_tx("", march(1).start_of_day(), 0)
+  before.walks.put(
+    "1",
+    each(declined, declined.with_plan(elsewhere), declined.with_stage(:canceled)),
+  )
+  var db = copy before
+  record_older(edit db)
+  saved_state.run_rules(before, db, edit tx)
+  expect tx.broken_rule is none and db.refusals.size() == 1
+  expect db.posting_for("lea", :larch_ride).declined_days == [march(13)]
 }
 
 // ## Whatever the leaders try

@@ -45,6 +45,8 @@ pub type State {
   pub closures: store.Table<Text, List<Closure>> = store.Table(),  // by the stretch's name
   // The days that have been declined, by the stretch's name and the leader's id.
   pub refusals: store.Table<(Text, Text), List<Date>> = store.Table(),
+  // Older releases kept a refusal only on its walk, so the first start copies those to `refusals`.
+  pub has_copied_refusals: Bool = false,
   // The latest news that has gone to a walk's leader, by the walk's id.
   pub last_told: store.Table<Text, Turn> = store.Table(),
 }
@@ -83,8 +85,19 @@ pub State is saved_state.Stored {
   // This runs after every change, whichever mutation, job or sign-up made it. If a rule is broken,
   // nothing is saved.
   fn rules(before: State, after: State, edit tx: saved_state.Tx) {
-    State { names, holders, walks, gate_notes, tallies, standing, closures, refusals, last_told } =
-      after
+    State {
+      names,
+      holders,
+      walks,
+      gate_notes,
+      tallies,
+      standing,
+      closures,
+      refusals,
+      has_copied_refusals,
+      last_told,
+    } = after
+
     is_secretary = roles.is_secretary(tx.role)
 
     only_own_name = names.all_changes(before.names, (member_id, _, _) => member_id == tx.user_id)
@@ -299,9 +312,10 @@ pub State is saved_state.Stored {
     kept_refusals_recorded = tx.keeps_rule("every refusal is recorded", refusals_recorded)
     proved require kept_refusals_recorded
 
+    is_first_start = has_copied_refusals and not before.has_copied_refusals
     refusals_kept = refusals.all_changes(before.refusals, (key, previous, next) => {
       Stretch.from_name(key.0) is some(stretch) and match next {
-        some(days) => before.is_holder(tx.user_id, stretch.holding)
+        some(days) => (before.is_holder(tx.user_id, stretch.holding) or is_first_start)
           and (previous else []).all(day => days.has(day))
         none => walk_rules.changes_hands(before, after, stretch)
       }
