@@ -348,7 +348,7 @@ test "terms and their notes leave canceled and past walks alone" with scenarios 
 
 // As in the gate sheet ticket's case 6, the walk is its leader's first ask of the day, and the
 // wood's terms are for up to 15.
-fn round_by_terms() -> Club {
+pub fn round_by_terms() -> Club {
   club = club_with_terms()
   for stretch in [Stretch.larch_ride, :charcoal_track] {
     set_terms(club.bea, stretch, hours("09:00", "11:00"))
@@ -357,7 +357,7 @@ fn round_by_terms() -> Club {
   another_round(club)
 }
 
-fn move_out(club: Club, is_late_start: Bool = false) {
+pub fn move_out(club: Club, is_late_start: Bool = false) {
   cost = costing([:charcoal_track])
   if is_late_start {
     club.lea.send(Server.planning.start_late(club.id, Seen.of(larch_round()), 29, cost))
@@ -366,7 +366,7 @@ fn move_out(club: Club, is_late_start: Bool = false) {
   }
 }
 
-fn move_to(club: Club, wanted: Plan) { _ = club.lea.send(changing(club, wanted, costing([]))) }
+pub fn move_to(club: Club, wanted: Plan) { _ = club.lea.send(changing(club, wanted, costing([]))) }
 
 // Uses this many of the leader's asks, on walks that mail nobody.
 pub fn use_asks(club: Club, count: Int) {

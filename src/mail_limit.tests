@@ -1,0 +1,90 @@
+import server/scenarios { kill, start, wait }
+import ../share/plan { Plan, larch_round, route_from }
+import ../share/terrain { Stretch }
+import ./account { joined }
+import ./desk { version }
+import ./main { play }
+import ./news { mail_after }
+import ./requests { Club, hours }
+import ./standing { another_round, club_with_terms, move_out, move_to, round_by_terms, set_terms }
+import ./walks
+
+const asked = "The walking club asks to cross your land."
+const not_coming = "A group that you permitted is no longer coming that way."
+const ready = "A walk is ready for release."
+
+fn from_aldby(stretches: [Stretch]) -> Plan {
+  Plan { ..larch_round(), route: route_from(:aldby, stretches) }
+}
+
+fn cancel(club: Club) { club.lea.send(Server.walks.cancel(version(club))) }
+
+test "case 5: taking stretches off one by one sends their landholder only 60 mails" with scenarios {
+  set_time_limit(2m)
+  longest = from_aldby([
+    :garth_meadows, :beck_side, :water_meadows, :coffin_road, :peat_road, :west_ridge,
+    :grouse_butts, :keepers_track, :miners_incline, :wether_trod, :bluebell_bank, :charcoal_track,
+    :intake_wall, :drove_lane,
+  ])
+
+  shorter: List<Stretch> = [
+    :garth_meadows, :bluebell_bank, :drove_lane, :water_meadows, :coffin_road, :peat_road,
+    :west_ridge, :grouse_butts, :keepers_track,
+  ]
+
+  play(() => {
+    club = club_with_terms()
+    for stretch in Stretch.all.filter(it => it.holding is :low_garth) {
+      set_terms(club.gil, stretch, hours("06:00", "22:00"))
+    }
+
+    sent = mail_after(
+      () => for _ in 0..60 {
+        walk = another_round(club, wanted: longest)
+        for way in [shorter[..], shorter[..4], shorter[3..4]] { move_to(walk, from_aldby(way)) }
+        cancel(walk)
+      }
+    )
+
+    expect sent.count(it => it.starts_with("gil")) == 60
+    expect mail_after(() => cancel(another_round(Club { ..club, lea: joined("ann") })))
+      .has("gil: {not_coming}")
+  })
+}
+
+test "case 6: every move is saved, and each person gets 60 mails for them in a day" with scenarios {
+  set_time_limit(2m)
+  play(() => {
+    var club = round_by_terms()
+    cancel(club)
+    wait(24h)
+    is_late_start = each(false, true)
+    sent = mail_after(() => {
+      club = another_round(club)
+      for _ in 0..100 {
+        move_out(club, is_late_start: is_late_start)
+        expect standing.answers(club) == "standing standing lapsed standing"
+        move_to(club, larch_round())
+        expect standing.answers(club) == standing.all_standing
+      }
+    })
+
+    expect (
+      sent.count(it => it == "admin: {ready}"),
+      sent.count(it => it == "bea: {asked}"),
+      sent.size,
+    ) == (60, 60, 120)
+    kill()
+    start([])
+    unmailed = mail_after(() => {
+      move_out(club, is_late_start: is_late_start)
+      move_to(club, larch_round())
+    })
+
+    expect unmailed.is_empty()
+    expect mail_after(() => _ = another_round(club, wanted: from_aldby([:water_meadows])))
+      == ["gil: {asked}"]
+    expect mail_after(() => wait(24h)).is_empty()
+    expect mail_after(() => move_out(club, is_late_start: is_late_start)) == ["bea: {asked}"]
+  })
+}
