@@ -5,6 +5,7 @@ import ./account { joined }
 import ./desk { version }
 import ./main { play }
 import ./news { mail_after }
+import ./planning { changing, costing }
 import ./requests { Club, hours }
 import ./standing { another_round, club_with_terms, move_out, move_to, round_by_terms, set_terms }
 import ./walks
@@ -18,6 +19,19 @@ fn from_aldby(stretches: [Stretch]) -> Plan {
 }
 
 fn cancel(club: Club) { club.lea.send(Server.walks.cancel(version(club))) }
+
+// Sends Gil and the secretary this many mails each, by a walk over Water Meadows that's then canceled.
+pub fn use_mails(club: Club, count: Int) {
+  set_terms(club.gil, :water_meadows, hours("06:00", "22:00"))
+  fitting = from_aldby([:water_meadows])
+  walk = another_round(club, wanted: fitting)
+  for i in 0..count {
+    if i > 0 { move_to(walk, fitting) }
+    _ = club.lea.send(changing(walk, Plan { ..fitting, party: 16 }, costing([:water_meadows])))
+  }
+
+  cancel(walk)
+}
 
 test "case 5: taking stretches off one by one sends their landholder only 60 mails" with scenarios {
   set_time_limit(2m)

@@ -13,6 +13,7 @@ import ./account { signed_in }
 import ./closures { closures_of, days }
 import ./desk { version }
 import ./holders { handing_over }
+import ./mail_limit { use_mails }
 import ./main { play }
 import ./news { Letter, letters_after }
 import ./people { id_of }
@@ -129,7 +130,7 @@ data Model {
   outdated_requests: Set<Way> = Set(),
   is_version_outdated: Bool = false,
   asks_left: Int,
-  is_quiet: Bool = false,  // Whether the last change of plan should have mailed nobody.
+  mailed: Map<Person, Int>,  // How many mails the leader's acts have sent each person today.
 }
 
 fn Model.holder(self, way: Way) -> Person {
@@ -234,7 +235,7 @@ fn Model.change(edit self, wanted: Sketch) -> Cost? {
   adds_stretch = wanted.last != @sketch.last
   if adds_stretch and @asks_left == 0 { return none }
 
-  was = copy @answers
+  if adds_stretch { @asks_left -= 1 }
   for way in Way.all {
     if wanted.visit(way) == @sketch.visit(way) { continue }
     @outdated_requests.add(way)
@@ -260,13 +261,6 @@ fn Model.change(edit self, wanted: Sketch) -> Cost? {
   @is_released = false
   @is_version_outdated = true
   @settle()
-  is_ask = adds_stretch or wanted.ways().any(way => {
-    (before, after) = (was.get(way) else :waiting, @answer(way))
-    not @by_hand.has(way) and before != after and (before is :approved(_) or after is :approved(_))
-  })
-
-  @is_quiet = is_ask and @asks_left == 0
-  if is_ask and not @is_quiet { @asks_left -= 1 }
   cost.lapsing.retain(stretch => {
     Way.all.any(way => way.stretch == stretch and @answer(way) is :lapsed(_))
   })
@@ -352,6 +346,28 @@ fn Model.clearance(self) -> (Status, List<(Answer, Text?)>) {
 
 fn Model.awaits(self, way: Way) -> Bool {
   @sketch.ways().has(way) and @answer(way) is :waiting | :lapsed(_)
+}
+
+// The first lines of the mail that a change of plan, or canceling, sends this person.
+fn Model.mail_for(edit self, before: Model, person: Person) -> List<Text> {
+  var due = List<Text>()
+  held = Way.all.filter(way => @holder(way) == person)
+  if held.any(way => @awaits(way) and not before.awaits(way)) {
+    due.push("The walking club asks to cross your land.")
+  }
+
+  gone = held.filter(way => @is_canceled or not @sketch.ways().has(way))
+  if gone.any(way => before.answer(way) is :approved(_)) {
+    due.push("A group that you permitted is no longer coming that way.")
+  }
+
+  if person is :sue and @status() is :ready and before.status() is not :ready {
+    due.push("A walk is ready for release.")
+  }
+
+  due.truncate(min(due.size, 60 - (@mailed.get(person) else 0)))
+  @mailed.get_or_insert(person, 0) += due.size
+  due
 }
 
 // ## Playing it on the server
@@ -504,6 +520,7 @@ fn Game.act(edit self, action: Action, note: Str) {
       move_clock(24h)
       @model.today += 1
       @model.asks_left = 60
+      @model.mailed = Map()
       today = @model.today
       @model.shut.retain(it => it.days.last >= today)
     }
@@ -546,7 +563,9 @@ fn Game.compare(self) {
   }
 
   for person in [Person.gil, :bea] {
-    inbox = @client(person).send(Server.requests.inbox())
+    inbox = @client(person)
+      .send(Server.requests.inbox())
+      .filter(it => it.request.crossing.ask.stretch != :water_meadows)  // That's from `use_mails`.
     held = Way.all.filter(way => @model.holder(way) == person and @model.ever_asked.has(way))
     expect inbox.size == held.size
     for way in held {
@@ -566,7 +585,7 @@ fn Game.compare(self) {
   }
 }
 
-fn Game.compare_mail(self, before: Model, action: Action, sent: [Letter]) {
+fn Game.compare_mail(edit self, before: Model, action: Action, sent: [Letter]) {
   sheets = sent.filter(it => not it.sheet.is_empty())
   expect sheets.all(it => it.to == "lea")
   is_due = @model.status() is :cleared and @model.clearance() != before.clearance()
@@ -578,22 +597,12 @@ fn Game.compare_mail(self, before: Model, action: Action, sent: [Letter]) {
     expect sheets.map(it => it.sheet) == if is_due { [@model.sheet()] } else { [] }
   }
 
-  if @model.sketch == before.sketch { return }
-  if @model.is_quiet {
-    expect sent.is_empty()
-    return
+  if @model.sketch == before.sketch and @model.is_canceled == before.is_canceled { return }
+  for person in Person.all {
+    name: Str = if person is :sue { "admin" } else { person.name }
+    expect sent.filter(it => it.to == name).map(it => it.first_line)
+      == @model.mail_for(before, person)
   }
-
-  for person in [Person.gil, :bea] {
-    is_asked = Way.all.any(
-      way => @model.holder(way) == person and @model.awaits(way) and not before.awaits(way)
-    )
-    expect sent.any(it => it.to == person.name and it.first_line.contains("asks to cross"))
-      == is_asked
-  }
-
-  expect sent.any(it => it.to == "admin")
-    == (@model.status() is :ready and before.status() is not :ready)
 }
 
 type Actions = List<Action> where 20 <= it.size <= 40
@@ -613,14 +622,21 @@ test "it agrees too when the leader's asks are running out" (actions: Actions) w
   play_from(:set_all_terms(:morning), actions, asks_left: 1)
 }
 
-fn play_from(approving: Action, actions: [Action], asks_left: Int = 60) {
+test "it agrees too when the leader's mail to some people is running out" (actions: Actions)
+    with scenarios {
+  set_time_limit(5m)
+  play_from(:set_all_terms(:morning), actions, asks_left: 59, mailed: 59)
+}
+
+// `mailed` is how many mails Gil and Sue have had from the leader, which takes one of their asks.
+fn play_from(approving: Action, actions: [Action], asks_left: Int = 60, mailed: Int = 0) {
   play(() => {
     club = Club()
     move_clock(11 * 24h + 1m)  // to the day before the walk
-    standing.use_asks(club, 60 - asks_left)
+    if mailed > 0 { use_mails(club, mailed) } else { standing.use_asks(club, 60 - asks_left) }
     var game = Game {
       club,
-      model: Model { asks_left },
+      model: Model { asks_left, mailed: Map.of([Person.gil, :sue], it => (it, mailed)) },
       old_requests: Map(),
       old_version: version(club),
     }

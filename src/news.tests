@@ -435,7 +435,7 @@ test "whatever one leader does in a day, a landholder gets only so many mails an
     }
 
     wait(1m)
-    mails = since.outgoing_calls("MAIL gil").count(mail => mail.contains("asks to cross"))
+    mails = since.outgoing_calls("MAIL gil").count(mail => mail.contains("app.example/land"))
     listed = Set.of(club.gil.send(Server.requests.inbox()).map(it => it.request.walk_id))
     expect 1 <= mails <= 60 and 1 <= listed.size <= 60
   })
@@ -472,7 +472,7 @@ test "with standing terms too, a leader's mail to landholders and secretaries co
     (club, habit) = (standing.cleared_by_terms(), [each(Swing.all), each(Swing.all)])
     postings = club.lea.send(Server.postings.list())
     var rounds = List<List<Text>>()
-    for count in [130, 10] {
+    for count in [250, 10] {
       rounds.push(
         mail_after(
           () => for i in 0..count {
@@ -490,10 +490,7 @@ test "with standing terms too, a leader's mail to landholders and secretaries co
       )
     }
 
-    // An ask can bring someone a request, and later the news that the group isn't coming.
-    for name in ["admin", "bea", "gil"] {
-      expect rounds[0].count(it => it.starts_with(name)) <= 120
-    }
+    for name in ["admin", "bea", "gil"] { expect rounds[0].count(it => it.starts_with(name)) <= 60 }
 
     expect not rounds[0].is_empty() and rounds[1].is_empty()
   })
