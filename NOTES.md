@@ -1,8 +1,7 @@
 # Notes
 
 ## Open questions
-- **Should a gate sheet carry the gate notes?** The trailhead screen shows them, but rule 13 keeps them out of mail, and a mail can't be hidden again when a release is reopened (rule 9). So the sheet only says which gates have one, and the leader has to read those while they have a signal.
-- **Should mail be limited when a leader acts as a secretary or a landholder?** Rule 21 rests on a leader's asks. Someone who keeps releasing a walk and taking that back, or withdrawing a permission and giving it again, causes mail each time, on their own walk as on any other. Nothing limits that.
+None.
 
 ## Who may see and do what
 | Person | Sees | Does |
@@ -35,7 +34,7 @@ Someone who is two of these, such as a landholder who leads a walk, sees and doe
 18. A standing gate note reaches nobody but its writer, and the leader of a released walk that those terms approved.
 19. Only a stretch's landholder sets its standing terms, closes it or lifts a closure.
 20. A gate sheet goes only to its walk's leader, and has that walk's real times and hours.
-21. One leader can't bury a landholder or a secretary in mail.
+21. Acting as a leader, nobody sends one landholder or secretary more than 60 mails a day.
 22. A leader's last mail about a walk is never older news than one before it.
 23. Until the land changes hands, standing terms never approve a declined stretch for the same leader and day.
 
@@ -59,8 +58,9 @@ Someone who is two of these, such as a landholder who leads a walk, sees and doe
 - Before a change of hands is saved, the secretary is told how many walks would lose an answer, if any, and can back out. It's refused if that number has changed since.
 - Answers that outlived a change of hands under an older release stay until the next one. The present landholder can change them, but can't read their gate notes, which reach the leader until they write another or decline.
 - A new walk can't start in the past, and a leader can have up to 20 walks ahead. On its own day, a walk can still be changed after its start has passed.
-- A leader has 60 asks a day. A new walk uses one, and so does a change or a late start that adds a stretch, or that lapses or gains an approval by standing terms. No change counts twice, and canceling gives none back. Being approved again at once, as on another day, is a gain. Taking a stretch off the route isn't a lapse.
-- Once those are used, a new walk or a change that adds a stretch is refused. Any other change that would have counted is saved, but mails no landholder or secretary, then or later, even one whose approval by hand it lapses. Its requests are still in their lists. A change that doesn't count is mailed as usual.
+- A leader has 60 asks a day. A new walk uses one, and so does a change that adds a stretch. Canceling gives none back. Once those are used, both are refused.
+- Acting as a leader is asking for a walk, changing its plan or canceling it. Once that has sent someone 60 mails in the club's day, over all the leader's walks, it's still saved and listed, but that person isn't mailed for it, then or later. Others are mailed as usual. A mail counts on the day of the act, even if it's held up.
+- What someone does as a secretary or a landholder has no limit on mail, even on their own walk.
 - A request stays in its landholder's list for 30 days after its day.
 - A walk is cleared, and its gate notes can be read, until midnight on its day.
 - From the first minute of that day when setting off would break a permission, the trailhead says "Too late to set off", and names the last start that was allowed. The gates, their notes and the release stay, since the group may be out. "Not cleared" and "Can't check now" come first.

@@ -1,10 +1,13 @@
+import tasks
 import server/scenarios { kill, start, wait }
 import ../share/plan { Plan, larch_round, route_from }
 import ../share/terrain { Stretch }
 import ./account { joined }
 import ./desk { version }
+import ./holders { give }
 import ./main { play }
 import ./news { mail_after }
+import ./people { invited }
 import ./planning { changing, costing }
 import ./requests { Club, hours }
 import ./standing { another_round, club_with_terms, move_out, move_to, round_by_terms, set_terms }
@@ -20,7 +23,8 @@ fn from_aldby(stretches: [Stretch]) -> Plan {
 
 fn cancel(club: Club) { club.lea.send(Server.walks.cancel(version(club))) }
 
-// Sends Gil and the secretary this many mails each, by a walk over Water Meadows that's then canceled.
+// Sends Gil and the secretary this many mails each, by a walk over Water Meadows that's then
+// canceled.
 pub fn use_mails(club: Club, count: Int) {
   set_terms(club.gil, :water_meadows, hours("06:00", "22:00"))
   fitting = from_aldby([:water_meadows])
@@ -100,5 +104,63 @@ test "case 6: every move is saved, and each person gets 60 mails for them in a d
       == ["gil: {asked}"]
     expect mail_after(() => wait(24h)).is_empty()
     expect mail_after(() => move_out(club, is_late_start: is_late_start)) == ["bea: {asked}"]
+  })
+}
+
+test "each person has their own limit, whichever of the leader's walks or acts mails them"
+    with scenarios {
+  play(() => {
+    club = round_by_terms()
+    use_mails(club, 60)
+    var larger = copy club
+    expect mail_after(() => larger =
+        another_round(club, wanted: Plan { ..larch_round(), party: 16 }))
+      == ["bea: {asked}"]
+    expect larger.request(:coffin_road).value.crossing.is_open()
+    expect mail_after(() => cancel(club)) == ["bea: {not_coming}"]
+  })
+}
+
+test "what a leader does as a secretary or a landholder is still mailed" with scenarios {
+  play(() => {
+    (first, (sam, _)) = (club_with_terms(), invited("Sam", :secretary))
+    give(first, :birkrigg, "Sam")
+    club = another_round(Club { ..first, lea: sam, bea: sam, sue: sam })
+    use_mails(club, 60)
+    approving = mail_after(
+      () => for stretch in [Stretch.larch_ride, :charcoal_track] {
+        club.approve(stretch, hours("06:00", "22:00"))
+      }
+    )
+
+    expect approving == ["admin: {ready}"]
+    expect mail_after(() => standing.release(club))
+      .has("gil: A walk that your standing terms approved has been released.")
+    expect mail_after(() => sam.send(Server.desk.take_back(version(club))))
+      == ["admin: Another secretary has taken back a walk's release."]
+
+    // Canceling is a leader's act on their own walk, and a secretary's on anyone else's.
+    expect mail_after(() => cancel(club)).is_empty()
+    leas = another_round(first)
+    expect mail_after(() => cancel(Club { ..leas, lea: sam })).has("gil: {not_coming}")
+  })
+}
+
+test "of two changes that race for someone's last mail, both are saved and one is mailed"
+    with scenarios {
+  play(() => {
+    first = round_by_terms()
+    clubs = [first, another_round(first)]
+    use_mails(first, 57)
+    for club in clubs { move_out(club) }
+    returns = clubs.map(club => changing(club, larch_round(), costing([])))
+    simulate(only: [], () => {
+      sent = mail_after(() => {
+        replies = tasks.map_index(2, i => first.lea.post_call(returns[i]))
+        expect replies.all(reply => reply.status() == 200)
+      })
+
+      expect sent == ["admin: {ready}"]
+    })
   })
 }

@@ -6,24 +6,22 @@ import server/jobs { Queue }
 import ../share/holdings { Holding }
 import ../share/status { Status }
 import ./calendar
+import ./mail_limit
 import ./news_mail { Notice, Notices, Topic }
 import ./roles
 import ./state { State }
 import ./walk { Walk }
 
 pub fn add_walk(edit db: State, edit tx: Tx, id: Str, added: Walk) {
-  announce(db, edit tx, id, added, has_new_note: false)
+  announce(edit db, edit tx, id, added, has_new_note: false)
   db.walks.insert(id, added)
 }
 
 // Gate notes are kept apart from the walk, so the caller says whether one is changing.
 pub fn save_walk(edit db: State, edit tx: Tx, id: Str, changed: Walk, has_new_note: Bool = false) {
-  announce(db, edit tx, id, changed, has_new_note)
+  announce(edit db, edit tx, id, changed, has_new_note)
   db.walks.put(id, changed)
 }
-
-// For a change by a leader who has used up their asks for the day.
-pub fn save_quietly(edit db: State, id: Str, changed: Walk) { db.walks.put(id, changed) }
 
 // Saves a walk without its answers for land that has changed hands. Its leader gets just this mail,
 // whatever becomes of its status. The new landholder gets one for all walks, by `announce_waiting`.
@@ -57,16 +55,38 @@ pub fn announce_closure(db: State, edit tx: Tx, walk_ids: [Text]) {
   }
 }
 
-fn announce(db: State, edit tx: Tx, id: Str, changed: Walk, has_new_note: Bool) {
-  today = calendar.today(tx.now)
+fn announce(edit db: State, edit tx: Tx, id: Str, changed: Walk, has_new_note: Bool) {
+  (before, today) = (db.walks.get(id), calendar.today(tx.now))
   var told = Set<(Text, Topic)>()
-  for (audience, topic) in news(db.walks.get(id), changed, has_new_note, today) {
+  for (audience, topic) in news(before, changed, has_new_note, today) {
     for recipient in recipients(db, tx, changed, audience) { told.add((recipient, topic)) }
   }
 
   is_cleared = changed.status(today) is :cleared
   for (recipient, topic) in told {
-    tell(edit tx, recipient, topic, id, changed, has_sheet: is_cleared and topic.may_have_sheet())
+    if is_leaders_act(before, changed, tx.user_id) {
+      tell_within_limit(edit db, edit tx, recipient, topic, id, changed)
+    } else {
+      tell(edit tx, recipient, topic, id, changed, has_sheet: is_cleared and topic.may_have_sheet())
+    }
+  }
+}
+
+// Whatever else a leader does to their walk, they do as a secretary or a landholder.
+fn is_leaders_act(before: Walk?, after: Walk, user_id: Str) -> Bool {
+  after.leader_id == user_id and (before?.plan != after.plan or after.stage is :canceled)
+}
+
+fn tell_within_limit(
+  edit db: State,
+  edit tx: Tx,
+  recipient: Text,
+  topic: Topic,
+  walk_id: Str,
+  about: Walk,
+) {
+  if mail_limit.use_one(edit db, tx.user_id, recipient, calendar.today(tx.now)) {
+    tell(edit tx, recipient, topic, walk_id, about)
   }
 }
 

@@ -20,7 +20,7 @@ import ./walks
 pub type Title = walk.Title
 pub data Proposal { title: Title, plan: Plan }
 
-// These keep one account from burying the landholders in requests and mail.
+// These keep one account from burying the landholders in requests. mail_limit.stet limits the mail.
 const max_open_walks = 20
 const max_asks_a_day = 60  // enough to plan all of those in one sitting, and reroute each twice
 
@@ -107,66 +107,39 @@ fn save_change(edit db: State, edit tx: Tx, user: User, id: Text, saved: Walk, c
 
   claim db.tallies.differs_only_at((old db).tallies, user.id)
 
-  // A change that counts uses just one ask. If there's none left, it mails nobody, or is refused.
+  // Only a change that adds a stretch uses an ask, and it's refused if there's none left.
   spec day = calendar.today(old tx.now)
   spec used = asks_used(old db, user.id, day)
-  spec counts = adds_stretch(saved, changed) or moves_standing_terms(saved, changed)
   claim if succeeds {
-    asks_used(db, user.id, day) == used + (if counts and used < 60 { 1 } else { 0 })
+    asks_used(db, user.id, day) == used + (if adds_stretch(saved, changed) { 1 } else { 0 })
   }
 
-  claim if counts and used >= 60 { news.tell never called }
   claim if adds_stretch(saved, changed) and used >= 60 { fails }
 
-  // A leader can't keep asking for free. If a change leaves an ask unused, every permission
-  // that it brings or ends on the route is one that its landholder had to give by hand.
-  claim if succeeds and used < 60 and asks_used(db, user.id, day) == used {
-    every stretch: Stretch {
-      if saved.crossing(stretch) is some(was) and changed.crossing(stretch) is some(now) {
-        was.is_by_hand() or now.is_by_hand() or was.is_permitted() == now.is_permitted()
-      }
-    }
-  }
-
-  // Standing terms answer by themselves, so only the asks limit the mail of moves in and out of
-  // them. Such a move is saved even so, since a late start mustn't be held up.
-  var is_mailed = true
   if changed.plan.route.legs.any(leg => not saved.plan.route.has(leg.stretch)) {
     count_ask(edit db, user, tx.now)
-  } else if standing.lapses_or_gains(saved, changed) {
-    is_mailed = take_ask(edit db, user, tx.now)
   }
 
-  if is_mailed {
-    news.save_walk(edit db, edit tx, id, changed)
-  } else {
-    news.save_quietly(edit db, id, changed)
-  }
-
+  news.save_walk(edit db, edit tx, id, changed)
   standing.give_notes(edit db, id, saved, changed)
 }
 
 // For a new walk, or a change that adds a stretch, which are refused once the asks are used.
 fn count_ask(edit db: State, user: User, now: Moment) {
-  if not take_ask(edit db, user, now) {
-    fail calls.invalid(
-      "You've asked for a new walk or a new stretch, or changed what standing terms approve, {max_asks_a_day} times today. Try again tomorrow."
-    )
-  }
-}
-
-// Uses one of the leader's asks for today. Returns false if there's none left.
-fn take_ask(edit db: State, user: User, now: Moment) -> Bool {
   spec used = asks_used(old db, user.id, calendar.today(now))
-  claim result == (used < 60)
-  claim asks_used(db, user.id, calendar.today(now)) == used + (if result { 1 } else { 0 })
+  claim succeeds == (used < 60)
+  claim if succeeds { asks_used(db, user.id, calendar.today(now)) == used + 1 }
   claim db.tallies.differs_only_at((old db).tallies, user.id)
 
   day = calendar.today(now)
-  so_far = if db.tallies.get(user.id) is some(tally) and tally.day == day { tally.count } else { 0 }
-  if so_far >= max_asks_a_day { return false }
+  so_far = db.tallies.get(user.id)?.count_on(day) else 0
+  if so_far >= max_asks_a_day {
+    fail calls.invalid(
+      "You've asked for a new walk or a new stretch {max_asks_a_day} times today. Try again tomorrow."
+    )
+  }
+
   db.tallies.put(user.id, Tally { day, count: so_far + 1 })
-  true
 }
 
 fn check_walkable(wanted: Plan) {
@@ -292,17 +265,6 @@ spec fn asks_used(db: State, leader_id: Text, day: Date) -> Int {
 spec fn adds_stretch(saved: Walk, changed: Walk) -> Bool {
   any leg in changed.plan.route.legs {
     every earlier in saved.plan.route.legs { earlier.stretch != leg.stretch }
-  }
-}
-
-spec fn moves_standing_terms(saved: Walk, changed: Walk) -> Bool {
-  any stretch: Stretch {
-    changed.crossing(stretch) is some(now)
-      and if now.answer is :approved(_) {
-        not now.is_by_hand() and saved.crossing(stretch)?.answer != now.answer
-      } else {
-        saved.crossing(stretch) is some(was) and was.answer is :approved(_) and not was.is_by_hand()
-      }
   }
 }
 

@@ -113,18 +113,6 @@ pub fn is_newly_approved(before: Walk?, after: Walk, stretch: Stretch) -> Bool {
   crossing.is_by_standing_terms() and before?.crossing(stretch)?.answer != crossing.answer
 }
 
-// Whether a change of plan lapses an approval by standing terms, or gains one.
-pub fn lapses_or_gains(before: Walk, after: Walk) -> Bool {
-  Stretch.all.any(
-    stretch => is_lapsed(before, after, stretch) or is_newly_approved(before, after, stretch)
-  )
-}
-
-fn is_lapsed(before: Walk, after: Walk, stretch: Stretch) -> Bool {
-  before.crossing(stretch)?.is_by_standing_terms() == true
-    and after.crossing(stretch)?.is_permitted() == false
-}
-
 pub fn give_note(edit db: State, id: Text, stretch: Stretch) {
   given = db.standing.get(stretch.name) else panic("the note comes with standing terms")
   db.gate_notes.put((id, stretch.name), given.note)

@@ -6,6 +6,7 @@ import ../share/posting { posting_of }
 import ./account { joined, signed_in }
 import ./desk { gate_notes, version }
 import ./holders { give, landholder }
+import ./mail_limit { use_mails }
 import ./main { play }
 import ./news { mail_after }
 import ./people { id_of }
@@ -388,36 +389,15 @@ fn asks_left(club: Club) -> Int {
   panic("the asks have no end")
 }
 
-test "moves in and out of standing terms are all saved, but mailed only 59 times" with scenarios {
-  set_time_limit(2m)
-  play(() => {
-    (club, is_late_start) = (round_by_terms(), each(false, true))
-    sent = mail_after(
-      () => for _ in 0..100 {
-        move_out(club, is_late_start: is_late_start)
-        expect answers(club) == "standing standing lapsed standing"
-        move_to(club, larch_round())
-        expect answers(club) == all_standing
-      }
-    )
-
-    expect sent == List.filled(29, Text(secretary_is_asked)) + List.filled(30, Text(bea_is_asked))
-    expect another_round(club) fails e and e.message.contains("60 times today")
-    scenarios.wait(24h)
-    expect mail_after(() => move_out(club, is_late_start: is_late_start)) == [bea_is_asked]
-  })
-}
-
-test "a change uses one ask if it adds a stretch, or lapses or gains standing terms, or else none"
-    with scenarios {
+test "a change uses one ask if it adds a stretch, or else none" with scenarios {
   set_time_limit(2m)
   round = larch_round()
   longer = route_from(:aldby, round.route.stretches() + [:water_meadows])
   changes: List<(Plan, List<Stretch>, Int)> = [
     (round, [], 0),
     (starting("09:28"), [], 0),
-    (Plan { ..round, party: 16 }, round.route.stretches(), 1),
-    (Plan { ..round, date: march(20) }, [], 1),
+    (Plan { ..round, party: 16 }, round.route.stretches(), 0),
+    (Plan { ..round, date: march(20) }, [], 0),
     (Plan { ..starting("09:29"), date: march(20), route: longer }, [:charcoal_track], 1),
   ]
 
@@ -428,8 +408,7 @@ test "a change uses one ask if it adds a stretch, or lapses or gains standing te
   })
 }
 
-test "once the asks are used, a change that doesn't count is still mailed, and a new stretch refused"
-    with scenarios {
+test "once the asks are used, a change is still mailed, and a new stretch refused" with scenarios {
   play(() => {
     longer = Plan {
       ..larch_round(),
@@ -450,8 +429,9 @@ test "once the asks are used, a change that doesn't count is still mailed, and a
       each(("09:17", costing([:coffin_road])), ("09:29", costing([:coffin_road, :charcoal_track])))
 
     sent = mail_after(() => _ = club.lea.send(changing(walk, starting(start), lapsing)))
-    expect sent
-      == if start == "09:17" { ["gil: The walking club asks to cross your land."] } else { [] }
+    gil_is_asked = "gil: The walking club asks to cross your land."
+    expect sent.has(gil_is_asked) and sent.has(bea_is_asked) == (start == "09:29")
+    expect sent.size == lapsing.lapsing.size
     expect walk.request(:coffin_road).value.crossing.is_open()
   })
 }
@@ -460,27 +440,10 @@ test "a change that isn't mailed still brings its standing note, and its release
     with scenarios {
   play(() => {
     club = another_round(club_with_terms(), wanted: Plan { ..larch_round(), party: 16 })
-    use_asks(club, 59)
+    use_mails(club, 60)
     expect mail_after(() => move_to(club, larch_round())).is_empty()
     expect mail_after(() => release(club)).size == 3
     expect gate_notes(club.walk()) == ["The padlock is 4471."]
-  })
-}
-
-test "of two moves that race for the last ask, both are saved and one is mailed" with scenarios {
-  play(() => {
-    first = round_by_terms()
-    clubs = [first, another_round(first)]
-    use_asks(first, 57)
-    moves = clubs.map(club => changing(club, starting("09:29"), costing([:charcoal_track])))
-    simulate(only: [], () => {
-      sent = mail_after(() => {
-        replies = tasks.map_index(2, i => first.lea.post_call(moves[i]))
-        expect replies.all(reply => reply.status() == 200)
-      })
-
-      expect sent == [bea_is_asked]
-    })
   })
 }
 

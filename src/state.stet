@@ -20,8 +20,13 @@ pub type UserName = Text
 
 pub type GateNote = Text where it.char_count() <= 500, "Keep the note to 500 characters."
 
-// How many of their asks a leader has used, on the last day that they used one.
+// How many of their asks, or of their mails to one person, a leader has used on the last day that
+// they used one.
 pub data Tally { day: Date, count: Int }
+
+pub fn Tally.count_on(self, day: Date) -> Int {
+  if @day == day { @count } else { 0 }
+}
 
 // Where a mail stands among those that a leader gets about one walk. `revision` is the walk's. The
 // time orders what an older release queued, which has none. Of one change's mails, the leader's own
@@ -47,6 +52,8 @@ pub type State {
   pub refusals: store.Table<(Text, Text), List<Date>> = store.Table(),
   // Older releases kept a refusal only on its walk, so the first start copies those to `refusals`.
   pub has_copied_refusals: Bool = false,
+  // By the leader's id and the recipient's.
+  pub mail_tallies: store.Table<(Text, Text), Tally> = store.Table(),
   // The latest news that has gone to a walk's leader, by the walk's id.
   pub last_told: store.Table<Text, Turn> = store.Table(),
 }
@@ -95,6 +102,7 @@ pub State is saved_state.Stored {
       closures,
       refusals,
       has_copied_refusals,
+      mail_tallies,
       last_told,
     } = after
 
@@ -256,6 +264,11 @@ pub State is saved_state.Stored {
       tallies.all_changes(before.tallies, (leader_id, _, _) => leader_id == tx.user_id)
     kept_only_own_tally = tx.keeps_rule("nobody uses up another leader's asks", only_own_tally)
     proved require kept_only_own_tally
+
+    only_own_mail =
+      mail_tallies.all_changes(before.mail_tallies, (key, _, _) => key.0 == tx.user_id)
+    kept_only_own_mail = tx.keeps_rule("nobody uses up another leader's mail", only_own_mail)
+    proved require kept_only_own_mail
 
     set_by_holder = standing.all_changes(before.standing, (name, _, row) => {
       Stretch.from_name(name) is some(stretch) and match row {

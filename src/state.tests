@@ -300,6 +300,13 @@ test "nobody uses up another leader's asks" {
     == "nobody uses up another leader's asks"
 }
 
+test "nobody uses up another leader's mail" {
+  tally = Tally { day: march(1), count: 60 }
+  expect refusal("lea", db => db.mail_tallies.put(("lea", "gil"), tally)) is none
+  expect refusal(each("gil", "sue"), db => db.mail_tallies.put(("lea", "gil"), tally))
+    == "nobody uses up another leader's mail"
+}
+
 test "only a stretch's landholder sets its standing terms" {
   rule = "only a stretch's landholder sets its standing terms"
   expect refusal("gil", db => db.standing.put("coffin_road", terms_by("gil"))) is none
