@@ -8,6 +8,7 @@ import ../share/wording { stretches_text }
 import ../share/terrain { Place, Stretch }
 import ../share/plan { at, larch_round, march, route_from }
 import ./account { joined, signed_in }
+import ./closures { close, days }
 import ./desk { cleared_club, gate_notes, version }
 import ./holders { give, landholder }
 import ./main { play }
@@ -624,5 +625,38 @@ test "a stretch that was declined can be added again by hand, which asks afresh"
     expect tab.texts(css(".legs .badge"))[2] == "To be answered"
     tab.click("Save the change")
     expect tab.texts(css(".legs .badge")) == ["Waiting", "Waiting", "Waiting"]
+  })
+}
+
+// ## Detours and rests
+
+test "case 7: a detour's figure is the change in the finish, and it says what rest would go"
+    with scenarios, test_tabs {
+  play(() => {
+    (lea, rae) = (joined("lea"), landholder("Rae", [:ravenscar]))
+    var route =
+      route_from(:quarry_foot, [:miners_incline, :raven_edge, :grouse_butts, :keepers_track])
+    route.legs[2].rest = 60
+    id = proposed(lea, wanted: Plan { ..larch_round(), start: at("09:30"), route })
+    _ = close(rae, :keepers_track, days(13, 13))
+    tab = lea.open_tab("/walks/{id}/change")
+    expect tab.texts(css(".figures dd"))[0] == "09:30–13:39"
+    tab.click(
+      "Go round by Shepherd's Rake, Drove Lane, Lambing Fields and Old Tramway (20 min shorter, with 1 h less rest)"
+    )
+    expect tab.texts(css(".figures dd"))[0] == "09:30–13:19"
+  })
+}
+
+test "case 7: a detour that keeps the rest doesn't mention it" with scenarios, test_tabs {
+  play(() => {
+    var club = Club(), wanted = larch_round()
+    wanted.route.legs[1].rest = 15
+    club.id = proposed(club.lea, wanted: wanted)
+    club.decline(:larch_ride, "Felling")
+    tab = club.lea.open_tab("/walks/{club.id}/change")
+    tab.click("Go round by Peat Road and Tarn Gill (38 min longer)")
+    expect tab.value("Rest after Tarn Gill") == "15"
+    expect tab.texts(css(".figures dd"))[0] == "09:00–11:49"
   })
 }
