@@ -1,4 +1,4 @@
-import ./plan { larch_round, route_from }
+import ./plan { Rest, larch_round, route_from }
 
 test "a detour takes the quickest way between the stretch's ends, and keeps the rest there" {
   var route = larch_round().route
@@ -32,19 +32,22 @@ test "a round isn't cut down to nothing for want of a detour" {
   expect around(larch_round().route, 3, :steady, closed: [:water_meadows]) is none
 }
 
-test "a detour can be walked, avoids its stretch, and ends where the route did" (
-  turns: List<u8>,
+test "a detour can be walked, avoids its stretch, and moves the finish as it says" (
+  turns: List<(u8, Rest)>,
   choice: u8,
   pace: Pace,
+  closed: List<Stretch>,
 ) {
   var route = Route { trailhead: :skel_bridge }
-  for turn in [choice] + turns {
+  for (turn, rest) in [(choice, 0)] + turns {
     ways = route.ways_on()
-    if not ways.is_empty() { route.legs.push(Leg { stretch: ways[turn % ways.size] }) }
+    if not ways.is_empty() {
+      route.legs.push(Leg { stretch: ways[turn % ways.size], rest })
+    }
   }
 
   index = choice % route.legs.size
-  detour = around(route, index, pace) else return
+  detour = around(route, index, pace, closed: closed[..min(closed.size, 3)]) else return
   expect not detour.route.has(route.legs[index].stretch)
   expect detour.route.end() == route.end() and detour.route.problem() == route.problem()
   before = plan.Plan { ..larch_round(), pace, route }
