@@ -52,6 +52,7 @@ Someone who is two of these, such as a landholder who leads a walk, sees and doe
 - A refusal on the route ends when what's asked of that stretch changes, even by a minute. The leader sees its reason at once.
 - On a walk's screen, a waiting or lapsed stretch whose landholder's account is disabled says so, and what the secretary can do. The answers that they've already given stand.
 - A detour never adds a stretch that's declined on the saved route, or that was declined when it left the route, if the plan is for that same day. The leader can still add a declined one by hand, which asks afresh. That ends the refusal. So does a change of hands, after which a detour may offer the stretch again.
+- A detour's button gives the change in the walk's finish, and how much rest would go. It keeps the rests before it, after it and where it rejoins the route. Which detour is offered doesn't depend on the rests.
 - If a landholder takes back a permission, the release is reopened. New terms that still fit leave it in place.
 - When a holding goes to someone else or to nobody, every answer for its stretches ends with its gate note, on each walk that isn't canceled or past. Those on the route are waiting again, and the release is reopened. Its standing terms and closures end too, and no stretch of it counts as answered by hand or declined any more. Giving it back restores nothing, and naming the same person again changes nothing. Deleting an invitation gives that person's holdings to nobody.
 - An answer for a stretch that has left the route ends too. That walk counts as losing an answer and its leader is mailed, but if it no longer crosses the holding, it stays cleared.

@@ -5,8 +5,12 @@ import ./plan { Leg, Route }
 import ./posting { closed_among }
 import ./terrain { Pace, Place, Stretch }
 
-// `via` is the part of `route` that's new.
-pub data Detour { route: Route, via: List<Stretch>, extra_minutes: Int }
+// `via` is the part of `route` that's new. `lost_rest` is the minutes of rest on the part that it
+// replaces.
+pub data Detour { route: Route, via: List<Stretch>, extra_walking: Int, lost_rest: Int }
+
+// How much later the walk would finish.
+pub fn Detour.extra_minutes(self) -> Int { @extra_walking - @lost_rest }
 
 // The stretches that a detour mustn't add to a walk on this day, since they're closed or refused. A
 // refusal that has left the route only speaks for the day that was asked about.
@@ -17,7 +21,8 @@ pub fn closed_on(date: Date, situation: Situation) -> List<Stretch> {
 }
 
 // Returns the detour around this leg that gives up the fewest of the route's stretches, since they
-// may have permission already, and of those the quickest. It adds no stretch that's in `closed`.
+// may have permission already, and of those the quickest to walk. It adds no stretch that's in
+// `closed`.
 pub fn around(route: Route, index: Size, pace: Pace, closed: [Stretch] = []) -> Detour? {
   require index < route.legs.size
   claim if result is some(detour) {
@@ -38,7 +43,7 @@ pub fn around(route: Route, index: Size, pace: Pace, closed: [Stretch] = []) -> 
       if replacing(route, first, first + count, pace, barred) is some(detour) { found.push(detour) }
     }
 
-    if found.min_by(detour => detour.extra_minutes) is some(best) { return best }
+    if found.min_by(detour => detour.extra_walking) is some(best) { return best }
   }
 
   none
@@ -69,7 +74,8 @@ fn replacing(route: Route, first: Size, end: Size, pace: Pace, barred: [Stretch]
   Detour {
     route: Route { trailhead: route.trailhead, legs: head + legs + tail },
     via: path.stretches,
-    extra_minutes: path.minutes - replaced_minutes,
+    extra_walking: path.minutes - replaced_minutes,
+    lost_rest: route.legs[first..end - 1].sum(leg => Int(leg.rest)),
   }
 }
 

@@ -5,7 +5,7 @@ test "a detour takes the quickest way between the stretch's ends, and keeps the 
   route.legs[1].rest = 30
   detour = around(route, 1, :steady) else never
   expect detour.via == [:peat_road, :tarn_gill]
-  expect detour.extra_minutes == 44 + 21 - 27
+  expect detour.extra_minutes() == 44 + 21 - 27
   expect detour.route.legs.map(leg => leg.rest) == [0, 0, 30, 0, 0]
 }
 
@@ -18,7 +18,7 @@ test "of two detours that give up as many stretches, the quicker is taken" {
   // The other gives up Lambing Fields, for Drove Lane and Wether Trod, and saves no time.
   route = route_from(:skel_bridge, [:lambing_fields, :limestone_stair, :miners_incline])
   detour = around(route, 1, :steady, closed: [:grouse_butts]) else never
-  expect detour.via == [:tramway] and detour.extra_minutes == 24 - 61 - 30
+  expect detour.via == [:tramway] and detour.extra_minutes() == 24 - 61 - 30
 }
 
 test "a detour adds no stretch that's closed" {
@@ -47,10 +47,17 @@ test "a detour can be walked, avoids its stretch, and moves the finish as it say
   }
 
   index = choice % route.legs.size
-  detour = around(route, index, pace, closed: closed[..min(closed.size, 3)]) else return
+  barred = closed[..min(closed.size, 3)]
+  detour = around(route, index, pace, closed: barred) else return
   expect not detour.route.has(route.legs[index].stretch)
   expect detour.route.end() == route.end() and detour.route.problem() == route.problem()
   before = plan.Plan { ..larch_round(), pace, route }
   expect plan.Plan { ..before, route: detour.route }.finish()
-    == before.finish() + detour.extra_minutes
+    == before.finish() + detour.extra_minutes()
+  expect detour.lost_rest
+    == route.legs.sum(it => Int(it.rest)) - detour.route.legs.sum(it => Int(it.rest))
+
+  // The rests don't decide which is offered.
+  unrested = route_from(route.trailhead, route.stretches())
+  expect around(unrested, index, pace, closed: barred)?.via == detour.via
 }

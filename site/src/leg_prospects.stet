@@ -1,7 +1,7 @@
 // While a walk is being changed, these say what would become of each stretch's answer.
 import icons { Icon }
 import ../../share/clock { duration_text }
-import ../../share/detour
+import ../../share/detour { Detour }
 import ../../share/permission { Effect, Situation, crossing_of }
 import ../../share/plan { Ask, Plan, Route }
 import ../../share/posting { posting_of }
@@ -34,7 +34,7 @@ pub view Obstacle(plan: Plan, index: Size, situation: Situation, on.divert: Rout
   if detour.around(plan.route, index, plan.pace, closed: closed) is some(way) {
     <button type="button" class="detour" on.click={on.divert(way.route)}>
       <Icon name={icons.route}/>
-      "Go round by {stretches_text(way.via)} ({difference(way.extra_minutes)})"
+      "Go round by {stretches_text(way.via)} ({effect_text(way)})"
     </button>
   } else {
     <p class="muted">"There's no way round it that keeps this start and finish."</p>
@@ -52,6 +52,11 @@ fn obstacle_text(situation: Situation, ask: Ask) -> Text? {
     :declined(reason) => if reason.is_empty() { "Declined." } else { "Declined: “{reason}”" }
     else => none
   }
+}
+
+fn effect_text(way: Detour) -> Text {
+  change = difference(way.extra_minutes())
+  if way.lost_rest == 0 { change } else { "{change}, with {duration_text(way.lost_rest)} less rest" }
 }
 
 fn difference(minutes: Int) -> Text {
