@@ -1,0 +1,51 @@
+import test_tabs { BrowserTab, css }
+import server/scenarios
+import ../share/clock { minute_of }
+import ../share/plan { Plan, at, larch_round, march, route_from }
+import ./account { signed_in }
+import ./main { play }
+import ./news { letters_after }
+import ./requests { Club, hours }
+import ./standing { another_round, release }
+
+fn october_night() -> Date { Date.of(2027, 10, 31) else never }
+
+// It takes 49 minutes from midnight, and is approved but not released.
+fn night_walk(date: Date, until: Str = "02:30") -> Club {
+  route = route_from(:aldby, [:water_meadows])
+  club = another_round(Club(), wanted: Plan { ..larch_round(), date, start: at("00:00"), route })
+  club.approve(:water_meadows, hours("00:00", until))
+  club
+}
+
+// Opens the trailhead at this time on the walk's day, by the club's clock.
+fn trailhead_at(club: Club, date: Date, time_of_day: Str) -> BrowserTab {
+  scenarios.move_clock((moment_at(date, minute_of(at(time_of_day))) else never) - Clock.now())
+  signed_in("lea").open_tab("/walks/{club.id}/trailhead")
+}
+
+test "case 8: the sheet's last start has the walk over before the clocks change" with scenarios {
+  play(() => {
+    (date, last) = each((march(28), "00:10"), (october_night(), "00:10"), (march(27), "01:41"))
+    club = night_walk(date)
+    expect letters_after(() => release(club))[0].sheet[..2] == [
+      "00:00 Aldby Green, 12 walkers. Set off by {last}.",
+      "00:00–00:49 Water Meadows (Low Garth Farm), to Skel Bridge. Be off by 02:30.",
+    ]
+  })
+}
+
+test "case 8: the trailhead counts the time to spare only until the clocks change"
+    with scenarios, test_tabs {
+  play(() => {
+    date = each(march(28), october_night())
+    club = night_walk(date)
+    release(club)
+    tab = trailhead_at(club, date, "00:10")
+    expect tab.is_visible("Cleared for 00:00") and tab.has_text(css(".sign"), "up to 10 min late.")
+    expect tab.texts(css(".gate-terms")) == ["Be off by 02:30, with 10 min to spare."]
+    scenarios.wait(63s)
+    expect tab.texts(css(".sign strong")) == ["Too late to set off"]
+    expect tab.has_text(css(".sign"), "The last start that the permissions allowed was 00:10.")
+  })
+}
