@@ -1,6 +1,7 @@
 import test_tabs { BrowserTab, css }
 import server/scenarios
 import ../share/clock { minute_of }
+import ../share/permission { Crossing, Terms, room_to_be_late }
 import ../share/plan { Plan, at, larch_round, march, route_from }
 import ./account { signed_in }
 import ./main { play }
@@ -48,4 +49,33 @@ test "case 8: the trailhead counts the time to spare only until the clocks chang
     expect tab.texts(css(".sign strong")) == ["Too late to set off"]
     expect tab.has_text(css(".sign"), "The last start that the permissions allowed was 00:10.")
   })
+}
+
+type Year = Int where 2027 <= it <= 2400
+type Early = Int where 0 <= it <= 130
+type Spare = Int where 0 <= it <= 200
+
+// This goes by the time zone's own data, and tries each minute.
+test "on any night, the room to be late lasts just while the group would really be off in time" (
+  year: Year,
+  start: Early,
+  spare: (Spare, Spare),
+) {
+  route = route_from(:skel_bridge, [:lambing_fields, :tramway])
+  date = Date.of(year, each(3, 10), each(18..=31)) else never
+  wanted = Plan { ..larch_round(), date, start: time_at(start) else never, pace: :brisk, route }
+  if not runs_evenly(date, start, wanted.finish()) { return }  // The server refuses that plan.
+
+  crossings = List.filled_by(2, i => {
+    ask = wanted.asks()[i]
+    until = ask.leaves + (if i == 0 { spare.0 } else { spare.1 })
+    Crossing { ask, answer: :approved(Terms { date, from: 0, until, max_party: 15 }) }
+  })
+
+  var room = 0
+  while room < min(spare.0, spare.1) and runs_evenly(date, start, wanted.finish() + room + 1) {
+    room += 1
+  }
+
+  expect room_to_be_late(crossings) == room
 }
