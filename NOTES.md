@@ -42,6 +42,7 @@ Someone who is two of these, such as a landholder who leads a walk, sees and doe
 - After the first secretary, only someone who is invited gets an account, and the sign-in screen says so. Those who joined by themselves in the past keep theirs.
 - Days and times are the club's, in Europe/London, wherever the reader is. Seconds count for nothing.
 - A route starts and ends at a trailhead, uses no stretch twice, and is over before midnight. On the two nights that the clocks change, it's over before 01:00 or starts from 02:00.
+- On those nights, a walk that ends before 01:00 counts its last start, and all time to spare, only up to 00:59. The hours shown stay the landholder's. If a late start that's being tried would meet the change, the trailhead says so, shows no time to spare and doesn't offer to commit to it.
 - Permitted hours include both ends: a group may leave at 12:00 under a permission that runs until 12:00.
 - The direction of travel isn't one of the terms.
 - Any change of plan reopens the release, even a ten-minute late start that breaks no approval.

@@ -1,8 +1,17 @@
 // Times of day, which the rules count in minutes since midnight on the club's clock.
-import time { TimeOfDay }
+import time { Date, TimeOfDay }
 
 pub const zone_name = "Europe/London"
 pub const minutes_in_day = 24 * 60
+
+// The clocks skip or repeat this hour, on the last Sunday of March and of October. The page has no
+// table of time zones, so src/calendar.tests checks this against the server's.
+pub const change_begins = 60
+pub const change_ends = 120
+
+pub fn clocks_change_on(date: Date) -> Bool {
+  date.month is 3 | 10 and date.day >= 25 and date.weekday() == 7
+}
 
 pub fn minute_of(at: TimeOfDay) -> Int { at.hour * 60 + at.minute }
 

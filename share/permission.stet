@@ -1,6 +1,7 @@
 // What a landholder answers, and what a change of plan does to that answer. The server decides by
 // these functions, and the page calls the same ones to show a leader what a change would cost.
 import time { Date }
+import ./clock { change_begins, clocks_change_on }
 import ./holdings { Holding }
 import ./plan { Ask, Plan }
 import ./posting { Posting, StandingTerms, posting_of }
@@ -13,6 +14,13 @@ pub type Breach = other_day | too_early | too_late | too_many
 
 pub fn Terms.covers(self, ask: Ask) -> Bool {
   ask.date == @date and @from <= ask.enters and ask.leaves <= @until and ask.party <= @max_party
+}
+
+// How much later the group could leave. A walk that's out before the clocks change has to be over
+// by then, whatever its hours.
+pub fn Terms.time_to_spare(self, ask: Ask) -> Int {
+  is_before_change = clocks_change_on(ask.date) and ask.leaves < change_begins
+  (if is_before_change { min(@until, change_begins - 1) } else { @until }) - ask.leaves
 }
 
 // The ways in which an ask is outside these terms, for explaining it to people.
@@ -267,24 +275,28 @@ pub spec fn breaks_terms(known: Situation, asks: [Ask], stretch: Stretch) -> Boo
 pub fn room_to_be_late(crossings: [Crossing]) -> Int? {
   claim (result is none) == every crossing in crossings { crossing.answer is not :approved(_) }
 
-  // That delay keeps the group within everyone's hours, and a minute more wouldn't.
+  // With that delay the group overstays nowhere, and with a minute more it would.
   claim if result is some(delay) {
-    every crossing in crossings {
-      if crossing.answer is :approved(terms) { crossing.ask.leaves + delay <= terms.until }
-    }
+    every crossing in crossings { not is_overstayed(crossing, delay) }
   }
 
   claim if result is some(delay) {
-    any crossing in crossings {
-      crossing.answer is :approved(terms) and crossing.ask.leaves + delay == terms.until
-    }
+    any crossing in crossings { is_overstayed(crossing, delay + 1) }
   }
 
   spare = crossings.filter_map(crossing => {
-    if crossing.answer is :approved(terms) { some(terms.until - crossing.ask.leaves) } else { none }
+    if crossing.answer is :approved(terms) { some(terms.time_to_spare(crossing.ask)) } else { none }
   })
 
   spare.min()
+}
+
+// Whether a group that's this late would still be on the stretch when its hours ended, or when the
+// clocks changed at 01:00.
+pub spec fn is_overstayed(crossing: Crossing, delay: Int) -> Bool {
+  (ask, leaves) = (crossing.ask, crossing.ask.leaves + delay)
+  crossing.answer is :approved(terms)
+    and (leaves > terms.until or (clocks_change_on(ask.date) and ask.leaves < 60 and leaves >= 60))
 }
 
 // What a leader gives up by a change. The page sends back the one that it showed them, and the

@@ -1,6 +1,6 @@
 // A leader's plan, and the timetable that follows from it.
 import time { Date, TimeOfDay }
-import ./clock { minute_of, minutes_in_day, time_at }
+import ./clock { change_begins, change_ends, clocks_change_on, minute_of, minutes_in_day, time_at }
 import ./terrain { Pace, Place, Stretch }
 
 pub type Party = Int where 1 <= it <= 99, "Enter a number of walkers from 1 to 99."
@@ -56,6 +56,11 @@ pub fn Plan.asks(self) -> List<Ask> {
 }
 
 pub fn Plan.finish(self) -> Int { @asks().last()?.leaves else minute_of(@start) }
+
+// Whether the clocks would change while the group was out, so that its timetable would be wrong.
+pub fn Plan.meets_clock_change(self) -> Bool {
+  clocks_change_on(@date) and minute_of(@start) < change_ends and @finish() >= change_begins
+}
 
 // Returns none if that start would be after midnight.
 pub fn Plan.delayed(self, minutes: Delay) -> Plan? {

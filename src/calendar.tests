@@ -1,6 +1,6 @@
 import test_tabs { BrowserTab, css }
 import server/scenarios
-import ../share/clock { minute_of }
+import ../share/clock { clocks_change_on, minute_of }
 import ../share/permission { Crossing, Terms, room_to_be_late }
 import ../share/plan { Plan, at, larch_round, march, route_from }
 import ./account { signed_in }
@@ -8,6 +8,7 @@ import ./main { play }
 import ./news { letters_after }
 import ./requests { Club, hours }
 import ./standing { another_round, release }
+import ./walks
 
 fn october_night() -> Date { Date.of(2027, 10, 31) else never }
 
@@ -49,6 +50,53 @@ test "case 8: the trailhead counts the time to spare only until the clocks chang
     expect tab.texts(css(".sign strong")) == ["Too late to set off"]
     expect tab.has_text(css(".sign"), "The last start that the permissions allowed was 00:10.")
   })
+}
+
+test "a late start that meets the change of clocks has no time to spare, and can't be committed to"
+    with scenarios, test_tabs {
+  play(() => {
+    club = night_walk(each(march(28), october_night()))
+    release(club)
+    tab = club.lea.open_tab("/walks/{club.id}/trailhead")
+    for _ in 0..2 { tab.click("5 minutes later") }
+    expect tab.texts(css(".gate-terms")) == ["Be off by 02:30, with 0 min to spare."]
+    expect tab.is_visible("Commit to 00:10")
+    tab.click("+15 min")
+    expect tab.texts(css(".gate-terms")) == ["Be off by 02:30."] and tab.count(css(".commit")) == 0
+    expect tab.has_text(css(".trial"), "The clocks change during this walk.")
+  })
+}
+
+test "starting now goes by what the clocks show, once they've changed" with scenarios, test_tabs {
+  play(() => {
+    date = each(march(28), october_night())
+    club = night_walk(date, until: "05:00")
+    tab = trailhead_at(club, date, "03:10")
+    tab.click("Now")
+    expect tab.texts(css(".gate-terms")) == ["Be off by 05:00, with 1 h 1 min to spare."]
+    tab.click("Commit to 03:10")
+    tab.click("Change the start")
+    expect signed_in("lea").send(Server.walks.details(club.id)).plan.start == at("03:10")
+  })
+}
+
+test "the page's rule for a change of clocks agrees with the time zone" {
+  for days in 0..30 * 365 {
+    date = march(1).plus_days(days) else never
+    expect clocks_change_on(date) == not runs_evenly(date, 0, 23 * 60 + 59)
+  }
+
+  date = each(march(27), march(28), october_night())
+  for start in 0..180 {
+    wanted = Plan {
+      ..larch_round(),
+      date,
+      start: time_at(start) else never,
+      route: route_from(:aldby, [:water_meadows]),
+    }
+
+    expect wanted.meets_clock_change() == not runs_evenly(date, start, wanted.finish())
+  }
 }
 
 type Year = Int where 2027 <= it <= 2400

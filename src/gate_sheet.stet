@@ -1,7 +1,7 @@
 // A cleared walk's gates in plain text, for a leader who has no signal at the trailhead.
 import time { Date }
 import ../share/clock { clock_text, duration_text, minute_of, span_text }
-import ../share/permission { room_to_be_late }
+import ../share/permission { is_overstayed, room_to_be_late }
 import ../share/plan { Ask }
 import ../share/terrain { Stretch }
 import ../share/wording { party_text }
@@ -67,12 +67,9 @@ fn last_start(saved: Walk) -> Int {
   minute_of(saved.plan.start) + room
 }
 
-// Whether a group that set off at this minute would still be on some stretch when its hours ended.
+// Whether a group that set off at this minute would overstay on some stretch.
 spec fn overstays(saved: Walk, start: Int) -> Bool {
-  any it in saved.crossings {
-    it.answer is :approved(terms)
-      and it.ask.leaves + start - minute_of(saved.plan.start) > terms.until
-  }
+  any it in saved.crossings { is_overstayed(it, start - minute_of(saved.plan.start)) }
 }
 
 fn gate_line(ask: Ask, until: Int) -> Text {

@@ -7,7 +7,7 @@ import ../share/permission { Cost, Crossing, Situation, crossing_of, follows_fro
 import ../share/plan { Delay, Plan }
 import ../share/posting { Posting, closed_among, posting_of }
 import ../share/terrain { Stretch }
-import ../share/wording { closed_text }
+import ../share/wording { clock_change_text, closed_text }
 import ./access
 import ./calendar
 import ./news
@@ -145,7 +145,7 @@ fn count_ask(edit db: State, user: User, now: Moment) {
 fn check_walkable(wanted: Plan) {
   if wanted.problem() is some(problem) { fail calls.invalid(problem) }
   if not calendar.runs_evenly(wanted.date, minute_of(wanted.start), wanted.finish()) {
-    fail calls.invalid("The clocks change during this walk. Finish before that, or start after it.")
+    fail calls.invalid(clock_change_text)
   }
 }
 

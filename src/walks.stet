@@ -3,7 +3,7 @@ import calls { Seen }
 import time { Date }
 import server/backend { Now, Tx, User }
 import ../share/clock { minute_of }
-import ../share/permission { Crossing, room_to_be_late }
+import ../share/permission { Crossing, is_overstayed, room_to_be_late }
 import ../share/plan { Plan }
 import ../share/status { Status }
 import ../share/terrain { Stretch }
@@ -99,11 +99,10 @@ export query details(user: User, db: State, now: Now, id: Text) -> Details {
   }
 }
 
-// Whether a group that set off at this minute would still be on some stretch when its hours ended.
+// Whether a group that set off at this minute would overstay on some stretch.
 spec fn overstays(shown: Details, start: Int) -> Bool {
   any it in shown.gates {
-    it.crossing.answer is :approved(terms)
-      and it.crossing.ask.leaves + start - minute_of(shown.plan.start) > terms.until
+    is_overstayed(it.crossing, start - minute_of(shown.plan.start))
   }
 }
 

@@ -52,8 +52,9 @@ pub view DelayPicker(plan: Plan, edit delay: Delay) {
   </div>
 }
 
-// How long ago the walk should have started. It's negative until then.
+// How long ago the walk should have started, by what the clocks show, even if they've changed since.
+// It's negative until then.
 fn minutes_overdue(plan: Plan, now: Moment) -> Int {
-  start = locale.moment_at(plan.date, plan.start, zone: zone_name) else return 0
-  (now - start).ms() / 60_000
+  offset = locale.utc_offset(now, zone: zone_name) else return 0
+  (now + offset - plan.date.start_of_day()).ms() / 60_000 - minute_of(plan.start)
 }

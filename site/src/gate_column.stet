@@ -17,13 +17,14 @@ pub view GateColumn(walk: Details, situation: Situation, tried: Plan) {
         gate={gate}
         after={situation.crossing_for(ask)}
         is_closed={walk.status.is_closed()}
+        meets_clock_change={tried.meets_clock_change()}
       />
     }
   </ol>
   <p class="terminus">"{clock_text(tried.finish())} {tried.route.end().title}"</p>
 }
 
-view GateCard(gate: Gate, after: Crossing, is_closed: Bool) {
+view GateCard(gate: Gate, after: Crossing, is_closed: Bool, meets_clock_change: Bool) {
   ask = after.ask
   is_open = after.is_permitted() and not is_closed
   would_lapse = gate.crossing.is_permitted() and not after.is_permitted()
@@ -50,7 +51,7 @@ view GateCard(gate: Gate, after: Crossing, is_closed: Bool) {
     </div>
     <h2>{ask.stretch.title}</h2>
     <p>"{ask.stretch.holding.title}, to {ask.to().title}"</p>
-    if not is_closed { <p class="gate-terms">{terms_line(after)}</p> }
+    if not is_closed { <p class="gate-terms">{terms_line(after, meets_clock_change)}</p> }
     if is_open and after.is_by_standing_terms() { <p>"By standing terms"</p> }
     if gate.note is some(note) {
       <p class="note"><Icon name={icons.key_round}/><span>{note}</span></p>
@@ -58,10 +59,11 @@ view GateCard(gate: Gate, after: Crossing, is_closed: Bool) {
   </li>
 }
 
-fn terms_line(crossing: Crossing) -> Text {
+fn terms_line(crossing: Crossing, meets_clock_change: Bool) -> Text {
   match crossing.answer {
+    :approved(terms) if meets_clock_change => "Be off by {clock_text(terms.until)}."
     :approved(terms) => {
-      spare = duration_text(terms.until - crossing.ask.leaves)
+      spare = duration_text(terms.time_to_spare(crossing.ask))
       "Be off by {clock_text(terms.until)}, with {spare} to spare."
     }
     :lapsed(terms) | :offered(terms) => breach_text(terms, crossing.ask)

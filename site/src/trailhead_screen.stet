@@ -6,7 +6,7 @@ import ../../share/clock { clock_text, duration_text, minute_of }
 import ../../share/permission { room_to_be_late }
 import ../../share/plan { Delay, Plan }
 import ../../share/posting { Posting }
-import ../../share/wording { day_text, party_text }
+import ../../share/wording { clock_change_text, day_text, party_text }
 import ../../src/planning
 import ../../src/postings
 import ../../src/walks { Details }
@@ -81,10 +81,16 @@ view Clearance(walk: Details) {
   }
 }
 
+// It's none if this start could be saved.
+fn why_refused(posted: [Posting], tried: Plan) -> Text? {
+  if tried.meets_clock_change() { return clock_change_text }
+  costs.closures_text(posted, tried)
+}
+
 view Trial(walk: Details, posted: [Posting], tried: Plan) {
   <div class="sign trial" role="status">
     <strong>"If you start at {clock_text(minute_of(tried.start))}"</strong>
-    if costs.closures_text(posted, tried) is some(text) {
+    if why_refused(posted, tried) is some(text) {
       {text}
     } else {
       {costs.text(costs.of(walk, posted, tried))}
@@ -112,7 +118,7 @@ view Commitment(walk: Details, posted: [Posting], tried: Plan, delay: Delay, on.
   if tried == walk.plan { return }
   <div class="commitment">
     <button on.click={on.drop()}>"Keep {clock_text(minute_of(walk.plan.start))}"</button>
-    if costs.closures_text(posted, tried) is none {
+    if why_refused(posted, tried) is none {
       <button class="commit" on.click={await commit()}>"Commit to {@start}"</button>
     }
   </div>
