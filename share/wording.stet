@@ -40,7 +40,8 @@ pub fn closed_text(stretches: [Stretch], date: Date) -> Text {
   "{stretches_text(stretches)} {if stretches.size == 1 { "is" } else { "are" }} closed on {day_text(date)}."
 }
 
-pub const clock_change_text = "The clocks change during this walk. Finish before that, or start after it."
+pub const clock_change_text =
+  "The clocks change during this walk. Finish before that, or start after it."
 
 pub fn terms_text(terms: Terms) -> Text {
   "{span_text(terms.from, terms.until)}, up to {party_text(terms.max_party)}"

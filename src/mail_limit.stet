@@ -17,6 +17,13 @@ pub fn use_one(edit db: State, leader_id: Text, recipient: Text, today: Date) ->
   true
 }
 
+// Whether no other leader's counts have changed.
+pub spec fn only_uses_own(before: State, after: State, leader_id: Text) -> Bool {
+  every key: (Text, Text) {
+    key.0 == leader_id or identical(after.mail_tallies.row(key), before.mail_tallies.row(key))
+  }
+}
+
 pub spec fn mails_sent(db: State, leader_id: Text, recipient: Text, day: Date) -> Int {
   tally = db.mail_tallies.row((leader_id, recipient)) else return 0
   if tally.day == day { tally.count } else { 0 }

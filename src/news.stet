@@ -13,6 +13,9 @@ import ./state { State }
 import ./walk { Walk }
 
 pub fn add_walk(edit db: State, edit tx: Tx, id: Str, added: Walk) {
+  claim db.walks.row(id) == added and db.walks.differs_only_at((old db).walks, id)
+  claim mail_limit.only_uses_own(old db, db, old tx.user_id)
+
   announce(edit db, edit tx, id, added, has_new_note: false)
   db.walks.insert(id, added)
 }
@@ -56,6 +59,19 @@ pub fn announce_closure(db: State, edit tx: Tx, walk_ids: [Text]) {
 }
 
 fn announce(edit db: State, edit tx: Tx, id: Str, changed: Walk, has_new_note: Bool) {
+  // When a leader asks for a walk, changes its plan or cancels it, no mail gets past their limit.
+  spec is_leading = changed.leader_id == old tx.user_id
+    and ((old db).walks.row(id) is not some(was)
+      or was.plan != changed.plan
+      or changed.stage == :canceled)
+  claim before tell(recipient: told_id) {
+    not is_leading or last mail_limit.use_one(recipient: told_id) returned true
+  }
+
+  // Nothing else that anyone does uses it up.
+  claim if not is_leading { mail_limit.use_one never called }
+  claim mail_limit.only_uses_own(old db, db, old tx.user_id)
+
   (before, today) = (db.walks.get(id), calendar.today(tx.now))
   var told = Set<(Text, Topic)>()
   for (audience, topic) in news(before, changed, has_new_note, today) {
@@ -85,6 +101,12 @@ fn tell_within_limit(
   walk_id: Str,
   about: Walk,
 ) {
+  spec leader_id = old tx.user_id
+  spec day = calendar.today(old tx.now)
+  spec used = mail_limit.mails_sent(old db, leader_id, recipient, day)
+  claim tell.calls.size == if used < 60 { 1 } else { 0 }
+  claim mail_limit.mails_sent(db, leader_id, recipient, day) == used + tell.calls.size
+
   if mail_limit.use_one(edit db, tx.user_id, recipient, calendar.today(tx.now)) {
     tell(edit tx, recipient, topic, walk_id, about)
   }

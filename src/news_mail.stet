@@ -64,6 +64,10 @@ pub fn send_notices() {
 // If this fails, it's called again later. By then a leader may have had newer news of the walk, and
 // so it's dropped.
 fn send_in_turn(mailer: Mailer, site_url: Href, job: Job<Notice>) -> Turn? {
+  claim before send(_, _, _) {
+    last turn_of(_, _, _) returned none or last is_overtaken(_, _, _) returned false
+  }
+
   turn = turn_of(database.state(), job.value, job.added_at)
   if turn is some(its) and is_overtaken(database.state(), job.value.walk_id, its) { return none }
   send(mailer, site_url, job.value)
@@ -71,6 +75,17 @@ fn send_in_turn(mailer: Mailer, site_url: Href, job: Job<Notice>) -> Turn? {
 }
 
 fn record_turn(edit db: State, edit _tx: Tx, notice: Notice, sent: Turn?) {
+  // From then on, news of an earlier state of the walk is overtaken, and no later news is.
+  claim if sent is some(gone) {
+    every other: Turn {
+      if other.revision < gone.revision {
+        is_overtaken(db, notice.walk_id, other)
+      } else if other.revision > gone.revision {
+        is_overtaken(db, notice.walk_id, other) == is_overtaken(old db, notice.walk_id, other)
+      }
+    }
+  }
+
   turn = sent else return
   if not is_overtaken(db, notice.walk_id, turn) { db.last_told.put(notice.walk_id, turn) }
 }

@@ -10,6 +10,7 @@ import ../share/terrain { Stretch }
 import ../share/wording { clock_change_text, closed_text }
 import ./access
 import ./calendar
+import ./mail_limit
 import ./news
 import ./standing
 import ./state { State, Tally }
@@ -106,6 +107,7 @@ fn save_change(edit db: State, edit tx: Tx, user: User, id: Text, saved: Walk, c
   }
 
   claim db.tallies.differs_only_at((old db).tallies, user.id)
+  claim mail_limit.only_uses_own(old db, db, old tx.user_id)
 
   // Only a change that adds a stretch uses an ask, and it's refused if there's none left.
   spec day = calendar.today(old tx.now)
@@ -173,6 +175,10 @@ fn planned(db: State, leader_id: Text, proposal: Proposal) -> Walk {
 
   claim if succeeds {
     every stretch: Stretch { not walk_rules.was_answered(result, stretch) }
+  }
+
+  claim if succeeds {
+    result.leader_id == leader_id and walk_rules.heeds_refusals(db, none, result)
   }
 
   postings = db.postings_for(leader_id)

@@ -52,8 +52,8 @@ pub view DelayPicker(plan: Plan, edit delay: Delay) {
   </div>
 }
 
-// How long ago the walk should have started, by what the clocks show, even if they've changed since.
-// It's negative until then.
+// How long ago the walk should have started, by what the clocks show, even if they've changed
+// since. It's negative until then.
 fn minutes_overdue(plan: Plan, now: Moment) -> Int {
   offset = locale.utc_offset(now, zone: zone_name) else return 0
   (now + offset - plan.date.start_of_day()).ms() / 60_000 - minute_of(plan.start)

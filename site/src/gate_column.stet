@@ -51,7 +51,9 @@ view GateCard(gate: Gate, after: Crossing, is_closed: Bool, meets_clock_change: 
     </div>
     <h2>{ask.stretch.title}</h2>
     <p>"{ask.stretch.holding.title}, to {ask.to().title}"</p>
-    if not is_closed { <p class="gate-terms">{terms_line(after, meets_clock_change)}</p> }
+    if not is_closed {
+      <p class="gate-terms">{terms_line(after, meets_clock_change)}</p>
+    }
     if is_open and after.is_by_standing_terms() { <p>"By standing terms"</p> }
     if gate.note is some(note) {
       <p class="note"><Icon name={icons.key_round}/><span>{note}</span></p>

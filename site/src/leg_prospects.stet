@@ -56,7 +56,11 @@ fn obstacle_text(situation: Situation, ask: Ask) -> Text? {
 
 fn effect_text(way: Detour) -> Text {
   change = difference(way.extra_minutes())
-  if way.lost_rest == 0 { change } else { "{change}, with {duration_text(way.lost_rest)} less rest" }
+  if way.lost_rest == 0 {
+    change
+  } else {
+    "{change}, with {duration_text(way.lost_rest)} less rest"
+  }
 }
 
 fn difference(minutes: Int) -> Text {

@@ -66,7 +66,9 @@ view LegEditor(route: Route, index: Size, plan: Plan?, situation: Situation, on.
         if ask is some(timed)
             and posting.declined_days.has(timed.date)
             and situation.effect_on(timed) is :asked | :lapses {
-          <p class="warning">"You were declined here for this day, so its landholder is asked by hand."</p>
+          <p class="warning">
+            "You were declined here for this day, so its landholder is asked by hand."
+          </p>
         }
       }
       if plan is some(whole) {
