@@ -51,6 +51,6 @@ pub fn remove_all_on(edit db: State, land: [Holding]) {
   }
 }
 
-pub fn is_on(land: [Holding], key: (Text, Text)) -> Bool {
+fn is_on(land: [Holding], key: (Text, Text)) -> Bool {
   Stretch.from_name(key.0) is some(stretch) and land.has(stretch.holding)
 }
