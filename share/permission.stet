@@ -178,7 +178,7 @@ pub spec fn admits(posting: Posting, ask: Ask) -> Bool {
     and set.from <= ask.enters
     and ask.leaves <= set.until
     and ask.party <= set.max_party
-    and every day in posting.declined_days { day != ask.date }
+    and not posting.declined_days.has(ask.date)
 }
 
 pub fn crossing_of(crossings: [Crossing], stretch: Stretch) -> Crossing? {
@@ -199,6 +199,14 @@ pub fn Situation.crossing_for(self, ask: Ask) -> Crossing {
   posting = posting_of(@postings, ask.stretch)
   current = crossing_of(@crossings, ask.stretch) else return @asked_afresh(ask).under(posting)
   if current.ask == ask { current } else { current.with_ask(ask).under(posting) }
+}
+
+pub fn Situation.crossings_for(self, asks: [Ask]) -> List<Crossing> {
+  claim result.map(crossing => crossing.ask) == asks
+  claim result.size == asks.size and every i in 0..asks.size { result[i].ask == asks[i] }
+  claim every crossing in result { follows_from(self, crossing) }
+
+  asks.map(ask => @crossing_for(ask))
 }
 
 // A stretch that stays on the route is treated as `with_ask` says, and a new one has no answer.

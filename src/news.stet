@@ -22,6 +22,9 @@ pub fn add_walk(edit db: State, edit tx: Tx, id: Str, added: Walk) {
 
 // Gate notes are kept apart from the walk, so the caller says whether one is changing.
 pub fn save_walk(edit db: State, edit tx: Tx, id: Str, changed: Walk, has_new_note: Bool = false) {
+  claim db.walks.row(id) == changed and db.walks.differs_only_at((old db).walks, id)
+  claim mail_limit.only_uses_own(old db, db, old tx.user_id)
+
   announce(edit db, edit tx, id, changed, has_new_note)
   db.walks.put(id, changed)
 }

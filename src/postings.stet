@@ -6,6 +6,7 @@ import ../share/posting { Posting }
 import ../share/terrain { Stretch }
 import ./calendar
 import ./holders { is_untouched }
+import ./mail_limit
 import ./news
 import ./standing
 import ./state { State }
@@ -25,9 +26,12 @@ pub fn review_walks(edit db: State, edit tx: Tx, stretch: Stretch, has_new_note:
     every id: Text { is_reviewed(old db, db, id, stretch, has_new_note, day) }
   }
 
+  claim if succeeds { mail_limit.only_uses_own(old db, db, old tx.user_id) }
+
   today = calendar.today(tx.now)
   ids = db.walks.all().keys()
   for done, id in ids {
+    invariant mail_limit.only_uses_own(old db, db, old tx.user_id)
     invariant every other: Text {
       if ids[..done].has(other) {
         is_reviewed(old db, db, other, stretch, has_new_note, today)
@@ -50,6 +54,7 @@ fn review(
 ) {
   claim is_reviewed(old db, db, id, stretch, has_new_note, today)
   claim every other: Text { other == id or is_untouched(old db, db, other) }
+  claim mail_limit.only_uses_own(old db, db, old tx.user_id)
 
   saved = db.walks.get(id) else panic("no walk is ever erased")
   current = saved.crossing(stretch) else return

@@ -33,7 +33,7 @@ pub fn Walk.new(leader_id: Str, title: Title, plan: Plan, postings: [Posting] = 
   claim every crossing in result.crossings { follows_from(Situation { postings }, crossing) }
 
   situation = Situation { postings }
-  Walk { leader_id, title, plan, crossings: plan.asks().map(ask => situation.crossing_for(ask)) }
+  Walk { leader_id, title, plan, crossings: situation.crossings_for(plan.asks()) }
 }
 
 pub fn Walk.is_fully_permitted(self) -> Bool { @crossings.all(crossing => crossing.is_permitted()) }
@@ -103,7 +103,7 @@ pub fn Walk.with_plan(self, plan: Plan, postings: [Posting] = []) -> Walk {
 
   if plan == @plan { return self }
   situation = @situation(postings)
-  crossings = plan.asks().map(ask => situation.crossing_for(ask))
+  crossings = situation.crossings_for(plan.asks())
   dropped = (@crossings + @dropped).filter(crossing => not plan.route.has(crossing.ask.stretch))
   Walk { ..self, plan, crossings, dropped, stage: :asking, revision: @revision + 1 }
 }
