@@ -6,10 +6,21 @@ A hiking club's walks over the invented Skelder Fells, approved stretch by stret
 - **A landholder** sees only their own stretches. They decline, or approve with hours, a largest party and a gate note. Under My land they can give those once, as a stretch's standing terms, or close it for some days.
 - **The walks secretary** releases a walk once everyone has agreed, which brings its leader the gate notes.
 
-Each is mailed when it's their turn. NOTES.md has the rules, which include these limits:
+Each is mailed when it's their turn. NOTES.md has the rules, and these are the limits:
+- A leader can have up to 20 walks ahead, and has 60 asks a day. A new walk uses one, and so does a change that adds a stretch. Canceling gives none back. Once those are used, both are refused.
 - What someone does as a leader sends any one landholder or secretary at most 60 mails in the club's day. After that it's still saved and listed, but that person isn't mailed for it.
 - A leader's mail about a walk reaches the relay with the latest news last. The order after the relay is beyond us.
 - On both nights that the clocks change, a walk that ends before 01:00 counts its last start, and all time to spare, only up to 00:59.
+
+## Who may see and do what
+| Person | Sees | Does |
+|-|-|-|
+| A visitor | Nothing but the sign-in form | Signs in, or sets a password by a mailed link |
+| A member | The map, every stretch's closures and standing hours and party, the walks that they lead, and the days for which they were declined | Plans, changes and cancels their own walks |
+| A landholder, who is a member that the secretary has named for a holding | For each stretch of their land: who leads, the day, the group's times and size there, their own answer, and whether the walk is going ahead | Approves or declines that stretch, and may change their answer. Sets its standing terms, and closes it |
+| The walks secretary | Every walk, but no gate notes | Releases a walk, takes a release back, cancels a walk, names landholders and manages accounts |
+
+Someone who is two of these, such as a landholder who leads a walk, sees and does what each may.
 
 ## Starting it
     ADMIN_EMAIL=you@example.com ADMIN_PASSWORD=… stet run --watch
@@ -22,11 +33,11 @@ Nobody can join by themselves. Someone who is invited chooses a password by a ma
 `stet prove --thorough` proves the rules below, apart from whatever is called only tested. The numbers are those of the rules in NOTES.md. An *open* walk is one that isn't canceled or past. A *request* is what a walk asks of one stretch, along with its answer.
 
 **Whatever is saved.** These hold for every change, and are also checked on every save (src/state.stet).
-- Only a stretch's landholder answers for it by hand, writes its gate note, sets its standing terms, closes it or lifts a closure (3, 19). A secretary can remove standing terms, and can end closures by a change of hands.
-- Any permission that wasn't given by hand has just the standing hours and party, and can bring no note but the standing one (17, 18). Once a landholder has answered a walk's stretch by hand, standing terms don't approve it until the land changes hands.
-- A refusal is recorded for its stretch, leader and day, and only a change of hands erases it. Until then, standing terms give that leader no new approval there for that day, on any walk (23). Only its landholder records one, apart from those copied from an older release.
-- A request on an open walk is closed just while a closure covers its day, so no walk is cleared over a closed stretch (16).
-- When a holding changes hands, its standing terms and closures end, and so do its answers and gate notes on open walks. So no walk over it stays cleared (14, 17). Other holdings' answers and notes are left alone (15).
+- Only a stretch's landholder answers for it by hand, writes its gate note, sets its standing terms, closes it or lifts a closure (3). A secretary can remove standing terms, and can end closures by a change of hands.
+- Any permission that wasn't given by hand has just the standing hours and party, and can bring no note but the standing one (9, 16). Once a landholder has answered a walk's stretch by hand, standing terms don't approve it until the land changes hands.
+- A refusal is recorded for its stretch, leader and day, and only a change of hands erases it. Until then, standing terms give that leader no new approval there for that day, on any walk (17). Only its landholder records one, apart from those copied from an older release.
+- A request on an open walk is closed just while a closure covers its day, so no walk is cleared over a closed stretch (15).
+- When a holding changes hands, its standing terms and closures end, and so do its answers and gate notes on open walks. So no walk over it stays cleared (14). Other holdings' answers and notes are left alone (14).
 - Otherwise, while a stretch is on the route, only its landholder can end an approval whose terms are kept (5). Nobody else can change its answer without changing what's asked.
 - Only a secretary releases a walk, and any change of plan reopens the release (6). Nobody else can reopen it, except by withdrawing a permission.
 - Only its leader changes a plan (10), and landholders are asked about that plan's real times and party (4). Only its leader or a secretary cancels a walk.
@@ -38,7 +49,7 @@ Nobody can join by themselves. Someone who is invited chooses a password by a ma
 - An answer is accepted just when it's from the stretch's landholder, the request is up to date and on an open walk's route, and the stretch isn't closed that day (3, 7). An approval's hours also have to end after they begin.
 - An approval, and standing terms, are saved with the hours and party that were given. An approval touches no other stretch's gate note, and a blank note never wipes out an earlier landholder's.
 - A new closure closes each of its days, and reopens none that's closed.
-- Saving standing terms, closing and lifting touch only that stretch's requests, on open walks. Each is then closed if a closure covers it. If not, it's approved if it has no answer or a lapsed one, fits the standing terms, was never answered by hand and wasn't declined for that leader and day. Other answers stay, and one that a closure took doesn't return (16, 17).
+- Saving standing terms, closing and lifting touch only that stretch's requests, on open walks. Each is then closed if a closure covers it. If not, it's approved if it has no answer or a lapsed one, fits the standing terms, was never answered by hand and wasn't declined for that leader and day. Other answers stay, and one that a closure took doesn't return (15, 16, 17).
 - A change of hands ends the refusals on that land, and no others.
 - Disabling someone removes the standing terms on all their land.
 - A release is accepted just when the walk is open, is as the secretary saw it, and has every approval (6, 7). Taking a release back and canceling are also refused from an out-of-date screen.
@@ -48,9 +59,9 @@ Nobody can join by themselves. Someone who is invited chooses a password by a ma
 - A cleared walk opens as too late just when it's the walk's day, and setting off now would overstay a permission, or keep the group out until the clocks change. It then names the last start that wouldn't.
 - A landholder can only open or list requests for land that they hold now, and a leader's list has only their own walks (8).
 - A request that its landholder opens gives away nothing of the walk's name, the rest of its route or the neighbors' answers, beyond its own times and whether the walk is going ahead (8). For their list, that's only tested.
-- A gate note makes no difference to any walk, request, terms or list that someone is sent, unless they wrote it, or it's on a cleared walk that they lead (9, 18). src/privacy.stet proves this query by query, so a new query needs its own proof.
+- A gate note makes no difference to any walk, request, terms or list that someone is sent, unless they wrote it, or it's on a cleared walk that they lead (9). src/privacy.stet proves this query by query, so a new query needs its own proof.
 - The code that writes mail about walks can't read a gate note (13). It does ask whether one is empty, and that it learns no more is only tested.
-- A gate sheet is written only for the leader of a walk that's cleared at that moment (20). Any other mail about a walk is just a subject and a link. That the sheet prints the walk's real times, hours and last start is only tested.
+- A gate sheet is written only for the leader of a walk that's cleared at that moment (18). Any other mail about a walk is just a subject and a link. That the sheet prints the walk's real times, hours and last start is only tested.
 
 **Planning.** These are proved of the functions that decide them. That the server and the page call those with the right values is only tested.
 - A change of plan reopens a stretch's approval exactly when the day, the hours or the party is outside its terms, and standing terms don't approve it again (5). It's refused unless it reopens just what its leader agreed to.
@@ -61,8 +72,8 @@ Nobody can join by themselves. Someone who is invited chooses a password by a ma
 - A detour adds no stretch that it's told is closed or declined.
 
 **Mail.** These too are proved of the functions that decide them.
-- Each mail for a leader's new walk, change of plan or canceling is counted for that leader and its recipient, and is queued only if fewer than 60 have been counted that day (21). Nothing else that's done to a walk is counted or held back by that limit. That the counts add up over a whole day, and across restarts, is only tested.
-- A mail isn't sent once it's found to be overtaken. When one has gone to a leader, news of that walk's earlier states is overtaken, and no later news is. That this leaves the latest news last (22) is only tested, since it also depends on Stet's queue sending one at a time.
+- Each mail for a leader's new walk, change of plan or canceling is counted for that leader and its recipient, and is queued only if fewer than 60 have been counted that day (19). Nothing else that's done to a walk is counted or held back by that limit. That the counts add up over a whole day, and across restarts, is only tested.
+- A mail isn't sent once it's found to be overtaken. When one has gone to a leader, news of that walk's earlier states is overtaken, and no later news is. That this leaves the latest news last (20) is only tested, since it also depends on Stet's queue sending one at a time.
 
 **Where the proofs stop.** They say nothing of what the page shows, how long a reply takes, who is due a mail, or when and in what order mail arrives. These are only tested too:
 - that a fair plan, change, closure or set of standing terms is accepted, and that terms which fit make an approval and not an offer;
@@ -84,7 +95,7 @@ The proofs trust Stet's store and its sign-in. They cover what this build saves,
 - src/access.tests plays scenes twice, to check that no reply gives away a gate note, a standing note, the rest of a route or a neighbor's answer, also after a holding has changed hands.
 - src/news.tests checks that a landholder is mailed just when a request becomes theirs to answer, and that the mail and requests come to an end when a leader keeps repeating a pair of moves. Where there are standing terms, it checks the secretary's mail too.
 - src/gate_sheet.tests reads back the sheets, including those that were held up or are for the leader's own act.
-- src/news_mail.tests draws events with a slow or dead relay and crashes, and checks that a leader's last mail is the one that a sound relay would have brought (22).
+- src/news_mail.tests draws events with a slow or dead relay and crashes, and checks that a leader's last mail is the one that a sound relay would have brought (20).
 - src/standing.tests and src/closures.tests play standing terms and closures, by calls and through the page.
 - src/refusals.tests draws two leaders' walks, and checks that standing terms approve just what wasn't declined, as the planner said they would.
 - src/mail_limit.tests runs a leader up to the limit on mail, and checks who is still mailed, and for what.
