@@ -6,16 +6,16 @@ import ../share/holdings { Holding }
 import ../share/permission { Crossing }
 import ../share/plan { Plan, Route, at, larch_round, route_from }
 import ../share/terrain { Stretch }
-import ./account { joined, signed_in }
 import ./closures { close, closures_of, days, lift_one }
 import ./desk { cleared_club }
-import ./holders { handing_over, landholder }
+import ./holders { handing_over }
 import ./main { play }
-import ./people { invited }
+import ./people
 import ./planning { Proposal, changing, costing, proposed }
 import ./requests { Club, Request, hours }
 import ./standing { OwnTerms, another_round, cleared_by_terms, own_terms, set_terms }
 import ./walks
+import ./scenes/users { invited, landholder, new_member, signed_in }
 
 // This finds each export by itself, and fails if a user can see or change what's another's, or use
 // what's only for the secretary.
@@ -36,7 +36,7 @@ test "each route keeps users apart" with scenarios {
 // about one of those as the other user. So these scenes try every stretch.
 test "each stretch's request opens for its landholder, and for nobody else" with scenarios {
   play(() => {
-    (holders, lea, sue) = (every_landholder(), joined("lea"), signed_in("admin"))
+    (holders, lea, sue) = (every_landholder(), new_member("lea"), signed_in("admin"))
     for stretch in Stretch.all {
       id = proposed(lea, wanted: tour_over(stretch))
       opening = Server.requests.one(id, stretch)
@@ -56,7 +56,7 @@ test "each stretch's request opens for its landholder, and for nobody else" with
 test "each stretch takes terms and closures from its landholder, and from nobody else"
     with scenarios {
   play(() => {
-    (holders, others) = (every_landholder(), [joined("lea"), signed_in("admin")])
+    (holders, others) = (every_landholder(), [new_member("lea"), signed_in("admin")])
     for stretch in Stretch.all {
       holder = holders[Int(stretch.holding)]
       set_terms(holder, stretch, hours("08:00", "12:00", gate_note: "4471"))
@@ -81,7 +81,7 @@ test "each stretch takes terms and closures from its landholder, and from nobody
 
 test "whichever approval a change would reopen, only the leader can make it" with scenarios {
   play(() => {
-    (holders, lea, sue) = (every_landholder(), joined("lea"), signed_in("admin"))
+    (holders, lea, sue) = (every_landholder(), new_member("lea"), signed_in("admin"))
     is_late_start = each(false, true)
     for stretch in Stretch.all {
       (tour, holder) = (tour_over(stretch), holders[Int(stretch.holding)])
@@ -298,7 +298,7 @@ test "someone who has given up a holding can't tell how their successor answers"
 test "a landholder can't tell what a walk is called, or where else it goes" with scenarios {
   set_time_limit(5m)
   two_worlds.run(play, worlds => {
-    (lea, bea) = (joined("lea"), landholder("Bea", [:birkrigg]))
+    (lea, bea) = (new_member("lea"), landholder("Bea", [:birkrigg]))
     shared = [Stretch.coffin_road, :larch_ride]
     by_the_lane = Plan {
       ..larch_round(),
@@ -347,7 +347,8 @@ fn set_up_users(name: Str) -> Customer {
     (Holding.kiln_farm, route_from(:skel_bridge, [:lambing_fields, :tramway]))
   }
 
-  ((user, user_id), signed_out, admin) = (invited(name), joined("old-{name}"), signed_in("admin"))
+  ((user, user_id), signed_out, admin) =
+    (invited(name), new_member("old-{name}"), signed_in("admin"))
   expect signed_out.post("/_calls/sign_out", "").status() == 204
   (leaver, leaver_id) = invited("left-{name}", :secretary)
   _ = admin.send(Server.holders.assign(holding, 0, Edit.of(none, some(user_id))))

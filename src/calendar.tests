@@ -3,12 +3,12 @@ import server/scenarios
 import ../share/clock { clocks_change_on, minute_of }
 import ../share/permission { Crossing, Terms, room_to_be_late }
 import ../share/plan { Plan, at, larch_round, march, route_from }
-import ./account { signed_in }
 import ./main { play }
 import ./news { letters_after }
 import ./requests { Club, hours }
 import ./standing { another_round, release }
 import ./walks
+import ./scenes/users { signed_in }
 
 fn october_night() -> Date { Date.of(2027, 10, 31) else never }
 

@@ -4,16 +4,17 @@ import test_tabs { BrowserTab, css }
 import server/scenarios { TestClient, kill, start, wait }
 import ../share/plan { Plan, larch_round, march, route_from }
 import ../share/posting { posting_of }
-import ./account { joined }
 import ./desk { cleared_club, gate_notes, version }
-import ./holders { give, landholder }
+import ./holders { give }
 import ./main { play }
 import ./news { mail_after }
-import ./people { id_of }
+import ./people
 import ./planning { changing, costing }
+import ./postings
 import ./requests { Club, hours }
 import ./standing { all_standing, another_round, answers, cleared_by_terms, release, with_terms }
 import ./walks
+import ./scenes/users { id_of, landholder, new_member }
 
 // The days are counted from 1 March.
 pub fn days(first: Int, last: Int, reason: Str = "Felling") -> Closing {
@@ -339,7 +340,7 @@ test "the planner's map marks what's closed on the chosen day, and on no other"
     with scenarios, test_tabs {
   play(() => {
     _ = close(landholder("Gil", [:low_garth]), :coffin_road, days(10, 13))
-    tab = joined("lea").open_tab("/plan")
+    tab = new_member("lea").open_tab("/plan")
     tab.type("Walkers", each("12", ""))
     for (day, is_closed) in [(9, false), (10, true), (13, true), (14, false)] {
       tab.type("Day", "{march(day)}")

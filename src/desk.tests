@@ -3,9 +3,10 @@ import test_tabs { css }
 import server/scenarios { becomes_true, kill, start, wait }
 import ../share/plan { Plan, larch_round, march }
 import ./main { play }
-import ./people { invited }
 import ./planning { changing, costing, proposed }
 import ./requests { Club, hours }
+import ./walks
+import ./scenes/users { invited }
 
 pub fn version(club: Club) -> Seen<Version> { Seen.of(club.walk().version) }
 

@@ -4,10 +4,10 @@ import ../share/plan { Plan, at, larch_round, route_from }
 import ./desk { version }
 import ./main { play }
 import ./news { Letter, letters_after, mail_after }
-import ./people { invited }
 import ./planning { costing }
 import ./requests { Club, hours }
 import ./standing { release, set_terms }
+import ./scenes/users { invited }
 
 // The ticket's approvals, which have no gate notes.
 fn approve_by_hand(club: Club, except: Stretch? = none) {

@@ -3,34 +3,21 @@ import tasks
 import test_tabs { css }
 import server/private_rows { Private }
 import server/saved_state
-import server/scenarios { TestClient, becomes_true }
+import server/scenarios { becomes_true }
 import ../share/permission { Crossing }
 import ../share/plan { Plan, at, larch_round, march, route_from }
 import ../share/wording { standing }
-import ./account { signed_in }
+import ./account
 import ./desk { cleared_club, gate_notes, version }
 import ./main { play }
-import ./people { id_of, invited }
+import ./people
 import ./planning { changing, costing, proposed }
 import ./requests { Club, hours }
 import ./roles { Role }
 import ./state { GateNote }
 import ./walk { approved_walk }
 import ./walks
-
-// Invites someone, and makes them the landholder of these holdings.
-pub fn landholder(name: Str, holdings: [Holding]) -> TestClient {
-  ((holder, id), secretary) = (invited(name), signed_in("admin"))
-  for holding in holdings { _ = secretary.send(assigning(secretary, holding, id)) }
-  holder
-}
-
-// The call that the page would make, once the secretary had agreed to what it costs.
-fn assigning(secretary: TestClient, holding: Holding, id: Text?) -> calls.ExportCall<Text?> {
-  was = secretary.send(Server.holders.list())[Int(holding)].holder_id
-  accepted = secretary.send(Server.holders.walks_at_stake([holding]))
-  Server.holders.assign(holding, accepted, Edit.of(was, id))
-}
+import ./scenes/users { assigning, id_of, invited, landholder, signed_in }
 
 test "the secretary names a landholder, and later nobody" with scenarios, test_tabs {
   play(() => {

@@ -2,16 +2,15 @@ import tasks
 import server/scenarios { kill, start, wait }
 import ../share/plan { Plan, larch_round, route_from }
 import ../share/terrain { Stretch }
-import ./account { joined }
 import ./desk { version }
 import ./holders { give }
 import ./main { play }
 import ./news { mail_after }
-import ./people { invited }
 import ./planning { changing, costing }
 import ./requests { Club, hours }
 import ./standing { another_round, club_with_terms, move_out, move_to, round_by_terms, set_terms }
 import ./walks
+import ./scenes/users { invited, new_member }
 
 const asked = "The walking club asks to cross your land."
 const not_coming = "A group that you permitted is no longer coming that way."
@@ -65,7 +64,7 @@ test "case 5: taking stretches off one by one sends their landholder only 60 mai
     )
 
     expect sent.count(it => it.starts_with("gil")) == 60
-    expect mail_after(() => cancel(another_round(Club { ..club, lea: joined("ann") })))
+    expect mail_after(() => cancel(another_round(Club { ..club, lea: new_member("ann") })))
       .has("gil: {not_coming}")
   })
 }

@@ -1,7 +1,7 @@
 // Runs generated actions on the real server and on a plain model of NOTES.md, and compares them
 // after each one. The model calls none of the code that it checks. It has its own timetable, and
 // knows an outdated screen by remembering what has happened since, and not by a revision.
-import calls { Edit, Seen }
+import calls { Seen }
 import time
 import server/scenarios { TestClient, kill, move_clock, start }
 import ../share/permission { Answer, Cost, Terms }
@@ -9,19 +9,19 @@ import ../share/plan { Plan, at, larch_round, march, route_from }
 import ../share/posting { Posting }
 import ../share/status { Outlook, Status }
 import ../share/terrain { Stretch }
-import ./account { signed_in }
 import ./closures { closures_of, days }
 import ./desk { version }
 import ./holders { handing_over }
 import ./mail_limit { use_mails }
 import ./main { play }
 import ./news { Letter, letters_after }
-import ./people { id_of }
+import ./people
 import ./planning { changing }
+import ./postings
 import ./requests { Approval, Club, Request }
 import ./standing { own_terms }
 import ./walks { Version }
-import ./postings
+import ./scenes/users { id_of, signed_in }
 
 type Person = lea | gil | bea | sue
 

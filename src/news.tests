@@ -1,19 +1,19 @@
 import calls { Edit, Seen }
 import test_tabs { css }
-import server/scenarios { Checkpoint, TestClient, checkpoint, last_as_reply, set_peer, wait }
+import server/scenarios { TestClient, checkpoint, last_as_reply, set_peer, wait }
 import ../share/permission { Cost, Situation }
 import ../share/plan { Leg, Plan, at, larch_round, march, route_from }
 import ../share/terrain { Stretch }
-import ./account { signed_in }
 import ./desk { cleared_club, version }
 import ./holders { cleared_by_the_beck, give, handing_over }
 import ./main { play }
-import ./people { id_of, invited }
+import ./people
 import ./planning { Proposal, changing, costing, proposed }
 import ./postings
 import ./requests { Club, hours }
 import ./standing
 import ./walks
+import ./scenes/users { id_of, invited, signed_in }
 
 // `sheet` has the lines between the first and the link.
 pub data Letter { to: Text, first_line: Text, sheet: List<Text> }

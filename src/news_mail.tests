@@ -2,17 +2,17 @@ import server/saved_state
 import server/scenarios { Checkpoint, checkpoint, kill, last_as_reply, set_peer, start, wait }
 import ../share/plan { Plan, larch_round, march, route_from }
 import ../share/terrain { Stretch }
-import ./account { signed_in }
 import ./closures { close, closures_of, days, lift_one }
 import ./desk { version }
 import ./holders { cleared_by_the_beck, give }
 import ./main { play }
 import ./news { Letter, letters_after }
-import ./people { id_of }
+import ./people
 import ./planning { changing, costing }
 import ./requests { Club, hours }
 import ./standing { cleared_all_day, release, set_terms }
 import ./walk { approved_walk }
+import ./scenes/users { id_of, signed_in }
 
 const headline = "Your walk on Saturday 13 March 2027:"
 

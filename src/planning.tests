@@ -4,16 +4,16 @@ import time
 import server/scenarios { TestClient, anonymous, kill, start }
 import ../share/detour
 import ../share/holdings { Holding }
-import ../share/wording { stretches_text }
-import ../share/terrain { Place, Stretch }
 import ../share/plan { at, larch_round, march, route_from }
-import ./account { joined, signed_in }
+import ../share/terrain { Place, Stretch }
+import ../share/wording { stretches_text }
 import ./closures { close, days }
 import ./desk { cleared_club, gate_notes, version }
-import ./holders { give, landholder }
+import ./holders { give }
 import ./main { play }
 import ./requests { Club, hours }
 import ./walks
+import ./scenes/users { landholder, new_member, signed_in }
 
 // Asks for a walk, and returns its id.
 pub fn proposed(
@@ -26,7 +26,7 @@ pub fn proposed(
 
 test "a new walk asks for each stretch, and names whoever answers for it" with scenarios {
   play(() => {
-    (lea, _) = (joined("lea"), landholder("Gil", [:low_garth]))
+    (lea, _) = (new_member("lea"), landholder("Gil", [:low_garth]))
     shown = lea.send(Server.walks.details(proposed(lea)))
     expect shown.status is :asking and shown.gates.all(gate => gate.crossing.answer is :waiting)
     expect shown.gates.map(gate => gate.crossing.ask.enters) == [540, 584, 611, 632]
@@ -36,7 +36,7 @@ test "a new walk asks for each stretch, and names whoever answers for it" with s
 
 test "only its leader and the secretary can open a walk" with scenarios {
   play(() => {
-    (lea, gil) = (joined("lea"), landholder("Gil", [:low_garth]))
+    (lea, gil) = (new_member("lea"), landholder("Gil", [:low_garth]))
     opening = Server.walks.details(proposed(lea))
     expect not signed_in("admin").send(opening).is_mine
     expect gil.send(opening) fails e and e.kind is :not_found
@@ -47,7 +47,7 @@ test "only its leader and the secretary can open a walk" with scenarios {
 
 test "a plan that can't be walked is refused, with the reason" with scenarios {
   play(() => {
-    lea = joined("lea")
+    lea = new_member("lea")
     broken = Plan { ..larch_round(), route: route_from(:aldby, [:garth_meadows, :tramway]) }
     expect proposed(lea, wanted: broken) fails e
       and e.message == "Old Tramway doesn't start from Mill Ford."
@@ -77,7 +77,7 @@ test "a walk on the calendar's last day, with an odd name, can be cleared like a
 
 test "a route can only start at a trailhead, and a very long one is refused" with scenarios {
   play(() => {
-    lea = joined("lea")
+    lea = new_member("lea")
     for place in Place.all.filter(it => not it.is_trailhead) {
       stretch = Stretch.all.first_where(it => it.touches(place)) else never
       expect proposed(lea, wanted: Plan {
@@ -94,7 +94,7 @@ test "a route can only start at a trailhead, and a very long one is refused" wit
 
 test "in summer, a start has passed by the club's clock, and not by UTC's" with scenarios {
   play(() => {
-    lea = joined("lea")
+    lea = new_member("lea")
     scenarios.wait(28 * 24h)  // The clocks have gone forward, so it's just after 10:00.
     today = Plan { ..larch_round(), date: march(29), start: at("09:55") }
     expect proposed(lea, wanted: today) fails e
@@ -107,7 +107,7 @@ test "a walk can't be out while the clocks change" with scenarios {
   play(() => {
     // It would be asked for Larch Ride from 01:14, when the clocks there would say 02:14.
     by_night = Plan { ..larch_round(), date: march(28), start: at("00:30") }
-    expect proposed(joined("lea"), wanted: by_night) fails e
+    expect proposed(new_member("lea"), wanted: by_night) fails e
       and e.message == "The clocks change during this walk. Finish before that, or start after it."
   })
 }
@@ -116,7 +116,7 @@ test "however it's asked for, a time is accepted just if the walk keeps clear of
     with scenarios {
   set_time_limit(2m)
   play(() => {
-    lea = joined("lea")
+    lea = new_member("lea")
     (month, day, is_change_day) = each((3, 27, false), (3, 28, true), (10, 31, true))
     date = time.Date.of(2027, month, day) else never
 
@@ -147,12 +147,12 @@ test "however it's asked for, a time is accepted just if the walk keeps clear of
 
 test "a leader can only have so many walks ahead" with scenarios {
   play(() => {
-    lea = joined("lea")
+    lea = new_member("lea")
     _ = proposed(lea, wanted: Plan { ..larch_round(), date: march(2) })
     for _ in 0..18 { _ = proposed(lea) }
     last = lea.send(Server.walks.details(proposed(lea)))
     expect proposed(lea) fails e and e.message.contains("up to 20 walks ahead")
-    _ = proposed(joined("ann"))
+    _ = proposed(new_member("ann"))
 
     // A walk stops counting once it's canceled, or its day is over.
     if each(true, false) {
@@ -168,14 +168,14 @@ test "a leader can only have so many walks ahead" with scenarios {
 
 test "canceling walks doesn't let a leader ask for them without end" with scenarios {
   play(() => {
-    lea = joined("lea")
+    lea = new_member("lea")
     for _ in 0..60 {
       added = lea.send(Server.walks.details(proposed(lea)))
       lea.send(Server.walks.cancel(Seen.of(added.version)))
     }
 
     expect proposed(lea) fails e and e.message.contains("60 times today")
-    _ = proposed(joined("ann"))
+    _ = proposed(new_member("ann"))
 
     kill()
     start([])
@@ -207,7 +207,7 @@ test "a leader can plan a season and reroute it twice, and then still change its
 
 test "a walk is asked for once, even if it's sent again after a crash" with scenarios {
   play(() => {
-    lea = joined("lea")
+    lea = new_member("lea")
     same_call = lea.with_header("idempotency-key", "k1")
     id = proposed(same_call)
     kill()
@@ -396,7 +396,7 @@ test "of an approval and a change that race, just one is saved" with scenarios {
 
 test "a leader strings stretches together, sees the times, and asks" with scenarios, test_tabs {
   play(() => {
-    lea = joined("lea")
+    lea = new_member("lea")
     tab = lea.open_tab("/walks")
     tab.click("Plan a walk")
     expect tab.value("Day") == "2027-03-13"
@@ -428,7 +428,7 @@ test "a leader strings stretches together, sees the times, and asks" with scenar
 
 test "an unfinished route is explained, and survives a reload" with scenarios, test_tabs {
   play(() => {
-    tab = joined("lea").open_tab("/plan")
+    tab = new_member("lea").open_tab("/plan")
     tab.type("Name of the walk", "Stroll")
     for stretch in ["Garth Meadows", "Charcoal Track", "Tarn Gill"] { tab.click("Add {stretch}") }
     tab.click("Cut here, at Charcoal Track")
@@ -441,7 +441,7 @@ test "an unfinished route is explained, and survives a reload" with scenarios, t
 
 test "a walk is asked for once, whatever the network does" with scenarios, test_tabs {
   play(() => {
-    lea = joined("lea")
+    lea = new_member("lea")
     tab = lea.open_tab("/plan")
     tab.type("Name of the walk", "Stroll")
     for stretch in ["Garth Meadows", "Beck Side"] { tab.click("Add {stretch}") }
@@ -633,7 +633,7 @@ test "a stretch that was declined can be added again by hand, which asks afresh"
 test "case 7: a detour's figure is the change in the finish, and it says what rest would go"
     with scenarios, test_tabs {
   play(() => {
-    (lea, rae) = (joined("lea"), landholder("Rae", [:ravenscar]))
+    (lea, rae) = (new_member("lea"), landholder("Rae", [:ravenscar]))
     var route =
       route_from(:quarry_foot, [:miners_incline, :raven_edge, :grouse_butts, :keepers_track])
     route.legs[2].rest = 60

@@ -5,13 +5,12 @@ import ../share/holdings { Holding }
 import ../share/permission { Cost, Crossing, Situation, crossing_of }
 import ../share/plan { Plan, larch_round, march, route_from }
 import ../share/terrain { Stretch }
-import ./account { joined, signed_in }
 import ./closures { close, days, lift_one }
 import ./desk { version }
-import ./holders { give, landholder }
+import ./holders { give }
 import ./main { play }
 import ./news { mail_after }
-import ./people { id_of }
+import ./people
 import ./planning { changing }
 import ./postings
 import ./requests { Club, hours }
@@ -20,6 +19,7 @@ import ./standing {
 }
 import ./walk { Walk }
 import ./walks
+import ./scenes/users { id_of, landholder, new_member, signed_in }
 
 // Larch Ride was declined for 13 March, and Lea has canceled that walk.
 fn refused_club() -> Club {
@@ -57,7 +57,7 @@ test "case 3: a leader who asks again after a refusal is answered by hand"
     club.approve(:larch_ride, hours("06:00", "22:00"))
     expect club.walk().status is :ready
     expect answers(another_round(club)) == one_waiting
-    expect answers(another_round(Club { ..club, lea: joined("ann") })) == all_standing
+    expect answers(another_round(Club { ..club, lea: new_member("ann") })) == all_standing
   })
 }
 
@@ -223,7 +223,7 @@ test "standing terms approve a stretch just if it wasn't declined for that leade
   play(() => {
     first = approved_all_day()
     var season = Season {
-      walks: [first, another_round(first), another_round(Club { ..first, lea: joined("ann") })],
+      walks: [first, another_round(first), another_round(Club { ..first, lea: new_member("ann") })],
     }
 
     for action in actions {

@@ -1,19 +1,19 @@
 import test_tabs { TabStorageArea, css }
 import server/scenarios { TestClient, anonymous, wait }
 import ../share/plan { Plan, at, larch_round, march, route_from }
-import ./account { joined, signed_in }
 import ./desk { cleared_club, version }
-import ./holders { landholder }
 import ./main { play }
 import ./planning { changing, costing, proposed }
 import ./walks { Details }
+import ./scenes/users { landholder, new_member, signed_in }
 
 // Lea has asked for the larch round. Gil holds its first and last stretches, and Bea the two
 // between.
 pub data Club { lea: TestClient, gil: TestClient, bea: TestClient, sue: TestClient, id: Text }
 
 pub fn Club.new() -> Club {
-  (lea, gil, bea) = (joined("lea"), landholder("Gil", [:low_garth]), landholder("Bea", [:birkrigg]))
+  (lea, gil, bea) =
+    (new_member("lea"), landholder("Gil", [:low_garth]), landholder("Bea", [:birkrigg]))
   id = proposed(lea)
   Club { lea, gil, bea, sue: signed_in("admin"), id }
 }

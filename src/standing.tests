@@ -3,17 +3,17 @@ import test_tabs { BrowserTab, TabStorageArea, css }
 import server/scenarios { TestClient, anonymous, kill, start }
 import ../share/plan { Plan, at, larch_round, march, route_from }
 import ../share/posting { posting_of }
-import ./account { joined, signed_in }
 import ./desk { gate_notes, version }
-import ./holders { give, landholder }
+import ./holders { give }
 import ./mail_limit { use_mails }
 import ./main { play }
 import ./news { mail_after }
-import ./people { id_of }
+import ./people
 import ./planning { changing, costing, proposed }
 import ./postings
 import ./requests { Club, hours }
 import ./walks
+import ./scenes/users { id_of, landholder, new_member, signed_in }
 
 pub fn own_terms(holder: TestClient, stretch: Stretch) -> Seen<OwnTerms> {
   Seen.of(holder.send(Server.standing.own(stretch)))
@@ -43,7 +43,7 @@ pub fn with_terms(member: TestClient) -> List<Stretch> {
 test "a landholder sets, changes and removes terms, whose hours and party every member sees"
     with scenarios {
   play(() => {
-    (lea, gil, note) = (joined("lea"), landholder("Gil", [:low_garth]), "é".repeat(500))
+    (lea, gil, note) = (new_member("lea"), landholder("Gil", [:low_garth]), "é".repeat(500))
     set_terms(gil, :coffin_road, hours("06:00", "20:00", max_party: 99))
     set_terms(gil, :coffin_road, hours("08:00", "12:00", gate_note: note))
     kill()
@@ -134,7 +134,8 @@ test "terms that race their landholder's disabling never outlast it" with scenar
 
 // Everyone has set their terms, and there's no walk yet.
 pub fn club_with_terms() -> Club {
-  (lea, gil, bea) = (joined("lea"), landholder("Gil", [:low_garth]), landholder("Bea", [:birkrigg]))
+  (lea, gil, bea) =
+    (new_member("lea"), landholder("Gil", [:low_garth]), landholder("Bea", [:birkrigg]))
   set_farm_terms(gil)
   set_wood_terms(bea)
   Club { lea, gil, bea, sue: signed_in("admin"), id: "" }

@@ -1,18 +1,17 @@
 import test_tabs { BrowserTab, css }
 import server/scenarios
 import ../share/plan { at, larch_round, march }
-import ./account { joined }
 import ./desk { cleared_club }
-import ./holders { landholder }
 import ./main { play }
-import ./people { id_of }
+import ./people
 import ./planning { changing, costing, permitted, proposed }
 import ./requests { Approval, Club, hours }
+import ./scenes/users { id_of, landholder, new_member }
 
 test "a walk's screen has its timetable, its figures and its route on the map"
     with scenarios, test_tabs {
   play(() => {
-    (lea, _) = (joined("lea"), landholder("Gil", [:low_garth]))
+    (lea, _) = (new_member("lea"), landholder("Gil", [:low_garth]))
     var wanted = larch_round()
     wanted.route.legs[1].rest = 30
     tab = lea.open_tab("/walks/{proposed(lea, wanted: wanted)}")
@@ -33,7 +32,7 @@ test "a walk's screen has its timetable, its figures and its route on the map"
 test "a leader's walks are listed by day, and apart once their day is over"
     with scenarios, test_tabs {
   play(() => {
-    lea = joined("lea")
+    lea = new_member("lea")
     tab = lea.open_tab("/walks")
     expect tab.has_text(css(".empty"), "You have no walks ahead.")
     _ = proposed(lea)
@@ -146,7 +145,7 @@ test "trying a late start shows what would lapse, and saves nothing" with scenar
 
 test "a start that has seconds isn't taken for a late start" with scenarios, test_tabs {
   play(() => {
-    lea = joined("lea")
+    lea = new_member("lea")
     id = proposed(lea, wanted: Plan { ..larch_round(), start: at("09:00:30") })
     expect lea.open_tab("/walks/{id}/trailhead").count(css(".trial, .commit")) == 0
   })
@@ -363,7 +362,7 @@ test "a leader who is told all that a late start costs can still back out"
 
 test "in summer, starting now goes by the club's clock" with scenarios, test_tabs {
   play(() => {
-    lea = joined("lea")
+    lea = new_member("lea")
     id = proposed(lea, wanted: Plan { ..larch_round(), date: march(29) })
     scenarios.wait(28 * 24h)  // It's 09:00 in UTC, and the clocks have gone forward.
     tab = lea.open_tab("/walks/{id}/trailhead")
