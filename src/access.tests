@@ -6,15 +6,16 @@ import ../share/holdings { Holding }
 import ../share/permission { Crossing }
 import ../share/plan { Plan, Route, at, larch_round, route_from }
 import ../share/terrain { Stretch }
-import ./closures { close, closures_of, days, lift_one }
+import ./closures
 import ./desk { cleared_club }
 import ./holders { handing_over }
 import ./main { play }
 import ./people
 import ./planning { Proposal, changing, costing, proposed }
-import ./requests { Club, Request, hours }
-import ./standing { OwnTerms, another_round, cleared_by_terms, own_terms, set_terms }
+import ./requests { Club, Request }
+import ./standing { OwnTerms, another_round, cleared_by_terms }
 import ./walks
+import ./scenes/land { close, closures_of, days, hours, lift_one, own_terms, set_terms }
 import ./scenes/users { invited, landholder, new_member, signed_in }
 
 // This finds each export by itself, and fails if a user can see or change what's another's, or use

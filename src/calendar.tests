@@ -5,9 +5,10 @@ import ../share/permission { Crossing, Terms, room_to_be_late }
 import ../share/plan { Plan, at, larch_round, march, route_from }
 import ./main { play }
 import ./news { letters_after }
-import ./requests { Club, hours }
+import ./requests { Club }
 import ./standing { another_round, release }
 import ./walks
+import ./scenes/land { hours }
 import ./scenes/users { signed_in }
 
 fn october_night() -> Date { Date.of(2027, 10, 31) else never }

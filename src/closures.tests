@@ -1,9 +1,8 @@
 import calls { Seen }
 import tasks
 import test_tabs { BrowserTab, css }
-import server/scenarios { TestClient, kill, start, wait }
+import server/scenarios { kill, start, wait }
 import ../share/plan { Plan, larch_round, march, route_from }
-import ../share/posting { posting_of }
 import ./desk { cleared_club, gate_notes, version }
 import ./holders { give }
 import ./main { play }
@@ -11,31 +10,11 @@ import ./news { mail_after }
 import ./people
 import ./planning { changing, costing }
 import ./postings
-import ./requests { Club, hours }
-import ./standing { all_standing, another_round, answers, cleared_by_terms, release, with_terms }
+import ./requests { Club }
+import ./standing { all_standing, another_round, answers, cleared_by_terms, release }
 import ./walks
+import ./scenes/land { close, closures_of, days, hours, lift_one, set_terms, with_terms }
 import ./scenes/users { id_of, landholder, new_member }
-
-// The days are counted from 1 March.
-pub fn days(first: Int, last: Int, reason: Str = "Felling") -> Closing {
-  (from, until) = (march(1).plus_days(first - 1), march(1).plus_days(last - 1))
-  Closing { first: from else never, last: until else never, reason }
-}
-
-// Closes the stretch as the page would, and returns how many walks its landholder was told of.
-pub fn close(holder: TestClient, stretch: Stretch, closing: Closing) -> Int {
-  accepted = holder.send(Server.closures.walks_at_stake(stretch, closing))
-  holder.send(Server.closures.add(stretch, closing, accepted))
-  accepted
-}
-
-pub fn closures_of(member: TestClient, stretch: Stretch) -> List<Closure> {
-  posting_of(member.send(Server.postings.list()), stretch).closures
-}
-
-pub fn lift_one(holder: TestClient, stretch: Stretch, index: Int = 0) {
-  holder.send(Server.closures.lift(stretch, closures_of(holder, stretch)[index].id))
-}
 
 fn on(day: Int) -> Plan { Plan { ..larch_round(), date: march(day) } }
 
@@ -163,7 +142,7 @@ test "a new landholder's terms apply to what the old one had answered by hand, o
     club = cleared_club()
     if each(true, false) { _ = close(club.bea, :larch_ride, days(13, 13)) }
     give(club, :birkrigg, "Gil")
-    standing.set_terms(club.gil, :larch_ride, hours("08:00", "12:00"))
+    set_terms(club.gil, :larch_ride, hours("08:00", "12:00"))
     expect answers(club) == "approved standing waiting approved"
   })
 }

@@ -4,8 +4,9 @@ import server/scenarios { becomes_true, kill, start, wait }
 import ../share/plan { Plan, larch_round, march }
 import ./main { play }
 import ./planning { changing, costing, proposed }
-import ./requests { Club, hours }
+import ./requests { Club }
 import ./walks
+import ./scenes/land { hours }
 import ./scenes/users { invited }
 
 pub fn version(club: Club) -> Seen<Version> { Seen.of(club.walk().version) }

@@ -5,8 +5,9 @@ import ./desk { version }
 import ./main { play }
 import ./news { Letter, letters_after, mail_after }
 import ./planning { costing }
-import ./requests { Club, hours }
-import ./standing { release, set_terms }
+import ./requests { Club }
+import ./standing { release }
+import ./scenes/land { hours, set_terms }
 import ./scenes/users { invited }
 
 // The ticket's approvals, which have no gate notes.

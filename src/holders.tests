@@ -12,11 +12,12 @@ import ./desk { cleared_club, gate_notes, version }
 import ./main { play }
 import ./people
 import ./planning { changing, costing, proposed }
-import ./requests { Club, hours }
+import ./requests { Club }
 import ./roles { Role }
 import ./state { GateNote }
 import ./walk { approved_walk }
 import ./walks
+import ./scenes/land { hours }
 import ./scenes/users { assigning, id_of, invited, landholder, signed_in }
 
 test "the secretary names a landholder, and later nobody" with scenarios, test_tabs {

@@ -7,9 +7,10 @@ import ./holders { give }
 import ./main { play }
 import ./news { mail_after }
 import ./planning { changing, costing }
-import ./requests { Club, hours }
-import ./standing { another_round, club_with_terms, move_out, move_to, round_by_terms, set_terms }
+import ./requests { Club }
+import ./standing { another_round, club_with_terms, move_out, move_to, round_by_terms }
 import ./walks
+import ./scenes/land { hours, set_terms }
 import ./scenes/users { invited, new_member }
 
 const asked = "The walking club asks to cross your land."

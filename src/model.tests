@@ -9,7 +9,7 @@ import ../share/plan { Plan, at, larch_round, march, route_from }
 import ../share/posting { Posting }
 import ../share/status { Outlook, Status }
 import ../share/terrain { Stretch }
-import ./closures { closures_of, days }
+import ./closures
 import ./desk { version }
 import ./holders { handing_over }
 import ./mail_limit { use_mails }
@@ -19,8 +19,9 @@ import ./people
 import ./planning { changing }
 import ./postings
 import ./requests { Approval, Club, Request }
-import ./standing { own_terms }
+import ./standing
 import ./walks { Version }
+import ./scenes/land { closures_of, days, own_terms, set_terms }
 import ./scenes/users { id_of, signed_in }
 
 type Person = lea | gil | bea | sue
@@ -428,7 +429,7 @@ fn approval_of(hours: Hours, gate_note: Str) -> Approval {
 }
 
 fn Game.set_terms(edit self, way: Way, hours: Hours, note: Str) {
-  standing.set_terms(@client(@model.holder(way)), way.stretch, approval_of(hours, note))
+  set_terms(@client(@model.holder(way)), way.stretch, approval_of(hours, note))
   @model.set_terms(way, hours, note)
 }
 

@@ -10,9 +10,10 @@ import ./main { play }
 import ./people
 import ./planning { Proposal, changing, costing, proposed }
 import ./postings
-import ./requests { Club, hours }
+import ./requests { Club }
 import ./standing
 import ./walks
+import ./scenes/land { hours }
 import ./scenes/users { id_of, invited, signed_in }
 
 // `sheet` has the lines between the first and the link.

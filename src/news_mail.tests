@@ -2,16 +2,16 @@ import server/saved_state
 import server/scenarios { Checkpoint, checkpoint, kill, last_as_reply, set_peer, start, wait }
 import ../share/plan { Plan, larch_round, march, route_from }
 import ../share/terrain { Stretch }
-import ./closures { close, closures_of, days, lift_one }
 import ./desk { version }
 import ./holders { cleared_by_the_beck, give }
 import ./main { play }
 import ./news { Letter, letters_after }
 import ./people
 import ./planning { changing, costing }
-import ./requests { Club, hours }
-import ./standing { cleared_all_day, release, set_terms }
+import ./requests { Club }
+import ./standing { cleared_all_day, release }
 import ./walk { approved_walk }
+import ./scenes/land { close, closures_of, days, hours, lift_one, set_terms }
 import ./scenes/users { id_of, signed_in }
 
 const headline = "Your walk on Saturday 13 March 2027:"

@@ -7,12 +7,12 @@ import ../share/holdings { Holding }
 import ../share/plan { at, larch_round, march, route_from }
 import ../share/terrain { Place, Stretch }
 import ../share/wording { stretches_text }
-import ./closures { close, days }
 import ./desk { cleared_club, gate_notes, version }
 import ./holders { give }
 import ./main { play }
-import ./requests { Club, hours }
+import ./requests { Club }
 import ./walks
+import ./scenes/land { close, days, hours }
 import ./scenes/users { landholder, new_member, signed_in }
 
 // Asks for a walk, and returns its id.

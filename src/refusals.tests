@@ -5,7 +5,6 @@ import ../share/holdings { Holding }
 import ../share/permission { Cost, Crossing, Situation, crossing_of }
 import ../share/plan { Plan, larch_round, march, route_from }
 import ../share/terrain { Stretch }
-import ./closures { close, days, lift_one }
 import ./desk { version }
 import ./holders { give }
 import ./main { play }
@@ -13,12 +12,11 @@ import ./news { mail_after }
 import ./people
 import ./planning { changing }
 import ./postings
-import ./requests { Club, hours }
-import ./standing {
-  all_standing, another_round, answers, approved_all_day, planning_round, release, set_terms,
-}
+import ./requests { Club }
+import ./standing { all_standing, another_round, answers, approved_all_day, planning_round, release }
 import ./walk { Walk }
 import ./walks
+import ./scenes/land { close, days, hours, lift_one, set_terms }
 import ./scenes/users { id_of, landholder, new_member, signed_in }
 
 // Larch Ride was declined for 13 March, and Lea has canceled that walk.

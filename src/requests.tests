@@ -5,6 +5,7 @@ import ./desk { cleared_club, version }
 import ./main { play }
 import ./planning { changing, costing, proposed }
 import ./walks { Details }
+import ./scenes/land { hours }
 import ./scenes/users { landholder, new_member, signed_in }
 
 // Lea has asked for the larch round. Gil holds its first and last stretches, and Bea the two
@@ -26,10 +27,6 @@ pub fn Club.holder(self, stretch: Stretch) -> TestClient {
 
 pub fn Club.request(self, stretch: Stretch) -> Seen<Request> {
   Seen.of(@holder(stretch).send(Server.requests.one(@id, stretch)).request)
-}
-
-pub fn hours(from: Str, until: Str, max_party: Int = 15, gate_note: Str = "") -> Approval {
-  Approval { from: at(from), until: at(until), max_party, gate_note }
 }
 
 pub fn Club.approve(self, stretch: Stretch, approval: Approval) {

@@ -11,17 +11,10 @@ import ./news { mail_after }
 import ./people
 import ./planning { changing, costing, proposed }
 import ./postings
-import ./requests { Club, hours }
+import ./requests { Club }
 import ./walks
+import ./scenes/land { hours, own_terms, set_terms, with_terms }
 import ./scenes/users { id_of, landholder, new_member, signed_in }
-
-pub fn own_terms(holder: TestClient, stretch: Stretch) -> Seen<OwnTerms> {
-  Seen.of(holder.send(Server.standing.own(stretch)))
-}
-
-pub fn set_terms(holder: TestClient, stretch: Stretch, approval: Approval) {
-  holder.send(Server.standing.save(own_terms(holder, stretch), approval))
-}
 
 // The ticket's terms for the larch round. Gil holds the farm, and Bea the wood.
 fn set_farm_terms(gil: TestClient) {
@@ -33,11 +26,6 @@ fn set_wood_terms(bea: TestClient, until: Str = "11:00") {
   for stretch in [Stretch.larch_ride, :charcoal_track] {
     set_terms(bea, stretch, hours("09:00", until, max_party: 12))
   }
-}
-
-// The stretches that a member can see have standing terms.
-pub fn with_terms(member: TestClient) -> List<Stretch> {
-  member.send(Server.postings.list()).filter(it => it.terms is not none).map(it => it.stretch)
 }
 
 test "a landholder sets, changes and removes terms, whose hours and party every member sees"

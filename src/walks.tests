@@ -5,7 +5,8 @@ import ./desk { cleared_club }
 import ./main { play }
 import ./people
 import ./planning { changing, costing, permitted, proposed }
-import ./requests { Approval, Club, hours }
+import ./requests { Approval, Club }
+import ./scenes/land { hours }
 import ./scenes/users { id_of, landholder, new_member }
 
 test "a walk's screen has its timetable, its figures and its route on the map"
