@@ -8,13 +8,14 @@ import ../share/plan { Plan, Route, at, larch_round, route_from }
 import ../share/terrain { Stretch }
 import ./closures
 import ./desk { cleared_club }
-import ./holders { handing_over }
+import ./holders
 import ./main { play }
 import ./people
-import ./planning { Proposal, changing, costing, proposed }
-import ./requests { Club, Request }
-import ./standing { OwnTerms, another_round, cleared_by_terms }
+import ./planning { Proposal }
+import ./requests { Request }
+import ./standing { OwnTerms, cleared_by_terms }
 import ./walks
+import ./scenes/club { Club, costing, proposed }
 import ./scenes/land { close, closures_of, days, hours, lift_one, own_terms, set_terms }
 import ./scenes/users { invited, landholder, new_member, signed_in }
 
@@ -200,7 +201,7 @@ fn keep_released_note_secret(changes_hands: Bool) {
 
     if changes_hands {
       _ = club.walk()  // The leader reads the note while it lasts.
-      _ = club.sue.send(handing_over(club, "Gil", "Ned"))
+      club.give(:low_garth, "Ned")
       _ = ned.send(Server.requests.one(club.id, :coffin_road))
     }
 
@@ -230,7 +231,7 @@ test "until a release, nobody but its writer can tell what a standing note says"
     worlds => {
       club = Club()
       set_secret_note(edit worlds, club, [club.lea, club.bea, club.sue])
-      _ = another_round(club)
+      _ = club.with_new_walk()
       try_to_change(club, [club.lea, club.bea, club.sue])
     },
     except: ["POST /_calls/desk/release"],
@@ -256,7 +257,7 @@ test "after a release, a standing note reaches no neighbor, secretary or new lan
     set_secret_note(edit worlds, club, [ned, club.bea, club.sue])
     _ = own_terms(club.gil, :coffin_road)  // Its writer reads the note while it lasts.
     _ = club.sue.send(Server.walks.details(club.id))
-    _ = club.sue.send(handing_over(club, "Gil", "Ned"))
+    club.give(:low_garth, "Ned")
     _ = (own_terms(ned, :coffin_road), ned.send(Server.requests.one(club.id, :coffin_road)))
     try_to_change(club, [ned, club.bea, club.sue])
   })
@@ -266,7 +267,7 @@ test "after a release, a standing note reaches no neighbor, secretary or new lan
 fn try_to_change(club: Club, outsiders: [TestClient]) {
   for outsider in outsiders {
     cost = costing([], reopens_release: club.walk().status is :cleared)
-    _ = outsider.post_call(changing(club, Plan { ..larch_round(), party: 5 }, cost))
+    _ = outsider.post_call(club.changing(Plan { ..larch_round(), party: 5 }, cost))
     _ = outsider.post_call(Server.planning.start_late(club.id, Seen.of(club.walk().plan), 5, cost))
     _ = outsider.post_call(Server.requests.one(club.id, :coffin_road))
     unset = Seen.of(OwnTerms { stretch: :bluebell_bank, terms: none, gate_note: "" })

@@ -2,8 +2,8 @@ import test_tabs { open_tab }
 import server/scenarios { Reply, anonymous, checkpoint }
 import ./main { play }
 import ./people
-import ./planning { proposed }
 import ./walks
+import ./scenes/club { proposed }
 import ./scenes/users { invited, mailed_code, new_member, sign_in_by_form, signed_in }
 
 fn post_join(name: Str, code: Text?) -> Reply {

@@ -5,9 +5,8 @@ import ../share/permission { Crossing, Terms, room_to_be_late }
 import ../share/plan { Plan, at, larch_round, march, route_from }
 import ./main { play }
 import ./news { letters_after }
-import ./requests { Club }
-import ./standing { another_round, release }
 import ./walks
+import ./scenes/club { Club }
 import ./scenes/land { hours }
 import ./scenes/users { signed_in }
 
@@ -16,7 +15,7 @@ fn october_night() -> Date { Date.of(2027, 10, 31) else never }
 // It takes 49 minutes from midnight, and is approved but not released.
 fn night_walk(date: Date, until: Str = "02:30") -> Club {
   route = route_from(:aldby, [:water_meadows])
-  club = another_round(Club(), wanted: Plan { ..larch_round(), date, start: at("00:00"), route })
+  club = Club().with_new_walk(Plan { ..larch_round(), date, start: at("00:00"), route })
   club.approve(:water_meadows, hours("00:00", until))
   club
 }
@@ -31,7 +30,7 @@ test "case 8: the sheet's last start has the walk over before the clocks change"
   play(() => {
     (date, last) = each((march(28), "00:10"), (october_night(), "00:10"), (march(27), "01:41"))
     club = night_walk(date)
-    expect letters_after(() => release(club))[0].sheet[..2] == [
+    expect letters_after(() => club.release())[0].sheet[..2] == [
       "00:00 Aldby Green, 12 walkers. Set off by {last}.",
       "00:00–00:49 Water Meadows (Low Garth Farm), to Skel Bridge. Be off by 02:30.",
     ]
@@ -43,7 +42,7 @@ test "case 8: the trailhead counts the time to spare only until the clocks chang
   play(() => {
     date = each(march(28), october_night())
     club = night_walk(date)
-    release(club)
+    club.release()
     tab = trailhead_at(club, date, "00:10")
     expect tab.is_visible("Cleared for 00:00") and tab.has_text(css(".sign"), "up to 10 min late.")
     expect tab.texts(css(".gate-terms")) == ["Be off by 02:30, with 10 min to spare."]
@@ -57,7 +56,7 @@ test "a late start that meets the change of clocks has no time to spare, and can
     with scenarios, test_tabs {
   play(() => {
     club = night_walk(each(march(28), october_night()))
-    release(club)
+    club.release()
     tab = club.lea.open_tab("/walks/{club.id}/trailhead")
     for _ in 0..2 { tab.click("5 minutes later") }
     expect tab.texts(css(".gate-terms")) == ["Be off by 02:30, with 0 min to spare."]

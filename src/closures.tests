@@ -3,16 +3,15 @@ import tasks
 import test_tabs { BrowserTab, css }
 import server/scenarios { kill, start, wait }
 import ../share/plan { Plan, larch_round, march, route_from }
-import ./desk { cleared_club, gate_notes, version }
-import ./holders { give }
+import ./desk { cleared_club }
 import ./main { play }
 import ./news { mail_after }
 import ./people
-import ./planning { changing, costing }
-import ./postings
-import ./requests { Club }
-import ./standing { all_standing, another_round, answers, cleared_by_terms, release }
+import ./planning
+import ./requests
+import ./standing { cleared_by_terms }
 import ./walks
+import ./scenes/club { Club, all_standing, costing, gate_notes }
 import ./scenes/land { close, closures_of, days, hours, lift_one, set_terms, with_terms }
 import ./scenes/users { id_of, landholder, new_member }
 
@@ -28,9 +27,9 @@ test "case 6: a closure stops a cleared walk, and keeps every plan off those day
     kill()
     start([])
     expect sent == [told_of_closure]
-      and answers(club) == "standing closed:Felling standing standing"
+      and club.answers() == "standing closed:Felling standing standing"
     expect club.walk().status is :blocked and gate_notes(club.walk()).is_empty()
-    expect release(club) fails e and e.message == "There's no permission for Larch Ride yet."
+    expect club.release() fails e and e.message == "There's no permission for Larch Ride yet."
 
     unanswerable = "You've closed this stretch on that day, so it can't be answered."
     expect club.approve(:larch_ride, hours("08:00", "12:00")) fails e and e.message == unanswerable
@@ -39,16 +38,14 @@ test "case 6: a closure stops a cleared walk, and keeps every plan off those day
     expect club.lea.send(late) fails e
       and e.message == "Larch Ride is closed on Saturday 13 March 2027."
     for day in [10, 13] {
-      expect another_round(club, wanted: on(day)) fails e
+      expect club.with_new_walk(on(day)) fails e
         and e.message.starts_with("Larch Ride is closed on")
     }
 
-    for day in [9, 14] {
-      expect answers(another_round(club, wanted: on(day))) == all_standing
-    }
+    for day in [9, 14] { expect club.with_new_walk(on(day)).answers() == all_standing }
 
-    _ = club.lea.send(changing(club, larch_round(), costing([]), title: "Larches"))
-    club.lea.send(Server.walks.cancel(version(club)))
+    club.change(larch_round(), title: "Larches")
+    club.lea.send(Server.walks.cancel(club.version()))
     expect club.walk().title == "Larches" and club.walk().status is :canceled
   })
 }
@@ -60,16 +57,16 @@ test "case 7: a request is asked afresh once no closure covers it" with scenario
     _ = close(club.bea, :larch_ride, days(10, 13))
     expect mail_after(() => _ = close(club.bea, :larch_ride, days(13, 15, reason: " Hauling ")))
       == [told_of_closure]
-    expect answers(club) == "standing closed:Hauling standing standing"
+    expect club.answers() == "standing closed:Hauling standing standing"
 
     (index, left) = each((0, "Hauling"), (1, "Felling"))
     expect mail_after(() => lift_one(club.bea, :larch_ride, index: index)).is_empty()
-    expect answers(club) == "standing closed:{left} standing standing"
+    expect club.answers() == "standing closed:{left} standing standing"
     sent = mail_after(() => lift_one(club.bea, :larch_ride))
     if is_by_hand {
-      expect answers(club) == "standing waiting standing standing" and sent.is_empty()
+      expect club.answers() == "standing waiting standing standing" and sent.is_empty()
     } else {
-      expect answers(club) == all_standing and club.walk().status is :ready
+      expect club.answers() == all_standing and club.walk().status is :ready
       expect sent == ["admin: A walk is ready for release."]
     }
   })
@@ -125,13 +122,13 @@ test "case 8: a change of hands ends terms and closures, and disabling ends only
     _ = close(club.bea, :bluebell_bank, days(32, 61))
     _ = close(club.gil, :beck_side, days(32, 61))
     _ = landholder("Ned", [:birkrigg])
-    expect answers(club) == "standing waiting waiting standing"
+    expect club.answers() == "standing waiting waiting standing"
     expect with_terms(club.lea) == [:garth_meadows, :coffin_road]
     expect closures_of(club.lea, :bluebell_bank).is_empty()
 
     club.sue.send(Server.people.set_disabled(id_of(club.sue, "Gil"), true))
-    expect answers(club) == "standing waiting waiting standing"
-    expect answers(another_round(club)) == "waiting waiting waiting waiting"
+    expect club.answers() == "standing waiting waiting standing"
+    expect club.with_new_walk().answers() == "waiting waiting waiting waiting"
     expect closures_of(club.lea, :beck_side).size == 1
   })
 }
@@ -141,9 +138,9 @@ test "a new landholder's terms apply to what the old one had answered by hand, o
   play(() => {
     club = cleared_club()
     if each(true, false) { _ = close(club.bea, :larch_ride, days(13, 13)) }
-    give(club, :birkrigg, "Gil")
+    club.give(:birkrigg, "Gil")
     set_terms(club.gil, :larch_ride, hours("08:00", "12:00"))
-    expect answers(club) == "approved standing waiting approved"
+    expect club.answers() == "approved standing waiting approved"
   })
 }
 
@@ -157,21 +154,21 @@ test "a closure takes any answer and its note, and neither returns" with scenari
       "declined" => club.decline(:larch_ride, "No")
       else => {
         club.approve(:larch_ride, hours("09:00", "12:00", gate_note: "4471"))
-        _ = club.lea.send(changing(club, Plan { ..on(13), party: 16 }, costing([:larch_ride])))
+        club.change(Plan { ..on(13), party: 16 }, costing([:larch_ride]))
       }
     }
 
     stale = club.request(:larch_ride)
     expect mail_after(() => _ = close(club.bea, :larch_ride, days(13, 13))) == [told_of_closure]
-    expect answers(club) == "waiting closed:Felling waiting waiting"
+    expect club.answers() == "waiting closed:Felling waiting waiting"
     if each(true, false) {
       lift_one(club.bea, :larch_ride)
     } else {
-      expect mail_after(() => _ = club.lea.send(changing(club, on(14), costing([]))))
+      expect mail_after(() => club.change(on(14)))
         == ["bea: The walking club asks to cross your land."]
     }
 
-    expect answers(club) == "waiting waiting waiting waiting"
+    expect club.answers() == "waiting waiting waiting waiting"
     expect club.bea.send(Server.requests.one(club.id, :larch_ride)).gate_note.is_empty()
     expect club.bea.send(Server.requests.approve(stale, hours("08:00", "12:00"))) fails e
       and e.code == "changed_elsewhere"
@@ -182,19 +179,19 @@ test "a closure counts and touches just the open walks that cross it on its days
   play(() => {
     club = cleared_by_terms()
     (past, canceled, rerouted) =
-      (another_round(club, wanted: on(2)), another_round(club), another_round(club))
-    club.lea.send(Server.walks.cancel(version(canceled)))
+      (club.with_new_walk(on(2)), club.with_new_walk(), club.with_new_walk())
+    club.lea.send(Server.walks.cancel(canceled.version()))
     by_the_beck = Plan { ..on(13), route: route_from(:aldby, [:water_meadows]) }
-    _ = club.lea.send(changing(rerouted, by_the_beck, costing([])))
-    spared = [past, canceled, rerouted, another_round(club, wanted: on(14))]
-    today = another_round(club, wanted: on(3))
+    rerouted.change(by_the_beck)
+    spared = [past, canceled, rerouted, club.with_new_walk(on(14))]
+    today = club.with_new_walk(on(3))
     wait(48h)
 
     were = spared.map(it => it.walk())
     expect club.bea.send(Server.closures.add(:larch_ride, days(1, 13), each(1, 3))) fails e
       and e.message.contains("Nothing was saved")
     sent = mail_after(() => { expect close(club.bea, :larch_ride, days(1, 13)) == 2 })
-    expect sent.size == 2 and answers(today) == answers(club) and today.walk().status is :blocked
+    expect sent.size == 2 and today.answers() == club.answers() and today.walk().status is :blocked
     lift_one(club.bea, :larch_ride)
     expect spared.map(it => it.walk()) == were
   })
@@ -205,7 +202,7 @@ test "a change can't move a walk onto a closure, and is told of each" with scena
     club = cleared_by_terms()
     _ = close(club.bea, :larch_ride, days(14, 14))
     _ = close(club.gil, :garth_meadows, days(14, 20))
-    expect club.lea.send(changing(club, on(14), costing([], reopens_release: true))) fails e
+    expect club.lea.send(club.changing(on(14), costing([], reopens_release: true))) fails e
       and e.message == "Larch Ride and Garth Meadows are closed on Sunday 14 March 2027."
     expect club.walk().status is :cleared
   })
@@ -213,8 +210,8 @@ test "a change can't move a walk onto a closure, and is told of each" with scena
 
 test "a closure that races a release and a new walk leaves nobody permitted there" with scenarios {
   play(() => {
-    club = another_round(standing.club_with_terms())
-    releasing = Server.desk.release(version(club))
+    club = standing.club_with_terms().with_new_walk()
+    releasing = Server.desk.release(club.version())
     proposing = Server.planning.propose(planning.Proposal { title: "Second", plan: larch_round() })
     closing = Server.closures.add(:larch_ride, days(13, 13), 1)
     simulate(only: [], () => {
@@ -293,11 +290,7 @@ test "case 6: a closed stretch is offered a detour, which adds none that's close
     (club, tam) = (cleared_by_terms(), landholder("Tam", [:tarn_house]))
     _ = close(club.bea, :larch_ride, days(10, 13))
     is_new = each(false, true)
-    tab = if is_new {
-      standing.planning_round(club.lea)
-    } else {
-      club.lea.open_tab("/walks/{club.id}/change")
-    }
+    tab = if is_new { club.open_planner() } else { club.lea.open_tab("/walks/{club.id}/change") }
 
     expect tab.texts(css(".legs .badge"))[1] == "Closed" and marked_closed(tab) == [:larch_ride]
     expect tab.texts(css(".obstacle")) == ["Closed 10 to 13 March 2027: “Felling”"]

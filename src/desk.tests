@@ -3,22 +3,18 @@ import test_tabs { css }
 import server/scenarios { becomes_true, kill, start, wait }
 import ../share/plan { Plan, larch_round, march }
 import ./main { play }
-import ./planning { changing, costing, proposed }
-import ./requests { Club }
+import ./requests
 import ./walks
+import ./scenes/club { Club, gate_notes, proposed }
 import ./scenes/land { hours }
 import ./scenes/users { invited }
-
-pub fn version(club: Club) -> Seen<Version> { Seen.of(club.walk().version) }
 
 pub fn cleared_club() -> Club {
   club = Club()
   club.approve_all()
-  club.sue.send(Server.desk.release(version(club)))
+  club.sue.send(Server.desk.release(club.version()))
   club
 }
-
-pub fn gate_notes(shown: walks.Details) -> List<Text> { shown.gates.filter_map(gate => gate.note) }
 
 test "gate notes reach the leader only while the walk is released, and never the secretary"
     with scenarios {
@@ -26,13 +22,13 @@ test "gate notes reach the leader only while the walk is released, and never the
     club = Club()
     club.approve_all()
     expect gate_notes(club.walk()).is_empty()
-    club.sue.send(Server.desk.release(version(club)))
+    club.sue.send(Server.desk.release(club.version()))
     kill()
     start([])
     expect club.walk().status is :cleared
     expect gate_notes(club.walk()) == ["The padlock is 4471.", "Lift the latch."]
     expect gate_notes(club.sue.send(Server.walks.details(club.id))).is_empty()
-    club.sue.send(Server.desk.take_back(version(club)))
+    club.sue.send(Server.desk.take_back(club.version()))
     expect club.walk().status is :ready and gate_notes(club.walk()).is_empty()
   })
 }
@@ -42,13 +38,13 @@ test "only the secretary can release, and only when every stretch has permission
     club = Club()
     club.approve_all()
     for other in [club.lea, club.gil] {
-      expect other.send(Server.desk.release(version(club))) fails e and e.kind is :forbidden
-      expect other.send(Server.desk.take_back(version(club))) fails e and e.kind is :forbidden
+      expect other.send(Server.desk.release(club.version())) fails e and e.kind is :forbidden
+      expect other.send(Server.desk.take_back(club.version())) fails e and e.kind is :forbidden
       expect other.send(Server.desk.list()) fails e and e.kind is :forbidden
     }
 
     club.approve(:charcoal_track, hours("12:00", "14:00"))
-    expect club.sue.send(Server.desk.release(version(club))) fails e
+    expect club.sue.send(Server.desk.release(club.version())) fails e
       and e.message == "There's no permission for Charcoal Track yet."
   })
 }
@@ -70,16 +66,16 @@ test "an old screen can't undo what another secretary has since decided" with sc
   play(() => {
     (club, (sam, _)) = (Club(), invited("Sam", :secretary))
     club.approve_all()
-    first_ready = version(club)
+    first_ready = club.version()
     sam.send(Server.desk.release(first_ready))
-    first_cleared = version(club)
+    first_cleared = club.version()
     sam.send(Server.desk.take_back(first_cleared))
 
     // The walk looks just as it did on the old screen, so only its revision tells them apart.
     expect club.sue.send(Server.desk.release(first_ready)) fails e and e.code == "changed_elsewhere"
     expect club.walk().status is :ready
 
-    sam.send(Server.desk.release(version(club)))
+    sam.send(Server.desk.release(club.version()))
     for stale in [Server.desk.take_back(first_cleared), Server.walks.cancel(first_cleared)] {
       expect club.sue.send(stale) fails e and e.code == "changed_elsewhere"
     }
@@ -93,12 +89,12 @@ test "a release is refused after a change that broke no terms, but not after a n
   play(() => {
     club = Club()
     club.approve_all()
-    (stale, smaller) = (version(club), Plan { ..larch_round(), party: 11 })
-    _ = club.lea.send(changing(club, smaller, costing([])))
+    (stale, smaller) = (club.version(), Plan { ..larch_round(), party: 11 })
+    club.change(smaller)
     expect club.sue.send(Server.desk.release(stale)) fails e and e.code == "changed_elsewhere"
 
-    seen = version(club)
-    _ = club.lea.send(changing(club, smaller, costing([]), title: "Larches"))
+    seen = club.version()
+    club.change(smaller, title: "Larches")
     club.sue.send(Server.desk.release(seen))
     expect club.walk().status is :cleared
   })
@@ -108,7 +104,7 @@ test "a release that races a refusal never leaves the walk cleared" with scenari
   play(() => {
     club = Club()
     club.approve_all()
-    (seen, request) = (version(club), club.request(:larch_ride))
+    (seen, request) = (club.version(), club.request(:larch_ride))
     simulate(only: [], () => {
       _ = tasks.map_index(2, i => {
         if i == 0 {
@@ -130,7 +126,7 @@ test "a walk stops being cleared, and can't be released, once its day is over" w
     expect club.walk().status is :cleared
     wait(1h)
     expect club.walk().status is :past and gate_notes(club.walk()).is_empty()
-    expect club.sue.send(Server.desk.release(version(club))) fails e
+    expect club.sue.send(Server.desk.release(club.version())) fails e
       and e.message == "The day of this walk has passed."
   })
 }
@@ -138,11 +134,11 @@ test "a walk stops being cleared, and can't be released, once its day is over" w
 test "a canceled walk is closed to everyone, and a landholder can't cancel one" with scenarios {
   play(() => {
     club = cleared_club()
-    expect club.gil.send(Server.walks.cancel(version(club))) fails e and e.kind is :not_found
-    club.sue.send(Server.walks.cancel(version(club)))
+    expect club.gil.send(Server.walks.cancel(club.version())) fails e and e.kind is :not_found
+    club.sue.send(Server.walks.cancel(club.version()))
     expect gate_notes(club.walk()).is_empty()
     expect club.decline(:coffin_road, "") fails e and e.message.contains("has been canceled")
-    expect club.sue.send(Server.desk.release(version(club))) fails e
+    expect club.sue.send(Server.desk.release(club.version())) fails e
       and e.message == "This walk has been canceled."
   })
 }
@@ -180,7 +176,7 @@ test "a release is stopped if the walk changed after the secretary saw it"
   play(() => {
     club = Club()
     club.approve_all()
-    (stale, tab) = (version(club), club.sue.open_tab("/walks/{club.id}"))
+    (stale, tab) = (club.version(), club.sue.open_tab("/walks/{club.id}"))
     tab.hide()
     club.approve(:larch_ride, hours("09:44", "10:11"))
     expect club.sue.send(Server.desk.release(stale)) fails e and e.code == "changed_elsewhere"

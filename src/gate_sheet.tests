@@ -1,12 +1,12 @@
 import calls { Seen }
 import server/scenarios { checkpoint, last_as_reply, set_peer, wait }
 import ../share/plan { Plan, at, larch_round, route_from }
-import ./desk { version }
+import ./desk
 import ./main { play }
 import ./news { Letter, letters_after, mail_after }
-import ./planning { costing }
-import ./requests { Club }
-import ./standing { release }
+import ./planning
+import ./requests
+import ./scenes/club { Club, costing }
 import ./scenes/land { hours, set_terms }
 import ./scenes/users { invited }
 
@@ -32,7 +32,7 @@ fn ready_club() -> Club {
 
 fn released_club() -> Club {
   club = ready_club()
-  release(club)
+  club.release()
   club
 }
 
@@ -61,7 +61,7 @@ test "case 1: the mail that says Cleared has a sheet, between its first line and
     with scenarios {
   play(() => {
     (since, club) = (checkpoint(), ready_club())
-    expect letters_after(() => release(club))
+    expect letters_after(() => club.release())
       == [Letter { to: "lea", first_line: cleared, sheet: first_sheet }]
     expect last_as_reply(since.outgoing_calls("MAIL lea")).body.trim().lines().join("\n")
       == "{cleared}\n\n{first_sheet.join("\n")}\n\nhttps://app.example/walks/{club.id}"
@@ -85,7 +85,7 @@ test "case 2: after a late start, there's no sheet until the walk is released ag
       warning,
     ]
 
-    expect letters_after(() => release(club)) == [Letter { to: "lea", first_line: cleared, sheet }]
+    expect letters_after(() => club.release()) == [Letter { to: "lea", first_line: cleared, sheet }]
   })
 }
 
@@ -96,7 +96,7 @@ test "case 3: new hours bring a fresh sheet, and taking the release back brings 
     expect letters_after(() => club.approve(:larch_ride, hours("09:00", "11:00")))
       == [Letter { to: "lea", first_line: look_again, sheet: roomier_sheet() }]
     first_line = "Your walk on Saturday 13 March 2027: Awaiting release."
-    expect letters_after(() => club.sue.send(Server.desk.take_back(version(club))))
+    expect letters_after(() => club.sue.send(Server.desk.take_back(club.version())))
       == [Letter { to: "lea", first_line, sheet: [] }]
   })
 }
@@ -107,7 +107,7 @@ test "case 4: standing terms and a rest are under their gates, and a landholder 
     var club = Club(), wanted = larch_round()
     wanted.route.legs[1].rest = 15
     set_terms(club.gil, :coffin_road, hours("08:00", "12:00"))
-    club = standing.another_round(club, wanted: wanted)
+    club = club.with_new_walk(wanted)
     approve_by_hand(club, except: :coffin_road)
     sheet: List<Text> = [
       "09:00 Aldby Green, 12 walkers. Set off by 09:19.",
@@ -122,7 +122,7 @@ test "case 4: standing terms and a rest are under their gates, and a landholder 
     ]
 
     released = "A walk that your standing terms approved has been released."
-    expect letters_after(() => release(club)) == [
+    expect letters_after(() => club.release()) == [
       Letter { to: "gil", first_line: released, sheet: [] },
       Letter { to: "lea", first_line: cleared, sheet },
     ]
@@ -133,11 +133,11 @@ test "case 5: a secretary who releases their own walk gets its sheet, and no oth
     with scenarios {
   play(() => {
     (first, (sam, _)) = (Club(), invited("Sam", :secretary))
-    club = standing.another_round(Club { ..first, lea: sam, sue: sam })
+    club = Club { ..first, lea: sam, sue: sam }.with_new_walk()
     approve_by_hand(club)
-    expect letters_after(() => release(club))
+    expect letters_after(() => club.release())
       == [Letter { to: "sam", first_line: cleared, sheet: first_sheet }]
-    expect mail_after(() => sam.send(Server.desk.take_back(version(club))))
+    expect mail_after(() => sam.send(Server.desk.take_back(club.version())))
       == ["admin: Another secretary has taken back a walk's release."]
   })
 }
@@ -146,9 +146,9 @@ test "a leader who changes the terms on their own land gets a fresh sheet, while
     with scenarios {
   play(() => {
     first = Club()
-    club = standing.another_round(Club { ..first, lea: first.bea })
+    club = Club { ..first, lea: first.bea }.with_new_walk()
     approve_by_hand(club)
-    release(club)
+    club.release()
     expect letters_after(() => club.approve(:larch_ride, hours("09:00", "11:00")))
       == [Letter { to: "bea", first_line: look_again, sheet: roomier_sheet() }]
     expect mail_after(() => club.decline(:larch_ride, "Felling")).is_empty()
@@ -167,7 +167,7 @@ test "a sheet says which gates have a note, by hand or standing, but never what 
     sheet.insert(3, "Has a gate note. Read it on the trailhead screen while you have a signal.")
     sheet.insert(2, note_pointer)
     sheet.insert(2, "By standing terms")
-    expect letters_after(() => release(club)).last()
+    expect letters_after(() => club.release()).last()
       == Letter { to: "lea", first_line: cleared, sheet }
 
     _ = sheet.remove(3)
@@ -184,9 +184,9 @@ test "a sheet follows a walk to another trailhead, with no room to be late and n
     route.legs[0].rest = 90
     route.legs[1].rest = 30
     wanted = Plan { ..larch_round(), start: at("21:33:40"), party: 1, route }
-    club = standing.another_round(Club(), wanted: wanted)
+    club = Club().with_new_walk(wanted)
     for stretch in route.stretches() { club.approve(stretch, hours("21:00", "23:59")) }
-    expect letters_after(() => release(club))[0].sheet == [
+    expect letters_after(() => club.release())[0].sheet == [
       "21:33 Skel Bridge, 1 walker. Set off by 21:33.",
       "21:33–22:05 Beck Side (Low Garth Farm), to Mill Ford. Be off by 23:59.",
       "Then rest 1 h 30 min",
@@ -203,11 +203,11 @@ test "a mail that's held up has the sheet as it is by then, and none if the walk
     (club, is_taken_back) = (ready_club(), each(false, true))
     sent = letters_after(() => {
       set_peer("smtp", :down)
-      release(club)
+      club.release()
       wait(10s)
       club.approve(:larch_ride, hours("09:00", "11:00"))
       wait(10s)
-      if is_taken_back { club.sue.send(Server.desk.take_back(version(club))) }
+      if is_taken_back { club.sue.send(Server.desk.take_back(club.version())) }
       wait(10s)
       set_peer("smtp", :ok)
       wait(10m)

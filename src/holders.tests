@@ -6,19 +6,18 @@ import server/saved_state
 import server/scenarios { becomes_true }
 import ../share/permission { Crossing }
 import ../share/plan { Plan, at, larch_round, march, route_from }
-import ../share/wording { standing }
 import ./account
-import ./desk { cleared_club, gate_notes, version }
+import ./desk { cleared_club }
 import ./main { play }
 import ./people
-import ./planning { changing, costing, proposed }
-import ./requests { Club }
+import ./requests
 import ./roles { Role }
 import ./state { GateNote }
 import ./walk { approved_walk }
 import ./walks
+import ./scenes/club { Club, costing, gate_notes, proposed }
 import ./scenes/land { hours }
-import ./scenes/users { assigning, id_of, invited, landholder, signed_in }
+import ./scenes/users { id_of, invited, landholder, signed_in }
 
 test "the secretary names a landholder, and later nobody" with scenarios, test_tabs {
   play(() => {
@@ -68,20 +67,11 @@ test "an old screen can't undo another secretary's choice of landholder" with sc
 
 // ## When a holding changes hands
 
-// Gives a holding to the person with this name, or to nobody.
-pub fn give(club: Club, holding: Holding, to: Str?) {
-  _ = club.sue.send(assigning(club.sue, holding, to.map(name => id_of(club.sue, name))))
-}
-
-fn answers(club: Club) -> List<Text> {
-  club.walk().gates.map(gate => Text(standing(gate.crossing.answer).0))
-}
-
 test "a former landholder's approvals and notes end, and the release is reopened" with scenarios {
   play(() => {
     club = cleared_club()
     ned = landholder("Ned", [:birkrigg])
-    expect answers(club) == ["Approved", "Waiting", "Waiting", "Approved"]
+    expect club.answers() == "approved waiting waiting approved"
     expect club.walk().status is :asking and gate_notes(club.walk()).is_empty()
 
     for listed in ned.send(Server.requests.inbox()) {
@@ -89,7 +79,7 @@ test "a former landholder's approvals and notes end, and the release is reopened
     }
 
     expect club.walk().status is :ready
-    club.sue.send(Server.desk.release(version(club)))
+    club.sue.send(Server.desk.release(club.version()))
     expect gate_notes(club.walk()) == ["The padlock is 4471."]
   })
 }
@@ -100,13 +90,13 @@ test "giving a holding to nobody, and then back, restores nothing, and spares a 
     club = cleared_club()
     canceled = Club { ..club, id: proposed(club.lea) }
     canceled.approve_all()
-    club.lea.send(Server.walks.cancel(version(canceled)))
+    club.lea.send(Server.walks.cancel(canceled.version()))
     (was, opening) = (canceled.walk(), Server.requests.one(canceled.id, :charcoal_track))
 
-    give(club, :birkrigg, none)
+    club.give(:birkrigg, none)
     expect club.walk().status is :asking
-    give(club, :birkrigg, "Bea")
-    expect answers(club) == ["Approved", "Waiting", "Waiting", "Approved"]
+    club.give(:birkrigg, "Bea")
+    expect club.answers() == "approved waiting waiting approved"
     expect club.walk().status is :asking
     expect canceled.walk() == was and club.bea.send(opening).gate_note == "Lift the latch."
   })
@@ -116,8 +106,8 @@ test "a former landholder's offer can't become an approval" with scenarios {
   play(() => {
     club = Club()
     club.approve(:larch_ride, hours("10:00", "12:00"))
-    give(club, :birkrigg, none)
-    _ = club.lea.send(changing(club, Plan { ..larch_round(), start: at("09:16") }, costing([])))
+    club.give(:birkrigg, none)
+    club.change(Plan { ..larch_round(), start: at("09:16") })
     Crossing { ask, answer, .. } = club.walk().gates[1].crossing
     expect (ask.enters, ask.leaves) == (600, 627) and answer is :waiting
   })
@@ -151,22 +141,21 @@ test "every kind of answer ends with its note, on the route or off it" with scen
       "approved" => {}
       "offered" => club.approve(:larch_ride, offer)
       "declined" => club.decline(:larch_ride, "Felling")
-      "lapsed" => _ =
-        club.lea.send(changing(club, Plan { ..larch_round(), party: 16 }, costing([:larch_ride])))
+      "lapsed" => club.change(Plan { ..larch_round(), party: 16 }, costing([:larch_ride]))
       else => {
         club.approve(:larch_ride, offer)
-        _ = club.lea.send(changing(club, Plan { ..larch_round(), date: march(20) }, costing([])))
+        club.change(Plan { ..larch_round(), date: march(20) })
       }
     }
 
     if each(false, true) {
       by_the_beck = Plan { ..club.walk().plan, route: route_from(:aldby, [:water_meadows]) }
-      _ = club.lea.send(changing(club, by_the_beck, costing([])))
+      club.change(by_the_beck)
     }
 
     stale = club.request(:larch_ride)
-    give(club, :birkrigg, "Gil")
-    give(club, :birkrigg, "Bea")
+    club.give(:birkrigg, "Gil")
+    club.give(:birkrigg, "Bea")
     listed = club.bea.send(Server.requests.one(club.id, :larch_ride))
     expect listed.request.crossing.answer is :waiting and listed.gate_note.is_empty()
     expect club.bea.send(Server.requests.approve(stale, offer)) fails _
@@ -176,7 +165,7 @@ test "every kind of answer ends with its note, on the route or off it" with scen
 test "a walk that no longer crosses the holding stays cleared" with scenarios {
   play(() => {
     club = cleared_by_the_beck()
-    give(club, :birkrigg, none)
+    club.give(:birkrigg, none)
     expect club.walk().status is :cleared and gate_notes(club.walk()) == ["The padlock is 4471."]
   })
 }
@@ -186,9 +175,9 @@ pub fn cleared_by_the_beck() -> Club {
   club = Club()
   club.approve_all()
   by_the_beck = Plan { ..larch_round(), route: route_from(:aldby, [:water_meadows]) }
-  _ = club.lea.send(changing(club, by_the_beck, costing([])))
+  club.change(by_the_beck)
   club.approve(:water_meadows, hours("06:00", "20:00", gate_note: "The padlock is 4471."))
-  club.sue.send(Server.desk.release(version(club)))
+  club.sue.send(Server.desk.release(club.version()))
   club
 }
 
@@ -196,23 +185,21 @@ test "answers end on a walk's own day, but not once that's over" with scenarios 
   play(() => {
     (club, is_over) = (cleared_club(), each(false, true))
     scenarios.wait(12 * 24h + (if is_over { 15h } else { 14h }))
-    give(club, :birkrigg, none)
-    expect answers(club)[1] == if is_over { "Approved" } else { "Waiting" }
+    club.give(:birkrigg, none)
+    expect club.answers()
+      == if is_over {
+        "approved approved approved approved"
+      } else {
+        "approved waiting waiting approved"
+      }
   })
-}
-
-// The call that gives Low Garth Farm to someone else.
-pub fn handing_over(club: Club, from: Str, to: Str) -> calls.ExportCall<Text?> {
-  accepted = club.sue.send(Server.holders.walks_at_stake([:low_garth]))
-  holder = Edit.of(some(id_of(club.sue, from)), some(id_of(club.sue, to)))
-  Server.holders.assign(:low_garth, accepted, holder)
 }
 
 test "an answer that races a change of hands never outlasts it" with scenarios {
   play(() => {
     club = Club()
     club.decline(:garth_meadows, "Silage")  // So the walk is at stake, whichever comes first.
-    handover = handing_over(club, "Gil", "Bea")
+    handover = club.giving(:low_garth, "Bea")
     answer = Server.requests.approve(
       club.request(:coffin_road),
       hours("08:00", "11:00", gate_note: "4471"),
@@ -259,7 +246,7 @@ test "the secretary is told how many walks would lose answers, and can back out"
     tab.set_network(each(:ok, :lost_reply(1)))
     tab.click("End the answers")
     expect becomes_true(45s, () => tab.is_visible("Birkrigg Wood has been saved."))
-    expect answers(club) == ["Approved", "Waiting", "Waiting", "Approved"]
+    expect club.answers() == "approved waiting waiting approved"
   })
 }
 
@@ -273,7 +260,7 @@ test "the secretary isn't asked if no answer would end" with scenarios, test_tab
     tab.type("Landholder of Low Garth Farm", "")
     tab.click("Save Low Garth Farm")
     expect tab.count(css("dialog")) == 0 and club.walk().gates[0].holder is none
-    expect answers(club)[1] == "Approved"
+    expect club.answers() == "waiting approved waiting waiting"
   })
 }
 
@@ -288,7 +275,7 @@ test "a walk is at stake once, if it's open and has an answer on that land" with
       }
 
       other.decline(:larch_ride, "Felling")
-      if day == 14 { club.lea.send(Server.walks.cancel(version(other))) }
+      if day == 14 { club.lea.send(Server.walks.cancel(other.version())) }
     }
 
     scenarios.wait(48h)

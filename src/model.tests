@@ -10,17 +10,16 @@ import ../share/posting { Posting }
 import ../share/status { Outlook, Status }
 import ../share/terrain { Stretch }
 import ./closures
-import ./desk { version }
-import ./holders { handing_over }
+import ./desk
 import ./mail_limit { use_mails }
 import ./main { play }
 import ./news { Letter, letters_after }
 import ./people
-import ./planning { changing }
 import ./postings
-import ./requests { Approval, Club, Request }
+import ./requests { Approval, Request }
 import ./standing
 import ./walks { Version }
+import ./scenes/club { Club, costing }
 import ./scenes/land { closures_of, days, own_terms, set_terms }
 import ./scenes/users { id_of, signed_in }
 
@@ -400,7 +399,7 @@ fn Game.look(edit self) {
     if @request(way) is some(seen) { @old_requests[way] = seen }
   }
 
-  @old_version = version(@club)
+  @old_version = @club.version()
   @model.outdated_requests = Set()
   @model.is_version_outdated = false
 }
@@ -466,7 +465,7 @@ fn plan_of(sketch: Sketch) -> Plan {
 }
 
 fn Game.version(self, screen: Screen) -> Seen<Version> {
-  if screen is :old { @old_version } else { version(@club) }
+  if screen is :old { @old_version } else { @club.version() }
 }
 
 // `note` is different each time.
@@ -479,7 +478,7 @@ fn Game.act(edit self, action: Action, note: Str) {
     :change(edition) => {
       wanted = @model.sketch.edited(edition)
       cost = @model.change(wanted)
-      call = changing(@club, plan_of(wanted), cost else planning.costing([]), title: note)
+      call = @club.changing(plan_of(wanted), cost else costing([]), title: note)
       expect_outcome(@club.lea, call, cost is not none)
     }
     :set_terms(way, hours, wording) => @set_terms(way, hours, match wording {
@@ -508,8 +507,7 @@ fn Game.act(edit self, action: Action, note: Str) {
     :look => @look()
     :hand_over => {
       is_gil = @model.garth_holder is :gil
-      (from, to) = if is_gil { ("Gil", "Bea") } else { ("Bea", "Gil") }
-      _ = @club.sue.send(handing_over(@club, from, to))
+      @club.give(:low_garth, if is_gil { "Bea" } else { "Gil" })
       @model.hand_over(if is_gil { :bea } else { :gil })
     }
     :seldom(:cancel(screen)) => {
@@ -639,7 +637,7 @@ fn play_from(approving: Action, actions: [Action], asks_left: Int = 60, mailed: 
       club,
       model: Model { asks_left, mailed: Map.of([Person.gil, :sue], it => (it, mailed)) },
       old_requests: Map(),
-      old_version: version(club),
+      old_version: club.version(),
     }
 
     cleared: List<Action> = [approving, :look, :decide(:release, :fresh)]

@@ -4,15 +4,16 @@ import server/scenarios { TestClient, checkpoint, last_as_reply, set_peer, wait 
 import ../share/permission { Cost, Situation }
 import ../share/plan { Leg, Plan, at, larch_round, march, route_from }
 import ../share/terrain { Stretch }
-import ./desk { cleared_club, version }
-import ./holders { cleared_by_the_beck, give, handing_over }
+import ./desk { cleared_club }
+import ./holders { cleared_by_the_beck }
 import ./main { play }
 import ./people
-import ./planning { Proposal, changing, costing, proposed }
+import ./planning { Proposal }
 import ./postings
-import ./requests { Club }
+import ./requests
 import ./standing
 import ./walks
+import ./scenes/club { Club, costing, proposed }
 import ./scenes/land { hours }
 import ./scenes/users { id_of, invited, signed_in }
 
@@ -70,7 +71,7 @@ test "each person is mailed once, when it's their turn" with scenarios {
       "gil: The walking club asks to cross your land.",
     ]
     expect mail_after(() => club.approve_all()) == ["admin: A walk is ready for release."]
-    expect mail_after(() => club.sue.send(Server.desk.release(version(club))))
+    expect mail_after(() => club.sue.send(Server.desk.release(club.version())))
       == ["lea: Your walk on Saturday 13 March 2027: Cleared."]
     expect mail_after(() => club.decline(:larch_ride, "Felling"))
       == ["lea: Your walk on Saturday 13 March 2027: Needs a change."]
@@ -81,12 +82,12 @@ test "a change is mailed only to the landholders whose approvals it reopens" wit
   play(() => {
     club = cleared_club()
     late = Plan { ..larch_round(), start: at("09:20") }
-    change = changing(club, late, costing([:larch_ride], reopens_release: true))
+    change = club.changing(late, costing([:larch_ride], reopens_release: true))
     expect mail_after(() => _ = club.lea.send(change))
       == ["bea: The walking club asks to cross your land."]
 
     // Bea still has an approval, for Charcoal Track.
-    expect mail_after(() => club.lea.send(Server.walks.cancel(version(club)))) == [
+    expect mail_after(() => club.lea.send(Server.walks.cancel(club.version()))) == [
       "bea: A group that you permitted is no longer coming that way.",
       "gil: A group that you permitted is no longer coming that way.",
     ]
@@ -101,8 +102,7 @@ test "a landholder is told when a stretch leaves the route, if they had permitte
     route =
       route_from(:aldby, [:coffin_road, :peat_road, :tarn_gill, :charcoal_track, :garth_meadows])
     cost = costing([])
-    sent =
-      mail_after(() => _ = club.lea.send(changing(club, Plan { ..larch_round(), route }, cost)))
+    sent = mail_after(() => club.change(Plan { ..larch_round(), route }, cost))
     if has_permitted {
       expect sent == ["bea: A group that you permitted is no longer coming that way."]
     } else {
@@ -117,11 +117,11 @@ test "a landholder is asked about a stretch that's added, or one that they'd dec
     club = Club()
     club.decline(:larch_ride, "Felling")
     later = Plan { ..larch_round(), start: at("14:00") }
-    expect mail_after(() => _ = club.lea.send(changing(club, later, costing([]))))
+    expect mail_after(() => club.change(later))
       == ["bea: The walking club asks to cross your land."]
     var longer = copy later
     longer.route.legs.push(Leg { stretch: :water_meadows })
-    expect mail_after(() => _ = club.lea.send(changing(club, longer, costing([]))))
+    expect mail_after(() => club.change(longer))
       == ["gil: The walking club asks to cross your land."]
   })
 }
@@ -129,7 +129,7 @@ test "a landholder is asked about a stretch that's added, or one that they'd dec
 test "a new landholder is told that requests are waiting" with scenarios {
   play(() => {
     club = Club()
-    expect mail_after(() => _ = club.sue.send(handing_over(club, "Gil", "Bea")))
+    expect mail_after(() => club.give(:low_garth, "Bea"))
       == ["bea: The walking club asks to cross your land."]
   })
 }
@@ -145,10 +145,10 @@ test "a change of hands mails its new landholder once, and a leader for each wal
       Club { ..club, id: proposed(club.lea) }.decline(:larch_ride, "Felling")
       canceled = Club { ..club, id: proposed(club.lea) }
       canceled.approve_all()
-      club.lea.send(Server.walks.cancel(version(canceled)))
+      club.lea.send(Server.walks.cancel(canceled.version()))
     }
 
-    letters = letters_after(() => give(club, :birkrigg, "Gil"))
+    letters = letters_after(() => club.give(:birkrigg, "Gil"))
     expect letters.all(it => it.sheet.is_empty())
     sent = letters.map(it => "{it.to}: {it.first_line}")
     expect sent[0] == "gil: The walking club asks to cross your land."
@@ -159,7 +159,7 @@ test "a change of hands mails its new landholder once, and a leader for each wal
 test "a leader is told of answers that end off the route, where no request waits" with scenarios {
   play(() => {
     club = cleared_by_the_beck()
-    expect mail_after(() => give(club, :birkrigg, "Gil")) == [lost_answers]
+    expect mail_after(() => club.give(:birkrigg, "Gil")) == [lost_answers]
   })
 }
 
@@ -167,14 +167,14 @@ test "naming the same landholder again changes nothing, and mails nobody" with s
   play(() => {
     club = cleared_club()
     was = club.walk()
-    expect mail_after(() => give(club, :birkrigg, "Bea")).is_empty() and club.walk() == was
+    expect mail_after(() => club.give(:birkrigg, "Bea")).is_empty() and club.walk() == was
   })
 }
 
 test "a leader is told when the secretary takes back the release" with scenarios {
   play(() => {
     club = cleared_club()
-    expect mail_after(() => club.sue.send(Server.desk.take_back(version(club))))
+    expect mail_after(() => club.sue.send(Server.desk.take_back(club.version())))
       == ["lea: Your walk on Saturday 13 March 2027: Awaiting release."]
   })
 }
@@ -182,7 +182,7 @@ test "a leader is told when the secretary takes back the release" with scenarios
 test "the other secretaries are told that a release was taken back" with scenarios {
   play(() => {
     (club, _) = (cleared_club(), invited("Sam", :secretary))
-    expect mail_after(() => club.sue.send(Server.desk.take_back(version(club)))) == [
+    expect mail_after(() => club.sue.send(Server.desk.take_back(club.version()))) == [
       "lea: Your walk on Saturday 13 March 2027: Awaiting release.",
       "sam: Another secretary has taken back a walk's release.",
     ]
@@ -195,7 +195,7 @@ test "a leader is told when a walk that wasn't cleared is blocked, or canceled" 
     expect mail_after(() => club.approve(:coffin_road, hours("14:00", "16:00")))
       == ["lea: Your walk on Saturday 13 March 2027: Needs a change."]
     expect mail_after(() => club.decline(:larch_ride, "Felling")).is_empty()
-    expect mail_after(() => club.sue.send(Server.walks.cancel(version(club))))
+    expect mail_after(() => club.sue.send(Server.walks.cancel(club.version())))
       == ["lea: Your walk on Saturday 13 March 2027: Canceled."]
   })
 }
@@ -206,7 +206,7 @@ test "every secretary who can sign in is told when a change needs a new release"
       (cleared_club(), invited("Sam", :secretary), each(false, true))
     if is_disabled { club.sue.send(Server.people.set_disabled(sam_id, true)) }
     smaller = Plan { ..larch_round(), party: 5 }
-    change = changing(club, smaller, costing([], reopens_release: true))
+    change = club.changing(smaller, costing([], reopens_release: true))
     told: List<Text> = if is_disabled { ["admin"] } else { ["admin", "sam"] }
     expect mail_after(() => _ = club.lea.send(change))
       == told.map(name => "{name}: A walk is ready for release.")
@@ -219,7 +219,7 @@ test "a mail that's held up doesn't call a walk cleared once it isn't" with scen
     club.approve_all()
     sent = mail_after(() => {
       set_peer("smtp", :down)
-      club.sue.send(Server.desk.release(version(club)))
+      club.sue.send(Server.desk.release(club.version()))
       wait(10s)
       club.decline(:larch_ride, "Felling")
       wait(10s)
@@ -254,7 +254,7 @@ test "a leader is told once of new hours, a new limit or a new note, if the walk
   play(() => {
     (club, is_released) = (Club(), each(true, false))
     club.approve_all()
-    if is_released { club.sue.send(Server.desk.release(version(club))) }
+    if is_released { club.sue.send(Server.desk.release(club.version())) }
     changes: List<(Stretch, requests.Approval)> = [
       (:coffin_road, hours("08:00", "11:00", gate_note: "The padlock is 9902.")),
       (:larch_ride, hours("09:00", "10:15", max_party: 20)),
@@ -290,14 +290,14 @@ test "a leader is told of their own new terms, but not of a change of hands that
     with scenarios {
   play(() => {
     first = Club()
-    give(first, :birkrigg, "admin")
+    first.give(:birkrigg, "admin")
     club = Club { ..first, lea: first.sue, bea: first.sue, id: proposed(first.sue) }
     club.approve_all()
-    club.sue.send(Server.desk.release(version(club)))
+    club.sue.send(Server.desk.release(club.version()))
     expect mail_after(() => club.approve(:larch_ride, hours("09:00", "10:15")))
       == [look_again.replace("lea:", "admin:")]
     expect club.walk().status is :cleared
-    expect mail_after(() => give(club, :birkrigg, none)).is_empty()
+    expect mail_after(() => club.give(:birkrigg, none)).is_empty()
   })
 }
 
@@ -334,7 +334,7 @@ fn waiting_for(farmer: Farmer, club: Club) -> List<requests.Request> {
 
 fn happen(club: Club, event: Event) {
   match event {
-    :give_garth(farmer) => give(club, :low_garth, farmer?.name)
+    :give_garth(farmer) => club.give(:low_garth, farmer?.name)
     :set_disabled(farmer, is_disabled) =>
       club.sue.send(Server.people.set_disabled(id_of(club.sue, farmer.name), is_disabled))
     :declines(farmer) => for request in waiting_for(farmer, club) {
@@ -375,7 +375,7 @@ test "a secretary is asked for a release just when a leader or a landholder has 
   play(() => {
     (club, _) = (cleared_club(), invited("Sam", :secretary))
     for turn in [each(Turn.all), each(Turn.all)] {
-      (shown, seen) = (club.walk(), version(club))
+      (shown, seen) = (club.walk(), club.version())
       if shown.status.is_closed() { return }
       smaller = Plan { ..shown.plan, party: shown.plan.party - 1 }
       cost = costing([], reopens_release: shown.status is :cleared)
@@ -385,7 +385,7 @@ test "a secretary is asked for a release just when a leader or a landholder has 
         :cancel => club.sue.send(Server.walks.cancel(seen))
         :withdraw => club.decline(:larch_ride, "Felling")
         :approve_again => club.approve(:larch_ride, hours("06:00", "20:00"))
-        :shrink_party => _ = club.lea.send(changing(club, smaller, cost))
+        :shrink_party => club.change(smaller, cost)
       })
 
       is_newly_ready = shown.status != :ready and club.walk().status is :ready
@@ -482,7 +482,7 @@ test "with standing terms too, a leader's mail to landholders and secretaries co
               (shown.gates.map(it => it.crossing), swung(shown.plan, habit[i % 2]))
             known = Situation { crossings, dropped: shown.dropped, postings }
             cost = Cost(shown.plan, known, shown.status is :cleared, wanted)
-            _ = club.lea.send(changing(club, wanted, cost)) catch e {
+            club.change(wanted, cost) catch e {
               expect e.message.contains("60 times today")
               continue
             }

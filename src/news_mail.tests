@@ -2,15 +2,15 @@ import server/saved_state
 import server/scenarios { Checkpoint, checkpoint, kill, last_as_reply, set_peer, start, wait }
 import ../share/plan { Plan, larch_round, march, route_from }
 import ../share/terrain { Stretch }
-import ./desk { version }
-import ./holders { cleared_by_the_beck, give }
+import ./desk
+import ./holders { cleared_by_the_beck }
 import ./main { play }
 import ./news { Letter, letters_after }
 import ./people
-import ./planning { changing, costing }
-import ./requests { Club }
-import ./standing { cleared_all_day, release }
+import ./requests
+import ./standing { cleared_all_day }
 import ./walk { approved_walk }
+import ./scenes/club { Club, costing }
 import ./scenes/land { close, closures_of, days, hours, lift_one, set_terms }
 import ./scenes/users { id_of, signed_in }
 
@@ -31,7 +31,7 @@ test "case 1: a mail that the relay is slow to take doesn't come after newer new
     last = last_letter(() => {
       since = checkpoint()
       set_peer("smtp", :slow(15s))
-      release(club)
+      club.release()
       wait(4s)
       set_peer("smtp", :ok)
       if is_declined {
@@ -63,7 +63,7 @@ test "case 2: a mail that an outage held up doesn't come after newer news" with 
       wait(40m)
       lift_one(club.bea, :larch_ride)
       set_peer("smtp", :ok)
-      release(club)
+      club.release()
       wait(1h)
     })
 
@@ -75,7 +75,7 @@ test "case 2: a mail that an outage held up doesn't come after newer news" with 
 test "the mail for a change of hands has the sheet, if the walk stays cleared" with scenarios {
   play(() => {
     club = cleared_by_the_beck()
-    last = last_letter(() => give(club, :birkrigg, "Gil"))
+    last = last_letter(() => club.give(:birkrigg, "Gil"))
     expect last.first_line == "{headline} A holding has changed hands, so its answers have ended."
     expect last.sheet.first() == "09:00 Aldby Green, 12 walkers. Set off by 19:11."
   })
@@ -87,7 +87,7 @@ test "a leader who holds land on the route gets both mails of a release, and the
     club = busy_club(true)
     for _ in 0..10 {
       since = checkpoint()
-      release(club)
+      club.release()
       wait(10s)
       expect since.outgoing_calls("MAIL lea").map(it => it.header("subject"))
         == ["A walk that your standing terms approved has been released", "{headline} Cleared"]
@@ -101,13 +101,13 @@ test "a late mail isn't dropped for news of another walk, or for a clock that wa
     with scenarios {
   play(() => {
     first = cleared_all_day()
-    second = standing.another_round(first)
+    second = first.with_new_walk()
     sent = letters_after(() => {
       set_peer("smtp", :down)
       first.decline(:larch_ride, "Felling")
       wait(40m)
       set_peer("smtp", :ok)
-      release(second)
+      second.release()
       wait(1h)
       scenarios.move_clock(-2h)
       second.decline(:larch_ride, "Felling")
@@ -154,10 +154,10 @@ data Told { subject: Text, sheet: List<Text> = [] }
 // other roles is a secretary and holds the farm, and so gets those mails about their walk too.
 fn busy_club(has_other_roles: Bool) -> Club {
   first = Club()
-  give(first, :tarn_house, "Bea")
+  first.give(:tarn_house, "Bea")
   if has_other_roles {
     first.sue.send(Server.people.set_role(id_of(first.sue, "lea"), :secretary))
-    give(first, :low_garth, "lea")
+    first.give(:low_garth, "lea")
   }
 
   club = if has_other_roles {
@@ -168,9 +168,9 @@ fn busy_club(has_other_roles: Bool) -> Club {
 
   route =
     route_from(:aldby, [:coffin_road, :peat_road, :tarn_gill, :charcoal_track, :garth_meadows])
-  _ = club.lea.send(changing(club, Plan { ..larch_round(), route }, costing([])))
+  club.change(Plan { ..larch_round(), route })
   club.approve(:peat_road, hours("06:00", "22:00"))
-  _ = club.lea.send(changing(club, larch_round(), costing([])))
+  club.change(larch_round())
   for stretch in larch_round().route.stretches() {
     set_terms(club.holder(stretch), stretch, hours("06:00", "22:00"))
   }
@@ -182,8 +182,8 @@ fn busy_club(has_other_roles: Bool) -> Club {
 // The server may refuse any of these.
 fn happen(club: Club, event: Event) {
   match event {
-    :release => _ = club.sue.post_call(Server.desk.release(version(club)))
-    :take_back => club.sue.send(Server.desk.take_back(version(club)))
+    :release => _ = club.sue.post_call(Server.desk.release(club.version()))
+    :take_back => club.sue.send(Server.desk.take_back(club.version()))
     :decline => _ = club.bea.post_call(Server.requests.decline(club.request(:larch_ride), ""))
     :approve(is_tight) => for stretch in [Stretch.larch_ride, :charcoal_track] {
       terms = hours("06:00", if is_tight { "10:45" } else { "22:00" })
@@ -192,13 +192,13 @@ fn happen(club: Club, event: Event) {
     :close => _ = close(club.bea, :larch_ride, days(13, 13))
     :lift => for _ in closures_of(club.bea, :larch_ride) { lift_one(club.bea, :larch_ride) }
     :hand_over(is_on_route) => for to in [none, some("Bea")] {
-      give(club, if is_on_route { :birkrigg } else { :tarn_house }, to)
+      club.give(if is_on_route { :birkrigg } else { :tarn_house }, to)
     }
     :shrink_party => {
       shown = club.walk()
       smaller = Plan { ..shown.plan, party: shown.plan.party - 1 }
       cost = costing([], reopens_release: shown.status is :cleared)
-      _ = club.lea.post_call(changing(club, smaller, cost))
+      _ = club.lea.post_call(club.changing(smaller, cost))
     }
     :crash => {
       kill()
@@ -246,7 +246,7 @@ test "however the relay delays mail, a leader's last one about a walk is the lat
   play(() => {
     club = busy_club(has_other_roles)
     since = checkpoint()
-    release(club)
+    club.release()
     wait(10s)
     for Step { event, relay, is_long } in steps {
       earlier = since.outgoing_calls("MAIL lea").size

@@ -1,28 +1,19 @@
 import tasks
 import test_tabs { css }
 import time
-import server/scenarios { TestClient, anonymous, kill, start }
+import server/scenarios { anonymous, kill, start }
 import ../share/detour
 import ../share/holdings { Holding }
 import ../share/plan { at, larch_round, march, route_from }
 import ../share/terrain { Place, Stretch }
 import ../share/wording { stretches_text }
-import ./desk { cleared_club, gate_notes, version }
-import ./holders { give }
+import ./desk { cleared_club }
 import ./main { play }
-import ./requests { Club }
+import ./requests
 import ./walks
+import ./scenes/club { Club, costing, gate_notes, proposed }
 import ./scenes/land { close, days, hours }
 import ./scenes/users { landholder, new_member, signed_in }
-
-// Asks for a walk, and returns its id.
-pub fn proposed(
-  leader: TestClient,
-  wanted: Plan = larch_round(),
-  title: Str = "Larch round",
-) -> Text {
-  leader.send(Server.planning.propose(Proposal { title, plan: wanted }))
-}
 
 test "a new walk asks for each stretch, and names whoever answers for it" with scenarios {
   play(() => {
@@ -66,9 +57,9 @@ test "a walk on the calendar's last day, with an odd name, can be cleared like a
     club = Club()
     date = time.Date.of(9999, 12, 31) else never
     title = each(" Larches\t", "\u{a0}Larches", "\u{b}x\u{c}", "é".repeat(80))
-    _ = club.lea.send(changing(club, Plan { ..larch_round(), date }, costing([]), title: title))
+    club.change(Plan { ..larch_round(), date }, title: title)
     club.approve_all()
-    club.sue.send(Server.desk.release(version(club)))
+    club.sue.send(Server.desk.release(club.version()))
     expect club.walk().title == title.trim() and gate_notes(club.walk()).size == 2
     expect club.lea.open_tab("/walks/{club.id}/trailhead").is_visible("Cleared for 09:00")
     expect club.gil.open_tab("/land").count(css(".tiles li")) == 2
@@ -193,15 +184,13 @@ test "a leader can plan a season and reroute it twice, and then still change its
     route = route_from(:aldby, [:coffin_road, :larch_ride, :charcoal_track, :beck_side])
     by_the_beck = Plan { ..larch_round(), route }
     for id in [club.id] + List.filled_by(19, _ => proposed(club.lea)) {
-      for wanted in [by_the_beck, larch_round()] {
-        _ = club.lea.send(changing(Club { ..club, id }, wanted, costing([])))
-      }
+      for wanted in [by_the_beck, larch_round()] { Club { ..club, id }.change(wanted) }
     }
 
-    expect club.lea.send(changing(club, by_the_beck, costing([]))) fails e
+    expect club.lea.send(club.changing(by_the_beck)) fails e
       and e.message.contains("60 times today")
     club.lea.send(Server.planning.start_late(club.id, Seen.of(larch_round()), 15, costing([])))
-    _ = club.lea.send(changing(club, Plan { ..larch_round(), date: march(20) }, costing([])))
+    club.change(Plan { ..larch_round(), date: march(20) })
   })
 }
 
@@ -218,26 +207,6 @@ test "a walk is asked for once, even if it's sent again after a crash" with scen
 
 // ## Changes
 
-pub fn costing(lapsing: List<Stretch>, reopens_release: Bool = false) -> Cost {
-  Cost { lapsing, reopens_release }
-}
-
-pub fn changing(
-  club: Club,
-  wanted: Plan,
-  cost: Cost,
-  title: Str = "Larch round",
-) -> calls.ExportCall<Proposal> {
-  shown = club.walk()
-  change =
-    Edit.of(Proposal { title: shown.title, plan: shown.plan }, Proposal { title, plan: wanted })
-  Server.planning.change(club.id, cost, change)
-}
-
-pub fn permitted(club: Club) -> List<Bool> {
-  club.walk().gates.map(it => it.crossing.is_permitted())
-}
-
 test "a change reopens the release, and exactly the approvals that it breaks" with scenarios {
   play(() => {
     club = cleared_club()
@@ -252,8 +221,8 @@ test "a change reopens the release, and exactly the approvals that it breaks" wi
       ),
     )
 
-    _ = club.lea.send(changing(club, wanted, costing(lapsing, reopens_release: true)))
-    expect permitted(club) == expected
+    club.change(wanted, costing(lapsing, reopens_release: true))
+    expect club.permitted() == expected
     expect club.walk().status != :cleared and gate_notes(club.walk()).is_empty()
   })
 }
@@ -261,13 +230,11 @@ test "a change reopens the release, and exactly the approvals that it breaks" wi
 test "a new name reopens nothing, and a new day reopens everything" with scenarios {
   play(() => {
     club = cleared_club()
-    _ = club.lea.send(changing(club, larch_round(), costing([]), title: "Larches"))
+    club.change(larch_round(), title: "Larches")
     expect club.walk().status is :cleared and club.walk().title == "Larches"
     all = larch_round().route.legs.map(leg => leg.stretch)
-    _ = club.lea.send(
-      changing(club, Plan { ..larch_round(), date: march(20) }, costing(all, reopens_release: true))
-    )
-    expect permitted(club) == [false, false, false, false]
+    club.change(Plan { ..larch_round(), date: march(20) }, costing(all, reopens_release: true))
+    expect club.permitted() == [false, false, false, false]
   })
 }
 
@@ -279,7 +246,7 @@ test "an answer is refused if its own stretch's request has changed, and only th
     var wanted = larch_round()
     wanted.route.legs[1].rest = 30
     wanted.route.legs[3].stretch = :beck_side
-    _ = club.lea.send(changing(club, wanted, costing([])))
+    club.change(wanted)
 
     all_day = hours("06:00", "20:00")
     club.gil.send(Server.requests.approve(first, all_day))
@@ -291,7 +258,7 @@ test "an answer is refused if its own stretch's request has changed, and only th
       and e.message == "The route no longer crosses this stretch, so it needs no answer."
 
     // The old requests stay outdated, even once the plan is as it was.
-    _ = club.lea.send(changing(club, larch_round(), costing([])))
+    club.change(larch_round())
     expect club.bea.send(Server.requests.approve(third, all_day)) fails e
       and e.code == "changed_elsewhere"
     expect club.gil.send(Server.requests.approve(last, all_day)) fails e
@@ -307,7 +274,7 @@ test "a change is refused if it would cost more than the leader was shown" with 
     if each(true, false) {
       club.approve(:coffin_road, hours("09:00", "09:50"))
     } else {
-      club.sue.send(Server.desk.release(version(club)))
+      club.sue.send(Server.desk.release(club.version()))
     }
 
     expect club.lea.send(late) fails e and e.message.contains("Someone has just answered")
@@ -335,14 +302,14 @@ test "on its day, a walk can still be changed once its start has passed" with sc
     club = cleared_club()
     scenarios.wait(12 * 24h + 30m)
     smaller = Plan { ..larch_round(), party: 11 }
-    _ = club.lea.send(changing(club, smaller, costing([], reopens_release: true)))
+    club.change(smaller, costing([], reopens_release: true))
     expect club.walk().plan == smaller and club.walk().status is :ready
 
     // The group set off at 09:10, and it's 09:30 by now.
     later = Plan { ..smaller, start: at("09:10") }
-    _ = club.lea.send(changing(club, later, costing([])))
+    club.change(later)
     expect club.walk().plan == later
-    expect club.lea.send(changing(club, Plan { ..later, date: march(12) }, costing([]))) fails e
+    expect club.lea.send(club.changing(Plan { ..later, date: march(12) })) fails e
       and e.message == "That day has already passed."
   })
 }
@@ -350,7 +317,7 @@ test "on its day, a walk can still be changed once its start has passed" with sc
 test "a change from an old screen can't undo a newer one" with scenarios {
   play(() => {
     club = Club()
-    stale = changing(club, Plan { ..larch_round(), party: 5 }, costing([]))
+    stale = club.changing(Plan { ..larch_round(), party: 5 })
     club.lea.send(Server.planning.start_late(club.id, Seen.of(larch_round()), 15, costing([])))
     expect club.lea.send(stale) fails e and e.code == "changed_elsewhere"
     expect club.walk().plan == Plan { ..larch_round(), start: at("09:15") }
@@ -360,15 +327,15 @@ test "a change from an old screen can't undo a newer one" with scenarios {
 test "only the leader changes a walk, and only while it's open" with scenarios {
   play(() => {
     club = Club()
-    change = changing(club, Plan { ..larch_round(), party: 5 }, costing([]))
+    change = club.changing(Plan { ..larch_round(), party: 5 })
     late = Server.planning.start_late(club.id, Seen.of(larch_round()), 15, costing([]))
     expect club.sue.send(change) fails e and e.message == "Only its leader can change a walk."
     expect club.sue.send(late) fails e and e.kind is :forbidden
     expect club.gil.send(change) fails e and e.kind is :not_found
     this_morning = Plan { ..larch_round(), date: march(1), start: at("07:00") }
-    expect club.lea.send(changing(club, this_morning, costing([]))) fails e
+    expect club.lea.send(club.changing(this_morning)) fails e
       and e.message == "That start time has already passed."
-    club.lea.send(Server.walks.cancel(version(club)))
+    club.lea.send(Server.walks.cancel(club.version()))
     expect club.lea.send(change) fails e and e.message == "This walk has been canceled."
     expect club.lea.send(late) fails e and e.message == "This walk has been canceled."
   })
@@ -378,7 +345,7 @@ test "of an approval and a change that race, just one is saved" with scenarios {
   play(() => {
     club = Club()
     approval = Server.requests.approve(club.request(:coffin_road), hours("09:00", "10:00"))
-    change = changing(club, Plan { ..larch_round(), start: at("14:00") }, costing([]))
+    change = club.changing(Plan { ..larch_round(), start: at("14:00") })
     simulate(only: [], () => {
       replies = tasks.map_index(2, i => if i == 0 {
         club.gil.post_call(approval)
@@ -387,7 +354,7 @@ test "of an approval and a change that race, just one is saved" with scenarios {
       })
 
       expect replies.count(reply => reply.status() < 300) == 1
-      expect permitted(club)[0] == (club.walk().plan == larch_round())
+      expect club.permitted()[0] == (club.walk().plan == larch_round())
     })
   })
 }
@@ -510,7 +477,7 @@ test "a detour doesn't go back by a stretch that was declined" with scenarios, t
       route: route_from(:aldby, [:garth_meadows, :beck_side]),
     }
 
-    _ = club.lea.send(changing(club, to_the_bridge, costing([])))
+    club.change(to_the_bridge)
     for stretch in [Stretch.garth_meadows, :beck_side] { club.decline(stretch, "Silage") }
     tab = club.lea.open_tab("/walks/{club.id}/change")
     tab.click("Go round by Coffin Road, Larch Ride and Charcoal Track (1 h 5 min longer)")
@@ -558,13 +525,13 @@ test "a landholder whose form was open during a change is stopped, and shown the
   play(() => {
     club = Club()
     tab = club.gil.open_tab("/land/{club.id}/coffin_road")
-    _ = club.lea.send(changing(club, Plan { ..larch_round(), date: march(20) }, costing([])))
+    club.change(Plan { ..larch_round(), date: march(20) })
     scenarios.wait(each(0s, 20s))
     tab.click("Approve on these terms")
-    expect tab.has_text(css("body"), "changed since") and not permitted(club)[0]
+    expect tab.has_text(css("body"), "changed since") and not club.permitted()[0]
     expect tab.has_text(css("hgroup"), "Saturday 20 March 2027")
     tab.click("Approve on these terms")
-    expect permitted(club)[0]
+    expect club.permitted()[0]
   })
 }
 
@@ -591,12 +558,10 @@ test "the detours on offer are the best that avoid every refusal for that day"
       :asked_afresh => [round, diverted]
     }
 
-    for wanted in [diverted] + later_plans {
-      _ = club.lea.send(changing(club, wanted, costing([])))
-    }
+    for wanted in [diverted] + later_plans { club.change(wanted) }
 
     if sequel is :new_landholder {
-      for name in ["Bea", "Tam"] { give(club, refused.holding, name) }
+      for name in ["Bea", "Tam"] { club.give(refused.holding, name) }
     }
 
     on_route = route.legs.map(leg => leg.stretch)
@@ -619,7 +584,7 @@ test "a stretch that was declined can be added again by hand, which asks afresh"
     club = Club()
     club.decline(:garth_meadows, "Silage")
     by_the_beck = Plan { ..larch_round(), route: route_from(:aldby, [:water_meadows]) }
-    _ = club.lea.send(changing(club, by_the_beck, costing([])))
+    club.change(by_the_beck)
     tab = club.lea.open_tab("/walks/{club.id}/change")
     for stretch in ["Beck Side", "Garth Meadows"] { tab.click("Add {stretch}") }
     expect tab.texts(css(".legs .badge"))[2] == "To be answered"

@@ -5,17 +5,14 @@ import ../share/holdings { Holding }
 import ../share/permission { Cost, Crossing, Situation, crossing_of }
 import ../share/plan { Plan, larch_round, march, route_from }
 import ../share/terrain { Stretch }
-import ./desk { version }
-import ./holders { give }
 import ./main { play }
 import ./news { mail_after }
 import ./people
-import ./planning { changing }
 import ./postings
-import ./requests { Club }
-import ./standing { all_standing, another_round, answers, approved_all_day, planning_round, release }
+import ./standing { approved_all_day }
 import ./walk { Walk }
 import ./walks
+import ./scenes/club { Club, all_standing }
 import ./scenes/land { close, days, hours, lift_one, set_terms }
 import ./scenes/users { id_of, landholder, new_member, signed_in }
 
@@ -23,7 +20,7 @@ import ./scenes/users { id_of, landholder, new_member, signed_in }
 fn refused_club() -> Club {
   club = approved_all_day()
   club.decline(:larch_ride, "Felling all day")
-  club.lea.send(Server.walks.cancel(version(club)))
+  club.lea.send(Server.walks.cancel(club.version()))
   kill()
   start([])
   club
@@ -35,7 +32,7 @@ test "case 3: a leader who asks again after a refusal is answered by hand"
     with scenarios, test_tabs {
   play(() => {
     var club = refused_club()
-    tab = planning_round(club.lea)
+    tab = club.open_planner()
     expect tab.texts(css(".prospect")) == [
       "Coffin Road, Charcoal Track and Garth Meadows would be approved at once, by standing terms.",
     ]
@@ -46,49 +43,49 @@ test "case 3: a leader who asks again after a refusal is answered by hand"
     expect tab.count(css(".legs .badge")) == 4 and tab.count(css(".legs p.warning")) == 0
     tab.close()
 
-    expect mail_after(() => club = another_round(club))
+    expect mail_after(() => club = club.with_new_walk())
       == ["bea: The walking club asks to cross your land."]
-    expect answers(club) == one_waiting
-    expect release(club) fails e and e.message == "There's no permission for Larch Ride yet."
+    expect club.answers() == one_waiting
+    expect club.release() fails e and e.message == "There's no permission for Larch Ride yet."
     set_terms(club.bea, :larch_ride, hours("06:00", "22:00"))
-    expect answers(club) == one_waiting
+    expect club.answers() == one_waiting
     club.approve(:larch_ride, hours("06:00", "22:00"))
     expect club.walk().status is :ready
-    expect answers(another_round(club)) == one_waiting
-    expect answers(another_round(Club { ..club, lea: new_member("ann") })) == all_standing
+    expect club.with_new_walk().answers() == one_waiting
+    expect Club { ..club, lea: new_member("ann") }.with_new_walk().answers() == all_standing
   })
 }
 
 test "case 4: a walk that moves to the refused day lapses, until the land changes hands"
     with scenarios, test_tabs {
   play(() => {
-    club = another_round(refused_club(), wanted: Plan { ..larch_round(), date: march(20) })
-    expect answers(club) == all_standing
+    club = refused_club().with_new_walk(Plan { ..larch_round(), date: march(20) })
+    expect club.answers() == all_standing
     tab = club.lea.open_tab("/walks/{club.id}/change")
     tab.type("Day", "2027-03-13")
     expect tab.texts(css(".cost"))
       == ["Permission would lapse for Larch Ride, and have to be given again."]
     tab.click("Save the change")
-    expect answers(club) == "standing lapsed standing standing"
+    expect club.answers() == "standing lapsed standing standing"
 
     ned = landholder("Ned", [:birkrigg])
     set_terms(ned, :larch_ride, hours("06:00", "22:00"))
     set_terms(ned, :charcoal_track, hours("06:00", "22:00"))
-    expect answers(club) == all_standing
+    expect club.answers() == all_standing
   })
 }
 
 test "a restart doesn't bring back a refusal that a change of hands ended" with scenarios {
   play(() => {
     club = refused_club()
-    for to in [none, some("Bea")] { give(club, :birkrigg, to) }
+    for to in [none, some("Bea")] { club.give(:birkrigg, to) }
     kill()
     start([])
     for stretch in [Stretch.larch_ride, :charcoal_track] {
       set_terms(club.bea, stretch, hours("06:00", "22:00"))
     }
 
-    expect answers(another_round(club)) == all_standing
+    expect club.with_new_walk().answers() == all_standing
   })
 }
 
@@ -165,16 +162,16 @@ fn Season.act(edit self, action: Action) {
   match action {
     :ask_again(slot, wish) => {
       was = copy @walks[Int(slot)]
-      was.lea.send(Server.walks.cancel(version(was)))
+      was.lea.send(Server.walks.cancel(was.version()))
       known = situation_of(was, true)
-      @walks[Int(slot)] = another_round(was, wanted: wish.plan())
+      @walks[Int(slot)] = was.with_new_walk(wish.plan())
       expect_as_promised(@walks[Int(slot)], known)
     }
     :change(slot, wish) => {
       walk = @walks[Int(slot)]
       known = situation_of(walk, false)
       cost = Cost(walk.walk().plan, known, false, wish.plan())
-      _ = walk.lea.send(changing(walk, wish.plan(), cost))
+      walk.change(wish.plan(), cost)
       expect_as_promised(walk, known)
     }
     :decline(slot) | :approve(slot) => {
@@ -195,7 +192,7 @@ fn Season.act(edit self, action: Action) {
       lift_one(club.bea, :larch_ride)
     }
     :seldom(:hand_over(holding)) => {
-      for to in [none, some("Bea")] { give(club, holding, to) }
+      for to in [none, some("Bea")] { club.give(holding, to) }
       if holding is :birkrigg { self = Season { walks: @walks, max_party: none } }
     }
     :seldom(:suspend_bea) => {
@@ -221,7 +218,11 @@ test "standing terms approve a stretch just if it wasn't declined for that leade
   play(() => {
     first = approved_all_day()
     var season = Season {
-      walks: [first, another_round(first), another_round(Club { ..first, lea: new_member("ann") })],
+      walks: [
+        first,
+        first.with_new_walk(),
+        Club { ..first, lea: new_member("ann") }.with_new_walk(),
+      ],
     }
 
     for action in actions {

@@ -1,49 +1,13 @@
 import test_tabs { TabStorageArea, css }
-import server/scenarios { TestClient, anonymous, wait }
+import server/scenarios { anonymous, wait }
 import ../share/plan { Plan, at, larch_round, march, route_from }
-import ./desk { cleared_club, version }
+import ./desk { cleared_club }
 import ./main { play }
-import ./planning { changing, costing, proposed }
-import ./walks { Details }
+import ./planning
+import ./walks
+import ./scenes/club { Club, costing, proposed }
 import ./scenes/land { hours }
-import ./scenes/users { landholder, new_member, signed_in }
-
-// Lea has asked for the larch round. Gil holds its first and last stretches, and Bea the two
-// between.
-pub data Club { lea: TestClient, gil: TestClient, bea: TestClient, sue: TestClient, id: Text }
-
-pub fn Club.new() -> Club {
-  (lea, gil, bea) =
-    (new_member("lea"), landholder("Gil", [:low_garth]), landholder("Bea", [:birkrigg]))
-  id = proposed(lea)
-  Club { lea, gil, bea, sue: signed_in("admin"), id }
-}
-
-pub fn Club.walk(self) -> Details { @lea.send(Server.walks.details(@id)) }
-
-pub fn Club.holder(self, stretch: Stretch) -> TestClient {
-  if stretch.holding is :low_garth { @gil } else { @bea }
-}
-
-pub fn Club.request(self, stretch: Stretch) -> Seen<Request> {
-  Seen.of(@holder(stretch).send(Server.requests.one(@id, stretch)).request)
-}
-
-pub fn Club.approve(self, stretch: Stretch, approval: Approval) {
-  @holder(stretch).send(Server.requests.approve(@request(stretch), approval))
-}
-
-pub fn Club.decline(self, stretch: Stretch, reason: Str) {
-  @holder(stretch).send(Server.requests.decline(@request(stretch), reason))
-}
-
-// These leave 76, 19, 88 and 34 minutes to spare.
-pub fn Club.approve_all(self) {
-  @approve(:coffin_road, hours("08:00", "11:00", gate_note: "The padlock is 4471."))
-  @approve(:larch_ride, hours("09:00", "10:30", max_party: 20))
-  @approve(:charcoal_track, hours("10:00", "12:00", max_party: 12, gate_note: "Lift the latch."))
-  @approve(:garth_meadows, hours("09:00", "11:30"))
-}
+import ./scenes/users { signed_in }
 
 test "a landholder is asked about their own stretches, and no others" with scenarios {
   play(() => {
@@ -144,15 +108,15 @@ test "once the route leaves their land, a landholder is told so, and learns noth
     club = Club()
     club.approve(:larch_ride, hours("09:00", "10:30"))
     by_the_beck = Plan { ..larch_round(), route: route_from(:aldby, [:water_meadows]) }
-    _ = club.lea.send(changing(club, by_the_beck, costing([])))
+    club.change(by_the_beck)
     told = club.bea.send(Server.requests.inbox())
     expect told.map(it => it.outlook) == [:rerouted, :rerouted]
 
-    _ = club.lea.send(changing(club, Plan { ..by_the_beck, date: march(20) }, costing([])))
+    club.change(Plan { ..by_the_beck, date: march(20) })
     club.approve(:water_meadows, hours("06:00", "20:00"))
-    club.sue.send(Server.desk.release(version(club)))
+    club.sue.send(Server.desk.release(club.version()))
     expect club.bea.send(Server.requests.inbox()) == told
-    club.lea.send(Server.walks.cancel(version(club)))
+    club.lea.send(Server.walks.cancel(club.version()))
     expect club.bea.send(Server.requests.inbox()) == told
   })
 }

@@ -1,18 +1,18 @@
 import tasks
-import test_tabs { BrowserTab, TabStorageArea, css }
+import test_tabs { TabStorageArea, css }
 import server/scenarios { TestClient, anonymous, kill, start }
 import ../share/plan { Plan, at, larch_round, march, route_from }
 import ../share/posting { posting_of }
-import ./desk { gate_notes, version }
-import ./holders { give }
+import ./desk
 import ./mail_limit { use_mails }
 import ./main { play }
 import ./news { mail_after }
 import ./people
-import ./planning { changing, costing, proposed }
+import ./planning
 import ./postings
-import ./requests { Club }
+import ./requests
 import ./walks
+import ./scenes/club { Club, all_standing, club_with_no_walk, costing, gate_notes }
 import ./scenes/land { hours, own_terms, set_terms, with_terms }
 import ./scenes/users { id_of, landholder, new_member, signed_in }
 
@@ -83,13 +83,13 @@ test "terms end for good when the land changes hands, or its holder is disabled"
     club = Club()
     set_farm_terms(club.gil)
     set_wood_terms(club.bea)
-    give(club, :birkrigg, "Bea")
+    club.give(:birkrigg, "Bea")
     club.sue.send(Server.people.set_disabled(id_of(club.sue, "Bea"), false))
     expect with_terms(club.lea).size == 4
 
     if each(true, false) {
-      give(club, :birkrigg, each(none, some("Gil")))
-      give(club, :birkrigg, "Bea")
+      club.give(:birkrigg, each(none, some("Gil")))
+      club.give(:birkrigg, "Bea")
     } else {
       for is_disabled in [true, false] {
         club.sue.send(Server.people.set_disabled(id_of(club.sue, "Bea"), is_disabled))
@@ -122,23 +122,15 @@ test "terms that race their landholder's disabling never outlast it" with scenar
 
 // Everyone has set their terms, and there's no walk yet.
 pub fn club_with_terms() -> Club {
-  (lea, gil, bea) =
-    (new_member("lea"), landholder("Gil", [:low_garth]), landholder("Bea", [:birkrigg]))
-  set_farm_terms(gil)
-  set_wood_terms(bea)
-  Club { lea, gil, bea, sue: signed_in("admin"), id: "" }
+  club = club_with_no_walk()
+  set_farm_terms(club.gil)
+  set_wood_terms(club.bea)
+  club
 }
-
-// The same club, with a new walk.
-pub fn another_round(club: Club, wanted: Plan = larch_round()) -> Club {
-  Club { ..club, id: proposed(club.lea, wanted: wanted) }
-}
-
-pub fn release(club: Club) { club.sue.send(Server.desk.release(version(club))) }
 
 pub fn cleared_by_terms() -> Club {
-  club = another_round(club_with_terms())
-  release(club)
+  club = club_with_terms().with_new_walk()
+  club.release()
   club
 }
 
@@ -149,30 +141,14 @@ pub fn approved_all_day() -> Club {
     set_terms(club.holder(stretch), stretch, hours("06:00", "22:00"))
   }
 
-  another_round(club)
+  club.with_new_walk()
 }
 
 pub fn cleared_all_day() -> Club {
   club = approved_all_day()
-  release(club)
+  club.release()
   club
 }
-
-// A word for each stretch's answer.
-pub fn answers(club: Club) -> Text {
-  words: List<Text> = club.walk().gates.map(gate => match gate.crossing.answer {
-    :approved(_) => if gate.crossing.is_by_standing_terms() { "standing" } else { "approved" }
-    :waiting => "waiting"
-    :offered(_) => "offered"
-    :lapsed(_) => "lapsed"
-    :declined(_) => "declined"
-    :closed(reason) => "closed:{reason}"
-  })
-
-  words.join(" ")
-}
-
-pub const all_standing = "standing standing standing standing"
 
 fn starting(start: Str) -> Plan { Plan { ..larch_round(), start: at(start) } }
 
@@ -183,23 +159,23 @@ test "case 1: terms approve a walk at once, and their landholders hear of each r
     with scenarios {
   play(() => {
     var club = club_with_terms()
-    expect mail_after(() => club = another_round(club)) == [secretary_is_asked]
-    expect answers(club) == all_standing and club.walk().status is :ready
+    expect mail_after(() => club = club.with_new_walk()) == [secretary_is_asked]
+    expect club.answers() == all_standing and club.walk().status is :ready
     for _ in 0..2 {
       expect gate_notes(club.walk()).is_empty()
-      expect mail_after(() => release(club)) == [
+      expect mail_after(() => club.release()) == [
         "bea: A walk that your standing terms approved has been released.",
         "gil: A walk that your standing terms approved has been released.",
         "lea: Your walk on Saturday 13 March 2027: Cleared.",
       ]
       expect gate_notes(club.walk()) == ["The padlock is 4471."]
-      expect mail_after(() => release(club)).is_empty()
-      club.sue.send(Server.desk.take_back(version(club)))
+      expect mail_after(() => club.release()).is_empty()
+      club.sue.send(Server.desk.take_back(club.version()))
     }
 
     larger = Plan { ..larch_round(), party: 13 }
-    expect mail_after(() => club = another_round(club, wanted: larger)) == [bea_is_asked]
-    expect answers(club) == "standing waiting waiting standing"
+    expect mail_after(() => club = club.with_new_walk(larger)) == [bea_is_asked]
+    expect club.answers() == "standing waiting waiting standing"
   })
 }
 
@@ -209,15 +185,15 @@ test "case 2: an approval lapses outside the terms, and is given again inside th
     cost = costing([:charcoal_track], reopens_release: true)
     late = Server.planning.start_late(club.id, Seen.of(larch_round()), 29, cost)
     expect mail_after(() => club.lea.send(late)) == [bea_is_asked]
-    expect answers(club) == "standing standing lapsed standing"
-    _ = club.lea.send(changing(club, larch_round(), costing([])))
-    expect answers(club) == all_standing
+    expect club.answers() == "standing standing lapsed standing"
+    club.change(larch_round())
+    expect club.answers() == all_standing
 
-    release(club)
+    club.release()
     moving =
-      changing(club, Plan { ..larch_round(), date: march(20) }, costing([], reopens_release: true))
+      club.changing(Plan { ..larch_round(), date: march(20) }, costing([], reopens_release: true))
     expect mail_after(() => _ = club.lea.send(moving)) == [secretary_is_asked]
-    expect answers(club) == all_standing and club.walk().status is :ready
+    expect club.answers() == all_standing and club.walk().status is :ready
     expect club.walk().gates
       .all(it => it.crossing.answer is :approved(terms) and terms.date == march(20))
   })
@@ -225,22 +201,19 @@ test "case 2: an approval lapses outside the terms, and is given again inside th
 
 test "case 3: terms never apply to a stretch that was answered by hand" with scenarios {
   play(() => {
-    club = another_round(club_with_terms())
+    club = club_with_terms().with_new_walk()
     club.decline(:larch_ride, "Felling")
-    _ = club.lea.send(changing(club, starting("09:01"), costing([])))
-    expect answers(club) == "standing waiting standing standing"
+    club.change(starting("09:01"))
+    expect club.answers() == "standing waiting standing standing"
 
     route =
       route_from(:aldby, [:coffin_road, :peat_road, :tarn_gill, :charcoal_track, :garth_meadows])
-    _ = club.lea.send(changing(club, Plan { ..starting("09:01"), route }, costing([
-      :charcoal_track,
-    ])))
-    _ = club.lea.send(changing(club, starting("09:01"), costing([])))
+    club.change(Plan { ..starting("09:01"), route }, costing([:charcoal_track]))
+    club.change(starting("09:01"))
     set_wood_terms(club.bea)
-    expect answers(club) == "standing waiting standing standing"
-    expect answers(another_round(club)) == "standing waiting standing standing"
-    expect answers(another_round(club, wanted: Plan { ..larch_round(), date: march(20) }))
-      == all_standing
+    expect club.answers() == "standing waiting standing standing"
+    expect club.with_new_walk().answers() == "standing waiting standing standing"
+    expect club.with_new_walk(Plan { ..larch_round(), date: march(20) }).answers() == all_standing
   })
 }
 
@@ -250,13 +223,13 @@ test "case 4: terms answer the requests that are already waiting, if they cover 
     club = Club()
     club.approve(:garth_meadows, hours("14:00", "16:00"))
     set_farm_terms(club.gil)
-    expect answers(club) == "standing waiting waiting offered"
+    expect club.answers() == "standing waiting waiting offered"
     set_wood_terms(club.bea, until: "10:11")
-    expect answers(club) == "standing standing waiting offered"
+    expect club.answers() == "standing standing waiting offered"
 
     club.approve(:garth_meadows, hours("08:00", "16:00"))
     expect mail_after(() => set_wood_terms(club.bea)) == [secretary_is_asked]
-    release(club)
+    club.release()
     expect gate_notes(club.walk()) == ["The padlock is 4471."]
   })
 }
@@ -276,7 +249,7 @@ test "case 5: changing or removing terms leaves an approval as given, but for a 
     was = club.walk()
     expect was.status is :cleared and was.gates[0].crossing.answer == given
     expect gate_notes(was) == ["The padlock is 9902."]
-    expect answers(another_round(club)) == "waiting standing standing standing"
+    expect club.with_new_walk().answers() == "waiting standing standing standing"
 
     // None of these has a note that's new to the walk.
     sent = mail_after(() => {
@@ -297,18 +270,18 @@ test "an answer by hand replaces a standing approval, and keeps its own note" wi
     club = cleared_by_terms()
     club.approve(:coffin_road, hours("08:00", "10:00", gate_note: "Knock first."))
     set_terms(club.gil, :coffin_road, hours("06:00", "20:00", gate_note: "The padlock is 9902."))
-    expect answers(club) == "approved standing standing standing"
+    expect club.answers() == "approved standing standing standing"
     expect gate_notes(club.walk()) == ["Knock first."]
     cost = costing([:coffin_road], reopens_release: true)
-    _ = club.lea.send(changing(club, starting("09:17"), cost))
-    expect answers(club) == "lapsed standing standing standing"
+    club.change(starting("09:17"), cost)
+    expect club.answers() == "lapsed standing standing standing"
   })
 }
 
 test "a landholder is told when a group that their terms permitted stops coming" with scenarios {
   play(() => {
     club = cleared_by_terms()
-    expect mail_after(() => club.lea.send(Server.walks.cancel(version(club)))) == [
+    expect mail_after(() => club.lea.send(Server.walks.cancel(club.version()))) == [
       "bea: A group that you permitted is no longer coming that way.",
       "gil: A group that you permitted is no longer coming that way.",
     ]
@@ -318,9 +291,9 @@ test "a landholder is told when a group that their terms permitted stops coming"
 test "terms and their notes leave canceled and past walks alone" with scenarios {
   play(() => {
     (club, wanted) = (club_with_terms(), Plan { ..larch_round(), date: march(2), party: 13 })
-    ended = another_round(club, wanted: wanted)
+    ended = club.with_new_walk(wanted)
     if each(true, false) {
-      club.lea.send(Server.walks.cancel(version(ended)))
+      club.lea.send(Server.walks.cancel(ended.version()))
     } else {
       scenarios.wait(48h)
     }
@@ -344,7 +317,7 @@ pub fn round_by_terms() -> Club {
     set_terms(club.bea, stretch, hours("09:00", "11:00"))
   }
 
-  another_round(club)
+  club.with_new_walk()
 }
 
 pub fn move_out(club: Club, is_late_start: Bool = false) {
@@ -352,17 +325,15 @@ pub fn move_out(club: Club, is_late_start: Bool = false) {
   if is_late_start {
     club.lea.send(Server.planning.start_late(club.id, Seen.of(larch_round()), 29, cost))
   } else {
-    _ = club.lea.send(changing(club, starting("09:29"), cost))
+    club.change(starting("09:29"), cost)
   }
 }
-
-pub fn move_to(club: Club, wanted: Plan) { _ = club.lea.send(changing(club, wanted, costing([]))) }
 
 // Uses this many of the leader's asks, on walks that mail nobody.
 pub fn use_asks(club: Club, count: Int) {
   unheld = Plan { ..larch_round(), route: route_from(:skel_bridge, [:lambing_fields, :tramway]) }
   for _ in 0..count {
-    club.lea.send(Server.walks.cancel(version(another_round(club, wanted: unheld))))
+    club.lea.send(Server.walks.cancel(club.with_new_walk(unheld).version()))
   }
 }
 
@@ -392,7 +363,7 @@ test "a change uses one ask if it adds a stretch, or else none" with scenarios {
 
   play(() => {
     (club, (wanted, lapsing, asks)) = (round_by_terms(), changes[each(0..changes.size)])
-    _ = club.lea.send(changing(club, wanted, costing(lapsing), title: "Renamed"))
+    club.change(wanted, costing(lapsing), title: "Renamed")
     expect asks_left(club) == 59 - asks
   })
 }
@@ -406,18 +377,18 @@ test "once the asks are used, a change is still mailed, and a new stretch refuse
 
     club = club_with_terms()
     set_terms(club.gil, :water_meadows, hours("08:00", "14:00"))
-    walk = another_round(club, wanted: longer)
+    walk = club.with_new_walk(longer)
     walk.approve(:coffin_road, hours("08:00", "10:00"))
     use_asks(walk, 59)
-    expect mail_after(() => move_to(walk, larch_round()))
+    expect mail_after(() => walk.change(larch_round()))
       == ["gil: A group that you permitted is no longer coming that way."]
-    expect move_to(walk, longer) fails e and e.message.contains("60 times today")
+    expect walk.change(longer) fails e and e.message.contains("60 times today")
 
     // The first start lapses only the approval by hand. The second lapses a standing one too.
     (start, lapsing) =
       each(("09:17", costing([:coffin_road])), ("09:29", costing([:coffin_road, :charcoal_track])))
 
-    sent = mail_after(() => _ = club.lea.send(changing(walk, starting(start), lapsing)))
+    sent = mail_after(() => walk.change(starting(start), lapsing))
     gil_is_asked = "gil: The walking club asks to cross your land."
     expect sent.has(gil_is_asked) and sent.has(bea_is_asked) == (start == "09:29")
     expect sent.size == lapsing.lapsing.size
@@ -428,10 +399,10 @@ test "once the asks are used, a change is still mailed, and a new stretch refuse
 test "a change that isn't mailed still brings its standing note, and its release is mailed"
     with scenarios {
   play(() => {
-    club = another_round(club_with_terms(), wanted: Plan { ..larch_round(), party: 16 })
+    club = club_with_terms().with_new_walk(Plan { ..larch_round(), party: 16 })
     use_mails(club, 60)
-    expect mail_after(() => move_to(club, larch_round())).is_empty()
-    expect mail_after(() => release(club)).size == 3
+    expect mail_after(() => club.change(larch_round())).is_empty()
+    expect mail_after(() => club.release()).size == 3
     expect gate_notes(club.walk()) == ["The padlock is 4471."]
   })
 }
@@ -501,19 +472,9 @@ test "a standing note that's half typed isn't kept on the device" with scenarios
   })
 }
 
-// Strings the larch round together on the screen for a new walk.
-pub fn planning_round(leader: TestClient) -> BrowserTab {
-  tab = leader.open_tab("/plan")
-  tab.type("Name of the walk", "Larch round")
-  tab.type("Start", "09:00")
-  tab.type("Walkers", "12")
-  for stretch in larch_round().route.stretches() { tab.click("Add {stretch.title}") }
-  tab
-}
-
 test "case 1: the planner shows what would be approved at once" with scenarios, test_tabs {
   play(() => {
-    tab = planning_round(club_with_terms().lea)
+    tab = club_with_terms().open_planner()
     expect tab.texts(css(".legs .badge")) == List.filled(4, Text("Approved at once"))
     expect tab.texts(css("[aria-label='Standing terms and closures'] small")) == [
       "Standing terms: 08:00–12:00, up to 15 walkers",
@@ -548,17 +509,17 @@ test "case 2: what would be approved at once isn't shown as lapsing" with scenar
     expect tab.count(css(".obstacle")) == 0
     expect tab.has_text(css(".cost"), "No permission would lapse. The secretary would have to")
     tab.click("Save the change")
-    expect tab.is_visible("Awaiting release") and answers(club) == all_standing
+    expect tab.is_visible("Awaiting release") and club.answers() == all_standing
   })
 }
 
 test "case 3: the planner knows of an answer by hand that has left the route"
     with scenarios, test_tabs {
   play(() => {
-    club = another_round(club_with_terms())
+    club = club_with_terms().with_new_walk()
     club.decline(:larch_ride, "Felling")
     by_the_beck = Plan { ..larch_round(), route: route_from(:aldby, [:water_meadows]) }
-    _ = club.lea.send(changing(club, by_the_beck, costing([])))
+    club.change(by_the_beck)
     tab = club.lea.open_tab("/walks/{club.id}/change")
     tab.click("Remove Water Meadows")
     for stretch in larch_round().route.stretches() { tab.click("Add {stretch.title}") }
@@ -581,6 +542,6 @@ test "a late start shows which gates would lapse, and which be approved at once"
     expect tab.has_text(css(".trial"), "Larch Ride would be approved at once")
     tab.click("Commit to 10:00")
     tab.click("Change the start")
-    expect answers(club) == "standing standing lapsed standing"
+    expect club.answers() == "standing standing lapsed standing"
   })
 }

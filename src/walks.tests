@@ -4,8 +4,9 @@ import ../share/plan { at, larch_round, march }
 import ./desk { cleared_club }
 import ./main { play }
 import ./people
-import ./planning { changing, costing, permitted, proposed }
-import ./requests { Approval, Club }
+import ./planning
+import ./requests { Approval }
+import ./scenes/club { Club, costing, proposed }
 import ./scenes/land { hours }
 import ./scenes/users { id_of, landholder, new_member }
 
@@ -162,7 +163,7 @@ test "a late start is committed to, and then cleared again" with scenarios, test
     tab.set_network(each(:ok, :lost_reply(1)))
     tab.click("Change the start")
     scenarios.wait(20s)
-    expect club.walk().plan.start == at("09:25") and permitted(club) == [true, false, true, true]
+    expect club.walk().plan.start == at("09:25") and club.permitted() == [true, false, true, true]
     expect tab.is_visible("Not cleared") and tab.count(css(".note")) == 0
     expect tab.texts(css("output")) == ["09:25"] and tab.count(css(".commit")) == 0
     expect tab.texts(css(".gate-state")) == ["Approved", "Asked again", "Approved", "Approved"]
@@ -296,7 +297,7 @@ test "the sign is green just while setting off would keep every permission, summ
     (day, hours_ahead) = each((13, 0), (29, 1))
     (tightest, spare) = (each(0..4), each(0, 70))
     (club, wanted) = (Club(), Plan { ..larch_round(), date: march(day) })
-    _ = club.lea.send(changing(club, wanted, costing([])))
+    club.change(wanted)
     for i, leaves in ["09:44", "10:11", "10:32", "10:56"] {
       until = at(leaves).plus(1m * (if i == tightest { spare } else { spare + 1 }))
       club.approve(wanted.route.legs[i].stretch, Approval { ..hours("06:00", "20:00"), until })
