@@ -13,6 +13,18 @@ pub fn larch_round() -> Plan {
   Plan { date: march(13), start: at("09:00"), party: 12, pace: :steady, route }
 }
 
+pub fn round_at(start: Str) -> Plan { Plan { ..larch_round(), start: at(start) } }
+
+pub fn round_on(day: Int) -> Plan { Plan { ..larch_round(), date: march(day) } }
+
+// The larch round's group, day and start, by another way.
+pub fn from_aldby(stretches: [Stretch]) -> Plan {
+  Plan { ..larch_round(), route: route_from(:aldby, stretches) }
+}
+
+// One stretch of the farm, which isn't on the round. It takes 49 minutes.
+pub fn by_water_meadows() -> Plan { from_aldby([:water_meadows]) }
+
 fn times(plan: Plan) -> List<Text> { plan.asks().map(ask => span_text(ask.enters, ask.leaves)) }
 
 test "the timetable allows for the distance, and for climbs but not descents" {

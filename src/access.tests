@@ -7,16 +7,17 @@ import ../share/permission { Crossing }
 import ../share/plan { Plan, Route, at, larch_round, route_from }
 import ../share/terrain { Stretch }
 import ./closures
-import ./desk { cleared_club }
+import ./desk
 import ./holders
 import ./main { play }
 import ./people
 import ./planning { Proposal }
 import ./requests { Request }
-import ./standing { OwnTerms, cleared_by_terms }
+import ./standing { OwnTerms }
 import ./walks
 import ./scenes/club { Club, costing, proposed }
 import ./scenes/land { close, closures_of, days, hours, lift_one, own_terms, set_terms }
+import ./scenes/rounds { cleared_by_terms, cleared_club }
 import ./scenes/users { invited, landholder, new_member, signed_in }
 
 // This finds each export by itself, and fails if a user can see or change what's another's, or use

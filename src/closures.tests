@@ -2,20 +2,18 @@ import calls { Seen }
 import tasks
 import test_tabs { BrowserTab, css }
 import server/scenarios { kill, start, wait }
-import ../share/plan { Plan, larch_round, march, route_from }
-import ./desk { cleared_club }
+import ../share/plan { Plan, by_water_meadows, larch_round, march, round_on }
+import ./desk
 import ./main { play }
 import ./news { mail_after }
 import ./people
 import ./planning
 import ./requests
-import ./standing { cleared_by_terms }
 import ./walks
 import ./scenes/club { Club, all_standing, costing, gate_notes }
 import ./scenes/land { close, closures_of, days, hours, lift_one, set_terms, with_terms }
+import ./scenes/rounds { cleared_by_terms, cleared_club, club_with_terms }
 import ./scenes/users { id_of, landholder, new_member }
-
-fn on(day: Int) -> Plan { Plan { ..larch_round(), date: march(day) } }
 
 const told_of_closure =
   "lea: Your walk on Saturday 13 March 2027: A stretch has been closed, so it needs a change."
@@ -38,11 +36,13 @@ test "case 6: a closure stops a cleared walk, and keeps every plan off those day
     expect club.lea.send(late) fails e
       and e.message == "Larch Ride is closed on Saturday 13 March 2027."
     for day in [10, 13] {
-      expect club.with_new_walk(on(day)) fails e
+      expect club.with_new_walk(round_on(day)) fails e
         and e.message.starts_with("Larch Ride is closed on")
     }
 
-    for day in [9, 14] { expect club.with_new_walk(on(day)).answers() == all_standing }
+    for day in [9, 14] {
+      expect club.with_new_walk(round_on(day)).answers() == all_standing
+    }
 
     club.change(larch_round(), title: "Larches")
     club.lea.send(Server.walks.cancel(club.version()))
@@ -154,7 +154,7 @@ test "a closure takes any answer and its note, and neither returns" with scenari
       "declined" => club.decline(:larch_ride, "No")
       else => {
         club.approve(:larch_ride, hours("09:00", "12:00", gate_note: "4471"))
-        club.change(Plan { ..on(13), party: 16 }, costing([:larch_ride]))
+        club.change(Plan { ..round_on(13), party: 16 }, costing([:larch_ride]))
       }
     }
 
@@ -164,7 +164,7 @@ test "a closure takes any answer and its note, and neither returns" with scenari
     if each(true, false) {
       lift_one(club.bea, :larch_ride)
     } else {
-      expect mail_after(() => club.change(on(14)))
+      expect mail_after(() => club.change(round_on(14)))
         == ["bea: The walking club asks to cross your land."]
     }
 
@@ -179,12 +179,11 @@ test "a closure counts and touches just the open walks that cross it on its days
   play(() => {
     club = cleared_by_terms()
     (past, canceled, rerouted) =
-      (club.with_new_walk(on(2)), club.with_new_walk(), club.with_new_walk())
+      (club.with_new_walk(round_on(2)), club.with_new_walk(), club.with_new_walk())
     club.lea.send(Server.walks.cancel(canceled.version()))
-    by_the_beck = Plan { ..on(13), route: route_from(:aldby, [:water_meadows]) }
-    rerouted.change(by_the_beck)
-    spared = [past, canceled, rerouted, club.with_new_walk(on(14))]
-    today = club.with_new_walk(on(3))
+    rerouted.change(by_water_meadows())
+    spared = [past, canceled, rerouted, club.with_new_walk(round_on(14))]
+    today = club.with_new_walk(round_on(3))
     wait(48h)
 
     were = spared.map(it => it.walk())
@@ -202,7 +201,7 @@ test "a change can't move a walk onto a closure, and is told of each" with scena
     club = cleared_by_terms()
     _ = close(club.bea, :larch_ride, days(14, 14))
     _ = close(club.gil, :garth_meadows, days(14, 20))
-    expect club.lea.send(club.changing(on(14), costing([], reopens_release: true))) fails e
+    expect club.lea.send(club.changing(round_on(14), costing([], reopens_release: true))) fails e
       and e.message == "Larch Ride and Garth Meadows are closed on Sunday 14 March 2027."
     expect club.walk().status is :cleared
   })
@@ -210,7 +209,7 @@ test "a change can't move a walk onto a closure, and is told of each" with scena
 
 test "a closure that races a release and a new walk leaves nobody permitted there" with scenarios {
   play(() => {
-    club = standing.club_with_terms().with_new_walk()
+    club = club_with_terms().with_new_walk()
     releasing = Server.desk.release(club.version())
     proposing = Server.planning.propose(planning.Proposal { title: "Second", plan: larch_round() })
     closing = Server.closures.add(:larch_ride, days(13, 13), 1)

@@ -7,14 +7,8 @@ import ./requests
 import ./walks
 import ./scenes/club { Club, gate_notes, proposed }
 import ./scenes/land { hours }
+import ./scenes/rounds { cleared_club }
 import ./scenes/users { invited }
-
-pub fn cleared_club() -> Club {
-  club = Club()
-  club.approve_all()
-  club.sue.send(Server.desk.release(club.version()))
-  club
-}
 
 test "gate notes reach the leader only while the walk is released, and never the secretary"
     with scenarios {

@@ -5,9 +5,9 @@ import server/private_rows { Private }
 import server/saved_state
 import server/scenarios { becomes_true }
 import ../share/permission { Crossing }
-import ../share/plan { Plan, at, larch_round, march, route_from }
+import ../share/plan { Plan, by_water_meadows, larch_round, march, round_at, round_on }
 import ./account
-import ./desk { cleared_club }
+import ./desk
 import ./main { play }
 import ./people
 import ./requests
@@ -17,6 +17,7 @@ import ./walk { approved_walk }
 import ./walks
 import ./scenes/club { Club, costing, gate_notes, proposed }
 import ./scenes/land { hours }
+import ./scenes/rounds { cleared_after_rerouting, cleared_club }
 import ./scenes/users { id_of, invited, landholder, signed_in }
 
 test "the secretary names a landholder, and later nobody" with scenarios, test_tabs {
@@ -107,7 +108,7 @@ test "a former landholder's offer can't become an approval" with scenarios {
     club = Club()
     club.approve(:larch_ride, hours("10:00", "12:00"))
     club.give(:birkrigg, none)
-    club.change(Plan { ..larch_round(), start: at("09:16") })
+    club.change(round_at("09:16"))
     Crossing { ask, answer, .. } = club.walk().gates[1].crossing
     expect (ask.enters, ask.leaves) == (600, 627) and answer is :waiting
   })
@@ -144,13 +145,12 @@ test "every kind of answer ends with its note, on the route or off it" with scen
       "lapsed" => club.change(Plan { ..larch_round(), party: 16 }, costing([:larch_ride]))
       else => {
         club.approve(:larch_ride, offer)
-        club.change(Plan { ..larch_round(), date: march(20) })
+        club.change(round_on(20))
       }
     }
 
     if each(false, true) {
-      by_the_beck = Plan { ..club.walk().plan, route: route_from(:aldby, [:water_meadows]) }
-      club.change(by_the_beck)
+      club.change(Plan { ..club.walk().plan, route: by_water_meadows().route })
     }
 
     stale = club.request(:larch_ride)
@@ -164,21 +164,10 @@ test "every kind of answer ends with its note, on the route or off it" with scen
 
 test "a walk that no longer crosses the holding stays cleared" with scenarios {
   play(() => {
-    club = cleared_by_the_beck()
+    club = cleared_after_rerouting()
     club.give(:birkrigg, none)
     expect club.walk().status is :cleared and gate_notes(club.walk()) == ["The padlock is 4471."]
   })
-}
-
-// Bea approved her stretches, which have since left the route.
-pub fn cleared_by_the_beck() -> Club {
-  club = Club()
-  club.approve_all()
-  by_the_beck = Plan { ..larch_round(), route: route_from(:aldby, [:water_meadows]) }
-  club.change(by_the_beck)
-  club.approve(:water_meadows, hours("06:00", "20:00", gate_note: "The padlock is 4471."))
-  club.sue.send(Server.desk.release(club.version()))
-  club
 }
 
 test "answers end on a walk's own day, but not once that's over" with scenarios {
@@ -266,13 +255,10 @@ test "the secretary isn't asked if no answer would end" with scenarios, test_tab
 
 test "a walk is at stake once, if it's open and has an answer on that land" with scenarios {
   play(() => {
-    club = cleared_by_the_beck()
+    club = cleared_after_rerouting()
     _ = proposed(club.lea)
     for day in [2, 13, 14] {
-      other = Club {
-        ..club,
-        id: proposed(club.lea, wanted: Plan { ..larch_round(), date: march(day) }),
-      }
+      other = Club { ..club, id: proposed(club.lea, wanted: round_on(day)) }
 
       other.decline(:larch_ride, "Felling")
       if day == 14 { club.lea.send(Server.walks.cancel(other.version())) }

@@ -1,28 +1,25 @@
 import tasks
 import server/scenarios { kill, start, wait }
-import ../share/plan { Plan, larch_round, route_from }
+import ../share/plan { Plan, by_water_meadows, from_aldby, larch_round }
 import ../share/terrain { Stretch }
 import ./desk
 import ./main { play }
 import ./news { mail_after }
-import ./standing { club_with_terms, move_out, round_by_terms }
+import ./standing { move_out }
 import ./scenes/club { Club, all_standing, costing }
 import ./scenes/land { hours, set_terms }
+import ./scenes/rounds { approved_for_15, club_with_terms }
 import ./scenes/users { invited, new_member }
 
 const asked = "The walking club asks to cross your land."
 const not_coming = "A group that you permitted is no longer coming that way."
 const ready = "A walk is ready for release."
 
-fn from_aldby(stretches: [Stretch]) -> Plan {
-  Plan { ..larch_round(), route: route_from(:aldby, stretches) }
-}
-
 // Sends Gil and the secretary this many mails each, by a walk over Water Meadows that's then
 // canceled.
 pub fn use_mails(club: Club, count: Int) {
   set_terms(club.gil, :water_meadows, hours("06:00", "22:00"))
-  fitting = from_aldby([:water_meadows])
+  fitting = by_water_meadows()
   walk = club.with_new_walk(fitting)
   for i in 0..count {
     if i > 0 { walk.change(fitting) }
@@ -68,7 +65,7 @@ test "case 5: taking stretches off one by one sends their landholder only 60 mai
 test "case 6: every move is saved, and each person gets 60 mails for them in a day" with scenarios {
   set_time_limit(2m)
   play(() => {
-    var club = round_by_terms()
+    var club = approved_for_15()
     club.cancel()
     wait(24h)
     is_late_start = each(false, true)
@@ -95,8 +92,7 @@ test "case 6: every move is saved, and each person gets 60 mails for them in a d
     })
 
     expect unmailed.is_empty()
-    expect mail_after(() => _ = club.with_new_walk(from_aldby([:water_meadows])))
-      == ["gil: {asked}"]
+    expect mail_after(() => _ = club.with_new_walk(by_water_meadows())) == ["gil: {asked}"]
     expect mail_after(() => wait(24h)).is_empty()
     expect mail_after(() => move_out(club, is_late_start: is_late_start)) == ["bea: {asked}"]
   })
@@ -105,7 +101,7 @@ test "case 6: every move is saved, and each person gets 60 mails for them in a d
 test "each person has their own limit, whichever of the leader's walks or acts mails them"
     with scenarios {
   play(() => {
-    club = round_by_terms()
+    club = approved_for_15()
     use_mails(club, 60)
     var larger = copy club
     expect mail_after(() => larger = club.with_new_walk(Plan { ..larch_round(), party: 16 }))
@@ -143,7 +139,7 @@ test "what a leader does as a secretary or a landholder is still mailed" with sc
 test "of two changes that race for someone's last mail, both are saved and one is mailed"
     with scenarios {
   play(() => {
-    first = round_by_terms()
+    first = approved_for_15()
     clubs = [first, first.with_new_walk()]
     use_mails(first, 57)
     for club in clubs { move_out(club) }

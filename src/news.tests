@@ -2,19 +2,18 @@ import calls { Edit, Seen }
 import test_tabs { css }
 import server/scenarios { TestClient, checkpoint, last_as_reply, set_peer, wait }
 import ../share/permission { Cost, Situation }
-import ../share/plan { Leg, Plan, at, larch_round, march, route_from }
+import ../share/plan { Leg, Plan, at, larch_round, march, round_at, route_from }
 import ../share/terrain { Stretch }
-import ./desk { cleared_club }
-import ./holders { cleared_by_the_beck }
+import ./desk
 import ./main { play }
 import ./people
 import ./planning { Proposal }
 import ./postings
 import ./requests
-import ./standing
 import ./walks
 import ./scenes/club { Club, costing, proposed }
 import ./scenes/land { hours }
+import ./scenes/rounds { cleared_after_rerouting, cleared_by_terms, cleared_club }
 import ./scenes/users { id_of, invited, signed_in }
 
 // `sheet` has the lines between the first and the link.
@@ -81,7 +80,7 @@ test "each person is mailed once, when it's their turn" with scenarios {
 test "a change is mailed only to the landholders whose approvals it reopens" with scenarios {
   play(() => {
     club = cleared_club()
-    late = Plan { ..larch_round(), start: at("09:20") }
+    late = round_at("09:20")
     change = club.changing(late, costing([:larch_ride], reopens_release: true))
     expect mail_after(() => _ = club.lea.send(change))
       == ["bea: The walking club asks to cross your land."]
@@ -116,7 +115,7 @@ test "a landholder is asked about a stretch that's added, or one that they'd dec
   play(() => {
     club = Club()
     club.decline(:larch_ride, "Felling")
-    later = Plan { ..larch_round(), start: at("14:00") }
+    later = round_at("14:00")
     expect mail_after(() => club.change(later))
       == ["bea: The walking club asks to cross your land."]
     var longer = copy later
@@ -158,7 +157,7 @@ test "a change of hands mails its new landholder once, and a leader for each wal
 
 test "a leader is told of answers that end off the route, where no request waits" with scenarios {
   play(() => {
-    club = cleared_by_the_beck()
+    club = cleared_after_rerouting()
     expect mail_after(() => club.give(:birkrigg, "Gil")) == [lost_answers]
   })
 }
@@ -470,7 +469,7 @@ test "with standing terms too, a leader's mail to landholders and secretaries co
     with scenarios {
   set_time_limit(5m)
   play(() => {
-    (club, habit) = (standing.cleared_by_terms(), [each(Swing.all), each(Swing.all)])
+    (club, habit) = (cleared_by_terms(), [each(Swing.all), each(Swing.all)])
     postings = club.lea.send(Server.postings.list())
     var rounds = List<List<Text>>()
     for count in [250, 10] {

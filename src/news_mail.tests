@@ -3,15 +3,14 @@ import server/scenarios { Checkpoint, checkpoint, kill, last_as_reply, set_peer,
 import ../share/plan { Plan, larch_round, march, route_from }
 import ../share/terrain { Stretch }
 import ./desk
-import ./holders { cleared_by_the_beck }
 import ./main { play }
 import ./news { Letter, letters_after }
 import ./people
 import ./requests
-import ./standing { cleared_all_day }
 import ./walk { approved_walk }
 import ./scenes/club { Club, costing }
 import ./scenes/land { close, closures_of, days, hours, lift_one, set_terms }
+import ./scenes/rounds { cleared_after_rerouting, cleared_all_day }
 import ./scenes/users { id_of, signed_in }
 
 const headline = "Your walk on Saturday 13 March 2027:"
@@ -74,7 +73,7 @@ test "case 2: a mail that an outage held up doesn't come after newer news" with 
 
 test "the mail for a change of hands has the sheet, if the walk stays cleared" with scenarios {
   play(() => {
-    club = cleared_by_the_beck()
+    club = cleared_after_rerouting()
     last = last_letter(() => club.give(:birkrigg, "Gil"))
     expect last.first_line == "{headline} A holding has changed hands, so its answers have ended."
     expect last.sheet.first() == "09:00 Aldby Green, 12 walkers. Set off by 19:11."

@@ -4,15 +4,18 @@ import time
 import server/scenarios { anonymous, kill, start }
 import ../share/detour
 import ../share/holdings { Holding }
-import ../share/plan { at, larch_round, march, route_from }
+import ../share/plan {
+  at, by_water_meadows, from_aldby, larch_round, march, round_at, round_on, route_from,
+}
 import ../share/terrain { Place, Stretch }
 import ../share/wording { stretches_text }
-import ./desk { cleared_club }
+import ./desk
 import ./main { play }
 import ./requests
 import ./walks
 import ./scenes/club { Club, costing, gate_notes, proposed }
 import ./scenes/land { close, days, hours }
+import ./scenes/rounds { cleared_club }
 import ./scenes/users { landholder, new_member, signed_in }
 
 test "a new walk asks for each stretch, and names whoever answers for it" with scenarios {
@@ -139,7 +142,7 @@ test "however it's asked for, a time is accepted just if the walk keeps clear of
 test "a leader can only have so many walks ahead" with scenarios {
   play(() => {
     lea = new_member("lea")
-    _ = proposed(lea, wanted: Plan { ..larch_round(), date: march(2) })
+    _ = proposed(lea, wanted: round_on(2))
     for _ in 0..18 { _ = proposed(lea) }
     last = lea.send(Server.walks.details(proposed(lea)))
     expect proposed(lea) fails e and e.message.contains("up to 20 walks ahead")
@@ -181,16 +184,15 @@ test "a leader can plan a season and reroute it twice, and then still change its
     with scenarios {
   play(() => {
     club = Club()
-    route = route_from(:aldby, [:coffin_road, :larch_ride, :charcoal_track, :beck_side])
-    by_the_beck = Plan { ..larch_round(), route }
+    by_beck_side = from_aldby([:coffin_road, :larch_ride, :charcoal_track, :beck_side])
     for id in [club.id] + List.filled_by(19, _ => proposed(club.lea)) {
-      for wanted in [by_the_beck, larch_round()] { Club { ..club, id }.change(wanted) }
+      for wanted in [by_beck_side, larch_round()] { Club { ..club, id }.change(wanted) }
     }
 
-    expect club.lea.send(club.changing(by_the_beck)) fails e
+    expect club.lea.send(club.changing(by_beck_side)) fails e
       and e.message.contains("60 times today")
     club.lea.send(Server.planning.start_late(club.id, Seen.of(larch_round()), 15, costing([])))
-    club.change(Plan { ..larch_round(), date: march(20) })
+    club.change(round_on(20))
   })
 }
 
@@ -211,9 +213,9 @@ test "a change reopens the release, and exactly the approvals that it breaks" wi
   play(() => {
     club = cleared_club()
     (wanted, lapsing, expected): (Plan, List<Stretch>, List<Bool>) = each(
-      (Plan { ..larch_round(), start: at("09:19") }, [], [true, true, true, true]),
-      (Plan { ..larch_round(), start: at("09:20") }, [:larch_ride], [true, false, true, true]),
-      (Plan { ..larch_round(), start: at("08:45") }, [:charcoal_track], [true, true, false, true]),
+      (round_at("09:19"), [], [true, true, true, true]),
+      (round_at("09:20"), [:larch_ride], [true, false, true, true]),
+      (round_at("08:45"), [:charcoal_track], [true, true, false, true]),
       (
         Plan { ..larch_round(), party: 16 },
         [:coffin_road, :charcoal_track, :garth_meadows],
@@ -233,7 +235,7 @@ test "a new name reopens nothing, and a new day reopens everything" with scenari
     club.change(larch_round(), title: "Larches")
     expect club.walk().status is :cleared and club.walk().title == "Larches"
     all = larch_round().route.legs.map(leg => leg.stretch)
-    club.change(Plan { ..larch_round(), date: march(20) }, costing(all, reopens_release: true))
+    club.change(round_on(20), costing(all, reopens_release: true))
     expect club.permitted() == [false, false, false, false]
   })
 }
@@ -320,7 +322,7 @@ test "a change from an old screen can't undo a newer one" with scenarios {
     stale = club.changing(Plan { ..larch_round(), party: 5 })
     club.lea.send(Server.planning.start_late(club.id, Seen.of(larch_round()), 15, costing([])))
     expect club.lea.send(stale) fails e and e.code == "changed_elsewhere"
-    expect club.walk().plan == Plan { ..larch_round(), start: at("09:15") }
+    expect club.walk().plan == round_at("09:15")
   })
 }
 
@@ -345,7 +347,7 @@ test "of an approval and a change that race, just one is saved" with scenarios {
   play(() => {
     club = Club()
     approval = Server.requests.approve(club.request(:coffin_road), hours("09:00", "10:00"))
-    change = club.changing(Plan { ..larch_round(), start: at("14:00") })
+    change = club.changing(round_at("14:00"))
     simulate(only: [], () => {
       replies = tasks.map_index(2, i => if i == 0 {
         club.gil.post_call(approval)
@@ -525,7 +527,7 @@ test "a landholder whose form was open during a change is stopped, and shown the
   play(() => {
     club = Club()
     tab = club.gil.open_tab("/land/{club.id}/coffin_road")
-    club.change(Plan { ..larch_round(), date: march(20) })
+    club.change(round_on(20))
     scenarios.wait(each(0s, 20s))
     tab.click("Approve on these terms")
     expect tab.has_text(css("body"), "changed since") and not club.permitted()[0]
@@ -583,8 +585,7 @@ test "a stretch that was declined can be added again by hand, which asks afresh"
   play(() => {
     club = Club()
     club.decline(:garth_meadows, "Silage")
-    by_the_beck = Plan { ..larch_round(), route: route_from(:aldby, [:water_meadows]) }
-    club.change(by_the_beck)
+    club.change(by_water_meadows())
     tab = club.lea.open_tab("/walks/{club.id}/change")
     for stretch in ["Beck Side", "Garth Meadows"] { tab.click("Add {stretch}") }
     expect tab.texts(css(".legs .badge"))[2] == "To be answered"

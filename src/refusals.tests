@@ -3,17 +3,17 @@ import server/saved_state
 import server/scenarios { kill, start }
 import ../share/holdings { Holding }
 import ../share/permission { Cost, Crossing, Situation, crossing_of }
-import ../share/plan { Plan, larch_round, march, route_from }
+import ../share/plan { Plan, larch_round, march, round_on, route_from }
 import ../share/terrain { Stretch }
 import ./main { play }
 import ./news { mail_after }
 import ./people
 import ./postings
-import ./standing { approved_all_day }
 import ./walk { Walk }
 import ./walks
 import ./scenes/club { Club, all_standing }
 import ./scenes/land { close, days, hours, lift_one, set_terms }
+import ./scenes/rounds { approved_all_day }
 import ./scenes/users { id_of, landholder, new_member, signed_in }
 
 // Larch Ride was declined for 13 March, and Lea has canceled that walk.
@@ -59,7 +59,7 @@ test "case 3: a leader who asks again after a refusal is answered by hand"
 test "case 4: a walk that moves to the refused day lapses, until the land changes hands"
     with scenarios, test_tabs {
   play(() => {
-    club = refused_club().with_new_walk(Plan { ..larch_round(), date: march(20) })
+    club = refused_club().with_new_walk(round_on(20))
     expect club.answers() == all_standing
     tab = club.lea.open_tab("/walks/{club.id}/change")
     tab.type("Day", "2027-03-13")

@@ -1,12 +1,13 @@
 import test_tabs { TabStorageArea, css }
 import server/scenarios { anonymous, wait }
-import ../share/plan { Plan, at, larch_round, march, route_from }
-import ./desk { cleared_club }
+import ../share/plan { Plan, at, by_water_meadows, larch_round, march, round_at }
+import ./desk
 import ./main { play }
 import ./planning
 import ./walks
 import ./scenes/club { Club, costing, proposed }
 import ./scenes/land { hours }
+import ./scenes/rounds { cleared_club }
 import ./scenes/users { signed_in }
 
 test "a landholder is asked about their own stretches, and no others" with scenarios {
@@ -24,7 +25,7 @@ test "requests and walks are listed by their day, and then by their time" with s
   play(() => {
     club = Club()
     _ = proposed(club.lea, wanted: Plan { ..larch_round(), date: march(12), start: at("14:00") })
-    _ = proposed(club.lea, wanted: Plan { ..larch_round(), start: at("08:00") })
+    _ = proposed(club.lea, wanted: round_at("08:00"))
     asks = club.gil.send(Server.requests.inbox()).map(it => it.request.crossing.ask)
     expect asks.map(ask => (ask.date.day, ask.enters))
       == [(12, 840), (12, 932), (13, 480), (13, 540), (13, 572), (13, 632)]
@@ -107,12 +108,11 @@ test "once the route leaves their land, a landholder is told so, and learns noth
   play(() => {
     club = Club()
     club.approve(:larch_ride, hours("09:00", "10:30"))
-    by_the_beck = Plan { ..larch_round(), route: route_from(:aldby, [:water_meadows]) }
-    club.change(by_the_beck)
+    club.change(by_water_meadows())
     told = club.bea.send(Server.requests.inbox())
     expect told.map(it => it.outlook) == [:rerouted, :rerouted]
 
-    club.change(Plan { ..by_the_beck, date: march(20) })
+    club.change(Plan { ..by_water_meadows(), date: march(20) })
     club.approve(:water_meadows, hours("06:00", "20:00"))
     club.sue.send(Server.desk.release(club.version()))
     expect club.bea.send(Server.requests.inbox()) == told

@@ -1,7 +1,7 @@
 import tasks
 import test_tabs { TabStorageArea, css }
-import server/scenarios { TestClient, anonymous, kill, start }
-import ../share/plan { Plan, at, larch_round, march, route_from }
+import server/scenarios { anonymous, kill, start }
+import ../share/plan { Plan, by_water_meadows, larch_round, march, round_at, round_on, route_from }
 import ../share/posting { posting_of }
 import ./desk
 import ./mail_limit { use_mails }
@@ -12,21 +12,12 @@ import ./planning
 import ./postings
 import ./requests
 import ./walks
-import ./scenes/club { Club, all_standing, club_with_no_walk, costing, gate_notes }
+import ./scenes/club { Club, all_standing, costing, gate_notes }
 import ./scenes/land { hours, own_terms, set_terms, with_terms }
+import ./scenes/rounds {
+  approved_for_15, cleared_by_terms, club_with_terms, set_farm_terms, set_wood_terms,
+}
 import ./scenes/users { id_of, landholder, new_member, signed_in }
-
-// The ticket's terms for the larch round. Gil holds the farm, and Bea the wood.
-fn set_farm_terms(gil: TestClient) {
-  set_terms(gil, :coffin_road, hours("08:00", "12:00", gate_note: "The padlock is 4471."))
-  set_terms(gil, :garth_meadows, hours("08:00", "12:00"))
-}
-
-fn set_wood_terms(bea: TestClient, until: Str = "11:00") {
-  for stretch in [Stretch.larch_ride, :charcoal_track] {
-    set_terms(bea, stretch, hours("09:00", until, max_party: 12))
-  }
-}
 
 test "a landholder sets, changes and removes terms, whose hours and party every member sees"
     with scenarios {
@@ -120,38 +111,6 @@ test "terms that race their landholder's disabling never outlast it" with scenar
 
 // ## The ticket's cases
 
-// Everyone has set their terms, and there's no walk yet.
-pub fn club_with_terms() -> Club {
-  club = club_with_no_walk()
-  set_farm_terms(club.gil)
-  set_wood_terms(club.bea)
-  club
-}
-
-pub fn cleared_by_terms() -> Club {
-  club = club_with_terms().with_new_walk()
-  club.release()
-  club
-}
-
-// The whole round has terms of 06:00–22:00, which have approved it.
-pub fn approved_all_day() -> Club {
-  club = club_with_terms()
-  for stretch in larch_round().route.stretches() {
-    set_terms(club.holder(stretch), stretch, hours("06:00", "22:00"))
-  }
-
-  club.with_new_walk()
-}
-
-pub fn cleared_all_day() -> Club {
-  club = approved_all_day()
-  club.release()
-  club
-}
-
-fn starting(start: Str) -> Plan { Plan { ..larch_round(), start: at(start) } }
-
 const bea_is_asked = "bea: The walking club asks to cross your land."
 const secretary_is_asked = "admin: A walk is ready for release."
 
@@ -190,8 +149,7 @@ test "case 2: an approval lapses outside the terms, and is given again inside th
     expect club.answers() == all_standing
 
     club.release()
-    moving =
-      club.changing(Plan { ..larch_round(), date: march(20) }, costing([], reopens_release: true))
+    moving = club.changing(round_on(20), costing([], reopens_release: true))
     expect mail_after(() => _ = club.lea.send(moving)) == [secretary_is_asked]
     expect club.answers() == all_standing and club.walk().status is :ready
     expect club.walk().gates
@@ -203,17 +161,17 @@ test "case 3: terms never apply to a stretch that was answered by hand" with sce
   play(() => {
     club = club_with_terms().with_new_walk()
     club.decline(:larch_ride, "Felling")
-    club.change(starting("09:01"))
+    club.change(round_at("09:01"))
     expect club.answers() == "standing waiting standing standing"
 
     route =
       route_from(:aldby, [:coffin_road, :peat_road, :tarn_gill, :charcoal_track, :garth_meadows])
-    club.change(Plan { ..starting("09:01"), route }, costing([:charcoal_track]))
-    club.change(starting("09:01"))
+    club.change(Plan { ..round_at("09:01"), route }, costing([:charcoal_track]))
+    club.change(round_at("09:01"))
     set_wood_terms(club.bea)
     expect club.answers() == "standing waiting standing standing"
     expect club.with_new_walk().answers() == "standing waiting standing standing"
-    expect club.with_new_walk(Plan { ..larch_round(), date: march(20) }).answers() == all_standing
+    expect club.with_new_walk(round_on(20)).answers() == all_standing
   })
 }
 
@@ -273,7 +231,7 @@ test "an answer by hand replaces a standing approval, and keeps its own note" wi
     expect club.answers() == "approved standing standing standing"
     expect gate_notes(club.walk()) == ["Knock first."]
     cost = costing([:coffin_road], reopens_release: true)
-    club.change(starting("09:17"), cost)
+    club.change(round_at("09:17"), cost)
     expect club.answers() == "lapsed standing standing standing"
   })
 }
@@ -309,23 +267,12 @@ test "terms and their notes leave canceled and past walks alone" with scenarios 
 
 // ## A leader's asks
 
-// As in the gate sheet ticket's case 6, the walk is its leader's first ask of the day, and the
-// wood's terms are for up to 15.
-pub fn round_by_terms() -> Club {
-  club = club_with_terms()
-  for stretch in [Stretch.larch_ride, :charcoal_track] {
-    set_terms(club.bea, stretch, hours("09:00", "11:00"))
-  }
-
-  club.with_new_walk()
-}
-
 pub fn move_out(club: Club, is_late_start: Bool = false) {
   cost = costing([:charcoal_track])
   if is_late_start {
     club.lea.send(Server.planning.start_late(club.id, Seen.of(larch_round()), 29, cost))
   } else {
-    club.change(starting("09:29"), cost)
+    club.change(round_at("09:29"), cost)
   }
 }
 
@@ -355,14 +302,14 @@ test "a change uses one ask if it adds a stretch, or else none" with scenarios {
   longer = route_from(:aldby, round.route.stretches() + [:water_meadows])
   changes: List<(Plan, List<Stretch>, Int)> = [
     (round, [], 0),
-    (starting("09:28"), [], 0),
+    (round_at("09:28"), [], 0),
     (Plan { ..round, party: 16 }, round.route.stretches(), 0),
     (Plan { ..round, date: march(20) }, [], 0),
-    (Plan { ..starting("09:29"), date: march(20), route: longer }, [:charcoal_track], 1),
+    (Plan { ..round_at("09:29"), date: march(20), route: longer }, [:charcoal_track], 1),
   ]
 
   play(() => {
-    (club, (wanted, lapsing, asks)) = (round_by_terms(), changes[each(0..changes.size)])
+    (club, (wanted, lapsing, asks)) = (approved_for_15(), changes[each(0..changes.size)])
     club.change(wanted, costing(lapsing), title: "Renamed")
     expect asks_left(club) == 59 - asks
   })
@@ -388,7 +335,7 @@ test "once the asks are used, a change is still mailed, and a new stretch refuse
     (start, lapsing) =
       each(("09:17", costing([:coffin_road])), ("09:29", costing([:coffin_road, :charcoal_track])))
 
-    sent = mail_after(() => walk.change(starting(start), lapsing))
+    sent = mail_after(() => walk.change(round_at(start), lapsing))
     gil_is_asked = "gil: The walking club asks to cross your land."
     expect sent.has(gil_is_asked) and sent.has(bea_is_asked) == (start == "09:29")
     expect sent.size == lapsing.lapsing.size
@@ -518,8 +465,7 @@ test "case 3: the planner knows of an answer by hand that has left the route"
   play(() => {
     club = club_with_terms().with_new_walk()
     club.decline(:larch_ride, "Felling")
-    by_the_beck = Plan { ..larch_round(), route: route_from(:aldby, [:water_meadows]) }
-    club.change(by_the_beck)
+    club.change(by_water_meadows())
     tab = club.lea.open_tab("/walks/{club.id}/change")
     tab.click("Remove Water Meadows")
     for stretch in larch_round().route.stretches() { tab.click("Add {stretch.title}") }

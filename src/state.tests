@@ -2,7 +2,9 @@
 // would notice if a rule were weakened or removed. Each names the rule that has to refuse the
 // change, so that another rule can't hide its loss.
 import ../share/permission { Answer, Crossing, Terms }
-import ../share/plan { Plan, at, larch_round, march, route_from }
+import ../share/plan {
+  Plan, by_water_meadows, from_aldby, larch_round, march, round_at, round_on, route_from,
+}
 import ../share/posting { Posting }
 import ./walk { approved_walk }
 
@@ -84,9 +86,7 @@ fn hand_over(edit db: State) {
 }
 
 // Each of the larch round's stretches was approved, and has left the route.
-fn rerouted_walk() -> Walk {
-  approved_walk().with_plan(Plan { ..larch_round(), route: route_from(:aldby, [:water_meadows]) })
-}
+fn rerouted_walk() -> Walk { approved_walk().with_plan(by_water_meadows()) }
 
 test "no answer or gate note outlasts a change of hands" {
   rule = "no answer or gate note outlasts a change of hands"
@@ -153,7 +153,7 @@ test "only its leader plans a walk, and nobody erases one" {
 
 test "landholders are asked about the real plan" {
   rule = "landholders are asked about the real plan"
-  later = Plan { ..larch_round(), start: at("15:00") }
+  later = round_at("15:00")
   expect turning("lea", new_walk(), Walk { ..new_walk(), plan: later }) == rule
   expect turning("lea", new_walk(), Walk { ..new_walk(), crossings: [] }) == rule
   nowhere = Plan { ..larch_round(), route: route_from(:aldby, []) }
@@ -318,13 +318,11 @@ test "only a stretch's landholder sets its standing terms" {
   expect refusal("lea", db => db.standing.remove("beck_side")) == rule
 }
 
-fn by_the_beck() -> Plan {
-  Plan { ..larch_round(), route: route_from(:aldby, [:garth_meadows, :beck_side]) }
-}
+fn by_beck_side() -> Plan { from_aldby([:garth_meadows, :beck_side]) }
 
-// Lea's walk by the beck, as it would be if this stretch had these standing terms.
+// Lea's walk by Beck Side, as it would be if this stretch had these standing terms.
 fn approved_at_once(stretch: Stretch, terms: StandingTerms = terms_by("gil").terms) -> Walk {
-  new_walk().with_plan(by_the_beck(), postings: [Posting { stretch, terms }])
+  new_walk().with_plan(by_beck_side(), postings: [Posting { stretch, terms }])
 }
 
 test "standing terms approve only their own stretch, as they were set" {
@@ -342,7 +340,7 @@ test "standing terms approve only their own stretch, as they were set" {
 
 test "standing terms never overrule an answer by hand" {
   var overruled = approved_at_once(:beck_side).with_stage(:asking)
-  declined = answered(new_walk().with_plan(by_the_beck()), 1, :declined("Silage"))
+  declined = answered(new_walk().with_plan(by_beck_side()), 1, :declined("Silage"))
   overruled = Walk { ..overruled, revision: 9 }
   overruled.crossings[1].revision = 9
   expect turning("gil", declined, overruled) == "an answer by hand is remembered"
@@ -392,7 +390,7 @@ test "a closure, or its end, reaches every open walk" {
 test "a request is closed just while a closure covers it" {
   (rule, saved) = ("a request is closed just while a closure covers it", approved_walk())
   expect turning("gil", saved, answered(saved, 0, :closed("Silage"))) == rule
-  expect turning("lea", saved, saved.with_plan(Plan { ..larch_round(), date: march(21) })) is none
+  expect turning("lea", saved, saved.with_plan(round_on(21))) is none
   expect turning("lea", saved, saved.with_plan(Plan { ..larch_round(), date: march(each(14, 20)) }))
     == rule
 }
@@ -441,7 +439,7 @@ test "only its landholder records a refusal, and nobody erases one" {
 test "standing terms never approve what was declined" {
   (leader_id, day) = each(("lea", 12), ("ann", 12), ("lea", 13))
   posting = Posting { stretch: :beck_side, terms: terms_by("gil").terms }
-  added = Walk(leader_id, "Beck", Plan { ..by_the_beck(), date: march(day) }, postings: [posting])
+  added = Walk(leader_id, "Beck", Plan { ..by_beck_side(), date: march(day) }, postings: [posting])
   rule = Text("standing terms never approve what was declined")
   expect refusal(leader_id, db => db.walks.put("2", added))
     == if leader_id == "lea" and day == 12 { some(rule) } else { none }

@@ -1,5 +1,5 @@
 import ../share/permission { Terms, room_to_be_late }
-import ../share/plan { at, larch_round, march, route_from }
+import ../share/plan { at, larch_round, march, round_at, route_from }
 
 // Approves each stretch for a party of 15, with this many minutes to spare at its end.
 pub fn approved_walk(spare: [Int] = [60, 60, 60, 60]) -> Walk {
@@ -16,7 +16,7 @@ fn permitted(walk: Walk) -> List<Bool> { walk.crossings.map(crossing => crossing
 
 test "a late start reopens the release, and just the approvals that run out" {
   released = approved_walk([30, 29, 31, 0]).with_stage(:released)
-  late = released.with_plan(Plan { ..larch_round(), start: at("09:30") })
+  late = released.with_plan(round_at("09:30"))
   expect permitted(late) == [true, false, true, false] and late.stage is :asking
 }
 

@@ -1,13 +1,14 @@
 import test_tabs { BrowserTab, css }
 import server/scenarios
-import ../share/plan { at, larch_round, march }
-import ./desk { cleared_club }
+import ../share/plan { at, larch_round, march, round_at, round_on }
+import ./desk
 import ./main { play }
 import ./people
 import ./planning
 import ./requests { Approval }
 import ./scenes/club { Club, costing, proposed }
 import ./scenes/land { hours }
+import ./scenes/rounds { cleared_club }
 import ./scenes/users { id_of, landholder, new_member }
 
 test "a walk's screen has its timetable, its figures and its route on the map"
@@ -38,7 +39,7 @@ test "a leader's walks are listed by day, and apart once their day is over"
     tab = lea.open_tab("/walks")
     expect tab.has_text(css(".empty"), "You have no walks ahead.")
     _ = proposed(lea)
-    _ = proposed(lea, wanted: Plan { ..larch_round(), date: march(2) }, title: "Tuesday stroll")
+    _ = proposed(lea, wanted: round_on(2), title: "Tuesday stroll")
     tab.reload()
     expect tab.texts(css("[aria-label=Ahead] h3")) == ["Tuesday stroll", "Larch round"]
     expect tab.is_visible("Tuesday 2 March 2027 · 6.4 km from Aldby Green · 12 walkers")
@@ -148,7 +149,7 @@ test "trying a late start shows what would lapse, and saves nothing" with scenar
 test "a start that has seconds isn't taken for a late start" with scenarios, test_tabs {
   play(() => {
     lea = new_member("lea")
-    id = proposed(lea, wanted: Plan { ..larch_round(), start: at("09:00:30") })
+    id = proposed(lea, wanted: round_at("09:00:30"))
     expect lea.open_tab("/walks/{id}/trailhead").count(css(".trial, .commit")) == 0
   })
 }
@@ -296,7 +297,7 @@ test "the sign is green just while setting off would keep every permission, summ
   play(() => {
     (day, hours_ahead) = each((13, 0), (29, 1))
     (tightest, spare) = (each(0..4), each(0, 70))
-    (club, wanted) = (Club(), Plan { ..larch_round(), date: march(day) })
+    (club, wanted) = (Club(), round_on(day))
     club.change(wanted)
     for i, leaves in ["09:44", "10:11", "10:32", "10:56"] {
       until = at(leaves).plus(1m * (if i == tightest { spare } else { spare + 1 }))
@@ -365,7 +366,7 @@ test "a leader who is told all that a late start costs can still back out"
 test "in summer, starting now goes by the club's clock" with scenarios, test_tabs {
   play(() => {
     lea = new_member("lea")
-    id = proposed(lea, wanted: Plan { ..larch_round(), date: march(29) })
+    id = proposed(lea, wanted: round_on(29))
     scenarios.wait(28 * 24h)  // It's 09:00 in UTC, and the clocks have gone forward.
     tab = lea.open_tab("/walks/{id}/trailhead")
     tab.click("Now")
