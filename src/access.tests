@@ -15,7 +15,7 @@ import ./planning { Proposal }
 import ./requests { Request }
 import ./standing { OwnTerms }
 import ./walks
-import ./scenes/club { Club, costing, proposed }
+import ./scenes/club { Club, cancel_walk, costing, proposed, version_of }
 import ./scenes/land { close, closures_of, days, hours, lift_one, own_terms, set_terms }
 import ./scenes/rounds { cleared_by_terms, cleared_club }
 import ./scenes/users { invited, landholder, new_member, signed_in }
@@ -51,7 +51,7 @@ test "each stretch's request opens for its landholder, and for nobody else" with
         }
       }
 
-      lea.send(Server.walks.cancel(version_of(lea, id)))
+      cancel_walk(lea, id)
     }
   })
 }
@@ -100,7 +100,7 @@ test "whichever approval a change would reopen, only the leader can make it" wit
       })
 
       expect statuses == [404, 403, 401, 200]
-      lea.send(Server.walks.cancel(version_of(lea, id)))
+      cancel_walk(lea, id)
     }
   })
 }
@@ -269,7 +269,7 @@ fn try_to_change(club: Club, outsiders: [TestClient]) {
   for outsider in outsiders {
     cost = costing([], reopens_release: club.walk().status is :cleared)
     _ = outsider.post_call(club.changing(Plan { ..larch_round(), party: 5 }, cost))
-    _ = outsider.post_call(Server.planning.start_late(club.id, Seen.of(club.walk().plan), 5, cost))
+    _ = outsider.post_call(club.starting_late(5, cost))
     _ = outsider.post_call(Server.requests.one(club.id, :coffin_road))
     unset = Seen.of(OwnTerms { stretch: :bluebell_bank, terms: none, gate_note: "" })
     _ = outsider.post_call(Server.standing.save(unset, hours("08:00", "12:00")))
@@ -400,7 +400,7 @@ fn use_every_export(name: Str, user: TestClient, secretary: TestClient, wanted: 
   secretary.send(Server.desk.release(version_of(user, id)))
   secretary.send(Server.desk.take_back(version_of(user, id)))
   secretary.send(Server.desk.release(version_of(user, id)))
-  user.send(Server.walks.cancel(version_of(user, plan_and_change(name, user, wanted))))
+  cancel_walk(user, plan_and_change(name, user, wanted))
 }
 
 fn post_everything(name: Str, holder: TestClient, stretch: Stretch) {
@@ -433,8 +433,4 @@ fn answer_everything(name: Str, holder: TestClient) {
     approval = hours("06:00", "20:00", gate_note: "{name}'s padlock")
     holder.send(Server.requests.approve(Seen.of(listed.request), approval))
   }
-}
-
-fn version_of(leader: TestClient, id: Str) -> Seen<walks.Version> {
-  Seen.of(leader.send(Server.walks.details(id)).version)
 }

@@ -1,4 +1,3 @@
-import calls { Seen }
 import tasks
 import test_tabs { BrowserTab, css }
 import server/scenarios { kill, start, wait }
@@ -6,14 +5,12 @@ import ../share/plan { Plan, by_water_meadows, larch_round, march, round_on }
 import ./desk
 import ./main { play }
 import ./news { mail_after }
-import ./people
 import ./planning
 import ./requests
-import ./walks
 import ./scenes/club { Club, all_standing, costing, gate_notes }
 import ./scenes/land { close, closures_of, days, hours, lift_one, set_terms, with_terms }
 import ./scenes/rounds { cleared_by_terms, cleared_club, club_with_terms }
-import ./scenes/users { id_of, landholder, new_member }
+import ./scenes/users { landholder, new_member }
 
 const told_of_closure =
   "lea: Your walk on Saturday 13 March 2027: A stretch has been closed, so it needs a change."
@@ -32,8 +29,7 @@ test "case 6: a closure stops a cleared walk, and keeps every plan off those day
     unanswerable = "You've closed this stretch on that day, so it can't be answered."
     expect club.approve(:larch_ride, hours("08:00", "12:00")) fails e and e.message == unanswerable
     expect club.decline(:larch_ride, "") fails e and e.message == unanswerable
-    late = Server.planning.start_late(club.id, Seen.of(larch_round()), 10, costing([]))
-    expect club.lea.send(late) fails e
+    expect club.start_late(10) fails e
       and e.message == "Larch Ride is closed on Saturday 13 March 2027."
     for day in [10, 13] {
       expect club.with_new_walk(round_on(day)) fails e
@@ -45,7 +41,7 @@ test "case 6: a closure stops a cleared walk, and keeps every plan off those day
     }
 
     club.change(larch_round(), title: "Larches")
-    club.lea.send(Server.walks.cancel(club.version()))
+    club.cancel()
     expect club.walk().title == "Larches" and club.walk().status is :canceled
   })
 }
@@ -126,7 +122,7 @@ test "case 8: a change of hands ends terms and closures, and disabling ends only
     expect with_terms(club.lea) == [:garth_meadows, :coffin_road]
     expect closures_of(club.lea, :bluebell_bank).is_empty()
 
-    club.sue.send(Server.people.set_disabled(id_of(club.sue, "Gil"), true))
+    club.set_disabled("Gil", true)
     expect club.answers() == "standing waiting waiting standing"
     expect club.with_new_walk().answers() == "waiting waiting waiting waiting"
     expect closures_of(club.lea, :beck_side).size == 1
@@ -180,7 +176,7 @@ test "a closure counts and touches just the open walks that cross it on its days
     club = cleared_by_terms()
     (past, canceled, rerouted) =
       (club.with_new_walk(round_on(2)), club.with_new_walk(), club.with_new_walk())
-    club.lea.send(Server.walks.cancel(canceled.version()))
+    canceled.cancel()
     rerouted.change(by_water_meadows())
     spared = [past, canceled, rerouted, club.with_new_walk(round_on(14))]
     today = club.with_new_walk(round_on(3))
@@ -201,7 +197,7 @@ test "a change can't move a walk onto a closure, and is told of each" with scena
     club = cleared_by_terms()
     _ = close(club.bea, :larch_ride, days(14, 14))
     _ = close(club.gil, :garth_meadows, days(14, 20))
-    expect club.lea.send(club.changing(round_on(14), costing([], reopens_release: true))) fails e
+    expect club.change(round_on(14), costing([], reopens_release: true)) fails e
       and e.message == "Larch Ride and Garth Meadows are closed on Sunday 14 March 2027."
     expect club.walk().status is :cleared
   })

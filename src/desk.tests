@@ -5,7 +5,7 @@ import ../share/plan { Plan, larch_round, march }
 import ./main { play }
 import ./requests
 import ./walks
-import ./scenes/club { Club, gate_notes, proposed }
+import ./scenes/club { Club, cancel_walk, gate_notes, proposed }
 import ./scenes/land { hours }
 import ./scenes/rounds { cleared_club }
 import ./scenes/users { invited }
@@ -16,13 +16,13 @@ test "gate notes reach the leader only while the walk is released, and never the
     club = Club()
     club.approve_all()
     expect gate_notes(club.walk()).is_empty()
-    club.sue.send(Server.desk.release(club.version()))
+    club.release()
     kill()
     start([])
     expect club.walk().status is :cleared
     expect gate_notes(club.walk()) == ["The padlock is 4471.", "Lift the latch."]
     expect gate_notes(club.sue.send(Server.walks.details(club.id))).is_empty()
-    club.sue.send(Server.desk.take_back(club.version()))
+    club.take_back()
     expect club.walk().status is :ready and gate_notes(club.walk()).is_empty()
   })
 }
@@ -38,8 +38,7 @@ test "only the secretary can release, and only when every stretch has permission
     }
 
     club.approve(:charcoal_track, hours("12:00", "14:00"))
-    expect club.sue.send(Server.desk.release(club.version())) fails e
-      and e.message == "There's no permission for Charcoal Track yet."
+    expect club.release() fails e and e.message == "There's no permission for Charcoal Track yet."
   })
 }
 
@@ -120,8 +119,7 @@ test "a walk stops being cleared, and can't be released, once its day is over" w
     expect club.walk().status is :cleared
     wait(1h)
     expect club.walk().status is :past and gate_notes(club.walk()).is_empty()
-    expect club.sue.send(Server.desk.release(club.version())) fails e
-      and e.message == "The day of this walk has passed."
+    expect club.release() fails e and e.message == "The day of this walk has passed."
   })
 }
 
@@ -129,11 +127,10 @@ test "a canceled walk is closed to everyone, and a landholder can't cancel one" 
   play(() => {
     club = cleared_club()
     expect club.gil.send(Server.walks.cancel(club.version())) fails e and e.kind is :not_found
-    club.sue.send(Server.walks.cancel(club.version()))
+    cancel_walk(club.sue, club.id)
     expect gate_notes(club.walk()).is_empty()
     expect club.decline(:coffin_road, "") fails e and e.message.contains("has been canceled")
-    expect club.sue.send(Server.desk.release(club.version())) fails e
-      and e.message == "This walk has been canceled."
+    expect club.release() fails e and e.message == "This walk has been canceled."
   })
 }
 

@@ -1,10 +1,7 @@
-import calls { Seen }
 import server/scenarios { checkpoint, last_as_reply, set_peer, wait }
 import ../share/plan { Plan, at, larch_round, route_from }
-import ./desk
 import ./main { play }
 import ./news { Letter, letters_after, mail_after }
-import ./planning
 import ./requests
 import ./scenes/club { Club, costing }
 import ./scenes/land { hours, set_terms }
@@ -72,8 +69,7 @@ test "case 2: after a late start, there's no sheet until the walk is released ag
     with scenarios {
   play(() => {
     (club, cost) = (released_club(), costing([], reopens_release: true))
-    late = Server.planning.start_late(club.id, Seen.of(larch_round()), 15, cost)
-    expect letters_after(() => club.lea.send(late))
+    expect letters_after(() => club.start_late(15, cost))
       == [Letter { to: "admin", first_line: "A walk is ready for release.", sheet: [] }]
     sheet: List<Text> = [
       "09:15 Aldby Green, 12 walkers. Set off by 09:19.",
@@ -96,8 +92,7 @@ test "case 3: new hours bring a fresh sheet, and taking the release back brings 
     expect letters_after(() => club.approve(:larch_ride, hours("09:00", "11:00")))
       == [Letter { to: "lea", first_line: look_again, sheet: roomier_sheet() }]
     first_line = "Your walk on Saturday 13 March 2027: Awaiting release."
-    expect letters_after(() => club.sue.send(Server.desk.take_back(club.version())))
-      == [Letter { to: "lea", first_line, sheet: [] }]
+    expect letters_after(() => club.take_back()) == [Letter { to: "lea", first_line, sheet: [] }]
   })
 }
 
@@ -137,7 +132,7 @@ test "case 5: a secretary who releases their own walk gets its sheet, and no oth
     approve_by_hand(club)
     expect letters_after(() => club.release())
       == [Letter { to: "sam", first_line: cleared, sheet: first_sheet }]
-    expect mail_after(() => sam.send(Server.desk.take_back(club.version())))
+    expect mail_after(() => club.take_back())
       == ["admin: Another secretary has taken back a walk's release."]
   })
 }
@@ -207,7 +202,7 @@ test "a mail that's held up has the sheet as it is by then, and none if the walk
       wait(10s)
       club.approve(:larch_ride, hours("09:00", "11:00"))
       wait(10s)
-      if is_taken_back { club.sue.send(Server.desk.take_back(club.version())) }
+      if is_taken_back { club.take_back() }
       wait(10s)
       set_peer("smtp", :ok)
       wait(10m)

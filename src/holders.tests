@@ -7,7 +7,6 @@ import server/scenarios { becomes_true }
 import ../share/permission { Crossing }
 import ../share/plan { Plan, by_water_meadows, larch_round, march, round_at, round_on }
 import ./account
-import ./desk
 import ./main { play }
 import ./people
 import ./requests
@@ -80,7 +79,7 @@ test "a former landholder's approvals and notes end, and the release is reopened
     }
 
     expect club.walk().status is :ready
-    club.sue.send(Server.desk.release(club.version()))
+    club.release()
     expect gate_notes(club.walk()) == ["The padlock is 4471."]
   })
 }
@@ -89,9 +88,9 @@ test "giving a holding to nobody, and then back, restores nothing, and spares a 
     with scenarios {
   play(() => {
     club = cleared_club()
-    canceled = Club { ..club, id: proposed(club.lea) }
+    canceled = club.with_new_walk()
     canceled.approve_all()
-    club.lea.send(Server.walks.cancel(canceled.version()))
+    canceled.cancel()
     (was, opening) = (canceled.walk(), Server.requests.one(canceled.id, :charcoal_track))
 
     club.give(:birkrigg, none)
@@ -258,10 +257,9 @@ test "a walk is at stake once, if it's open and has an answer on that land" with
     club = cleared_after_rerouting()
     _ = proposed(club.lea)
     for day in [2, 13, 14] {
-      other = Club { ..club, id: proposed(club.lea, wanted: round_on(day)) }
-
+      other = club.with_new_walk(round_on(day))
       other.decline(:larch_ride, "Felling")
-      if day == 14 { club.lea.send(Server.walks.cancel(other.version())) }
+      if day == 14 { other.cancel() }
     }
 
     scenarios.wait(48h)
@@ -283,7 +281,7 @@ test "a change of hands is refused if more walks have answers than the secretary
     tab = club.sue.open_tab("/holdings")
     tab.type("Landholder of Birkrigg Wood", "")
     tab.click("Save Birkrigg Wood")
-    Club { ..club, id: proposed(club.lea) }.approve_all()
+    club.with_new_walk().approve_all()
     tab.click("End the answers")
     expect tab.has_text(css("main"), "Nothing was saved") and club.walk().status is :cleared
     tab.click("Save Birkrigg Wood")

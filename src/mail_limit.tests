@@ -2,7 +2,6 @@ import tasks
 import server/scenarios { kill, start, wait }
 import ../share/plan { Plan, by_water_meadows, from_aldby, larch_round }
 import ../share/terrain { Stretch }
-import ./desk
 import ./main { play }
 import ./news { mail_after }
 import ./standing { move_out }
@@ -126,7 +125,7 @@ test "what a leader does as a secretary or a landholder is still mailed" with sc
     expect approving == ["admin: {ready}"]
     expect mail_after(() => club.release())
       .has("gil: A walk that your standing terms approved has been released.")
-    expect mail_after(() => sam.send(Server.desk.take_back(club.version())))
+    expect mail_after(() => club.take_back())
       == ["admin: Another secretary has taken back a walk's release."]
 
     // Canceling is a leader's act on their own walk, and a secretary's on anyone else's.

@@ -14,14 +14,13 @@ import ./desk
 import ./mail_limit { use_mails }
 import ./main { play }
 import ./news { Letter, letters_after }
-import ./people
 import ./postings
 import ./requests { Approval, Request }
 import ./standing
 import ./walks { Version }
 import ./scenes/club { Club, costing }
 import ./scenes/land { closures_of, days, own_terms, set_terms }
-import ./scenes/users { id_of, signed_in }
+import ./scenes/users { signed_in }
 
 type Person = lea | gil | bea | sue
 
@@ -524,9 +523,7 @@ fn Game.act(edit self, action: Action, note: Str) {
       @model.shut.retain(it => it.days.last >= today)
     }
     :seldom(:suspend_gil) => {
-      for is_disabled in [true, false] {
-        @club.sue.send(Server.people.set_disabled(id_of(@club.sue, "Gil"), is_disabled))
-      }
+      for is_disabled in [true, false] { @club.set_disabled("Gil", is_disabled) }
 
       @club.gil = signed_in("Gil")
       if @model.garth_holder is :gil { @model.rules.retain((way, _) => not way.is_garth) }

@@ -11,10 +11,10 @@ import ./planning { Proposal }
 import ./postings
 import ./requests
 import ./walks
-import ./scenes/club { Club, costing, proposed }
+import ./scenes/club { Club, cancel_walk, costing, proposed }
 import ./scenes/land { hours }
 import ./scenes/rounds { cleared_after_rerouting, cleared_by_terms, cleared_club }
-import ./scenes/users { id_of, invited, signed_in }
+import ./scenes/users { invited, signed_in }
 
 // `sheet` has the lines between the first and the link.
 pub data Letter { to: Text, first_line: Text, sheet: List<Text> }
@@ -70,7 +70,7 @@ test "each person is mailed once, when it's their turn" with scenarios {
       "gil: The walking club asks to cross your land.",
     ]
     expect mail_after(() => club.approve_all()) == ["admin: A walk is ready for release."]
-    expect mail_after(() => club.sue.send(Server.desk.release(club.version())))
+    expect mail_after(() => club.release())
       == ["lea: Your walk on Saturday 13 March 2027: Cleared."]
     expect mail_after(() => club.decline(:larch_ride, "Felling"))
       == ["lea: Your walk on Saturday 13 March 2027: Needs a change."]
@@ -86,7 +86,7 @@ test "a change is mailed only to the landholders whose approvals it reopens" wit
       == ["bea: The walking club asks to cross your land."]
 
     // Bea still has an approval, for Charcoal Track.
-    expect mail_after(() => club.lea.send(Server.walks.cancel(club.version()))) == [
+    expect mail_after(() => club.cancel()) == [
       "bea: A group that you permitted is no longer coming that way.",
       "gil: A group that you permitted is no longer coming that way.",
     ]
@@ -141,10 +141,10 @@ test "a change of hands mails its new landholder once, and a leader for each wal
     (club, has_more) = (cleared_club(), each(false, true))
     if has_more {
       _ = proposed(club.lea)  // This one has no answer to lose.
-      Club { ..club, id: proposed(club.lea) }.decline(:larch_ride, "Felling")
-      canceled = Club { ..club, id: proposed(club.lea) }
+      club.with_new_walk().decline(:larch_ride, "Felling")
+      canceled = club.with_new_walk()
       canceled.approve_all()
-      club.lea.send(Server.walks.cancel(canceled.version()))
+      canceled.cancel()
     }
 
     letters = letters_after(() => club.give(:birkrigg, "Gil"))
@@ -173,7 +173,7 @@ test "naming the same landholder again changes nothing, and mails nobody" with s
 test "a leader is told when the secretary takes back the release" with scenarios {
   play(() => {
     club = cleared_club()
-    expect mail_after(() => club.sue.send(Server.desk.take_back(club.version())))
+    expect mail_after(() => club.take_back())
       == ["lea: Your walk on Saturday 13 March 2027: Awaiting release."]
   })
 }
@@ -181,7 +181,7 @@ test "a leader is told when the secretary takes back the release" with scenarios
 test "the other secretaries are told that a release was taken back" with scenarios {
   play(() => {
     (club, _) = (cleared_club(), invited("Sam", :secretary))
-    expect mail_after(() => club.sue.send(Server.desk.take_back(club.version()))) == [
+    expect mail_after(() => club.take_back()) == [
       "lea: Your walk on Saturday 13 March 2027: Awaiting release.",
       "sam: Another secretary has taken back a walk's release.",
     ]
@@ -194,16 +194,15 @@ test "a leader is told when a walk that wasn't cleared is blocked, or canceled" 
     expect mail_after(() => club.approve(:coffin_road, hours("14:00", "16:00")))
       == ["lea: Your walk on Saturday 13 March 2027: Needs a change."]
     expect mail_after(() => club.decline(:larch_ride, "Felling")).is_empty()
-    expect mail_after(() => club.sue.send(Server.walks.cancel(club.version())))
+    expect mail_after(() => cancel_walk(club.sue, club.id))
       == ["lea: Your walk on Saturday 13 March 2027: Canceled."]
   })
 }
 
 test "every secretary who can sign in is told when a change needs a new release" with scenarios {
   play(() => {
-    (club, (_, sam_id), is_disabled) =
-      (cleared_club(), invited("Sam", :secretary), each(false, true))
-    if is_disabled { club.sue.send(Server.people.set_disabled(sam_id, true)) }
+    (club, _, is_disabled) = (cleared_club(), invited("Sam", :secretary), each(false, true))
+    if is_disabled { club.set_disabled("Sam", true) }
     smaller = Plan { ..larch_round(), party: 5 }
     change = club.changing(smaller, costing([], reopens_release: true))
     told: List<Text> = if is_disabled { ["admin"] } else { ["admin", "sam"] }
@@ -218,7 +217,7 @@ test "a mail that's held up doesn't call a walk cleared once it isn't" with scen
     club.approve_all()
     sent = mail_after(() => {
       set_peer("smtp", :down)
-      club.sue.send(Server.desk.release(club.version()))
+      club.release()
       wait(10s)
       club.decline(:larch_ride, "Felling")
       wait(10s)
@@ -253,7 +252,7 @@ test "a leader is told once of new hours, a new limit or a new note, if the walk
   play(() => {
     (club, is_released) = (Club(), each(true, false))
     club.approve_all()
-    if is_released { club.sue.send(Server.desk.release(club.version())) }
+    if is_released { club.release() }
     changes: List<(Stretch, requests.Approval)> = [
       (:coffin_road, hours("08:00", "11:00", gate_note: "The padlock is 9902.")),
       (:larch_ride, hours("09:00", "10:15", max_party: 20)),
@@ -292,7 +291,7 @@ test "a leader is told of their own new terms, but not of a change of hands that
     first.give(:birkrigg, "admin")
     club = Club { ..first, lea: first.sue, bea: first.sue, id: proposed(first.sue) }
     club.approve_all()
-    club.sue.send(Server.desk.release(club.version()))
+    club.release()
     expect mail_after(() => club.approve(:larch_ride, hours("09:00", "10:15")))
       == [look_again.replace("lea:", "admin:")]
     expect club.walk().status is :cleared
@@ -334,8 +333,7 @@ fn waiting_for(farmer: Farmer, club: Club) -> List<requests.Request> {
 fn happen(club: Club, event: Event) {
   match event {
     :give_garth(farmer) => club.give(:low_garth, farmer?.name)
-    :set_disabled(farmer, is_disabled) =>
-      club.sue.send(Server.people.set_disabled(id_of(club.sue, farmer.name), is_disabled))
+    :set_disabled(farmer, is_disabled) => club.set_disabled(farmer.name, is_disabled)
     :declines(farmer) => for request in waiting_for(farmer, club) {
       signed_in(farmer.name).send(Server.requests.decline(Seen.of(request), ""))
     }
@@ -374,14 +372,14 @@ test "a secretary is asked for a release just when a leader or a landholder has 
   play(() => {
     (club, _) = (cleared_club(), invited("Sam", :secretary))
     for turn in [each(Turn.all), each(Turn.all)] {
-      (shown, seen) = (club.walk(), club.version())
+      shown = club.walk()
       if shown.status.is_closed() { return }
       smaller = Plan { ..shown.plan, party: shown.plan.party - 1 }
       cost = costing([], reopens_release: shown.status is :cleared)
       sent = mail_after(() => match turn {
-        :release => _ = club.sue.post_call(Server.desk.release(seen))
-        :take_back => club.sue.send(Server.desk.take_back(seen))
-        :cancel => club.sue.send(Server.walks.cancel(seen))
+        :release => _ = club.sue.post_call(Server.desk.release(club.version()))
+        :take_back => club.take_back()
+        :cancel => cancel_walk(club.sue, club.id)
         :withdraw => club.decline(:larch_ride, "Felling")
         :approve_again => club.approve(:larch_ride, hours("06:00", "20:00"))
         :shrink_party => club.change(smaller, cost)

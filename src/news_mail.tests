@@ -182,7 +182,7 @@ fn busy_club(has_other_roles: Bool) -> Club {
 fn happen(club: Club, event: Event) {
   match event {
     :release => _ = club.sue.post_call(Server.desk.release(club.version()))
-    :take_back => club.sue.send(Server.desk.take_back(club.version()))
+    :take_back => club.take_back()
     :decline => _ = club.bea.post_call(Server.requests.decline(club.request(:larch_ride), ""))
     :approve(is_tight) => for stretch in [Stretch.larch_ride, :charcoal_track] {
       terms = hours("06:00", if is_tight { "10:45" } else { "22:00" })

@@ -9,11 +9,10 @@ import ../share/plan {
 }
 import ../share/terrain { Place, Stretch }
 import ../share/wording { stretches_text }
-import ./desk
 import ./main { play }
 import ./requests
 import ./walks
-import ./scenes/club { Club, costing, gate_notes, proposed }
+import ./scenes/club { Club, cancel_walk, costing, gate_notes, proposed }
 import ./scenes/land { close, days, hours }
 import ./scenes/rounds { cleared_club }
 import ./scenes/users { landholder, new_member, signed_in }
@@ -62,7 +61,7 @@ test "a walk on the calendar's last day, with an odd name, can be cleared like a
     title = each(" Larches\t", "\u{a0}Larches", "\u{b}x\u{c}", "é".repeat(80))
     club.change(Plan { ..larch_round(), date }, title: title)
     club.approve_all()
-    club.sue.send(Server.desk.release(club.version()))
+    club.release()
     expect club.walk().title == title.trim() and gate_notes(club.walk()).size == 2
     expect club.lea.open_tab("/walks/{club.id}/trailhead").is_visible("Cleared for 09:00")
     expect club.gil.open_tab("/land").count(css(".tiles li")) == 2
@@ -144,16 +143,12 @@ test "a leader can only have so many walks ahead" with scenarios {
     lea = new_member("lea")
     _ = proposed(lea, wanted: round_on(2))
     for _ in 0..18 { _ = proposed(lea) }
-    last = lea.send(Server.walks.details(proposed(lea)))
+    last = proposed(lea)
     expect proposed(lea) fails e and e.message.contains("up to 20 walks ahead")
     _ = proposed(new_member("ann"))
 
     // A walk stops counting once it's canceled, or its day is over.
-    if each(true, false) {
-      lea.send(Server.walks.cancel(Seen.of(last.version)))
-    } else {
-      scenarios.wait(48h)
-    }
+    if each(true, false) { cancel_walk(lea, last) } else { scenarios.wait(48h) }
 
     _ = proposed(lea)
     expect proposed(lea) fails e and e.message.contains("up to 20 walks ahead")
@@ -163,10 +158,7 @@ test "a leader can only have so many walks ahead" with scenarios {
 test "canceling walks doesn't let a leader ask for them without end" with scenarios {
   play(() => {
     lea = new_member("lea")
-    for _ in 0..60 {
-      added = lea.send(Server.walks.details(proposed(lea)))
-      lea.send(Server.walks.cancel(Seen.of(added.version)))
-    }
+    for _ in 0..60 { cancel_walk(lea, proposed(lea)) }
 
     expect proposed(lea) fails e and e.message.contains("60 times today")
     _ = proposed(new_member("ann"))
@@ -189,9 +181,8 @@ test "a leader can plan a season and reroute it twice, and then still change its
       for wanted in [by_beck_side, larch_round()] { Club { ..club, id }.change(wanted) }
     }
 
-    expect club.lea.send(club.changing(by_beck_side)) fails e
-      and e.message.contains("60 times today")
-    club.lea.send(Server.planning.start_late(club.id, Seen.of(larch_round()), 15, costing([])))
+    expect club.change(by_beck_side) fails e and e.message.contains("60 times today")
+    club.start_late(15)
     club.change(round_on(20))
   })
 }
@@ -272,11 +263,11 @@ test "a change is refused if it would cost more than the leader was shown" with 
   play(() => {
     club = Club()
     club.approve_all()
-    late = Server.planning.start_late(club.id, Seen.of(larch_round()), 15, costing([]))
+    late = club.starting_late(15)
     if each(true, false) {
       club.approve(:coffin_road, hours("09:00", "09:50"))
     } else {
-      club.sue.send(Server.desk.release(club.version()))
+      club.release()
     }
 
     expect club.lea.send(late) fails e and e.message.contains("Someone has just answered")
@@ -311,7 +302,7 @@ test "on its day, a walk can still be changed once its start has passed" with sc
     later = Plan { ..smaller, start: at("09:10") }
     club.change(later)
     expect club.walk().plan == later
-    expect club.lea.send(club.changing(Plan { ..later, date: march(12) })) fails e
+    expect club.change(Plan { ..later, date: march(12) }) fails e
       and e.message == "That day has already passed."
   })
 }
@@ -320,7 +311,7 @@ test "a change from an old screen can't undo a newer one" with scenarios {
   play(() => {
     club = Club()
     stale = club.changing(Plan { ..larch_round(), party: 5 })
-    club.lea.send(Server.planning.start_late(club.id, Seen.of(larch_round()), 15, costing([])))
+    club.start_late(15)
     expect club.lea.send(stale) fails e and e.code == "changed_elsewhere"
     expect club.walk().plan == round_at("09:15")
   })
@@ -330,14 +321,13 @@ test "only the leader changes a walk, and only while it's open" with scenarios {
   play(() => {
     club = Club()
     change = club.changing(Plan { ..larch_round(), party: 5 })
-    late = Server.planning.start_late(club.id, Seen.of(larch_round()), 15, costing([]))
+    late = club.starting_late(15)
     expect club.sue.send(change) fails e and e.message == "Only its leader can change a walk."
     expect club.sue.send(late) fails e and e.kind is :forbidden
     expect club.gil.send(change) fails e and e.kind is :not_found
     this_morning = Plan { ..larch_round(), date: march(1), start: at("07:00") }
-    expect club.lea.send(club.changing(this_morning)) fails e
-      and e.message == "That start time has already passed."
-    club.lea.send(Server.walks.cancel(club.version()))
+    expect club.change(this_morning) fails e and e.message == "That start time has already passed."
+    club.cancel()
     expect club.lea.send(change) fails e and e.message == "This walk has been canceled."
     expect club.lea.send(late) fails e and e.message == "This walk has been canceled."
   })

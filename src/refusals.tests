@@ -7,20 +7,18 @@ import ../share/plan { Plan, larch_round, march, round_on, route_from }
 import ../share/terrain { Stretch }
 import ./main { play }
 import ./news { mail_after }
-import ./people
 import ./postings
 import ./walk { Walk }
-import ./walks
 import ./scenes/club { Club, all_standing }
 import ./scenes/land { close, days, hours, lift_one, set_terms }
 import ./scenes/rounds { approved_all_day }
-import ./scenes/users { id_of, landholder, new_member, signed_in }
+import ./scenes/users { landholder, new_member, signed_in }
 
 // Larch Ride was declined for 13 March, and Lea has canceled that walk.
 fn refused_club() -> Club {
   club = approved_all_day()
   club.decline(:larch_ride, "Felling all day")
-  club.lea.send(Server.walks.cancel(club.version()))
+  club.cancel()
   kill()
   start([])
   club
@@ -162,7 +160,7 @@ fn Season.act(edit self, action: Action) {
   match action {
     :ask_again(slot, wish) => {
       was = copy @walks[Int(slot)]
-      was.lea.send(Server.walks.cancel(was.version()))
+      was.cancel()
       known = situation_of(was, true)
       @walks[Int(slot)] = was.with_new_walk(wish.plan())
       expect_as_promised(@walks[Int(slot)], known)
@@ -196,9 +194,7 @@ fn Season.act(edit self, action: Action) {
       if holding is :birkrigg { self = Season { walks: @walks, max_party: none } }
     }
     :seldom(:suspend_bea) => {
-      for is_disabled in [true, false] {
-        club.sue.send(Server.people.set_disabled(id_of(club.sue, "Bea"), is_disabled))
-      }
+      for is_disabled in [true, false] { club.set_disabled("Bea", is_disabled) }
 
       bea = signed_in("Bea")
       for edit walk in @walks { walk.bea = bea }

@@ -1,9 +1,7 @@
 import test_tabs { TabStorageArea, css }
 import server/scenarios { anonymous, wait }
 import ../share/plan { Plan, at, by_water_meadows, larch_round, march, round_at }
-import ./desk
 import ./main { play }
-import ./planning
 import ./walks
 import ./scenes/club { Club, costing, proposed }
 import ./scenes/land { hours }
@@ -114,9 +112,9 @@ test "once the route leaves their land, a landholder is told so, and learns noth
 
     club.change(Plan { ..by_water_meadows(), date: march(20) })
     club.approve(:water_meadows, hours("06:00", "20:00"))
-    club.sue.send(Server.desk.release(club.version()))
+    club.release()
     expect club.bea.send(Server.requests.inbox()) == told
-    club.lea.send(Server.walks.cancel(club.version()))
+    club.cancel()
     expect club.bea.send(Server.requests.inbox()) == told
   })
 }
@@ -196,9 +194,7 @@ test "a landholder is reminded of what they said, and told why they're asked aga
     tab = club.bea.open_tab("/land/{club.id}/larch_ride")
     expect tab.texts(css(".verdict"))
       == ["You've permitted 09:00–10:30, up to 20 walkers. The club hasn't confirmed the walk yet."]
-    club.lea.send(Server.planning.start_late(club.id, Seen.of(larch_round()), 20, costing([
-      :larch_ride,
-    ])))
+    club.start_late(20, costing([:larch_ride]))
     tab.reload()
     expect tab.has_text(css(".verdict"), "the plan changed. Off at 10:31, but it closes at 10:30.")
   })
@@ -209,8 +205,7 @@ test "a landholder who is asked again starts from their own terms, and not from 
   play(() => {
     club = Club()
     club.approve_all()
-    late = Server.planning.start_late(club.id, Seen.of(larch_round()), 20, costing([:larch_ride]))
-    club.lea.send(late)
+    club.start_late(20, costing([:larch_ride]))
     tab = club.bea.open_tab("/land/{club.id}/larch_ride")
     expect ["From", "Until", "Largest party"].map(it => tab.value(it)) == ["09:00", "10:30", "20"]
   })

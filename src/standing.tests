@@ -3,15 +3,12 @@ import test_tabs { TabStorageArea, css }
 import server/scenarios { anonymous, kill, start }
 import ../share/plan { Plan, by_water_meadows, larch_round, march, round_at, round_on, route_from }
 import ../share/posting { posting_of }
-import ./desk
 import ./mail_limit { use_mails }
 import ./main { play }
 import ./news { mail_after }
 import ./people
-import ./planning
 import ./postings
 import ./requests
-import ./walks
 import ./scenes/club { Club, all_standing, costing, gate_notes }
 import ./scenes/land { hours, own_terms, set_terms, with_terms }
 import ./scenes/rounds {
@@ -75,16 +72,14 @@ test "terms end for good when the land changes hands, or its holder is disabled"
     set_farm_terms(club.gil)
     set_wood_terms(club.bea)
     club.give(:birkrigg, "Bea")
-    club.sue.send(Server.people.set_disabled(id_of(club.sue, "Bea"), false))
+    club.set_disabled("Bea", false)
     expect with_terms(club.lea).size == 4
 
     if each(true, false) {
       club.give(:birkrigg, each(none, some("Gil")))
       club.give(:birkrigg, "Bea")
     } else {
-      for is_disabled in [true, false] {
-        club.sue.send(Server.people.set_disabled(id_of(club.sue, "Bea"), is_disabled))
-      }
+      for is_disabled in [true, false] { club.set_disabled("Bea", is_disabled) }
     }
 
     expect with_terms(club.lea) == [:garth_meadows, :coffin_road]
@@ -129,7 +124,7 @@ test "case 1: terms approve a walk at once, and their landholders hear of each r
       ]
       expect gate_notes(club.walk()) == ["The padlock is 4471."]
       expect mail_after(() => club.release()).is_empty()
-      club.sue.send(Server.desk.take_back(club.version()))
+      club.take_back()
     }
 
     larger = Plan { ..larch_round(), party: 13 }
@@ -142,8 +137,7 @@ test "case 2: an approval lapses outside the terms, and is given again inside th
   play(() => {
     club = cleared_by_terms()
     cost = costing([:charcoal_track], reopens_release: true)
-    late = Server.planning.start_late(club.id, Seen.of(larch_round()), 29, cost)
-    expect mail_after(() => club.lea.send(late)) == [bea_is_asked]
+    expect mail_after(() => club.start_late(29, cost)) == [bea_is_asked]
     expect club.answers() == "standing standing lapsed standing"
     club.change(larch_round())
     expect club.answers() == all_standing
@@ -239,7 +233,7 @@ test "an answer by hand replaces a standing approval, and keeps its own note" wi
 test "a landholder is told when a group that their terms permitted stops coming" with scenarios {
   play(() => {
     club = cleared_by_terms()
-    expect mail_after(() => club.lea.send(Server.walks.cancel(club.version()))) == [
+    expect mail_after(() => club.cancel()) == [
       "bea: A group that you permitted is no longer coming that way.",
       "gil: A group that you permitted is no longer coming that way.",
     ]
@@ -250,11 +244,7 @@ test "terms and their notes leave canceled and past walks alone" with scenarios 
   play(() => {
     (club, wanted) = (club_with_terms(), Plan { ..larch_round(), date: march(2), party: 13 })
     ended = club.with_new_walk(wanted)
-    if each(true, false) {
-      club.lea.send(Server.walks.cancel(ended.version()))
-    } else {
-      scenarios.wait(48h)
-    }
+    if each(true, false) { ended.cancel() } else { scenarios.wait(48h) }
 
     was = ended.walk()
     set_terms(club.bea, :larch_ride, hours("06:00", "20:00"))
@@ -269,19 +259,13 @@ test "terms and their notes leave canceled and past walks alone" with scenarios 
 
 pub fn move_out(club: Club, is_late_start: Bool = false) {
   cost = costing([:charcoal_track])
-  if is_late_start {
-    club.lea.send(Server.planning.start_late(club.id, Seen.of(larch_round()), 29, cost))
-  } else {
-    club.change(round_at("09:29"), cost)
-  }
+  if is_late_start { club.start_late(29, cost) } else { club.change(round_at("09:29"), cost) }
 }
 
 // Uses this many of the leader's asks, on walks that mail nobody.
 pub fn use_asks(club: Club, count: Int) {
   unheld = Plan { ..larch_round(), route: route_from(:skel_bridge, [:lambing_fields, :tramway]) }
-  for _ in 0..count {
-    club.lea.send(Server.walks.cancel(club.with_new_walk(unheld).version()))
-  }
+  for _ in 0..count { club.with_new_walk(unheld).cancel() }
 }
 
 // Finds how many asks are left, by using them.

@@ -1,15 +1,12 @@
 import test_tabs { BrowserTab, css }
 import server/scenarios
 import ../share/plan { at, larch_round, march, round_at, round_on }
-import ./desk
 import ./main { play }
-import ./people
-import ./planning
 import ./requests { Approval }
 import ./scenes/club { Club, costing, proposed }
 import ./scenes/land { hours }
 import ./scenes/rounds { cleared_club }
-import ./scenes/users { id_of, landholder, new_member }
+import ./scenes/users { landholder, new_member }
 
 test "a walk's screen has its timetable, its figures and its route on the map"
     with scenarios, test_tabs {
@@ -74,12 +71,12 @@ test "a walk's screen says when a landholder can't sign in, until they're enable
     with scenarios, test_tabs {
   play(() => {
     club = Club()
-    (tab, bea_id) = (each(club.lea, club.sue).open_tab("/walks/{club.id}"), id_of(club.sue, "Bea"))
+    tab = each(club.lea, club.sue).open_tab("/walks/{club.id}")
     expect warned(tab).is_empty()
-    club.sue.send(Server.people.set_disabled(bea_id, true))
+    club.set_disabled("Bea", true)
     expect scenarios.becomes_true(15s, () => warned(tab) == ["Larch Ride", "Charcoal Track"])
     expect club.gil.send(Server.walks.locked_out(club.id)) fails e and e.kind is :not_found
-    club.sue.send(Server.people.set_disabled(bea_id, false))
+    club.set_disabled("Bea", false)
     expect scenarios.becomes_true(15s, () => warned(tab).is_empty())
   })
 }
@@ -95,13 +92,13 @@ test "a disabled landholder's answers stand, and only one that lapses gets the w
     }
 
     was = club.walk()
-    club.sue.send(Server.people.set_disabled(id_of(club.sue, "Bea"), true))
+    club.set_disabled("Bea", true)
     tab = club.lea.open_tab("/walks/{club.id}")
     expect club.walk() == was and warned(tab).is_empty()
     if was.status is not :cleared { return }
 
     cost = costing([:larch_ride], reopens_release: true)
-    club.lea.send(Server.planning.start_late(club.id, Seen.of(larch_round()), 20, cost))
+    club.start_late(20, cost)
     expect scenarios.becomes_true(15s, () => warned(tab) == ["Larch Ride"])
   })
 }
@@ -170,7 +167,7 @@ test "a late start is committed to, and then cleared again" with scenarios, test
     expect tab.texts(css(".gate-state")) == ["Approved", "Asked again", "Approved", "Approved"]
 
     club.approve(:larch_ride, hours("09:00", "11:00"))
-    club.sue.send(Server.desk.release(Seen.of(club.walk().version)))
+    club.release()
     expect scenarios.becomes_true(15s, () => tab.is_visible("Cleared for 09:25"))
   })
 }
@@ -197,7 +194,7 @@ test "a walk isn't cleared at the trailhead before its release, or once it's can
     club.approve_all()
     tab = club.lea.open_tab("/walks/{club.id}/trailhead")
     expect tab.is_visible("Not cleared") and tab.count(css(".note")) == 0
-    club.lea.send(Server.walks.cancel(Seen.of(club.walk().version)))
+    club.cancel()
     expect scenarios.becomes_true(15s, () => tab.count(css(".gate-state", text: "Ended")) == 4)
     expect tab.count(css(".gate.open")) == 0 and not tab.is_visible("+15 min")
   })
@@ -304,7 +301,7 @@ test "the sign is green just while setting off would keep every permission, summ
       club.approve(wanted.route.legs[i].stretch, Approval { ..hours("06:00", "20:00"), until })
     }
 
-    club.sue.send(Server.desk.release(Seen.of(club.walk().version)))
+    club.release()
     last_start = march(day).start_of_day() + 1h * (9 - hours_ahead) + 1m * spare
     for since in [-20h, -8h, 0s, 58s, 60s, 59m, 13h] {
       scenarios.wait(last_start + since - Clock.now())
@@ -328,7 +325,7 @@ test "having no signal, or no release, comes before being too late" with scenari
     tab.set_network(:offline)
     scenarios.wait(1m)
     expect tab.texts(css(".sign strong")) == ["Can't check now"]
-    club.sue.send(Server.desk.take_back(Seen.of(club.walk().version)))
+    club.take_back()
     tab.set_network(:ok)
     expect scenarios.becomes_true(15s, () => tab.texts(css(".sign strong")) == ["Not cleared"])
   })

@@ -4,9 +4,10 @@ import test_tabs { BrowserTab }
 import server/scenarios { TestClient }
 import ../../share/holdings { Holding }
 import ../../share/permission { Cost }
-import ../../share/plan { Plan, larch_round }
+import ../../share/plan { Delay, Plan, larch_round }
 import ../../share/terrain { Stretch }
 import ../desk
+import ../people
 import ../planning { Proposal }
 import ../requests { Approval, Request }
 import ../walks { Details, Version }
@@ -31,7 +32,11 @@ pub fn Club.new() -> Club { club_with_no_walk().with_new_walk() }
 
 pub fn Club.walk(self) -> Details { @lea.send(Server.walks.details(@id)) }
 
-pub fn Club.version(self) -> Seen<Version> { Seen.of(@walk().version) }
+pub fn version_of(user: TestClient, id: Str) -> Seen<Version> {
+  Seen.of(user.send(Server.walks.details(id)).version)
+}
+
+pub fn Club.version(self) -> Seen<Version> { version_of(@lea, @id) }
 
 pub fn gate_notes(shown: Details) -> List<Text> { shown.gates.filter_map(gate => gate.note) }
 
@@ -97,7 +102,19 @@ pub fn Club.change(self, wanted: Plan, cost: Cost = costing([]), title: Str = "L
   _ = @lea.send(@changing(wanted, cost, title))
 }
 
-pub fn Club.cancel(self) { @lea.send(Server.walks.cancel(@version())) }
+pub fn Club.starting_late(self, delay: Delay, cost: Cost = costing([])) -> calls.ExportCall<()> {
+  Server.planning.start_late(@id, Seen.of(@walk().plan), delay, cost)
+}
+
+pub fn Club.start_late(self, delay: Delay, cost: Cost = costing([])) {
+  @lea.send(@starting_late(delay, cost))
+}
+
+pub fn cancel_walk(user: TestClient, id: Str) {
+  user.send(Server.walks.cancel(version_of(user, id)))
+}
+
+pub fn Club.cancel(self) { cancel_walk(@lea, @id) }
 
 // ## What a landholder does
 
@@ -128,6 +145,12 @@ pub fn Club.approve_all(self) {
 // ## What the secretary does
 
 pub fn Club.release(self) { @sue.send(Server.desk.release(@version())) }
+
+pub fn Club.take_back(self) { @sue.send(Server.desk.take_back(@version())) }
+
+pub fn Club.set_disabled(self, name: Str, is_disabled: Bool) {
+  @sue.send(Server.people.set_disabled(id_of(@sue, name), is_disabled))
+}
 
 // The call that gives a holding to the person with this name, or to nobody.
 pub fn Club.giving(self, holding: Holding, to: Str?) -> calls.ExportCall<Text?> {
