@@ -4,10 +4,10 @@ import ../share/clock { clocks_change_on, minute_of }
 import ../share/permission { Crossing, Terms, room_to_be_late }
 import ../share/plan { Plan, at, larch_round, march, route_from }
 import ./main { play }
-import ./news { letters_after }
 import ./walks
 import ./scenes/club { Club }
 import ./scenes/land { hours }
+import ./scenes/mailbox { letters_after }
 import ./scenes/users { signed_in }
 
 fn october_night() -> Date { Date.of(2027, 10, 31) else never }

@@ -4,16 +4,13 @@ import server/scenarios { kill, start, wait }
 import ../share/plan { Plan, by_water_meadows, larch_round, march, round_on }
 import ./desk
 import ./main { play }
-import ./news { mail_after }
 import ./planning
 import ./requests
 import ./scenes/club { Club, all_standing, costing, gate_notes }
 import ./scenes/land { close, closures_of, days, hours, lift_one, set_terms, with_terms }
+import ./scenes/mailbox { asked_to_cross, mail_after, ready_for_release, stretch_closed }
 import ./scenes/rounds { cleared_by_terms, cleared_club, club_with_terms }
 import ./scenes/users { landholder, new_member }
-
-const told_of_closure =
-  "lea: Your walk on Saturday 13 March 2027: A stretch has been closed, so it needs a change."
 
 test "case 6: a closure stops a cleared walk, and keeps every plan off those days" with scenarios {
   play(() => {
@@ -21,7 +18,7 @@ test "case 6: a closure stops a cleared walk, and keeps every plan off those day
     sent = mail_after(() => { expect close(club.bea, :larch_ride, days(10, 13)) == 1 })
     kill()
     start([])
-    expect sent == [told_of_closure]
+    expect sent == ["lea: {stretch_closed}"]
       and club.answers() == "standing closed:Felling standing standing"
     expect club.walk().status is :blocked and gate_notes(club.walk()).is_empty()
     expect club.release() fails e and e.message == "There's no permission for Larch Ride yet."
@@ -52,7 +49,7 @@ test "case 7: a request is asked afresh once no closure covers it" with scenario
     if is_by_hand { club.approve(:larch_ride, hours("08:00", "12:00")) }
     _ = close(club.bea, :larch_ride, days(10, 13))
     expect mail_after(() => _ = close(club.bea, :larch_ride, days(13, 15, reason: " Hauling ")))
-      == [told_of_closure]
+      == ["lea: {stretch_closed}"]
     expect club.answers() == "standing closed:Hauling standing standing"
 
     (index, left) = each((0, "Hauling"), (1, "Felling"))
@@ -63,7 +60,7 @@ test "case 7: a request is asked afresh once no closure covers it" with scenario
       expect club.answers() == "standing waiting standing standing" and sent.is_empty()
     } else {
       expect club.answers() == all_standing and club.walk().status is :ready
-      expect sent == ["admin: A walk is ready for release."]
+      expect sent == ["admin: {ready_for_release}"]
     }
   })
 }
@@ -155,13 +152,13 @@ test "a closure takes any answer and its note, and neither returns" with scenari
     }
 
     stale = club.request(:larch_ride)
-    expect mail_after(() => _ = close(club.bea, :larch_ride, days(13, 13))) == [told_of_closure]
+    expect mail_after(() => _ = close(club.bea, :larch_ride, days(13, 13)))
+      == ["lea: {stretch_closed}"]
     expect club.answers() == "waiting closed:Felling waiting waiting"
     if each(true, false) {
       lift_one(club.bea, :larch_ride)
     } else {
-      expect mail_after(() => club.change(round_on(14)))
-        == ["bea: The walking club asks to cross your land."]
+      expect mail_after(() => club.change(round_on(14))) == ["bea: {asked_to_cross}"]
     }
 
     expect club.answers() == "waiting waiting waiting waiting"

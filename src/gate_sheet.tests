@@ -1,10 +1,13 @@
 import server/scenarios { checkpoint, last_as_reply, set_peer, wait }
 import ../share/plan { Plan, at, larch_round, route_from }
 import ./main { play }
-import ./news { Letter, letters_after, mail_after }
 import ./requests
 import ./scenes/club { Club, costing }
 import ./scenes/land { hours, set_terms }
+import ./scenes/mailbox {
+  Letter, awaiting_release, letters_after, look_again, mail_after, now_cleared, ready_for_release,
+  released_on_terms, taken_back,
+}
 import ./scenes/users { invited }
 
 // The ticket's approvals, which have no gate notes.
@@ -33,9 +36,6 @@ fn released_club() -> Club {
   club
 }
 
-const cleared = "Your walk on Saturday 13 March 2027: Cleared."
-const look_again = "Your walk on Saturday 13 March 2027: A landholder has changed their terms or gate note, so look again."
-
 const first_sheet: List<Text> = [
   "09:00 Aldby Green, 12 walkers. Set off by 09:19.",
   "09:00–09:44 Coffin Road (Low Garth Farm), to Hanging Stone. Be off by 11:00.",
@@ -59,9 +59,9 @@ test "case 1: the mail that says Cleared has a sheet, between its first line and
   play(() => {
     (since, club) = (checkpoint(), ready_club())
     expect letters_after(() => club.release())
-      == [Letter { to: "lea", first_line: cleared, sheet: first_sheet }]
+      == [Letter { to: "lea", subject: now_cleared, sheet: first_sheet }]
     expect last_as_reply(since.outgoing_calls("MAIL lea")).body.trim().lines().join("\n")
-      == "{cleared}\n\n{first_sheet.join("\n")}\n\nhttps://app.example/walks/{club.id}"
+      == "{now_cleared}.\n\n{first_sheet.join("\n")}\n\nhttps://app.example/walks/{club.id}"
   })
 }
 
@@ -70,7 +70,7 @@ test "case 2: after a late start, there's no sheet until the walk is released ag
   play(() => {
     (club, cost) = (released_club(), costing([], reopens_release: true))
     expect letters_after(() => club.start_late(15, cost))
-      == [Letter { to: "admin", first_line: "A walk is ready for release.", sheet: [] }]
+      == [Letter { to: "admin", subject: ready_for_release, sheet: [] }]
     sheet: List<Text> = [
       "09:15 Aldby Green, 12 walkers. Set off by 09:19.",
       "09:15–09:59 Coffin Road (Low Garth Farm), to Hanging Stone. Be off by 11:00.",
@@ -81,7 +81,8 @@ test "case 2: after a late start, there's no sheet until the walk is released ag
       warning,
     ]
 
-    expect letters_after(() => club.release()) == [Letter { to: "lea", first_line: cleared, sheet }]
+    expect letters_after(() => club.release())
+      == [Letter { to: "lea", subject: now_cleared, sheet }]
   })
 }
 
@@ -90,9 +91,9 @@ test "case 3: new hours bring a fresh sheet, and taking the release back brings 
   play(() => {
     club = released_club()
     expect letters_after(() => club.approve(:larch_ride, hours("09:00", "11:00")))
-      == [Letter { to: "lea", first_line: look_again, sheet: roomier_sheet() }]
-    first_line = "Your walk on Saturday 13 March 2027: Awaiting release."
-    expect letters_after(() => club.take_back()) == [Letter { to: "lea", first_line, sheet: [] }]
+      == [Letter { to: "lea", subject: look_again, sheet: roomier_sheet() }]
+    expect letters_after(() => club.take_back())
+      == [Letter { to: "lea", subject: awaiting_release, sheet: [] }]
   })
 }
 
@@ -116,10 +117,9 @@ test "case 4: standing terms and a rest are under their gates, and a landholder 
       warning,
     ]
 
-    released = "A walk that your standing terms approved has been released."
     expect letters_after(() => club.release()) == [
-      Letter { to: "gil", first_line: released, sheet: [] },
-      Letter { to: "lea", first_line: cleared, sheet },
+      Letter { to: "gil", subject: released_on_terms, sheet: [] },
+      Letter { to: "lea", subject: now_cleared, sheet },
     ]
   })
 }
@@ -131,9 +131,8 @@ test "case 5: a secretary who releases their own walk gets its sheet, and no oth
     club = Club { ..first, lea: sam, sue: sam }.with_new_walk()
     approve_by_hand(club)
     expect letters_after(() => club.release())
-      == [Letter { to: "sam", first_line: cleared, sheet: first_sheet }]
-    expect mail_after(() => club.take_back())
-      == ["admin: Another secretary has taken back a walk's release."]
+      == [Letter { to: "sam", subject: now_cleared, sheet: first_sheet }]
+    expect mail_after(() => club.take_back()) == ["admin: {taken_back}"]
   })
 }
 
@@ -145,7 +144,7 @@ test "a leader who changes the terms on their own land gets a fresh sheet, while
     approve_by_hand(club)
     club.release()
     expect letters_after(() => club.approve(:larch_ride, hours("09:00", "11:00")))
-      == [Letter { to: "bea", first_line: look_again, sheet: roomier_sheet() }]
+      == [Letter { to: "bea", subject: look_again, sheet: roomier_sheet() }]
     expect mail_after(() => club.decline(:larch_ride, "Felling")).is_empty()
   })
 }
@@ -163,11 +162,11 @@ test "a sheet says which gates have a note, by hand or standing, but never what 
     sheet.insert(2, note_pointer)
     sheet.insert(2, "By standing terms")
     expect letters_after(() => club.release()).last()
-      == Letter { to: "lea", first_line: cleared, sheet }
+      == Letter { to: "lea", subject: now_cleared, sheet }
 
     _ = sheet.remove(3)
     expect letters_after(() => set_terms(club.gil, :coffin_road, hours("08:00", "11:00")))
-      == [Letter { to: "lea", first_line: look_again, sheet }]
+      == [Letter { to: "lea", subject: look_again, sheet }]
     expect since.places_reached("The padlock is").is_empty()
   })
 }
@@ -210,8 +209,7 @@ test "a mail that's held up has the sheet as it is by then, and none if the walk
 
     // One that's been overtaken may be dropped.
     expect 1 <= sent.size <= (if is_taken_back { 3 } else { 2 })
-    expect sent[sent.size - 1].first_line
-      == if is_taken_back { cleared.replace("Cleared", "Awaiting release") } else { look_again }
+    expect sent[sent.size - 1].subject == if is_taken_back { awaiting_release } else { look_again }
     expect sent.all(it => it.sheet == if is_taken_back { [] } else { roomier_sheet() })
   })
 }

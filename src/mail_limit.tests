@@ -3,16 +3,14 @@ import server/scenarios { kill, start, wait }
 import ../share/plan { Plan, by_water_meadows, from_aldby, larch_round }
 import ../share/terrain { Stretch }
 import ./main { play }
-import ./news { mail_after }
 import ./standing { move_out }
 import ./scenes/club { Club, all_standing, costing }
 import ./scenes/land { hours, set_terms }
+import ./scenes/mailbox {
+  asked_to_cross, mail_after, not_coming, ready_for_release, released_on_terms, taken_back,
+}
 import ./scenes/rounds { approved_for_15, club_with_terms }
 import ./scenes/users { invited, new_member }
-
-const asked = "The walking club asks to cross your land."
-const not_coming = "A group that you permitted is no longer coming that way."
-const ready = "A walk is ready for release."
 
 // Sends Gil and the secretary this many mails each, by a walk over Water Meadows that's then
 // canceled.
@@ -79,8 +77,8 @@ test "case 6: every move is saved, and each person gets 60 mails for them in a d
     })
 
     expect (
-      sent.count(it => it == "admin: {ready}"),
-      sent.count(it => it == "bea: {asked}"),
+      sent.count(it => it == "admin: {ready_for_release}"),
+      sent.count(it => it == "bea: {asked_to_cross}"),
       sent.size,
     ) == (60, 60, 120)
     kill()
@@ -91,9 +89,10 @@ test "case 6: every move is saved, and each person gets 60 mails for them in a d
     })
 
     expect unmailed.is_empty()
-    expect mail_after(() => _ = club.with_new_walk(by_water_meadows())) == ["gil: {asked}"]
+    expect mail_after(() => _ = club.with_new_walk(by_water_meadows())) == ["gil: {asked_to_cross}"]
     expect mail_after(() => wait(24h)).is_empty()
-    expect mail_after(() => move_out(club, is_late_start: is_late_start)) == ["bea: {asked}"]
+    expect mail_after(() => move_out(club, is_late_start: is_late_start))
+      == ["bea: {asked_to_cross}"]
   })
 }
 
@@ -104,7 +103,7 @@ test "each person has their own limit, whichever of the leader's walks or acts m
     use_mails(club, 60)
     var larger = copy club
     expect mail_after(() => larger = club.with_new_walk(Plan { ..larch_round(), party: 16 }))
-      == ["bea: {asked}"]
+      == ["bea: {asked_to_cross}"]
     expect larger.request(:coffin_road).value.crossing.is_open()
     expect mail_after(() => club.cancel()) == ["bea: {not_coming}"]
   })
@@ -122,11 +121,9 @@ test "what a leader does as a secretary or a landholder is still mailed" with sc
       }
     )
 
-    expect approving == ["admin: {ready}"]
-    expect mail_after(() => club.release())
-      .has("gil: A walk that your standing terms approved has been released.")
-    expect mail_after(() => club.take_back())
-      == ["admin: Another secretary has taken back a walk's release."]
+    expect approving == ["admin: {ready_for_release}"]
+    expect mail_after(() => club.release()).has("gil: {released_on_terms}")
+    expect mail_after(() => club.take_back()) == ["admin: {taken_back}"]
 
     // Canceling is a leader's act on their own walk, and a secretary's on anyone else's.
     expect mail_after(() => club.cancel()).is_empty()
@@ -149,7 +146,7 @@ test "of two changes that race for someone's last mail, both are saved and one i
         expect replies.all(reply => reply.status() == 200)
       })
 
-      expect sent == ["admin: {ready}"]
+      expect sent == ["admin: {ready_for_release}"]
     })
   })
 }

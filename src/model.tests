@@ -13,13 +13,13 @@ import ./closures
 import ./desk
 import ./mail_limit { use_mails }
 import ./main { play }
-import ./news { Letter, letters_after }
 import ./postings
 import ./requests { Approval, Request }
 import ./standing
 import ./walks { Version }
 import ./scenes/club { Club, costing }
 import ./scenes/land { closures_of, days, own_terms, set_terms }
+import ./scenes/mailbox { Letter, asked_to_cross, letters_after, not_coming, ready_for_release }
 import ./scenes/users { signed_in }
 
 type Person = lea | gil | bea | sue
@@ -347,21 +347,17 @@ fn Model.awaits(self, way: Way) -> Bool {
   @sketch.ways().has(way) and @answer(way) is :waiting | :lapsed(_)
 }
 
-// The first lines of the mail that a change of plan, or canceling, sends this person.
+// The subjects of the mail that a change of plan, or canceling, sends this person.
 fn Model.mail_for(edit self, before: Model, person: Person) -> List<Text> {
   var due = List<Text>()
   held = Way.all.filter(way => @holder(way) == person)
-  if held.any(way => @awaits(way) and not before.awaits(way)) {
-    due.push("The walking club asks to cross your land.")
-  }
+  if held.any(way => @awaits(way) and not before.awaits(way)) { due.push(asked_to_cross) }
 
   gone = held.filter(way => @is_canceled or not @sketch.ways().has(way))
-  if gone.any(way => before.answer(way) is :approved(_)) {
-    due.push("A group that you permitted is no longer coming that way.")
-  }
+  if gone.any(way => before.answer(way) is :approved(_)) { due.push(not_coming) }
 
   if person is :sue and @status() is :ready and before.status() is not :ready {
-    due.push("A walk is ready for release.")
+    due.push(ready_for_release)
   }
 
   due.truncate(min(due.size, 60 - (@mailed.get(person) else 0)))
@@ -596,8 +592,7 @@ fn Game.compare_mail(edit self, before: Model, action: Action, sent: [Letter]) {
   if @model.sketch == before.sketch and @model.is_canceled == before.is_canceled { return }
   for person in Person.all {
     name: Str = if person is :sue { "admin" } else { person.name }
-    expect sent.filter(it => it.to == name).map(it => it.first_line)
-      == @model.mail_for(before, person)
+    expect sent.filter(it => it.to == name).map(it => it.subject) == @model.mail_for(before, person)
   }
 }
 

@@ -1,6 +1,6 @@
 import calls { Edit, Seen }
 import test_tabs { css }
-import server/scenarios { TestClient, checkpoint, last_as_reply, set_peer, wait }
+import server/scenarios { TestClient, checkpoint, set_peer, wait }
 import ../share/permission { Cost, Situation }
 import ../share/plan { Leg, Plan, at, larch_round, march, round_at, route_from }
 import ../share/terrain { Stretch }
@@ -13,67 +13,21 @@ import ./requests
 import ./walks
 import ./scenes/club { Club, cancel_walk, costing, proposed }
 import ./scenes/land { hours }
+import ./scenes/mailbox {
+  asked_to_cross, awaiting_release, changed_hands, letters_after, look_again, mail_after,
+  needs_a_change, not_coming, now_canceled, now_cleared, ready_for_release, taken_back,
+}
 import ./scenes/rounds { cleared_after_rerouting, cleared_by_terms, cleared_club }
 import ./scenes/users { invited, signed_in }
-
-// `sheet` has the lines between the first and the link.
-pub data Letter { to: Text, first_line: Text, sheet: List<Text> }
-
-// Returns each mail that these steps cause. None may have a gate note, or a route outside a sheet.
-pub fn letters_after(steps: fn()) -> List<Letter> {
-  wait(10s)
-  since = checkpoint()
-  steps()
-  wait(10s)
-  var sent = List<Letter>()
-  for name in ["admin", "bea", "gil", "lea", "sam"] {
-    calls = since.outgoing_calls("MAIL {name}@example.com")
-    for count in 1..=calls.size {
-      (call, body) = (calls[count - 1], last_as_reply(calls[..count]).body)
-      expect not body.contains("4471") and not body.contains("9902")
-      expect not call.contains("padlock")
-      lines = body.lines().filter(line => not line.is_empty())
-      (first_line, link) = (lines[0], lines[lines.size - 1])
-      page: Str = if name is "bea" | "gil" and not first_line.starts_with("Your walk") {
-        "land"
-      } else {
-        "walks/"
-      }
-
-      expect link.starts_with("https://app.example/{page}")
-      expect "{call.header("subject")}." == first_line
-      if not [": Cleared.", "so look again.", "have ended."].any(it => first_line.ends_with(it)) {
-        expect lines.size == 2 and Stretch.all.all(stretch => not call.contains(stretch.title))
-      }
-
-      sent.push(Letter {
-        to: name,
-        first_line,
-        sheet: lines[1..lines.size - 1].map(it => Text(it)),
-      })
-    }
-  }
-
-  sent
-}
-
-// The same mails, each as its recipient and its first line.
-pub fn mail_after(steps: fn()) -> List<Text> {
-  letters_after(steps).map(it => "{it.to}: {it.first_line}")
-}
 
 test "each person is mailed once, when it's their turn" with scenarios {
   play(() => {
     club = Club()
-    expect mail_after(() => _ = proposed(club.lea)) == [
-      "bea: The walking club asks to cross your land.",
-      "gil: The walking club asks to cross your land.",
-    ]
-    expect mail_after(() => club.approve_all()) == ["admin: A walk is ready for release."]
-    expect mail_after(() => club.release())
-      == ["lea: Your walk on Saturday 13 March 2027: Cleared."]
-    expect mail_after(() => club.decline(:larch_ride, "Felling"))
-      == ["lea: Your walk on Saturday 13 March 2027: Needs a change."]
+    expect mail_after(() => _ = proposed(club.lea))
+      == ["bea: {asked_to_cross}", "gil: {asked_to_cross}"]
+    expect mail_after(() => club.approve_all()) == ["admin: {ready_for_release}"]
+    expect mail_after(() => club.release()) == ["lea: {now_cleared}"]
+    expect mail_after(() => club.decline(:larch_ride, "Felling")) == ["lea: {needs_a_change}"]
   })
 }
 
@@ -82,14 +36,10 @@ test "a change is mailed only to the landholders whose approvals it reopens" wit
     club = cleared_club()
     late = round_at("09:20")
     change = club.changing(late, costing([:larch_ride], reopens_release: true))
-    expect mail_after(() => _ = club.lea.send(change))
-      == ["bea: The walking club asks to cross your land."]
+    expect mail_after(() => _ = club.lea.send(change)) == ["bea: {asked_to_cross}"]
 
     // Bea still has an approval, for Charcoal Track.
-    expect mail_after(() => club.cancel()) == [
-      "bea: A group that you permitted is no longer coming that way.",
-      "gil: A group that you permitted is no longer coming that way.",
-    ]
+    expect mail_after(() => club.cancel()) == ["bea: {not_coming}", "gil: {not_coming}"]
   })
 }
 
@@ -102,11 +52,7 @@ test "a landholder is told when a stretch leaves the route, if they had permitte
       route_from(:aldby, [:coffin_road, :peat_road, :tarn_gill, :charcoal_track, :garth_meadows])
     cost = costing([])
     sent = mail_after(() => club.change(Plan { ..larch_round(), route }, cost))
-    if has_permitted {
-      expect sent == ["bea: A group that you permitted is no longer coming that way."]
-    } else {
-      expect sent.is_empty()
-    }
+    if has_permitted { expect sent == ["bea: {not_coming}"] } else { expect sent.is_empty() }
   })
 }
 
@@ -116,24 +62,19 @@ test "a landholder is asked about a stretch that's added, or one that they'd dec
     club = Club()
     club.decline(:larch_ride, "Felling")
     later = round_at("14:00")
-    expect mail_after(() => club.change(later))
-      == ["bea: The walking club asks to cross your land."]
+    expect mail_after(() => club.change(later)) == ["bea: {asked_to_cross}"]
     var longer = copy later
     longer.route.legs.push(Leg { stretch: :water_meadows })
-    expect mail_after(() => club.change(longer))
-      == ["gil: The walking club asks to cross your land."]
+    expect mail_after(() => club.change(longer)) == ["gil: {asked_to_cross}"]
   })
 }
 
 test "a new landholder is told that requests are waiting" with scenarios {
   play(() => {
     club = Club()
-    expect mail_after(() => club.give(:low_garth, "Bea"))
-      == ["bea: The walking club asks to cross your land."]
+    expect mail_after(() => club.give(:low_garth, "Bea")) == ["bea: {asked_to_cross}"]
   })
 }
-
-const lost_answers = "lea: Your walk on Saturday 13 March 2027: A holding has changed hands, so its answers have ended."
 
 test "a change of hands mails its new landholder once, and a leader for each walk that loses answers"
     with scenarios {
@@ -149,16 +90,16 @@ test "a change of hands mails its new landholder once, and a leader for each wal
 
     letters = letters_after(() => club.give(:birkrigg, "Gil"))
     expect letters.all(it => it.sheet.is_empty())
-    sent = letters.map(it => "{it.to}: {it.first_line}")
-    expect sent[0] == "gil: The walking club asks to cross your land."
-    expect sent[1..] == List.filled(if has_more { 2 } else { 1 }, Text(lost_answers))
+    sent = letters.map(it => "{it.to}: {it.subject}")
+    expect sent[0] == "gil: {asked_to_cross}"
+    expect sent[1..] == List.filled(if has_more { 2 } else { 1 }, "lea: {changed_hands}")
   })
 }
 
 test "a leader is told of answers that end off the route, where no request waits" with scenarios {
   play(() => {
     club = cleared_after_rerouting()
-    expect mail_after(() => club.give(:birkrigg, "Gil")) == [lost_answers]
+    expect mail_after(() => club.give(:birkrigg, "Gil")) == ["lea: {changed_hands}"]
   })
 }
 
@@ -173,18 +114,14 @@ test "naming the same landholder again changes nothing, and mails nobody" with s
 test "a leader is told when the secretary takes back the release" with scenarios {
   play(() => {
     club = cleared_club()
-    expect mail_after(() => club.take_back())
-      == ["lea: Your walk on Saturday 13 March 2027: Awaiting release."]
+    expect mail_after(() => club.take_back()) == ["lea: {awaiting_release}"]
   })
 }
 
 test "the other secretaries are told that a release was taken back" with scenarios {
   play(() => {
     (club, _) = (cleared_club(), invited("Sam", :secretary))
-    expect mail_after(() => club.take_back()) == [
-      "lea: Your walk on Saturday 13 March 2027: Awaiting release.",
-      "sam: Another secretary has taken back a walk's release.",
-    ]
+    expect mail_after(() => club.take_back()) == ["lea: {awaiting_release}", "sam: {taken_back}"]
   })
 }
 
@@ -192,10 +129,9 @@ test "a leader is told when a walk that wasn't cleared is blocked, or canceled" 
   play(() => {
     club = Club()
     expect mail_after(() => club.approve(:coffin_road, hours("14:00", "16:00")))
-      == ["lea: Your walk on Saturday 13 March 2027: Needs a change."]
+      == ["lea: {needs_a_change}"]
     expect mail_after(() => club.decline(:larch_ride, "Felling")).is_empty()
-    expect mail_after(() => cancel_walk(club.sue, club.id))
-      == ["lea: Your walk on Saturday 13 March 2027: Canceled."]
+    expect mail_after(() => cancel_walk(club.sue, club.id)) == ["lea: {now_canceled}"]
   })
 }
 
@@ -207,7 +143,7 @@ test "every secretary who can sign in is told when a change needs a new release"
     change = club.changing(smaller, costing([], reopens_release: true))
     told: List<Text> = if is_disabled { ["admin"] } else { ["admin", "sam"] }
     expect mail_after(() => _ = club.lea.send(change))
-      == told.map(name => "{name}: A walk is ready for release.")
+      == told.map(name => "{name}: {ready_for_release}")
   })
 }
 
@@ -226,7 +162,7 @@ test "a mail that's held up doesn't call a walk cleared once it isn't" with scen
     })
 
     expect not sent.is_empty()
-    expect sent.all(mail => mail == "lea: Your walk on Saturday 13 March 2027: Needs a change.")
+    expect sent.all(mail => mail == "lea: {needs_a_change}")
   })
 }
 
@@ -244,8 +180,6 @@ test "no gate note goes into a mail or the log, even from an answer that's refus
 }
 
 // ## New terms for a walk that stays cleared
-
-const look_again = "lea: Your walk on Saturday 13 March 2027: A landholder has changed their terms or gate note, so look again."
 
 test "a leader is told once of new hours, a new limit or a new note, if the walk is cleared"
     with scenarios {
@@ -265,7 +199,7 @@ test "a leader is told once of new hours, a new limit or a new note, if the walk
 
     for (stretch, approval) in changes {
       sent = mail_after(() => club.approve(stretch, approval))
-      expect if is_released { sent == [look_again] } else { sent.is_empty() }
+      expect if is_released { sent == ["lea: {look_again}"] } else { sent.is_empty() }
       expect mail_after(() => club.approve(stretch, approval)).is_empty()
       expect club.walk().status == if is_released { Status.cleared } else { Status.ready }
     }
@@ -293,7 +227,7 @@ test "a leader is told of their own new terms, but not of a change of hands that
     club.approve_all()
     club.release()
     expect mail_after(() => club.approve(:larch_ride, hours("09:00", "10:15")))
-      == [look_again.replace("lea:", "admin:")]
+      == ["admin: {look_again}"]
     expect club.walk().status is :cleared
     expect mail_after(() => club.give(:birkrigg, none)).is_empty()
   })
@@ -303,8 +237,7 @@ test "new terms that no longer fit send just the mail that the walk needs a chan
   play(() => {
     club = cleared_club()
     offer = hours("14:00", "16:00", gate_note: "The padlock is 9902.")
-    expect mail_after(() => club.approve(:coffin_road, offer))
-      == ["lea: Your walk on Saturday 13 March 2027: Needs a change."]
+    expect mail_after(() => club.approve(:coffin_road, offer)) == ["lea: {needs_a_change}"]
   })
 }
 
@@ -356,8 +289,7 @@ test "a landholder is asked by mail just when a request has become theirs to ans
         known = before[i].map(it => (it.walk_id, it.crossing.ask.stretch))
         has_news =
           waiting_for(farmer, club).any(it => not known.has((it.walk_id, it.crossing.ask.stretch)))
-        mails =
-          sent.count(mail => mail == "{farmer.name}: The walking club asks to cross your land.")
+        mails = sent.count(mail => mail == "{farmer.name}: {asked_to_cross}")
         expect mails == if has_news { 1 } else { 0 }
       }
     }
@@ -387,8 +319,7 @@ test "a secretary is asked for a release just when a leader or a landholder has 
 
       is_newly_ready = shown.status != :ready and club.walk().status is :ready
       is_by_secretary = turn is :release | :take_back | :cancel
-      expect sent.has("sam: A walk is ready for release.")
-        == (is_newly_ready and not is_by_secretary)
+      expect sent.has("sam: {ready_for_release}") == (is_newly_ready and not is_by_secretary)
     }
   })
 }

@@ -4,16 +4,16 @@ import ../share/plan { Plan, larch_round, march, route_from }
 import ../share/terrain { Stretch }
 import ./desk
 import ./main { play }
-import ./news { Letter, letters_after }
 import ./people
 import ./requests
 import ./walk { approved_walk }
 import ./scenes/club { Club, costing }
 import ./scenes/land { close, closures_of, days, hours, lift_one, set_terms }
+import ./scenes/mailbox {
+  Letter, changed_hands, letters_after, needs_a_change, now_cleared, released_on_terms, your_walk,
+}
 import ./scenes/rounds { cleared_after_rerouting, cleared_all_day }
 import ./scenes/users { id_of, signed_in }
-
-const headline = "Your walk on Saturday 13 March 2027:"
 
 // The last mail that these steps bring the leader.
 fn last_letter(steps: fn()) -> Letter {
@@ -46,7 +46,7 @@ test "case 1: a mail that the relay is slow to take doesn't come after newer new
     })
 
     if is_declined {
-      expect last.first_line == "{headline} Needs a change." and last.sheet.is_empty()
+      expect last.subject == needs_a_change and last.sheet.is_empty()
     } else {
       expect last.sheet[0] == "09:00 Aldby Green, 12 walkers. Set off by 09:04."
     }
@@ -66,7 +66,7 @@ test "case 2: a mail that an outage held up doesn't come after newer news" with 
       wait(1h)
     })
 
-    expect last.first_line == "{headline} Cleared."
+    expect last.subject == now_cleared
     expect last.sheet[0] == "09:00 Aldby Green, 12 walkers. Set off by 20:04."
   })
 }
@@ -75,7 +75,7 @@ test "the mail for a change of hands has the sheet, if the walk stays cleared" w
   play(() => {
     club = cleared_after_rerouting()
     last = last_letter(() => club.give(:birkrigg, "Gil"))
-    expect last.first_line == "{headline} A holding has changed hands, so its answers have ended."
+    expect last.subject == changed_hands
     expect last.sheet.first() == "09:00 Aldby Green, 12 walkers. Set off by 19:11."
   })
 }
@@ -89,7 +89,7 @@ test "a leader who holds land on the route gets both mails of a release, and the
       club.release()
       wait(10s)
       expect since.outgoing_calls("MAIL lea").map(it => it.header("subject"))
-        == ["A walk that your standing terms approved has been released", "{headline} Cleared"]
+        == [released_on_terms, now_cleared]
       happen(club, :take_back)
       wait(10s)
     }
@@ -112,8 +112,8 @@ test "a late mail isn't dropped for news of another walk, or for a clock that wa
       second.decline(:larch_ride, "Felling")
     })
 
-    expect sent.filter(it => it.to == "lea").map(it => it.first_line)
-      == ["{headline} Cleared.", "{headline} Needs a change.", "{headline} Needs a change."]
+    expect sent.filter(it => it.to == "lea").map(it => it.subject)
+      == [now_cleared, needs_a_change, needs_a_change]
   })
 }
 
@@ -223,7 +223,7 @@ fn fair_endings(steps: [Step], has_other_roles: Bool) -> List<Told> {
       happen(club, event)
       wait(10s)
       status = club.walk().status
-      status_line = "{headline} {status.title}"
+      status_line = "{your_walk} {status.title}"
       if last_told(since) is some(told) {
         expect told.sheet.is_empty() == (status is not :cleared)
         (fair, names_status) = ([told], told.subject == status_line)

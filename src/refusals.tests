@@ -6,11 +6,11 @@ import ../share/permission { Cost, Crossing, Situation, crossing_of }
 import ../share/plan { Plan, larch_round, march, round_on, route_from }
 import ../share/terrain { Stretch }
 import ./main { play }
-import ./news { mail_after }
 import ./postings
 import ./walk { Walk }
 import ./scenes/club { Club, all_standing }
 import ./scenes/land { close, days, hours, lift_one, set_terms }
+import ./scenes/mailbox { asked_to_cross, mail_after }
 import ./scenes/rounds { approved_all_day }
 import ./scenes/users { landholder, new_member, signed_in }
 
@@ -41,8 +41,7 @@ test "case 3: a leader who asks again after a refusal is answered by hand"
     expect tab.count(css(".legs .badge")) == 4 and tab.count(css(".legs p.warning")) == 0
     tab.close()
 
-    expect mail_after(() => club = club.with_new_walk())
-      == ["bea: The walking club asks to cross your land."]
+    expect mail_after(() => club = club.with_new_walk()) == ["bea: {asked_to_cross}"]
     expect club.answers() == one_waiting
     expect club.release() fails e and e.message == "There's no permission for Larch Ride yet."
     set_terms(club.bea, :larch_ride, hours("06:00", "22:00"))

@@ -5,12 +5,15 @@ import ../share/plan { Plan, by_water_meadows, larch_round, march, round_at, rou
 import ../share/posting { posting_of }
 import ./mail_limit { use_mails }
 import ./main { play }
-import ./news { mail_after }
 import ./people
 import ./postings
 import ./requests
 import ./scenes/club { Club, all_standing, costing, gate_notes }
 import ./scenes/land { hours, own_terms, set_terms, with_terms }
+import ./scenes/mailbox {
+  asked_to_cross, look_again, mail_after, not_coming, now_cleared, ready_for_release,
+  released_on_terms,
+}
 import ./scenes/rounds {
   approved_for_15, cleared_by_terms, club_with_terms, set_farm_terms, set_wood_terms,
 }
@@ -106,29 +109,23 @@ test "terms that race their landholder's disabling never outlast it" with scenar
 
 // ## The ticket's cases
 
-const bea_is_asked = "bea: The walking club asks to cross your land."
-const secretary_is_asked = "admin: A walk is ready for release."
-
 test "case 1: terms approve a walk at once, and their landholders hear of each release"
     with scenarios {
   play(() => {
     var club = club_with_terms()
-    expect mail_after(() => club = club.with_new_walk()) == [secretary_is_asked]
+    expect mail_after(() => club = club.with_new_walk()) == ["admin: {ready_for_release}"]
     expect club.answers() == all_standing and club.walk().status is :ready
     for _ in 0..2 {
       expect gate_notes(club.walk()).is_empty()
-      expect mail_after(() => club.release()) == [
-        "bea: A walk that your standing terms approved has been released.",
-        "gil: A walk that your standing terms approved has been released.",
-        "lea: Your walk on Saturday 13 March 2027: Cleared.",
-      ]
+      expect mail_after(() => club.release())
+        == ["bea: {released_on_terms}", "gil: {released_on_terms}", "lea: {now_cleared}"]
       expect gate_notes(club.walk()) == ["The padlock is 4471."]
       expect mail_after(() => club.release()).is_empty()
       club.take_back()
     }
 
     larger = Plan { ..larch_round(), party: 13 }
-    expect mail_after(() => club = club.with_new_walk(larger)) == [bea_is_asked]
+    expect mail_after(() => club = club.with_new_walk(larger)) == ["bea: {asked_to_cross}"]
     expect club.answers() == "standing waiting waiting standing"
   })
 }
@@ -137,14 +134,14 @@ test "case 2: an approval lapses outside the terms, and is given again inside th
   play(() => {
     club = cleared_by_terms()
     cost = costing([:charcoal_track], reopens_release: true)
-    expect mail_after(() => club.start_late(29, cost)) == [bea_is_asked]
+    expect mail_after(() => club.start_late(29, cost)) == ["bea: {asked_to_cross}"]
     expect club.answers() == "standing standing lapsed standing"
     club.change(larch_round())
     expect club.answers() == all_standing
 
     club.release()
     moving = club.changing(round_on(20), costing([], reopens_release: true))
-    expect mail_after(() => _ = club.lea.send(moving)) == [secretary_is_asked]
+    expect mail_after(() => _ = club.lea.send(moving)) == ["admin: {ready_for_release}"]
     expect club.answers() == all_standing and club.walk().status is :ready
     expect club.walk().gates
       .all(it => it.crossing.answer is :approved(terms) and terms.date == march(20))
@@ -180,7 +177,7 @@ test "case 4: terms answer the requests that are already waiting, if they cover 
     expect club.answers() == "standing standing waiting offered"
 
     club.approve(:garth_meadows, hours("08:00", "16:00"))
-    expect mail_after(() => set_wood_terms(club.bea)) == [secretary_is_asked]
+    expect mail_after(() => set_wood_terms(club.bea)) == ["admin: {ready_for_release}"]
     club.release()
     expect gate_notes(club.walk()) == ["The padlock is 4471."]
   })
@@ -195,9 +192,7 @@ test "case 5: changing or removing terms leaves an approval as given, but for a 
       hours("14:00", "16:00", gate_note: "The padlock is 9902."),
     )
 
-    expect mail_after(() => set_terms(club.gil, :coffin_road, afternoon)) == [
-      "lea: Your walk on Saturday 13 March 2027: A landholder has changed their terms or gate note, so look again.",
-    ]
+    expect mail_after(() => set_terms(club.gil, :coffin_road, afternoon)) == ["lea: {look_again}"]
     was = club.walk()
     expect was.status is :cleared and was.gates[0].crossing.answer == given
     expect gate_notes(was) == ["The padlock is 9902."]
@@ -233,10 +228,7 @@ test "an answer by hand replaces a standing approval, and keeps its own note" wi
 test "a landholder is told when a group that their terms permitted stops coming" with scenarios {
   play(() => {
     club = cleared_by_terms()
-    expect mail_after(() => club.cancel()) == [
-      "bea: A group that you permitted is no longer coming that way.",
-      "gil: A group that you permitted is no longer coming that way.",
-    ]
+    expect mail_after(() => club.cancel()) == ["bea: {not_coming}", "gil: {not_coming}"]
   })
 }
 
@@ -311,8 +303,7 @@ test "once the asks are used, a change is still mailed, and a new stretch refuse
     walk = club.with_new_walk(longer)
     walk.approve(:coffin_road, hours("08:00", "10:00"))
     use_asks(walk, 59)
-    expect mail_after(() => walk.change(larch_round()))
-      == ["gil: A group that you permitted is no longer coming that way."]
+    expect mail_after(() => walk.change(larch_round())) == ["gil: {not_coming}"]
     expect walk.change(longer) fails e and e.message.contains("60 times today")
 
     // The first start lapses only the approval by hand. The second lapses a standing one too.
@@ -320,8 +311,8 @@ test "once the asks are used, a change is still mailed, and a new stretch refuse
       each(("09:17", costing([:coffin_road])), ("09:29", costing([:coffin_road, :charcoal_track])))
 
     sent = mail_after(() => walk.change(round_at(start), lapsing))
-    gil_is_asked = "gil: The walking club asks to cross your land."
-    expect sent.has(gil_is_asked) and sent.has(bea_is_asked) == (start == "09:29")
+    expect sent.has("gil: {asked_to_cross}")
+      and sent.has("bea: {asked_to_cross}") == (start == "09:29")
     expect sent.size == lapsing.lapsing.size
     expect walk.request(:coffin_road).value.crossing.is_open()
   })
