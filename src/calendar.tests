@@ -26,7 +26,7 @@ fn trailhead_at(club: Club, date: Date, time_of_day: Str) -> BrowserTab {
   signed_in("lea").open_tab("/walks/{club.id}/trailhead")
 }
 
-test "case 8: the sheet's last start has the walk over before the clocks change" with scenarios {
+test "the sheet's last start has the walk over before the clocks change" with scenarios {
   play(() => {
     (date, last) = each((march(28), "00:10"), (october_night(), "00:10"), (march(27), "01:41"))
     club = night_walk(date)
@@ -37,7 +37,7 @@ test "case 8: the sheet's last start has the walk over before the clocks change"
   })
 }
 
-test "case 8: the trailhead counts the time to spare only until the clocks change"
+test "the trailhead counts the time to spare only until the clocks change"
     with scenarios, test_tabs {
   play(() => {
     date = each(march(28), october_night())

@@ -12,7 +12,7 @@ import ./scenes/mailbox { asked_to_cross, mail_after, ready_for_release, stretch
 import ./scenes/rounds { cleared_by_terms, cleared_club, club_with_terms }
 import ./scenes/users { landholder, new_member }
 
-test "case 6: a closure stops a cleared walk, and keeps every plan off those days" with scenarios {
+test "a closure stops a cleared walk, and keeps every plan off those days" with scenarios {
   play(() => {
     club = cleared_by_terms()
     sent = mail_after(() => { expect close(club.bea, :larch_ride, days(10, 13)) == 1 })
@@ -43,7 +43,7 @@ test "case 6: a closure stops a cleared walk, and keeps every plan off those day
   })
 }
 
-test "case 7: a request is asked afresh once no closure covers it" with scenarios {
+test "a request is asked afresh once no closure covers it" with scenarios {
   play(() => {
     (club, is_by_hand) = (cleared_by_terms(), each(false, true))
     if is_by_hand { club.approve(:larch_ride, hours("08:00", "12:00")) }
@@ -65,7 +65,7 @@ test "case 7: a request is asked afresh once no closure covers it" with scenario
   })
 }
 
-test "case 7: only its landholder closes a stretch, or lifts a closure" with scenarios {
+test "only its landholder closes a stretch, or lifts a closure" with scenarios {
   play(() => {
     club = Club()
     _ = close(club.bea, :larch_ride, days(20, 20))
@@ -83,7 +83,7 @@ test "case 7: only its landholder closes a stretch, or lifts a closure" with sce
   })
 }
 
-test "case 7: a closure's last day can't be before its first, or past" with scenarios {
+test "a closure's last day can't be before its first, or past" with scenarios {
   play(() => {
     bea = landholder("Bea", [:birkrigg])
     expect bea.send(Server.closures.add(:larch_ride, days(13, 12), 0)) fails e
@@ -108,8 +108,7 @@ test "a stretch can have 20 closures that aren't over" with scenarios {
   })
 }
 
-test "case 8: a change of hands ends terms and closures, and disabling ends only terms"
-    with scenarios {
+test "a change of hands ends terms and closures, and disabling ends only terms" with scenarios {
   play(() => {
     club = cleared_by_terms()
     _ = close(club.bea, :bluebell_bank, days(32, 61))
@@ -276,7 +275,7 @@ fn marked_closed(tab: BrowserTab) -> List<Stretch> {
   Stretch.all.filter(it => tab.count(css(".closed-line[data-stretch={it.name}]")) == 1)
 }
 
-test "case 6: a closed stretch is offered a detour, which adds none that's closed"
+test "a closed stretch is offered a detour, which adds none that's closed"
     with scenarios, test_tabs {
   play(() => {
     (club, tam) = (cleared_by_terms(), landholder("Tam", [:tarn_house]))
@@ -315,7 +314,7 @@ test "the planner's map marks what's closed on the chosen day, and on no other"
   })
 }
 
-test "case 6: the trailhead shuts a closed gate, and offers no late start over it"
+test "the trailhead shuts a closed gate, and offers no late start over it"
     with scenarios, test_tabs {
   play(() => {
     club = cleared_by_terms()

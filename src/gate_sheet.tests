@@ -10,7 +10,7 @@ import ./scenes/mailbox {
 }
 import ./scenes/users { invited }
 
-// The ticket's approvals, which have no gate notes.
+// The hours of `Club.approve_all`, with no gate notes.
 fn approve_by_hand(club: Club, except: Stretch? = none) {
   given: List<(Stretch, requests.Approval)> = [
     (:coffin_road, hours("08:00", "11:00")),
@@ -54,8 +54,7 @@ fn roomier_sheet() -> List<Text> {
   sheet
 }
 
-test "case 1: the mail that says Cleared has a sheet, between its first line and its link"
-    with scenarios {
+test "the mail that says Cleared has a sheet, between its first line and its link" with scenarios {
   play(() => {
     (since, club) = (checkpoint(), ready_club())
     expect letters_after(() => club.release())
@@ -65,8 +64,7 @@ test "case 1: the mail that says Cleared has a sheet, between its first line and
   })
 }
 
-test "case 2: after a late start, there's no sheet until the walk is released again"
-    with scenarios {
+test "after a late start, there's no sheet until the walk is released again" with scenarios {
   play(() => {
     (club, cost) = (released_club(), costing([], reopens_release: true))
     expect letters_after(() => club.start_late(15, cost))
@@ -86,8 +84,7 @@ test "case 2: after a late start, there's no sheet until the walk is released ag
   })
 }
 
-test "case 3: new hours bring a fresh sheet, and taking the release back brings none"
-    with scenarios {
+test "new hours bring a fresh sheet, and taking the release back brings none" with scenarios {
   play(() => {
     club = released_club()
     expect letters_after(() => club.approve(:larch_ride, hours("09:00", "11:00")))
@@ -97,7 +94,7 @@ test "case 3: new hours bring a fresh sheet, and taking the release back brings 
   })
 }
 
-test "case 4: standing terms and a rest are under their gates, and a landholder gets no sheet"
+test "standing terms and a rest are under their gates, and a landholder gets no sheet"
     with scenarios {
   play(() => {
     var club = Club(), wanted = larch_round()
@@ -124,7 +121,7 @@ test "case 4: standing terms and a rest are under their gates, and a landholder 
   })
 }
 
-test "case 5: a secretary who releases their own walk gets its sheet, and no other secretary does"
+test "a secretary who releases their own walk gets its sheet, and no other secretary does"
     with scenarios {
   play(() => {
     (first, (sam, _)) = (Club(), invited("Sam", :secretary))

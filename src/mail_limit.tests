@@ -1,32 +1,18 @@
 import tasks
 import server/scenarios { kill, start, wait }
-import ../share/plan { Plan, by_water_meadows, from_aldby, larch_round }
+import ../share/plan { Plan, by_water_meadows, from_aldby, larch_round, round_at }
 import ../share/terrain { Stretch }
 import ./main { play }
-import ./standing { move_out }
-import ./scenes/club { Club, all_standing, costing }
+import ./scenes/club { Club, all_standing, costing, gate_notes }
 import ./scenes/land { hours, set_terms }
+import ./scenes/limits { use_mails }
 import ./scenes/mailbox {
   asked_to_cross, mail_after, not_coming, ready_for_release, released_on_terms, taken_back,
 }
 import ./scenes/rounds { approved_for_15, club_with_terms }
 import ./scenes/users { invited, new_member }
 
-// Sends Gil and the secretary this many mails each, by a walk over Water Meadows that's then
-// canceled.
-pub fn use_mails(club: Club, count: Int) {
-  set_terms(club.gil, :water_meadows, hours("06:00", "22:00"))
-  fitting = by_water_meadows()
-  walk = club.with_new_walk(fitting)
-  for i in 0..count {
-    if i > 0 { walk.change(fitting) }
-    walk.change(Plan { ..fitting, party: 16 }, costing([:water_meadows]))
-  }
-
-  walk.cancel()
-}
-
-test "case 5: taking stretches off one by one sends their landholder only 60 mails" with scenarios {
+test "taking stretches off one by one sends their landholder only 60 mails" with scenarios {
   set_time_limit(2m)
   longest = from_aldby([
     :garth_meadows, :beck_side, :water_meadows, :coffin_road, :peat_road, :west_ridge,
@@ -59,7 +45,13 @@ test "case 5: taking stretches off one by one sends their landholder only 60 mai
   })
 }
 
-test "case 6: every move is saved, and each person gets 60 mails for them in a day" with scenarios {
+// Moves the start to 09:29, which lapses Charcoal Track.
+fn move_out(club: Club, is_late_start: Bool = false) {
+  cost = costing([:charcoal_track])
+  if is_late_start { club.start_late(29, cost) } else { club.change(round_at("09:29"), cost) }
+}
+
+test "every move is saved, and each person gets 60 mails for them in a day" with scenarios {
   set_time_limit(2m)
   play(() => {
     var club = approved_for_15()
@@ -129,6 +121,17 @@ test "what a leader does as a secretary or a landholder is still mailed" with sc
     expect mail_after(() => club.cancel()).is_empty()
     leas = first.with_new_walk()
     expect mail_after(() => Club { ..leas, lea: sam }.cancel()).has("gil: {not_coming}")
+  })
+}
+
+test "a change that isn't mailed still brings its standing note, and its release is mailed"
+    with scenarios {
+  play(() => {
+    club = club_with_terms().with_new_walk(Plan { ..larch_round(), party: 16 })
+    use_mails(club, 60)
+    expect mail_after(() => club.change(larch_round())).is_empty()
+    expect mail_after(() => club.release()).size == 3
+    expect gate_notes(club.walk()) == ["The padlock is 4471."]
   })
 }
 

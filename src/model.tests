@@ -11,7 +11,6 @@ import ../share/status { Outlook, Status }
 import ../share/terrain { Stretch }
 import ./closures
 import ./desk
-import ./mail_limit { use_mails }
 import ./main { play }
 import ./postings
 import ./requests { Approval, Request }
@@ -19,6 +18,7 @@ import ./standing
 import ./walks { Version }
 import ./scenes/club { Club, costing }
 import ./scenes/land { closures_of, days, own_terms, set_terms }
+import ./scenes/limits { use_asks, use_mails }
 import ./scenes/mailbox { Letter, asked_to_cross, letters_after, not_coming, ready_for_release }
 import ./scenes/users { signed_in }
 
@@ -624,7 +624,7 @@ fn play_from(approving: Action, actions: [Action], asks_left: Int = 60, mailed: 
   play(() => {
     club = Club()
     move_clock(11 * 24h + 1m)  // to the day before the walk
-    if mailed > 0 { use_mails(club, mailed) } else { standing.use_asks(club, 60 - asks_left) }
+    if mailed > 0 { use_mails(club, mailed) } else { use_asks(club, 60 - asks_left) }
     var game = Game {
       club,
       model: Model { asks_left, mailed: Map.of([Person.gil, :sue], it => (it, mailed)) },

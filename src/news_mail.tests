@@ -20,7 +20,7 @@ fn last_letter(steps: fn()) -> Letter {
   letters_after(steps).last_where(it => it.to == "lea") else panic("the leader wasn't mailed")
 }
 
-test "case 1: a mail that the relay is slow to take doesn't come after newer news" with scenarios {
+test "a mail that the relay is slow to take doesn't come after newer news" with scenarios {
   play(() => {
     (club, is_declined) = (Club(), each(true, false))
     for stretch in larch_round().route.stretches() {
@@ -53,7 +53,7 @@ test "case 1: a mail that the relay is slow to take doesn't come after newer new
   })
 }
 
-test "case 2: a mail that an outage held up doesn't come after newer news" with scenarios {
+test "a mail that an outage held up doesn't come after newer news" with scenarios {
   play(() => {
     club = cleared_all_day()
     last = last_letter(() => {

@@ -4,15 +4,19 @@ import time
 import server/scenarios { anonymous, kill, start }
 import ../share/detour
 import ../share/holdings { Holding }
-import ../share/plan { at, by_water_meadows, from_aldby, larch_round, march, round_at, round_on, route_from }
+import ../share/plan {
+  at, by_water_meadows, from_aldby, larch_round, march, round_at, round_on, route_from,
+}
 import ../share/terrain { Place, Stretch }
 import ../share/wording { stretches_text }
 import ./main { play }
 import ./requests
 import ./walks
 import ./scenes/club { Club, cancel_walk, costing, gate_notes, proposed }
-import ./scenes/land { close, days, hours }
-import ./scenes/rounds { cleared_club }
+import ./scenes/land { close, days, hours, set_terms }
+import ./scenes/limits { use_asks }
+import ./scenes/mailbox { asked_to_cross, mail_after, not_coming }
+import ./scenes/rounds { approved_for_15, cleared_club, club_with_terms }
 import ./scenes/users { landholder, new_member, signed_in }
 
 test "a new walk asks for each stretch, and names whoever answers for it" with scenarios {
@@ -136,6 +140,19 @@ test "however it's asked for, a time is accepted just if the walk keeps clear of
   })
 }
 
+test "a walk is asked for once, even if it's sent again after a crash" with scenarios {
+  play(() => {
+    lea = new_member("lea")
+    same_call = lea.with_header("idempotency-key", "k1")
+    id = proposed(same_call)
+    kill()
+    start([])
+    expect proposed(same_call) == id and lea.send(Server.walks.mine()).size == 1
+  })
+}
+
+// ## A leader's limits
+
 test "a leader can only have so many walks ahead" with scenarios {
   play(() => {
     lea = new_member("lea")
@@ -185,14 +202,61 @@ test "a leader can plan a season and reroute it twice, and then still change its
   })
 }
 
-test "a walk is asked for once, even if it's sent again after a crash" with scenarios {
+// Finds how many asks are left, by using them.
+fn asks_left(club: Club) -> Int {
+  for used in 0..=60 {
+    use_asks(club, 1) catch e {
+      expect e.message.contains("60 times today")
+      return used
+    }
+  }
+
+  panic("the asks have no end")
+}
+
+test "a change uses one ask if it adds a stretch, or else none" with scenarios {
+  set_time_limit(2m)
+  round = larch_round()
+  longer = route_from(:aldby, round.route.stretches() + [:water_meadows])
+  changes: List<(Plan, List<Stretch>, Int)> = [
+    (round, [], 0),
+    (round_at("09:28"), [], 0),
+    (Plan { ..round, party: 16 }, round.route.stretches(), 0),
+    (Plan { ..round, date: march(20) }, [], 0),
+    (Plan { ..round_at("09:29"), date: march(20), route: longer }, [:charcoal_track], 1),
+  ]
+
   play(() => {
-    lea = new_member("lea")
-    same_call = lea.with_header("idempotency-key", "k1")
-    id = proposed(same_call)
-    kill()
-    start([])
-    expect proposed(same_call) == id and lea.send(Server.walks.mine()).size == 1
+    (club, (wanted, lapsing, asks)) = (approved_for_15(), changes[each(0..changes.size)])
+    club.change(wanted, costing(lapsing), title: "Renamed")
+    expect asks_left(club) == 59 - asks
+  })
+}
+
+test "once the asks are used, a change is still mailed, and a new stretch refused" with scenarios {
+  play(() => {
+    longer = Plan {
+      ..larch_round(),
+      route: route_from(:aldby, larch_round().route.stretches() + [:water_meadows]),
+    }
+
+    club = club_with_terms()
+    set_terms(club.gil, :water_meadows, hours("08:00", "14:00"))
+    walk = club.with_new_walk(longer)
+    walk.approve(:coffin_road, hours("08:00", "10:00"))
+    use_asks(walk, 59)
+    expect mail_after(() => walk.change(larch_round())) == ["gil: {not_coming}"]
+    expect walk.change(longer) fails e and e.message.contains("60 times today")
+
+    // The first start lapses only the approval by hand. The second lapses a standing one too.
+    (start, lapsing) =
+      each(("09:17", costing([:coffin_road])), ("09:29", costing([:coffin_road, :charcoal_track])))
+
+    sent = mail_after(() => walk.change(round_at(start), lapsing))
+    expect sent.has("gil: {asked_to_cross}")
+      and sent.has("bea: {asked_to_cross}") == (start == "09:29")
+    expect sent.size == lapsing.lapsing.size
+    expect walk.request(:coffin_road).value.crossing.is_open()
   })
 }
 
@@ -584,7 +648,7 @@ test "a stretch that was declined can be added again by hand, which asks afresh"
 
 // ## Detours and rests
 
-test "case 7: a detour's figure is the change in the finish, and it says what rest would go"
+test "a detour's figure is the change in the finish, and it says what rest would go"
     with scenarios, test_tabs {
   play(() => {
     (lea, rae) = (new_member("lea"), landholder("Rae", [:ravenscar]))
@@ -602,7 +666,7 @@ test "case 7: a detour's figure is the change in the finish, and it says what re
   })
 }
 
-test "case 7: a detour that keeps the rest doesn't mention it" with scenarios, test_tabs {
+test "a detour that keeps the rest doesn't mention it" with scenarios, test_tabs {
   play(() => {
     var club = Club(), wanted = larch_round()
     wanted.route.legs[1].rest = 15

@@ -26,8 +26,7 @@ fn refused_club() -> Club {
 
 const one_waiting = "standing waiting standing standing"
 
-test "case 3: a leader who asks again after a refusal is answered by hand"
-    with scenarios, test_tabs {
+test "a leader who asks again after a refusal is answered by hand" with scenarios, test_tabs {
   play(() => {
     var club = refused_club()
     tab = club.open_planner()
@@ -53,7 +52,7 @@ test "case 3: a leader who asks again after a refusal is answered by hand"
   })
 }
 
-test "case 4: a walk that moves to the refused day lapses, until the land changes hands"
+test "a walk that moves to the refused day lapses, until the land changes hands"
     with scenarios, test_tabs {
   play(() => {
     club = refused_club().with_new_walk(round_on(20))

@@ -3,7 +3,6 @@ import test_tabs { TabStorageArea, css }
 import server/scenarios { anonymous, kill, start }
 import ../share/plan { Plan, by_water_meadows, larch_round, march, round_at, round_on, route_from }
 import ../share/posting { posting_of }
-import ./mail_limit { use_mails }
 import ./main { play }
 import ./people
 import ./postings
@@ -14,9 +13,7 @@ import ./scenes/mailbox {
   asked_to_cross, look_again, mail_after, not_coming, now_cleared, ready_for_release,
   released_on_terms,
 }
-import ./scenes/rounds {
-  approved_for_15, cleared_by_terms, club_with_terms, set_farm_terms, set_wood_terms,
-}
+import ./scenes/rounds { cleared_by_terms, club_with_terms, set_farm_terms, set_wood_terms }
 import ./scenes/users { id_of, landholder, new_member, signed_in }
 
 test "a landholder sets, changes and removes terms, whose hours and party every member sees"
@@ -107,10 +104,9 @@ test "terms that race their landholder's disabling never outlast it" with scenar
   })
 }
 
-// ## The ticket's cases
+// ## What terms do to a walk
 
-test "case 1: terms approve a walk at once, and their landholders hear of each release"
-    with scenarios {
+test "terms approve a walk at once, and their landholders hear of each release" with scenarios {
   play(() => {
     var club = club_with_terms()
     expect mail_after(() => club = club.with_new_walk()) == ["admin: {ready_for_release}"]
@@ -130,7 +126,7 @@ test "case 1: terms approve a walk at once, and their landholders hear of each r
   })
 }
 
-test "case 2: an approval lapses outside the terms, and is given again inside them" with scenarios {
+test "an approval lapses outside the terms, and is given again inside them" with scenarios {
   play(() => {
     club = cleared_by_terms()
     cost = costing([:charcoal_track], reopens_release: true)
@@ -148,7 +144,7 @@ test "case 2: an approval lapses outside the terms, and is given again inside th
   })
 }
 
-test "case 3: terms never apply to a stretch that was answered by hand" with scenarios {
+test "terms never apply to a stretch that was answered by hand" with scenarios {
   play(() => {
     club = club_with_terms().with_new_walk()
     club.decline(:larch_ride, "Felling")
@@ -166,8 +162,7 @@ test "case 3: terms never apply to a stretch that was answered by hand" with sce
   })
 }
 
-test "case 4: terms answer the requests that are already waiting, if they cover them"
-    with scenarios {
+test "terms answer the requests that are already waiting, if they cover them" with scenarios {
   play(() => {
     club = Club()
     club.approve(:garth_meadows, hours("14:00", "16:00"))
@@ -183,8 +178,7 @@ test "case 4: terms answer the requests that are already waiting, if they cover 
   })
 }
 
-test "case 5: changing or removing terms leaves an approval as given, but for a new note"
-    with scenarios {
+test "changing or removing terms leaves an approval as given, but for a new note" with scenarios {
   play(() => {
     club = cleared_by_terms()
     (given, afternoon) = (
@@ -244,88 +238,6 @@ test "terms and their notes leave canceled and past walks alone" with scenarios 
     expect ended.walk() == was
     expect club.gil.send(Server.requests.one(ended.id, :coffin_road)).gate_note
       == "The padlock is 4471."
-  })
-}
-
-// ## A leader's asks
-
-pub fn move_out(club: Club, is_late_start: Bool = false) {
-  cost = costing([:charcoal_track])
-  if is_late_start { club.start_late(29, cost) } else { club.change(round_at("09:29"), cost) }
-}
-
-// Uses this many of the leader's asks, on walks that mail nobody.
-pub fn use_asks(club: Club, count: Int) {
-  unheld = Plan { ..larch_round(), route: route_from(:skel_bridge, [:lambing_fields, :tramway]) }
-  for _ in 0..count { club.with_new_walk(unheld).cancel() }
-}
-
-// Finds how many asks are left, by using them.
-fn asks_left(club: Club) -> Int {
-  for used in 0..=60 {
-    use_asks(club, 1) catch e {
-      expect e.message.contains("60 times today")
-      return used
-    }
-  }
-
-  panic("the asks have no end")
-}
-
-test "a change uses one ask if it adds a stretch, or else none" with scenarios {
-  set_time_limit(2m)
-  round = larch_round()
-  longer = route_from(:aldby, round.route.stretches() + [:water_meadows])
-  changes: List<(Plan, List<Stretch>, Int)> = [
-    (round, [], 0),
-    (round_at("09:28"), [], 0),
-    (Plan { ..round, party: 16 }, round.route.stretches(), 0),
-    (Plan { ..round, date: march(20) }, [], 0),
-    (Plan { ..round_at("09:29"), date: march(20), route: longer }, [:charcoal_track], 1),
-  ]
-
-  play(() => {
-    (club, (wanted, lapsing, asks)) = (approved_for_15(), changes[each(0..changes.size)])
-    club.change(wanted, costing(lapsing), title: "Renamed")
-    expect asks_left(club) == 59 - asks
-  })
-}
-
-test "once the asks are used, a change is still mailed, and a new stretch refused" with scenarios {
-  play(() => {
-    longer = Plan {
-      ..larch_round(),
-      route: route_from(:aldby, larch_round().route.stretches() + [:water_meadows]),
-    }
-
-    club = club_with_terms()
-    set_terms(club.gil, :water_meadows, hours("08:00", "14:00"))
-    walk = club.with_new_walk(longer)
-    walk.approve(:coffin_road, hours("08:00", "10:00"))
-    use_asks(walk, 59)
-    expect mail_after(() => walk.change(larch_round())) == ["gil: {not_coming}"]
-    expect walk.change(longer) fails e and e.message.contains("60 times today")
-
-    // The first start lapses only the approval by hand. The second lapses a standing one too.
-    (start, lapsing) =
-      each(("09:17", costing([:coffin_road])), ("09:29", costing([:coffin_road, :charcoal_track])))
-
-    sent = mail_after(() => walk.change(round_at(start), lapsing))
-    expect sent.has("gil: {asked_to_cross}")
-      and sent.has("bea: {asked_to_cross}") == (start == "09:29")
-    expect sent.size == lapsing.lapsing.size
-    expect walk.request(:coffin_road).value.crossing.is_open()
-  })
-}
-
-test "a change that isn't mailed still brings its standing note, and its release is mailed"
-    with scenarios {
-  play(() => {
-    club = club_with_terms().with_new_walk(Plan { ..larch_round(), party: 16 })
-    use_mails(club, 60)
-    expect mail_after(() => club.change(larch_round())).is_empty()
-    expect mail_after(() => club.release()).size == 3
-    expect gate_notes(club.walk()) == ["The padlock is 4471."]
   })
 }
 
@@ -394,7 +306,7 @@ test "a standing note that's half typed isn't kept on the device" with scenarios
   })
 }
 
-test "case 1: the planner shows what would be approved at once" with scenarios, test_tabs {
+test "the planner shows what would be approved at once" with scenarios, test_tabs {
   play(() => {
     tab = club_with_terms().open_planner()
     expect tab.texts(css(".legs .badge")) == List.filled(4, Text("Approved at once"))
@@ -415,7 +327,7 @@ test "case 1: the planner shows what would be approved at once" with scenarios, 
   })
 }
 
-test "case 2: what would be approved at once isn't shown as lapsing" with scenarios, test_tabs {
+test "what would be approved at once isn't shown as lapsing" with scenarios, test_tabs {
   play(() => {
     club = cleared_by_terms()
     tab = club.lea.open_tab("/walks/{club.id}/change")
@@ -435,8 +347,7 @@ test "case 2: what would be approved at once isn't shown as lapsing" with scenar
   })
 }
 
-test "case 3: the planner knows of an answer by hand that has left the route"
-    with scenarios, test_tabs {
+test "the planner knows of an answer by hand that has left the route" with scenarios, test_tabs {
   play(() => {
     club = club_with_terms().with_new_walk()
     club.decline(:larch_ride, "Felling")

@@ -19,7 +19,9 @@ pub const awaiting_release = "{your_walk} Awaiting release"
 pub const now_canceled = "{your_walk} Canceled"
 pub const stretch_closed = "{your_walk} A stretch has been closed, so it needs a change"
 pub const changed_hands = "{your_walk} A holding has changed hands, so its answers have ended"
-pub const look_again = "{your_walk} A landholder has changed their terms or gate note, so look again"
+
+pub const look_again =
+  "{your_walk} A landholder has changed their terms or gate note, so look again"
 
 // ## Letters
 
@@ -53,11 +55,7 @@ pub fn letters_after(steps: fn()) -> List<Letter> {
         expect lines.size == 2 and Stretch.all.all(stretch => not call.contains(stretch.title))
       }
 
-      sent.push(Letter {
-        to: name,
-        subject,
-        sheet: lines[1..lines.size - 1].map(it => Text(it)),
-      })
+      sent.push(Letter { to: name, subject, sheet: lines[1..lines.size - 1].map(it => Text(it)) })
     }
   }
 
