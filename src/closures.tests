@@ -8,8 +8,12 @@ import ./planning
 import ./requests
 import ./scenes/club { Club, all_standing, costing, gate_notes }
 import ./scenes/land { close, closures_of, days, hours, lift_one, set_terms, with_terms }
-import ./scenes/mailbox { asked_to_cross, mail_after, ready_for_release, stretch_closed }
-import ./scenes/rounds { cleared_by_terms, cleared_club, club_with_terms }
+import ./scenes/mailbox {
+  asked_to_cross, mail_after, needs_a_change, ready_for_release, stretch_closed,
+}
+import ./scenes/rounds {
+  cleared_all_day, cleared_by_terms, cleared_club, club_with_all_day_terms, club_with_terms,
+}
 import ./scenes/users { landholder, new_member }
 
 test "a closure stops a cleared walk, and keeps every plan off those days" with scenarios {
@@ -62,6 +66,44 @@ test "a request is asked afresh once no closure covers it" with scenarios {
       expect club.answers() == all_standing and club.walk().status is :ready
       expect sent == ["admin: {ready_for_release}"]
     }
+  })
+}
+
+test "a leader hears of a closure on a walk that already needs a change, but not of its lifting"
+    with scenarios {
+  play(() => {
+    club = cleared_all_day()
+    expect mail_after(() => club.decline(:coffin_road, "Silage")) == ["lea: {needs_a_change}"]
+    expect mail_after(() => _ = close(club.bea, :larch_ride, days(13, 13)))
+      == ["lea: {stretch_closed}"]
+    expect mail_after(() => lift_one(club.bea, :larch_ride)).is_empty()
+    expect club.answers() == "declined standing standing standing"
+    expect club.walk().status is :blocked
+  })
+}
+
+test "a second closure that changes nothing on a walk is mailed too, if it covers its day"
+    with scenarios {
+  play(() => {
+    club = cleared_all_day()
+    _ = close(club.bea, :larch_ride, days(13, 13))
+    was = club.walk()
+    expect mail_after(() => _ = close(club.bea, :larch_ride, days(12, 13)))
+      == ["lea: {stretch_closed}"]
+    expect mail_after(() => _ = close(club.bea, :larch_ride, days(14, 14))).is_empty()
+    expect club.walk() == was
+  })
+}
+
+test "a leader who closes their own stretch isn't mailed, and lifting it tells just the secretary"
+    with scenarios {
+  play(() => {
+    first = club_with_all_day_terms()
+    club = Club { ..first, lea: first.bea }.with_new_walk()
+    club.release()
+    expect mail_after(() => _ = close(club.bea, :larch_ride, days(13, 13))).is_empty()
+    expect club.walk().status is :blocked
+    expect mail_after(() => lift_one(club.bea, :larch_ride)) == ["admin: {ready_for_release}"]
   })
 }
 
@@ -327,5 +369,19 @@ test "the trailhead shuts a closed gate, and offers no late start over it"
     expect tab.texts(css(".shut .gate-terms")) == ["Felling"]
     expect tab.has_text(css(".trial"), "Larch Ride is closed on Saturday 13 March 2027.")
     expect tab.count(css(".commit")) == 0
+  })
+}
+
+test "a walk that's canceled over a closed stretch has ended, at every gate"
+    with scenarios, test_tabs {
+  play(() => {
+    club = cleared_all_day()
+    _ = close(club.bea, :larch_ride, days(13, 13))
+    club.cancel()
+    tab = club.lea.open_tab("/walks/{club.id}/trailhead")
+    expect tab.is_visible("Not cleared")
+    expect tab.texts(css(".gate-state")) == ["Ended", "Ended", "Ended", "Ended"]
+    expect club.approve(:larch_ride, hours("06:00", "22:00")) fails e
+      and e.message == "This walk has been canceled, so it needs no answer."
   })
 }

@@ -1,9 +1,9 @@
 import tasks
-import server/scenarios { kill, start, wait }
-import ../share/plan { Plan, by_water_meadows, from_aldby, larch_round, round_at }
+import server/scenarios { kill, move_clock, set_peer, start, wait }
+import ../share/plan { Plan, by_water_meadows, from_aldby, larch_round, march, round_at }
 import ../share/terrain { Stretch }
 import ./main { play }
-import ./scenes/club { Club, all_standing, costing, gate_notes }
+import ./scenes/club { Club, all_standing, club_with_no_walk, costing, gate_notes }
 import ./scenes/land { hours, set_terms }
 import ./scenes/limits { use_mails }
 import ./scenes/mailbox {
@@ -85,6 +85,32 @@ test "every move is saved, and each person gets 60 mails for them in a day" with
     expect mail_after(() => wait(24h)).is_empty()
     expect mail_after(() => move_out(club, is_late_start: is_late_start))
       == ["bea: {asked_to_cross}"]
+  })
+}
+
+test "asks and mails count on the club's day of the act, even if the relay takes them the next"
+    with scenarios {
+  set_time_limit(2m)
+  play(() => {
+    midnight = march(31).start_of_day() - 1h  // The club is on summer time.
+    move_clock(midnight - 20m - Clock.now())
+    club = club_with_no_walk()
+    wanted = Plan { ..by_water_meadows(), date: Date.of(2027, 4, 10) else never }
+    set_peer("smtp", :down)
+    for _ in 0..60 { club.with_new_walk(wanted).cancel() }
+    wait(midnight - 1m - Clock.now())
+    expect club.with_new_walk(wanted) fails e
+      and e.message
+        == "You've asked for a new walk or a new stretch 60 times today. Try again tomorrow."
+
+    wait(6m)
+    held_up = mail_after(() => {
+      set_peer("smtp", :ok)
+      wait(1h)
+    })
+
+    expect held_up == List.filled(60, "gil: {asked_to_cross}")
+    expect mail_after(() => _ = club.with_new_walk(wanted)) == ["gil: {asked_to_cross}"]
   })
 }
 

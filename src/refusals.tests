@@ -1,6 +1,6 @@
 import test_tabs { css }
 import server/saved_state
-import server/scenarios { kill, start }
+import server/scenarios { kill, set_peer, start, wait }
 import ../share/holdings { Holding }
 import ../share/permission { Cost, Crossing, Situation, crossing_of }
 import ../share/plan { Plan, larch_round, march, round_on, route_from }
@@ -10,8 +10,8 @@ import ./postings
 import ./walk { Walk }
 import ./scenes/club { Club, all_standing }
 import ./scenes/land { close, days, hours, lift_one, set_terms }
-import ./scenes/mailbox { asked_to_cross, mail_after }
-import ./scenes/rounds { approved_all_day }
+import ./scenes/mailbox { asked_to_cross, mail_after, needs_a_change }
+import ./scenes/rounds { approved_all_day, cleared_all_day }
 import ./scenes/users { landholder, new_member, signed_in }
 
 // Larch Ride was declined for 13 March, and Lea has canceled that walk.
@@ -68,6 +68,25 @@ test "a walk that moves to the refused day lapses, until the land changes hands"
     set_terms(ned, :larch_ride, hours("06:00", "22:00"))
     set_terms(ned, :charcoal_track, hours("06:00", "22:00"))
     expect club.answers() == all_standing
+  })
+}
+
+test "a refusal, and its mail that's held up, outlast a restart" with scenarios {
+  play(() => {
+    club = cleared_all_day()
+    sent = mail_after(() => {
+      set_peer("smtp", :down)
+      club.decline(:larch_ride, "Felling")
+      wait(10s)
+      kill()
+      set_peer("smtp", :ok)
+      start([])
+      wait(10m)
+    })
+
+    expect sent == ["lea: {needs_a_change}"]
+    club.cancel()
+    expect club.with_new_walk().answers() == one_waiting
   })
 }
 

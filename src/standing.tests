@@ -13,7 +13,9 @@ import ./scenes/mailbox {
   asked_to_cross, look_again, mail_after, not_coming, now_cleared, ready_for_release,
   released_on_terms,
 }
-import ./scenes/rounds { cleared_by_terms, club_with_terms, set_farm_terms, set_wood_terms }
+import ./scenes/rounds {
+  cleared_all_day, cleared_by_terms, club_with_terms, set_farm_terms, set_wood_terms,
+}
 import ./scenes/users { id_of, landholder, new_member, signed_in }
 
 test "a landholder sets, changes and removes terms, whose hours and party every member sees"
@@ -219,6 +221,15 @@ test "an answer by hand replaces a standing approval, and keeps its own note" wi
   })
 }
 
+test "a note by hand keeps the spaces around it, and a standing note doesn't" with scenarios {
+  play(() => {
+    (club, approval) = (cleared_all_day(), hours("06:00", "22:00", gate_note: " Lift the latch. "))
+    club.approve(:coffin_road, approval)
+    set_terms(club.bea, :larch_ride, approval)
+    expect gate_notes(club.walk()) == [" Lift the latch. ", "Lift the latch."]
+  })
+}
+
 test "a landholder is told when a group that their terms permitted stops coming" with scenarios {
   play(() => {
     club = cleared_by_terms()
@@ -270,6 +281,20 @@ test "a landholder sets, changes and removes terms under My land" with scenarios
     expect tab.is_visible("There are none, so you're asked about every walk.")
     expect tab.value("From") == "" and tab.value(css("[name=gate_note]")) == ""
     expect club.bea.open_tab("/land/coffin_road").is_visible("You don't answer for Coffin Road.")
+  })
+}
+
+test "a standing note can have 500 characters, counting the spaces around it"
+    with scenarios, test_tabs {
+  play(() => {
+    (club, longest) = (cleared_all_day(), "é".repeat(500))
+    tab = club.bea.open_tab("/land/larch_ride")
+    tab.type(css("[name=gate_note]"), longest)
+    tab.click("Save the terms")
+    expect gate_notes(club.walk()) == [longest]
+    tab.type(css("[name=gate_note]"), "{longest} ")
+    tab.click("Save the terms")
+    expect tab.is_visible("Keep the note to 500 characters.")
   })
 }
 

@@ -61,14 +61,16 @@ pub fn approved_for_15() -> Club {
 
 // ## Approved by standing terms of 06:00–22:00, for up to 15
 
-pub fn approved_all_day() -> Club {
+pub fn club_with_all_day_terms() -> Club {
   club = club_with_terms()
   for stretch in larch_round().route.stretches() {
     set_terms(club.holder(stretch), stretch, hours("06:00", "22:00"))
   }
 
-  club.with_new_walk()
+  club
 }
+
+pub fn approved_all_day() -> Club { club_with_all_day_terms().with_new_walk() }
 
 pub fn cleared_all_day() -> Club {
   club = approved_all_day()
