@@ -4,7 +4,10 @@ import ./main { play }
 import ./requests
 import ./scenes/club { Club, costing }
 import ./scenes/land { hours, set_terms }
-import ./scenes/mailbox { Letter, awaiting_release, letters_after, look_again, mail_after, now_cleared, ready_for_release, released_on_terms, taken_back }
+import ./scenes/mailbox {
+  Letter, awaiting_release, letters_after, look_again, mail_after, now_cleared, ready_for_release,
+  released_on_terms, taken_back,
+}
 import ./scenes/users { invited }
 
 // The hours of `Club.approve_all`, with no gate notes.

@@ -13,7 +13,10 @@ import ./requests
 import ./walks
 import ./scenes/club { Club, cancel_walk, costing, proposed }
 import ./scenes/land { hours }
-import ./scenes/mailbox { asked_to_cross, awaiting_release, changed_hands, letters_after, look_again, mail_after, needs_a_change, not_coming, now_canceled, now_cleared, ready_for_release, taken_back }
+import ./scenes/mailbox {
+  asked_to_cross, awaiting_release, changed_hands, letters_after, look_again, mail_after,
+  needs_a_change, not_coming, now_canceled, now_cleared, ready_for_release, taken_back,
+}
 import ./scenes/rounds { cleared_after_rerouting, cleared_by_terms, cleared_club }
 import ./scenes/users { invited, signed_in }
 

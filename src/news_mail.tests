@@ -9,7 +9,9 @@ import ./requests
 import ./walk { approved_walk }
 import ./scenes/club { Club, costing }
 import ./scenes/land { close, closures_of, days, hours, lift_one, set_terms }
-import ./scenes/mailbox { Letter, changed_hands, letters_after, needs_a_change, now_cleared, released_on_terms, your_walk }
+import ./scenes/mailbox {
+  Letter, changed_hands, letters_after, needs_a_change, now_cleared, released_on_terms, your_walk,
+}
 import ./scenes/rounds { cleared_after_rerouting, cleared_all_day }
 import ./scenes/users { id_of, signed_in }
 

@@ -4,7 +4,9 @@ import time
 import server/scenarios { anonymous, kill, start }
 import ../share/detour
 import ../share/holdings { Holding }
-import ../share/plan { at, by_water_meadows, from_aldby, larch_round, march, round_at, round_on, route_from }
+import ../share/plan {
+  at, by_water_meadows, from_aldby, larch_round, march, round_at, round_on, route_from,
+}
 import ../share/terrain { Place, Stretch }
 import ../share/wording { stretches_text }
 import ./main { play }

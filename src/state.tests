@@ -2,7 +2,9 @@
 // would notice if a rule were weakened or removed. Each names the rule that has to refuse the
 // change, so that another rule can't hide its loss.
 import ../share/permission { Answer, Crossing, Terms }
-import ../share/plan { Plan, by_water_meadows, from_aldby, larch_round, march, round_at, round_on, route_from }
+import ../share/plan {
+  Plan, by_water_meadows, from_aldby, larch_round, march, round_at, round_on, route_from,
+}
 import ../share/posting { Posting }
 import ./walk { approved_walk }
 
