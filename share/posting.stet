@@ -10,6 +10,8 @@ pub data StandingTerms { from: Int, until: Int, max_party: Int }
 pub data Closure { key id: Text, first: Date, last: Date, reason: Text }
 pub Closure is Json  // All of it is for every member to see.
 
+pub fn Closure.covers(self, date: Date) -> Bool { @first <= date <= @last }
+
 // Its closures are in the order that they were saved. Any member may read those and the terms.
 // `declined_days` are one leader's, and the terms approve nothing of theirs on those days.
 pub data Posting {
@@ -21,7 +23,7 @@ pub data Posting {
 
 // Of closures that overlap, this gives the newest.
 pub fn Posting.closure_on(self, date: Date) -> Closure? {
-  @closures.last_where(closure => closure.first <= date <= closure.last)
+  @closures.last_where(closure => closure.covers(date))
 }
 
 // Leaves out the closures that are over.

@@ -9,7 +9,6 @@ import ../share/terrain { Stretch }
 import ./access
 import ./calendar
 import ./holders
-import ./news
 import ./postings
 import ./requests { Reason }
 import ./state { State }
@@ -29,7 +28,7 @@ export query walks_at_stake(
 ) -> Int {
   claim if succeeds { access.holds(db, user, stretch) }
 
-  checked_stake(db, user, stretch, closing, calendar.today(now)).size
+  checked_stake(db, user, stretch, closing, calendar.today(now))
 }
 
 // `accepted` is how many walks the page told the landholder that this would stop.
@@ -62,8 +61,7 @@ export mutation add(
   }
 
   today = calendar.today(tx.now)
-  stopped = checked_stake(db, user, stretch, closing, today)
-  if stopped.size != accepted {
+  if checked_stake(db, user, stretch, closing, today) != accepted {
     fail calls.invalid(
       "The number of walks that this would stop has just changed. Nothing was saved, so try again."
     )
@@ -77,8 +75,7 @@ export mutation add(
   }
 
   db.closures.put(stretch.name, db.posting(stretch).as_of(today).closures + [added])
-  postings.review_walks(edit db, edit tx, stretch)
-  news.announce_closure(db, edit tx, stopped)
+  postings.review_walks(edit db, edit tx, stretch, :new_closure(added))
 }
 
 export mutation lift(user: User, edit db: State, edit tx: Tx, stretch: Stretch, id: Text) {
@@ -93,17 +90,11 @@ export mutation lift(user: User, edit db: State, edit tx: Tx, stretch: Stretch, 
   closures = db.posting(stretch).closures
   if not closures.any(it => it.id == id) { fail calls.not_found("That closure has already ended.") }
   db.closures.put(stretch.name, closures.filter(it => it.id != id))
-  postings.review_walks(edit db, edit tx, stretch)
+  postings.review_walks(edit db, edit tx, stretch, :other)
 }
 
-// Returns the ids of the walks that this would stop, if the user may close the stretch so.
-fn checked_stake(
-  db: State,
-  user: User,
-  stretch: Stretch,
-  closing: Closing,
-  today: Date,
-) -> List<Text> {
+// Returns how many walks this would stop, if the user may close the stretch so.
+fn checked_stake(db: State, user: User, stretch: Stretch, closing: Closing, today: Date) -> Int {
   claim if succeeds { access.holds(db, user, stretch) }
 
   access.check_holds(db, user, stretch)
@@ -119,18 +110,18 @@ fn checked_stake(
     fail calls.invalid("A stretch can have up to {max_closures} closures. Lift one first.")
   }
 
-  walks_over(db, stretch, closing, today)
+  count_walks_over(db, stretch, closing, today)
 }
 
-fn walks_over(db: State, stretch: Stretch, closing: Closing, today: Date) -> List<Text> {
-  var ids = List<Text>()
+fn count_walks_over(db: State, stretch: Stretch, closing: Closing, today: Date) -> Int {
+  var count = 0
   for row in db.walks.all_with_key(it => it.holding, stretch.holding.name) {
     saved = row.value()
     is_crossing = saved.crossing(stretch) is not none and not saved.status(today).is_closed()
-    if is_crossing and closing.first <= saved.plan.date <= closing.last { ids.push(row.key()) }
+    if is_crossing and closing.first <= saved.plan.date <= closing.last { count += 1 }
   }
 
-  ids
+  count
 }
 
 // For land that's changing hands.

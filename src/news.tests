@@ -3,6 +3,7 @@ import test_tabs { css }
 import server/scenarios { TestClient, checkpoint, set_peer, wait }
 import ../share/permission { Cost, Situation }
 import ../share/plan { Leg, Plan, at, larch_round, march, round_at, route_from }
+import ../share/status { Status }
 import ../share/terrain { Stretch }
 import ./desk
 import ./main { play }

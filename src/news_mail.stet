@@ -16,21 +16,22 @@ import ./mail_settings { Mailer }
 import ./state { State, Turn, database }
 import ./walk { Walk }
 
+// `wording` has each one's subject.
 pub type Topic =
-  | asked
-  | not_coming
-  | ready
-  | status
-  | taken_back
-  | changed_hands
-  | new_terms
-  | released
-  | closed
+  | asked          // to a landholder
+  | not_coming     // to a landholder
+  | ready          // to the secretaries
+  | status         // to the leader
+  | taken_back     // to the secretaries
+  | changed_hands  // to the leader
+  | new_terms      // to the leader
+  | released       // to a landholder
+  | closed         // to the leader
 
 pub Topic is Json { is_saved = true }
 
 // These carry the walk's gate sheet while it's cleared.
-pub fn Topic.may_have_sheet(self) -> Bool { self is :status | :new_terms | :changed_hands }
+fn Topic.may_have_sheet(self) -> Bool { self is :status | :new_terms | :changed_hands }
 
 fn Topic.is_for_leader(self) -> Bool { @may_have_sheet() or self is :closed }
 

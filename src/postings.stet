@@ -4,6 +4,7 @@ import server/backend { Now, Tx, User }
 import ../share/permission { Crossing, comes_to }
 import ../share/posting { Posting }
 import ../share/terrain { Stretch }
+import ./audiences { Cause }
 import ./calendar
 import ./holders { is_untouched }
 import ./mail_limit
@@ -20,10 +21,12 @@ export query list(user: User, db: State, now: Now) -> List<Posting> {
 }
 
 // Brings the open walks into line with what's now posted on this stretch.
-pub fn review_walks(edit db: State, edit tx: Tx, stretch: Stretch, has_new_note: Bool = false) {
+pub fn review_walks(edit db: State, edit tx: Tx, stretch: Stretch, cause: Cause) {
   spec day = calendar.today(old tx.now)
   claim if succeeds {
-    every id: Text { is_reviewed(old db, db, id, stretch, has_new_note, day) }
+    every id: Text {
+      is_reviewed(old db, db, id, stretch, cause is :new_note, day)
+    }
   }
 
   claim if succeeds { mail_limit.only_uses_own(old db, db, old tx.user_id) }
@@ -34,25 +37,18 @@ pub fn review_walks(edit db: State, edit tx: Tx, stretch: Stretch, has_new_note:
     invariant mail_limit.only_uses_own(old db, db, old tx.user_id)
     invariant every other: Text {
       if ids[..done].has(other) {
-        is_reviewed(old db, db, other, stretch, has_new_note, today)
+        is_reviewed(old db, db, other, stretch, cause is :new_note, today)
       } else {
         is_untouched(old db, db, other)
       }
     }
 
-    review(edit db, edit tx, id, stretch, has_new_note, today)
+    review(edit db, edit tx, id, stretch, cause, today)
   }
 }
 
-fn review(
-  edit db: State,
-  edit tx: Tx,
-  id: Text,
-  stretch: Stretch,
-  has_new_note: Bool,
-  today: Date,
-) {
-  claim is_reviewed(old db, db, id, stretch, has_new_note, today)
+fn review(edit db: State, edit tx: Tx, id: Text, stretch: Stretch, cause: Cause, today: Date) {
+  claim is_reviewed(old db, db, id, stretch, cause is :new_note, today)
   claim every other: Text { other == id or is_untouched(old db, db, other) }
   claim mail_limit.only_uses_own(old db, db, old tx.user_id)
 
@@ -62,16 +58,19 @@ fn review(
 
   reviewed = current.under(db.posting_for(saved.leader_id, stretch))
   if reviewed != current {
-    news.save_walk(edit db, edit tx, id, saved.with_answer(reviewed))
+    news.save_walk(edit db, edit tx, id, saved.with_answer(reviewed), cause: cause)
     if reviewed.is_permitted() {
       standing.give_note(edit db, id, stretch)
     } else {
       db.gate_notes.remove((id, stretch.name))
     }
-  } else if has_new_note and has_older_note(db, id, current) {
+  } else if cause is :new_note and has_older_note(db, id, current) {
     renewed = Crossing { ..current, revision: current.revision + 1 }
-    news.save_walk(edit db, edit tx, id, saved.with_answer(renewed), has_new_note: true)
+    news.save_walk(edit db, edit tx, id, saved.with_answer(renewed), cause: cause)
     standing.give_note(edit db, id, stretch)
+  } else if cause.closes_on(saved.plan.date) {
+    // It was closed already, for the same reason, so there's nothing to save.
+    news.announce(edit db, edit tx, id, saved, cause)
   }
 }
 

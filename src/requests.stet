@@ -11,6 +11,7 @@ import ../share/status { Outlook }
 import ../share/terrain { Stretch }
 import ./access { HeldStretch }
 import ./account
+import ./audiences { Cause }
 import ./calendar
 import ./news
 import ./refusals
@@ -103,8 +104,8 @@ export mutation approve(
   ask = current.crossing.ask
   terms = Terms { date: ask.date, from, until, max_party: approval.max_party }
   own_note = access.own_gate_note(db, user, current.walk_id, ask.stretch) else ""
-  has_new_note = approval.gate_note.trim() != own_note.trim()
-  record(edit db, edit tx, current, terms.answer_to(ask), has_new_note: has_new_note)
+  cause: Cause = if approval.gate_note.trim() != own_note.trim() { :new_note } else { :other }
+  record(edit db, edit tx, current, terms.answer_to(ask), cause: cause)
   is_unseen = access.has_others_gate_note(db, user, current.walk_id, ask.stretch)
   if is_unseen and approval.gate_note.is_blank() { return }
 
@@ -188,13 +189,7 @@ table why_closed(outlook: Outlook) -> Str? {
   :past                        => "The day of this walk has passed."
 }
 
-fn record(
-  edit db: State,
-  edit tx: Tx,
-  current: Request,
-  answer: Answer,
-  has_new_note: Bool = false,
-) {
+fn record(edit db: State, edit tx: Tx, current: Request, answer: Answer, cause: Cause = :other) {
   claim if saved_crossing(old db, current) == current.crossing {
     saved_crossing(db, current)?.answer == answer
       and saved_crossing(db, current)?.revision == current.crossing.revision + 1
@@ -206,6 +201,6 @@ fn record(
     edit tx,
     current.walk_id,
     saved.with_answer(current.crossing.answered(answer)),
-    has_new_note: has_new_note,
+    cause: cause,
   )
 }

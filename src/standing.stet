@@ -7,6 +7,7 @@ import ../share/holdings { Holding }
 import ../share/posting { StandingTerms }
 import ../share/terrain { Stretch }
 import ./access
+import ./audiences { Cause }
 import ./calendar
 import ./holders
 import ./postings
@@ -59,7 +60,8 @@ export mutation save(
     note: Private(user.id, note),
   })
 
-  postings.review_walks(edit db, edit tx, current.stretch, has_new_note: note != current.gate_note)
+  cause: Cause = if note != current.gate_note { :new_note } else { :other }
+  postings.review_walks(edit db, edit tx, current.stretch, cause)
 }
 
 // The approvals that they've given stay.

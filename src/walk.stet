@@ -38,6 +38,10 @@ pub fn Walk.new(leader_id: Str, title: Title, plan: Plan, postings: [Posting] = 
 
 pub fn Walk.is_fully_permitted(self) -> Bool { @crossings.all(crossing => crossing.is_permitted()) }
 
+pub fn Walk.has_closed_stretch(self) -> Bool { @crossings.any(it => it.answer is :closed(_)) }
+
+pub fn Walk.answers(self) -> List<Answer> { @crossings.map(crossing => crossing.answer) }
+
 pub fn Walk.crossing(self, stretch: Stretch) -> Crossing? { crossing_of(@crossings, stretch) }
 
 pub fn Walk.situation(self, postings: [Posting]) -> Situation {
