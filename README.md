@@ -30,14 +30,14 @@ Those two settings make the first secretary's account, which is the only one tha
 Nobody can join by themselves. Someone who is invited chooses a password by a mailed link, and can then ask for a walk. Secretaries are trusted: they say who holds the land, so they could name themselves, and they can demote or disable each other.
 
 ## What's proved
-`stet prove --thorough` proves the rules below, apart from whatever is called only tested. The numbers are those of the rules in NOTES.md. An *open* walk is one that isn't canceled or past. A *request* is what a walk asks of one stretch, along with its answer.
+`stet prove --thorough` proves the rules below, apart from whatever is called only tested. The numbers are those of the rules in NOTES.md. An *active* walk is one that isn't canceled or past. A *request* is what a walk asks of one stretch, along with its answer.
 
 **Whatever is saved.** These hold for every change, and are also checked on every save (src/state.stet).
 - Only a stretch's landholder answers for it by hand, writes its gate note, sets its standing terms, closes it or lifts a closure (3). A secretary can remove standing terms, and can end closures by a change of hands.
 - Any permission that wasn't given by hand has just the standing hours and party, and can bring no note but the standing one (9, 16). Once a landholder has answered a walk's stretch by hand, standing terms don't approve it until the land changes hands.
 - A refusal is recorded for its stretch, leader and day, and only a change of hands erases it. Until then, standing terms give that leader no new approval there for that day, on any walk (17). Only its landholder records one, apart from those copied from an older release.
-- A request on an open walk is closed just while a closure covers its day, so no walk is cleared over a closed stretch (15).
-- When a holding changes hands, its standing terms and closures end, and so do its answers and gate notes on open walks. So no walk over it stays cleared (14). Other holdings' answers and notes are left alone (14).
+- A request on an active walk is closed just while a closure covers its day, so no walk is cleared over a closed stretch (15).
+- When a holding changes hands, its standing terms and closures end, and so do its answers and gate notes on active walks. So no walk over it stays cleared (14). Other holdings' answers and notes are left alone (14).
 - Otherwise, while a stretch is on the route, only its landholder can end an approval whose terms are kept (5). Nobody else can change its answer without changing what's asked.
 - Only a secretary releases a walk, and any change of plan reopens the release (6). Nobody else can reopen it, except by withdrawing a permission.
 - Only its leader changes a plan (10), and landholders are asked about that plan's real times and party (4). Only its leader or a secretary cancels a walk.
@@ -46,10 +46,10 @@ Nobody can join by themselves. Someone who is invited chooses a password by a ma
 - Only a secretary names landholders (12), or sets someone else's name. Nobody can use up another leader's asks, or their mail.
 
 **Answering and releasing**
-- An answer is accepted just when it's from the stretch's landholder, the request is up to date and on an open walk's route, and the stretch isn't closed that day (3, 7). An approval's hours also have to end after they begin.
+- An answer is accepted just when it's from the stretch's landholder, the request is up to date and on an active walk's route, and the stretch isn't closed that day (3, 7). An approval's hours also have to end after they begin.
 - An approval, and standing terms, are saved with the hours and party that were given. An approval touches no other stretch's gate note, and a blank note never wipes out an earlier landholder's.
 - A new closure closes each of its days, and reopens none that's closed.
-- Saving standing terms, closing and lifting touch only that stretch's requests, on open walks. Each is then closed if a closure covers it. If not, it's approved if it has no answer or a lapsed one, fits the standing terms, was never answered by hand and wasn't declined for that leader and day. Other answers stay, and one that a closure took doesn't return (15, 16, 17).
+- Saving standing terms, closing and lifting touch only that stretch's requests, on active walks. Each is then closed if a closure covers it. If not, it's approved if it has no answer or a lapsed one, fits the standing terms, was never answered by hand and wasn't declined for that leader and day. Other answers stay, and one that a closure took doesn't return (15, 16, 17).
 - A change of hands ends the refusals on that land, and no others.
 - Disabling someone removes the standing terms on all their land.
 - A release is accepted just when the walk is open, is as the secretary saw it, and has every approval (6, 7). Taking a release back and canceling are also refused from an out-of-date screen.

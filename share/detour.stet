@@ -14,7 +14,7 @@ pub fn Detour.extra_minutes(self) -> Int { @extra_walking - @lost_rest }
 
 // The stretches that a detour mustn't add to a walk on this day, since they're closed or refused. A
 // refusal that has left the route only speaks for the day that was asked about.
-pub fn closed_on(date: Date, situation: Situation) -> List<Stretch> {
+pub fn barred_on(date: Date, situation: Situation) -> List<Stretch> {
   heeded = situation.crossings + situation.dropped.filter(it => it.ask.date == date)
   refused = heeded.filter(it => it.answer is :declined(_)).map(it => it.ask.stretch)
   refused + closed_among(Stretch.all, situation.postings, date)
@@ -22,12 +22,12 @@ pub fn closed_on(date: Date, situation: Situation) -> List<Stretch> {
 
 // Returns the detour around this leg that gives up the fewest of the route's stretches, since they
 // may have permission already, and of those the quickest to walk. It adds no stretch that's in
-// `closed`.
-pub fn around(route: Route, index: Size, pace: Pace, closed: [Stretch] = []) -> Detour? {
+// `barred`.
+pub fn around(route: Route, index: Size, pace: Pace, barred: [Stretch] = []) -> Detour? {
   require index < route.legs.size
   claim if result is some(detour) {
     every stretch in detour.via {
-      not closed.has(stretch) and stretch != route.legs[index].stretch
+      not barred.has(stretch) and stretch != route.legs[index].stretch
     }
   }
 
@@ -36,11 +36,13 @@ pub fn around(route: Route, index: Size, pace: Pace, closed: [Stretch] = []) -> 
     every leg in detour.route.legs { detour.via.has(leg.stretch) or route.legs.has(leg) }
   }
 
-  barred = closed + [route.legs[index].stretch]
+  avoided = barred + [route.legs[index].stretch]
   for count in 1..=route.legs.size {
     var found = List<Detour>()
     for first in max(0, index + 1 - count)..=min(index, route.legs.size - count) {
-      if replacing(route, first, first + count, pace, barred) is some(detour) { found.push(detour) }
+      if replacing(route, first, first + count, pace, avoided) is some(detour) {
+        found.push(detour)
+      }
     }
 
     if found.min_by(detour => detour.extra_walking) is some(best) { return best }

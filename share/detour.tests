@@ -17,26 +17,26 @@ test "a detour gives up a neighboring stretch if it has to" {
 test "of two detours that give up as many stretches, the quicker is taken" {
   // The other gives up Lambing Fields, for Drove Lane and Wether Trod, and saves no time.
   route = route_from(:skel_bridge, [:lambing_fields, :limestone_stair, :miners_incline])
-  detour = around(route, 1, :steady, closed: [:grouse_butts]) else never
+  detour = around(route, 1, :steady, barred: [:grouse_butts]) else never
   expect detour.via == [:tramway] and detour.extra_minutes() == 24 - 61 - 30
 }
 
-test "a detour adds no stretch that's closed" {
+test "a detour adds no stretch that's barred" {
   route = route_from(:skel_bridge, [:lambing_fields, :tramway])
   expect around(route, 1, :steady)?.via == [:limestone_stair, :miners_incline]
-  expect around(route, 1, :steady, closed: [:miners_incline, :keepers_track]) is none
+  expect around(route, 1, :steady, barred: [:miners_incline, :keepers_track]) is none
 }
 
 test "a round isn't cut down to nothing for want of a detour" {
   expect around(larch_round().route, 3, :steady)?.via == [:beck_side, :water_meadows]
-  expect around(larch_round().route, 3, :steady, closed: [:water_meadows]) is none
+  expect around(larch_round().route, 3, :steady, barred: [:water_meadows]) is none
 }
 
 test "a detour can be walked, avoids its stretch, and moves the finish as it says" (
   turns: List<(u8, Rest)>,
   choice: u8,
   pace: Pace,
-  closed: List<Stretch>,
+  drawn: List<Stretch>,
 ) {
   var route = Route { trailhead: :skel_bridge }
   for (turn, rest) in [(choice, 0)] + turns {
@@ -47,8 +47,8 @@ test "a detour can be walked, avoids its stretch, and moves the finish as it say
   }
 
   index = choice % route.legs.size
-  barred = closed[..min(closed.size, 3)]
-  detour = around(route, index, pace, closed: barred) else return
+  barred = drawn[..min(drawn.size, 3)]
+  detour = around(route, index, pace, barred: barred) else return
   expect not detour.route.has(route.legs[index].stretch)
   expect detour.route.end() == route.end() and detour.route.problem() == route.problem()
   before = plan.Plan { ..larch_round(), pace, route }
@@ -59,5 +59,5 @@ test "a detour can be walked, avoids its stretch, and moves the finish as it say
 
   // The rests don't decide which is offered.
   unrested = route_from(route.trailhead, route.stretches())
-  expect around(unrested, index, pace, closed: barred)?.via == detour.via
+  expect around(unrested, index, pace, barred: barred)?.via == detour.via
 }

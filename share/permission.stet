@@ -67,7 +67,7 @@ pub fn Crossing.answered(self, answer: Answer) -> Crossing {
 }
 
 // Whether it's the landholder's turn.
-pub fn Crossing.is_open(self) -> Bool { @answer is :waiting | :lapsed(_) }
+pub fn Crossing.awaits_answer(self) -> Bool { @answer is :waiting | :lapsed(_) }
 
 pub fn Crossing.is_on(self, land: [Holding]) -> Bool { land.has(@ask.stretch.holding) }
 
@@ -254,7 +254,7 @@ pub fn Situation.effect_on(self, ask: Ask) -> Effect {
     (true, true) => :stands
     (true, false) => :lapses
     (false, true) => :gained
-    (false, false) => if after.is_open() { :asked } else { :unresolved }
+    (false, false) => if after.awaits_answer() { :asked } else { :unresolved }
   }
 }
 

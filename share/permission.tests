@@ -50,7 +50,7 @@ test "an answer by hand is remembered when it ends, until the land changes hands
   expect not unanswered.with_ask(ask_at(611, 641)).with_ask(ask_at(612, 642)).is_by_hand()
   given: Answer = each(:declined(""), :approved(ten_to_noon()))
   ended = unanswered.answered(given).with_ask(ask_at(610, 640, day: 20))
-  expect ended.is_open() and ended.is_by_hand()
+  expect ended.awaits_answer() and ended.is_by_hand()
   expect not ended.without_answer_on([:birkrigg]).is_by_hand()
 }
 

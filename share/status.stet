@@ -8,7 +8,8 @@ pub table Status | title: Str             | tone: Literal {
   past           | "Day has passed"       | "neutral"
 }
 
-pub fn Status.is_closed(self) -> Bool { self is :canceled | :past }
+// A walk is active until it has ended.
+pub fn Status.has_ended(self) -> Bool { self is :canceled | :past }
 
 // Whether the group is coming, as a landholder is told.
 pub table Outlook | title: Str {
@@ -19,4 +20,5 @@ pub table Outlook | title: Str {
   past            | "The day has passed"
 }
 
-pub fn Outlook.is_open(self) -> Bool { self is :unconfirmed | :going_ahead }
+// Whether the walk is active, and still comes this way.
+pub fn Outlook.is_active(self) -> Bool { self is :unconfirmed | :going_ahead }

@@ -64,7 +64,7 @@ pub fn breach_text(terms: Terms, ask: Ask) -> Text {
 }
 
 // An answer's name, and the tone that it's drawn in.
-pub table standing(answer: Answer) -> (Str, Literal) {
+pub table answer_label(answer: Answer) -> (Str, Literal) {
   :waiting     => ("Waiting", "warning")
   :approved(_) => ("Approved", "success")
   :offered(_)  => ("Other terms offered", "danger")

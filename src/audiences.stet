@@ -33,8 +33,8 @@ pub fn Change.for_landholders(self) -> List<(Holding, Topic)> {
   var due = List<(Holding, Topic)>()
   for crossing in @after.crossings {
     stretch = crossing.ask.stretch
-    was_asked = @before?.crossing(stretch)?.is_open() else false
-    if crossing.is_open() and not was_asked { due.push((stretch.holding, :asked)) }
+    was_asked = @before?.crossing(stretch)?.awaits_answer() else false
+    if crossing.awaits_answer() and not was_asked { due.push((stretch.holding, :asked)) }
   }
 
   for crossing in @before?.crossings else [] {

@@ -18,7 +18,7 @@ pub data Closing { first: Date, last: Date, reason: Reason }
 
 const max_closures = 20
 
-// How many open walks cross the stretch on those days. It's refused if the closure would be.
+// How many active walks cross the stretch on those days. It's refused if the closure would be.
 export query walks_at_stake(
   user: User,
   db: State,
@@ -117,7 +117,7 @@ fn count_walks_over(db: State, stretch: Stretch, closing: Closing, today: Date) 
   var count = 0
   for row in db.walks.all_with_key(it => it.holding, stretch.holding.name) {
     saved = row.value()
-    is_crossing = saved.crossing(stretch) is not none and not saved.status(today).is_closed()
+    is_crossing = saved.crossing(stretch) is not none and not saved.status(today).has_ended()
     if is_crossing and closing.first <= saved.plan.date <= closing.last { count += 1 }
   }
 
@@ -148,7 +148,7 @@ pub proof fn is_never_cleared_while_closed(
   require before.walks.get(id) == after.walks.get(id)
     or (after.walks.get(id) is some(changed)
       and walk_rules.changes_heed_closures(after, before.walks.get(id), changed)
-      and (before.walks.get(id) is not some(previous) or not walk_rules.is_closed(previous, today)))
+      and (before.walks.get(id) is not some(previous) or not walk_rules.has_ended(previous, today)))
 
   // No route uses a stretch twice.
   require before.walks.get(id) is not some(was)

@@ -209,7 +209,7 @@ test "a closure takes any answer and its note, and neither returns" with scenari
   })
 }
 
-test "a closure counts and touches just the open walks that cross it on its days" with scenarios {
+test "a closure counts and touches just the active walks that cross it on its days" with scenarios {
   play(() => {
     club = cleared_by_terms()
     (past, canceled, rerouted) =

@@ -123,7 +123,7 @@ test "a walk stops being cleared, and can't be released, once its day is over" w
   })
 }
 
-test "a canceled walk is closed to everyone, and a landholder can't cancel one" with scenarios {
+test "a canceled walk has ended for everyone, and a landholder can't cancel one" with scenarios {
   play(() => {
     club = cleared_club()
     expect club.gil.send(Server.walks.cancel(club.version())) fails e and e.kind is :not_found

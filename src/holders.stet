@@ -29,7 +29,7 @@ fn count_at_stake(db: State, land: [Holding], today: Date) -> Int {
   var count = 0
   for row in db.walks.all() {
     saved = row.value()
-    if not saved.status(today).is_closed() and saved.has_answer_on(land) { count += 1 }
+    if not saved.status(today).has_ended() and saved.has_answer_on(land) { count += 1 }
   }
 
   count
@@ -133,7 +133,7 @@ pub fn hand_over(edit db: State, edit tx: Tx, land: [Holding], to: Text?, accept
 }
 
 // Leaves this land with nobody, and ends all that was posted on it, or said of it on the walks that
-// are still open.
+// are still active.
 fn vacate(edit db: State, edit tx: Tx, land: [Holding], accepted: Int) {
   spec day = calendar.today(old tx.now)
   claim if succeeds {
@@ -197,7 +197,7 @@ fn end_answers(edit db: State, edit tx: Tx, id: Text, land: [Holding], today: Da
   claim every other: Text { other == id or is_untouched(old db, db, other) }
 
   saved = db.walks.get(id) else panic("no walk is ever erased")
-  if saved.status(today).is_closed() or not saved.has_asked_for(land) { return }
+  if saved.status(today).has_ended() or not saved.has_asked_for(land) { return }
   news.save_vacated(edit db, edit tx, id, saved, land)
   remove_notes(edit db, id, saved, land)
 }
@@ -232,7 +232,7 @@ fn remove_notes(edit db: State, id: Text, saved: Walk, land: [Holding]) {
 spec fn is_handed_over(before: State, after: State, id: Text, today: Date) -> Bool {
   if identical(after.walks.row(id), before.walks.row(id)) { return true }
   (some(was), some(row)) = (before.walks.row(id), after.walks.row(id)) else return false
-  not walk_rules.is_closed(was, today)
+  not walk_rules.has_ended(was, today)
     and (row.leader_id, row.title, row.plan) == (was.leader_id, was.title, was.plan)
     and (row.stage == was.stage or row.stage == :asking)
     and row.revision > was.revision
@@ -252,7 +252,7 @@ spec fn is_handed_over(before: State, after: State, id: Text, today: Date) -> Bo
 // What a change of hands does to one walk and its notes.
 spec fn is_vacated(before: State, after: State, id: Text, land: [Holding], today: Date) -> Bool {
   was = before.walks.row(id) else return is_untouched(before, after, id)
-  if walk_rules.is_closed(was, today) or not was.has_asked_for(land) {
+  if walk_rules.has_ended(was, today) or not was.has_asked_for(land) {
     return is_untouched(before, after, id)
   }
 

@@ -252,7 +252,7 @@ test "the secretary isn't asked if no answer would end" with scenarios, test_tab
   })
 }
 
-test "a walk is at stake once, if it's open and has an answer on that land" with scenarios {
+test "a walk is at stake once, if it's active and has an answer on that land" with scenarios {
   play(() => {
     club = cleared_after_rerouting()
     _ = proposed(club.lea)

@@ -122,7 +122,7 @@ test "each person has their own limit, whichever of the leader's walks or acts m
     var larger = copy club
     expect mail_after(() => larger = club.with_new_walk(Plan { ..larch_round(), party: 16 }))
       == ["bea: {asked_to_cross}"]
-    expect larger.request(:coffin_road).value.crossing.is_open()
+    expect larger.request(:coffin_road).value.crossing.awaits_answer()
     expect mail_after(() => club.cancel()) == ["bea: {not_coming}"]
   })
 }

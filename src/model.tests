@@ -147,7 +147,7 @@ fn Model.status(self) -> Status {
   if @is_released { :cleared } else { :ready }
 }
 
-fn Model.is_open(self) -> Bool { @status() is not :canceled | :past }
+fn Model.is_active(self) -> Bool { @status() is not :canceled | :past }
 
 fn Model.closure_on(self, way: Way, day: Int) -> Shut? {
   @shut.last_where(it => it.way == way and it.days.first <= day and day <= it.days.last)
@@ -168,7 +168,7 @@ fn Model.set_answer(edit self, way: Way, answer: Answer) {
 
 // Applies the closures and the standing terms to the whole route. It's run after every action.
 fn Model.settle(edit self) {
-  if not @is_open() { return }
+  if not @is_active() { return }
   for way in @sketch.ways() {
     visit = @sketch.visit(way) else never
     if @closure_on(way, visit.day) is some(closure) {
@@ -195,7 +195,7 @@ fn Model.set_terms(edit self, way: Way, hours: Hours, note: Str) {
   is_new = note != (@rules.get(way)?.note else "") and note != (@notes.get(way)?.text else "")
   @rules[way] = Rule { hours, note }
   was_given = not @by_hand.has(way) and @answer(way) is :approved(_) | :lapsed(_)
-  if is_new and was_given and @is_open() {
+  if is_new and was_given and @is_active() {
     @write_note(way, note)
     @outdated_requests.add(way)
     @is_version_outdated = true
@@ -205,7 +205,7 @@ fn Model.set_terms(edit self, way: Way, hours: Hours, note: Str) {
 // Each of these returns whether the server should accept it.
 fn Model.respond(edit self, way: Way, hours: Hours?, note: Str, screen: Screen) -> Bool {
   visit = @sketch.visit(way) else return false
-  if not @is_open() or (screen is :old and @outdated_requests.has(way)) { return false }
+  if not @is_active() or (screen is :old and @outdated_requests.has(way)) { return false }
   if @answer(way) is :closed(_) { return false }
   @by_hand.add(way)
   if hours is some(given) {
@@ -227,7 +227,7 @@ fn Model.respond(edit self, way: Way, hours: Hours?, note: Str, screen: Screen) 
 fn Model.change(edit self, wanted: Sketch) -> Cost? {
   // It's between 09:01 and 09:20 on each day.
   has_begun = wanted.day < @today or (wanted.day == @today and wanted.start <= 550)
-  if not @is_open() or (wanted.day != @sketch.day and has_begun) { return none }
+  if not @is_active() or (wanted.day != @sketch.day and has_begun) { return none }
   var cost = Cost { lapsing: [], reopens_release: @is_released and wanted != @sketch }
   if wanted == @sketch { return cost }
   if wanted.ways().any(way => @closure_on(way, wanted.day) is not none) { return none }
@@ -271,7 +271,7 @@ fn Model.hand_over(edit self, to: Person) {
   @garth_holder = to
   @rules.retain((way, _) => not way.is_garth)
   @shut.retain(it => not it.way.is_garth)
-  if not @is_open() { return }
+  if not @is_active() { return }
   for way in Way.all.filter(it => it.is_garth) {
     _ = (@answers.swap_remove(way), @notes.swap_remove(way), @by_hand.swap_remove(way))
     @outdated_requests.add(way)
@@ -282,7 +282,7 @@ fn Model.hand_over(edit self, to: Person) {
 }
 
 fn Model.may_decide(self, screen: Screen) -> Bool {
-  @is_open() and not (screen is :old and @is_version_outdated)
+  @is_active() and not (screen is :old and @is_version_outdated)
 }
 
 fn Model.decide(edit self, decision: Decision, screen: Screen) -> Bool {
@@ -430,7 +430,7 @@ fn Game.set_terms(edit self, way: Way, hours: Hours, note: Str) {
 fn Game.close(edit self, way: Way, closed: Days, reason: Str) {
   day = @model.sketch.day
   is_stopped =
-    @model.is_open() and @model.sketch.ways().has(way) and closed.first <= day <= closed.last
+    @model.is_active() and @model.sketch.ways().has(way) and closed.first <= day <= closed.last
   closing = days(closed.first, closed.last, reason: reason)
   call = Server.closures.add(way.stretch, closing, if is_stopped { 1 } else { 0 })
   is_accepted = closed.last >= @model.today and @model.shut.count(it => it.way == way) < 20

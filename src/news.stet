@@ -43,8 +43,9 @@ pub fn announce_waiting(db: State, edit tx: Tx, recipient: Str, holdings: [Holdi
   for holding in holdings {
     for row in db.walks.all_with_key(it => it.holding, holding.name) {
       saved = row.value()
-      is_waiting = saved.crossings.any(it => it.is_open() and it.ask.stretch.holding == holding)
-      if is_waiting and not saved.status(today).is_closed() {
+      is_waiting =
+        saved.crossings.any(it => it.awaits_answer() and it.ask.stretch.holding == holding)
+      if is_waiting and not saved.status(today).has_ended() {
         tell(edit tx, recipient, :asked, row.key(), saved)
         return
       }

@@ -261,7 +261,9 @@ fn waiting_for(farmer: Farmer, club: Club) -> List<requests.Request> {
   everyone = club.sue.send(Server.people.list())
   if everyone.any(it => it.email.starts_with(farmer.name) and it.is_disabled) { return [] }
   inbox = signed_in(farmer.name).send(Server.requests.inbox())
-  inbox.filter(it => it.outlook.is_open() and it.request.crossing.is_open()).map(it => it.request)
+  inbox
+    .filter(it => it.outlook.is_active() and it.request.crossing.awaits_answer())
+    .map(it => it.request)
 }
 
 fn happen(club: Club, event: Event) {
@@ -306,7 +308,7 @@ test "a secretary is asked for a release just when a leader or a landholder has 
     (club, _) = (cleared_club(), invited("Sam", :secretary))
     for turn in [each(Turn.all), each(Turn.all)] {
       shown = club.walk()
-      if shown.status.is_closed() { return }
+      if shown.status.has_ended() { return }
       smaller = Plan { ..shown.plan, party: shown.plan.party - 1 }
       cost = costing([], reopens_release: shown.status is :cleared)
       sent = mail_after(() => match turn {

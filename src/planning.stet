@@ -22,7 +22,7 @@ pub type Title = walk.Title
 pub data Proposal { title: Title, plan: Plan }
 
 // These keep one account from burying the landholders in requests. mail_limit.stet limits the mail.
-const max_open_walks = 20
+const max_active_walks = 20
 const max_asks_a_day = 60  // enough to plan all of those in one sitting, and reroute each twice
 
 // Returns the new walk's id.
@@ -35,9 +35,9 @@ export mutation propose(user: User, edit db: State, edit tx: Tx, proposal: Propo
   check_ahead(proposal.plan, tx.now)
   added = planned(db, user.id, proposal)
   today = calendar.today(tx.now)
-  open = access.walks_led(db, user).count(((_, saved)) => not saved.status(today).is_closed())
-  if open >= max_open_walks {
-    fail calls.invalid("You can have up to {max_open_walks} walks ahead. Cancel one first.")
+  active = access.walks_led(db, user).count(((_, saved)) => not saved.status(today).has_ended())
+  if active >= max_active_walks {
+    fail calls.invalid("You can have up to {max_active_walks} walks ahead. Cancel one first.")
   }
 
   count_ask(edit db, user, tx.now)
@@ -63,7 +63,7 @@ export mutation change(
   proposal: Edit<Proposal>,
 ) -> Proposal {
   saved = access.walk_to_change(db, user, id)
-  walks.check_open(saved, tx.now)
+  walks.check_active(saved, tx.now)
   wanted = proposal.over(Proposal { title: saved.title, plan: saved.plan })
 
   // On the day itself, a leader may need to change a walk whose start has passed.
@@ -83,7 +83,7 @@ export mutation start_late(
   accepted: Cost,
 ) {
   saved = access.walk_to_change(db, user, id)
-  walks.check_open(saved, tx.now)
+  walks.check_active(saved, tx.now)
   seen.check_unchanged(saved.plan)
   wanted = saved.plan.delayed(delay) else fail calls.invalid("That start would be after midnight.")
   changed = replanned(db, saved, Proposal { title: saved.title, plan: wanted }, accepted)

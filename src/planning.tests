@@ -256,7 +256,7 @@ test "once the asks are used, a change is still mailed, and a new stretch refuse
     expect sent.has("gil: {asked_to_cross}")
       and sent.has("bea: {asked_to_cross}") == (start == "09:29")
     expect sent.size == lapsing.lapsing.size
-    expect walk.request(:coffin_road).value.crossing.is_open()
+    expect walk.request(:coffin_road).value.crossing.awaits_answer()
   })
 }
 
@@ -379,7 +379,7 @@ test "a change from an old screen can't undo a newer one" with scenarios {
   })
 }
 
-test "only the leader changes a walk, and only while it's open" with scenarios {
+test "only the leader changes a walk, and only while it's active" with scenarios {
   play(() => {
     club = Club()
     change = club.changing(Plan { ..larch_round(), party: 5 })
@@ -624,8 +624,8 @@ test "the detours on offer are the best that avoid every refusal for that day"
     for day in [13, 14] {
       tab.type("Day", "{march(day)}")
       stands = day == 13 and sequel is not :asked_afresh | :new_landholder
-      closed = if stands { on_route + [refused] } else { on_route }
-      ways = List.filled_by(on_route.size, i => detour.around(route, i, :steady, closed: closed))
+      barred = if stands { on_route + [refused] } else { on_route }
+      ways = List.filled_by(on_route.size, i => detour.around(route, i, :steady, barred: barred))
       expect tab.texts(css(".detour")).map(it => Text(it.cut('(').0))
         == ways.filter_map(way => way.map(it => "Go round by {stretches_text(it.via)} "))
     }

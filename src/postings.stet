@@ -20,7 +20,7 @@ export query list(user: User, db: State, now: Now) -> List<Posting> {
   db.postings_for(user.id).map(posting => posting.as_of(today))
 }
 
-// Brings the open walks into line with what's now posted on this stretch.
+// Brings the active walks into line with what's now posted on this stretch.
 pub fn review_walks(edit db: State, edit tx: Tx, stretch: Stretch, cause: Cause) {
   spec day = calendar.today(old tx.now)
   claim if succeeds {
@@ -54,7 +54,7 @@ fn review(edit db: State, edit tx: Tx, id: Text, stretch: Stretch, cause: Cause,
 
   saved = db.walks.get(id) else panic("no walk is ever erased")
   current = saved.crossing(stretch) else return
-  if saved.status(today).is_closed() { return }
+  if saved.status(today).has_ended() { return }
 
   reviewed = current.under(db.posting_for(saved.leader_id, stretch))
   if reviewed != current {
@@ -83,7 +83,7 @@ fn has_older_note(db: State, id: Text, crossing: Crossing) -> Bool {
 }
 
 // What `review_walks` does to one walk and its notes. It only touches the request for that stretch,
-// on the route of an open walk.
+// on the route of an active walk.
 pub spec fn is_reviewed(
   before: State,
   after: State,
@@ -94,7 +94,7 @@ pub spec fn is_reviewed(
 ) -> Bool {
   was = before.walks.row(id) else return is_untouched(before, after, id)
   current = was.crossing(stretch) else return is_untouched(before, after, id)
-  if walk_rules.is_closed(was, today) { return is_untouched(before, after, id) }
+  if walk_rules.has_ended(was, today) { return is_untouched(before, after, id) }
 
   row = after.walks.row(id) else return false
   now = row.crossing(stretch) else return false

@@ -144,8 +144,8 @@ export mutation decline(
   prove walk_rules.is_answered_anew((old db).walks.row(id), db.walks.row(id), stretch)
 }
 
-// Whether this is the request as it's saved, on the route of an open walk, on the user's land, and
-// not on a day when that's closed.
+// Whether this is the request as it's saved, on the route of an active walk, on the user's land,
+// and not on a day when that's closed.
 spec fn may_answer(db: State, user: User, seen: Request, now: Moment) -> Bool {
   stretch = seen.crossing.ask.stretch
   db.walks.row(seen.walk_id) is some(saved)
@@ -162,7 +162,7 @@ spec fn saved_crossing(db: State, request: Request) -> Crossing? {
   db.walks.row(request.walk_id)?.crossing(request.crossing.ask.stretch)
 }
 
-// Returns the request as it's saved, if it's still open and is the one that the landholder saw.
+// Returns the request as it's saved, if it can be answered and is the one that the landholder saw.
 fn answerable(db: State, user: User, seen: Seen<Request>, now: Moment) -> Request {
   claim if succeeds {
     db.walks.row(seen.value.walk_id) is some(saved)
@@ -172,7 +172,7 @@ fn answerable(db: State, user: User, seen: Seen<Request>, now: Moment) -> Reques
 
   (id, stretch) = (seen.value.walk_id, seen.value.crossing.ask.stretch)
   held = access.held_stretch(db, user, id, stretch, calendar.today(now))
-  if why_closed(held.outlook) is some(reason) { fail calls.invalid(reason) }
+  if why_inactive(held.outlook) is some(reason) { fail calls.invalid(reason) }
   if db.posting(stretch).closure_on(held.crossing.ask.date) is not none {
     fail calls.invalid("You've closed this stretch on that day, so it can't be answered.")
   }
@@ -182,7 +182,7 @@ fn answerable(db: State, user: User, seen: Seen<Request>, now: Moment) -> Reques
   current
 }
 
-table why_closed(outlook: Outlook) -> Str? {
+table why_inactive(outlook: Outlook) -> Str? {
   :unconfirmed or :going_ahead => none
   :rerouted                    => "The route no longer crosses this stretch, so it needs no answer."
   :canceled                    => "This walk has been canceled, so it needs no answer."

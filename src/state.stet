@@ -227,7 +227,7 @@ pub State is saved_state.Stored {
     proved require kept_hand_remembered
 
     closed_stay_closed = walks.all_old_rows(before.walks, saved => {
-      not walk_rules.is_closed(saved, calendar.today(tx.now))
+      not walk_rules.has_ended(saved, calendar.today(tx.now))
     })
 
     kept_closed_stay_closed =
@@ -298,7 +298,7 @@ pub State is saved_state.Stored {
     })
 
     kept_closures_reach_walks =
-      tx.keeps_rule("a closure, or its end, reaches every open walk", closures_reach_walks)
+      tx.keeps_rule("a closure, or its end, reaches every active walk", closures_reach_walks)
     proved require kept_closures_reach_walks
 
     closures_heeded = walks.all_changes(before.walks, (_, previous, next) => {

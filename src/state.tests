@@ -371,9 +371,9 @@ test "only a stretch's landholder closes it, or lifts a closure" {
   expect refusal(other, db => db.closures.remove("coffin_road")) == rule
 }
 
-test "a closure, or its end, reaches every open walk" {
+test "a closure, or its end, reaches every active walk" {
   (rule, released) =
-    ("a closure, or its end, reaches every open walk", approved_walk().with_stage(:released))
+    ("a closure, or its end, reaches every active walk", approved_walk().with_stage(:released))
   stopped = answered(released, 0, :closed("Silage"))
   expect refusal("gil", saved: released, db => db.closures.put("coffin_road", closed_from(13)))
     == rule

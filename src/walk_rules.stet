@@ -176,7 +176,7 @@ pub fn heeds_closures_of(new_db: State, id: Text, name: Text, today: Date) -> Bo
   saved = new_db.walks.get(id) else return true
   stretch = Stretch.from_name(name) else return true
   crossing = saved.crossing(stretch) else return true
-  is_closed(saved, today) or heeds_closures(new_db, crossing)
+  has_ended(saved, today) or heeds_closures(new_db, crossing)
 }
 
 // Whether the stretch's holding has gone to someone else, or to nobody.
@@ -184,11 +184,11 @@ pub fn changes_hands(db: State, new_db: State, stretch: Stretch) -> Bool {
   db.holder_of(stretch.holding) != new_db.holder_of(stretch.holding)
 }
 
-// Whether the walk is closed, or else has no answer or gate note on land that has changed hands,
+// Whether the walk has ended, or else has no answer or gate note on land that has changed hands,
 // even off its route. So a walk that crosses there can't be released, by the type Walk.
 pub fn inherits_nothing(db: State, new_db: State, id: Text, today: Date) -> Bool {
   saved = new_db.walks.get(id) else return true
-  is_closed(saved, today)
+  has_ended(saved, today)
     or (saved.crossings.all(it => is_not_inherited(db, new_db, id, it))
       and saved.dropped.all(it => is_not_inherited(db, new_db, id, it)))
 }
@@ -279,7 +279,7 @@ pub spec fn is_reopened(before: Walk, after: Walk, stretch: Stretch) -> Bool {
     }
 }
 
-pub fn is_closed(saved: Walk, today: Date) -> Bool {
+pub fn has_ended(saved: Walk, today: Date) -> Bool {
   saved.stage == :canceled or saved.plan.date < today
 }
 

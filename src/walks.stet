@@ -138,31 +138,32 @@ pub fn awaited(user: User, db: State, id: Text) -> List<(Stretch, Text)> {
     db.walks.row(id)?.leader_id == user.id or roles.is_secretary(user.role)
   }
 
-  open = access.walk(db, user, id).crossings.filter(it => it.is_open()).map(it => it.ask.stretch)
-  open.filter_map(stretch => db.holder_of(stretch.holding).map(holder_id => (stretch, holder_id)))
+  asked =
+    access.walk(db, user, id).crossings.filter(it => it.awaits_answer()).map(it => it.ask.stretch)
+  asked.filter_map(stretch => db.holder_of(stretch.holding).map(holder_id => (stretch, holder_id)))
 }
 
 // The secretary may cancel a walk too, since its leader may have left the club.
 export mutation cancel(user: User, edit db: State, edit tx: Tx, seen: Seen<Version>) {
   claim succeeds
     == ((old db).walks.row(seen.value.id) is some(was)
-      and is_open_as_seen(was, seen.value, old tx.now)
+      and is_active_as_seen(was, seen.value, old tx.now)
       and (was.leader_id == user.id or roles.is_secretary(user.role)))
   claim if succeeds { db.walks.row(seen.value.id)?.stage == :canceled }
 
   saved = access.walk(db, user, seen.value.id)
-  check_open(saved, tx.now)
+  check_active(saved, tx.now)
   check_unchanged(seen, saved)
   news.save_walk(edit db, edit tx, seen.value.id, saved.with_stage(:canceled))
 }
 
-pub spec fn is_open_as_seen(saved: Walk, seen: Version, now: Moment) -> Bool {
+pub spec fn is_active_as_seen(saved: Walk, seen: Version, now: Moment) -> Bool {
   saved.revision == seen.revision
     and saved.stage != :canceled
     and calendar.today(now) <= saved.plan.date
 }
 
-pub fn check_open(saved: Walk, now: Moment) {
+pub fn check_active(saved: Walk, now: Moment) {
   claim succeeds == (saved.stage != :canceled and calendar.today(now) <= saved.plan.date)
 
   match saved.status(calendar.today(now)) {

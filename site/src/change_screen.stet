@@ -22,7 +22,7 @@ view ChangeScreen(id: Text) at "/walks/{id}/change" in Shell {
   </hgroup>
   if not @walk.is_mine {
     <p class="empty">"Only its leader can change a walk."</p>
-  } else if @walk.status.is_closed() {
+  } else if @walk.status.has_ended() {
     <p class="empty">"{@walk.status.title}. This walk can't be changed."</p>
   } else {
     <ChangeForm id={id} walk={@walk} posted={@posted}/>

@@ -4,7 +4,7 @@ import icons { Icon }
 import ../../share/clock { clock_text, duration_text, minute_of }
 import ../../share/permission { Crossing, Situation }
 import ../../share/plan { Plan }
-import ../../share/wording { breach_text, standing }
+import ../../share/wording { answer_label, breach_text }
 import ../../src/walks { Details, Gate }
 
 // The gates are drawn as they would be under `tried`, which may be the saved plan.
@@ -16,7 +16,7 @@ pub view GateColumn(walk: Details, situation: Situation, tried: Plan) {
       <GateCard
         gate={gate}
         after={situation.crossing_for(ask)}
-        is_closed={walk.status.is_closed()}
+        has_walk_ended={walk.status.has_ended()}
         meets_clock_change={tried.meets_clock_change()}
       />
     }
@@ -24,9 +24,9 @@ pub view GateColumn(walk: Details, situation: Situation, tried: Plan) {
   <p class="terminus">"{clock_text(tried.finish())} {tried.route.end().title}"</p>
 }
 
-view GateCard(gate: Gate, after: Crossing, is_closed: Bool, meets_clock_change: Bool) {
+view GateCard(gate: Gate, after: Crossing, has_walk_ended: Bool, meets_clock_change: Bool) {
   ask = after.ask
-  is_open = after.is_permitted() and not is_closed
+  is_open = after.is_permitted() and not has_walk_ended
   would_lapse = gate.crossing.is_permitted() and not after.is_permitted()
 
   <li
@@ -37,21 +37,21 @@ view GateCard(gate: Gate, after: Crossing, is_closed: Bool, meets_clock_change: 
     <div class="gate-top">
       <time>{clock_text(ask.enters)}</time>
       <strong class="gate-state">
-        if is_closed {
+        if has_walk_ended {
           "Ended"
         } else if would_lapse {
           "Would lapse"
         } else if after.is_by_standing_terms() and after.answer != gate.crossing.answer {
           "Would be approved at once"
         } else {
-          "{standing(after.answer).0}"
+          "{answer_label(after.answer).0}"
         }
       </strong>
       <GatePicture is_open={is_open}/>
     </div>
     <h2>{ask.stretch.title}</h2>
     <p>"{ask.stretch.holding.title}, to {ask.to().title}"</p>
-    if not is_closed {
+    if not has_walk_ended {
       <p class="gate-terms">{terms_line(after, meets_clock_change)}</p>
     }
     if is_open and after.is_by_standing_terms() { <p>"By standing terms"</p> }

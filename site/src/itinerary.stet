@@ -3,7 +3,7 @@ import icons { Icon }
 import ../../share/clock { duration_text, span_text }
 import ../../share/permission { Crossing }
 import ../../share/terrain { Stretch }
-import ../../share/wording { breach_text, standing, terms_text }
+import ../../share/wording { answer_label, breach_text, terms_text }
 import ../../src/walks { Details, Gate }
 import ./walk_parts { AnswerBadge, HoursBar }
 
@@ -26,7 +26,7 @@ pub view Itinerary(walk: Details, locked_out: [Stretch]) {
 view LegRow(gate: Gate, number: Int, rest: Int, is_locked_out: Bool) {
   ask = gate.crossing.ask
 
-  <li class="tone-{standing(gate.crossing.answer).1}">
+  <li class="tone-{answer_label(gate.crossing.answer).1}">
     <span class="leg-number">"{number}"</span>
     <div>
       <div class="row">
@@ -38,7 +38,7 @@ view LegRow(gate: Gate, number: Int, rest: Int, is_locked_out: Bool) {
         "To {ask.to().title}, over {ask.stretch.holding.title}"
         if gate.holder is some(name) { " ({name})" }
       </p>
-      if gate.holder is none and gate.crossing.is_open() {
+      if gate.holder is none and gate.crossing.awaits_answer() {
         <p class="warning">
           "Nobody answers for this holding yet. The secretary can name someone."
         </p>

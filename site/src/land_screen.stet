@@ -14,10 +14,10 @@ view LandScreen() at "/land" in Shell {
   live me = await Server.account.me()
   live inbox = await Server.requests.inbox()
   live posted = await Server.postings.list()
-  live current = @inbox.filter(it => it.outlook.is_open())
-  live waiting = @current.filter(it => it.request.crossing.is_open())
-  live answered = @current.filter(it => not it.request.crossing.is_open())
-  live closed = @inbox.filter(it => not it.outlook.is_open()).reversed()
+  live current = @inbox.filter(it => it.outlook.is_active())
+  live waiting = @current.filter(it => it.request.crossing.awaits_answer())
+  live answered = @current.filter(it => not it.request.crossing.awaits_answer())
+  live inactive = @inbox.filter(it => not it.outlook.is_active()).reversed()
 
   <title>"My land"</title>
   <hgroup>
@@ -36,7 +36,7 @@ view LandScreen() at "/land" in Shell {
   <RequestList heading="Waiting for you" listed={@waiting}/>
   <StretchList held={@posted.filter(it => @me.holdings.has(it.stretch.holding))}/>
   <RequestList heading="Answered" listed={@answered}/>
-  <RequestList heading="Past, or no longer coming" listed={@closed}/>
+  <RequestList heading="Past, or no longer coming" listed={@inactive}/>
 }
 
 view StretchList(held: [Posting]) {
@@ -82,9 +82,9 @@ view RequestTile(listed: Listed) {
       </h3>
       <p class="muted">"{day_text(ask.date)} · {party_text(ask.party)}, led by {listed.leader}"</p>
     </div>
-    if crossing.is_permitted() or not listed.outlook.is_open() {
+    if crossing.is_permitted() or not listed.outlook.is_active() {
       <span class="outlook muted">{listed.outlook.title}</span>
     }
-    if listed.outlook.is_open() { <AnswerBadge crossing={crossing}/> }
+    if listed.outlook.is_active() { <AnswerBadge crossing={crossing}/> }
   </li>
 }

@@ -29,9 +29,9 @@ pub view Obstacle(plan: Plan, index: Size, situation: Situation, on.divert: Rout
 
   <p class="obstacle danger">{why}</p>
 
-  closed = detour.closed_on(plan.date, situation)
+  barred = detour.barred_on(plan.date, situation)
 
-  if detour.around(plan.route, index, plan.pace, closed: closed) is some(way) {
+  if detour.around(plan.route, index, plan.pace, barred: barred) is some(way) {
     <button type="button" class="detour" on.click={on.divert(way.route)}>
       <Icon name={icons.route}/>
       "Go round by {stretches_text(way.via)} ({effect_text(way)})"

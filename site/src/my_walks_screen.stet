@@ -6,8 +6,8 @@ import ./walk_list { WalkList }
 
 view MyWalksScreen() at "/walks" in Shell {
   live mine = await Server.walks.mine()
-  live ahead = @mine.filter(walk => not walk.status.is_closed())
-  live closed = @mine.filter(walk => walk.status.is_closed()).reversed()
+  live ahead = @mine.filter(walk => not walk.status.has_ended())
+  live ended = @mine.filter(walk => walk.status.has_ended()).reversed()
 
   <title>"My walks"</title>
   <header>
@@ -20,8 +20,8 @@ view MyWalksScreen() at "/walks" in Shell {
     </p>
   }
   <WalkList walks={@ahead} label="Ahead"/>
-  if not @closed.is_empty() {
+  if not @ended.is_empty() {
     <h2>"Past and canceled"</h2>
-    <WalkList walks={@closed} label="Past and canceled"/>
+    <WalkList walks={@ended} label="Past and canceled"/>
   }
 }

@@ -5,7 +5,7 @@ import widgets/tabs
 import widgets/toasts
 import ../../share/clock { span_text }
 import ../../share/terrain { Stretch }
-import ../../share/wording { breach_text, day_text, party_text, standing, terms_text }
+import ../../share/wording { answer_label, breach_text, day_text, party_text, terms_text }
 import ../../src/requests { Listed }
 import ./fell_map { FellMap, RouteLine }
 import ./layout { Shell }
@@ -23,7 +23,7 @@ view RequestScreen(id: Text, stretch: Stretch) at "/land/{id}/{stretch}" in Shel
   <div class="beside-map">
     <div class="stack">
       <SoFar listed={@listed}/>
-      if @listed.outlook.is_open() {
+      if @listed.outlook.is_active() {
         if @listed.request.crossing.answer is not :closed(_) { <AnswerForms listed={@listed}/> }
         <a href="/land/{stretch.name}">"Standing terms and closures for {stretch.title}"</a>
       }
@@ -41,7 +41,7 @@ view RequestScreen(id: Text, stretch: Stretch) at "/land/{id}/{stretch}" in Shel
 view SoFar(listed: Listed) {
   crossing = listed.request.crossing
 
-  if not listed.outlook.is_open() {
+  if not listed.outlook.is_active() {
     <p class="verdict tone-neutral">"{listed.outlook.title}. It needs no answer."</p>
     return
   }
@@ -65,7 +65,7 @@ view SoFar(listed: Listed) {
     }
   }
 
-  <p class="verdict tone-{standing(crossing.answer).1}">{said}</p>
+  <p class="verdict tone-{answer_label(crossing.answer).1}">{said}</p>
 }
 
 table Choice | title: Str {

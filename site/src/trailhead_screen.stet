@@ -20,7 +20,7 @@ view TrailheadScreen(id: Text) at "/walks/{id}/trailhead" in Layout {
   live walk = await Server.walks.details(id)
   live posted = await Server.postings.list()
   var delay: Delay = 0
-  live may_delay = @walk.is_mine and not @walk.status.is_closed()
+  live may_delay = @walk.is_mine and not @walk.status.has_ended()
   live tried = if @may_delay { @walk.plan.delayed(@delay) else @walk.plan } else { @walk.plan }
 
   task live { await Server.follow_changes() }

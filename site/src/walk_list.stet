@@ -16,7 +16,7 @@ pub view WalkList(walks: [Summary], label: Str) {
             " · {party_text(plan.party)}"
           </p>
         </div>
-        if not walk.status.is_closed() {
+        if not walk.status.has_ended() {
           <span class="tally muted">"{walk.permitted} of {route.legs.size} permitted"</span>
         }
         <StatusBadge status={walk.status}/>

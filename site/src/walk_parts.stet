@@ -4,7 +4,7 @@ import ../../share/clock { clock_text, duration_text, minute_of, minutes_in_day,
 import ../../share/permission { Crossing, Terms }
 import ../../share/plan { Ask, Plan }
 import ../../share/status { Status }
-import ../../share/wording { distance_text, standing }
+import ../../share/wording { answer_label, distance_text }
 import ./signal
 
 pub view StatusBadge(status: Status) {
@@ -14,7 +14,7 @@ pub view StatusBadge(status: Status) {
 }
 
 pub view AnswerBadge(crossing: Crossing) {
-  (label, tone) = standing(crossing.answer)
+  (label, tone) = answer_label(crossing.answer)
 
   <span class="badge end {tone}">{label}</span>
   if crossing.is_by_standing_terms() { <span class="by-terms muted">"By standing terms"</span> }

@@ -1,6 +1,6 @@
 // One walk, for its leader and the secretary.
 import icons { Icon }
-import ../../share/wording { day_text, party_text, standing }
+import ../../share/wording { answer_label, day_text, party_text }
 import ../../src/walks { Details }
 import ./fell_map { FellMap, RouteLine }
 import ./itinerary { Itinerary }
@@ -19,7 +19,7 @@ view WalkScreen(id: Text) at "/walks/{id}" in Shell {
       <h1>{@walk.title}</h1>
       <p>"{day_text(@walk.plan.date)} · {party_text(@walk.plan.party)} · led by {@walk.leader}"</p>
     </hgroup>
-    if @walk.is_mine and not @walk.status.is_closed() {
+    if @walk.is_mine and not @walk.status.has_ended() {
       <div class="row">
         <a class="button" class.primary={@walk.status is :blocked} href="/walks/{id}/change">
           "Change the plan"
@@ -37,14 +37,14 @@ view WalkScreen(id: Text) at "/walks/{id}" in Shell {
     <aside>
       <FellMap label="The route">
         for i, gate in @walk.gates key gate.crossing.ask.stretch {
-          tone = standing(gate.crossing.answer).1
+          tone = answer_label(gate.crossing.answer).1
           <RouteLine stretch={gate.crossing.ask.stretch} mark="{i + 1}" tone={tone}/>
         }
       </FellMap>
       <PlanFigures plan={@walk.plan}/>
     </aside>
   </div>
-  if not @walk.status.is_closed() { <footer><CancelButton walk={@walk}/></footer> }
+  if not @walk.status.has_ended() { <footer><CancelButton walk={@walk}/></footer> }
 }
 
 view Verdict(walk: Details) {
