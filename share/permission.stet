@@ -4,7 +4,7 @@ import time { Date }
 import ./clock { change_begins, clocks_change_on }
 import ./holdings { Holding }
 import ./plan { Ask, Plan }
-import ./posting { Posting, StandingTerms, posting_of }
+import ./posting { Closure, Posting, StandingTerms, closure_on, posting_of }
 import ./terrain { Stretch }
 
 // `from` and `until` are minutes since midnight. The gate note isn't here, since it's a secret.
@@ -131,7 +131,7 @@ pub fn Crossing.under(self, posting: Posting) -> Crossing {
   // Nothing that's posted lets a group in on a closed day, outside the standing hours or party, or
   // after its landholder has had their say, on this walk or by declining its leader for that day.
   claim if result.is_permitted() {
-    not is_closed_on(posting, @ask.date)
+    not is_closed_on(posting.closures, @ask.date)
       and (result == self or (not @is_by_hand() and admits(posting, @ask)))
   }
 
@@ -141,7 +141,7 @@ pub fn Crossing.under(self, posting: Posting) -> Crossing {
 }
 
 fn Crossing.answer_under(self, posting: Posting) -> Answer {
-  if posting.closure_on(@ask.date) is some(closure) { return :closed(closure.reason) }
+  if closure_on(posting.closures, @ask.date) is some(closure) { return :closed(closure.reason) }
   otherwise: Answer = if @answer is :closed(_) { :waiting } else { @answer }
   if otherwise is not :waiting | :lapsed(_) or @is_by_hand() { return otherwise }
   if posting.declined_days.has(@ask.date) { return otherwise }
@@ -158,7 +158,7 @@ pub spec fn comes_to(
   was: Answer,
   now: Answer,
 ) -> Bool {
-  if is_closed_on(posting, ask.date) { return now is :closed(_) }
+  if is_closed_on(posting.closures, ask.date) { return now is :closed(_) }
   if was is :waiting | :lapsed(_) | :closed(_) and not is_by_hand and admits(posting, ask) {
     return now is :approved(terms)
       and posting.terms is some(set)
@@ -168,8 +168,8 @@ pub spec fn comes_to(
   now == if was is :closed(_) { Answer.waiting } else { was }
 }
 
-pub spec fn is_closed_on(posting: Posting, date: Date) -> Bool {
-  any it in posting.closures { it.first <= date and date <= it.last }
+pub spec fn is_closed_on(closures: [Closure], date: Date) -> Bool {
+  any it in closures { it.first <= date and date <= it.last }
 }
 
 // Whether there are standing terms, this ask is within them, and its day wasn't declined.
@@ -275,7 +275,7 @@ pub spec fn breaks_terms(known: Situation, asks: [Ask], stretch: Stretch) -> Boo
       ask.stretch == stretch
         and not terms.covers(ask)
         and (current.is_by_hand() or not admits(posting, ask))
-        and not is_closed_on(posting, ask.date)
+        and not is_closed_on(posting.closures, ask.date)
     }
 }
 

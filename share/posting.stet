@@ -1,4 +1,5 @@
-// What a landholder says of a stretch once, for every walk.
+// What a landholder has said of a stretch that reaches beyond one walk: standing terms, closures,
+// and the days for which they've declined a leader.
 import json { Json }
 import time { Date }
 import ./terrain { Stretch }
@@ -12,23 +13,23 @@ pub Closure is Json  // All of it is for every member to see.
 
 pub fn Closure.covers(self, date: Date) -> Bool { @first <= date <= @last }
 
-// Its closures are in the order that they were saved. Any member may read those and the terms.
-// `declined_days` are one leader's, and the terms approve nothing of theirs on those days.
+// A stretch's closures are in the order that they were saved. Of those that overlap, this gives the
+// newest.
+pub fn closure_on(closures: [Closure], date: Date) -> Closure? {
+  closures.last_where(closure => closure.covers(date))
+}
+
+pub fn not_over(closures: [Closure], today: Date) -> List<Closure> {
+  closures.filter(closure => closure.last >= today)
+}
+
+// What's posted on a stretch for one leader. The terms and closures are the same for everyone.
+// `declined_days` are this leader's, and the terms approve nothing of theirs on those days.
 pub data Posting {
   key stretch: Stretch,
   terms: StandingTerms? = none,
   closures: List<Closure> = [],
   declined_days: List<Date> = [],
-}
-
-// Of closures that overlap, this gives the newest.
-pub fn Posting.closure_on(self, date: Date) -> Closure? {
-  @closures.last_where(closure => closure.covers(date))
-}
-
-// Leaves out the closures that are over.
-pub fn Posting.as_of(self, today: Date) -> Posting {
-  Posting { ..self, closures: @closures.filter(closure => closure.last >= today) }
 }
 
 pub fn posting_of(postings: [Posting], stretch: Stretch) -> Posting {
@@ -37,5 +38,5 @@ pub fn posting_of(postings: [Posting], stretch: Stretch) -> Posting {
 
 // Those of these stretches that are closed on this day.
 pub fn closed_among(stretches: [Stretch], postings: [Posting], date: Date) -> List<Stretch> {
-  stretches.filter(stretch => posting_of(postings, stretch).closure_on(date) is not none)
+  stretches.filter(stretch => closure_on(posting_of(postings, stretch).closures, date) is not none)
 }

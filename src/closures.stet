@@ -4,7 +4,7 @@ import time { Date }
 import server/backend { Now, Tx, User }
 import ../share/holdings { Holding }
 import ../share/permission { is_closed_on }
-import ../share/posting { Closure }
+import ../share/posting { Closure, not_over }
 import ../share/terrain { Stretch }
 import ./access
 import ./calendar
@@ -42,7 +42,7 @@ export mutation add(
 ) {
   claim if succeeds {
     every date: Date {
-      if closing.first <= date <= closing.last { is_closed_on(db.posting(stretch), date) }
+      if closing.first <= date <= closing.last { is_closed_on(db.closures_of(stretch), date) }
     }
   }
 
@@ -50,8 +50,8 @@ export mutation add(
   spec day = calendar.today(old tx.now)
   claim if succeeds {
     every date: Date {
-      if date >= day and is_closed_on((old db).posting(stretch), date) {
-        is_closed_on(db.posting(stretch), date)
+      if date >= day and is_closed_on((old db).closures_of(stretch), date) {
+        is_closed_on(db.closures_of(stretch), date)
       }
     }
   }
@@ -74,7 +74,7 @@ export mutation add(
     reason: closing.reason.trim(),
   }
 
-  db.closures.put(stretch.name, db.posting(stretch).as_of(today).closures + [added])
+  db.closures.put(stretch.name, not_over(db.closures_of(stretch), today) + [added])
   postings.review_walks(edit db, edit tx, stretch, :new_closure(added))
 }
 
@@ -87,7 +87,7 @@ export mutation lift(user: User, edit db: State, edit tx: Tx, stretch: Stretch, 
   }
 
   access.check_holds(db, user, stretch)
-  closures = db.posting(stretch).closures
+  closures = db.closures_of(stretch)
   if not closures.any(it => it.id == id) { fail calls.not_found("That closure has already ended.") }
   db.closures.put(stretch.name, closures.filter(it => it.id != id))
   postings.review_walks(edit db, edit tx, stretch, :other)
@@ -106,7 +106,7 @@ fn checked_stake(db: State, user: User, stretch: Stretch, closing: Closing, toda
     fail calls.invalid("That day has already passed.", field: "last")
   }
 
-  if db.posting(stretch).as_of(today).closures.size >= max_closures {
+  if not_over(db.closures_of(stretch), today).size >= max_closures {
     fail calls.invalid("A stretch can have up to {max_closures} closures. Lift one first.")
   }
 
@@ -157,6 +157,6 @@ pub proof fn is_never_cleared_while_closed(
   claim walk_rules.heeds_closures_of(after, id, stretch.name, today)
   claim if after.walks.get(id) is some(saved) and saved.crossing(stretch) is some(crossing) {
     not (saved.status(today) is :cleared
-      and is_closed_on(after.posting(stretch), crossing.ask.date))
+      and is_closed_on(after.closures_of(stretch), crossing.ask.date))
   }
 }

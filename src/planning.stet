@@ -153,7 +153,7 @@ fn check_walkable(wanted: Plan) {
 
 fn check_not_closed(postings: [Posting], wanted: Plan) {
   claim succeeds == every leg in wanted.route.legs {
-    not is_closed_on(posting_of(postings, leg.stretch), wanted.date)
+    not is_closed_on(posting_of(postings, leg.stretch).closures, wanted.date)
   }
 
   closed = closed_among(wanted.route.stretches(), postings, wanted.date)
@@ -316,6 +316,6 @@ proof fn asking_keeps_rules(
   require follows_from(saved?.situation(postings) else Situation { postings }, crossing)
   require posting_of(postings, crossing.ask.stretch)
     == db.posting_for(leader_id, crossing.ask.stretch)
-  require not is_closed_on(db.posting(crossing.ask.stretch), crossing.ask.date)
+  require not is_closed_on(db.closures_of(crossing.ask.stretch), crossing.ask.date)
   claim is_fairly_asked(db, leader_id, saved, crossing)
 }

@@ -2,7 +2,7 @@
 import time { Date }
 import server/backend { Now, Tx, User }
 import ../share/permission { Crossing, comes_to }
-import ../share/posting { Posting }
+import ../share/posting { Posting, not_over }
 import ../share/terrain { Stretch }
 import ./audiences { Cause }
 import ./calendar
@@ -17,7 +17,7 @@ import ./walk_rules
 // There's one for each stretch. Every member gets the same, apart from their own refusals.
 export query list(user: User, db: State, now: Now) -> List<Posting> {
   today = calendar.today(now)
-  db.postings_for(user.id).map(posting => posting.as_of(today))
+  db.postings_for(user.id).map(it => Posting { ..it, closures: not_over(it.closures, today) })
 }
 
 // Brings the active walks into line with what's now posted on this stretch.

@@ -177,7 +177,10 @@ pub fn postings_hide_note(
 
   before = outcome(() => postings.list(user, db, now))
   if not change_in_secret(edit db, user, now, change) { return proof_only(true) }
-  prove every it: Stretch { identical(db.posting(it), (old db).posting(it)) }
+  prove every it: Stretch {
+    identical(db.posting_for(user.id, it), (old db).posting_for(user.id, it))
+  }
+
   after = outcome(() => postings.list(user, db, now))
   proof_only(identical(before, after))
 }
@@ -209,7 +212,7 @@ pub fn closure_stake_hides_note(
 
   before = outcome(() => closures.walks_at_stake(user, db, now, stretch, closing))
   if not change_in_secret(edit db, user, now, change) { return proof_only(true) }
-  prove identical(db.posting(stretch), (old db).posting(stretch))
+  prove identical(db.closures_of(stretch), (old db).closures_of(stretch))
   after = outcome(() => closures.walks_at_stake(user, db, now, stretch, closing))
   proof_only(identical(before, after))
 }

@@ -7,6 +7,7 @@ import server/private_rows { Private }
 import ../share/clock { minute_of }
 import ../share/permission { Answer, Crossing, Terms }
 import ../share/plan { Party }
+import ../share/posting { closure_on }
 import ../share/status { Outlook }
 import ../share/terrain { Stretch }
 import ./access { HeldStretch }
@@ -173,7 +174,7 @@ fn answerable(db: State, user: User, seen: Seen<Request>, now: Moment) -> Reques
   (id, stretch) = (seen.value.walk_id, seen.value.crossing.ask.stretch)
   held = access.held_stretch(db, user, id, stretch, calendar.today(now))
   if why_inactive(held.outlook) is some(reason) { fail calls.invalid(reason) }
-  if db.posting(stretch).closure_on(held.crossing.ask.date) is not none {
+  if closure_on(db.closures_of(stretch), held.crossing.ask.date) is not none {
     fail calls.invalid("You've closed this stretch on that day, so it can't be answered.")
   }
 

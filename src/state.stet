@@ -376,14 +376,17 @@ pub fn State.declined_days(self, leader_id: Text, stretch: Stretch) -> List<Date
   @refusals.get((stretch.name, leader_id)) else []
 }
 
-// What every member may see. To answer a walk's request, use `posting_for`.
-pub fn State.posting(self, stretch: Stretch) -> Posting {
-  closures = @closures.get(stretch.name) else []
-  Posting { stretch, terms: @standing.get(stretch.name)?.terms, closures }
+pub fn State.closures_of(self, stretch: Stretch) -> List<Closure> {
+  @closures.get(stretch.name) else []
 }
 
 pub fn State.posting_for(self, leader_id: Text, stretch: Stretch) -> Posting {
-  Posting { ..@posting(stretch), declined_days: @declined_days(leader_id, stretch) }
+  Posting {
+    stretch,
+    terms: @standing.get(stretch.name)?.terms,
+    closures: @closures_of(stretch),
+    declined_days: @declined_days(leader_id, stretch),
+  }
 }
 
 pub fn State.postings_for(self, leader_id: Text) -> List<Posting> {

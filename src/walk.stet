@@ -95,7 +95,7 @@ pub fn Walk.with_plan(self, plan: Plan, postings: [Posting] = []) -> Walk {
 
   // It reopens exactly the approvals whose terms it breaks, unless it's refused for a closure.
   spec is_walkable = every leg in plan.route.legs {
-    not is_closed_on(posting_of(postings, leg.stretch), plan.date)
+    not is_closed_on(posting_of(postings, leg.stretch).closures, plan.date)
   }
 
   claim if plan == @plan or is_walkable {

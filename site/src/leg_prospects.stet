@@ -4,7 +4,7 @@ import ../../share/clock { duration_text }
 import ../../share/detour { Detour }
 import ../../share/permission { Effect, Situation, crossing_of }
 import ../../share/plan { Ask, Plan, Route }
-import ../../share/posting { posting_of }
+import ../../share/posting { closure_on, posting_of }
 import ../../share/wording { breach_text, closure_text, stretches_text }
 
 // An effect's name, and the tone that it's drawn in.
@@ -42,7 +42,7 @@ pub view Obstacle(plan: Plan, index: Size, situation: Situation, on.divert: Rout
 }
 
 fn obstacle_text(situation: Situation, ask: Ask) -> Text? {
-  if posting_of(situation.postings, ask.stretch).closure_on(ask.date) is some(closure) {
+  if closure_on(posting_of(situation.postings, ask.stretch).closures, ask.date) is some(closure) {
     return closure_text(closure)
   }
 
