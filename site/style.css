@@ -16,7 +16,6 @@
 .sign-in-again[open] { display: grid; gap: 1rem }
 .sign-in-again > .row { order: -1 }
 .sign-in-again::backdrop { background: var(--background) }
-fieldset[name=code] { display: contents }
 
 /* A tone colors the parts of a verdict or a leg. */
 .tone-neutral { --tone: light-dark(#5c584e, #b5b0a3) }

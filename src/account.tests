@@ -1,14 +1,10 @@
 import test_tabs { open_tab }
-import server/scenarios { Reply, anonymous, checkpoint }
+import server/scenarios { anonymous, checkpoint }
 import ./main { play }
 import ./people
 import ./walks
 import ./scenes/club { proposed }
 import ./scenes/users { invited, mailed_code, new_member, sign_in_by_form, signed_in }
-
-fn post_join(name: Str, code: Text?) -> Reply {
-  anonymous().post_call(Server.account.join(name, "{name}@example.com", "a-password", code))
-}
 
 test "signing in takes the right password, which its owner can change" with scenarios, test_tabs {
   play(() => {
@@ -24,24 +20,16 @@ test "signing in takes the right password, which its owner can change" with scen
   })
 }
 
-test "nobody joins without the code that was mailed to their address" with scenarios {
-  play(() => {
-    since = checkpoint()
-    _ = post_join("ann", none)
-    code = if anyone_may_join { mailed_code("ann", since) } else { "" }
-    refusal = if anyone_may_join { "That code is wrong" } else { "You need an invitation" }
-    expect post_join("bo", code).contains(refusal)
-    expect anonymous().send(Server.account.sign_in("bo@example.com", "a-password")) fails _
-  })
-}
-
 test "a visitor can't join, and is told to ask for an invitation" with scenarios, test_tabs {
   play(() => {
     (tab, since) = (open_tab("/"), checkpoint())
     expect tab.is_visible("No account? Ask the walks secretary for an invitation.")
     expect not tab.is_visible("Create an account")
 
-    expect post_join("ann", each(none, some("123456"))).status() == 403
+    code = each(none, some(""), some("123456"))
+    reply = anonymous().post_call(Server.account.join("ann", "ann@example.com", "a-password", code))
+    expect reply.status() == 403 and reply.contains("You need an invitation to join.")
+    expect anonymous().send(Server.account.sign_in("ann@example.com", "a-password")) fails _
     scenarios.wait(1m)
     expect since.outgoing_calls("MAIL").is_empty()
     expect signed_in("admin").send(Server.people.list()).map(it => it.email)
