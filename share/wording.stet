@@ -44,11 +44,15 @@ pub const clock_change_text =
   "The clocks change during this walk. Finish before that, or start after it."
 
 pub fn terms_text(terms: Terms) -> Text {
-  "{span_text(terms.from, terms.until)}, up to {party_text(terms.max_party)}"
+  limits_text(terms.from, terms.until, terms.max_party)
 }
 
 pub fn standing_text(terms: StandingTerms) -> Text {
-  "{span_text(terms.from, terms.until)}, up to {party_text(terms.max_party)}"
+  limits_text(terms.from, terms.until, terms.max_party)
+}
+
+fn limits_text(from: Int, until: Int, max_party: Int) -> Text {
+  "{span_text(from, until)}, up to {party_text(max_party)}"
 }
 
 // Says how an ask is outside some terms. It's empty if the ask is inside them.

@@ -1,6 +1,6 @@
 // Keeps a leader from burying a landholder or a secretary in mail.
 import time { Date }
-import ./state { State, Tally }
+import ./state { State, count_one_more }
 
 const max_mails_a_day = 60
 
@@ -11,9 +11,9 @@ pub fn use_one(edit db: State, leader_id: Text, recipient: Text, today: Date) ->
   claim mails_sent(db, leader_id, recipient, today) == used + (if result { 1 } else { 0 })
   claim db.mail_tallies.differs_only_at((old db).mail_tallies, (leader_id, recipient))
 
-  so_far = db.mail_tallies.get((leader_id, recipient))?.count_on(today) else 0
-  if so_far >= max_mails_a_day { return false }
-  db.mail_tallies.put((leader_id, recipient), Tally { day: today, count: so_far + 1 })
+  tally = db.mail_tallies.get((leader_id, recipient))
+  counted = count_one_more(tally, today, max_mails_a_day) else return false
+  db.mail_tallies.put((leader_id, recipient), counted)
   true
 }
 

@@ -13,7 +13,7 @@ import ./calendar
 import ./mail_limit
 import ./news
 import ./standing
-import ./state { State, Tally }
+import ./state { State, count_one_more }
 import ./walk { Walk }
 import ./walk_rules
 import ./walks
@@ -133,15 +133,12 @@ fn count_ask(edit db: State, user: User, now: Moment) {
   claim if succeeds { asks_used(db, user.id, calendar.today(now)) == used + 1 }
   claim db.tallies.differs_only_at((old db).tallies, user.id)
 
-  day = calendar.today(now)
-  so_far = db.tallies.get(user.id)?.count_on(day) else 0
-  if so_far >= max_asks_a_day {
-    fail calls.invalid(
+  counted = count_one_more(db.tallies.get(user.id), calendar.today(now), max_asks_a_day)
+    else fail calls.invalid(
       "You've asked for a new walk or a new stretch {max_asks_a_day} times today. Try again tomorrow."
     )
-  }
 
-  db.tallies.put(user.id, Tally { day, count: so_far + 1 })
+  db.tallies.put(user.id, counted)
 }
 
 fn check_walkable(wanted: Plan) {

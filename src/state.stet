@@ -24,8 +24,10 @@ pub type GateNote = Text where it.char_count() <= 500, "Keep the note to 500 cha
 // they used one.
 pub data Tally { day: Date, count: Int }
 
-pub fn Tally.count_on(self, day: Date) -> Int {
-  if @day == day { @count } else { 0 }
+// Returns none if the day's limit has been reached.
+pub fn count_one_more(tally: Tally?, day: Date, limit: Int) -> Tally? {
+  so_far = if tally is some(last) and last.day == day { last.count } else { 0 }
+  if so_far < limit { Tally { day, count: so_far + 1 } } else { none }
 }
 
 // Where a mail stands among those that a leader gets about one walk. `revision` is the walk's. The
