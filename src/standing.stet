@@ -12,7 +12,7 @@ import ./calendar
 import ./holders
 import ./postings
 import ./requests { Approval }
-import ./state { Standing, State }
+import ./state { GateNote, Standing, State }
 import ./walk { Walk }
 
 // A stretch's terms as its landholder sees them. A change is refused if they've changed since.
@@ -54,7 +54,7 @@ export mutation save(
   current = own(user, db, seen.value.stretch)
   seen.check_unchanged(current)
   (from, until) = requests.checked_hours(approval)
-  note = approval.gate_note.trim()
+  note = trimmed(approval.gate_note)
   db.standing.put(current.stretch.name, Standing {
     terms: StandingTerms { from, until, max_party: approval.max_party },
     note: Private(user.id, note),
@@ -62,6 +62,14 @@ export mutation save(
 
   cause: Cause = if note != current.gate_note { :new_note } else { :other }
   postings.review_walks(edit db, edit tx, current.stretch, cause)
+}
+
+// The prover can show that it still fits, but the compiler can't, so this counts it once more.
+fn trimmed(note: GateNote) -> GateNote {
+  claim never panics
+  claim result == note.trim()
+
+  GateNote.of(note.trim()) else panic("trimming makes no note longer")
 }
 
 // The approvals that they've given stay.
