@@ -43,9 +43,7 @@ pub fn closed_text(stretches: [Stretch], date: Date) -> Text {
 pub const clock_change_text =
   "The clocks change during this walk. Finish before that, or start after it."
 
-pub fn terms_text(terms: Terms) -> Text {
-  limits_text(terms.from, terms.until, terms.max_party)
-}
+pub fn terms_text(terms: Terms) -> Text { limits_text(terms.from, terms.until, terms.max_party) }
 
 pub fn standing_text(terms: StandingTerms) -> Text {
   limits_text(terms.from, terms.until, terms.max_party)

@@ -8,9 +8,9 @@ import ../share/posting { Closure, not_over }
 import ../share/terrain { Stretch }
 import ./access
 import ./calendar
-import ./holders
 import ./postings
 import ./requests { Reason }
+import ./row_specs { ends_rows_on }
 import ./state { State }
 import ./walk_rules
 
@@ -126,7 +126,7 @@ fn count_walks_over(db: State, stretch: Stretch, closing: Closing, today: Date) 
 
 // For land that's changing hands.
 pub fn remove_all_on(edit db: State, land: [Holding]) {
-  claim holders.ends_rows_on(land, (old db).closures, db.closures)
+  claim ends_rows_on(land, (old db).closures, db.closures)
 
   for stretch in Stretch.all {
     if land.has(stretch.holding) { db.closures.remove(stretch.name) }

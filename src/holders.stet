@@ -2,13 +2,13 @@
 import calls { Edit }
 import time { Date }
 import server/backend { Now, Staff, Tx }
-import server/store
 import ../share/holdings { Holding }
 import ../share/terrain { Stretch }
 import ./calendar
 import ./closures
 import ./news
 import ./refusals
+import ./row_specs { ends_rows_on, keeps_walk_and_notes }
 import ./standing
 import ./state { State }
 import ./walk { Walk }
@@ -184,7 +184,7 @@ fn vacate(edit db: State, edit tx: Tx, land: [Holding], accepted: Int) {
       if ids[..done].has(other) {
         is_vacated(old db, db, other, land, today)
       } else {
-        is_untouched(old db, db, other)
+        keeps_walk_and_notes(old db, db, other)
       }
     }
 
@@ -194,7 +194,7 @@ fn vacate(edit db: State, edit tx: Tx, land: [Holding], accepted: Int) {
 
 fn end_answers(edit db: State, edit tx: Tx, id: Text, land: [Holding], today: Date) {
   claim is_vacated(old db, db, id, land, today)
-  claim every other: Text { other == id or is_untouched(old db, db, other) }
+  claim every other: Text { other == id or keeps_walk_and_notes(old db, db, other) }
 
   saved = db.walks.get(id) else panic("no walk is ever erased")
   if saved.status(today).has_ended() or not saved.has_asked_for(land) { return }
@@ -251,9 +251,9 @@ spec fn is_handed_over(before: State, after: State, id: Text, today: Date) -> Bo
 
 // What a change of hands does to one walk and its notes.
 spec fn is_vacated(before: State, after: State, id: Text, land: [Holding], today: Date) -> Bool {
-  was = before.walks.row(id) else return is_untouched(before, after, id)
+  was = before.walks.row(id) else return keeps_walk_and_notes(before, after, id)
   if walk_rules.has_ended(was, today) or not was.has_asked_for(land) {
-    return is_untouched(before, after, id)
+    return keeps_walk_and_notes(before, after, id)
   }
 
   after.walks.row(id) is some(row)
@@ -267,32 +267,9 @@ spec fn is_vacated(before: State, after: State, id: Text, land: [Holding], today
     }
 }
 
-// Whether the rows for this land's stretches have gone, and no other has changed.
-pub spec fn ends_rows_on<T: store.Row + Copy + Owned>(
-  land: [Holding],
-  before: store.Table<Text, T>,
-  after: store.Table<Text, T>,
-) -> Bool {
-  every stretch: Stretch {
-    not land.has(stretch.holding) or after.row(stretch.name) is none
-  }
-    and every name: Text {
-      identical(after.row(name), before.row(name))
-        or (after.row(name) is none
-          and Stretch.from_name(name) is some(stretch)
-          and land.has(stretch.holding))
-    }
-}
-
 spec fn was_asked(saved: Walk, stretch_name: Text, land: [Holding]) -> Bool {
   any it in saved.crossings + saved.dropped {
     it.is_on(land) and it.ask.stretch.name == stretch_name
-  }
-}
-
-pub spec fn is_untouched(before: State, after: State, id: Text) -> Bool {
-  identical(after.walks.row(id), before.walks.row(id)) and every name: Text {
-    identical(after.gate_notes.row((id, name)), before.gate_notes.row((id, name)))
   }
 }
 

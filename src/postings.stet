@@ -6,9 +6,9 @@ import ../share/posting { Posting, not_over }
 import ../share/terrain { Stretch }
 import ./audiences { Cause }
 import ./calendar
-import ./holders { is_untouched }
 import ./mail_limit
 import ./news
+import ./row_specs { keeps_walk_and_notes }
 import ./standing
 import ./state { State }
 import ./walk
@@ -39,7 +39,7 @@ pub fn review_walks(edit db: State, edit tx: Tx, stretch: Stretch, cause: Cause)
       if ids[..done].has(other) {
         is_reviewed(old db, db, other, stretch, cause is :new_note, today)
       } else {
-        is_untouched(old db, db, other)
+        keeps_walk_and_notes(old db, db, other)
       }
     }
 
@@ -49,7 +49,7 @@ pub fn review_walks(edit db: State, edit tx: Tx, stretch: Stretch, cause: Cause)
 
 fn review(edit db: State, edit tx: Tx, id: Text, stretch: Stretch, cause: Cause, today: Date) {
   claim is_reviewed(old db, db, id, stretch, cause is :new_note, today)
-  claim every other: Text { other == id or is_untouched(old db, db, other) }
+  claim every other: Text { other == id or keeps_walk_and_notes(old db, db, other) }
   claim mail_limit.only_uses_own(old db, db, old tx.user_id)
 
   saved = db.walks.get(id) else panic("no walk is ever erased")
@@ -92,9 +92,9 @@ pub spec fn is_reviewed(
   has_new_note: Bool,
   today: Date,
 ) -> Bool {
-  was = before.walks.row(id) else return is_untouched(before, after, id)
-  current = was.crossing(stretch) else return is_untouched(before, after, id)
-  if walk_rules.has_ended(was, today) { return is_untouched(before, after, id) }
+  was = before.walks.row(id) else return keeps_walk_and_notes(before, after, id)
+  current = was.crossing(stretch) else return keeps_walk_and_notes(before, after, id)
+  if walk_rules.has_ended(was, today) { return keeps_walk_and_notes(before, after, id) }
 
   row = after.walks.row(id) else return false
   now = row.crossing(stretch) else return false
@@ -104,7 +104,7 @@ pub spec fn is_reviewed(
     return false
   }
 
-  if now == current { return is_untouched(before, after, id) }
+  if now == current { return keeps_walk_and_notes(before, after, id) }
 
   note = after.gate_notes.row((id, stretch.name))
   is_renewed = has_new_note and not now.is_by_hand() and now.answer is :approved(_) | :lapsed(_)

@@ -9,9 +9,9 @@ import ../share/terrain { Stretch }
 import ./access
 import ./audiences { Cause }
 import ./calendar
-import ./holders
 import ./postings
 import ./requests { Approval }
+import ./row_specs { ends_rows_on }
 import ./state { GateNote, Standing, State }
 import ./walk { Walk }
 
@@ -82,7 +82,7 @@ export mutation remove(user: User, edit db: State, seen: Seen<OwnTerms>) {
 
 // For land whose holder can no longer answer for it.
 pub fn remove_all_on(edit db: State, land: [Holding]) {
-  claim holders.ends_rows_on(land, (old db).standing, db.standing)
+  claim ends_rows_on(land, (old db).standing, db.standing)
 
   for stretch in Stretch.all {
     if land.has(stretch.holding) { db.standing.remove(stretch.name) }

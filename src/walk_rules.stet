@@ -58,7 +58,7 @@ pub fn is_standing_note(db: State, id: Text, stretch: Stretch) -> Bool {
 // Whether any terms that it has in force, or on offer, were so before.
 pub fn has_no_new_terms(before: Walk?, crossing: Crossing) -> Bool {
   terms = live_terms(crossing.answer) else return true
-  is_untouched(before, crossing) or live_terms(earlier_answer(before, crossing)) == terms
+  is_same_request(before, crossing) or live_terms(earlier_answer(before, crossing)) == terms
 }
 
 // An approval whose terms are kept can only be changed by its landholder, or ended by a change of
@@ -80,7 +80,7 @@ pub fn kept_approvals_stand(
 // Whether it still has any approval that it had, unless it's now outside those terms.
 pub fn keeps_its_approval(before: Walk?, crossing: Crossing) -> Bool {
   :approved(terms) = earlier_answer(before, crossing) else return true
-  is_untouched(before, crossing)
+  is_same_request(before, crossing)
     or not terms.covers(crossing.ask)
     or crossing.answer == Answer.approved(terms)
 }
@@ -104,7 +104,7 @@ pub fn only_holder_answers(
 
 // Whether it has the answer that it had, or else is a new ask that nobody has declined.
 pub fn is_left_alone(before: Walk?, crossing: Crossing) -> Bool {
-  if is_untouched(before, crossing) { return true }
+  if is_same_request(before, crossing) { return true }
   if before?.crossing(crossing.ask.stretch) is some(earlier) and earlier.ask == crossing.ask {
     return crossing.answer == earlier.answer
   }
@@ -139,7 +139,7 @@ pub fn was_answered(saved: Walk?, stretch: Stretch) -> Bool {
 pub fn refusals_are_recorded(new_db: State, before: Walk?, after: Walk) -> Bool {
   after.crossings.all(crossing => {
     crossing.answer is not :declined(_)
-      or is_untouched(before, crossing)
+      or is_same_request(before, crossing)
       or was_declined(new_db, after.leader_id, crossing)
   })
 }
@@ -167,7 +167,7 @@ pub fn heeds_closures(db: State, crossing: Crossing) -> Bool {
 
 pub fn changes_heed_closures(new_db: State, before: Walk?, after: Walk) -> Bool {
   after.crossings.all(
-    crossing => is_untouched(before, crossing) or heeds_closures(new_db, crossing)
+    crossing => is_same_request(before, crossing) or heeds_closures(new_db, crossing)
   )
 }
 
@@ -295,7 +295,8 @@ pub fn is_asked_afresh(db: State, new_db: State, crossing: Crossing) -> Bool {
   crossing.answer is :waiting and changes_hands(db, new_db, crossing.ask.stretch)
 }
 
-fn is_untouched(before: Walk?, crossing: Crossing) -> Bool {
+// Whether the route already had it, with the same ask, answer and revision.
+fn is_same_request(before: Walk?, crossing: Crossing) -> Bool {
   before is some(previous) and previous.crossings.has(crossing)
 }
 
