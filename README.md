@@ -100,7 +100,7 @@ The proofs trust Stet's store and its sign-in. They cover what this build saves,
 - src/refusals.tests draws two leaders' walks, and checks that standing terms approve just what wasn't declined, as the planner said they would.
 - src/mail_limit.tests runs a leader up to the limit on mail, and checks who is still mailed, and for what.
 - src/calendar.tests plays both nights that the clocks change, and checks the room to be late against the time zone's own data.
-- src/holders.tests ends each kind of answer by a change of hands, on the route and off it, and covers those that an older release left behind.
+- src/handover.tests ends each kind of answer by a change of hands, on the route and off it, and covers those that an older release left behind.
 - src/state.tests breaks each rule in src/state.stet on purpose.
 
 The first test in src/access.tests prints "not tested" for requests/one, standing/own and closures/walks_at_stake, and for some arguments of planning/* and closures/add. Its two users can't hold the same stretch, and no route can start at a place that isn't a trailhead. The three scenes below it try every stretch, and src/planning.tests tries each of those places. It says the same of walks/locked_out, whose reply has no text of a user's. That it only answers a walk's leader or a secretary is proved of its helper, and src/walks.tests tries it. Two of the scenes about standing notes each name one mutation that they found no arguments for, which the others try. The race tests reach only about ten orders each.

@@ -10,7 +10,7 @@ import ../share/terrain { Stretch }
 import ./account
 import ./account { UserName }
 import ./account_mail
-import ./holders
+import ./handover { hand_over }
 import ./news
 import ./roles
 import ./roles { Role }
@@ -74,7 +74,7 @@ Invitation is backend.Change {
 export mutation withdraw(staff: Staff, edit db: State, edit tx: Tx, id: Text, accepted: Int) {
   members.withdraw_invitation(edit tx, id, members.as_staff(staff), database)
   db.names.remove(id)
-  holders.hand_over(edit db, edit tx, db.land_of(id), none, accepted)
+  hand_over(edit db, edit tx, db.land_of(id), none, accepted)
 }
 
 export mutation set_role(staff: Staff, edit _db: State, edit tx: Tx, id: Text, role: Role) {
