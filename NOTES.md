@@ -4,7 +4,7 @@
 None.
 
 ## Rules that always hold
-README.md and src/state.stet cite these by number. A walk has *ended* once it's canceled or its day is over, and is *active* until then.
+README.md and src/state_rules.stet cite these by number. A walk has *ended* once it's canceled or its day is over, and is *active* until then.
 
 1. A walk is never cleared while any stretch lacks permission.
 2. A permission counts only if it's for the walk's day, the group is on and off the stretch within its hours, and the party is no larger than it allows.

@@ -32,7 +32,7 @@ Nobody can join by themselves. Someone who is invited chooses a password by a ma
 ## What's proved
 `stet prove --thorough` proves the rules below, apart from whatever is called only tested. The numbers are those of the rules in NOTES.md. An *active* walk is one that isn't canceled or past. A *request* is what a walk asks of one stretch, along with its answer.
 
-**Whatever is saved.** These hold for every change, and are also checked on every save (src/state.stet).
+**Whatever is saved.** These hold for every change, and are also checked on every save (src/state_rules.stet).
 - Only a stretch's landholder answers for it by hand, writes its gate note, sets its standing terms, closes it or lifts a closure (3). A secretary can remove standing terms, and can end closures by a change of hands.
 - Any permission that wasn't given by hand has just the standing hours and party, and can bring no note but the standing one (9, 16). Once a landholder has answered a walk's stretch by hand, standing terms don't approve it until the land changes hands.
 - A refusal is recorded for its stretch, leader and day, and only a change of hands erases it. Until then, standing terms give that leader no new approval there for that day, on any walk (17). Only its landholder records one, apart from those copied from an older release.
@@ -101,7 +101,7 @@ The proofs trust Stet's store and its sign-in. They cover what this build saves,
 - src/mail_limit.tests runs a leader up to the limit on mail, and checks who is still mailed, and for what.
 - src/calendar.tests plays both nights that the clocks change, and checks the room to be late against the time zone's own data.
 - src/handover.tests ends each kind of answer by a change of hands, on the route and off it, and covers those that an older release left behind.
-- src/state.tests breaks each rule in src/state.stet on purpose.
+- src/state.tests breaks each rule in src/state_rules.stet on purpose.
 
 The first test in src/access.tests prints "not tested" for requests/one, standing/own and closures/walks_at_stake, and for some arguments of planning/* and closures/add. Its two users can't hold the same stretch, and no route can start at a place that isn't a trailhead. The three scenes below it try every stretch, and src/planning.tests tries each of those places. It says the same of walks/locked_out, whose reply has no text of a user's. That it only answers a walk's leader or a secretary is proved of its helper, and src/walks.tests tries it. Two of the scenes about standing notes each name one mutation that they found no arguments for, which the others try. The race tests reach only about ten orders each.
 
