@@ -654,14 +654,17 @@ test "a detour's figure is the change in the finish, and it says what rest would
     (lea, rae) = (new_member("lea"), landholder("Rae", [:ravenscar]))
     var route =
       route_from(:quarry_foot, [:miners_incline, :raven_edge, :grouse_butts, :keepers_track])
-    route.legs[2].rest = 60
+    (rest, finish, effect) = each(
+      (60, "13:39", "20 min shorter, with 1 h less rest"),
+      (30, "13:09", "10 min longer, with 30 min less rest"),
+    )
+
+    route.legs[2].rest = rest
     id = proposed(lea, wanted: Plan { ..larch_round(), start: at("09:30"), route })
     _ = close(rae, :keepers_track, days(13, 13))
     tab = lea.open_tab("/walks/{id}/change")
-    expect tab.texts(css(".figures dd"))[0] == "09:30–13:39"
-    tab.click(
-      "Go round by Shepherd's Rake, Drove Lane, Lambing Fields and Old Tramway (20 min shorter, with 1 h less rest)"
-    )
+    expect tab.texts(css(".figures dd"))[0] == "09:30–{finish}"
+    tab.click("Go round by Shepherd's Rake, Drove Lane, Lambing Fields and Old Tramway ({effect})")
     expect tab.texts(css(".figures dd"))[0] == "09:30–13:19"
   })
 }
