@@ -47,7 +47,7 @@ The walk now says "Cleared", and its gate sheet is in the terminal. **At the tra
 ## What's proved
 `stet prove --thorough` proves the following for every input. The numbers are those of the rules in NOTES.md. An *active* walk is one that isn't canceled or past.
 
-**A walk is cleared only with everyone's permission.** It opens as "Cleared" only if a secretary has released it, every stretch has an approval that covers the group, and none is closed that day (1, 2, 6, 15). Any change of plan reopens the release. An answer, a release, taking one back and canceling are all refused from an out-of-date screen, and a fair answer or release from a fresh one is accepted (7).
+**A walk is cleared only with everyone's permission.** It opens as "Cleared" only if a secretary has released it, every stretch has an approval that covers the group, and none is closed that day (1, 2, 6, 15). Any change of plan reopens the release. An answer, a release, taking one back and canceling are all refused from an out-of-date screen, and an answer or a release that the rules allow is accepted from a fresh one (7).
 
 **Nobody can act for someone else.** Only a stretch's landholder answers for it, writes its gate note, sets its standing terms, closes it or lifts a closure (3). They're asked about the plan's real times and party (4), and their hours and party are saved as given. Only its leader changes a plan (10), only they or a secretary cancel it, and only a secretary names landholders (12). A canceled or past walk never changes (11).
 
@@ -55,7 +55,7 @@ The walk now says "Cleared", and its gate sheet is in the terminal. **At the tra
 
 **Secrets are kept.** A walk opens just for its leader or a secretary. A landholder can open or list only requests for their own land, and one that they open reveals nothing of the walk's name, the rest of its route or the neighbors' answers, beyond its own times and whether it's going ahead (8). No walk, request, terms or list that someone is sent depends on a gate note, unless they wrote it or lead its cleared walk (9). The code that writes mail can't read a note (13), and writes a gate sheet only for a cleared walk's leader (18).
 
-**Plans and limits are worked out rightly.** The timetable follows from the start, the walking times and the rests. A change reopens exactly the approvals that it breaks and that standing terms don't give again, and is refused unless the leader agreed to just those (5). The last start is the latest that keeps every permission, and a cleared walk is too late just when that has passed on its day. A detour adds no stretch that it's told to avoid. Each of a leader's asks and mails is counted, and none gets past a count of 60 (19). A mail that's found to be overtaken by newer news isn't sent (20).
+**Plans and limits are worked out rightly.** The timetable follows from the start, the walking times and the rests. A change reopens exactly the approvals that it breaks and that standing terms don't give again, and is refused unless the leader agreed to just those (5). The last start is the latest that keeps every permission, and a cleared walk is too late just when that has passed on its day. A detour adds no stretch that it's told to avoid. Each of a leader's asks is counted, and so is each mail that their planning or canceling sends someone. Neither gets past a count of 60 (19). A mail that's found to be overtaken by newer news isn't sent (20).
 
 The rules about what may be saved are also checked on every save. That an approval covers its group, and that a released walk has every approval, are conditions on the types `Crossing` and `Walk`, which are checked as it runs wherever the compiler can't prove them.
 
@@ -64,14 +64,14 @@ The proofs say nothing of what the page shows, how long a reply takes, who is du
 
 `stet test --thorough --scripts` plays the real server and page, with races, lost replies, mail outages and restarts, and compares them with a plain model of the rules. It's the only check on invitations, on the warnings before a closure or a change of hands, and on these:
 
-- **Plans.** Plans and limits are proved of the functions that decide them, and it's only tested that the server and the page call those with the right values. So is that a fair plan or change is accepted, that a detour joins up and gives the right time, and that no walk is out while the clocks change.
+- **Plans.** Plans and limits are proved of the functions that decide them, and it's only tested that the server and the page call those with the right values. It's also only tested that a fair plan or change is accepted, that a detour joins up and gives the right time, and that no walk is out while the clocks change.
 - **Answers.** Terms that fit make an approval and not an offer, and an answer leaves its landholder's other stretches alone. A gate note is saved as typed, apart from the spaces around a standing one, replaces an older one, and reaches the leader on release.
 - **Land.** A fair closure or set of standing terms is accepted. A closure keeps to its limits and closes no other days, and lifting one ends it and no other. A change of hands leaves a walk released if it no longer crosses that land. An older release's refusals are copied at the first start.
 - **Lists.** Nothing is missing from a list, and a landholder's list reveals nothing of the rest of a walk.
 - **Mail.** A gate sheet has the walk's real times, hours and last start, and learns no more of a note than whether it's empty. The counts of mail add up over a day and across restarts. A leader's latest news comes last, which also depends on Stet's queue sending one at a time.
 - **Helpers.** The proofs share some small helpers with the code: the club's date and time, the nights that the clocks change, a stretch's walking time and far end, finding a stretch's answer, terms and closures, and who holds land or is a secretary.
 
-The tests have gaps of their own. The race tests reach only about ten orders each. The first test in src/access.tests prints "not tested" for requests/one, standing/own, closures/walks_at_stake and walks/locked_out, and for some arguments of planning/* and closures/add. That's because its two users can't hold the same stretch, a route can only start at a trailhead, and one reply has no text of a user's, so scenes written by hand try those instead. Two of the scenes about standing notes each name one mutation that they found no arguments for, which the others try.
+The tests have gaps of their own. The race tests reach only a dozen orders each at most. The first test in src/access.tests prints "not tested" for requests/one, standing/own, closures/walks_at_stake and walks/locked_out, and for some arguments of planning/* and closures/add. That's because its two users can't hold the same stretch, a route can only start at a trailhead, and one reply has no text of a user's, so scenes written by hand try those instead. Two of the scenes about standing notes each name one mutation that they found no arguments for, which the others try.
 
 ## The code
 NOTES.md has the rules, and AGENTS.md says what to keep in mind when you change the code. `stet run --watch` rebuilds after each edit, and serves the app on port 8081.
